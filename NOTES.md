@@ -1,0 +1,41 @@
+# Notes
+
+## Open questions for the owner
+1. **What if a finished viewing really used more light than was left?** The brief says that research never draws on the custodians' portion, so a correction is held to the same limits as a booking. It's refused, and says how much is missing. The conservator then cancels a later viewing or raises that one year's allowance, and records it. An overrun is therefore her decision, and never the custodians' silent loss.
+2. **May custodians use more than their portion?** We read "set aside" as a floor. They use their own portion first, and then the open portion, which they share with researchers.
+3. **May custodians see who has asked for a work?** The brief hides that only from researchers, so they may, and can read why.
+4. **How much may a researcher learn of other viewings?** To plan, they see when a work is taken and how much light each portion has left. From that they can work out whether a viewing is a custodian's, but not whose it is.
+
+## Rules that must always hold
+1. No booking takes a work past its yearly allowance. Nor does a correction, or a change of allowance.
+2. Research viewings never draw on the custodians' portion.
+3. The light counted against a work's year is exactly that of its viewings: brightness multiplied by time.
+4. Once a viewing has begun, only a conservator can change it. So only a conservator can correct a finished one.
+5. Researchers can't see who else has asked for a work, or why.
+6. Only a conservator lists or changes a work, or sets an allowance.
+7. People reserve only in their own name, and only for a time that's still to come. Only a custodian's viewing counts as a custodian's.
+8. Nobody but its holder or a conservator can cancel a viewing.
+9. A viewing is never erased, moved or given to someone else.
+10. A work is never reserved for two viewings at once.
+
+| Who | Sees | Does |
+|-|-|-|
+| A visitor | The sign-in form | Joins |
+| A newcomer | Their own name | Waits for a conservator to give them a role |
+| A researcher | Works, their light, the times that are taken, and their own viewings | Reserves from the open portion, and cancels their own viewings |
+| A custodian | The same, and who holds each viewing and why | Reserves from both portions, and cancels their own viewings |
+| A conservator | Everything, including email addresses | Lists works, sets allowances, cancels and corrects viewings, and gives roles. Doesn't reserve |
+
+## Other rules that people will notice
+- Light is counted in lux-hours. It's kept exactly, and shown to two decimal places at most.
+- Dates and times are Benin City's (UTC+1), wherever the reader is. A year is a calendar year, and unused light doesn't carry over.
+- Viewings are between 09:00 and 17:00 on any day, in quarters of an hour, up to the end of next year.
+- The lamp has four levels: 30, 50, 100 and 200 lux.
+- A reservation needs no approval, and takes its light at once. Cancelling gives that back, and is possible until the viewing begins.
+- When a viewing won't fit, the app offers the longest one at that lamp level and at each dimmer one, from the same start. Each ends by closing time and before the work's next viewing.
+- A work with no allowance can be viewed without limit. Its light is still counted, in case it's given one.
+- An allowance can be changed for one year alone, or from this year or next onward. It can't go below what's already used or reserved.
+- A correction gives the real minutes and lux, with a reason. Zero minutes means that nobody came. Earlier figures stay in the viewing's history.
+- A work that's resting takes no new reservations, and keeps those that it has. A work can be removed only if it has never been reserved.
+- No two works have the same catalogue number.
+- A viewing stays a custodian's or a researcher's if its holder's role changes, and stays reserved if their account is disabled.
