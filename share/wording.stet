@@ -1,0 +1,36 @@
+// How amounts are written, on the page and in the server's refusals.
+import ./hours { Slot }
+import ./light { Exposure }
+
+// Writes lux-minutes as a number of lux-hours. Two places are enough to show even one lux-minute.
+pub fn figure(lux_minutes: Int) -> Text {
+  hundredths = (lux_minutes * 100 + 30) / 60
+  (whole, fraction) = ((hundredths / 100).with_commas(), hundredths % 100)
+  if fraction == 0 { return whole }
+  if fraction % 10 == 0 { "{whole}.{fraction / 10}" } else { "{whole}.{fraction.zero_pad(2)}" }
+}
+
+pub fn lux_hours(lux_minutes: Int) -> Text {
+  if lux_minutes == 60 { "1 lux-hour" } else { "{figure(lux_minutes)} lux-hours" }
+}
+
+expect [0, 1, 450, 59, 90_015].map(figure) == ["0", "0.02", "7.5", "0.98", "1,500.25"]
+expect lux_hours(60) == "1 lux-hour" and lux_hours(120) == "2 lux-hours"
+
+pub fn length(minutes: Int) -> Text {
+  match (minutes / 60, minutes % 60) {
+    (0, rest) => "{rest} min"
+    (whole, 0) => "{whole} h"
+    (whole, rest) => "{whole} h {rest} min"
+  }
+}
+
+expect [0, 45, 120, 135].map(length) == ["0 min", "45 min", "2 h", "2 h 15 min"]
+
+pub fn clock(minute: Int) -> Text { "{(minute / 60).zero_pad(2)}:{(minute % 60).zero_pad(2)}" }
+
+expect clock(545) == "09:05"
+
+pub fn times(slot: Slot) -> Text { "{clock(slot.start)}–{clock(slot.end())}" }
+
+pub fn exposure(amount: Exposure) -> Text { "{length(amount.minutes)} at {amount.lux} lux" }
