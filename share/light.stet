@@ -1,6 +1,7 @@
 // How light is counted and shared out. The server decides by these functions, and the page previews
 // by them. People speak of lux-hours, but every amount of light here is in lux-minutes, which are
 // whole numbers.
+import json { Json }
 
 // The limit is more than a gallery in daylight gives in a year.
 pub type LuxHours = Int where 0 <= it <= 10_000_000, "Enter a whole number from 0 to 10,000,000."
@@ -26,6 +27,9 @@ pub data Allowance { total: LuxHours, set_aside: LuxHours }
 // One work's light in one year, whether it's been used or only reserved. A work that light doesn't
 // harm has no allowance.
 pub data Ledger { allowance: Allowance?, research: Size = 0, custodians: Size = 0 }
+
+// Everyone who has a role may see the whole of it.
+pub Ledger is Json
 
 pub fn Ledger.taken(self) -> Int { @research + @custodians }
 

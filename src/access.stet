@@ -32,6 +32,17 @@ pub fn permit(user: User, action: Action) -> Viewer {
   Viewer { id: user.id, role }
 }
 
+pub fn Viewer.may(self, action: Action) -> Bool { may(@role, action) }
+
+// The kind of viewing that they reserve, if they may.
+pub fn Viewer.kind(self) -> Kind? {
+  match @role {
+    :custodian => :custodian
+    :researcher => :research
+    :newcomer | :conservator => none
+  }
+}
+
 // ## Works
 
 pub fn State.work(self, _viewer: Viewer, id: Str) -> Work {
@@ -39,3 +50,13 @@ pub fn State.work(self, _viewer: Viewer, id: Str) -> Work {
 }
 
 pub fn State.work_ids(self, _viewer: Viewer) -> List<Text> { @works.all().keys() }
+
+pub fn State.ledger(self, _viewer: Viewer, work_id: Str, year: Int) -> Ledger {
+  @ledger_of(work_id, year)
+}
+
+// The past years that are on record, and then this year and next.
+pub fn State.years(self, _viewer: Viewer, work_id: Str, this_year: Int) -> List<Int> {
+  recorded = @ledgers.all().under(work_id).keys().map(key => key.1)
+  recorded.filter(year => year < this_year) + [this_year, this_year + 1]
+}

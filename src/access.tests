@@ -13,6 +13,7 @@ test "each route keeps users apart" with scenarios {
     :shared("/_calls/account/join"),
     :shared("/_calls/reset/*"),
     :shared("/_calls/works/list"),
+    :shared("/_calls/works/one"),
   ])
 }
 
@@ -44,7 +45,7 @@ fn set_up_users(name: Str) -> Customer {
   Customer {
     people: [researcher],
     staff: [copy conservator],
-    staff_only: ["/_calls/people/*", "/_calls/works/add"],
+    staff_only: ["/_calls/people/*", "/_calls/works/* except /_calls/works/list /_calls/works/one"],
     refused: [(signed_out, "/_calls/account/me"), (newcomer, not_for_newcomers)],
     leavers: [(leaver, conservator.new_call(Server.people.set_disabled(leaver_id, true)))],
   }

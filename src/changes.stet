@@ -12,3 +12,26 @@ pub fn State.save_work(edit self, _viewer: Viewer, id: Str, take work: Work) {
 
   @works.put(id, work)
 }
+
+pub fn State.set_allowance(
+  edit self,
+  _viewer: Viewer,
+  work_id: Str,
+  year: Int,
+  allowance: Allowance?,
+) {
+  ledger = Ledger { ..@ledger_of(work_id, year), allowance }
+  if not ledger.fits(:custodian, 0) {
+    fail calls.invalid(
+      "Viewings in {year} already take {wording.lux_hours(ledger.taken())}, so the allowance can't be less."
+    )
+  }
+
+  if not ledger.fits(:research, 0) {
+    fail calls.invalid(
+      "Research in {year} already takes {wording.lux_hours(ledger.research)}, so that much has to stay outside the custodians' portion."
+    )
+  }
+
+  @ledgers.put((work_id, year), ledger)
+}

@@ -11,13 +11,16 @@ import server/members
 import server/saved_state
 import server/store
 import ../share/catalogue { Details }
+import ../share/light { Allowance, Kind, Ledger }
+import ../share/wording
 import ./roles { Role }
 
 // A form shows the message that follows each `where`.
 pub type UserName = Text
   where not it.is_blank() and it.char_count() <= 100, "Enter a name of up to 100 characters."
 
-pub data Work { details: Details }
+// `allowance` is the usual one, which each new year starts with.
+pub data Work { details: Details, allowance: Allowance?, is_resting: Bool = false }
 
 pub data WorkIndexes { number: store.Index<Text> }
 
@@ -31,9 +34,18 @@ pub type State {
   // By user id. Show these to others, and not email addresses.
   pub names: store.Table<Text, UserName> = store.Table(),
   works: store.Table<Text, Work, store.InMemory, WorkIndexes> = store.Table(),  // by id
+
+  // By work and year. Each has its own allowance, so that changing the usual one doesn't rewrite
+  // the past.
+  ledgers: store.Table<(Text, Int), Ledger> = store.Table(),
 }
 
 pub State is store.Tables
+
+// A year has no row until its light is drawn on, or its allowance is set.
+fn State.ledger_of(self, work_id: Str, year: Int) -> Ledger {
+  @ledgers.get((work_id, year)) else Ledger { allowance: @works.get(work_id)?.allowance }
+}
 
 pub const database = saved_state.Database<State>.new()
 

@@ -1,7 +1,8 @@
 // These tests break each rule on purpose. The mutations never do, so nothing else would notice if a
 // rule were weakened or removed.
 
-const cloth = Work { details: Details { title: "Cloth", number: "1" } }
+const allowance = Allowance { total: 500, set_aside: 200 }
+const cloth = Work { details: Details { title: "Cloth", number: "1" }, allowance }
 
 fn sample_state() -> State {
   var sample = State {}
@@ -36,4 +37,12 @@ test "only a conservator changes a work" {
   (other, rule) = (each("ann", "custodian"), "only a conservator changes a work")
   expect broken_rule("conservator", db => db.works.remove("cloth")) is none
   expect broken_rule(other, db => db.works.remove("cloth")) == rule
+}
+
+test "only a conservator sets an allowance" {
+  no_limit = Ledger { allowance: none }
+  expect broken_rule("conservator", db => db.ledgers.put(("cloth", 2028), no_limit)) is none
+  expect broken_rule("ann", db => db.ledgers.put(("cloth", 2028), Ledger { allowance })) is none
+  expect broken_rule("ann", db => db.ledgers.put(("cloth", each(2027, 2028)), no_limit))
+    == "only a conservator sets an allowance"
 }

@@ -1,17 +1,109 @@
-// The catalogue of returned works.
-import server/backend { Tx, User }
+// The catalogue of returned works, and their allowances.
+import calls { Edit }
+import server/backend { Now, Tx, User }
 import ../share/catalogue { Details }
+import ../share/hours
+import ../share/light { Allowance, Kind, Ledger }
 import ./state { permit, State, Work }
 
-pub data ListedWork { key id: Text, details: Details }
+// `ledger` is this year's.
+pub data ListedWork { key id: Text, details: Details, is_resting: Bool, ledger: Ledger }
 
-export query list(user: User, db: State) -> List<ListedWork> {
-  viewer = permit(user, :browse)
-  db.work_ids(viewer).map(id => ListedWork { id, details: db.work(viewer, id).details })
+// `my_kind` is the kind of viewing that the user reserves, if they may.
+pub data Catalogue { year: Int, works: List<ListedWork>, my_kind: Kind?, may_conserve: Bool }
+
+export query list(user: User, now: Now, db: State) -> Catalogue {
+  (viewer, year) = (permit(user, :browse), hours.local(now).day.year)
+  works = db.work_ids(viewer).map(id => {
+    Work { details, is_resting, .. } = db.work(viewer, id)
+    ListedWork { id, details, is_resting, ledger: db.ledger(viewer, id, year) }
+  })
+
+  Catalogue { year, works, my_kind: viewer.kind(), may_conserve: viewer.may(:conserve) }
 }
 
-export mutation add(user: User, edit db: State, edit tx: Tx, details: Details) -> Text {
+pub data LightYear { key year: Int, ledger: Ledger }
+
+pub data ShownWork {
+  id: Text,
+  details: Details,
+  is_resting: Bool,
+  usual_allowance: Allowance?,
+  this_year: Int,
+  years: List<LightYear>,
+  my_kind: Kind?,
+  may_conserve: Bool,
+}
+
+export query one(user: User, now: Now, db: State, id: Text) -> ShownWork {
+  (viewer, this_year) = (permit(user, :browse), hours.local(now).day.year)
+  work = db.work(viewer, id)
+  ShownWork {
+    id,
+    details: work.details,
+    is_resting: work.is_resting,
+    usual_allowance: work.allowance,
+    this_year,
+    years: db.years(viewer, id, this_year)
+      .map(year => LightYear { year, ledger: db.ledger(viewer, id, year) }),
+    my_kind: viewer.kind(),
+    may_conserve: viewer.may(:conserve),
+  }
+}
+
+// A work is listed with its allowance, so that nobody can reserve it before it has one.
+pub data NewWork { details: Details, allowance: Allowance? }
+
+export mutation add(user: User, edit db: State, edit tx: Tx, work: NewWork) -> Text {
   id = tx.new_id()
-  db.save_work(permit(user, :conserve), id, Work { details })
+  db.save_work(permit(user, :conserve), id, Work {
+    details: work.details,
+    allowance: work.allowance,
+  })
+
   id
+}
+
+export mutation update(user: User, edit db: State, id: Text, change: Edit<Details>) -> Details {
+  viewer = permit(user, :conserve)
+  work = db.work(viewer, id)
+  details = change.over(work.details)
+  db.save_work(viewer, id, Work { ..work, details })
+  details
+}
+
+export mutation set_resting(user: User, edit db: State, id: Text, is_resting: Bool) {
+  viewer = permit(user, :conserve)
+  db.save_work(viewer, id, Work { ..db.work(viewer, id), is_resting })
+}
+
+export mutation set_allowance(
+  user: User,
+  now: Now,
+  edit db: State,
+  id: Text,
+  year: Int,
+  is_onward: Bool,
+  change: Edit<Allowance?>,
+) -> Allowance? {
+  (viewer, local) = (permit(user, :conserve), hours.local(now))
+  work = db.work(viewer, id)
+  if not db.years(viewer, id, local.day.year).has(year) {
+    fail calls.invalid("Choose this year, next year, or an earlier one that's on record.")
+  }
+
+  if is_onward and year < local.day.year {
+    fail calls.invalid("{year} is over, so its allowance can only be changed by itself.")
+  }
+
+  allowance = change.over(db.ledger(viewer, id, year).allowance)
+  db.set_allowance(viewer, id, year, allowance)
+  if is_onward {
+    // This year may have no row yet, and mustn't follow a change that begins next year.
+    db.set_allowance(viewer, id, local.day.year, db.ledger(viewer, id, local.day.year).allowance)
+    db.set_allowance(viewer, id, local.last_open_year(), allowance)
+    db.save_work(viewer, id, Work { ..work, allowance })
+  }
+
+  allowance
 }

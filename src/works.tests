@@ -1,30 +1,71 @@
 import test_tabs { css, open_tab }
 import server/scenarios { anonymous, becomes_true }
-import ./account { join_by_form, signed_in }
+import ./account { join_by_form }
 import ./main { play }
-import ./people { id_of, invited }
+import ./people { id_of }
+import ./scene { cloth_allowance, cloth_details, set_scene }
 
 with scenarios
 
-const cloth = Details { title: "Court cloth", number: "BC-1" }
-
-test "only a conservator lists a work, and no two have the same number" {
+test "only a conservator lists or changes a work" {
   play(() => {
-    (conservator, (member, _)) = (signed_in("admin"), invited("ann", each(:researcher, :custodian)))
-    expect member.send(Server.works.add(cloth)) fails e
-      and e.message == "Only a conservator can do that."
-    _ = conservator.send(Server.works.add(cloth))
-    expect conservator.send(Server.works.add(Details { title: "Fan", number: " bc-1" })) fails e
-      and e.message == "“Court cloth” already has that number."
-    expect member.send(Server.works.list()).map(work => work.details) == [cloth]
+    scene = set_scene()
+    fan = Details { title: "Fan", number: "BC-9" }
+    for member in [scene.rita, scene.osaro] {
+      expect member.send(Server.works.add(NewWork { details: fan, allowance: none })) fails e
+        and e.message == "Only a conservator can do that."
+      expect member.send(Server.works.update(scene.cloth, Edit.of(cloth_details, fan))) fails e
+        and e.kind is :forbidden
+      expect member.send(Server.works.set_resting(scene.cloth, true)) fails e
+        and e.kind is :forbidden
+      expect member.send(scene.allowing(none)) fails e and e.kind is :forbidden
+      expect member.send(Server.works.list()).works.map(work => work.details) == [cloth_details]
+    }
+
     expect anonymous().send(Server.works.list()) fails e and e.kind is :signed_out
   })
 }
 
+test "no two works have the same number, however it's typed" {
+  play(() => {
+    fan = NewWork { details: Details { title: "Fan", number: " bc-1" }, allowance: none }
+    expect set_scene().conservator.send(Server.works.add(fan)) fails e
+      and e.message == "“Court cloth” already has that number."
+  })
+}
+
+test "an allowance is changed for one year, or from then on" {
+  play(() => {
+    (scene, larger) = (set_scene(), Allowance { total: 900, set_aside: 300 })
+    (year, is_onward) = (each(2027, 2028), each(false, true))
+    _ = scene.conservator.send(scene.allowing(larger, year, is_onward))
+    usual = scene.rita.send(Server.works.one(scene.cloth)).usual_allowance
+    expect usual == if is_onward { larger } else { cloth_allowance }
+    expect (scene.ledger(2027).allowance == larger) == (year == 2027)
+    expect (scene.ledger(2028).allowance == larger) == (year == 2028 or is_onward)
+  })
+}
+
+test "an allowance isn't set from a screen that's out of date, or for a year that isn't shown" {
+  play(() => {
+    scene = set_scene()
+    for year in [2026, 2029] {
+      setting =
+        Server.works.set_allowance(scene.cloth, year, false, Edit.of(some(cloth_allowance), none))
+      expect scene.conservator.send(setting) fails e and e.message.starts_with("Choose this year")
+    }
+
+    late = scene.allowing(none)
+    _ = scene.conservator.send(scene.allowing(Allowance { total: 100, set_aside: 100 }))
+    expect scene.conservator.send(late) fails e and e.code == "changed_elsewhere"
+  })
+}
+
+// ## Through the page
+
 test "a newcomer sees the works once they're given a role" with test_tabs {
   play(() => {
-    (conservator, tab) = (signed_in("admin"), open_tab("/"))
-    _ = conservator.send(Server.works.add(cloth))
+    (conservator, tab) = (set_scene().conservator, open_tab("/"))
     join_by_form(tab, "ann")
     expect tab.is_visible("A conservator has yet to give you a role.")
     conservator.send(Server.people.set_role(id_of(conservator, "ann"), :researcher))

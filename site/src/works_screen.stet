@@ -8,6 +8,6 @@ view WorksScreen() at "/" in Shell {
   <title>"Returned works"</title>
   <h1>"Returned works"</h1>
   <ul class="list">
-    for work in @listed { <li><h2>{work.details.title}</h2></li> }
+    for work in @listed.works { <li><h2>{work.details.title}</h2></li> }
   </ul>
 }

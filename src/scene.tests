@@ -1,0 +1,47 @@
+// The people and the work that most scenes begin with. A scene starts on Monday 2027-03-01, just
+// after 10:00 in Benin City.
+import calls { Edit, ExportCall }
+import server/scenarios { TestClient }
+import ../share/catalogue { Details }
+import ../share/light { Allowance, Ledger }
+import ./account { signed_in }
+import ./people { invited }
+import ./works { NewWork }
+
+pub const cloth_details = Details { title: "Court cloth", number: "BC-1" }
+
+// That leaves 300 lux-hours open to research.
+pub const cloth_allowance = Allowance { total: 500, set_aside: 200 }
+
+// Rita is a researcher, and Osaro is a custodian. `cloth` is a work's id.
+pub data Scene { conservator: TestClient, rita: TestClient, osaro: TestClient, cloth: Text }
+
+pub fn set_scene() -> Scene {
+  conservator = signed_in("admin")
+  cloth = conservator.send(Server.works.add(NewWork {
+    details: cloth_details,
+    allowance: cloth_allowance,
+  }))
+
+  Scene { conservator, rita: invited("rita").0, osaro: invited("osaro", :custodian).0, cloth }
+}
+
+// Lists a work that has no allowance, and returns its id.
+pub fn Scene.add_plaque(self) -> Text {
+  details = Details { title: "Brass plaque", number: "BC-2", material: :metal }
+  @conservator.send(Server.works.add(NewWork { details, allowance: none }))
+}
+
+pub fn Scene.ledger(self, year: Int = 2027) -> Ledger {
+  years = @conservator.send(Server.works.one(@cloth)).years
+  years.first_where(it => it.year == year)?.ledger else panic("that year isn't shown")
+}
+
+pub fn Scene.allowing(
+  self,
+  allowance: Allowance?,
+  year: Int = 2027,
+  is_onward: Bool = false,
+) -> ExportCall<Allowance?> {
+  Server.works.set_allowance(@cloth, year, is_onward, Edit.of(@ledger(year).allowance, allowance))
+}
