@@ -10,6 +10,14 @@ pub type Lux = Int where 1 <= it <= 100_000, "Enter a whole number from 1 to 100
 // A lamp could be left on for a week.
 pub type Minutes = Int where 0 <= it <= 10_080, "Enter a whole number from 0 to 10,080."
 
+// The levels that the viewing room's lamp can be set to.
+pub table Lamp | label: Str | lux: Lux | suits: Str {
+  dim          | "Dim"      | 30       | "Sitting with a work"
+  low          | "Low"      | 50       | "Colour and pattern"
+  medium       | "Medium"   | 100      | "Close study"
+  bright       | "Bright"   | 200      | "The finest detail"
+}
+
 pub data Exposure { minutes: Minutes, lux: Lux }
 
 pub fn Exposure.light(self) -> Int { @minutes * @lux }

@@ -60,3 +60,10 @@ pub fn State.years(self, _viewer: Viewer, work_id: Str, this_year: Int) -> List<
   recorded = @ledgers.all().under(work_id).keys().map(key => key.1)
   recorded.filter(year => year < this_year) + [this_year, this_year + 1]
 }
+
+// ## Viewings
+
+// When the work is out, without saying for whom.
+pub fn State.taken_slots(self, _viewer: Viewer, work_id: Str) -> List<Slot> {
+  @viewings.all_with_key(it => it.work, work_id).values().map(viewing => viewing.slot)
+}

@@ -1,9 +1,13 @@
 import server/access_test { Customer }
 import server/scenarios { anonymous }
 import server/two_worlds
+import ../share/catalogue { Details }
 import ./account { joined, signed_in }
 import ./main { play }
 import ./people { invited }
+import ./scene { cloth_allowance, set_scene, slot_at }
+import ./works { NewWork }
+import ./booking
 
 // This finds each export by itself, and fails if one researcher can see or change what's another's,
 // or if anyone can use what's only for a conservator.
@@ -14,6 +18,7 @@ test "each route keeps users apart" with scenarios {
     :shared("/_calls/reset/*"),
     :shared("/_calls/works/list"),
     :shared("/_calls/works/one"),
+    :shared_input("/_calls/booking/reserve", "work_id"),
   ])
 }
 
@@ -22,13 +27,16 @@ test "each route keeps users apart" with scenarios {
 test "only a conservator can tell what a member's email address is" with scenarios {
   set_time_limit(5m)
   two_worlds.run(play, worlds => {
-    (admin, (bo, _)) = (signed_in("admin"), invited("bo"))
+    scene = set_scene()
+    admin = scene.conservator
     _ = worlds.secretly_either(
       owner: admin,
-      outsiders: [bo, anonymous()],
+      outsiders: [scene.rita, scene.osaro, anonymous()],
       () => admin.post_call(Server.people.invite("Ann", "ann@example.com", :researcher)),
       () => admin.post_call(Server.people.invite("Ann", "amy@example.com", :researcher)),
     )
+    _ = scene.rita.send(scene.reserving("2027-03-02", 60, :low))
+    _ = scene.osaro.send(scene.reserving("2027-03-03", 60, :low))
   })
 }
 
@@ -42,6 +50,15 @@ fn set_up_users(name: Str) -> Customer {
   (signed_out, newcomer) = (joined("old-{name}"), joined("new-{name}"))
   expect signed_out.post("/_calls/sign_out", "").status() == 204
   (leaver, leaver_id) = invited("left-{name}", :conservator)
+  work = NewWork {
+    details: Details { title: "Cloth", number: "{name.size}" },
+    allowance: cloth_allowance,
+  }
+
+  work_id = conservator.send(Server.works.add(work))
+  _ = researcher.send(
+    Server.booking.reserve(work_id, slot_at("2027-03-09", 11, 60), :low, "{name}'s book")
+  )
   Customer {
     people: [researcher],
     staff: [copy conservator],

@@ -35,3 +35,26 @@ pub fn State.set_allowance(
 
   @ledgers.put((work_id, year), ledger)
 }
+
+// ## Viewings
+
+pub fn State.add_viewing(edit self, viewer: Viewer, id: Str, viewing: Viewing, request: Request) {
+  @draw_light(viewing, viewing.exposure().light())
+  @viewings.insert(id, viewing)
+  @requests.insert(id, Private(viewer.id, request))
+}
+
+// Takes light from the viewing's year, if there's that much left for its kind.
+fn State.draw_light(edit self, viewing: Viewing, amount: Int) {
+  year = viewing.slot.day.year
+  var ledger = @ledger_of(viewing.work_id, year)
+  if ledger.left_for(viewing.kind) is some(left) and amount > left {
+    whose = if viewing.kind is :research { "research" } else { "this work" }
+    fail calls.invalid(
+      "That takes {wording.lux_hours(amount - left)} more than {whose} has left for {year}."
+    )
+  }
+
+  ledger.add(viewing.kind, amount)
+  @ledgers.put((viewing.work_id, year), ledger)
+}

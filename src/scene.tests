@@ -1,12 +1,15 @@
 // The people and the work that most scenes begin with. A scene starts on Monday 2027-03-01, just
 // after 10:00 in Benin City.
 import calls { Edit, ExportCall }
+import time { Date }
 import server/scenarios { TestClient }
 import ../share/catalogue { Details }
-import ../share/light { Allowance, Ledger }
+import ../share/hours { Slot }
+import ../share/light { Allowance, Lamp, Ledger }
 import ./account { signed_in }
 import ./people { invited }
 import ./works { NewWork }
+import ./booking
 
 pub const cloth_details = Details { title: "Court cloth", number: "BC-1" }
 
@@ -44,4 +47,19 @@ pub fn Scene.allowing(
   is_onward: Bool = false,
 ) -> ExportCall<Allowance?> {
   Server.works.set_allowance(@cloth, year, is_onward, Edit.of(@ledger(year).allowance, allowance))
+}
+
+pub fn slot_at(day: Str, hour: Int, minutes: Int) -> Slot {
+  Slot { day: Date.parse(day) else panic("that isn't a date"), start: hour * 60, minutes }
+}
+
+// The call that reserves the cloth from 11:00.
+pub fn Scene.reserving(
+  self,
+  day: Str,
+  minutes: Int,
+  lamp: Lamp,
+  purpose: Str = "",
+) -> ExportCall<Text> {
+  Server.booking.reserve(@cloth, slot_at(day, 11, minutes), lamp, purpose)
 }

@@ -8,10 +8,12 @@ import calls
 import unicode
 import server/backend { User }
 import server/members
+import server/private_rows { Private }
 import server/saved_state
 import server/store
 import ../share/catalogue { Details }
-import ../share/light { Allowance, Kind, Ledger }
+import ../share/hours { Slot }
+import ../share/light { Allowance, Exposure, Kind, Ledger, Lux }
 import ../share/wording
 import ./roles { Role }
 
@@ -30,6 +32,23 @@ pub WorkIndexes is store.Indexes<Text, Work> {
   }
 }
 
+// When a work is out, and under how much light. Nothing here says who asked for it.
+pub data Viewing { work_id: Text, slot: Slot, lux: Lux, kind: Kind }
+
+pub fn Viewing.exposure(self) -> Exposure { Exposure { minutes: @slot.minutes, lux: @lux } }
+
+pub data ViewingIndexes { work: store.Index<Text> }
+
+pub ViewingIndexes is store.Indexes<Text, Viewing> {
+  fn add_keys(edit self, _id: Text, viewing: Viewing) { @work.add(viewing.work_id) }
+}
+
+pub type Purpose = Text where it.char_count() <= 500, "Keep this to 500 characters."
+
+// The part of a viewing that could tell who asked for it. Its row's owner is that person, the
+// viewing's holder.
+pub data Request { purpose: Purpose }
+
 pub type State {
   // By user id. Show these to others, and not email addresses.
   pub names: store.Table<Text, UserName> = store.Table(),
@@ -38,6 +57,8 @@ pub type State {
   // By work and year. Each has its own allowance, so that changing the usual one doesn't rewrite
   // the past.
   ledgers: store.Table<(Text, Int), Ledger> = store.Table(),
+  viewings: store.Table<Text, Viewing, store.InMemory, ViewingIndexes> = store.Table(),  // by id
+  requests: store.Table<Text, Private<Request>> = store.Table(),  // by viewing
 }
 
 pub State is store.Tables

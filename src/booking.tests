@@ -1,0 +1,121 @@
+import tasks
+import server/scenarios { kill, start }
+import ../share/light { Allowance }
+import ./account { joined }
+import ./main { play }
+import ./people { invited }
+import ./scene { set_scene, slot_at }
+import ./works
+
+with scenarios
+
+test "research can take all of the open portion, and leaves the custodians all of theirs" {
+  play(() => {
+    scene = set_scene()
+    _ = scene.rita.send(scene.reserving("2027-03-02", 180, :medium))
+    expect scene.rita.send(scene.reserving("2027-03-03", 15, :dim)) fails e
+      and e.message == "That takes 7.5 lux-hours more than research has left for 2027."
+    _ = scene.osaro.send(scene.reserving("2027-03-03", 240, :low))
+    expect scene.osaro.send(scene.reserving("2027-12-31", 15, :dim)) fails e
+      and e.message == "That takes 7.5 lux-hours more than this work has left for 2027."
+    expect scene.ledger().research == 300 * 60 and scene.ledger().custodians == 200 * 60
+
+    _ = scene.rita.send(scene.reserving("2028-01-01", 60, :low))
+    expect scene.ledger(2028).research == 50 * 60
+  })
+}
+
+test "custodians go on into the open portion, which leaves less for research" {
+  play(() => {
+    scene = set_scene()
+    _ = scene.osaro.send(scene.reserving("2027-03-02", 135, :bright))
+    expect scene.rita.send(scene.reserving("2027-03-03", 75, :low)) fails e and e.kind is :invalid
+    _ = scene.rita.send(scene.reserving("2027-03-03", 60, :low))
+  })
+}
+
+test "the server refuses a time that the page wouldn't offer" {
+  play(() => {
+    scene = set_scene()
+    _ = scene.osaro.send(scene.reserving("2027-03-02", 60, :dim))
+    (slot, reason) = each(
+      (slot_at("2027-03-01", 10, 15), "That time has already passed in Benin City."),
+      (slot_at("2029-01-01", 10, 15), "Viewings can be reserved up to the end of next year."),
+      (slot_at("2027-03-02", 16, 75), "The viewing room closes at 17:00."),
+      (slot_at("2027-03-02", 10, 75), "The work is already reserved for part of that time."),
+    )
+    expect scene.rita.send(Server.booking.reserve(scene.cloth, slot, :dim, "")) fails e
+      and e.message == reason
+  })
+}
+
+test "a work with no allowance has no limit, and can be out beside another" {
+  play(() => {
+    scene = set_scene()
+    _ = scene.rita.send(scene.reserving("2027-03-02", 60, :dim))
+    _ = scene.rita.send(
+      Server.booking.reserve(scene.add_plaque(), slot_at("2027-03-02", 9, 480), :bright, "")
+    )
+  })
+}
+
+test "newcomers and conservators don't reserve, and nobody reserves a work that's resting" {
+  play(() => {
+    scene = set_scene()
+    reserving = scene.reserving("2027-03-02", 60, :dim)
+    expect joined("mal").send(reserving) fails e and e.kind is :forbidden
+    expect scene.conservator.send(reserving) fails e and e.kind is :forbidden
+    scene.conservator.send(Server.works.set_resting(scene.cloth, true))
+    expect scene.osaro.send(reserving) fails e and e.message.contains("is resting")
+    scene.conservator.send(Server.works.set_resting(scene.cloth, false))
+    _ = scene.osaro.send(reserving)
+  })
+}
+
+test "an allowance can't be cut below what's been reserved" {
+  play(() => {
+    scene = set_scene()
+    _ = scene.rita.send(scene.reserving("2028-03-02", 120, :medium))
+    expect scene.conservator.send(
+      scene.allowing(Allowance { total: 199, set_aside: 0 }, is_onward: true)
+    ) fails e
+      and e.message
+        == "Viewings in 2028 already take 200 lux-hours, so the allowance can't be less."
+    expect scene.ledger(2027).allowance?.total == 500
+    expect scene.conservator.send(
+      scene.allowing(Allowance { total: 500, set_aside: 301 }, 2028)
+    ) fails e and e.message.starts_with("Research in 2028 already takes 200 lux-hours")
+    _ = scene.conservator.send(scene.allowing(Allowance { total: 500, set_aside: 300 }, 2028))
+  })
+}
+
+test "five researchers race for light enough for three, or for one hour" {
+  play(() => {
+    (scene, is_same_day) = (set_scene(), each(false, true))
+    racers = ["a", "b", "c", "d", "e"].map(name => invited(name).0)
+    simulate(only: [], () => {
+      replies = tasks.map_index(racers.size, i => {
+        racers[i].post_call(
+          scene.reserving("2027-03-1{if is_same_day { 0 } else { i }}", 60, :medium)
+        )
+      })
+
+      winners = if is_same_day { 1 } else { 3 }
+      expect replies.count(reply => reply.status() == 200) == winners
+      expect scene.ledger().research == winners * 100 * 60
+    })
+  })
+}
+
+test "a reservation takes its light once, through a crash, a failing disk or a restart" {
+  play(() => {
+    scene = set_scene()
+    (same_call, reserving) =
+      (scene.rita.with_header("idempotency-key", "k"), scene.reserving("2027-06-02", 60, :low))
+    _ = simulate(() => same_call.post_call(reserving))
+    id = same_call.send(reserving)
+    kill()
+    start([])
+    expect same_call.send(reserving) == id and scene.ledger().research == 50 * 60
+  })
+}
