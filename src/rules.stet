@@ -9,7 +9,7 @@ pub State is saved_state.Stored {
 
   fn rules(before: State, after: State, edit tx: saved_state.Tx) {
     // A new table won't compile until it's listed here.
-    State { names, works, ledgers, viewings: _, requests: _ } = after
+    State { names, works, ledgers, viewings, requests } = after
     is_conservator = tx.role >= Role.conservator.rank()
 
     only_own_name = names.all_changes(before.names, (id, _, _) => id == tx.user_id)
@@ -19,19 +19,47 @@ pub State is saved_state.Stored {
     kept_works = tx.keeps_rule("only a conservator changes a work", same_works or is_conservator)
     proved require kept_works
 
-    same_allowances = ledgers.all_changes(before.ledgers, (key, was, now) => {
+    same_allowances = ledgers.all_changes(before.ledgers, (key, was, made) => {
       expected = if was is some(ledger) { ledger.allowance } else { works.get(key.0)?.allowance }
-      now is some(changed) and changed.allowance == expected
+      made is some(changed) and changed.allowance == expected
     })
 
     kept_allowances =
       tx.keeps_rule("only a conservator sets an allowance", same_allowances or is_conservator)
     proved require kept_allowances
+
+    now = hours.local(tx.now)
+    fairly_reserved = viewings.all_changes(before.viewings, (id, was, made) => {
+      (none, some(viewing)) = (was, made) else return true
+      role: Role = if viewing.kind is :custodian { :custodian } else { :researcher }
+      requests.get(id)?.owner == tx.user_id
+        and tx.role == role.rank()
+        and not viewing.slot.has_begun(now)
+    })
+
+    kept_reserving =
+      tx.keeps_rule("people reserve as themselves, for a time still to come", fairly_reserved)
+    proved require kept_reserving
+
+    same_reservations = viewings.all_changes(before.viewings, (_, was, made) => {
+      Viewing { work_id, slot, lux, kind, .. } = was else return true
+      made is some(it) and (it.work_id, it.slot, it.lux, it.kind) == (work_id, slot, lux, kind)
+    })
+
+    same_holders = requests.all_changes(
+      before.requests,
+      (_, was, made) => was is none or made?.owner == was?.owner,
+    )
+    kept_record = tx.keeps_rule(
+      "a viewing is never erased, moved or given away",
+      same_reservations and same_holders,
+    )
+    proved require kept_record
   }
 
   // These are true of all the rows, so a new release also tests them on those that it starts with.
   fn invariants(before: State, after: State, edit checks: saved_state.Checks) {
-    State { ledgers, .. } = after
+    State { ledgers, viewings, .. } = after
 
     within_allowance = ledgers.all_new_values(
       before.ledgers,
@@ -55,5 +83,34 @@ pub State is saved_state.Stored {
     kept_portion =
       checks.keeps_rule("research never draws on the custodians' portion", within_open_portion)
     proved require kept_portion
+
+    // The two limits above are on the ledgers, so this ties those to the viewings.
+    kept_totals = checks.keeps_rule(
+      "a year's light is the sum of its viewings'",
+      light_adds_up(before, after, :research) and light_adds_up(before, after, :custodian),
+    )
+    proved require kept_totals
+
+    one_at_a_time = viewings.all_changes(before.viewings, (id, _, made) => {
+      viewing = made else return true
+      viewings
+        .all_with_key(it => it.work, viewing.work_id)
+        .to_list()
+        .all(((other_id, other)) => { other_id == id or not viewing.slot.overlaps(other.slot) })
+    })
+
+    kept_apart = checks.keeps_rule("a work is never reserved twice at once", one_at_a_time)
+    proved require kept_apart
   }
+}
+
+fn light_adds_up(before: State, after: State, kind: Kind) -> Bool {
+  after.viewings.totals_match(
+    before.viewings,
+    key: viewing => (viewing.work_id, viewing.slot.day.year),
+    amount: viewing => if viewing.kind == kind { viewing.exposure().light() } else { 0 },
+    totals: after.ledgers,
+    totals_before: before.ledgers,
+    total: ledger => if kind is :research { ledger.research } else { ledger.custodians },
+  )
 }

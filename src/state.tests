@@ -1,13 +1,38 @@
 // These tests break each rule on purpose. The mutations never do, so nothing else would notice if a
 // rule were weakened or removed.
 
+import time { Date }
+
 const allowance = Allowance { total: 500, set_aside: 200 }
 const cloth = Work { details: Details { title: "Cloth", number: "1" }, allowance }
 
+const day = Date { year: 2027, month: 3, day: 2 }
+
+// This is in UTC, an hour behind Benin City.
+const beforehand = "2027-03-02T07:59:59Z"
+
+fn hour_from(hour: Int, lux: Lux = 50, kind: Kind = :research) -> Viewing {
+  Viewing { work_id: "cloth", slot: Slot { day, start: hour * 60, minutes: 60 }, lux, kind }
+}
+
+// Ann, a researcher, has the cloth from 09:00 to 10:00 at 50 lux.
 fn sample_state() -> State {
   var sample = State {}
   sample.works.insert("cloth", cloth)
+  force(edit sample, "ann", hour_from(9))
   sample
+}
+
+// Saves a viewing, under its holder's id, with none of the usual checks.
+fn force(edit db: State, holder: Str, viewing: Viewing) {
+  var ledger = db.ledger_of("cloth", 2027)
+  ledger.add(
+    viewing.kind,
+    viewing.exposure().light() - (db.viewings.get(holder)?.exposure().light() else 0),
+  )
+  db.ledgers.put(("cloth", 2027), ledger)
+  db.viewings.put(holder, viewing)
+  db.requests.put(holder, Private(holder, Request { purpose: "" }))
 }
 
 table role_of(user_id: Str) -> Role {
@@ -18,10 +43,10 @@ table role_of(user_id: Str) -> Role {
 }
 
 // Returns the name of the rule that this edit breaks, if any.
-fn broken_rule(user_id: Str, make_edit: fn(edit State)) -> Text? {
+fn broken_rule(user_id: Str, now: Str = beforehand, make_edit: fn(edit State)) -> Text? {
   before = sample_state()
   var after = copy before
-  var tx = saved_state.fake_tx(user_id, Moment.epoch(), role_of(user_id).rank())
+  var tx = saved_state.fake_tx(user_id, time.parse(now) else never, role_of(user_id).rank())
   make_edit(edit after)
   saved_state.run_rules(before, after, edit tx)
   tx.broken_rule.map(rule => "{rule.text()}")
@@ -45,4 +70,50 @@ test "only a conservator sets an allowance" {
   expect broken_rule("ann", db => db.ledgers.put(("cloth", 2028), Ledger { allowance })) is none
   expect broken_rule("ann", db => db.ledgers.put(("cloth", each(2027, 2028)), no_limit))
     == "only a conservator sets an allowance"
+}
+
+test "people reserve as themselves, for a time still to come" {
+  rule = "people reserve as themselves, for a time still to come"
+  expect broken_rule("bo", db => force(edit db, "bo", hour_from(10))) is none
+  expect broken_rule("bo", db => force(edit db, "cy", hour_from(10))) == rule
+  expect broken_rule("bo", db => force(edit db, "bo", hour_from(10, kind: :custodian))) == rule
+  expect broken_rule("newcomer", db => force(edit db, "newcomer", hour_from(10))) == rule
+  expect broken_rule("bo", "2027-03-02T09:00:00Z", db => force(edit db, "bo", hour_from(10)))
+    == rule
+}
+
+test "a viewing is never erased, moved or given away" {
+  (user, rule) = (each("ann", "conservator"), "a viewing is never erased, moved or given away")
+  expect broken_rule(user, db => db.viewings.remove("ann")) == rule
+  expect broken_rule(user, db => force(edit db, "ann", hour_from(12))) == rule
+  expect broken_rule(user, db => db.requests.put("ann", Private("bo", Request { purpose: "" })))
+    == rule
+}
+
+test "no work goes past its yearly allowance" {
+  expect broken_rule("custodian", db => force(edit db, "custodian", hour_from(10, 450, :custodian)))
+    is none
+  expect broken_rule("custodian", db => force(edit db, "custodian", hour_from(10, 451, :custodian)))
+    == "no work goes past its yearly allowance"
+}
+
+test "research never draws on the custodians' portion" {
+  expect broken_rule("bo", db => force(edit db, "bo", hour_from(10, 250))) is none
+  expect broken_rule("bo", db => force(edit db, "bo", hour_from(10, 251)))
+    == "research never draws on the custodians' portion"
+}
+
+test "a year's light is the sum of its viewings'" {
+  wrong = each(
+    Ledger { allowance },
+    Ledger { allowance, custodians: 3_000 },
+    Ledger { allowance, research: 3_000, custodians: 1 },
+  )
+  expect broken_rule("conservator", db => db.ledgers.put(("cloth", 2027), wrong))
+    == "a year's light is the sum of its viewings'"
+}
+
+test "a work is never reserved twice at once" {
+  expect broken_rule("bo", db => force(edit db, "bo", hour_from(9)))
+    == "a work is never reserved twice at once"
 }
