@@ -34,6 +34,8 @@ pub fn permit(user: User, action: Action) -> Viewer {
 
 pub fn Viewer.may(self, action: Action) -> Bool { may(@role, action) }
 
+pub fn Viewer.is_person(self, id: Str) -> Bool { @id == id }
+
 // The kind of viewing that they reserve, if they may.
 pub fn Viewer.kind(self) -> Kind? {
   match @role {
@@ -66,4 +68,39 @@ pub fn State.years(self, _viewer: Viewer, work_id: Str, this_year: Int) -> List<
 // When the work is out, without saying for whom.
 pub fn State.taken_slots(self, _viewer: Viewer, work_id: Str) -> List<Slot> {
   @viewings.all_with_key(it => it.work, work_id).values().map(viewing => viewing.slot)
+}
+
+pub fn State.viewings_of(self, _viewer: Viewer, work_id: Str) -> List<(Text, Viewing)> {
+  @viewings.all_with_key(it => it.work, work_id).to_list()
+}
+
+pub fn State.viewings_between(
+  self,
+  _viewer: Viewer,
+  first: Date,
+  last: Date,
+) -> List<(Text, Viewing)> {
+  @viewings.all_by(it => it.day).from(first).through(last).to_list()
+}
+
+pub fn State.title_of(self, _viewer: Viewer, viewing: Viewing) -> Text {
+  @works.get(viewing.work_id)?.details.title else panic("a work that has viewings is never removed")
+}
+
+// ## Who asked
+
+pub fn State.own_viewings(self, viewer: Viewer) -> List<(Text, Viewing)> {
+  @viewings.get_all(@requests.all_with_key(it => it.holder, viewer.id).keys())
+}
+
+// Returns the id of a viewing's holder, and their request, if the viewer may know them. Nothing
+// else can look inside a request.
+pub fn State.request(self, viewer: Viewer, id: Str) -> (Text, Request)? {
+  claim if result is not none and viewer.role is :researcher {
+    @requests.row(id)?.owner == viewer.id
+  }
+
+  stored = try @requests.get(id)
+  if stored.owner != viewer.id and not viewer.may(:see_holders) { return none }
+  (stored.owner, try stored.read(private_rows.read_as(stored.owner)))
 }

@@ -5,6 +5,7 @@ import ../share/catalogue { Details }
 import ./account { joined, signed_in }
 import ./main { play }
 import ./people { invited }
+import ./roles { Role }
 import ./scene { cloth_allowance, set_scene, slot_at }
 import ./works { NewWork }
 import ./booking
@@ -18,6 +19,10 @@ test "each route keeps users apart" with scenarios {
     :shared("/_calls/reset/*"),
     :shared("/_calls/works/list"),
     :shared("/_calls/works/one"),
+
+    // Everyone sees when a work is out. The tests below check that these don't say for whom.
+    :shared("/_calls/viewings/between"),
+    :shared("/_calls/viewings/of_work"),
     :shared_input("/_calls/booking/reserve", "work_id"),
   ])
 }
@@ -37,6 +42,22 @@ test "only a conservator can tell what a member's email address is" with scenari
     )
     _ = scene.rita.send(scene.reserving("2027-03-02", 60, :low))
     _ = scene.osaro.send(scene.reserving("2027-03-03", 60, :low))
+  })
+}
+
+test "a researcher can't tell who else has asked for a work, or why" with scenarios {
+  set_time_limit(5m)
+  role: Role = each(:researcher, :custodian)
+  two_worlds.run(play, worlds => {
+    (scene, (ann, _), (bo, _)) = (set_scene(), invited("ann", role), invited("bo", role))
+    _ = worlds.secretly_either(
+      owner: scene.conservator,
+      outsiders: [scene.rita, anonymous()],
+      () => ann.post_call(scene.reserving("2027-03-02", 60, :low, "Dyes")),
+      () => bo.post_call(scene.reserving("2027-03-02", 60, :low, "Weave")),
+    )
+    expect scene.rita.send(scene.reserving("2027-03-02", 60, :low)) fails _
+    _ = scene.rita.send(scene.reserving("2027-03-03", 60, :low))
   })
 }
 

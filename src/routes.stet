@@ -7,6 +7,7 @@ import ./booking
 import ./people
 import ./reset
 import ./state { database }
+import ./viewings
 import ./works
 
 // To keep one user from filling the server, add `calls_per_tenant` (`stet doc OVERLOAD`).
@@ -22,6 +23,7 @@ pub fn add(edit router: backend.Router) {
   booking.add_routes(edit router)
   people.add_routes(edit router)
   reset.add_routes(edit router)
+  viewings.add_routes(edit router)
   works.add_routes(edit router)
   backend.add_sign_out(edit router, database)
   router.background(() => account_mail.send_codes(database))

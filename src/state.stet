@@ -3,8 +3,10 @@
 part access
 part changes
 part rules
+part secrecy
 
 import calls
+import time { Date }
 import unicode
 import server/backend { User }
 import server/members
@@ -16,6 +18,7 @@ import ../share/hours { Slot }
 import ../share/light { Allowance, Exposure, Kind, Ledger, Lux }
 import ../share/wording
 import ./roles { Role }
+import ./viewings
 
 // A form shows the message that follows each `where`.
 pub type UserName = Text
@@ -37,10 +40,13 @@ pub data Viewing { work_id: Text, slot: Slot, lux: Lux, kind: Kind }
 
 pub fn Viewing.exposure(self) -> Exposure { Exposure { minutes: @slot.minutes, lux: @lux } }
 
-pub data ViewingIndexes { work: store.Index<Text> }
+pub data ViewingIndexes { work: store.Index<Text>, day: store.Index<Date> }
 
 pub ViewingIndexes is store.Indexes<Text, Viewing> {
-  fn add_keys(edit self, _id: Text, viewing: Viewing) { @work.add(viewing.work_id) }
+  fn add_keys(edit self, _id: Text, viewing: Viewing) {
+    @work.add(viewing.work_id)
+    @day.add(viewing.slot.day)
+  }
 }
 
 pub type Purpose = Text where it.char_count() <= 500, "Keep this to 500 characters."
@@ -48,6 +54,12 @@ pub type Purpose = Text where it.char_count() <= 500, "Keep this to 500 characte
 // The part of a viewing that could tell who asked for it. Its row's owner is that person, the
 // viewing's holder.
 pub data Request { purpose: Purpose }
+
+pub data RequestIndexes { holder: store.Index<Text> }
+
+pub RequestIndexes is store.Indexes<Text, Private<Request>> {
+  fn add_keys(edit self, _id: Text, request: Private<Request>) { @holder.add(request.owner) }
+}
 
 pub type State {
   // By user id. Show these to others, and not email addresses.
@@ -58,7 +70,9 @@ pub type State {
   // the past.
   ledgers: store.Table<(Text, Int), Ledger> = store.Table(),
   viewings: store.Table<Text, Viewing, store.InMemory, ViewingIndexes> = store.Table(),  // by id
-  requests: store.Table<Text, Private<Request>> = store.Table(),  // by viewing
+
+  // By the viewing's id.
+  requests: store.Table<Text, Private<Request>, store.InMemory, RequestIndexes> = store.Table(),
 }
 
 pub State is store.Tables

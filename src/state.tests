@@ -1,8 +1,6 @@
 // These tests break each rule on purpose. The mutations never do, so nothing else would notice if a
 // rule were weakened or removed.
 
-import time { Date }
-
 const allowance = Allowance { total: 500, set_aside: 200 }
 const cloth = Work { details: Details { title: "Cloth", number: "1" }, allowance }
 

@@ -1,0 +1,83 @@
+// Viewings, as each person may see them.
+import time { Date }
+import server/backend { Now, User }
+import ../share/hours { LocalTime, Slot }
+import ../share/light { Exposure, Kind }
+import ./account
+import ./state { permit, State, Viewer, Viewing }
+
+pub table Stage | label: Str {
+  reserved      | "Reserved"
+  under_way     | "Under way"
+  finished      | "Finished"
+}
+
+// Who asked for a viewing, and why.
+pub data Holder { name: Text, is_me: Bool, kind: Kind, purpose: Text }
+
+// `holder` is none if the user may not know.
+pub data ShownViewing {
+  key id: Text,
+  work_id: Text,
+  work_title: Text,
+  slot: Slot,
+  exposure: Exposure,
+  stage: Stage,
+  holder: Holder?,
+}
+
+fn stage_of(viewing: Viewing, now: LocalTime) -> Stage {
+  if viewing.slot.has_ended(now) { return :finished }
+  if viewing.slot.has_begun(now) { :under_way } else { :reserved }
+}
+
+fn holder_of(db: State, viewer: Viewer, id: Str, viewing: Viewing) -> Holder? {
+  (holder_id, request) = try db.request(viewer, id)
+  Holder {
+    name: account.name_of(db, holder_id),
+    is_me: viewer.is_person(holder_id),
+    kind: viewing.kind,
+    purpose: request.purpose,
+  }
+}
+
+fn shown(db: State, viewer: Viewer, now: LocalTime, id: Str, viewing: Viewing) -> ShownViewing {
+  ShownViewing {
+    id,
+    work_id: viewing.work_id,
+    work_title: db.title_of(viewer, viewing),
+    slot: viewing.slot,
+    exposure: viewing.exposure(),
+    stage: stage_of(viewing, now),
+    holder: holder_of(db, viewer, id, viewing),
+  }
+}
+
+fn in_order(db: State, viewer: Viewer, now: Moment, rows: [(Text, Viewing)]) -> List<ShownViewing> {
+  local = hours.local(now)
+  rows
+    .sorted_by(row => (row.1.slot.day.day_number(), row.1.slot.start))
+    .map(row => shown(db, viewer, local, row.0, row.1))
+}
+
+// Both days are included.
+export query between(
+  user: User,
+  now: Now,
+  db: State,
+  first: Date,
+  last: Date,
+) -> List<ShownViewing> {
+  viewer = permit(user, :browse)
+  in_order(db, viewer, now, db.viewings_between(viewer, first, last))
+}
+
+export query of_work(user: User, now: Now, db: State, work_id: Text) -> List<ShownViewing> {
+  viewer = permit(user, :browse)
+  in_order(db, viewer, now, db.viewings_of(viewer, work_id))
+}
+
+export query mine(user: User, now: Now, db: State) -> List<ShownViewing> {
+  viewer = permit(user, :browse)
+  in_order(db, viewer, now, db.own_viewings(viewer))
+}
