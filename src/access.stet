@@ -104,3 +104,31 @@ pub fn State.request(self, viewer: Viewer, id: Str) -> (Text, Request)? {
   if stored.owner != viewer.id and not viewer.may(:see_holders) { return none }
   (stored.owner, try stored.read(private_rows.read_as(stored.owner)))
 }
+
+// Returns a viewing with its request. One whose holder the viewer may not know is as good as
+// missing.
+pub fn State.open_viewing(self, viewer: Viewer, id: Str) -> (Viewing, Request) {
+  (some(viewing), some((_, request))) = (@viewings.get(id), @request(viewer, id))
+    else fail calls.not_found("There's no viewing here that you can open.")
+  (viewing, request)
+}
+
+// Returns none if the viewer may cancel it. The page offers its button by this too.
+pub fn State.refusal_to_cancel(
+  self,
+  viewer: Viewer,
+  id: Str,
+  viewing: Viewing,
+  now: LocalTime,
+) -> Text? {
+  if @requests.get(id)?.owner != viewer.id and not viewer.may(:conserve) {
+    return "Only its holder or a conservator can cancel a viewing."
+  }
+
+  if viewing.outcome is :cancelled { return "This viewing has already been cancelled." }
+  if viewing.slot.has_begun(now) {
+    return "This viewing has begun, so it can't be cancelled. A conservator can correct it afterwards."
+  }
+
+  none
+}

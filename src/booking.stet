@@ -5,7 +5,7 @@ import ../share/hours { Slot }
 import ../share/light { Lamp }
 import ./state { permit, Request, State, Viewing }
 
-pub type Purpose = state.Purpose
+pub type Remark = state.Remark
 
 export mutation reserve(
   user: User,
@@ -14,7 +14,7 @@ export mutation reserve(
   work_id: Text,
   slot: Slot,
   lamp: Lamp,
-  purpose: Purpose,
+  purpose: Remark,
 ) -> Text {
   viewer = permit(user, :reserve)
   kind = viewer.kind() else panic("everyone who may reserve has a kind")

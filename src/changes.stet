@@ -39,12 +39,31 @@ pub fn State.set_allowance(
 // ## Viewings
 
 pub fn State.add_viewing(edit self, viewer: Viewer, id: Str, viewing: Viewing, request: Request) {
-  @draw_light(viewing, viewing.exposure().light())
+  @draw_light(viewing, viewing.light())
   @viewings.insert(id, viewing)
   @requests.insert(id, Private(viewer.id, request))
 }
 
-// Takes light from the viewing's year, if there's that much left for its kind.
+pub fn State.amend_viewing(
+  edit self,
+  viewer: Viewer,
+  at: Moment,
+  id: Str,
+  outcome: Outcome,
+  reason: Remark,
+) {
+  viewing = @viewings.get(id) else fail calls.not_found()
+  (holder_id, request) = @request(viewer, id) else fail calls.not_found()
+  amended = Viewing { ..viewing, outcome }
+  @draw_light(viewing, amended.light() - viewing.light())
+  @viewings.put(id, amended)
+
+  history = request.history + [Amendment { at, by_id: viewer.id, outcome, reason }]
+  @requests.put(id, Private(holder_id, Request { ..request, history }))
+}
+
+// Takes light from the viewing's year, if there's that much left for its kind. A negative amount
+// gives light back.
 fn State.draw_light(edit self, viewing: Viewing, amount: Int) {
   year = viewing.slot.day.year
   var ledger = @ledger_of(viewing.work_id, year)

@@ -55,6 +55,19 @@ pub State is saved_state.Stored {
       same_reservations and same_holders,
     )
     proved require kept_record
+
+    only_own =
+      viewings.all_changes(before.viewings, (id, _, _) => requests.get(id)?.owner == tx.user_id)
+    kept_own =
+      tx.keeps_rule("only a conservator changes someone else's viewing", only_own or is_conservator)
+    proved require kept_own
+
+    only_beforehand = viewings.all_old_rows(before.viewings, was => not was.slot.has_begun(now))
+    kept_past = tx.keeps_rule(
+      "only a conservator changes a viewing that has begun",
+      only_beforehand or is_conservator,
+    )
+    proved require kept_past
   }
 
   // These are true of all the rows, so a new release also tests them on those that it starts with.
@@ -93,6 +106,7 @@ pub State is saved_state.Stored {
 
     one_at_a_time = viewings.all_changes(before.viewings, (id, _, made) => {
       viewing = made else return true
+      if viewing.outcome is not :as_reserved { return true }
       viewings
         .all_with_key(it => it.work, viewing.work_id)
         .to_list()
@@ -108,7 +122,7 @@ fn light_adds_up(before: State, after: State, kind: Kind) -> Bool {
   after.viewings.totals_match(
     before.viewings,
     key: viewing => (viewing.work_id, viewing.slot.day.year),
-    amount: viewing => if viewing.kind == kind { viewing.exposure().light() } else { 0 },
+    amount: viewing => if viewing.kind == kind { viewing.light() } else { 0 },
     totals: after.ledgers,
     totals_before: before.ledgers,
     total: ledger => if kind is :research { ledger.research } else { ledger.custodians },

@@ -6,7 +6,7 @@ part of state
 pub fn holder_makes_no_difference(
   edit db: State,
   user: User,
-  now: backend.Now,
+  now: Now,
   work_id: Text,
   first: Date,
   last: Date,

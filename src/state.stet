@@ -8,13 +8,13 @@ part secrecy
 import calls
 import time { Date }
 import unicode
-import server/backend { User }
+import server/backend { Now, User }
 import server/members
 import server/private_rows { Private }
 import server/saved_state
 import server/store
 import ../share/catalogue { Details }
-import ../share/hours { Slot }
+import ../share/hours { LocalTime, Slot }
 import ../share/light { Allowance, Exposure, Kind, Ledger, Lux }
 import ../share/wording
 import ./roles { Role }
@@ -35,25 +35,48 @@ pub WorkIndexes is store.Indexes<Text, Work> {
   }
 }
 
+pub type Outcome = as_reserved | cancelled
+
 // When a work is out, and under how much light. Nothing here says who asked for it.
-pub data Viewing { work_id: Text, slot: Slot, lux: Lux, kind: Kind }
+pub data Viewing {
+  work_id: Text,
+  slot: Slot,
+  lux: Lux,
+  kind: Kind,
+  outcome: Outcome = :as_reserved,
+}
 
 pub fn Viewing.exposure(self) -> Exposure { Exposure { minutes: @slot.minutes, lux: @lux } }
 
+// What it counts for in its year's ledger.
+pub fn Viewing.light(self) -> Int {
+  // The rules and the code both call this, so only this claim would notice a mistake in it.
+  claim result == match @outcome {
+    :as_reserved => @lux * @slot.minutes
+    :cancelled => 0
+  }
+
+  if @outcome is :cancelled { 0 } else { @exposure().light() }
+}
+
+// These leave out cancelled viewings.
 pub data ViewingIndexes { work: store.Index<Text>, day: store.Index<Date> }
 
 pub ViewingIndexes is store.Indexes<Text, Viewing> {
   fn add_keys(edit self, _id: Text, viewing: Viewing) {
+    if viewing.outcome is :cancelled { return }
     @work.add(viewing.work_id)
     @day.add(viewing.slot.day)
   }
 }
 
-pub type Purpose = Text where it.char_count() <= 500, "Keep this to 500 characters."
+pub type Remark = Text where it.char_count() <= 500, "Keep this to 500 characters."
+
+pub data Amendment { at: Moment, by_id: Text, outcome: Outcome, reason: Remark }
 
 // The part of a viewing that could tell who asked for it. Its row's owner is that person, the
 // viewing's holder.
-pub data Request { purpose: Purpose }
+pub data Request { purpose: Remark, history: List<Amendment> = [] }
 
 pub data RequestIndexes { holder: store.Index<Text> }
 

@@ -24,10 +24,7 @@ fn sample_state() -> State {
 // Saves a viewing, under its holder's id, with none of the usual checks.
 fn force(edit db: State, holder: Str, viewing: Viewing) {
   var ledger = db.ledger_of("cloth", 2027)
-  ledger.add(
-    viewing.kind,
-    viewing.exposure().light() - (db.viewings.get(holder)?.exposure().light() else 0),
-  )
+  ledger.add(viewing.kind, viewing.light() - (db.viewings.get(holder)?.light() else 0))
   db.ledgers.put(("cloth", 2027), ledger)
   db.viewings.put(holder, viewing)
   db.requests.put(holder, Private(holder, Request { purpose: "" }))
@@ -114,4 +111,21 @@ test "a year's light is the sum of its viewings'" {
 test "a work is never reserved twice at once" {
   expect broken_rule("bo", db => force(edit db, "bo", hour_from(9)))
     == "a work is never reserved twice at once"
+}
+
+fn cancel(edit db: State) {
+  force(edit db, "ann", Viewing { ..hour_from(9), outcome: :cancelled })
+}
+
+test "only a conservator changes someone else's viewing" {
+  expect broken_rule(each("ann", "conservator"), db => cancel(edit db)) is none
+  expect broken_rule(each("bo", "custodian"), db => cancel(edit db))
+    == "only a conservator changes someone else's viewing"
+}
+
+test "only a conservator changes a viewing that has begun" {
+  later = each("2027-03-02T08:00:00Z", "2031-01-01T00:00:00Z")
+  expect broken_rule("conservator", later, db => cancel(edit db)) is none
+  expect broken_rule("ann", later, db => cancel(edit db))
+    == "only a conservator changes a viewing that has begun"
 }

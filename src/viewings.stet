@@ -4,12 +4,13 @@ import server/backend { Now, User }
 import ../share/hours { LocalTime, Slot }
 import ../share/light { Exposure, Kind }
 import ./account
-import ./state { permit, State, Viewer, Viewing }
+import ./state { Outcome, permit, State, Viewer, Viewing }
 
 pub table Stage | label: Str {
   reserved      | "Reserved"
   under_way     | "Under way"
   finished      | "Finished"
+  cancelled     | "Cancelled"
 }
 
 // Who asked for a viewing, and why.
@@ -27,6 +28,7 @@ pub data ShownViewing {
 }
 
 fn stage_of(viewing: Viewing, now: LocalTime) -> Stage {
+  if viewing.outcome is :cancelled { return :cancelled }
   if viewing.slot.has_ended(now) { return :finished }
   if viewing.slot.has_begun(now) { :under_way } else { :reserved }
 }
@@ -77,7 +79,27 @@ export query of_work(user: User, now: Now, db: State, work_id: Text) -> List<Sho
   in_order(db, viewer, now, db.viewings_of(viewer, work_id))
 }
 
+// Only this list has cancelled viewings too.
 export query mine(user: User, now: Now, db: State) -> List<ShownViewing> {
   viewer = permit(user, :browse)
   in_order(db, viewer, now, db.own_viewings(viewer))
+}
+
+pub data ShownAmendment { at: LocalTime, by: Text, outcome: Outcome, reason: Text }
+
+pub data OpenViewing { viewing: ShownViewing, history: List<ShownAmendment>, may_cancel: Bool }
+
+export query one(user: User, now: Now, db: State, id: Text) -> OpenViewing {
+  (viewer, local) = (permit(user, :browse), hours.local(now))
+  (viewing, request) = db.open_viewing(viewer, id)
+  OpenViewing {
+    viewing: shown(db, viewer, local, id, viewing),
+    history: request.history.map(it => ShownAmendment {
+      at: hours.local(it.at),
+      by: account.name_of(db, it.by_id),
+      outcome: it.outcome,
+      reason: it.reason,
+    }),
+    may_cancel: db.refusal_to_cancel(viewer, id, viewing, local) is none,
+  }
 }
