@@ -132,3 +132,13 @@ pub fn State.refusal_to_cancel(
 
   none
 }
+
+pub fn Viewer.refusal_to_correct(self, viewing: Viewing, now: LocalTime) -> Text? {
+  if not @may(:conserve) { return "Only a conservator can correct a viewing." }
+  if viewing.outcome is :cancelled {
+    return "This viewing was cancelled, so there's nothing to correct."
+  }
+
+  if not viewing.slot.has_ended(now) { return "A viewing can be corrected once it has finished." }
+  none
+}

@@ -83,7 +83,11 @@ fn set_up_users(name: Str) -> Customer {
   Customer {
     people: [researcher],
     staff: [copy conservator],
-    staff_only: ["/_calls/people/*", "/_calls/works/* except /_calls/works/list /_calls/works/one"],
+    staff_only: [
+      "/_calls/amending/correct",
+      "/_calls/people/*",
+      "/_calls/works/* except /_calls/works/list /_calls/works/one",
+    ],
     refused: [(signed_out, "/_calls/account/me"), (newcomer, not_for_newcomers)],
     leavers: [(leaver, conservator.new_call(Server.people.set_disabled(leaver_id, true)))],
   }

@@ -1,9 +1,13 @@
+import calls { ExportCall }
 import tasks
 import server/scenarios { wait }
+import ../share/light { Allowance }
+import ./account { signed_in }
 import ./main { play }
 import ./people { invited }
-import ./scene { set_scene }
+import ./scene { Scene, set_scene }
 import ./viewings
+import ./works
 
 with scenarios
 
@@ -65,5 +69,91 @@ test "a viewing that has begun can't be cancelled to get its light back" {
     }
 
     expect scene.ledger().research == 50 * 60
+  })
+}
+
+// ## Corrections
+
+const as_reserved = Exposure { minutes: 60, lux: 50 }
+
+fn correcting(
+  id: Str,
+  minutes: Int,
+  lux: Int,
+  was: Exposure = as_reserved,
+) -> ExportCall<Exposure> {
+  Server.amending.correct(id, Edit.of(was, Exposure { minutes, lux }), "From the meter")
+}
+
+// Rita has had the cloth for an hour at 50 lux. Returns that viewing's id too.
+fn after_a_viewing() -> (Scene, Text) {
+  scene = set_scene()
+  id = scene.rita.send(scene.reserving("2027-03-01", 60, :low))
+  wait(2h)
+  (scene, id)
+}
+
+test "only a conservator corrects a finished viewing, up or down" {
+  play(() => {
+    (scene, id) = after_a_viewing()
+    for other in [scene.rita, scene.osaro] {
+      expect not other.send(Server.viewings.one(id)).may_correct
+      expect other.send(correcting(id, 0, 50)) fails e and e.kind is :forbidden
+    }
+
+    longer = scene.conservator.send(correcting(id, 72, 55))
+    expect scene.ledger().research == 66 * 60
+    expect scene.conservator.send(correcting(id, 0, 50)) fails e and e.code == "changed_elsewhere"
+    _ = scene.conservator.send(correcting(id, 0, 50, was: longer))
+    expect scene.ledger().research == 0
+    expect scene.rita.send(Server.viewings.one(id)).history.size == 2
+  })
+}
+
+test "a viewing isn't corrected before it ends, or if it was cancelled" {
+  play(() => {
+    scene = set_scene()
+    cancelled = scene.rita.send(scene.reserving("2027-03-01", 60, :low))
+    scene.rita.send(Server.amending.cancel(cancelled, ""))
+    id = scene.rita.send(scene.reserving("2027-03-01", 60, :low))
+    for _ in 0..2 {
+      expect scene.conservator.send(correcting(id, 5, 50)) fails e
+        and e.message.contains("once it has finished")
+      wait(1h)
+    }
+
+    expect scene.conservator.send(correcting(cancelled, 5, 50)) fails e
+      and e.message.contains("was cancelled")
+  })
+}
+
+test "research that overran isn't charged to the custodians, but needs a larger allowance" {
+  play(() => {
+    (scene, id) = after_a_viewing()
+    expect scene.conservator.send(correcting(id, 96, 200)) fails e
+      and e.message == "That takes 20 lux-hours more than research has left for 2027."
+    _ = scene.conservator.send(scene.allowing(Allowance { total: 520, set_aside: 200 }))
+    _ = scene.conservator.send(correcting(id, 96, 200))
+    expect scene.ledger().left_for(:research) == 0
+      and scene.ledger().left_for(:custodian) == 200 * 60
+  })
+}
+
+test "a new year starts afresh, and an old viewing is corrected against its own year" {
+  play(() => {
+    (last_year, id) = after_a_viewing()
+    scenarios.kill()
+    wait(24h * 310)
+    scenarios.start([])
+    scene = Scene { ..last_year, conservator: signed_in("admin") }
+    smaller = Allowance { total: 10, set_aside: 10 }
+    _ = scene.conservator.send(scene.allowing(smaller, 2028, is_onward: true))
+    expect scene.conservator.send(scene.allowing(none, 2027, is_onward: true)) fails e
+      and e.message.starts_with("2027 is over")
+
+    _ = scene.conservator.send(correcting(id, 120, 50))
+    years = scene.conservator.send(Server.works.one(scene.cloth)).years
+    expect years.map(it => (it.year, it.ledger.allowance?.total else 0, it.ledger.taken() / 60))
+      == [(2027, 500, 100), (2028, 10, 0), (2029, 10, 0)]
   })
 }

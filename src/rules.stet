@@ -104,9 +104,13 @@ pub State is saved_state.Stored {
     )
     proved require kept_totals
 
-    one_at_a_time = viewings.all_changes(before.viewings, (id, _, made) => {
+    // A viewing never moves, so only one that's new, or no longer cancelled, can meet another.
+    one_at_a_time = viewings.all_changes(before.viewings, (id, was, made) => {
       viewing = made else return true
-      if viewing.outcome is not :as_reserved { return true }
+      if viewing.outcome is :cancelled or (was is some(it) and it.outcome is not :cancelled) {
+        return true
+      }
+
       viewings
         .all_with_key(it => it.work, viewing.work_id)
         .to_list()

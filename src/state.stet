@@ -35,7 +35,7 @@ pub WorkIndexes is store.Indexes<Text, Work> {
   }
 }
 
-pub type Outcome = as_reserved | cancelled
+pub type Outcome = as_reserved | cancelled | corrected(Exposure)
 
 // When a work is out, and under how much light. Nothing here says who asked for it.
 pub data Viewing {
@@ -46,7 +46,11 @@ pub data Viewing {
   outcome: Outcome = :as_reserved,
 }
 
-pub fn Viewing.exposure(self) -> Exposure { Exposure { minutes: @slot.minutes, lux: @lux } }
+pub fn Viewing.reserved(self) -> Exposure { Exposure { minutes: @slot.minutes, lux: @lux } }
+
+pub fn Viewing.exposure(self) -> Exposure {
+  if @outcome is :corrected(actual) { actual } else { @reserved() }
+}
 
 // What it counts for in its year's ledger.
 pub fn Viewing.light(self) -> Int {
@@ -54,6 +58,7 @@ pub fn Viewing.light(self) -> Int {
   claim result == match @outcome {
     :as_reserved => @lux * @slot.minutes
     :cancelled => 0
+    :corrected(actual) => actual.lux * actual.minutes
   }
 
   if @outcome is :cancelled { 0 } else { @exposure().light() }

@@ -2,7 +2,7 @@
 import time { Date }
 import server/backend { Now, User }
 import ../share/hours { LocalTime, Slot }
-import ../share/light { Exposure, Kind }
+import ../share/light { Exposure, Kind, Ledger }
 import ./account
 import ./state { Outcome, permit, State, Viewer, Viewing }
 
@@ -10,6 +10,7 @@ pub table Stage | label: Str {
   reserved      | "Reserved"
   under_way     | "Under way"
   finished      | "Finished"
+  corrected     | "Corrected"
   cancelled     | "Cancelled"
 }
 
@@ -29,6 +30,7 @@ pub data ShownViewing {
 
 fn stage_of(viewing: Viewing, now: LocalTime) -> Stage {
   if viewing.outcome is :cancelled { return :cancelled }
+  if viewing.outcome is :corrected(_) { return :corrected }
   if viewing.slot.has_ended(now) { return :finished }
   if viewing.slot.has_begun(now) { :under_way } else { :reserved }
 }
@@ -87,19 +89,30 @@ export query mine(user: User, now: Now, db: State) -> List<ShownViewing> {
 
 pub data ShownAmendment { at: LocalTime, by: Text, outcome: Outcome, reason: Text }
 
-pub data OpenViewing { viewing: ShownViewing, history: List<ShownAmendment>, may_cancel: Bool }
+// `ledger` is that of the viewing's work and year.
+pub data OpenViewing {
+  viewing: ShownViewing,
+  reserved: Exposure,
+  history: List<ShownAmendment>,
+  ledger: Ledger,
+  may_cancel: Bool,
+  may_correct: Bool,
+}
 
 export query one(user: User, now: Now, db: State, id: Text) -> OpenViewing {
   (viewer, local) = (permit(user, :browse), hours.local(now))
   (viewing, request) = db.open_viewing(viewer, id)
   OpenViewing {
     viewing: shown(db, viewer, local, id, viewing),
+    reserved: viewing.reserved(),
     history: request.history.map(it => ShownAmendment {
       at: hours.local(it.at),
       by: account.name_of(db, it.by_id),
       outcome: it.outcome,
       reason: it.reason,
     }),
+    ledger: db.ledger(viewer, viewing.work_id, viewing.slot.day.year),
+    may_correct: viewer.refusal_to_correct(viewing, local) is none,
     may_cancel: db.refusal_to_cancel(viewer, id, viewing, local) is none,
   }
 }
