@@ -32,6 +32,8 @@ pub table Kind | label: Str {
 pub data Allowance { total: LuxHours, set_aside: LuxHours }
   where set_aside <= total, "The custodians' portion can't be more than the whole allowance."
 
+pub fn Allowance.open(self) -> Int { @total - @set_aside }
+
 // One work's light in one year, whether it's been used or only reserved. A work that light doesn't
 // harm has no allowance.
 pub data Ledger { allowance: Allowance?, research: Size = 0, custodians: Size = 0 }
@@ -57,6 +59,8 @@ pub fn Ledger.set_aside_left(self) -> Int {
   max(0, (@allowance?.set_aside else 0) * 60 - @custodians)
 }
 
+pub fn Ledger.open_left(self) -> Int { @left_for(:research) else 0 }
+
 pub fn Ledger.fits(self, kind: Kind, light: Int) -> Bool {
   light <= (@left_for(kind) else return true)
 }
@@ -68,6 +72,10 @@ pub fn Ledger.add(edit self, kind: Kind, light: Int) {
     :research => @research += light
   }
 }
+
+pub data LightYear { key year: Int, ledger: Ledger }
+
+pub fn ledger_in(years: [LightYear], year: Int) -> Ledger? { years.first_where(it => it.year == year)?.ledger }
 
 // The brief's two limits, in its own terms.
 spec fn is_within(allowance: Allowance, research: Int, custodians: Int) -> Bool {

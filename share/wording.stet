@@ -1,6 +1,6 @@
 // How amounts are written, on the page and in the server's refusals.
 import ./hours { Slot }
-import ./light { Exposure }
+import ./light { Allowance, Exposure }
 
 // Writes lux-minutes as a number of lux-hours. Two places are enough to show even one lux-minute.
 pub fn figure(lux_minutes: Int) -> Text {
@@ -34,3 +34,8 @@ expect clock(545) == "09:05"
 pub fn times(slot: Slot) -> Text { "{clock(slot.start)}–{clock(slot.end())}" }
 
 pub fn exposure(amount: Exposure) -> Text { "{length(amount.minutes)} at {amount.lux} lux" }
+
+pub fn allowance(limit: Allowance?) -> Text {
+  Allowance { total, set_aside } = limit else return "no limit"
+  "{lux_hours(total * 60)}, with {set_aside.with_commas()} set aside"
+}

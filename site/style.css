@@ -3,7 +3,35 @@
 /* The colours are those of the court's coral and brass. */
 @palette { color: #b23a22; gray: warm }
 
-:root { --font-heading: "Iowan Old Style", "Palatino Linotype", Palatino, Georgia, serif }
+:root {
+  --font-heading: "Iowan Old Style", "Palatino Linotype", Palatino, Georgia, serif;
+  --font-size: 15px;
+  --coral: light-dark(#b23a22, #e8735a);
+  --brass: light-dark(#d19f32, #e0b654);
+}
+
+h1 { font-size: 2rem; overflow-wrap: anywhere }
+h2 { font-size: 1.3rem }
+.brand { font-family: var(--font-heading); font-size: 1.2rem }
+
+/* Coral is the custodians' colour on every screen, and brass is that of research. */
+.custodian { --tone: var(--coral) }
+.research { --tone: var(--brass) }
+
+.legend { display: flex; flex-wrap: wrap; gap: .25rem 1rem; font-size: .85rem; color: var(--muted-foreground) }
+.legend span::before { content: ""; display: inline-block; width: .7em; height: .7em; margin-inline-end: .4em; border-radius: 50%; background: var(--tone, var(--accent)) }
+
+.with-aside { display: grid; gap: 2rem; align-items: start; grid-template-columns: minmax(0, 1fr) }
+.with-aside aside { --picture-shape: 4 / 3; --picture-radius: .75rem }
+@media (min-width: 56rem) { .with-aside { grid-template-columns: minmax(0, 1fr) 23rem } }
+
+.facts { display: block }
+.facts > div { display: flex; justify-content: space-between; gap: 1.5rem; padding-block: .55rem; border-top: 1px solid var(--border) }
+.facts dt { color: var(--muted-foreground) }
+.facts dd { margin: 0; text-align: end; overflow-wrap: anywhere }
+
+/* Words that someone typed, which keep their line breaks. */
+.typed { white-space: pre-line; overflow-wrap: anywhere }
 
 .me { display: flex; align-items: center; gap: .5rem; color: inherit; text-decoration: none; line-height: 1.2 }
 .me small { display: block; color: var(--muted-foreground) }

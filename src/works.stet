@@ -3,7 +3,7 @@ import calls { Edit }
 import server/backend { Now, Tx, User }
 import ../share/catalogue { Details }
 import ../share/hours
-import ../share/light { Allowance, Kind, Ledger }
+import ../share/light { Allowance, Kind, Ledger, LightYear }
 import ./state { permit, State, Work }
 
 // `ledger` is this year's.
@@ -21,8 +21,6 @@ export query list(user: User, now: Now, db: State) -> Catalogue {
 
   Catalogue { year, works, my_kind: viewer.kind(), may_conserve: viewer.may(:conserve) }
 }
-
-pub data LightYear { key year: Int, ledger: Ledger }
 
 pub data ShownWork {
   id: Text,

@@ -72,3 +72,43 @@ test "a newcomer sees the works once they're given a role" with test_tabs {
     expect becomes_true(15s, () => tab.texts(css("li h2")) == ["Court cloth"])
   })
 }
+
+test "each card says what's left for whoever is looking" with test_tabs {
+  play(() => {
+    scene = set_scene()
+    _ = scene.add_plaque()
+    _ = scene.rita.send(scene.reserving("2027-03-02", 45, :low))
+    _ = scene.osaro.send(scene.reserving("2027-03-03", 60, :dim))
+    _ = scene.osaro.send(scene.reserving("2028-03-03", 60, :bright))
+    (person, left) = each(
+      (scene.rita, "262.5 lux-hours left for research"),
+      (scene.osaro, "432.5 lux-hours left for custodians"),
+      (scene.conservator, "432.5 lux-hours left"),
+    )
+    tab = person.open_tab("/")
+    expect tab.texts(css(".light p")) == ["No limit on light", left]
+    tab.type("Search", "textile")
+    expect tab.texts(css("li h2")) == ["Court cloth"]
+    tab.type("Search", "drum")
+    expect tab.is_visible("No work matches “drum”.")
+  })
+}
+
+test "a work's screen draws each year's portions, and follows other people's bookings"
+    with test_tabs {
+  play(() => {
+    scene = set_scene()
+    tab = scene.conservator.open_tab("/works/{scene.cloth}")
+    _ = scene.rita.send(scene.reserving("2027-03-02", 60, :dim))
+    _ = scene.osaro.send(scene.reserving("2027-03-03", 60, :low))
+    _ = scene.osaro.send(scene.reserving("2028-03-03", 165, :medium))
+    scenarios.wait(15s)
+    expect tab.texts(css(".portions dd")) == ["150 of 200 left", "270 of 300 left"]
+    expect tab.texts(css(".totals dd"))
+      == ["500 lux-hours, with 200 set aside", "50 lux-hours", "30 lux-hours"]
+    expect tab.attribute(css(".set-aside .lit"), "style") == "width: 75%;"
+    expect tab.attribute(css(".open .lit"), "style") == "width: 90%;"
+    tab.click("2028")
+    expect tab.texts(css(".portions dd")) == ["0 of 200 left", "225 of 300 left"]
+  })
+}

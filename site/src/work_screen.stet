@@ -1,0 +1,69 @@
+// One work, and its light in each year.
+import widgets/tabs
+import ../../share/light { Ledger }
+import ../../share/wording
+import ../../src/works { ShownWork }
+import ./layout { Shell }
+import ./light_bar { LightBar, Portions }
+import ./picture { Picture }
+
+view WorkScreen(id: Text) at "/works/{id}" in Shell {
+  live work = await Server.works.one(id)
+  live details = @work.details
+
+  <title>{@details.title}</title>
+  <header>
+    <hgroup>
+      <h1>{@details.title}</h1>
+      <p>"{@details.material.label} · {@details.number}"</p>
+    </hgroup>
+  </header>
+  if @work.is_resting {
+    <p class="alert warning">"This work is resting, so it can't be reserved for now."</p>
+  }
+  <div class="with-aside">
+    <div class="stack">
+      <YearsOfLight work={@work}/>
+    </div>
+    <aside class="stack">
+      <Picture details={@details}/>
+      if not @details.about.is_blank() { <p class="typed">{@details.about}</p> }
+      <dl class="facts">
+        if not @details.made.is_blank() { <div><dt>"Made"</dt><dd>{@details.made}</dd></div> }
+        if not @details.returned_from.is_blank() {
+          <div><dt>"Returned from"</dt><dd>{@details.returned_from}</dd></div>
+        }
+      </dl>
+    </aside>
+  </div>
+}
+
+view YearsOfLight(work: ShownWork) {
+  var year = work.this_year
+
+  ledger = light.ledger_in(work.years, @year) else return
+  <section class="card stack" aria-label="Light">
+    <div class="row">
+      <h2>"Light"</h2>
+      <tabs.Tabs id="years" class="end" aria-label="Year" items={work.years.map(it => it.year)} selected={@year} on.select={@year = value}>
+        view label(shown) { "{shown}" }
+      </tabs.Tabs>
+    </div>
+    <tabs.Panel id="years" class="stack">
+      <LightBar ledger={ledger}/>
+      <Portions ledger={ledger}/>
+      <Totals ledger={ledger}/>
+      if ledger.allowance != work.usual_allowance {
+        <p class="muted">"This differs from the work's usual allowance: {wording.allowance(work.usual_allowance)}."</p>
+      }
+    </tabs.Panel>
+  </section>
+}
+
+view Totals(ledger: Ledger) {
+  <dl class="facts totals">
+    <div><dt>"Allowance for the year"</dt><dd>{wording.allowance(ledger.allowance)}</dd></div>
+    <div><dt>"Used or reserved by custodians"</dt><dd>{wording.lux_hours(ledger.custodians)}</dd></div>
+    <div><dt>"Used or reserved for research"</dt><dd>{wording.lux_hours(ledger.research)}</dd></div>
+  </dl>
+}
