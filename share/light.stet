@@ -75,7 +75,9 @@ pub fn Ledger.add(edit self, kind: Kind, light: Int) {
 
 pub data LightYear { key year: Int, ledger: Ledger }
 
-pub fn ledger_in(years: [LightYear], year: Int) -> Ledger? { years.first_where(it => it.year == year)?.ledger }
+pub fn ledger_in(years: [LightYear], year: Int) -> Ledger? {
+  years.first_where(it => it.year == year)?.ledger
+}
 
 // The brief's two limits, in its own terms.
 spec fn is_within(allowance: Allowance, research: Int, custodians: Int) -> Bool {

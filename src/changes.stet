@@ -13,6 +13,20 @@ pub fn State.save_work(edit self, _viewer: Viewer, id: Str, take work: Work) {
   @works.put(id, work)
 }
 
+pub fn State.remove_work(edit self, _viewer: Viewer, id: Str) {
+  if @viewings.count_by(it => it.ever, id) > 0 {
+    fail calls.invalid(
+      "This work has viewings on record, so it can't be removed. You can rest it instead."
+    )
+  }
+
+  for key in @ledgers.all().under(id).keys() {
+    if @ledgers.get(key)?.taken() == 0 { @ledgers.remove(key) }
+  }
+
+  @works.remove(id)
+}
+
 pub fn State.set_allowance(
   edit self,
   _viewer: Viewer,

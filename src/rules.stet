@@ -19,6 +19,13 @@ pub State is saved_state.Stored {
     kept_works = tx.keeps_rule("only a conservator changes a work", same_works or is_conservator)
     proved require kept_works
 
+    none_orphaned = works.all_changes(
+      before.works,
+      (id, _, made) => made is not none or viewings.count_by(it => it.ever, id) == 0,
+    )
+    kept_viewed_works = tx.keeps_rule("a work that has viewings isn't removed", none_orphaned)
+    proved require kept_viewed_works
+
     same_allowances = ledgers.all_changes(before.ledgers, (key, was, made) => {
       expected = if was is some(ledger) { ledger.allowance } else { works.get(key.0)?.allowance }
       made is some(changed) and changed.allowance == expected

@@ -64,11 +64,12 @@ pub fn Viewing.light(self) -> Int {
   if @outcome is :cancelled { 0 } else { @exposure().light() }
 }
 
-// These leave out cancelled viewings.
-pub data ViewingIndexes { work: store.Index<Text>, day: store.Index<Date> }
+// Only `ever`, which is by work, has the cancelled viewings.
+pub data ViewingIndexes { ever: store.Index<Text>, work: store.Index<Text>, day: store.Index<Date> }
 
 pub ViewingIndexes is store.Indexes<Text, Viewing> {
   fn add_keys(edit self, _id: Text, viewing: Viewing) {
+    @ever.add(viewing.work_id)
     if viewing.outcome is :cancelled { return }
     @work.add(viewing.work_id)
     @day.add(viewing.slot.day)

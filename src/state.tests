@@ -55,8 +55,15 @@ test "only a conservator sets someone else's name" {
 
 test "only a conservator changes a work" {
   (other, rule) = (each("ann", "custodian"), "only a conservator changes a work")
-  expect broken_rule("conservator", db => db.works.remove("cloth")) is none
+  resting = Work { ..cloth, is_resting: true }
+  expect broken_rule("conservator", db => db.works.put("cloth", resting)) is none
+  expect broken_rule(other, db => db.works.put("cloth", resting)) == rule
   expect broken_rule(other, db => db.works.remove("cloth")) == rule
+}
+
+test "a work that has viewings isn't removed" {
+  expect broken_rule("conservator", db => db.works.remove("cloth"))
+    == "a work that has viewings isn't removed"
 }
 
 test "only a conservator sets an allowance" {

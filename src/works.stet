@@ -75,6 +75,10 @@ export mutation set_resting(user: User, edit db: State, id: Text, is_resting: Bo
   db.save_work(viewer, id, Work { ..db.work(viewer, id), is_resting })
 }
 
+export mutation remove(user: User, edit db: State, id: Text) {
+  db.remove_work(permit(user, :conserve), id)
+}
+
 export mutation set_allowance(
   user: User,
   now: Now,

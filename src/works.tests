@@ -4,6 +4,7 @@ import ./account { join_by_form }
 import ./main { play }
 import ./people { id_of }
 import ./scene { cloth_allowance, cloth_details, set_scene }
+import ./amending
 
 with scenarios
 
@@ -18,6 +19,7 @@ test "only a conservator lists or changes a work" {
         and e.kind is :forbidden
       expect member.send(Server.works.set_resting(scene.cloth, true)) fails e
         and e.kind is :forbidden
+      expect member.send(Server.works.remove(scene.cloth)) fails e and e.kind is :forbidden
       expect member.send(scene.allowing(none)) fails e and e.kind is :forbidden
       expect member.send(Server.works.list()).works.map(work => work.details) == [cloth_details]
     }
@@ -111,4 +113,70 @@ test "a work's screen draws each year's portions, and follows other people's boo
     tab.click("2028")
     expect tab.texts(css(".portions dd")) == ["0 of 200 left", "225 of 300 left"]
   })
+}
+
+test "a conservator lists a work, is told of a mistake, and then changes it" with test_tabs {
+  play(() => {
+    tab = set_scene().conservator.open_tab("/")
+    tab.click("List a work")
+    tab.type("Title", "Fan")
+    tab.type("Catalogue number", "BC-7")
+    tab.type("Yearly allowance, in lux-hours", "400")
+    tab.type("Of that, set aside for custodians", "401")
+    tab.click("List this work")
+    expect tab.is_visible("The custodians' portion can't be more than the whole allowance.")
+    tab.type("Of that, set aside for custodians", "125")
+    expect tab.is_visible(
+      "At 50 lux, that's 2 h 30 min for custodians alone, and 5 h 30 min open to all."
+    )
+    tab.click("List this work")
+    expect tab.texts(css(".portions dd")) == ["125 of 125 left", "275 of 275 left"]
+
+    tab.click("Change allowance")
+    tab.click("Light harms this work")
+    tab.click("Save")
+    expect tab.texts(css(".totals dd"))[0] == "no limit"
+    expect tab.is_visible(
+      "This differs from the work's usual allowance: 400 lux-hours, with 125 set aside."
+    )
+
+    tab.click("Change allowance")
+    tab.click("Light harms this work")
+    tab.type("Yearly allowance, in lux-hours", "90")
+    tab.type("Of that, set aside for custodians", "30")
+    tab.click("Use this for every later year too")
+    tab.click("Save")
+    tab.click("2028")
+    expect tab.texts(css(".portions dd")) == ["30 of 30 left", "60 of 60 left"]
+
+    manage(tab, "Edit details")
+    tab.type("Title", "Chief's fan")
+    tab.click("Save")
+    expect tab.texts(css("h1")) == ["Chief's fan"]
+  })
+}
+
+test "a work is removed only if it has never been reserved, but can be rested" with test_tabs {
+  play(() => {
+    scene = set_scene()
+    scene.rita.send(
+      Server.amending.cancel(scene.rita.send(scene.reserving("2027-03-02", 60, :dim)), "")
+    )
+    tab = scene.conservator.open_tab("/works/{scene.add_plaque()}")
+    manage(tab, "Remove from the catalogue")
+    tab.click("Remove")
+    expect tab.texts(css("li h2")) == ["Court cloth"]
+
+    tab.click("Court cloth")
+    manage(tab, "Remove from the catalogue")
+    tab.click("Remove")
+    expect tab.has_text(css("body"), "You can rest it instead.")
+    manage(tab, "Rest this work")
+    expect tab.is_visible("This work is resting, so it can't be reserved for now.")
+  })
+}
+
+fn manage(tab: test_tabs.BrowserTab, choice: Str) {
+  tab.click("Manage")
+  tab.click(choice)
 }

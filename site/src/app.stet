@@ -7,6 +7,7 @@ import ./account_screen
 import ./people_screen
 import ./reset_screens
 import ./sign_in { SignInForm }
+import ./work_forms
 import ./work_screen
 import ./works_screen
 

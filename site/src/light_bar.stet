@@ -12,8 +12,18 @@ pub view LightBar(ledger: Ledger, after: Ledger? = none) {
     role="img"
     aria-label="{figure(ledger.set_aside_left())} lux-hours left for custodians alone, and {figure(ledger.open_left())} open to all"
   >
-    <Portion name="set-aside" size={allowance.set_aside * 60} left={ledger.set_aside_left()} left_after={planned.set_aside_left()}/>
-    <Portion name="open" size={allowance.open() * 60} left={ledger.open_left()} left_after={planned.open_left()}/>
+    <Portion
+      name="set-aside"
+      size={allowance.set_aside * 60}
+      left={ledger.set_aside_left()}
+      left_after={planned.set_aside_left()}
+    />
+    <Portion
+      name="open"
+      size={allowance.open() * 60}
+      left={ledger.open_left()}
+      left_after={planned.open_left()}
+    />
   </div>
 }
 
@@ -35,11 +45,16 @@ pub view Portions(ledger: Ledger) {
   <dl class="portions">
     <div class="set-aside">
       <dt>"Custodians' portion"</dt>
-      <dd><strong>{figure(ledger.set_aside_left())}</strong>" of {allowance.set_aside.with_commas()} left"</dd>
+      <dd>
+        <strong>{figure(ledger.set_aside_left())}</strong>
+        " of {allowance.set_aside.with_commas()} left"
+      </dd>
     </div>
     <div class="open">
       <dt>"Open portion"</dt>
-      <dd><strong>{figure(ledger.open_left())}</strong>" of {allowance.open().with_commas()} left"</dd>
+      <dd>
+        <strong>{figure(ledger.open_left())}</strong>" of {allowance.open().with_commas()} left"
+      </dd>
     </div>
   </dl>
 }

@@ -6,6 +6,8 @@ import ../../src/works { ShownWork }
 import ./layout { Shell }
 import ./light_bar { LightBar, Portions }
 import ./picture { Picture }
+import ./work_forms { AllowanceDialog }
+import ./work_menu { WorkMenu }
 
 view WorkScreen(id: Text) at "/works/{id}" in Shell {
   live work = await Server.works.one(id)
@@ -17,6 +19,7 @@ view WorkScreen(id: Text) at "/works/{id}" in Shell {
       <h1>{@details.title}</h1>
       <p>"{@details.material.label} · {@details.number}"</p>
     </hgroup>
+    if @work.may_conserve { <WorkMenu work={@work}/> }
   </header>
   if @work.is_resting {
     <p class="alert warning">"This work is resting, so it can't be reserved for now."</p>
@@ -40,12 +43,21 @@ view WorkScreen(id: Text) at "/works/{id}" in Shell {
 
 view YearsOfLight(work: ShownWork) {
   var year = work.this_year
+  var is_editing = false
 
   ledger = light.ledger_in(work.years, @year) else return
+
   <section class="card stack" aria-label="Light">
     <div class="row">
       <h2>"Light"</h2>
-      <tabs.Tabs id="years" class="end" aria-label="Year" items={work.years.map(it => it.year)} selected={@year} on.select={@year = value}>
+      <tabs.Tabs
+        id="years"
+        class="end"
+        aria-label="Year"
+        items={work.years.map(it => it.year)}
+        selected={@year}
+        on.select={@year = value}
+      >
         view label(shown) { "{shown}" }
       </tabs.Tabs>
     </div>
@@ -54,16 +66,31 @@ view YearsOfLight(work: ShownWork) {
       <Portions ledger={ledger}/>
       <Totals ledger={ledger}/>
       if ledger.allowance != work.usual_allowance {
-        <p class="muted">"This differs from the work's usual allowance: {wording.allowance(work.usual_allowance)}."</p>
+        <p class="muted">
+          "This differs from the work's usual allowance: {wording.allowance(work.usual_allowance)}."
+        </p>
+      }
+      if work.may_conserve {
+        <div><button on.click={@is_editing = true}>"Change allowance"</button></div>
       }
     </tabs.Panel>
+    if @is_editing {
+      <AllowanceDialog
+        work={work}
+        year={@year}
+        allowance={ledger.allowance}
+        on.close={@is_editing = false}
+      />
+    }
   </section>
 }
 
 view Totals(ledger: Ledger) {
   <dl class="facts totals">
     <div><dt>"Allowance for the year"</dt><dd>{wording.allowance(ledger.allowance)}</dd></div>
-    <div><dt>"Used or reserved by custodians"</dt><dd>{wording.lux_hours(ledger.custodians)}</dd></div>
+    <div>
+      <dt>"Used or reserved by custodians"</dt><dd>{wording.lux_hours(ledger.custodians)}</dd>
+    </div>
     <div><dt>"Used or reserved for research"</dt><dd>{wording.lux_hours(ledger.research)}</dd></div>
   </dl>
 }

@@ -20,13 +20,25 @@ view WorksScreen(edit search: Text = "") at "/" in Shell {
       <h1>"Returned works"</h1>
       <p>"Home in Benin City, with the light that each has left for {@listed.year}."</p>
     </hgroup>
+    if @listed.may_conserve {
+      <a class="button primary" href="/new-work"><Icon name={icons.plus}/>"List a work"</a>
+    }
   </header>
   if @listed.works.is_empty() {
     <div class="empty"><p>"No works have been listed yet."</p></div>
   } else {
     <div class="row">
-      <input type="search" aria-label="Search" placeholder="Title, number, material or museum" value={edit @search}/>
-      <p class="legend end"><span class="custodian">"Custodians' portion"</span><span class="research">"Open portion"</span><span>"Taken"</span></p>
+      <input
+        type="search"
+        aria-label="Search"
+        placeholder="Title, number, material or museum"
+        value={edit @search}
+      />
+      <p class="legend end">
+        <span class="custodian">"Custodians' portion"</span>
+        <span class="research">"Open portion"</span>
+        <span>"Taken"</span>
+      </p>
     </div>
     if @found.is_empty() { <p class="empty">"No work matches “{@search}”."</p> }
     <ul class="works">
@@ -67,7 +79,7 @@ view WorkCard(work: ListedWork, my_kind: Kind?) {
 }
 
 table whose(kind: Kind?) -> Str {
-  some(:research) => " for research"
+  some(:research)  => " for research"
   some(:custodian) => " for custodians"
-  none => ""
+  none             => ""
 }
