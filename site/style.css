@@ -25,6 +25,8 @@ h2 { font-size: 1.3rem }
 .with-aside aside { --picture-shape: 4 / 3; --picture-radius: .75rem }
 @media (min-width: 56rem) { .with-aside { grid-template-columns: minmax(0, 1fr) 23rem } }
 
+.amount { font: 600 2rem/1.2 var(--font-heading) }
+
 .fields { display: grid; grid-template-columns: repeat(auto-fit, minmax(9rem, 1fr)); gap: 1rem; align-items: start }
 
 .facts { display: block }

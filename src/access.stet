@@ -58,9 +58,10 @@ pub fn State.ledger(self, _viewer: Viewer, work_id: Str, year: Int) -> Ledger {
 }
 
 // The past years that are on record, and then this year and next.
-pub fn State.years(self, _viewer: Viewer, work_id: Str, this_year: Int) -> List<Int> {
+pub fn State.years(self, _viewer: Viewer, work_id: Str, this_year: Int) -> List<LightYear> {
   recorded = @ledgers.all().under(work_id).keys().map(key => key.1)
-  recorded.filter(year => year < this_year) + [this_year, this_year + 1]
+  shown = recorded.filter(year => year < this_year) + [this_year, this_year + 1]
+  shown.map(year => LightYear { year, ledger: @ledger_of(work_id, year) })
 }
 
 // ## Viewings

@@ -1,11 +1,25 @@
 // Reserving a viewing.
 import calls
-import server/backend { Tx, User }
-import ../share/hours { Slot }
-import ../share/light { Lamp }
-import ./state { permit, Request, State, Viewing }
+import server/backend { Now, Tx, User }
+import ../share/hours { LocalTime, Slot }
+import ../share/light { Kind, Lamp, LightYear }
+import ./state { permit, Request, State, Viewer, Viewing }
 
 pub type Remark = state.Remark
+
+// All that the page needs to preview a viewing.
+pub data Plan { title: Text, kind: Kind, now: LocalTime, years: List<LightYear>, taken: List<Slot> }
+
+export query plan(user: User, now: Now, db: State, work_id: Text) -> Plan {
+  (viewer, local) = (permit(user, :reserve), hours.local(now))
+  Plan {
+    title: db.work(viewer, work_id).details.title,
+    kind: kind_to_reserve(db, viewer, work_id),
+    now: local,
+    years: db.years(viewer, work_id, local.day.year),
+    taken: db.taken_slots(viewer, work_id).filter(slot => slot.day >= local.day),
+  }
+}
 
 export mutation reserve(
   user: User,
@@ -17,11 +31,7 @@ export mutation reserve(
   purpose: Remark,
 ) -> Text {
   viewer = permit(user, :reserve)
-  kind = viewer.kind() else panic("everyone who may reserve has a kind")
-  if db.work(viewer, work_id).is_resting {
-    fail calls.invalid("This work is resting, so it can't be reserved for now.")
-  }
-
+  kind = kind_to_reserve(db, viewer, work_id)
   if slot.obstacle(hours.local(tx.now), db.taken_slots(viewer, work_id)) is some(obstacle) {
     fail calls.invalid(obstacle.message)
   }
@@ -29,4 +39,13 @@ export mutation reserve(
   id = tx.new_id()
   db.add_viewing(viewer, id, Viewing { work_id, slot, lux: lamp.lux, kind }, Request { purpose })
   id
+}
+
+// Refuses a work that's resting.
+fn kind_to_reserve(db: State, viewer: Viewer, work_id: Str) -> Kind {
+  if db.work(viewer, work_id).is_resting {
+    fail calls.forbidden("This work is resting, so it can't be reserved for now.")
+  }
+
+  viewer.kind() else panic("everyone who may reserve has a kind")
 }

@@ -1,5 +1,6 @@
 import tasks
-import server/scenarios { kill, start }
+import test_tabs { BrowserTab, css }
+import server/scenarios { kill, start, wait }
 import ../share/light { Allowance }
 import ./account { joined }
 import ./main { play }
@@ -117,5 +118,79 @@ test "a reservation takes its light once, through a crash, a failing disk or a r
     kill()
     start([])
     expect same_call.send(reserving) == id and scene.ledger().research == 50 * 60
+  })
+}
+
+// ## Through the page
+
+fn verdict(tab: BrowserTab) -> Text { tab.texts(css(".verdict")).join("") }
+
+test "the page shows what a viewing would use, and the longest under dimmer light" with test_tabs {
+  play(() => {
+    scene = set_scene()
+    _ = scene.rita.send(scene.reserving("2027-03-09", 120, :medium))
+    _ = scene.osaro.send(
+      Server.booking.reserve(scene.cloth, slot_at("2027-03-02", 13, 30), :dim, "")
+    )
+    tab = scene.rita.open_tab("/works/{scene.cloth}")
+    tab.click("Reserve a viewing")
+    expect verdict(tab) == "It fits, and would leave 50 lux-hours open to you in 2027."
+
+    tab.type("Length", "2 h 30 min")
+    tab.click("Medium, 100 lux")
+    expect tab.texts(css(".amount")) == ["250 lux-hours"]
+    expect tab.texts(css(".cost"))
+      == ["75 lux-hours", "125 lux-hours", "250 lux-hours", "500 lux-hours"]
+    expect verdict(tab) == "It won't fit. That's more than the 100 lux-hours open to you in 2027."
+    expect tab.is_disabled("Reserve")
+
+    // The light would last 3 h 15 min at 30 lux, but Osaro comes at 13:00.
+    expect tab.texts(css(".offers strong")) == ["1 h at 100 lux", "2 h at 50 lux", "3 h at 30 lux"]
+    tab.click("Take 2 h 30 min at 30 lux")
+    expect tab.attribute(css(".open .planned"), "style") == "width: 25%;"
+    tab.set_network(each(:ok, :lost_reply(1)))
+    tab.click("Reserve")
+    wait(45s)
+    expect scene.ledger().research == 275 * 60 and tab.address().starts_with("/viewings/")
+  })
+}
+
+test "when research has no light left, custodians and next year still do" with test_tabs {
+  play(() => {
+    scene = set_scene()
+    _ = scene.rita.send(scene.reserving("2027-03-09", 180, :medium))
+    tab = scene.rita.open_tab("/works/{scene.cloth}/reserve")
+    expect tab.has_text(css("form"), "There isn't enough for even 15 minutes")
+    tab.type("Day", "2028-01-04")
+    expect verdict(tab) == "It fits, and would leave 250 lux-hours open to you in 2028."
+    expect verdict(scene.osaro.open_tab("/works/{scene.cloth}/reserve"))
+      == "It fits, and would leave 150 lux-hours open to you in 2027."
+  })
+}
+
+test "the page draws the times that are taken, and won't offer them" with test_tabs {
+  play(() => {
+    scene = set_scene()
+    _ = scene.osaro.send(scene.reserving("2027-03-02", 90, :dim))
+    tab = scene.rita.open_tab("/works/{scene.cloth}/reserve")
+    tab.type("Start, Benin City time", "10:15")
+    expect tab.is_visible("Already taken that day: 11:00–12:30")
+    expect tab.count(css(".taken")) == 6 and tab.count(css(".wanted")) == 4
+    expect tab.attribute(css(".taken.wanted"), "title") == "Start at 11:00"
+    expect verdict(tab) == "The work is already reserved for part of that time."
+      and tab.is_disabled("Reserve")
+  })
+}
+
+test "someone who is overtaken for the last light is told, and offered what's left" with test_tabs {
+  play(() => {
+    (scene, (ann, _)) = (set_scene(), invited("ann"))
+    tab = scene.rita.open_tab("/works/{scene.cloth}/reserve")
+    tab.set_network(:late_request(2s))
+    tab.click("Reserve")
+    _ = ann.send(scene.reserving("2027-03-09", 165, :medium))
+    wait(15s)
+    expect tab.is_visible("That takes 25 lux-hours more than research has left for 2027.")
+    expect tab.texts(css(".offers strong")) == ["30 min at 50 lux", "45 min at 30 lux"]
   })
 }

@@ -15,7 +15,7 @@ import server/saved_state
 import server/store
 import ../share/catalogue { Details }
 import ../share/hours { LocalTime, Slot }
-import ../share/light { Allowance, Exposure, Kind, Ledger, Lux }
+import ../share/light { Allowance, Exposure, Kind, Ledger, LightYear, Lux }
 import ../share/wording
 import ./roles { Role }
 import ./viewings

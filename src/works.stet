@@ -42,8 +42,7 @@ export query one(user: User, now: Now, db: State, id: Text) -> ShownWork {
     is_resting: work.is_resting,
     usual_allowance: work.allowance,
     this_year,
-    years: db.years(viewer, id, this_year)
-      .map(year => LightYear { year, ledger: db.ledger(viewer, id, year) }),
+    years: db.years(viewer, id, this_year),
     my_kind: viewer.kind(),
     may_conserve: viewer.may(:conserve),
   }
@@ -90,7 +89,7 @@ export mutation set_allowance(
 ) -> Allowance? {
   (viewer, local) = (permit(user, :conserve), hours.local(now))
   work = db.work(viewer, id)
-  if not db.years(viewer, id, local.day.year).has(year) {
+  if not db.years(viewer, id, local.day.year).any(it => it.year == year) {
     fail calls.invalid("Choose this year, next year, or an earlier one that's on record.")
   }
 

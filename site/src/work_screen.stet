@@ -20,6 +20,9 @@ view WorkScreen(id: Text) at "/works/{id}" in Shell {
       <p>"{@details.material.label} · {@details.number}"</p>
     </hgroup>
     if @work.may_conserve { <WorkMenu work={@work}/> }
+    if @work.my_kind is not none and not @work.is_resting {
+      <a class="button primary" href="/works/{id}/reserve">"Reserve a viewing"</a>
+    }
   </header>
   if @work.is_resting {
     <p class="alert warning">"This work is resting, so it can't be reserved for now."</p>

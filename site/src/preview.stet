@@ -1,0 +1,89 @@
+// What a viewing would use, and what could be had in its place if it won't fit.
+import ../../share/hours { Length, Slot }
+import ../../share/light { Kind, Lamp, Ledger }
+import ../../share/offers { Limits }
+import ../../share/wording { lux_hours }
+import ../../src/booking { Plan }
+import ./light_bar { LightBar, Portions }
+
+pub view Preview(plan: Plan, slot: Slot, lamp: Lamp, on.choose: (Lamp, Length)) {
+  amount = slot.minutes * lamp.lux
+
+  <div>
+    <p class="muted">"{wording.length(slot.minutes)} at {lamp.lux} lux would use"</p>
+    <output class="amount">{lux_hours(amount)}</output>
+  </div>
+
+  if slot.obstacle(plan.now, plan.taken) is some(obstacle) {
+    <p class="alert warning verdict" role="status">{obstacle.message}</p>
+    <button class="primary" disabled>"Reserve"</button>
+    return
+  }
+
+  ledger = light.ledger_in(plan.years, slot.day.year) else return
+  fits = ledger.fits(plan.kind, amount)
+
+  <LightBar
+    ledger={ledger}
+    after={if fits { with_viewing(ledger, plan.kind, amount) } else { none }}
+  />
+  <Portions ledger={ledger}/>
+  <p class="alert verdict" class.warning={not fits} role="status">
+    {verdict(ledger.left_for(plan.kind), amount, slot.day.year)}
+  </p>
+  if not fits {
+    <Offers
+      limits={Limits { ledger, kind: plan.kind, taken: plan.taken }}
+      slot={slot}
+      lamp={lamp}
+      on.choose={on.choose(value)}
+    />
+  }
+  <button class="primary" disabled={not fits}>"Reserve"</button>
+}
+
+fn with_viewing(take ledger: Ledger, kind: Kind, amount: Int) -> Ledger {
+  ledger.add(kind, amount)
+  ledger
+}
+
+fn verdict(available: Int?, amount: Int, year: Int) -> Text {
+  left = available else return "This work has no limit on light."
+  if amount <= left {
+    "It fits, and would leave {lux_hours(left - amount)} open to you in {year}."
+  } else {
+    "It won't fit. That's more than the {lux_hours(left)} open to you in {year}."
+  }
+}
+
+view Offers(limits: Limits, slot: Slot, lamp: Lamp, on.choose: (Lamp, Length)) {
+  live found = limits.offers(slot, lamp)
+
+  if @found.is_empty() {
+    <p>
+      "There isn't enough for even 15 minutes under the dimmest lamp. Each year has its own allowance."
+    </p>
+    return
+  }
+  <h3>"The longest you could have from {wording.clock(slot.start)}"</h3>
+  <ul class="list offers">
+    for offer in @found {
+      // Light that isn't needed is better left unused.
+      minutes: Length = min(offer.longest, slot.minutes)
+      <li>
+        <div>
+          <strong>"{wording.length(offer.longest)} at {offer.lamp.lux} lux"</strong>
+          <small>"{offer.lamp.label} lamp, {lux_hours(offer.longest * offer.lamp.lux)}"</small>
+        </div>
+        <button
+          type="button"
+          class="small"
+          aria-label="Take {wording.length(minutes)} at {offer.lamp.lux} lux"
+          on.click={on.choose((offer.lamp, minutes))}
+        >
+          "Take {wording.length(minutes)}"
+        </button>
+      </li>
+    }
+  </ul>
+}
