@@ -17,6 +17,7 @@ h2 { font-size: 1.3rem }
 /* Coral is the custodians' colour on every screen, and brass is that of research. */
 .custodian { --tone: var(--coral) }
 .research { --tone: var(--brass) }
+.unnamed { --tone: var(--input) }
 
 .legend { display: flex; flex-wrap: wrap; gap: .25rem 1rem; font-size: .85rem; color: var(--muted-foreground) }
 .legend span::before { content: ""; display: inline-block; width: .7em; height: .7em; margin-inline-end: .4em; border-radius: 50%; background: var(--tone, var(--accent)) }

@@ -1,5 +1,6 @@
 import calls { ExportCall }
 import tasks
+import test_tabs { css }
 import server/scenarios { wait }
 import ../share/light { Allowance }
 import ./account { signed_in }
@@ -155,5 +156,50 @@ test "a new year starts afresh, and an old viewing is corrected against its own 
     years = scene.conservator.send(Server.works.one(scene.cloth)).years
     expect years.map(it => (it.year, it.ledger.allowance?.total else 0, it.ledger.taken() / 60))
       == [(2027, 500, 100), (2028, 10, 0), (2029, 10, 0)]
+  })
+}
+
+// ## Through the page
+
+test "a researcher finds their viewing and cancels it" with test_tabs {
+  play(() => {
+    scene = set_scene()
+    _ = scene.rita.send(scene.reserving("2027-03-02", 90, :low, "Dyes"))
+    tab = scene.rita.open_tab("/viewings")
+    tab.click("Court cloth")
+    expect tab.texts(css("dd"))
+      == ["11:00–12:30", "rita (research)", "Dyes", "1 h 30 min at 50 lux", "75 lux-hours"]
+    tab.type("Reason, if you wish", "No flight")
+    tab.click("Cancel this viewing")
+    tab.click("Yes, cancel it")
+    expect tab.texts(css("dd")).last() == "None" and tab.is_visible("No flight")
+    tab.click("My viewings")
+    expect tab.is_visible("Nothing is reserved.")
+      and tab.texts(css(".past .badge")) == ["Cancelled"]
+  })
+}
+
+test "a conservator sees what a correction would do, and the holder sees what it did"
+    with test_tabs {
+  play(() => {
+    (scene, id) = after_a_viewing()
+    tab = scene.conservator.open_tab("/viewings/{id}")
+    tab.type("Minutes", "390")
+    expect tab.has_text(css(".effect"), "That's 25 lux-hours over.")
+    tab.type("Minutes", "48")
+    expect tab.is_visible("That gives back 10 lux-hours.")
+    tab.type("Lux", "100")
+    expect tab.is_visible("That takes 30 lux-hours more.")
+    tab.type("Reason", " ")
+    tab.click("Save correction")
+    expect tab.is_visible("Say why, for the record.")
+    tab.type("Reason", "The lamp was turned up")
+    tab.click("Save correction")
+    expect tab.value("Minutes") == "48" and tab.value("Reason") == ""
+
+    ritas = scene.rita.open_tab("/viewings/{id}")
+    expect ritas.texts(css("dd"))[2..] == ["1 h at 50 lux", "80 lux-hours"]
+    expect ritas.texts(css(".history strong")) == ["Corrected to 48 min at 100 lux"]
+    expect ritas.count(css("form")) == 0
   })
 }

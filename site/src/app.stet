@@ -4,10 +4,12 @@ import calls { CallError }
 import site
 import ./layout { Layout }
 import ./account_screen
+import ./my_viewings_screen
 import ./people_screen
 import ./reserve_screen
 import ./reset_screens
 import ./sign_in { SignInForm }
+import ./viewing_screen
 import ./work_forms
 import ./work_screen
 import ./works_screen

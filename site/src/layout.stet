@@ -37,6 +37,11 @@ pub view Shell(children: view()) in Layout {
         <a href="/" aria-current={if @section == "works" { "page" }}>
           <Icon name={icons.landmark}/>"Works"
         </a>
+        if @me.may.has(:reserve) {
+          <a href="/viewings" aria-current={if @section == "viewings" { "page" }}>
+            <Icon name={icons.ticket}/>"My viewings"
+          </a>
+        }
         if @me.may.has(:conserve) {
           <a href="/people" aria-current={if @section == "people" { "page" }}>
             <Icon name={icons.users}/>"People"

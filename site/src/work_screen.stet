@@ -2,15 +2,18 @@
 import widgets/tabs
 import ../../share/light { Ledger }
 import ../../share/wording
+import ../../src/viewings
 import ../../src/works { ShownWork }
 import ./layout { Shell }
 import ./light_bar { LightBar, Portions }
 import ./picture { Picture }
+import ./viewing_list { ComingAndPast }
 import ./work_forms { AllowanceDialog }
 import ./work_menu { WorkMenu }
 
 view WorkScreen(id: Text) at "/works/{id}" in Shell {
   live work = await Server.works.one(id)
+  live listed = await Server.viewings.of_work(id)
   live details = @work.details
 
   <title>{@details.title}</title>
@@ -30,6 +33,7 @@ view WorkScreen(id: Text) at "/works/{id}" in Shell {
   <div class="with-aside">
     <div class="stack">
       <YearsOfLight work={@work}/>
+      <ComingAndPast all={@listed} names_work={false}/>
     </div>
     <aside class="stack">
       <Picture details={@details}/>

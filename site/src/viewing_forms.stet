@@ -1,0 +1,78 @@
+// The forms that cancel a viewing and correct one.
+import editing { Draft }
+import widgets/dialog
+import ../../share/light { Ledger }
+import ../../share/wording { lux_hours }
+import ../../src/amending
+import ../../src/viewings { ShownViewing }
+import ./layout { Field }
+
+pub view CancelForm(viewing: ShownViewing) {
+  action cancel(reason: amending.Remark) {
+    skip if running
+
+    if await dialog.confirm(
+      "Cancel this viewing?",
+      accept: "Yes, cancel it",
+      decline: "Keep it",
+      is_destructive: true,
+    ) {
+      await Server.amending.cancel(viewing.id, reason)
+    }
+  }
+
+  <form class="card" on.submit={cancel(form)}>
+    <h2>"Change of plan?"</h2>
+    <p>
+      "Cancelling gives back {lux_hours(viewing.exposure.light())}, and frees the time for someone else."
+    </p>
+    <Field label="Reason, if you wish" name="reason"/>
+    <button>"Cancel this viewing"</button>
+  </form>
+}
+
+pub view CorrectionForm(viewing: ShownViewing, ledger: Ledger) {
+  var draft = Draft.of(viewing.exposure)
+
+  <form
+    class="card"
+    edits={edit @draft}
+    key={viewing.id}
+    on.submit={
+      await Server.amending.correct(viewing.id, form)
+      form.reset()
+    }
+  >
+    <h2>"Correct the record"</h2>
+    <p class="muted">"Enter what really happened. If nobody came, that's 0 minutes."</p>
+    <div class="fields">
+      <Field label="Minutes" inputmode="numeric" value={edit @draft.minutes} required/>
+      <Field label="Lux" inputmode="numeric" value={edit @draft.lux} required/>
+    </div>
+    if @draft.value() is some(actual) and actual != viewing.exposure {
+      <Effect viewing={viewing} ledger={ledger} more={actual.light() - viewing.exposure.light()}/>
+    }
+    <Field label="Reason" name="reason" required/>
+    <button class="primary">"Save correction"</button>
+  </form>
+}
+
+view Effect(viewing: ShownViewing, ledger: Ledger, more: Int) {
+  kind = viewing.holder?.kind else return
+
+  <p class="alert effect" class.warning={not ledger.fits(kind, more)} role="status">
+    if ledger.left_for(kind) is some(left) and more > left {
+      <span>
+        "That's {lux_hours(more - left)} over. To record it, first "
+        <a href="/works/{viewing.work_id}">
+          "cancel a later viewing or raise the allowance for {viewing.slot.day.year}"
+        </a>
+        "."
+      </span>
+    } else if more < 0 {
+      "That gives back {lux_hours(-more)}."
+    } else {
+      "That takes {lux_hours(more)} more."
+    }
+  </p>
+}

@@ -1,0 +1,86 @@
+// One viewing, and what has happened to it.
+import locale
+import ../../share/wording
+import ../../src/viewings { OpenViewing }
+import ./layout { Shell }
+import ./viewing_forms { CancelForm, CorrectionForm }
+import ./viewing_list { StageBadge }
+
+view ViewingScreen(id: Text) at "/viewings/{id}" in Shell {
+  live opened = await Server.viewings.one(id)
+  live viewing = @opened.viewing
+
+  <title>"Viewing of {@viewing.work_title}"</title>
+  <hgroup>
+    <h1>{locale.date(@viewing.slot.day, :full)}</h1>
+    <p>
+      "A viewing of "
+      <a href="/works/{@viewing.work_id}">{@viewing.work_title}</a>" "
+      <StageBadge stage={@viewing.stage}/>
+    </p>
+  </hgroup>
+  <div class="with-aside">
+    <div class="stack">
+      <Facts opened={@opened}/>
+      if not @opened.history.is_empty() { <History opened={@opened}/> }
+    </div>
+    if @opened.may_cancel {
+      <CancelForm viewing={@viewing}/>
+    } else if @opened.may_correct {
+      <CorrectionForm viewing={@viewing} ledger={@opened.ledger}/>
+    } else if @viewing.stage is :finished | :corrected {
+      <p class="alert">
+        "If these figures aren't what happened, ask a conservator to correct them."
+      </p>
+    }
+  </div>
+}
+
+view Facts(opened: OpenViewing) {
+  viewing = opened.viewing
+  holder = viewing.holder else return
+
+  <dl class="facts">
+    <div><dt>"Time in Benin City"</dt><dd>{wording.times(viewing.slot)}</dd></div>
+    <div><dt>"Held by"</dt><dd>"{holder.name} ({holder.kind.name})"</dd></div>
+    if not holder.purpose.is_blank() {
+      <div><dt>"Purpose"</dt><dd class="typed">{holder.purpose}</dd></div>
+    }
+    <div><dt>"Reserved as"</dt><dd>{wording.exposure(opened.reserved)}</dd></div>
+    <div>
+      <dt>"Light counted"</dt>
+      <dd>
+        <strong>
+          if viewing.stage is :cancelled {
+            "None"
+          } else {
+            {wording.lux_hours(viewing.exposure.light())}
+          }
+        </strong>
+      </dd>
+    </div>
+  </dl>
+}
+
+view History(opened: OpenViewing) {
+  <h2>"History"</h2>
+  <ol class="list history">
+    for i, entry in opened.history key i {
+      <li>
+        <div>
+          <strong>
+            match entry.outcome {
+              :corrected(actual) => "Corrected to {wording.exposure(actual)}"
+              :cancelled => "Cancelled"
+              :as_reserved => "Reserved"
+            }
+          </strong>
+          <p class="typed">{entry.reason}</p>
+          <small>
+            "{entry.by}, {locale.date(entry.at.day)} at {wording.clock(entry.at.minute)}"
+          </small>
+        </div>
+      </li>
+    }
+  </ol>
+}
