@@ -75,13 +75,15 @@ pub fn State.viewings_of(self, _viewer: Viewer, work_id: Str) -> List<(Text, Vie
   @viewings.all_with_key(it => it.work, work_id).to_list()
 }
 
+// Both days are included. Researchers aren't given cancelled viewings.
 pub fn State.viewings_between(
   self,
-  _viewer: Viewer,
+  viewer: Viewer,
   first: Date,
   last: Date,
 ) -> List<(Text, Viewing)> {
-  @viewings.all_by(it => it.day).from(first).through(last).to_list()
+  rows = @viewings.all_by(it => it.day).from(first).through(last).to_list()
+  rows.filter(row => row.1.outcome is not :cancelled or viewer.may(:see_holders))
 }
 
 pub fn State.title_of(self, _viewer: Viewer, viewing: Viewing) -> Text {

@@ -21,7 +21,7 @@ test "each route keeps users apart" with scenarios {
     :shared("/_calls/works/one"),
 
     // Everyone sees when a work is out. The tests below check that these don't say for whom.
-    :shared("/_calls/viewings/between"),
+    :shared("/_calls/viewings/around"),
     :shared("/_calls/viewings/of_work"),
     :shared_input("/_calls/booking/reserve", "work_id"),
   ])

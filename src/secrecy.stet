@@ -8,8 +8,8 @@ pub fn holder_makes_no_difference(
   user: User,
   now: Now,
   work_id: Text,
-  first: Date,
-  last: Date,
+  day: Date?,
+  span: viewings.Span,
   id: Text,
   other: Private<Request>,
 ) -> Bool fails nothing {
@@ -17,12 +17,12 @@ pub fn holder_makes_no_difference(
 
   if user.role != Role.researcher.rank() { return true }
   if db.requests.get(id)?.owner == user.id or other.owner == user.id { return true }
-  calendar = viewings.between(user, now, db, first, last) catch _ { return false }
+  calendar = viewings.around(user, now, db, day, span) catch _ { return false }
   list = viewings.of_work(user, now, db, work_id) catch _ { return false }
 
   db.requests.put(id, other)
 
-  new_calendar = viewings.between(user, now, db, first, last) catch _ { return false }
+  new_calendar = viewings.around(user, now, db, day, span) catch _ { return false }
   new_list = viewings.of_work(user, now, db, work_id) catch _ { return false }
   new_calendar == calendar and new_list == list
 }

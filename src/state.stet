@@ -64,15 +64,14 @@ pub fn Viewing.light(self) -> Int {
   if @outcome is :cancelled { 0 } else { @exposure().light() }
 }
 
-// Only `ever`, which is by work, has the cancelled viewings.
+// `ever` and `work` are both by work, but `work` leaves out the cancelled viewings.
 pub data ViewingIndexes { ever: store.Index<Text>, work: store.Index<Text>, day: store.Index<Date> }
 
 pub ViewingIndexes is store.Indexes<Text, Viewing> {
   fn add_keys(edit self, _id: Text, viewing: Viewing) {
     @ever.add(viewing.work_id)
-    if viewing.outcome is :cancelled { return }
-    @work.add(viewing.work_id)
     @day.add(viewing.slot.day)
+    if viewing.outcome is not :cancelled { @work.add(viewing.work_id) }
   }
 }
 

@@ -64,16 +64,29 @@ fn in_order(db: State, viewer: Viewer, now: Moment, rows: [(Text, Viewing)]) -> 
     .map(row => shown(db, viewer, local, row.0, row.1))
 }
 
-// Both days are included.
-export query between(
-  user: User,
-  now: Now,
-  db: State,
-  first: Date,
-  last: Date,
-) -> List<ShownViewing> {
-  viewer = permit(user, :browse)
-  in_order(db, viewer, now, db.viewings_between(viewer, first, last))
+pub type Span = month | year
+
+// `day` is the one that was asked for, or else today.
+pub data Period { today: Date, day: Date, viewings: List<ShownViewing> }
+
+// The first and last days of the month or the year that `day` is in.
+fn Span.around(self, day: Date) -> (Date, Date) {
+  match self {
+    :month => (day.year_month().first_day(), day.year_month().last_day())
+    :year =>
+      (Date { year: day.year, month: 1, day: 1 }, Date { year: day.year, month: 12, day: 31 })
+  }
+}
+
+export query around(user: User, now: Now, db: State, asked_day: Date?, span: Span) -> Period {
+  (viewer, today) = (permit(user, :browse), hours.local(now).day)
+  day = asked_day else today
+  (first, last) = span.around(day)
+  Period {
+    today,
+    day,
+    viewings: in_order(db, viewer, now, db.viewings_between(viewer, first, last)),
+  }
 }
 
 export query of_work(user: User, now: Now, db: State, work_id: Text) -> List<ShownViewing> {
@@ -81,7 +94,6 @@ export query of_work(user: User, now: Now, db: State, work_id: Text) -> List<Sho
   in_order(db, viewer, now, db.viewings_of(viewer, work_id))
 }
 
-// Only this list has cancelled viewings too.
 export query mine(user: User, now: Now, db: State) -> List<ShownViewing> {
   viewer = permit(user, :browse)
   in_order(db, viewer, now, db.own_viewings(viewer))

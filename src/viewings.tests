@@ -1,7 +1,9 @@
 import test_tabs { css }
 import server/scenarios { wait }
 import ./main { play }
-import ./scene { set_scene }
+import ./scene { Scene, set_scene, slot_at }
+import ./booking
+import ./amending
 
 with scenarios
 
@@ -50,5 +52,58 @@ test "a work lists its viewings, and names their holders only to those who may k
     expect tab.texts(css(".coming strong")).join(", ") == names
     expect tab.texts(css(".coming .number")) == ["100 lux-hours", "22.5 lux-hours"]
     expect tab.texts(css(".past small")) == ["11:00 · 15 min at 200 lux"]
+  })
+}
+
+// April 1st has two viewings, and April 6th has only a cancelled one.
+fn busy_spring() -> Scene {
+  scene = set_scene()
+  for day in ["2027-03-31", "2027-04-01", "2027-04-30", "2027-12-31", "2028-01-01"] {
+    _ = scene.osaro.send(scene.reserving(day, 60, :dim))
+  }
+
+  _ = scene.rita.send(
+    Server.booking.reserve(scene.add_plaque(), slot_at("2027-04-01", 9, 30), :bright, "")
+  )
+  scene.osaro.send(
+    Server.amending.cancel(scene.osaro.send(scene.reserving("2027-04-06", 60, :low)), "")
+  )
+  scene
+}
+
+test "the calendar puts each viewing on its day" with test_tabs {
+  play(() => {
+    scene = busy_spring()
+    (person, holders) =
+      each((scene.rita, ("You", "Someone else")), (scene.osaro, ("rita (research)", "You")))
+    tab = person.open_tab("/calendar")
+    expect tab.texts(css(".today b")) == ["1"] and tab.count(css(".blank")) == 0
+    tab.click("Next month")
+    expect tab.texts(css(".weekday"))[0] == "Mon" and tab.count(css(".blank")) == 3
+    expect tab.texts(css(".entry")) == ["Brass plaque", "Court cloth", "Court cloth"]
+    expect tab.texts(css(".viewings small"))
+      == ["09:00 · 30 min at 200 lux · {holders.0}", "11:00 · 1 h at 30 lux · {holders.1}"]
+    tab.click("Apr 30, 1 viewing")
+    tab.click("Apr 6, 0 viewings")
+    expect tab.is_visible("There are no viewings on this day.")
+  })
+}
+
+test "the register adds up a year, with nothing for what was cancelled" with test_tabs {
+  play(() => {
+    scene = busy_spring()
+    expect scene.rita.send(Server.viewings.around(none, :year)).viewings.size == 5
+    tab = scene.conservator.open_tab("/register")
+    expect tab.count(css(".row-link")) == 6
+      and tab.is_visible("These viewings come to 220 lux-hours.")
+    tab.type(css("input[type=search]"), "rita")
+    wait(1s)
+    expect tab.texts(css("tbody td"))
+      == ["Apr 1, 2027", "09:00–09:30", "Brass plaque", "rita", "Research", "Reserved", "100"]
+    expect tab.is_visible("These viewings come to 100 lux-hours.")
+    tab.type(css("input[type=search]"), "")
+    wait(1s)
+    tab.click("2028 →")
+    expect tab.texts(css(".row-link")) == ["Jan 1, 2028"]
   })
 }

@@ -4,8 +4,10 @@ import calls { CallError }
 import site
 import ./layout { Layout }
 import ./account_screen
+import ./calendar_screen
 import ./my_viewings_screen
 import ./people_screen
+import ./register_screen
 import ./reserve_screen
 import ./reset_screens
 import ./sign_in { SignInForm }

@@ -25,7 +25,6 @@ pub view Plain(children: view()) in Layout { <main class="flow narrow">children(
 // Goes around the screens that need an account.
 pub view Shell(children: view()) in Layout {
   live me = await Server.account.me()
-  live section = router.segments().first() else "works"
 
   // Shows what other people have done meanwhile.
   task live { await Server.follow_changes() }
@@ -34,18 +33,22 @@ pub view Shell(children: view()) in Layout {
     <header>
       <a class="brand" href="/"><Icon name={icons.sun_dim}/>"Viewing Hours"</a>
       <nav>
-        <a href="/" aria-current={if @section == "works" { "page" }}>
-          <Icon name={icons.landmark}/>"Works"
+        <a href="/" aria-current={current("works")}><Icon name={icons.landmark}/>"Works"</a>
+        <a href="/calendar" aria-current={current("calendar")}>
+          <Icon name={icons.calendar_days}/>"Calendar"
         </a>
         if @me.may.has(:reserve) {
-          <a href="/viewings" aria-current={if @section == "viewings" { "page" }}>
+          <a href="/viewings" aria-current={current("viewings")}>
             <Icon name={icons.ticket}/>"My viewings"
           </a>
         }
-        if @me.may.has(:conserve) {
-          <a href="/people" aria-current={if @section == "people" { "page" }}>
-            <Icon name={icons.users}/>"People"
+        if @me.may.has(:see_holders) {
+          <a href="/register" aria-current={current("register")}>
+            <Icon name={icons.book_open}/>"Register"
           </a>
+        }
+        if @me.may.has(:conserve) {
+          <a href="/people" aria-current={current("people")}><Icon name={icons.users}/>"People"</a>
         }
       </nav>
       <div class="row">
@@ -60,6 +63,10 @@ pub view Shell(children: view()) in Layout {
   </div>
   <dialog.ConfirmDialog/>
   <toasts.ToastList/>
+}
+
+fn current(section: Str) -> Literal? {
+  if (router.segments().first() else "works") == section { "page" } else { none }
 }
 
 // An input and its label. If what's typed is refused, Stet puts the reason after the label, inside
