@@ -1,73 +1,100 @@
-// The conservator's list of accounts. For anyone else the query is refused, and they get the error
-// page.
-import ../../src/account
+// The conservator's list of accounts. For anyone else the query is refused.
+import icons { Icon }
+import extra/data_table { column, DataTable }
+import widgets/dialog
+import widgets/menus
+import widgets/toasts
 import ../../src/people { Person }
 import ../../src/roles { Role }
 import ./layout { Field, Shell }
 
 view PeopleScreen() at "/people" in Shell {
   live everyone = await Server.people.list()
+  live columns = [
+    column("name", "Name"),
+    column("email", "Email"),
+    column("role", "Role"),
+    data_table.actions_column("Changes"),
+  ]
+
+  // That order puts those who are waiting for a role first.
+  live table = data_table.table(@everyone, person => person.id, @columns, default_sort: "role")
+  var is_inviting = false
 
   <title>"People"</title>
-  <h1>"People"</h1>
-  <ul class="list">
-    for person in @everyone { <PersonRow person={person}/> }
-  </ul>
-  <h2>"Invite someone"</h2>
-  <form
-    class="card"
-    on.submit={
-      await Server.people.invite(form)
-      form.reset()
+  <header>
+    <hgroup>
+      <h1>"People"</h1>
+      <p>"Whoever joins sees nothing until you give them a role."</p>
+    </hgroup>
+    <button class="primary" on.click={@is_inviting = true}>"Invite someone"</button>
+  </header>
+  <DataTable table={@table} label="People">
+    view cell(person, field) {
+      match field {
+        "role" => <Standing person={person}/>
+        "actions" => if person.may_change { <PersonMenu person={person}/> }
+        else => "{@table.cell_text(person, field)}"
+      }
     }
-  >
-    <Field label="Their name" name="name" required autocomplete="off"/>
-    <Field label="Their email" name="email" type="email" required autocomplete="off"/>
-    <label>
-      "Their role"
-      <select name="role">
-        for role in Role.all.filter(it => it is not :newcomer) key role {
-          <option value={role}>{role.name}</option>
-        }
-      </select>
-    </label>
-    <button class="primary">"Invite"</button>
-  </form>
+  </DataTable>
+  if @is_inviting { <InviteDialog on.close={@is_inviting = false}/> }
 }
 
-view PersonRow(person: Person) {
-  <li tabindex="-1">
-    <div>
-      "{person.name} ({person.email})"
-      <small>
-        {person.role.name}
-        if person.is_invited { ", invited" }
-      </small>
-    </div>
-    if person.may_change {
-      for role in Role.all.filter(it => it != person.role) key role {
-        <button
-          aria-label="Make {person.email} {role.name}"
-          on.click={await Server.people.set_role(person.id, role)}
-        >
-          "Make {role.name}"
-        </button>
-      }
-      verb = if person.is_disabled { "Enable" } else { "Disable" }
-      <button
-        aria-label="{verb} {person.email}"
-        on.click={await Server.people.set_disabled(person.id, not person.is_disabled)}
-      >
-        {verb}
-      </button>
-      if person.is_invited {
-        <button
-          aria-label="Delete {person.email}"
-          on.click={await Server.people.withdraw(person.id)}
-        >
-          "Delete"
-        </button>
-      }
+view Standing(person: Person) {
+  if person.role is :newcomer and not person.is_disabled {
+    <span class="badge warning">"Waiting for a role"</span>
+  } else {
+    "{person.role.label} "
+  }
+  if person.is_invited { <span class="badge">"Invited"</span> }
+  if person.is_disabled { <span class="badge danger">"Disabled"</span> }
+}
+
+view PersonMenu(person: Person) {
+  <menus.Menu class="ghost icon" aria-label="Change {person.email}">
+    view label() { <Icon name={icons.ellipsis}/> }
+    for role in Role.all if role != person.role and role is not :newcomer {
+      <menus.MenuItem on.click={await Server.people.set_role(person.id, role)}>
+        "Make {role.name}"
+      </menus.MenuItem>
     }
-  </li>
+    <menus.MenuItem on.click={await Server.people.set_disabled(person.id, not person.is_disabled)}>
+      if person.is_disabled { "Enable" } else { "Disable" }
+    </menus.MenuItem>
+    if person.is_invited {
+      <menus.MenuItem on.click={await Server.people.withdraw(person.id)}>
+        "Withdraw the invitation"
+      </menus.MenuItem>
+    }
+  </menus.Menu>
+}
+
+view InviteDialog(on.close) {
+  <dialog.Dialog aria-label="Invite someone" on.close={on.close()}>
+    <form
+      on.submit={
+        await Server.people.invite(form)
+        toasts.show("The invitation is on its way.", kind: :success)
+        on.close()
+      }
+    >
+      <h2>"Invite someone"</h2>
+      <Field label="Their name" name="name" required autocomplete="off"/>
+      <Field label="Their email" name="email" type="email" required autocomplete="off"/>
+      <label>
+        "Their role"
+        <select name="role">
+          for role in Role.all if role is not :newcomer {
+            <option value={role}>{role.label}</option>
+          }
+        </select>
+      </label>
+      <p class="muted">"A conservator can demote or disable any other, including you."</p>
+      <footer>
+        <button type="button" on.click={on.close()}>"Cancel"</button>
+        <button class="primary">"Invite"</button>
+      </footer>
+    </form>
+  </dialog.Dialog>
 }
