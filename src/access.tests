@@ -23,6 +23,7 @@ test "each route keeps users apart" with scenarios {
     // Everyone sees when a work is out. The tests below check that these don't say for whom.
     :shared("/_calls/viewings/around"),
     :shared("/_calls/viewings/of_work"),
+    :shared_input("/_calls/booking/plan", "work_id"),
     :shared_input("/_calls/booking/reserve", "work_id"),
   ])
 }
@@ -86,6 +87,7 @@ fn set_up_users(name: Str) -> Customer {
     staff_only: [
       "/_calls/amending/correct",
       "/_calls/people/*",
+      "/_calls/samples/load",
       "/_calls/works/* except /_calls/works/list /_calls/works/one",
     ],
     refused: [(signed_out, "/_calls/account/me"), (newcomer, not_for_newcomers)],

@@ -7,6 +7,7 @@ import ./amending
 import ./booking
 import ./people
 import ./reset
+import ./samples
 import ./state { database }
 import ./viewings
 import ./works
@@ -25,6 +26,7 @@ pub fn add(edit router: backend.Router) {
   booking.add_routes(edit router)
   people.add_routes(edit router)
   reset.add_routes(edit router)
+  samples.add_routes(edit router)
   viewings.add_routes(edit router)
   works.add_routes(edit router)
   backend.add_sign_out(edit router, database)

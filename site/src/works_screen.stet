@@ -5,6 +5,7 @@ import text_search
 import ../../share/catalogue { Details }
 import ../../share/light { Kind }
 import ../../share/wording
+import ../../src/samples
 import ../../src/works { ListedWork }
 import ./layout { Shell }
 import ./light_bar { LightBar }
@@ -25,7 +26,12 @@ view WorksScreen(edit search: Text = "") at "/" in Shell {
     }
   </header>
   if @listed.works.is_empty() {
-    <div class="empty"><p>"No works have been listed yet."</p></div>
+    <div class="empty">
+      <p>"No works have been listed yet."</p>
+      if @listed.may_conserve {
+        <button on.click={await Server.samples.load()}>"Load sample works"</button>
+      }
+    </div>
   } else {
     <div class="row">
       <input
