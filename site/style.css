@@ -11,7 +11,8 @@
 }
 
 h1 { font-size: 2rem; overflow-wrap: anywhere }
-h2 { font-size: 1.3rem }
+h2 { font-family: var(--font-heading); font-size: 1.4rem }
+hgroup { margin-bottom: .5rem }
 .brand { font-family: var(--font-heading); font-size: 1.2rem }
 
 /* Coral is the custodians' colour on every screen, and brass is that of research. */
@@ -22,7 +23,7 @@ h2 { font-size: 1.3rem }
 .legend { display: flex; flex-wrap: wrap; gap: .25rem 1rem; font-size: .85rem; color: var(--muted-foreground) }
 .legend span::before { content: ""; display: inline-block; width: .7em; height: .7em; margin-inline-end: .4em; border-radius: 50%; background: var(--tone, var(--accent)) }
 
-.with-aside { display: grid; gap: 2rem; align-items: start; grid-template-columns: minmax(0, 1fr) }
+.with-aside { display: grid; max-width: none; gap: 2rem; align-items: start; grid-template-columns: minmax(0, 1fr) }
 .with-aside aside { --picture-shape: 4 / 3; --picture-radius: .75rem }
 @media (min-width: 56rem) { .with-aside { grid-template-columns: minmax(0, 1fr) 23rem } }
 
@@ -31,7 +32,7 @@ h2 { font-size: 1.3rem }
 .fields { display: grid; grid-template-columns: repeat(auto-fit, minmax(9rem, 1fr)); gap: 1rem; align-items: start }
 
 .facts { display: block }
-.facts > div { display: flex; justify-content: space-between; gap: 1.5rem; padding-block: .55rem; border-top: 1px solid var(--border) }
+.facts > div { display: flex; align-items: baseline; justify-content: space-between; gap: 1.5rem; padding-block: .55rem; border-top: 1px solid var(--border) }
 .facts dt { color: var(--muted-foreground) }
 .facts dd { margin: 0; text-align: end; overflow-wrap: anywhere }
 

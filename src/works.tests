@@ -70,6 +70,7 @@ test "a newcomer sees the works once they're given a role" with test_tabs {
     (conservator, tab) = (set_scene().conservator, open_tab("/"))
     join_by_form(tab, "ann")
     expect tab.is_visible("A conservator has yet to give you a role.")
+    expect conservator.open_tab("/").texts(css("nav .badge")) == ["1"]
     conservator.send(Server.people.set_role(id_of(conservator, "ann"), :researcher))
     expect becomes_true(15s, () => tab.texts(css("li h2")) == ["Court cloth"])
   })
@@ -88,7 +89,7 @@ test "each card says what's left for whoever is looking" with test_tabs {
       (scene.conservator, "432.5 lux-hours left"),
     )
     tab = person.open_tab("/")
-    expect tab.texts(css(".light p")) == ["No limit on light", left]
+    expect tab.texts(css(".remaining p")) == ["No limit on light", left]
     tab.type("Search", "textile")
     expect tab.texts(css("li h2")) == ["Court cloth"]
     tab.type("Search", "drum")

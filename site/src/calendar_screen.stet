@@ -6,11 +6,13 @@ import ../../share/wording
 import ../../src/viewings { ShownViewing }
 import ./layout { Shell }
 import ./viewing_list { tone, ViewingList }
+import ../../src/account
 
 const most_in_a_cell = 3
 
 view CalendarScreen(day: Date? = none) at "/calendar" in Shell {
   live month = await Server.viewings.around(day, :month)
+  live me = await Server.account.me()
   live standing = @month.viewings.filter(it => it.stage is not :cancelled)
   live that_day = on_day(@standing, @month.day)
 
@@ -32,11 +34,22 @@ view CalendarScreen(day: Date? = none) at "/calendar" in Shell {
     </div>
   </header>
   <div class="with-aside">
-    <Month chosen={@month.day} today={@month.today} standing={@standing}/>
+    <div class="stack">
+      <Month chosen={@month.day} today={@month.today} standing={@standing}/>
+      <p class="legend">
+        if @me.may.has(:see_holders) {
+          <span class="custodian">"Custodians"</span>
+          <span class="research">"Research"</span>
+        } else {
+          <span class="research">"Yours"</span>
+          <span class="unnamed">"Someone else's"</span>
+        }
+      </p>
+    </div>
     <section class="stack">
       <h2>{locale.date(@month.day, :full)}</h2>
       if @that_day.is_empty() { <p class="muted">"There are no viewings on this day."</p> }
-      <ViewingList shown={@that_day} names_work={true}/>
+      <ViewingList shown={@that_day} names_work={true} is_one_day={true}/>
     </section>
   </div>
 }

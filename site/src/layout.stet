@@ -5,6 +5,7 @@ import router
 import widgets/dialog
 import widgets/toasts
 import ../../src/account
+import ../../src/people
 import ./sign_in { SignInAgain }
 
 // Goes around every screen, including the sign-in form.
@@ -48,7 +49,9 @@ pub view Shell(children: view()) in Layout {
           </a>
         }
         if @me.may.has(:conserve) {
-          <a href="/people" aria-current={current("people")}><Icon name={icons.users}/>"People"</a>
+          <a href="/people" aria-current={current("people")}>
+            <Icon name={icons.users}/>"People"<WaitingCount/>
+          </a>
         }
       </nav>
       <div class="row">
@@ -59,10 +62,27 @@ pub view Shell(children: view()) in Layout {
         <button class="ghost" on.click={Server.sign_out("/")}>"Sign out"</button>
       </div>
     </header>
-    <main class="flow">children()</main>
+    <main class="flow">
+      children()
+      if @me.may.is_empty() {
+        <p class="alert">
+          "Thank you for joining. Tell a conservator whether you're a custodian or a researcher, and the works will appear as soon as they've confirmed it."
+        </p>
+      }
+    </main>
   </div>
   <dialog.ConfirmDialog/>
   <toasts.ToastList/>
+}
+
+view WaitingCount() {
+  live everyone = Server.people.list()
+
+  waiting = @everyone?.count(person => person.role is :newcomer and not person.is_disabled) else 0
+
+  if waiting > 0 {
+    <span class="badge warning" title="Waiting for a role">"{waiting}"</span>
+  }
 }
 
 fn current(section: Str) -> Literal? {

@@ -16,7 +16,7 @@
     repeating-linear-gradient(-45deg, #a8926666 0 3px, #f1e7d0 3px 16px);
 }
 .of-wood { background: repeating-radial-gradient(ellipse 200% 50% at 20% 60%, #4e3020 0 14px, #6d452b 22px 30px, #4e3020 40px) }
-.of-paper { background: repeating-linear-gradient(0deg, #8a6f4755 0 1px, #e4d3ae 1px 14px) }
+.of-paper { background: linear-gradient(#eadbb8 14px, transparent 0) 0 0 / 72px 56px, linear-gradient(90deg, #eadbb8 14px, #a98a5f 0, #7d6240) 0 0 / 72px 56px }
 .of-metal {
   --ring: radial-gradient(circle, transparent 0 19px, #d9b45c 20px 21px, transparent 22px);
   background: var(--ring) 0 0 / 44px 44px, var(--ring) 22px 22px / 44px 44px, linear-gradient(135deg, #86652a, #4d3a18);

@@ -1,4 +1,5 @@
 // What a viewing would use, and what could be had in its place if it won't fit.
+import locale
 import ../../share/hours { Length, Slot }
 import ../../share/light { Kind, Lamp, Ledger }
 import ../../share/offers { Limits }
@@ -10,6 +11,9 @@ pub view Preview(plan: Plan, slot: Slot, lamp: Lamp, on.choose: (Lamp, Length)) 
   amount = slot.minutes * lamp.lux
 
   <div>
+    <p class="when">
+      <strong>"{locale.date(slot.day, :full)}, {wording.clock(slot.start)}"</strong>
+    </p>
     <p class="muted">"{wording.length(slot.minutes)} at {lamp.lux} lux would use"</p>
     <output class="amount">{lux_hours(amount)}</output>
   </div>

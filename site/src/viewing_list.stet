@@ -22,8 +22,8 @@ pub view ComingAndPast(all: [ShownViewing], names_work: Bool) {
 }
 
 // Each row is headed by its work, or else by its holder.
-pub view ViewingList(shown: [ShownViewing], names_work: Bool) {
-  <ul class="list viewings">
+pub view ViewingList(shown: [ShownViewing], names_work: Bool, is_one_day: Bool = false) {
+  <ul class="list viewings" class.one-day={is_one_day}>
     for viewing in shown { <ViewingRow viewing={viewing} names_work={names_work}/> }
   </ul>
 }

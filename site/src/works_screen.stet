@@ -73,7 +73,7 @@ view WorkCard(work: ListedWork, my_kind: Kind?) {
         if work.is_resting { <span class="badge warning">"Resting"</span> }
       </p>
     </div>
-    <div class="light">
+    <div class="remaining">
       <LightBar ledger={work.ledger}/>
       if work.ledger.left_for(my_kind else :custodian) is some(left) {
         <p><strong>{wording.lux_hours(left)}</strong>" left{whose(my_kind)}"</p>
