@@ -194,3 +194,17 @@ test "someone who is overtaken for the last light is told, and offered what's le
     expect tab.texts(css(".offers strong")) == ["30 min at 50 lux", "45 min at 30 lux"]
   })
 }
+
+test "a day in the calendar leads to reserving a work on it" with test_tabs {
+  play(() => {
+    scene = set_scene()
+    _ = scene.add_plaque()
+    tab = scene.osaro.open_tab("/calendar?day=2027-05-20")
+    tab.type("Reserve a work on this day", "brass")
+    tab.click("Brass plaque (BC-2)")
+    expect tab.is_visible("Thursday, May 20, 2027, 10:00")
+      and verdict(tab) == "This work has no limit on light."
+    tab.click("Reserve")
+    expect tab.texts(css("h1")) == ["Thursday, May 20, 2027"]
+  })
+}

@@ -6,6 +6,7 @@ import ../../share/wording
 import ../../src/viewings { ShownViewing }
 import ./layout { Shell }
 import ./viewing_list { tone, ViewingList }
+import ./work_picker { WorkPicker }
 import ../../src/account
 
 const most_in_a_cell = 3
@@ -50,6 +51,7 @@ view CalendarScreen(day: Date? = none) at "/calendar" in Shell {
       <h2>{locale.date(@month.day, :full)}</h2>
       if @that_day.is_empty() { <p class="muted">"There are no viewings on this day."</p> }
       <ViewingList shown={@that_day} names_work={true} is_one_day={true}/>
+      if @me.may.has(:reserve) and @month.day >= @month.today { <WorkPicker day={@month.day}/> }
     </section>
   </div>
 }

@@ -10,9 +10,9 @@ import ./day_strip { DayStrip }
 import ./layout { Field, Shell }
 import ./preview { Preview }
 
-view ReserveScreen(id: Text) at "/works/{id}/reserve" in Shell {
+view ReserveScreen(id: Text, first_day: Date? = none) at "/works/{id}/reserve" in Shell {
   live plan = await Server.booking.plan(id)
-  var day: Date? = @plan.now.day.plus_days(1)
+  var day: Date? = if first_day is none { @plan.now.day.plus_days(1) } else { first_day }
   var start: Start = 10 * 60
   var minutes: Length = 60
   var lamp = Lamp.low
