@@ -3,6 +3,7 @@ import calls { Edit }
 import server/backend { Tx, User }
 import ../share/hours
 import ../share/light { Exposure }
+import ./notices
 import ./state { permit, State }
 
 pub type Remark = state.Remark
@@ -16,6 +17,9 @@ export mutation cancel(user: User, edit db: State, edit tx: Tx, id: Text, reason
   }
 
   db.amend_viewing(viewer, tx.now, id, :cancelled, reason)
+  if db.request(viewer, id) is some((holder_id, _)) and not viewer.is_person(holder_id) {
+    notices.tell_of_cancelling(edit tx, holder_id, id, db.title_of(viewer, viewing), viewing.slot)
+  }
 }
 
 // Records what a finished viewing really used. It has to fit, as a booking does (NOTES.md).

@@ -5,6 +5,7 @@ import ./account
 import ./account_mail
 import ./amending
 import ./booking
+import ./notices
 import ./people
 import ./reset
 import ./samples
@@ -32,6 +33,7 @@ pub fn add(edit router: backend.Router) {
   backend.add_sign_out(edit router, database)
   router.background(() => account_mail.send_codes(database))
   router.background(() => account_mail.send_links(database))
+  router.background(() => notices.send_all())
 }
 
 // Says who sent each request.

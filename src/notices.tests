@@ -1,0 +1,23 @@
+import server/scenarios { checkpoint, last_as_reply, wait }
+import ./main { play }
+import ./scene { set_scene }
+import ./amending
+
+test "a holder is mailed when a conservator cancels, and not when they do" with scenarios {
+  play(() => {
+    scene = set_scene()
+    own = scene.rita.send(scene.reserving("2027-03-02", 60, :low))
+    id = scene.rita.send(scene.reserving("2027-03-03", 60, :low))
+    since = checkpoint()
+    scene.rita.send(Server.amending.cancel(own, ""))
+    scene.conservator.send(Server.amending.cancel(id, "A seam has opened"))
+    wait(30s)
+    sent = since.outgoing_calls("MAIL rita@example.com")
+    expect sent.size == 1
+    expect last_as_reply(sent).body.lines() == [
+      "A conservator has cancelled your viewing of “Court cloth” on 2027-03-03 at 11:00.",
+      "",
+      "https://app.example/viewings/{id}",
+    ]
+  })
+}
