@@ -38,5 +38,6 @@
 - An allowance can be changed for one year alone, or from this year or next onward. It can't go below what's already used or reserved.
 - A correction gives the real minutes and lux, with a reason. Zero minutes means that nobody came. Earlier figures stay in the viewing's history.
 - A work that's resting takes no new reservations, and keeps those that it has. A work can be removed only if it has never been reserved.
+- A work may have one photograph of up to 3 MB. Everyone who has a role gets it as it was uploaded, with any location that the camera put in it.
 - No two works have the same catalogue number.
 - A viewing stays a custodian's or a researcher's if its holder's role changes, and stays reserved if their account is disabled.

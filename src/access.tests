@@ -5,6 +5,7 @@ import ../share/catalogue { Details }
 import ./account { joined, signed_in }
 import ./main { play }
 import ./people { invited }
+import ./photos { uploading }
 import ./roles { Role }
 import ./scene { cloth_allowance, set_scene, slot_at }
 import ./works { NewWork }
@@ -19,6 +20,7 @@ test "each route keeps users apart" with scenarios {
     :shared("/_calls/reset/*"),
     :shared("/_calls/works/list"),
     :shared("/_calls/works/one"),
+    :shared("/photos/*"),
 
     // Everyone sees when a work is out. The tests below check that these don't say for whom.
     :shared("/_calls/viewings/around"),
@@ -78,6 +80,7 @@ fn set_up_users(name: Str) -> Customer {
   }
 
   work_id = conservator.send(Server.works.add(work))
+  conservator.send(uploading(work_id))
   _ = researcher.send(
     Server.booking.reserve(work_id, slot_at("2027-03-09", 11, 60), :low, "{name}'s book")
   )
@@ -87,6 +90,7 @@ fn set_up_users(name: Str) -> Customer {
     staff_only: [
       "/_calls/amending/correct",
       "/_calls/people/*",
+      "/_calls/photos/*",
       "/_calls/samples/load",
       "/_calls/works/* except /_calls/works/list /_calls/works/one",
     ],

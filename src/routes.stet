@@ -1,12 +1,14 @@
 // The server's routes.
 import server/backend
 import server/http
+import server/verbs { Verbs }
 import ./account
 import ./account_mail
 import ./amending
 import ./booking
 import ./notices
 import ./people
+import ./photos
 import ./reset
 import ./samples
 import ./state { database }
@@ -26,10 +28,12 @@ pub fn add(edit router: backend.Router) {
   amending.add_routes(edit router)
   booking.add_routes(edit router)
   people.add_routes(edit router)
+  photos.add_routes(edit router)
   reset.add_routes(edit router)
   samples.add_routes(edit router)
   viewings.add_routes(edit router)
   works.add_routes(edit router)
+  router.stream("GET /photos/:id", photos.send)
   backend.add_sign_out(edit router, database)
   router.background(() => account_mail.send_codes(database))
   router.background(() => account_mail.send_links(database))

@@ -9,6 +9,7 @@ import calls
 import time { Date }
 import unicode
 import server/backend { Now, User }
+import server/backend_uploads { SavedFile }
 import server/members
 import server/private_rows { Private }
 import server/saved_state
@@ -24,8 +25,15 @@ import ./viewings
 pub type UserName = Text
   where not it.is_blank() and it.char_count() <= 100, "Enter a name of up to 100 characters."
 
+pub data Photo { id: Text, file: SavedFile }
+
 // `allowance` is the usual one, which each new year starts with.
-pub data Work { details: Details, allowance: Allowance?, is_resting: Bool = false }
+pub data Work {
+  details: Details,
+  allowance: Allowance?,
+  is_resting: Bool = false,
+  photo: Photo? = none,
+}
 
 pub data WorkIndexes { number: store.Index<Text> }
 

@@ -7,7 +7,13 @@ import ../share/light { Allowance, Kind, Ledger, LightYear }
 import ./state { permit, State, Work }
 
 // `ledger` is this year's.
-pub data ListedWork { key id: Text, details: Details, is_resting: Bool, ledger: Ledger }
+pub data ListedWork {
+  key id: Text,
+  details: Details,
+  photo_id: Text?,
+  is_resting: Bool,
+  ledger: Ledger,
+}
 
 // `my_kind` is the kind of viewing that the user reserves, if they may.
 pub data Catalogue { year: Int, works: List<ListedWork>, my_kind: Kind?, may_conserve: Bool }
@@ -15,8 +21,8 @@ pub data Catalogue { year: Int, works: List<ListedWork>, my_kind: Kind?, may_con
 export query list(user: User, now: Now, db: State) -> Catalogue {
   (viewer, year) = (permit(user, :browse), hours.local(now).day.year)
   works = db.work_ids(viewer).map(id => {
-    Work { details, is_resting, .. } = db.work(viewer, id)
-    ListedWork { id, details, is_resting, ledger: db.ledger(viewer, id, year) }
+    Work { details, is_resting, photo, .. } = db.work(viewer, id)
+    ListedWork { id, details, photo_id: photo?.id, is_resting, ledger: db.ledger(viewer, id, year) }
   })
 
   Catalogue { year, works, my_kind: viewer.kind(), may_conserve: viewer.may(:conserve) }
@@ -25,6 +31,7 @@ export query list(user: User, now: Now, db: State) -> Catalogue {
 pub data ShownWork {
   id: Text,
   details: Details,
+  photo_id: Text?,
   is_resting: Bool,
   usual_allowance: Allowance?,
   this_year: Int,
@@ -39,6 +46,7 @@ export query one(user: User, now: Now, db: State, id: Text) -> ShownWork {
   ShownWork {
     id,
     details: work.details,
+    photo_id: work.photo?.id,
     is_resting: work.is_resting,
     usual_allowance: work.allowance,
     this_year,

@@ -1,4 +1,7 @@
-.picture { display: block; width: 100%; aspect-ratio: var(--picture-shape, 5 / 2); border-radius: var(--picture-radius, 0); box-shadow: inset 0 0 4rem #0005 }
+.picture { display: block; width: 100%; aspect-ratio: var(--picture-shape, 2 / 1); border-radius: var(--picture-radius, 0); box-shadow: inset 0 0 4rem #0005 }
+
+/* A work is shown whole, and never cropped. */
+img.picture { object-fit: contain; background: #1d1512 }
 
 .of-textile {
   background:

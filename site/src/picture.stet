@@ -1,4 +1,51 @@
-// A work's picture, which is a pattern that suggests its material.
+// A work's picture, which is its photograph, or else a pattern that suggests its material.
+import uploads
+import widgets/dialog
 import ../../share/catalogue { Details }
+import ../../src/photos
+import ../../src/works { ShownWork }
 
-pub view Picture(details: Details) { <div class="picture of-{details.material.name}"></div> }
+// The photograph's id is in its address so that a browser fetches a new one.
+pub view Picture(work_id: Str, details: Details, photo_id: Text?) {
+  if photo_id is some(id) {
+    <img class="picture" src="/photos/{work_id}?photo={id}" alt={details.title} loading="lazy"/>
+  } else {
+    <div class="picture of-{details.material.name}"></div>
+  }
+}
+
+pub view PhotoButtons(work: ShownWork) {
+  action upload(file: File, work_id: Text) {
+    queue if running
+
+    _ = await uploads.send(file, () => await Server.photos.set(work_id, file), group: work_id)
+  }
+
+  <div class="row">
+    <uploads.FileButton
+      class="small"
+      accept="image/*"
+      multiple={false}
+      on.files={for file in value { upload(file, work.id) }}
+    >
+      if work.photo_id is none { "Add a photograph" } else { "Replace photograph" }
+    </uploads.FileButton>
+    if work.photo_id is not none {
+      <button
+        class="small ghost"
+        on.click={
+          if await dialog.confirm(
+            "Remove this photograph?",
+            accept: "Remove",
+            is_destructive: true,
+          ) {
+            await Server.photos.remove(work.id)
+          }
+        }
+      >
+        "Remove photograph"
+      </button>
+    }
+  </div>
+  <uploads.UploadList group={work.id}/>
+}

@@ -6,7 +6,7 @@ import ../../src/viewings
 import ../../src/works { ShownWork }
 import ./layout { Shell }
 import ./light_bar { LightBar, Portions }
-import ./picture { Picture }
+import ./picture { PhotoButtons, Picture }
 import ./viewing_list { ComingAndPast }
 import ./work_forms { AllowanceDialog }
 import ./work_menu { WorkMenu }
@@ -36,7 +36,8 @@ view WorkScreen(id: Text) at "/works/{id}" in Shell {
       <ComingAndPast all={@listed} names_work={false}/>
     </div>
     <aside class="stack">
-      <Picture details={@details}/>
+      <Picture work_id={id} details={@details} photo_id={@work.photo_id}/>
+      if @work.may_conserve { <PhotoButtons work={@work}/> }
       if not @details.about.is_blank() { <p class="typed">{@details.about}</p> }
       <dl class="facts">
         if not @details.made.is_blank() { <div><dt>"Made"</dt><dd>{@details.made}</dd></div> }

@@ -65,7 +65,7 @@ fn by_title(take listed: List<ListedWork>) -> List<ListedWork> {
 
 view WorkCard(work: ListedWork, my_kind: Kind?) {
   <li>
-    <Picture details={work.details}/>
+    <Picture work_id={work.id} details={work.details} photo_id={work.photo_id}/>
     <div class="words">
       <h2><a href="/works/{work.id}">{work.details.title}</a></h2>
       <p class="muted">

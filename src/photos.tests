@@ -1,0 +1,45 @@
+import codec
+import test_tabs { css }
+import server/scenarios { anonymous }
+import ./account { joined }
+import ./main { play }
+import ./scene { set_scene }
+
+// A PNG of one pixel.
+const png: List<u8> = codec.from_base64(
+  "iVBORw0KGgoAAAANSUhEUgAAAAEAAAABCAYAAAAfFcSJAAAADUlEQVR42mP8z8BQDwAEhQGAhKmMIQAAAABJRU5ErkJggg=="
+) else never
+
+pub fn uploading(work_id: Str, bytes: [u8] = png) -> calls.ExportCall<()> {
+  Server.photos.set(work_id, calls.Upload {
+    client_file_name: "a.png",
+    client_content_type: "image/png",
+    bytes,
+  })
+}
+
+test "only a conservator sets a photograph, and only people with a role see it" with scenarios {
+  play(() => {
+    scene = set_scene()
+    expect scene.osaro.send(uploading(scene.cloth)) fails e and e.kind is :forbidden
+    expect scene.conservator.send(uploading(scene.cloth, "<script>")) fails e
+      and e.message.starts_with("Choose a JPEG")
+    scene.conservator.send(uploading(scene.cloth))
+    expect scene.osaro.send(Server.photos.remove(scene.cloth)) fails e and e.kind is :forbidden
+    askers = [scene.rita, joined("mal"), anonymous()]
+    expect askers.map(asker => asker.get("/photos/{scene.cloth}").status()) == [200, 403, 401]
+  })
+}
+
+test "a photograph takes the pattern's place until it's removed" with scenarios, test_tabs {
+  play(() => {
+    scene = set_scene()
+    tab = scene.conservator.open_tab("/works/{scene.cloth}")
+    tab.add_file("a.png", "image/png", png)
+    tab.type(css("input[type=file]"), "a.png")
+    expect tab.count(css("img.picture")) == 1
+    tab.click("Remove photograph")
+    tab.click("Remove")
+    expect tab.count(css("img.picture")) == 0
+  })
+}
