@@ -1,5 +1,5 @@
 import server/access_test { Customer }
-import server/scenarios { anonymous }
+import server/scenarios { TestClient, anonymous }
 import server/two_worlds
 import ../share/catalogue { Details }
 import ./account { joined, signed_in }
@@ -10,6 +10,7 @@ import ./roles { Role }
 import ./scene { cloth_allowance, set_scene, slot_at }
 import ./works { NewWork }
 import ./booking
+import ./samples
 
 // This finds each export by itself, and fails if one researcher can see or change what's another's,
 // or if anyone can use what's only for a conservator.
@@ -45,6 +46,7 @@ test "only a conservator can tell what a member's email address is" with scenari
     )
     _ = scene.rita.send(scene.reserving("2027-03-02", 60, :low))
     _ = scene.osaro.send(scene.reserving("2027-03-03", 60, :low))
+    for outsider in [scene.rita, scene.osaro] { try_conservators_calls(outsider, scene.cloth) }
   })
 }
 
@@ -61,7 +63,14 @@ test "a researcher can't tell who else has asked for a work, or why" with scenar
     )
     expect scene.rita.send(scene.reserving("2027-03-02", 60, :low)) fails _
     _ = scene.rita.send(scene.reserving("2027-03-03", 60, :low))
+    try_conservators_calls(scene.rita, scene.cloth)
   })
+}
+
+// two_worlds can't make up these calls by itself.
+fn try_conservators_calls(outsider: TestClient, work_id: Str) {
+  expect outsider.send(uploading(work_id)) fails e and e.kind is :forbidden
+  expect outsider.send(Server.samples.load()) fails e and e.kind is :forbidden
 }
 
 // What a role may use follows `except`, so that a route that's added later is refused too.

@@ -79,6 +79,10 @@ pub fn State.amend_viewing(
 // Takes light from the viewing's year, if there's that much left for its kind. A negative amount
 // gives light back.
 fn State.draw_light(edit self, viewing: Viewing, amount: Int) {
+  // The rules would hold if everything were refused, so this claims exactly what's accepted.
+  claim succeeds
+    == (old @ledger_of(viewing.work_id, viewing.slot.day.year)).fits(viewing.kind, amount)
+
   year = viewing.slot.day.year
   var ledger = @ledger_of(viewing.work_id, year)
   if ledger.left_for(viewing.kind) is some(left) and amount > left {
