@@ -12,7 +12,7 @@
 
 h1 { font-size: 2rem; overflow-wrap: anywhere }
 h2 { font-family: var(--font-heading); font-size: 1.4rem }
-hgroup { margin-bottom: .5rem }
+nav .badge { background: var(--warning-soft); color: var(--warning) }
 .brand { font-family: var(--font-heading); font-size: 1.2rem }
 
 /* Coral is the custodians' colour on every screen, and brass is that of research. */

@@ -1,4 +1,4 @@
-// A year's light, drawn as a bar in two portions. What's left is lit, and what's taken is dark.
+// A year's light, drawn as a bar in two portions. What's left is lit, and what's taken is grey.
 import ../../share/light { Ledger }
 import ../../share/wording { figure }
 

@@ -11,5 +11,5 @@ view MyViewingsScreen() at "/viewings" in Shell {
     <hgroup><h1>"My viewings"</h1><p>"All times are Benin City's."</p></hgroup>
     <a class="button primary" href="/">"Choose a work to view"</a>
   </header>
-  <div class="stack"><ComingAndPast all={@mine} names_work={true}/></div>
+  <ComingAndPast all={@mine} names_work={true}/>
 }

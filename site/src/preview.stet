@@ -11,7 +11,7 @@ pub view Preview(plan: Plan, slot: Slot, lamp: Lamp, on.choose: (Lamp, Length)) 
   amount = slot.minutes * lamp.lux
 
   <div>
-    <p class="when">
+    <p>
       <strong>"{locale.date(slot.day, :full)}, {wording.clock(slot.start)}"</strong>
     </p>
     <p class="muted">"{wording.length(slot.minutes)} at {lamp.lux} lux would use"</p>

@@ -22,10 +22,12 @@ view ReserveScreen(id: Text, first_day: Date? = none) at "/works/{id}/reserve" i
   var is_reserved = false
 
   <title>"Reserve {@plan.title}"</title>
-  <hgroup>
-    <h1>"Reserve a viewing"</h1>
-    <p><a href="/works/{id}">{@plan.title}</a></p>
-  </hgroup>
+  <header>
+    <hgroup>
+      <h1>"Reserve a viewing"</h1>
+      <p><a href="/works/{id}">{@plan.title}</a></p>
+    </hgroup>
+  </header>
   <form
     class="with-aside"
     on.submit={
@@ -65,7 +67,7 @@ view ReserveScreen(id: Text, first_day: Date? = none) at "/works/{id}/reserve" i
       <div>
         <label>
           "Purpose, if you wish"
-          <textarea name="purpose" rows="3"></textarea>
+          <textarea name="purpose" rows="3" data-never-store=""></textarea>
         </label>
         <small class="muted">
           "Custodians and conservators can see your name and purpose. Researchers can't see anyone's but their own."

@@ -49,10 +49,12 @@ view ViewingRow(viewing: ShownViewing, names_work: Bool) {
         if names_work { " · {who(viewing)}" }
       </small>
     </div>
-    if viewing.stage is not :reserved { <StageBadge stage={viewing.stage}/> }
-    if viewing.stage is not :cancelled {
-      <span class="number">{wording.lux_hours(viewing.exposure.light())}</span>
-    }
+    <span class="result">
+      if viewing.stage is not :cancelled {
+        <span class="number">{wording.lux_hours(viewing.exposure.light())}</span>
+      }
+      if viewing.stage is not :reserved { <StageBadge stage={viewing.stage}/> }
+    </span>
   </li>
 }
 

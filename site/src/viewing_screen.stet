@@ -11,14 +11,16 @@ view ViewingScreen(id: Text) at "/viewings/{id}" in Shell {
   live viewing = @opened.viewing
 
   <title>"Viewing of {@viewing.work_title}"</title>
-  <hgroup>
-    <h1>{locale.date(@viewing.slot.day, :full)}</h1>
-    <p>
-      "A viewing of "
-      <a href="/works/{@viewing.work_id}">{@viewing.work_title}</a>" "
-      <StageBadge stage={@viewing.stage}/>
-    </p>
-  </hgroup>
+  <header>
+    <hgroup>
+      <h1>{locale.date(@viewing.slot.day, :full)}</h1>
+      <p>
+        "A viewing of "
+        <a href="/works/{@viewing.work_id}">{@viewing.work_title}</a>" "
+        <StageBadge stage={@viewing.stage}/>
+      </p>
+    </hgroup>
+  </header>
   <div class="with-aside">
     <div class="stack">
       <Facts opened={@opened}/>

@@ -125,7 +125,7 @@ view AllowanceFields(edit allowance: Draft<Allowance?>) {
       value={edit @allowance.set_aside}
       required
     />
-    <p class="muted hint">{in_hours(@allowance.total.value(), @allowance.set_aside.value())}</p>
+    <p class="muted">{in_hours(@allowance.total.value(), @allowance.set_aside.value())}</p>
   } else {
     <p class="muted">"It can be viewed without limit."</p>
   }
