@@ -121,7 +121,7 @@ test "a conservator lists a work, is told of a mistake, and then changes it" wit
     tab = set_scene().conservator.open_tab("/")
     tab.click("List a work")
     tab.type("Title", "Fan")
-    tab.type("Catalogue number", "BC-7")
+    tab.type("Catalogue number", "BC-1")
     tab.type("Yearly allowance, in lux-hours", "400")
     tab.type("Of that, set aside for custodians", "401")
     tab.click("List this work")
@@ -130,6 +130,9 @@ test "a conservator lists a work, is told of a mistake, and then changes it" wit
     expect tab.is_visible(
       "At 50 lux, that's 2 h 30 min for custodians alone, and 5 h 30 min open to all."
     )
+    tab.click("List this work")
+    expect tab.has_text(css("form"), "“Court cloth” already has that number.")
+    tab.type("Catalogue number", "BC-7")
     tab.click("List this work")
     expect tab.texts(css(".portions dd")) == ["125 of 125 left", "275 of 275 left"]
 
@@ -154,6 +157,21 @@ test "a conservator lists a work, is told of a mistake, and then changes it" wit
     tab.type("Title", "Chief's fan")
     tab.click("Save")
     expect tab.texts(css("h1")) == ["Chief's fan"]
+  })
+}
+
+test "a work's first allowance covers later years too, unless the conservator says not"
+    with test_tabs {
+  play(() => {
+    scene = set_scene()
+    tab = scene.conservator.open_tab("/works/{scene.add_plaque()}")
+    tab.click("Change allowance")
+    tab.click("Light harms this work")
+    tab.type("Yearly allowance, in lux-hours", "90")
+    tab.type("Of that, set aside for custodians", "0")
+    tab.click("Save")
+    tab.click("2028")
+    expect tab.texts(css(".portions dd")) == ["0 of 0 left", "90 of 90 left"]
   })
 }
 

@@ -65,6 +65,9 @@ pub view DetailsDialog(work: ShownWork, on.close) {
 pub view AllowanceDialog(work: ShownWork, year: Int, allowance: Allowance?, on.close) {
   var draft = Draft.of(allowance)
 
+  // A work that turns out to be delicate mustn't be left with no limit next year by an oversight.
+  live is_first_allowance = work.usual_allowance is none and year >= work.this_year
+
   <dialog.Dialog aria-label="Allowance for {year}" on.close={on.close()}>
     <form
       edits={edit @draft}
@@ -77,7 +80,7 @@ pub view AllowanceDialog(work: ShownWork, year: Int, allowance: Allowance?, on.c
       <h2>"Allowance for {year}"</h2>
       <AllowanceFields allowance={edit @draft}/>
       <label hidden={year < work.this_year}>
-        <input type="checkbox" name="is_onward"/>
+        <input type="checkbox" name="is_onward" checked={@is_first_allowance}/>
         "Use this for every later year too"
       </label>
       <footer>
