@@ -10,99 +10,68 @@ pub State is saved_state.Stored {
 
   fn rules(before: State, after: State, edit tx: saved_state.Tx) {
     // A new table won't compile until it's listed here.
-    State { names, works, ledgers, viewings, requests } = after
+    State { names, works, ledgers: _, viewings, requests } = after
     is_conservator = tx.role >= Role.conservator.rank()
 
     only_own_name = names.all_changes(before.names, (id, _, _) => id == tx.user_id)
-    tx.guard_rule("only a conservator sets someone else's name", only_own_name or is_conservator)
+    tx.guard_rule("only a conservator sets someone else's name", is_conservator or only_own_name)
 
-    same_works = works.all_changes(before.works, (_, _, _) => false)
-    kept_works = tx.keeps_rule("only a conservator changes a work", same_works or is_conservator)
+    kept_works = tx.keeps_rule(
+      "only a conservator changes a work",
+      is_conservator or works.all_changes(before.works, (_, _, _) => false),
+    )
     proved require kept_works
 
-    none_orphaned = works.all_changes(
-      before.works,
-      (id, _, made) => made is not none or viewings.count_by(it => it.ever, id) == 0,
-    )
-    kept_viewed_works = tx.keeps_rule("a work that has viewings isn't removed", none_orphaned)
+    kept_viewed_works =
+      tx.keeps_rule("a work that has viewings isn't removed", keeps_viewed_works(before, after))
     proved require kept_viewed_works
 
-    same_allowances = ledgers.all_changes(before.ledgers, (key, was, made) => {
-      expected = if was is some(ledger) { ledger.allowance } else { works.get(key.0)?.allowance }
-      made is some(changed) and changed.allowance == expected
-    })
-
-    kept_allowances =
-      tx.keeps_rule("only a conservator sets an allowance", same_allowances or is_conservator)
+    kept_allowances = tx.keeps_rule(
+      "only a conservator sets an allowance",
+      is_conservator or same_allowances(before, after),
+    )
     proved require kept_allowances
 
-    now = hours.local(tx.now)
-    fairly_reserved = viewings.all_changes(before.viewings, (id, was, made) => {
-      (none, some(viewing)) = (was, made) else return true
-      role: Role = if viewing.kind is :custodian { :custodian } else { :researcher }
-      requests.get(id)?.owner == tx.user_id
-        and tx.role == role.rank()
-        and not viewing.slot.has_begun(now)
-    })
-
-    kept_reserving =
-      tx.keeps_rule("people reserve as themselves, for a time still to come", fairly_reserved)
+    kept_reserving = tx.keeps_rule(
+      "people reserve as themselves, for a time still to come",
+      fairly_reserved(before, after, tx),
+    )
     proved require kept_reserving
 
-    same_reservations = viewings.all_changes(before.viewings, (_, was, made) => {
-      Viewing { work_id, slot, lux, kind, .. } = was else return true
-      made is some(it) and (it.work_id, it.slot, it.lux, it.kind) == (work_id, slot, lux, kind)
-    })
-
-    same_holders = requests.all_changes(
-      before.requests,
-      (_, was, made) => was is none or made?.owner == was?.owner,
-    )
     kept_record = tx.keeps_rule(
       "a viewing is never erased, moved or given away",
-      same_reservations and same_holders,
+      same_reservations(before, after) and same_holders(before, after),
     )
     proved require kept_record
 
-    only_own =
-      viewings.all_changes(before.viewings, (id, _, _) => requests.get(id)?.owner == tx.user_id)
-    kept_own =
-      tx.keeps_rule("only a conservator changes someone else's viewing", only_own or is_conservator)
+    kept_own = tx.keeps_rule(
+      "only a conservator changes someone else's viewing",
+      is_conservator
+        or viewings.all_changes(
+          before.viewings,
+          (id, _, _) => requests.get(id)?.owner == tx.user_id,
+        ),
+    )
     proved require kept_own
 
-    only_beforehand = viewings.all_old_rows(before.viewings, was => not was.slot.has_begun(now))
+    now = hours.local(tx.now)
     kept_past = tx.keeps_rule(
       "only a conservator changes a viewing that has begun",
-      only_beforehand or is_conservator,
+      is_conservator or viewings.all_old_rows(before.viewings, was => not was.slot.has_begun(now)),
     )
     proved require kept_past
   }
 
   // These are true of all the rows, so a new release also tests them on those that it starts with.
   fn invariants(before: State, after: State, edit checks: saved_state.Checks) {
-    State { ledgers, viewings, .. } = after
-
-    within_allowance = ledgers.all_new_values(
-      before.ledgers,
-      ledger => ledger,
-      ledger => {
-        allowance = ledger.allowance else return true
-        ledger.research + ledger.custodians <= allowance.total * 60
-      },
-    )
-    kept_allowance = checks.keeps_rule("no work goes past its yearly allowance", within_allowance)
+    kept_allowance =
+      checks.keeps_rule("no work goes past its yearly allowance", within_allowance(before, after))
     proved require kept_allowance
 
-    within_open_portion = ledgers.all_new_values(
-      before.ledgers,
-      ledger => (ledger.research, ledger.allowance),
-      ((research, limit)) => {
-        allowance = limit else return true
-        research <= (allowance.total - allowance.set_aside) * 60
-      },
+    kept_portion = checks.keeps_rule(
+      "research never draws on the custodians' portion",
+      within_open_portion(before, after),
     )
-    kept_portion =
-      checks.keeps_rule("research never draws on the custodians' portion", within_open_portion)
     proved require kept_portion
 
     // The two limits above are on the ledgers, so this ties those to the viewings.
@@ -112,22 +81,67 @@ pub State is saved_state.Stored {
     )
     proved require kept_totals
 
-    // A viewing never moves, so only one that's new, or no longer cancelled, can meet another.
-    one_at_a_time = viewings.all_changes(before.viewings, (id, was, made) => {
-      viewing = made else return true
-      if viewing.outcome is :cancelled or (was is some(it) and it.outcome is not :cancelled) {
-        return true
-      }
-
-      viewings
-        .all_with_key(it => it.work, viewing.work_id)
-        .to_list()
-        .all(((other_id, other)) => { other_id == id or not viewing.slot.overlaps(other.slot) })
-    })
-
-    kept_apart = checks.keeps_rule("a work is never reserved twice at once", one_at_a_time)
+    kept_apart =
+      checks.keeps_rule("a work is never reserved twice at once", are_apart(before, after))
     proved require kept_apart
   }
+}
+
+fn keeps_viewed_works(before: State, after: State) -> Bool {
+  after.works.all_changes(before.works, (id, _, made) => {
+    made is not none or after.viewings.count_by(it => it.ever, id) == 0
+  })
+}
+
+// A year's first row has the work's usual allowance.
+fn same_allowances(before: State, after: State) -> Bool {
+  after.ledgers.all_changes(before.ledgers, (key, was, made) => {
+    expected = if was is some(it) { it.allowance } else { after.works.get(key.0)?.allowance }
+    made is some(ledger) and ledger.allowance == expected
+  })
+}
+
+fn fairly_reserved(before: State, after: State, tx: saved_state.Tx) -> Bool {
+  after.viewings.all_changes(before.viewings, (id, was, made) => {
+    (none, some(viewing)) = (was, made) else return true
+    role: Role = if viewing.kind is :custodian { :custodian } else { :researcher }
+    after.requests.get(id)?.owner == tx.user_id
+      and tx.role == role.rank()
+      and not viewing.slot.has_begun(hours.local(tx.now))
+  })
+}
+
+fn same_reservations(before: State, after: State) -> Bool {
+  after.viewings.all_changes(before.viewings, (_, was, made) => {
+    Viewing { work_id, slot, lux, kind, .. } = was else return true
+    made is some(it) and (it.work_id, it.slot, it.lux, it.kind) == (work_id, slot, lux, kind)
+  })
+}
+
+fn same_holders(before: State, after: State) -> Bool {
+  after.requests.all_changes(before.requests, (_, was, made) => {
+    was is none or made?.owner == was?.owner
+  })
+}
+
+// This and the next do their own sums, so that they can't share a mistake with share/light.stet.
+fn within_allowance(before: State, after: State) -> Bool {
+  after.ledgers.all_changes(before.ledgers, (_, _, made) => {
+    ledger = made else return true
+    allowance = ledger.allowance else return true
+    ledger.research + ledger.custodians <= allowance.total * 60
+  })
+}
+
+fn within_open_portion(before: State, after: State) -> Bool {
+  after.ledgers.all_new_values(
+    before.ledgers,
+    ledger => (ledger.research, ledger.allowance),
+    ((research, limit)) => {
+      allowance = limit else return true
+      research <= (allowance.total - allowance.set_aside) * 60
+    },
+  )
 }
 
 fn light_adds_up(before: State, after: State, kind: Kind) -> Bool {
@@ -139,4 +153,16 @@ fn light_adds_up(before: State, after: State, kind: Kind) -> Bool {
     totals_before: before.ledgers,
     total: ledger => if kind is :research { ledger.research } else { ledger.custodians },
   )
+}
+
+// A viewing never moves, so only one that's new, or no longer cancelled, can meet another.
+fn are_apart(before: State, after: State) -> Bool {
+  after.viewings.all_changes(before.viewings, (id, was, made) => {
+    viewing = made else return true
+    was_standing = was is some(it) and it.outcome is not :cancelled
+    if was_standing or viewing.outcome is :cancelled { return true }
+
+    same_work = after.viewings.all_with_key(it => it.work, viewing.work_id).to_list()
+    same_work.all(((other_id, other)) => other_id == id or not viewing.slot.overlaps(other.slot))
+  })
 }
