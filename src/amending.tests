@@ -153,6 +153,7 @@ test "a new year starts afresh, and an old viewing is corrected against its own 
       and e.message.starts_with("2027 is over")
 
     _ = scene.conservator.send(correcting(id, 120, 50))
+    expect scene.conservator.send(Server.viewings.one(id)).ledger.research == 100 * 60
     years = scene.conservator.send(Server.works.one(scene.cloth)).years
     expect years.map(it => (it.year, it.ledger.allowance?.total else 0, it.ledger.taken() / 60))
       == [(2027, 500, 100), (2028, 10, 0), (2029, 10, 0)]
@@ -200,6 +201,7 @@ test "a conservator sees what a correction would do, and the holder sees what it
     ritas = scene.rita.open_tab("/viewings/{id}")
     expect ritas.texts(css("dd"))[2..] == ["1 h at 50 lux", "80 lux-hours"]
     expect ritas.texts(css(".history strong")) == ["Corrected to 48 min at 100 lux"]
+    expect ritas.texts(css(".history small")) == ["Conservator, Mar 1, 2027 at 12:00"]
     expect ritas.count(css("form")) == 0
   })
 }

@@ -208,3 +208,31 @@ test "a day in the calendar leads to reserving a work on it" with test_tabs {
     expect tab.texts(css("h1")) == ["Thursday, May 20, 2027"]
   })
 }
+
+test "a custodian's viewing is drawn from their own portion first" with test_tabs {
+  play(() => {
+    scene = set_scene()
+    tab = scene.osaro.open_tab("/works/{scene.cloth}/reserve")
+    tab.type("Length", "2 h 45 min")
+    tab.click("Medium, 100 lux")
+    expect tab.attribute(css(".set-aside .planned"), "style") == "width: 100%;"
+    expect tab.attribute(css(".open .planned"), "style") == "width: 25%;"
+  })
+}
+
+test "today shows only its own viewings, and a time that passes meanwhile is refused"
+    with test_tabs {
+  play(() => {
+    scene = set_scene()
+    _ = scene.osaro.send(scene.reserving("2027-03-01", 30, :dim))
+    _ = scene.osaro.send(scene.reserving("2027-03-02", 90, :dim))
+    tab = scene.rita.open_tab("/works/{scene.cloth}/reserve?first_day=2027-03-01")
+    expect tab.is_visible("Already taken that day: 11:00–11:30") and tab.is_disabled("Reserve")
+    tab.type("Start, Benin City time", "10:15")
+    tab.type("Length", "15 min")
+    wait(15m)
+    tab.click("Reserve")
+    expect tab.has_text(css("form"), "That time has already passed in Benin City.")
+    expect scene.ledger().research == 0
+  })
+}

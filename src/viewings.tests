@@ -107,3 +107,24 @@ test "the register adds up a year, with nothing for what was cancelled" with tes
     expect tab.texts(css(".row-link")) == ["Jan 1, 2028"]
   })
 }
+
+test "a full day is counted in its cell, and sorted into what's coming and what's past"
+    with test_tabs {
+  play(() => {
+    scene = set_scene()
+    for hour in [15, 11, 13, 12, 14] {
+      _ = scene.rita.send(
+        Server.booking.reserve(scene.cloth, slot_at("2027-03-01", hour, 30), :dim, "")
+      )
+    }
+
+    wait(3h)
+    tab = scene.rita.open_tab("/calendar")
+    expect tab.count(css(".today .entry")) == 3 and tab.texts(css(".today small")) == ["+2"]
+    tab.click("My viewings")
+    expect tab.texts(css(".coming small")).map(it => it[..5]).join(" ") == "13:00 14:00 15:00"
+    expect tab.texts(css(".past small")).map(it => it[..5]).join(" ") == "12:00 11:00"
+    expect tab.texts(css(".result .badge")) == ["Under way", "Finished", "Finished"]
+    expect tab.texts(css("time"))[0] == "1 Mar 2027"
+  })
+}

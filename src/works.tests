@@ -111,6 +111,8 @@ test "a work's screen draws each year's portions, and follows other people's boo
       == ["500 lux-hours, with 200 set aside", "50 lux-hours", "30 lux-hours"]
     expect tab.attribute(css(".set-aside .lit"), "style") == "width: 75%;"
     expect tab.attribute(css(".open .lit"), "style") == "width: 90%;"
+    expect tab.attribute(css(".portion.set-aside"), "style") == "flex-grow: 12000;"
+    expect tab.attribute(css(".portion.open"), "style") == "flex-grow: 18000;"
     tab.click("2028")
     expect tab.texts(css(".portions dd")) == ["0 of 200 left", "225 of 300 left"]
   })
