@@ -1,7 +1,7 @@
 # Notes
 
 ## Open questions for the owner
-1. **What if a finished viewing really used more light than was left?** The brief says that research never draws on the custodians' portion, so a correction is held to the same limits as a booking. It's refused, and says how much is missing. The conservator then cancels a later viewing or raises that one year's allowance, and records it. An overrun is therefore her decision, and never the custodians' silent loss.
+1. **What if a finished viewing really used more light than was left?** The brief says that research never draws on the custodians' portion, so a correction is held to the same limits as a booking. It's refused, and says how much is missing. The conservator then cancels a later viewing or raises that one year's allowance, and records it. An overrun is therefore the conservator's decision, and never the custodians' silent loss.
 2. **May custodians use more than their portion?** We read "set aside" as a floor. They use their own portion first, and then the open portion, which they share with researchers.
 3. **May custodians see who has asked for a work?** The brief hides that only from researchers, so they may, and can read why.
 4. **How much may a researcher learn of other viewings?** To plan, they see when a work is taken and how much light each portion has left. From that they can work out whether a viewing is a custodian's, but not whose it is.
@@ -35,7 +35,7 @@
 - Someone whose viewing a conservator cancels is told by email.
 - When a viewing won't fit, the app offers the longest one at that lamp level and at each dimmer one, from the same start. Each ends by closing time and before the work's next viewing.
 - A work with no allowance can be viewed without limit. Its light is still counted, in case it's given one.
-- An allowance can be changed for one year alone, or from this year or next onward. It can't go below what's already used or reserved.
+- An allowance can be changed for one year alone, or from this year or next onward. A change onward replaces any that was made for next year alone. An allowance can't go below what's already used or reserved.
 - A correction gives the real minutes and lux, with a reason. Zero minutes means that nobody came. Earlier figures stay in the viewing's history.
 - A work that's resting takes no new reservations, and keeps those that it has. A work can be removed only if it has never been reserved.
 - A work may have one photograph of up to 3 MB. Everyone who has a role gets it as it was uploaded, with any location that the camera put in it.
