@@ -28,7 +28,7 @@ pub view PhotoButtons(work: ShownWork) {
       multiple={false}
       on.files={for file in value { upload(file, work.id) }}
     >
-      if work.photo_id is none { "Add a photograph" } else { "Replace photograph" }
+      if work.photo_id is none { "Add a photograph, up to 3 MB" } else { "Replace photograph" }
     </uploads.FileButton>
     if work.photo_id is not none {
       <button
