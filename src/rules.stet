@@ -54,10 +54,10 @@ pub State is saved_state.Stored {
     )
     proved require kept_own
 
-    now = hours.local(tx.now)
     kept_past = tx.keeps_rule(
       "only a conservator changes a viewing that has begun",
-      is_conservator or viewings.all_old_rows(before.viewings, was => not was.slot.has_begun(now)),
+      is_conservator
+        or viewings.all_old_rows(before.viewings, was => not has_begun(was.slot, tx.now)),
     )
     proved require kept_past
   }
@@ -107,7 +107,7 @@ fn fairly_reserved(before: State, after: State, tx: saved_state.Tx) -> Bool {
     role: Role = if viewing.kind is :custodian { :custodian } else { :researcher }
     after.requests.get(id)?.owner == tx.user_id
       and tx.role == role.rank()
-      and not viewing.slot.has_begun(hours.local(tx.now))
+      and not has_begun(viewing.slot, tx.now)
   })
 }
 
@@ -165,4 +165,20 @@ fn are_apart(before: State, after: State) -> Bool {
     same_work = after.viewings.all_with_key(it => it.work, viewing.work_id).to_list()
     same_work.all(((other_id, other)) => other_id == id or not viewing.slot.overlaps(other.slot))
   })
+}
+
+// ## Time
+// share/hours.stet turns the moment into Benin City's date and time. These go the other way, from
+// the slot to a moment in UTC, so that the rules can't share a mistake with the code.
+
+fn has_begun(slot: Slot, now: Moment) -> Bool { has_come(slot.day, slot.start, now) }
+
+// Benin City's clocks are 60 minutes ahead of UTC.
+fn has_come(date: Date, minute: Int, now: Moment) -> Bool {
+  now.ms() >= date.start_of_day().ms() + (minute - 60) * 60_000
+}
+
+// The rules would let the code refuse too early, so this says that the two agree both ways.
+pub proof fn clocks_agree(slot: Slot, now: Now) {
+  claim slot.has_begun(hours.local(now)) == has_begun(slot, now)
 }

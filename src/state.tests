@@ -80,6 +80,8 @@ test "people reserve as themselves, for a time still to come" {
   expect broken_rule("bo", db => force(edit db, "cy", hour_from(10))) == rule
   expect broken_rule("bo", db => force(edit db, "bo", hour_from(10, kind: :custodian))) == rule
   expect broken_rule("newcomer", db => force(edit db, "newcomer", hour_from(10))) == rule
+  expect broken_rule("bo", "2027-03-02T08:59:59.999Z", db => force(edit db, "bo", hour_from(10)))
+    is none
   expect broken_rule("bo", "2027-03-02T09:00:00Z", db => force(edit db, "bo", hour_from(10)))
     == rule
 }
