@@ -24,7 +24,7 @@ pub fn local(moment: Moment) -> LocalTime {
 }
 
 pub fn LocalTime.has_reached(self, day: Date, minute: Int) -> Bool {
-  @day > day or (@day == day and @minute >= minute)
+  (@day.day_number() - day.day_number()) * 24 * 60 + @minute >= minute
 }
 
 // Viewings can be reserved up to the end of this year.

@@ -12,6 +12,11 @@ test "a slot begins and ends on the minute" {
   expect ten_to_eleven.has_ended(LocalTime { day, minute }) == (minute == 660)
 }
 
+test "a slot that runs past midnight doesn't end with its day" {
+  (late, minute) = (Slot { day, start: 1005, minutes: 480 }, each(44, 45))
+  expect late.has_ended(LocalTime { day: day.with_day(3), minute }) == (minute == 45)
+}
+
 fn obstacle_to(date: Str, start: Start, minutes: Length) -> Obstacle? {
   slot = Slot { day: Date.parse(date) else never, start, minutes }
   slot.obstacle(LocalTime { day, minute: 545 }, [ten_to_eleven])

@@ -60,6 +60,24 @@ pub State is saved_state.Stored {
         or viewings.all_old_rows(before.viewings, was => not has_begun(was.slot, tx.now)),
     )
     proved require kept_past
+
+    kept_order = tx.keeps_rule(
+      "a viewing starts as reserved, never goes back to that, and stays cancelled",
+      outcomes_in_order(before, after),
+    )
+    proved require kept_order
+
+    kept_cancelling = tx.keeps_rule(
+      "a viewing is cancelled only before it begins",
+      cancelled_in_time(before, after, tx.now),
+    )
+    proved require kept_cancelling
+
+    kept_correcting = tx.keeps_rule(
+      "a viewing is corrected only by a conservator, once it has finished",
+      fairly_corrected(before, after, is_conservator, tx.now),
+    )
+    proved require kept_correcting
   }
 
   // These are true of all the rows, so a new release also tests them on those that it starts with.
@@ -124,6 +142,26 @@ fn same_holders(before: State, after: State) -> Bool {
   })
 }
 
+fn outcomes_in_order(before: State, after: State) -> Bool {
+  after.viewings.all_changes(before.viewings, (_, was, made) => {
+    (was is none) == (made?.outcome == :as_reserved) and was?.outcome != :cancelled
+  })
+}
+
+fn cancelled_in_time(before: State, after: State, now: Moment) -> Bool {
+  after.viewings.all_changes(before.viewings, (_, _, made) => {
+    Viewing { slot, outcome: :cancelled, .. } = made else return true
+    not has_begun(slot, now)
+  })
+}
+
+fn fairly_corrected(before: State, after: State, is_conservator: Bool, now: Moment) -> Bool {
+  after.viewings.all_changes(before.viewings, (_, _, made) => {
+    Viewing { slot, outcome: :corrected(_), .. } = made else return true
+    is_conservator and has_ended(slot, now)
+  })
+}
+
 // This and the next do their own sums, so that they can't share a mistake with share/light.stet.
 fn within_allowance(before: State, after: State) -> Bool {
   after.ledgers.all_changes(before.ledgers, (_, _, made) => {
@@ -173,6 +211,8 @@ fn are_apart(before: State, after: State) -> Bool {
 
 fn has_begun(slot: Slot, now: Moment) -> Bool { has_come(slot.day, slot.start, now) }
 
+fn has_ended(slot: Slot, now: Moment) -> Bool { has_come(slot.day, slot.start + slot.minutes, now) }
+
 // Benin City's clocks are 60 minutes ahead of UTC.
 fn has_come(date: Date, minute: Int, now: Moment) -> Bool {
   now.ms() >= date.start_of_day().ms() + (minute - 60) * 60_000
@@ -181,4 +221,7 @@ fn has_come(date: Date, minute: Int, now: Moment) -> Bool {
 // The rules would let the code refuse too early, so this says that the two agree both ways.
 pub proof fn clocks_agree(slot: Slot, now: Now) {
   claim slot.has_begun(hours.local(now)) == has_begun(slot, now)
+
+  // A slot on the calendar's last day could end after it.
+  claim if slot.day.year < 9999 { slot.has_ended(hours.local(now)) == has_ended(slot, now) }
 }

@@ -6,18 +6,19 @@ const cloth = Work { details: Details { title: "Cloth", number: "1" }, allowance
 
 const day = Date { year: 2027, month: 3, day: 2 }
 
-// This is in UTC, an hour behind Benin City.
+// These are in UTC, an hour behind Benin City.
 const beforehand = "2027-03-02T07:59:59Z"
+const afterwards = "2027-03-02T09:00:00Z"
 
 fn hour_from(hour: Int, lux: Lux = 50, kind: Kind = :research) -> Viewing {
   Viewing { work_id: "cloth", slot: Slot { day, start: hour * 60, minutes: 60 }, lux, kind }
 }
 
 // Ann, a researcher, has the cloth from 09:00 to 10:00 at 50 lux.
-fn sample_state() -> State {
+fn sample_state(outcome: Outcome) -> State {
   var sample = State {}
   sample.works.insert("cloth", cloth)
-  force(edit sample, "ann", hour_from(9))
+  force(edit sample, "ann", Viewing { ..hour_from(9), outcome })
   sample
 }
 
@@ -37,9 +38,14 @@ table role_of(user_id: Str) -> Role {
   else          => :researcher
 }
 
-// Returns the name of the rule that this edit breaks, if any.
-fn broken_rule(user_id: Str, now: Str = beforehand, make_edit: fn(edit State)) -> Text? {
-  before = sample_state()
+// Returns the name of the rule that this edit breaks, if any. `was` is how Ann's viewing stands.
+fn broken_rule(
+  user_id: Str,
+  now: Str = beforehand,
+  was: Outcome = :as_reserved,
+  make_edit: fn(edit State),
+) -> Text? {
+  before = sample_state(was)
   var after = copy before
   var tx = saved_state.fake_tx(user_id, time.parse(now) else never, role_of(user_id).rank())
   make_edit(edit after)
@@ -122,9 +128,14 @@ test "a work is never reserved twice at once" {
     == "a work is never reserved twice at once"
 }
 
-fn cancel(edit db: State) {
-  force(edit db, "ann", Viewing { ..hour_from(9), outcome: :cancelled })
+fn amend(edit db: State, outcome: Outcome) {
+  force(edit db, "ann", Viewing { ..hour_from(9), outcome })
 }
+
+fn cancel(edit db: State) { amend(edit db, :cancelled) }
+
+const nobody_came: Outcome = :corrected(Exposure { minutes: 0, lux: 50 })
+const overran: Outcome = :corrected(Exposure { minutes: 90, lux: 50 })
 
 test "only a conservator changes someone else's viewing" {
   expect broken_rule(each("ann", "conservator"), db => cancel(edit db)) is none
@@ -134,7 +145,36 @@ test "only a conservator changes someone else's viewing" {
 
 test "only a conservator changes a viewing that has begun" {
   later = each("2027-03-02T08:00:00Z", "2031-01-01T00:00:00Z")
-  expect broken_rule("conservator", later, db => cancel(edit db)) is none
+  finished = each(afterwards, "2031-01-01T00:00:00Z")
+  expect broken_rule("conservator", finished, db => amend(edit db, overran)) is none
   expect broken_rule("ann", later, db => cancel(edit db))
     == "only a conservator changes a viewing that has begun"
+}
+
+test "a viewing starts as reserved, never goes back to that, and stays cancelled" {
+  rule = "a viewing starts as reserved, never goes back to that, and stays cancelled"
+  outcome: Outcome = each(:cancelled, nobody_came)
+  expect broken_rule("bo", db => force(edit db, "bo", Viewing { ..hour_from(10), outcome })) == rule
+  expect broken_rule(each("ann", "conservator"), was: outcome, db => amend(edit db, :as_reserved))
+    == rule
+  expect broken_rule("conservator", afterwards, was: :cancelled, db => amend(edit db, overran))
+    == rule
+}
+
+test "a viewing is cancelled only before it begins" {
+  later = each("2027-03-02T08:00:00Z", "2031-01-01T00:00:00Z")
+  expect broken_rule("conservator", later, db => cancel(edit db))
+    == "a viewing is cancelled only before it begins"
+}
+
+test "a viewing is corrected only by a conservator, once it has finished" {
+  rule = "a viewing is corrected only by a conservator, once it has finished"
+  was: Outcome = each(:as_reserved, overran)
+  expect broken_rule("conservator", afterwards, was, db => amend(edit db, nobody_came)) is none
+
+  too_soon = each(beforehand, "2027-03-02T08:59:59.999Z")
+  expect broken_rule("conservator", too_soon, was, db => amend(edit db, nobody_came)) == rule
+
+  // She would keep her viewing, and have its light to reserve again.
+  expect broken_rule("ann", db => amend(edit db, nobody_came)) == rule
 }
