@@ -38,6 +38,24 @@ pub State is saved_state.Stored {
     )
     proved require kept_reserving
 
+    kept_available = tx.keeps_rule(
+      "a new viewing's work is listed, and isn't resting",
+      all_new_viewings(before, after, it => works.get(it.work_id)?.is_resting == false),
+    )
+    proved require kept_available
+
+    kept_lamps = tx.keeps_rule(
+      "a new viewing is at one of the lamp's levels",
+      all_new_viewings(before, after, it => it.lux is 30 | 50 | 100 | 200),
+    )
+    proved require kept_lamps
+
+    kept_hours = tx.keeps_rule(
+      "a new viewing is within the room's hours, by the end of next year",
+      all_new_viewings(before, after, it => is_open_for(it.slot, tx.now)),
+    )
+    proved require kept_hours
+
     kept_record = tx.keeps_rule(
       "a viewing is never erased, moved or given away",
       same_reservations(before, after) and same_holders(before, after),
@@ -116,6 +134,13 @@ fn same_allowances(before: State, after: State) -> Bool {
   after.ledgers.all_changes(before.ledgers, (key, was, made) => {
     expected = if was is some(it) { it.allowance } else { after.works.get(key.0)?.allowance }
     made is some(ledger) and ledger.allowance == expected
+  })
+}
+
+fn all_new_viewings(before: State, after: State, holds: fn(Viewing) -> Bool) -> Bool {
+  after.viewings.all_changes(before.viewings, (_, was, made) => {
+    (none, some(viewing)) = (was, made) else return true
+    holds(viewing)
   })
 }
 
@@ -216,6 +241,12 @@ fn has_ended(slot: Slot, now: Moment) -> Bool { has_come(slot.day, slot.start + 
 // Benin City's clocks are 60 minutes ahead of UTC.
 fn has_come(date: Date, minute: Int, now: Moment) -> Bool {
   now.ms() >= date.start_of_day().ms() + (minute - 60) * 60_000
+}
+
+fn is_open_for(slot: Slot, now: Moment) -> Bool {
+  9 * 60 <= slot.start
+    and slot.start + slot.minutes <= 17 * 60
+    and slot.day.year <= time.date(now + 60m).year + 1
 }
 
 // The rules would let the code refuse too early, so this says that the two agree both ways.

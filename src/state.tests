@@ -3,6 +3,7 @@
 
 const allowance = Allowance { total: 500, set_aside: 200 }
 const cloth = Work { details: Details { title: "Cloth", number: "1" }, allowance }
+const fan = Work { details: Details { title: "Fan", number: "2" }, allowance, is_resting: true }
 
 const day = Date { year: 2027, month: 3, day: 2 }
 
@@ -14,19 +15,21 @@ fn hour_from(hour: Int, lux: Lux = 50, kind: Kind = :research) -> Viewing {
   Viewing { work_id: "cloth", slot: Slot { day, start: hour * 60, minutes: 60 }, lux, kind }
 }
 
-// Ann, a researcher, has the cloth from 09:00 to 10:00 at 50 lux.
+// Ann, a researcher, has the cloth from 09:00 to 10:00 at 50 lux. The fan is resting.
 fn sample_state(outcome: Outcome) -> State {
   var sample = State {}
   sample.works.insert("cloth", cloth)
+  sample.works.insert("fan", fan)
   force(edit sample, "ann", Viewing { ..hour_from(9), outcome })
   sample
 }
 
 // Saves a viewing, under its holder's id, with none of the usual checks.
 fn force(edit db: State, holder: Str, viewing: Viewing) {
-  var ledger = db.ledger_of("cloth", 2027)
+  year = viewing.slot.day.year
+  var ledger = db.ledger_of(viewing.work_id, year)
   ledger.add(viewing.kind, viewing.light() - (db.viewings.get(holder)?.light() else 0))
-  db.ledgers.put(("cloth", 2027), ledger)
+  db.ledgers.put((viewing.work_id, year), ledger)
   db.viewings.put(holder, viewing)
   db.requests.put(holder, Private(holder, Request { purpose: "" }))
 }
@@ -92,6 +95,38 @@ test "people reserve as themselves, for a time still to come" {
     == rule
 }
 
+test "a new viewing's work is listed, and isn't resting" {
+  unavailable = Viewing { ..hour_from(10), work_id: each("fan", "drum") }
+  expect broken_rule("bo", db => force(edit db, "bo", unavailable))
+    == "a new viewing's work is listed, and isn't resting"
+}
+
+test "a new viewing is at one of the lamp's levels" {
+  for lux in 1..=250 {
+    rule = broken_rule("bo", db => force(edit db, "bo", hour_from(10, lux)))
+    if [30, 50, 100, 200].has(lux) {
+      expect rule is none
+    } else {
+      expect rule == "a new viewing is at one of the lamp's levels"
+    }
+  }
+}
+
+// Returns the rule that Bo breaks by reserving from 16:00.
+fn late_reservation(date: Str, minutes: hours.Length, now: Str = beforehand) -> Text? {
+  slot = Slot { day: Date.parse(date) else never, start: 16 * 60, minutes }
+  broken_rule("bo", now, db => force(edit db, "bo", Viewing { ..hour_from(16), slot }))
+}
+
+test "a new viewing is within the room's hours, by the end of next year" {
+  rule = "a new viewing is within the room's hours, by the end of next year"
+  expect late_reservation("2028-12-31", 60) is none
+  expect late_reservation("2028-12-31", 75) == rule
+  expect late_reservation("2029-01-01", 60, "2027-12-31T22:59:59Z") == rule
+  expect late_reservation("2029-01-01", 60, "2027-12-31T23:00:00Z") is none
+  expect late_reservation("9999-12-31", 60) == rule
+}
+
 test "a viewing is never erased, moved or given away" {
   (user, rule) = (each("ann", "conservator"), "a viewing is never erased, moved or given away")
   expect broken_rule(user, db => db.viewings.remove("ann")) == rule
@@ -100,17 +135,26 @@ test "a viewing is never erased, moved or given away" {
     == rule
 }
 
+// Ann's hour turns out to have been at this many lux.
+fn metered(lux: Lux) -> Outcome { :corrected(Exposure { minutes: 60, lux }) }
+
 test "no work goes past its yearly allowance" {
-  expect broken_rule("custodian", db => force(edit db, "custodian", hour_from(10, 450, :custodian)))
-    is none
-  expect broken_rule("custodian", db => force(edit db, "custodian", hour_from(10, 451, :custodian)))
+  // This takes 450 of the 500 lux-hours.
+  long = Viewing { ..hour_from(11, 200, :custodian), slot: Slot { day, start: 660, minutes: 135 } }
+  expect broken_rule("custodian", db => force(edit db, "custodian", long)) is none
+  expect broken_rule("custodian", afterwards, metered(51), db => force(edit db, "custodian", long))
     == "no work goes past its yearly allowance"
 }
 
 test "research never draws on the custodians' portion" {
-  expect broken_rule("bo", db => force(edit db, "bo", hour_from(10, 250))) is none
-  expect broken_rule("bo", db => force(edit db, "bo", hour_from(10, 251)))
-    == "research never draws on the custodians' portion"
+  rule = "research never draws on the custodians' portion"
+
+  // This takes 250 of the 300 lux-hours that are open.
+  long = Viewing { ..hour_from(11, 200), slot: Slot { day, start: 660, minutes: 75 } }
+  expect broken_rule("bo", db => force(edit db, "bo", long)) is none
+  expect broken_rule("bo", afterwards, metered(51), db => force(edit db, "bo", long)) == rule
+  expect broken_rule("conservator", afterwards, db => amend(edit db, metered(300))) is none
+  expect broken_rule("conservator", afterwards, db => amend(edit db, metered(301))) == rule
 }
 
 test "a year's light is the sum of its viewings'" {
