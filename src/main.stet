@@ -16,8 +16,9 @@ import ./people
 import ./routes
 import ./state { database }
 
-// Only one function can look inside a request, and it claims whom it does that for.
-claim never uses private_rows.read_as except [state.State.request]
+// Apart from the rules, which show nobody anything, only one function can look inside a request. It
+// claims whom it does that for.
+claim never uses private_rows.read_as except [state.State.request, state.State.rules]
 
 fn main() {
   system.private_file_modes()  // so that this machine's other users can't read what it saves

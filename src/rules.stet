@@ -96,6 +96,20 @@ pub State is saved_state.Stored {
       fairly_corrected(before, after, is_conservator, tx.now),
     )
     proved require kept_correcting
+
+    // Requests are opened here and not in a helper, which a query could call.
+    kept_words = tx.keeps_rule(
+      "a viewing's purpose and its earlier history are never rewritten",
+      same_words(before, after, row => row.read(private_rows.read_as(row.owner))),
+    )
+    proved require kept_words
+
+    // With this, whoever may not change a viewing can't add to its history either.
+    kept_history = tx.keeps_rule(
+      "a viewing's history records each change to it, and nothing else",
+      changes_recorded(before, after, tx, row => row.read(private_rows.read_as(row.owner))),
+    )
+    proved require kept_history
   }
 
   // These are true of all the rows, so a new release also tests them on those that it starts with.
@@ -185,6 +199,52 @@ fn fairly_corrected(before: State, after: State, is_conservator: Bool, now: Mome
     Viewing { slot, outcome: :corrected(_), .. } = made else return true
     is_conservator and has_ended(slot, now)
   })
+}
+
+fn same_words(before: State, after: State, open: fn(Private<Request>) -> Request?) -> Bool {
+  after.requests.all_changes(before.requests, (_, was, made) => {
+    earlier = open(was else return true) else return false
+    later = open(made else return false) else return false
+    later.purpose == earlier.purpose and later.history.starts_with(earlier.history)
+  })
+}
+
+// Either table could be edited without the other.
+fn changes_recorded(
+  before: State,
+  after: State,
+  tx: saved_state.Tx,
+  open: fn(Private<Request>) -> Request?,
+) -> Bool {
+  after.viewings.all_changes(
+    before.viewings,
+    (id, _, _) => is_recorded(before, after, tx, id, open),
+  )
+    and after.requests.all_changes(
+      before.requests,
+      (id, _, _) => is_recorded(before, after, tx, id, open),
+    )
+}
+
+fn is_recorded(
+  before: State,
+  after: State,
+  tx: saved_state.Tx,
+  id: Str,
+  open: fn(Private<Request>) -> Request?,
+) -> Bool {
+  (some(viewing), some(row)) = (after.viewings.get(id), after.requests.get(id)) else return false
+  history = open(row)?.history else return false
+  was = before.viewings.get(id) else return history.is_empty()
+
+  earlier = open(before.requests.get(id) else return false)?.history else return false
+  entry = history.last() else return false
+  viewing.outcome != was.outcome
+    and history.size == earlier.size + 1
+    and entry.at == tx.now
+    and entry.by_id == tx.user_id
+    and entry.outcome == viewing.outcome
+    and (entry.outcome is :cancelled or not entry.reason.is_blank())
 }
 
 // This and the next do their own sums, so that they can't share a mistake with share/light.stet.

@@ -21,6 +21,7 @@ fn sample_state(outcome: Outcome) -> State {
   sample.works.insert("cloth", cloth)
   sample.works.insert("fan", fan)
   force(edit sample, "ann", Viewing { ..hour_from(9), outcome })
+  write_request(edit sample, "ann", "Dyes", history_to(outcome))
   sample
 }
 
@@ -31,7 +32,24 @@ fn force(edit db: State, holder: Str, viewing: Viewing) {
   ledger.add(viewing.kind, viewing.light() - (db.viewings.get(holder)?.light() else 0))
   db.ledgers.put((viewing.work_id, year), ledger)
   db.viewings.put(holder, viewing)
-  db.requests.put(holder, Private(holder, Request { purpose: "" }))
+  if not db.requests.has(holder) { write_request(edit db, holder, "Dyes", []) }
+}
+
+fn write_request(edit db: State, holder: Str, purpose: Remark, history: List<Amendment>) {
+  db.requests.put(holder, Private(holder, Request { purpose, history }))
+}
+
+fn entry(by_id: Str, at: Str, outcome: Outcome, reason: Remark = "From the meter") -> Amendment {
+  Amendment { at: time.parse(at) else never, by_id, outcome, reason }
+}
+
+// How Ann's viewing came to stand as it does.
+fn history_to(outcome: Outcome) -> List<Amendment> {
+  match outcome {
+    :as_reserved => []
+    :cancelled => [entry("ann", beforehand, outcome)]
+    :corrected(_) => [entry("conservator", afterwards, outcome)]
+  }
 }
 
 table role_of(user_id: Str) -> Role {
@@ -153,8 +171,8 @@ test "research never draws on the custodians' portion" {
   long = Viewing { ..hour_from(11, 200), slot: Slot { day, start: 660, minutes: 75 } }
   expect broken_rule("bo", db => force(edit db, "bo", long)) is none
   expect broken_rule("bo", afterwards, metered(51), db => force(edit db, "bo", long)) == rule
-  expect broken_rule("conservator", afterwards, db => amend(edit db, metered(300))) is none
-  expect broken_rule("conservator", afterwards, db => amend(edit db, metered(301))) == rule
+  expect amending("conservator", afterwards, metered(300)) is none
+  expect amending("conservator", afterwards, metered(301)) == rule
 }
 
 test "a year's light is the sum of its viewings'" {
@@ -172,53 +190,110 @@ test "a work is never reserved twice at once" {
     == "a work is never reserved twice at once"
 }
 
-fn amend(edit db: State, outcome: Outcome) {
+fn set_outcome(edit db: State, outcome: Outcome) {
   force(edit db, "ann", Viewing { ..hour_from(9), outcome })
 }
 
-fn cancel(edit db: State) { amend(edit db, :cancelled) }
+// Returns the rule that someone breaks by giving Ann's viewing this outcome, and recording that.
+fn amending(user_id: Str, now: Str, outcome: Outcome, was: Outcome = :as_reserved) -> Text? {
+  broken_rule(user_id, now, was, db => {
+    set_outcome(edit db, outcome)
+    write_request(edit db, "ann", "Dyes", history_to(was) + [entry(user_id, now, outcome)])
+  })
+}
 
 const nobody_came: Outcome = :corrected(Exposure { minutes: 0, lux: 50 })
 const overran: Outcome = :corrected(Exposure { minutes: 90, lux: 50 })
 
 test "only a conservator changes someone else's viewing" {
-  expect broken_rule(each("ann", "conservator"), db => cancel(edit db)) is none
-  expect broken_rule(each("bo", "custodian"), db => cancel(edit db))
+  expect amending(each("ann", "conservator"), beforehand, :cancelled) is none
+  expect amending(each("bo", "custodian"), beforehand, :cancelled)
     == "only a conservator changes someone else's viewing"
 }
 
 test "only a conservator changes a viewing that has begun" {
   later = each("2027-03-02T08:00:00Z", "2031-01-01T00:00:00Z")
   finished = each(afterwards, "2031-01-01T00:00:00Z")
-  expect broken_rule("conservator", finished, db => amend(edit db, overran)) is none
-  expect broken_rule("ann", later, db => cancel(edit db))
-    == "only a conservator changes a viewing that has begun"
+  expect amending("conservator", finished, overran) is none
+  expect amending("ann", later, :cancelled) == "only a conservator changes a viewing that has begun"
 }
 
 test "a viewing starts as reserved, never goes back to that, and stays cancelled" {
   rule = "a viewing starts as reserved, never goes back to that, and stays cancelled"
   outcome: Outcome = each(:cancelled, nobody_came)
   expect broken_rule("bo", db => force(edit db, "bo", Viewing { ..hour_from(10), outcome })) == rule
-  expect broken_rule(each("ann", "conservator"), was: outcome, db => amend(edit db, :as_reserved))
-    == rule
-  expect broken_rule("conservator", afterwards, was: :cancelled, db => amend(edit db, overran))
-    == rule
+  expect amending(each("ann", "conservator"), beforehand, :as_reserved, was: outcome) == rule
+  expect amending("conservator", afterwards, overran, was: :cancelled) == rule
 }
 
 test "a viewing is cancelled only before it begins" {
   later = each("2027-03-02T08:00:00Z", "2031-01-01T00:00:00Z")
-  expect broken_rule("conservator", later, db => cancel(edit db))
+  expect amending("conservator", later, :cancelled)
     == "a viewing is cancelled only before it begins"
 }
 
 test "a viewing is corrected only by a conservator, once it has finished" {
   rule = "a viewing is corrected only by a conservator, once it has finished"
   was: Outcome = each(:as_reserved, overran)
-  expect broken_rule("conservator", afterwards, was, db => amend(edit db, nobody_came)) is none
+  expect amending("conservator", afterwards, nobody_came, was) is none
 
   too_soon = each(beforehand, "2027-03-02T08:59:59.999Z")
-  expect broken_rule("conservator", too_soon, was, db => amend(edit db, nobody_came)) == rule
+  expect amending("conservator", too_soon, nobody_came, was) == rule
 
   // She would keep her viewing, and have its light to reserve again.
-  expect broken_rule("ann", db => amend(edit db, nobody_came)) == rule
+  expect amending("ann", beforehand, nobody_came) == rule
+}
+
+test "a viewing's purpose and its earlier history are never rewritten" {
+  rule = "a viewing's purpose and its earlier history are never rewritten"
+  (user, kept) = (each("ann", "bo", "custodian", "conservator"), history_to(overran))
+  expect broken_rule(user, afterwards, overran, db => write_request(edit db, "ann", "Weave", kept))
+    == rule
+
+  for history in [
+    history_to(:as_reserved),
+    history_to(nobody_came),
+    history_to(nobody_came) + kept,
+  ] {
+    expect broken_rule(
+      user,
+      afterwards,
+      overran,
+      db => write_request(edit db, "ann", "Dyes", history),
+    ) == rule
+  }
+}
+
+const history_rule = "a viewing's history records each change to it, and nothing else"
+
+test "a correction is recorded once, with who made it, when, and why" {
+  right = entry("conservator", afterwards, overran)
+  history: List<Amendment> = each(
+    [],
+    [right, right],
+    [entry("ann", afterwards, overran)],
+    [entry("conservator", beforehand, overran)],
+    [entry("conservator", afterwards, nobody_came)],
+    [entry("conservator", afterwards, overran, reason: " ")],
+  )
+
+  rule = broken_rule("conservator", afterwards, db => {
+    set_outcome(edit db, overran)
+    write_request(edit db, "ann", "Dyes", history)
+  })
+
+  expect rule == history_rule
+}
+
+test "nothing is recorded that didn't happen" {
+  made_up: List<Amendment> = [entry("bo", beforehand, :as_reserved)]
+  expect broken_rule("bo", db => write_request(edit db, "ann", "Dyes", made_up)) == history_rule
+  expect broken_rule("bo", db => write_request(edit db, "bo", "No viewing", [])) == history_rule
+
+  rule = broken_rule("bo", db => {
+    force(edit db, "bo", hour_from(10))
+    write_request(edit db, "bo", "Dyes", made_up)
+  })
+
+  expect rule == history_rule
 }
