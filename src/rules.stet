@@ -14,7 +14,9 @@ pub State is saved_state.Stored {
     is_conservator = tx.role >= Role.conservator.rank()
 
     only_own_name = names.all_changes(before.names, (id, _, _) => id == tx.user_id)
-    tx.guard_rule("only a conservator sets someone else's name", is_conservator or only_own_name)
+    kept_names =
+      tx.keeps_rule("only a conservator sets someone else's name", is_conservator or only_own_name)
+    proved require kept_names
 
     kept_works = tx.keeps_rule(
       "only a conservator changes a work",
@@ -110,6 +112,13 @@ pub State is saved_state.Stored {
       changes_recorded(before, after, tx, row => row.read(private_rows.read_as(row.owner))),
     )
     proved require kept_history
+
+    // The other rules find a work's viewings by the same indexes as the code does, and would miss
+    // one that an index left out. These two go by the rows themselves.
+    if not tx.skips_proof {
+      proved require if before.has_no_clash() { after.has_no_clash() }
+      proved require if before.has_viewed_works() { after.has_viewed_works() }
+    }
   }
 
   // These are true of all the rows, so a new release also tests them on those that it starts with.
@@ -288,6 +297,39 @@ fn are_apart(before: State, after: State) -> Bool {
     same_work = after.viewings.all_with_key(it => it.work, viewing.work_id).to_list()
     same_work.all(((other_id, other)) => other_id == id or not viewing.slot.overlaps(other.slot))
   })
+}
+
+// ## All the rows
+
+spec fn State.has_no_clash(self) -> Bool {
+  every id: Text {
+    every other_id: Text {
+      if id != other_id
+          and @viewings.row(id) is some(one)
+          and @viewings.row(other_id) is some(other) {
+        not clash(one, other)
+      }
+    }
+  }
+}
+
+spec fn clash(one: Viewing, other: Viewing) -> Bool {
+  one.outcome is not :cancelled
+    and other.outcome is not :cancelled
+    and one.work_id == other.work_id
+    and one.slot.day == other.slot.day
+    and max(one.slot.start, other.slot.start)
+      < min(one.slot.start + one.slot.minutes, other.slot.start + other.slot.minutes)
+}
+
+spec fn State.has_viewed_works(self) -> Bool {
+  every id: Text {
+    if @viewings.row(id) is some(viewing) { @works.row(viewing.work_id) is not none }
+  }
+}
+
+pub proof fn new_state_is_valid() {
+  claim State {}.has_no_clash() and State {}.has_viewed_works()
 }
 
 // ## Time
