@@ -93,7 +93,14 @@ pub fn State.title_of(self, _viewer: Viewer, viewing: Viewing) -> Text {
 // ## Who asked
 
 pub fn State.own_viewings(self, viewer: Viewer) -> List<(Text, Viewing)> {
-  @viewings.get_all(@requests.all_with_key(it => it.holder, viewer.id).keys())
+  @viewings.get_all(@ids_held_by(viewer.id))
+}
+
+fn State.ids_held_by(self, holder_id: Text) -> List<Text> {
+  claim every id: Text { result.has(id) == (@requests.row(id)?.owner == holder_id) }
+  claim result.strictly_sorted((a, b) => a < b)
+
+  @requests.all_with_key(it => it.holder, holder_id).keys()
 }
 
 // Returns the id of a viewing's holder, and their request, if the viewer may know them. Nothing

@@ -18,8 +18,11 @@ import ../share/catalogue { Details }
 import ../share/hours { LocalTime, Slot }
 import ../share/light { Allowance, Exposure, Kind, Ledger, LightYear, Lux }
 import ../share/wording
+import ./account
+import ./booking
 import ./roles { Role }
 import ./viewings
+import ./works
 
 // A form shows the message that follows each `where`.
 pub type UserName = Text
