@@ -134,3 +134,113 @@ pub fn own_account_tells_nothing(edit db: State, user: User, swap: Swap) -> Proo
 
   reads_alike(edit db, user, swap, it => account.me(user, it))
 }
+
+// ## Mutations
+
+// The two calls have to leave the same data too, apart from that one request, or a later query
+// could tell them apart.
+fn writes_alike<T: Owned, E: Owned>(
+  edit db: State,
+  user: User,
+  swap: Swap,
+  tx: Tx,
+  change: fn(edit State, edit Tx) -> T fails E,
+) -> ProofOnly<Bool> fails nothing {
+  if not swap.is_hidden_from(user, db) { return proof_only(true) }
+  (first, first_db) = rehearse(copy db, copy tx, change)
+  db.requests.put(swap.id, swap.request)
+  (second, second_db) = rehearse(copy db, copy tx, change)
+  proof_only(identical(first, second) and differ_only_in_request(first_db, second_db, swap.id))
+}
+
+fn rehearse<T: Owned, E: Owned>(
+  take db: State,
+  take tx: Tx,
+  change: fn(edit State, edit Tx) -> T fails E,
+) -> (Answer<T, E>, State) {
+  // allow(lost-edit): nothing is saved, and the mail that `tx` queues isn't compared
+  given = answer(() => change(edit db, edit tx))
+  (given, db)
+}
+
+spec fn differ_only_in_request(one: State, other: State, hidden_id: Text) -> Bool {
+  identical(State { ..one, requests: other.requests }, other) and every id: Text {
+    id == hidden_id or identical(one.requests.row(id), other.requests.row(id))
+  }
+}
+
+pub fn reserving_tells_nothing(
+  edit db: State,
+  user: User,
+  swap: Swap,
+  tx: Tx,
+  work_id: Text,
+  slot: Slot,
+  lamp: light.Lamp,
+  purpose: Remark,
+) -> ProofOnly<Bool> {
+  claim result
+
+  writes_alike(
+    edit db,
+    user,
+    swap,
+    tx,
+    (it, its_tx) => booking.reserve(user, edit it, edit its_tx, work_id, slot, lamp, purpose),
+  )
+}
+
+pub fn cancelling_tells_nothing(
+  edit db: State,
+  user: User,
+  swap: Swap,
+  tx: Tx,
+  id: Text,
+  reason: Remark,
+) -> ProofOnly<Bool> {
+  claim result
+
+  writes_alike(
+    edit db,
+    user,
+    swap,
+    tx,
+    (it, its_tx) => amending.cancel(user, edit it, edit its_tx, id, reason),
+  )
+}
+
+fn is_turned_away<T>(call: fn() -> T fails calls.CallError | error.Error) -> Bool {
+  _ = call() catch failure {
+    return failure is calls.CallError(it)
+      and it == calls.forbidden("Only a conservator can do that.")
+  }
+
+  false
+}
+
+// A researcher gets the same refusal from each of these, whatever is saved.
+pub fn conservators_calls_tell_nothing(
+  edit db: State,
+  user: User,
+  edit tx: Tx,
+  id: Text,
+  work: works.NewWork,
+  details: calls.Edit<Details>,
+  limit: calls.Edit<Allowance?>,
+  exposure: calls.Edit<Exposure>,
+  reason: Remark,
+  year: Int,
+  choice: Bool,
+) -> Bool fails nothing {
+  claim result
+
+  if user.role != Role.researcher.rank() { return true }
+  is_turned_away(() => amending.correct(user, edit db, edit tx, id, exposure, reason))
+    and is_turned_away(() => works.add(user, edit db, edit tx, work))
+    and is_turned_away(() => works.update(user, edit db, id, details))
+    and is_turned_away(() => works.set_resting(user, edit db, id, choice))
+    and is_turned_away(() => works.set_allowance(user, tx.now, edit db, id, year, choice, limit))
+    and is_turned_away(() => works.remove(user, edit db, id))
+    and is_turned_away(() => photos.remove(user, edit db, id))
+    and is_turned_away(() => samples.load(user, edit db, edit tx))
+}

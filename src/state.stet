@@ -6,9 +6,10 @@ part rules
 part secrecy
 
 import calls
+import error
 import time { Date }
 import unicode
-import server/backend { Now, User }
+import server/backend { Now, Tx, User }
 import server/backend_uploads { SavedFile }
 import server/members
 import server/private_rows { Private }
@@ -19,8 +20,11 @@ import ../share/hours { LocalTime, Slot }
 import ../share/light { Allowance, Exposure, Kind, Ledger, LightYear, Lux }
 import ../share/wording
 import ./account
+import ./amending
 import ./booking
+import ./photos
 import ./roles { Role }
+import ./samples
 import ./viewings
 import ./works
 
