@@ -163,8 +163,12 @@ fn rehearse<T: Owned, E: Owned>(
   (given, db)
 }
 
+spec fn same_but_for_requests(one: State, other: State) -> Bool {
+  identical(State { ..one, requests: other.requests }, other)
+}
+
 spec fn differ_only_in_request(one: State, other: State, hidden_id: Text) -> Bool {
-  identical(State { ..one, requests: other.requests }, other) and every id: Text {
+  same_but_for_requests(one, other) and every id: Text {
     id == hidden_id or identical(one.requests.row(id), other.requests.row(id))
   }
 }
@@ -243,4 +247,95 @@ pub fn conservators_calls_tell_nothing(
     and is_turned_away(() => works.remove(user, edit db, id))
     and is_turned_away(() => photos.remove(user, edit db, id))
     and is_turned_away(() => samples.load(user, edit db, edit tx))
+}
+
+// ## Other people's mutations
+// The proofs above only hide a request. These show that names and words aren't saved anywhere else.
+
+// Someone who makes a call, and the purpose or the reason that they give.
+pub data Writer { user: User, tx: Tx, words: Remark }
+
+fn leaves_no_trace<T: Owned, E: Owned>(
+  edit db: State,
+  one: Writer,
+  other: Writer,
+  swap: Swap,
+  change: fn(edit State, edit Tx, User, Remark) -> T fails E,
+) -> ProofOnly<Bool> fails nothing {
+  if one.tx.now != other.tx.now { return proof_only(true) }
+  (first, first_db) =
+    rehearse(copy db, copy one.tx, (it, tx) => change(edit it, edit tx, one.user, one.words))
+  db.requests.put(swap.id, swap.request)
+  (second, second_db) =
+    rehearse(copy db, copy other.tx, (it, tx) => change(edit it, edit tx, other.user, other.words))
+
+  // The answers differ if just one of them is refused, or if they draw different ids.
+  proof_only(if identical(first, second) { same_but_for_requests(first_db, second_db) })
+}
+
+// The role does show, in the portion that's drawn on (NOTES.md).
+pub fn reserving_leaves_no_trace(
+  edit db: State,
+  one: Writer,
+  other: Writer,
+  swap: Swap,
+  work_id: Text,
+  slot: Slot,
+  lamp: light.Lamp,
+) -> ProofOnly<Bool> {
+  claim result
+
+  if one.user.role != other.user.role { return proof_only(true) }
+  leaves_no_trace(
+    edit db,
+    one,
+    other,
+    swap,
+    (it, tx, user, purpose) => booking.reserve(
+      user,
+      edit it,
+      edit tx,
+      work_id,
+      slot,
+      lamp,
+      purpose,
+    ),
+  )
+}
+
+pub fn cancelling_leaves_no_trace(
+  edit db: State,
+  one: Writer,
+  other: Writer,
+  swap: Swap,
+  id: Text,
+) -> ProofOnly<Bool> {
+  claim result
+
+  leaves_no_trace(
+    edit db,
+    one,
+    other,
+    swap,
+    (it, tx, user, reason) => amending.cancel(user, edit it, edit tx, id, reason),
+  )
+}
+
+pub fn correcting_leaves_no_trace(
+  edit db: State,
+  one: Writer,
+  other: Writer,
+  swap: Swap,
+  id: Text,
+  change: calls.Edit<Exposure>,
+) -> ProofOnly<Bool> {
+  claim result
+
+  leaves_no_trace(
+    edit db,
+    one,
+    other,
+    swap,
+    (it, tx, user, reason) => amending.correct(user, edit it, edit tx, id, change, reason),
+  )
 }
