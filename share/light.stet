@@ -86,7 +86,11 @@ spec fn is_within(allowance: Allowance, research: Int, custodians: Int) -> Bool 
 }
 
 // A viewing is refused for its light just when it would break one of the limits.
-pub proof fn fits_just_when_within(ledger: Ledger, light: Size) {
+pub proof fn fits_just_when_within(ledger: Ledger, light: Int) {
+  claim if ledger.allowance is none {
+    every kind: Kind { ledger.fits(kind, light) }
+  }
+
   claim if ledger.allowance is some(allowance) {
     ledger.fits(:research, light)
       == is_within(allowance, ledger.research + light, ledger.custodians)

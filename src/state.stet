@@ -2,6 +2,7 @@
 // parts say who may see them, how they change, and which rules every change has to keep.
 part access
 part changes
+part entitlements
 part rules
 part secrecy
 

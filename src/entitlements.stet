@@ -1,0 +1,126 @@
+// A server that refused everything would keep all the rules. So this says what people are entitled
+// to do, as NOTES.md has it, and proves that just those calls succeed, and save what was asked for.
+// Nothing calls it.
+part of state
+
+spec fn State.may_reserve(
+  self,
+  user: User,
+  now: Moment,
+  work_id: Text,
+  slot: Slot,
+  lux: Lux,
+) -> Bool {
+  kind: Kind = if user.role == Role.custodian.rank() { :custodian } else { :research }
+  is_reserver(user)
+    and @works.row(work_id)?.is_resting == false
+    and not has_begun(slot, now)
+    and is_open_for(slot, now)
+    and @is_free_for(Viewing { work_id, slot, lux, kind })
+    and @ledger_of(work_id, slot.day.year).fits(kind, lux * slot.minutes)
+}
+
+spec fn State.may_cancel(self, user: User, now: Moment, id: Text) -> Bool {
+  (some(viewing), some(request)) = (@viewings.row(id), @requests.row(id)) else return false
+  (user.role == Role.conservator.rank() or (is_reserver(user) and request.owner == user.id))
+    and viewing.outcome is not :cancelled
+    and not has_begun(viewing.slot, now)
+}
+
+spec fn State.may_correct(
+  self,
+  user: User,
+  now: Moment,
+  id: Text,
+  actual: Exposure,
+  reason: Text,
+) -> Bool {
+  (some(viewing), some(_)) = (@viewings.row(id), @requests.row(id)) else return false
+  ledger = @ledger_of(viewing.work_id, viewing.slot.day.year)
+  user.role == Role.conservator.rank()
+    and viewing.outcome is not :cancelled
+    and has_ended(viewing.slot, now)
+    and actual != viewing.exposure()
+    and not reason.is_blank()
+    and ledger.fits(viewing.kind, actual.lux * actual.minutes - viewing.light())
+}
+
+spec fn is_reserver(user: User) -> Bool {
+  user.role == Role.researcher.rank() or user.role == Role.custodian.rank()
+}
+
+spec fn State.is_free_for(self, wanted: Viewing) -> Bool {
+  every id: Text {
+    if @viewings.row(id) is some(other) { not clash(wanted, other) }
+  }
+}
+
+// ## The proofs
+
+pub fn reserves_as_entitled(
+  edit db: State,
+  edit tx: Tx,
+  user: User,
+  work_id: Text,
+  slot: Slot,
+  lamp: light.Lamp,
+  purpose: Remark,
+) -> ProofOnly<Bool> fails nothing {
+  claim result
+
+  spec is_entitled = db.may_reserve(user, tx.now, work_id, slot, lamp.lux)
+  id = booking.reserve(user, edit db, edit tx, work_id, slot, lamp, purpose) catch _ {
+    return proof_only(not is_entitled)
+  }
+
+  proof_only(
+    is_entitled
+      and db.viewings.row(id) is some(saved)
+      and saved.work_id == work_id
+      and saved.slot == slot
+      and saved.lux == lamp.lux
+  )
+}
+
+pub fn cancels_as_entitled(
+  edit db: State,
+  edit tx: Tx,
+  user: User,
+  id: Text,
+  reason: Remark,
+) -> ProofOnly<Bool> fails nothing {
+  claim result
+
+  // The invariants rule out a year that's already past a limit.
+  viewing = db.viewings.get(id) else return proof_only(true)
+  if not db.ledger_of(viewing.work_id, viewing.slot.day.year).fits(viewing.kind, 0) {
+    return proof_only(true)
+  }
+
+  spec is_entitled = db.may_cancel(user, tx.now, id)
+  amending.cancel(user, edit db, edit tx, id, reason) catch _ { return proof_only(not is_entitled) }
+  proof_only(is_entitled and db.viewings.row(id)?.outcome == :cancelled)
+}
+
+pub fn corrects_as_entitled(
+  edit db: State,
+  edit tx: Tx,
+  user: User,
+  id: Text,
+  actual: Exposure,
+  reason: Remark,
+) -> ProofOnly<Bool> fails nothing {
+  claim result
+
+  viewing = db.viewings.get(id) else return proof_only(true)
+  if viewing.slot.day.year == 9999 { return proof_only(true) }  // as in `clocks_agree`
+
+  // The conservator's screen is up to date.
+  change = calls.Edit.of(viewing.exposure(), actual)
+  spec is_entitled = db.may_correct(user, tx.now, id, actual, reason)
+  _ = amending.correct(user, edit db, edit tx, id, change, reason) catch _ {
+    return proof_only(not is_entitled)
+  }
+
+  proof_only(is_entitled and db.viewings.row(id)?.outcome == :corrected(actual))
+}
