@@ -9,6 +9,16 @@ pub data Offer { key lamp: Lamp, longest: Length }
 
 // The longest viewing under the chosen lamp and under each dimmer one, brightest first.
 pub fn Limits.offers(self, wanted: Slot, chosen: Lamp) -> List<Offer> {
+  claim every offer in result {
+    offer.lamp.lux <= chosen.lux and @longest(wanted, offer.lamp) == offer.longest
+  }
+
+  claim every lamp: Lamp {
+    if lamp.lux <= chosen.lux and @longest(wanted, lamp) is some(longest) {
+      result.has(Offer { lamp, longest })
+    }
+  }
+
   no_brighter = Lamp.all.reversed().filter(lamp => lamp.lux <= chosen.lux)
   no_brighter.filter_map(lamp => @longest(wanted, lamp).map(longest => Offer { lamp, longest }))
 }
