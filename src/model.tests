@@ -1,0 +1,209 @@
+// Plays generated steps on the server and on a plain list, which was written from NOTES.md. It
+// covers what the proofs leave out: which years an allowance is for, changes of role, restarts, and
+// what the queries then show. It counts in whole hours and lux-hours.
+import calls { Edit, ExportCall }
+import server/scenarios { kill, start, TestClient, wait }
+import ../share/light { Allowance, Exposure, Lamp, Ledger }
+import ./main { play }
+import ./people { id_of }
+import ./scene { cloth_allowance, Scene, set_scene, slot_at }
+import ./amending
+import ./booking
+import ./viewings
+import ./works
+
+type Person = rita | osaro | conservator
+
+// Every viewing is on March 1st, so those in 2027 are today.
+type Year = Int where 2027 <= it <= 2028
+type Hour = Int where 11 <= it <= 14
+type Few = Int where 0 <= it <= 3
+
+table Limit | total: Int | set_aside: Int {
+  tight     | 150        | 100
+  reserved  | 500        | 450
+  ample     | 900        | 100
+}
+
+type Step =
+  | reserve(Person, Year, Hour, Lamp)
+  | cancel(Person, which: Few)
+  | correct(which: Few, hours: Few, Lamp)
+  | allow(Year, is_onward: Bool, Limit?)
+  | rest(Bool)
+  | swap_roles
+  | wait_an_hour
+  | restart
+
+data Booking {
+  id: Text,
+  holder: Person,
+  is_research: Bool,
+  year: Int,
+  hour: Int,
+  lux: Int,
+  hours: Int = 1,
+  is_cancelled: Bool = false,
+}
+
+data Model {
+  bookings: List<Booking> = [],
+  allowances: List<Allowance?> = [cloth_allowance, cloth_allowance],  // from 2027
+  usual: Allowance? = cloth_allowance,
+  researcher: Person = :rita,
+  is_resting: Bool = false,
+  hour: Int = 10,
+}
+
+fn Model.standing(self) -> List<Booking> {
+  @bookings.filter(it => not it.is_cancelled).sorted_by(it => (it.year, it.hour))
+}
+
+fn Model.used(self, year: Int, is_research: Bool) -> Int {
+  @standing()
+    .filter(it => it.year == year and it.is_research == is_research)
+    .sum(it => it.lux * it.hours)
+}
+
+fn Model.is_within_limits(self) -> Bool {
+  [2027, 2028].all(year => {
+    Allowance { total, set_aside } = @allowances[year - 2027] else return true
+    research = @used(year, true)
+    research + @used(year, false) <= total and research <= total - set_aside
+  })
+}
+
+fn client_of(scene: Scene, person: Person) -> TestClient {
+  [scene.rita, scene.osaro, scene.conservator][Int(person)]
+}
+
+// Returns none if it's refused in words. A rule that had to stop it fails the test.
+fn attempt<T: Owned>(client: TestClient, call: ExportCall<T>) -> T? {
+  some(client.send(call) catch refusal {
+    expect refusal.kind is :invalid | :forbidden | :not_found
+    return none
+  })
+}
+
+// Takes the step on both, even if the model shouldn't allow it. Returns whether it's fair, leaving
+// light aside, and whether the server accepted it.
+fn Model.try_step(edit self, scene: Scene, step: Step) -> (Bool, Bool) {
+  match step {
+    :reserve(holder, year, hour, lamp) => {
+      is_fair = holder != :conservator
+        and not @is_resting
+        and (year > 2027 or hour > @hour)
+        and not @standing().any(it => it.year == year and it.hour == hour)
+      call = Server.booking.reserve(scene.cloth, slot_at("{year}-03-01", hour, 60), lamp, "")
+      id = attempt(client_of(scene, holder), call)
+      @bookings.push(Booking {
+        id: id else "refused",
+        holder,
+        is_research: holder == @researcher,
+        year,
+        hour,
+        lux: lamp.lux,
+      })
+
+      return (is_fair, id is not none)
+    }
+    :cancel(person, which) => {
+      edit chosen = @bookings[which % @bookings.size]
+      is_fair = (person == chosen.holder or person == :conservator)
+        and not chosen.is_cancelled
+        and (chosen.year > 2027 or chosen.hour > @hour)
+      chosen.is_cancelled = true
+      call = Server.amending.cancel(chosen.id, "")
+      return (is_fair, attempt(client_of(scene, person), call) is not none)
+    }
+    :correct(which, hours, lamp) => {
+      edit chosen = @bookings[which % @bookings.size]
+      was = Exposure { minutes: chosen.hours * 60, lux: chosen.lux }
+      actual = Exposure { minutes: hours * 60, lux: lamp.lux }
+      is_fair =
+        not chosen.is_cancelled and chosen.year == 2027 and chosen.hour < @hour and actual != was
+      chosen.hours = hours
+      chosen.lux = lamp.lux
+      call = Server.amending.correct(chosen.id, Edit.of(was, actual), "From the meter")
+      return (is_fair, attempt(scene.conservator, call) is not none)
+    }
+    :allow(year, is_onward, limit) => {
+      allowance = limit.map(it => Allowance { total: it.total, set_aside: it.set_aside })
+      @allowances[year - 2027] = allowance
+      if is_onward {
+        @allowances[1] = allowance
+        @usual = allowance
+      }
+
+      call = scene.allowing(allowance, year, is_onward)
+      return (true, attempt(scene.conservator, call) is not none)
+    }
+    :rest(is_resting) => {
+      @is_resting = is_resting
+      scene.conservator.send(Server.works.set_resting(scene.cloth, is_resting))
+    }
+    :swap_roles => {
+      staff = scene.conservator
+      staff.send(Server.people.set_role(id_of(staff, @researcher.name), :custodian))
+      @researcher = if @researcher == :rita { :osaro } else { :rita }
+      staff.send(Server.people.set_role(id_of(staff, @researcher.name), :researcher))
+    }
+    :wait_an_hour => {
+      @hour += 1
+      wait(1h)
+    }
+    :restart => {
+      kill()
+      start([])
+    }
+  }
+
+  (true, true)
+}
+
+fn Model.expect_shown(self, scene: Scene) {
+  work = scene.rita.send(Server.works.one(scene.cloth))
+  expect work.usual_allowance == @usual
+  expect work.years.map(it => it.ledger) == [2027, 2028].map(year => Ledger {
+    allowance: @allowances[year - 2027],
+    research: @used(year, true) * 60,
+    custodians: @used(year, false) * 60,
+  })
+
+  for person in Person.all {
+    shown = client_of(scene, person).send(Server.viewings.of_work(scene.cloth))
+    expected = @standing().map(it => {
+      name = if person == @researcher and person != it.holder { "?" } else { it.holder.name }
+      "{it.id} {it.lux * it.hours * 60} {name}"
+    })
+
+    expect shown.map(it => "{it.id} {it.exposure.light()} {it.holder?.name else "?"}") == expected
+  }
+}
+
+// After these, one viewing has finished, one is under way, and two are to come.
+const opening_steps: List<Step> = [
+  :reserve(:rita, 2027, 11, :low),
+  :reserve(:osaro, 2027, 12, :low),
+  :reserve(:osaro, 2027, 13, :low),
+  :reserve(:rita, 2028, 11, :medium),
+  :wait_an_hour,
+  :wait_an_hour,
+]
+
+type Steps = List<Step> where it.size <= 24
+
+test "the server agrees with a plain list of bookings" (steps: Steps) with scenarios {
+  set_time_limit(5m)
+  play(() => {
+    scene = set_scene()
+    var model = Model {}
+    for step in opening_steps + steps {
+      var next = copy model
+      (is_fair, is_accepted) = next.try_step(scene, step)
+      expect is_accepted == (is_fair and next.is_within_limits())
+      if is_accepted { model = next }
+      model.expect_shown(scene)
+    }
+  })
+}
