@@ -140,6 +140,25 @@ test "research that overran isn't charged to the custodians, but needs a larger 
   })
 }
 
+test "a correction, a reservation and a cut in the allowance race for the last light" {
+  play(() => {
+    (scene, id) = after_a_viewing()
+
+    // Research has 250 lux-hours left, and each of these takes 200.
+    cutting = scene.allowing(Allowance { total: 300, set_aside: 200 })
+    simulate(only: [], () => {
+      statuses = tasks.map_index(3, i => match i {
+        0 => scene.conservator.post_call(correcting(id, 300, 50)).status()
+        1 => scene.rita.post_call(scene.reserving("2027-03-02", 60, :bright)).status()
+        else => scene.conservator.post_call(cutting).status()
+      })
+
+      expect statuses.sorted() == [200, 400, 400]
+      expect scene.ledger().left_for(:research) == 50 * 60
+    })
+  })
+}
+
 test "a new year starts afresh, and an old viewing is corrected against its own year" {
   play(() => {
     (last_year, id) = after_a_viewing()
