@@ -17,6 +17,9 @@
 8. Nobody but its holder or a conservator can cancel a viewing.
 9. A viewing is never erased, moved or given to someone else.
 10. A work is never reserved for two viewings at once.
+11. A new viewing is of a listed work that isn't resting, at one of the lamp's levels, and within the hours and years below.
+12. A viewing starts as reserved, and never goes back to that. Nobody cancels it once it has begun, and a cancelled one stays so. Nobody corrects it before it has finished.
+13. A viewing's history has each cancelling and correction, with who made it and when, and nothing else. Nobody rewrites that history, or the viewing's purpose.
 
 | Who | Sees | Does |
 |-|-|-|
@@ -36,7 +39,7 @@
 - When a viewing won't fit, the app offers the longest one at that lamp level and at each dimmer one, from the same start. Each ends by closing time and before the work's next viewing.
 - A work with no allowance can be viewed without limit. Its light is still counted, in case it's given one.
 - An allowance can be changed for one year alone, or from this year or next onward. A change onward replaces any that was made for next year alone. An allowance can't go below what's already used or reserved.
-- A correction gives the real minutes and lux, with a reason. Zero minutes means that nobody came. Earlier figures stay in the viewing's history.
+- A correction gives the real minutes and lux, with a reason. They have to differ from those on record. Zero minutes means that nobody came. Earlier figures stay in the viewing's history.
 - A work that's resting takes no new reservations, and keeps those that it has. A work can be removed only if it has never been reserved.
 - A work may have one photograph of up to 3 MB. Everyone who has a role gets it as it was uploaded, with any location that the camera put in it.
 - No two works have the same catalogue number.

@@ -13,22 +13,34 @@ Open http://127.0.0.1:8081 and sign in with those, as the first conservator. Lis
     stet accept                                                # records the saved types, if they've changed
 
 ## What's proved and what's tested
-These are proved for every mutation, in src/rules.stet, and are checked again on each change:
+**The saved data** (src/rules.stet). These are proved for every mutation, even one that's added later, and are checked again on each change:
 - No work's viewings in a year come to more than that year's allowance, and its research viewings never come to more than the part that isn't set aside.
-- Only a conservator changes a work, an allowance, someone else's viewing, or a viewing that has begun.
-- People reserve only in their own name and role, for a time still to come. Telling whether a time has come in Benin City, here and above, is only tested.
+- Only a conservator changes a work, an allowance, someone else's name or viewing, or a viewing that has begun.
+- People reserve only in their own name and role, for a time still to come. The work is listed and isn't resting, the lamp is at one of its four levels, and the viewing is between 09:00 and 17:00, by the end of next year.
+- A viewing starts as reserved, and never goes back to that. It's cancelled only before it begins, and then stays so. It's corrected only by a conservator, once it has finished.
+- Each cancelling or correction adds one entry to the viewing's history, with who made it and when, and a correction's has a reason. Nothing else changes the history, and nothing changes the purpose.
 - A viewing is never erased, moved or given away, and its work is never removed.
-- A new viewing never overlaps the others that are found for its work. That the index finds all of a work's viewings, here and above, is only tested.
+- No two viewings of a work are reserved for the same time, unless one is cancelled.
 
-These are proved of the functions that decide:
-- A researcher's calendar, and their list of a work's viewings, are the same whoever else holds a viewing and whatever was written on it (src/secrecy.stet). That no other reply tells them is only tested, by playing a scene with two different holders.
-- A viewing that's within both limits is never refused for its light, and research leaves the custodians all the rest of their portion (share/light.stet).
-- The longest viewing worked out for a lamp fits the light, the room's hours and the other viewings that it's given, and no longer one from that start does (share/offers.stet). Which lamps are offered is only tested.
+The rules work out Benin City's time by themselves, and not by the code's functions. Rows from a backup or another release are outside these proofs. A start checks their limits, totals and overlaps.
 
-Everything else is only tested: all that the page shows, accounts and roles, mail, photographs, which years a change of allowance covers, and races, lost replies and restarts. The proofs trust Stet's store and sign-in.
+**What's accepted** (src/entitlements.stet and share/light.stet). A reservation, cancelling or correction succeeds just when NOTES.md allows it, and saves the work, time and figures that were asked for. That's proved of cancelling and correcting only for a viewing that exists, and of correcting only from a screen that's up to date. Light is refused just when a limit would be broken, and research leaves the custodians all the rest of their portion. Looking up the year's allowance for this is only tested, as is saving a purpose or a reason as it was typed.
+
+**What a researcher can learn** (src/secrecy.stet). It's proved that:
+- They get the same reply or refusal whoever else holds a viewing, and whatever was written on it. That covers the catalogue, a work, its viewings, the calendar and register, their own viewings, one viewing, the preview's figures, their account, reserving and cancelling.
+- They always get one fixed refusal if they try to correct a viewing, to list, edit, rest or remove a work, to set an allowance, to remove a photograph or to load the samples.
+- Reserving, cancelling and correcting don't save who did it, or their words, in any table but the private one. Whether a viewing is a custodian's does show (NOTES.md, question 4).
+
+Those proofs leave out fetching and uploading a photograph, signing in, the calls under People, and any export that's added later. Those are only tested, by playing a scene with two different holders. Nothing checks how long a reply takes.
+
+**What's offered** (share/offers.stet). It's proved that there's an offer for the chosen lamp and for each dimmer one, just when some viewing from that start fits. Each fits the light, the room's hours and the other viewings that it's given, and no longer one does. That the page gives it the right light and viewings is only tested.
+
+**Everything else is only tested:** all that the page and the queries show, accounts and roles, mail, photographs, which years a change of allowance covers, and races, lost replies and restarts. src/model.tests compares the server with a plain list of bookings, over generated steps.
+
+The proofs trust Stet's store and sign-in, and the machine's clock. They say nothing of a call that panics, which saves nothing.
 
 ## Finding your way
-- src/state.stet has the saved data. Its parts are access.stet (who may see and do what), changes.stet and rules.stet. The other files in src/ are what the page calls.
+- src/state.stet has the saved data. Its parts are access.stet (who may see and do what), changes.stet and rules.stet, and the proofs in entitlements.stet and secrecy.stet. The other files in src/ are what the page calls.
 - share/ has the sums on light and time, which both the server and the page use.
 - site/src/ has the screens, starting from app.stet. Their tests are in src/, beside the calls that they use.
 
