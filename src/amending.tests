@@ -146,8 +146,9 @@ test "a correction, a reservation and a cut in the allowance race for the last l
 
     // Research has 250 lux-hours left, and each of these takes 200.
     cutting = scene.allowing(Allowance { total: 300, set_aside: 200 })
+    first = each(0..3)
     simulate(only: [], () => {
-      statuses = tasks.map_index(3, i => match i {
+      statuses = tasks.map_index(3, i => match (first + i) % 3 {
         0 => scene.conservator.post_call(correcting(id, 300, 50)).status()
         1 => scene.rita.post_call(scene.reserving("2027-03-02", 60, :bright)).status()
         else => scene.conservator.post_call(cutting).status()
