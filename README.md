@@ -24,7 +24,7 @@ Open http://127.0.0.1:8081 and sign in with those, as the first conservator. Lis
 
 The rules work out Benin City's time by themselves, and not by the code's functions. Rows from a backup or another release are outside these proofs. A start checks their limits, totals and overlaps.
 
-**What's accepted** (src/entitlements.stet and share/light.stet). A reservation, cancelling or correction succeeds just when NOTES.md allows it, and saves the work, time and figures that were asked for. That's proved of cancelling and correcting only for a viewing that exists, and of correcting only from a screen that's up to date. Light is refused just when a limit would be broken, and research leaves the custodians all the rest of their portion. Looking up the year's allowance for this is only tested, as is saving a purpose or a reason as it was typed.
+**What's accepted** (src/entitlements.stet and share/light.stet). A reservation, cancelling or correction succeeds just when NOTES.md allows it, and saves the work, time and figures that were asked for. For cancelling, that's proved of a viewing that exists, in a year that's within its limits. For correcting, it's proved of one that exists, before the year 9999, from a screen that's up to date. Light is refused just when a limit would be broken, and research leaves the custodians all the rest of their portion. Looking up the year's allowance for this is only tested, as is saving a purpose or a reason as it was typed.
 
 **What a researcher can learn** (src/secrecy.stet). It's proved that:
 - They get the same reply or refusal whoever else holds a viewing, and whatever was written on it. That covers the catalogue, a work, its viewings, the calendar and register, their own viewings, one viewing, the preview's figures, their account, reserving and cancelling.
