@@ -155,6 +155,20 @@ test "the page shows what a viewing would use, and the longest under dimmer ligh
   })
 }
 
+test "a viewing that's too bright, and runs past closing too, still gets offers" with test_tabs {
+  play(() => {
+    scene = set_scene()
+    tab = scene.rita.open_tab("/works/{scene.cloth}/reserve")
+    tab.type("Length", "8 h")
+    tab.click("Medium, 100 lux")
+    expect verdict(tab) == "The viewing room closes at 17:00."
+    expect tab.texts(css(".offers strong")) == ["3 h at 100 lux", "6 h at 50 lux", "7 h at 30 lux"]
+    tab.click("Take 7 h at 30 lux")
+    tab.click("Reserve")
+    expect scene.ledger().research == 210 * 60
+  })
+}
+
 test "when research has no light left, custodians and next year still do" with test_tabs {
   play(() => {
     scene = set_scene()
