@@ -36,7 +36,7 @@
 - The lamp has four levels: 30, 50, 100 and 200 lux.
 - A reservation needs no approval, and takes its light at once. Cancelling gives that back, and is possible until the viewing begins.
 - Someone whose viewing a conservator cancels is told by email.
-- When a viewing won't fit, the app offers the longest one at that lamp level and at each dimmer one, from the same start. Each ends by closing time and before the work's next viewing.
+- When a viewing won't fit, for its light or its length, the app offers the longest one at that lamp level and at each dimmer one, from the same start. Each ends by closing time and before the work's next viewing.
 - A work with no allowance can be viewed without limit. Its light is still counted, in case it's given one.
 - An allowance can be changed for one year alone, or from this year or next onward. A change onward replaces any that was made for next year alone. An allowance can't go below what's already used or reserved.
 - A correction gives the real minutes and lux, with a reason. They have to differ from those on record. Zero minutes means that nobody came. Earlier figures stay in the viewing's history.

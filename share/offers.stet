@@ -1,4 +1,4 @@
-// What to offer in place of a viewing that would take too much light.
+// What to offer in place of a viewing that would take too much light or time.
 import ./hours { closing, Length, quarter, Slot }
 import ./light { Kind, Lamp, Ledger }
 

@@ -1,6 +1,6 @@
 // What a viewing would use, and what could be had in its place if it won't fit.
 import locale
-import ../../share/hours { Length, Slot }
+import ../../share/hours { Length, quarter, Slot }
 import ../../share/light { Kind, Lamp, Ledger }
 import ../../share/offers { Limits }
 import ../../share/wording { lux_hours }
@@ -18,14 +18,16 @@ pub view Preview(plan: Plan, slot: Slot, lamp: Lamp, on.choose: (Lamp, Length)) 
     <output class="amount">{lux_hours(amount)}</output>
   </div>
 
-  if slot.obstacle(plan.now, plan.taken) is some(obstacle) {
-    <p class="alert warning verdict" role="status">{obstacle.message}</p>
+  // No shorter viewing would get past these two.
+  obstacle = slot.obstacle(plan.now, plan.taken)
+  if obstacle is some(reason) and reason is :passed | :too_far_ahead {
+    <p class="alert warning verdict" role="status">{reason.message}</p>
     <button class="primary" disabled>"Reserve"</button>
     return
   }
 
-  ledger = light.ledger_in(plan.years, slot.day.year) else return
-  fits = ledger.fits(plan.kind, amount)
+  ledger = light.ledger_in(plan.years, slot.day.year) else panic("a plan has every open year")
+  fits = obstacle is none and ledger.fits(plan.kind, amount)
 
   <LightBar
     ledger={ledger}
@@ -33,7 +35,7 @@ pub view Preview(plan: Plan, slot: Slot, lamp: Lamp, on.choose: (Lamp, Length)) 
   />
   <Portions ledger={ledger}/>
   <p class="alert verdict" class.warning={not fits} role="status">
-    {verdict(ledger.left_for(plan.kind), amount, slot.day.year)}
+    {obstacle?.message else verdict(ledger.left_for(plan.kind), amount, slot.day.year)}
   </p>
   if not fits {
     <Offers
@@ -63,12 +65,12 @@ fn verdict(available: Int?, amount: Int, year: Int) -> Text {
 view Offers(limits: Limits, slot: Slot, lamp: Lamp, on.choose: (Lamp, Length)) {
   live found = limits.offers(slot, lamp)
 
-  if @found.is_empty() {
+  if not Lamp.all.any(level => limits.ledger.fits(limits.kind, quarter * level.lux)) {
     <p>
       "There isn't enough for even 15 minutes under the dimmest lamp. Each year has its own allowance."
     </p>
-    return
   }
+  if @found.is_empty() { return }
   <h3>"The longest you could have from {wording.clock(slot.start)}"</h3>
   <ul class="list offers">
     for offer in @found {
