@@ -3,7 +3,7 @@ import server/scenarios { anonymous, becomes_true }
 import ./account { join_by_form }
 import ./main { play }
 import ./people { id_of }
-import ./scene { cloth_allowance, cloth_details, set_scene }
+import ./scene { cloth_allowance, cloth_details, Scene, set_scene }
 import ./amending
 
 with scenarios
@@ -175,6 +175,24 @@ test "a work's first allowance covers later years too, unless the conservator sa
     tab.click("2028")
     expect tab.texts(css(".portions dd")) == ["0 of 0 left", "90 of 90 left"]
   })
+}
+
+test "lifting this year's limit leaves the one that was set for next year" with test_tabs {
+  play(() => {
+    (scene, tight) = (scene_with_no_limit(), Allowance { total: 10, set_aside: 10 })
+    for year in [2027, 2028] { _ = scene.conservator.send(scene.allowing(tight, year)) }
+    tab = scene.conservator.open_tab("/works/{scene.cloth}")
+    tab.click("Change allowance")
+    tab.click("Light harms this work")
+    tab.click("Save")
+    expect scene.ledger(2027).allowance is none and scene.ledger(2028).allowance == tight
+  })
+}
+
+fn scene_with_no_limit() -> Scene {
+  scene = set_scene()
+  _ = scene.conservator.send(scene.allowing(none, is_onward: true))
+  scene
 }
 
 test "a work is removed only if it has never been reserved, but can be rested" with test_tabs {
