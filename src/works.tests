@@ -189,6 +189,35 @@ test "lifting this year's limit leaves the one that was set for next year" with 
   })
 }
 
+test "unless the conservator ticks the box, no other year's limit is replaced" with test_tabs {
+  set_time_limit(5m)
+  play(() => {
+    (scene, tight) = (scene_with_no_limit(), Allowance { total: 10, set_aside: 10 })
+
+    // These are for 2027, 2028 and the later years.
+    limits: List<Allowance?> = [each(none, tight), each(none, tight), each(none, tight)]
+    _ = scene.conservator.send(scene.allowing(limits[2], is_onward: true))
+    for i in 0..2 {
+      _ = scene.conservator.send(scene.allowing(limits[i], 2027 + i))
+    }
+
+    (tab, edited) = (scene.conservator.open_tab("/works/{scene.cloth}"), each(0, 1))
+    tab.click("{2027 + edited}")
+    tab.click("Change allowance")
+    if limits[edited] is none { tab.click("Light harms this work") }
+    tab.type("Yearly allowance, in lux-hours", "900")
+    tab.type("Of that, set aside for custodians", "0")
+    tab.click("Save")
+
+    work = scene.conservator.send(Server.works.one(scene.cloth))
+    saved = work.years.map(it => it.ledger.allowance) + [work.usual_allowance]
+    expect saved[edited]?.total == 900
+    for i, limit in limits {
+      if i != edited and limit is not none { expect saved[i] == limit }
+    }
+  })
+}
+
 fn scene_with_no_limit() -> Scene {
   scene = set_scene()
   _ = scene.conservator.send(scene.allowing(none, is_onward: true))
