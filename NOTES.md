@@ -38,7 +38,7 @@
 - Someone whose viewing a conservator cancels is told by email.
 - When a viewing won't fit, for its light or its length, the app offers the longest one at that lamp level and at each dimmer one, from the same start. Each ends by closing time and before the work's next viewing.
 - A work with no allowance can be viewed without limit. Its light is still counted, in case it's given one.
-- An allowance can be changed for one year alone, or from this year or next onward. A change onward replaces any that was made for next year alone. An allowance can't go below what's already used or reserved.
+- An allowance can be changed for one year alone, or from this year or next onward. A change onward replaces any that was made for next year alone, so the form only suggests it when no later year has a limit. An allowance can't go below what's already used or reserved.
 - A correction gives the real minutes and lux, with a reason. They have to differ from those on record. Zero minutes means that nobody came. Earlier figures stay in the viewing's history.
 - A work that's resting takes no new reservations, and keeps those that it has. A work can be removed only if it has never been reserved.
 - A work may have one photograph of up to 3 MB. Everyone who has a role gets it as it was uploaded, with any location that the camera put in it.

@@ -66,7 +66,9 @@ pub view AllowanceDialog(work: ShownWork, year: Int, allowance: Allowance?, on.c
   var draft = Draft.of(allowance)
 
   // A work that turns out to be delicate mustn't be left with no limit next year by an oversight.
+  // But a later year that has a limit is only changed if the conservator asks.
   live is_first_allowance = work.usual_allowance is none and year >= work.this_year
+    and work.years.all(it => it.year <= year or it.ledger.allowance is none)
 
   <dialog.Dialog aria-label="Allowance for {year}" on.close={on.close()}>
     <form
