@@ -3,7 +3,9 @@ import test_tabs { css }
 import server/scenarios { anonymous }
 import ./account { joined }
 import ./main { play }
+import ./people { invited }
 import ./scene { set_scene }
+import ./works
 
 // A PNG of one pixel.
 const png: List<u8> = codec.from_base64(
@@ -41,5 +43,19 @@ test "a photograph takes the pattern's place until it's removed" with scenarios,
     tab.click("Remove photograph")
     tab.click("Remove")
     expect tab.count(css("img.picture")) == 0
+  })
+}
+
+test "a photograph that another conservator has just put in isn't removed unseen"
+    with scenarios, test_tabs {
+  play(() => {
+    (scene, (bo, _)) = (set_scene(), invited("bo", :conservator))
+    bo.send(uploading(scene.cloth))
+    tab = scene.conservator.open_tab("/works/{scene.cloth}")
+    tab.click("Remove photograph")
+    bo.send(uploading(scene.cloth))
+    scenarios.wait(5s)
+    tab.click("Remove")
+    expect bo.send(Server.works.one(scene.cloth)).photo_id is not none
   })
 }

@@ -2,7 +2,7 @@ import test_tabs { css, open_tab }
 import server/scenarios { anonymous, becomes_true }
 import ./account { join_by_form }
 import ./main { play }
-import ./people { id_of }
+import ./people { id_of, invited }
 import ./scene { cloth_allowance, cloth_details, Scene, set_scene }
 import ./amending
 
@@ -241,6 +241,37 @@ test "a work is removed only if it has never been reserved, but can be rested" w
     expect tab.has_text(css("body"), "You can rest it instead.")
     manage(tab, "Rest this work")
     expect tab.is_visible("This work is resting, so it can't be reserved for now.")
+  })
+}
+
+test "a change onward stops if another conservator has just cut the later years" with test_tabs {
+  play(() => {
+    (scene, (bo, _)) = (set_scene(), invited("bo", :conservator))
+    tab = scene.conservator.open_tab("/works/{scene.cloth}")
+    tab.click("Change allowance")
+    tab.type("Yearly allowance, in lux-hours", "900")
+    tab.click("Use this for every later year too")
+    _ = bo.send(scene.allowing(Allowance { total: 20, set_aside: 5 }, 2028, is_onward: true))
+    _ = bo.send(scene.allowing(Allowance { total: 10, set_aside: 10 }, 2028))
+    scenarios.wait(5s)
+    tab.click("Save")
+    expect scene.ledger(2028).allowance?.total == 10
+    scenarios.wait(5s)
+    tab.click("Save")
+    expect scene.ledger(2028).allowance?.total == 900
+  })
+}
+
+test "a work isn't removed if another conservator has just written it up" with test_tabs {
+  play(() => {
+    (scene, (bo, _)) = (set_scene(), invited("bo", :conservator))
+    tab = scene.conservator.open_tab("/works/{scene.cloth}")
+    manage(tab, "Remove from the catalogue")
+    written_up = Details { ..cloth_details, about: "Woven for the Oba's court." }
+    _ = bo.send(Server.works.update(scene.cloth, Edit.of(cloth_details, written_up)))
+    scenarios.wait(5s)
+    tab.click("Remove")
+    expect bo.send(Server.works.list()).works.map(it => it.details) == [written_up]
   })
 }
 
