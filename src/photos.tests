@@ -1,5 +1,5 @@
 import codec
-import test_tabs { css }
+import test_tabs { BrowserTab, css }
 import server/scenarios { anonymous }
 import ./account { joined }
 import ./main { play }
@@ -20,6 +20,11 @@ pub fn uploading(work_id: Str, bytes: [u8] = png) -> calls.ExportCall<()> {
   })
 }
 
+pub fn choose_photograph(tab: BrowserTab) {
+  tab.add_file("a.png", "image/png", png)
+  tab.type(css("input[type=file]"), "a.png")
+}
+
 test "only a conservator sets a photograph, and only people with a role see it" with scenarios {
   play(() => {
     scene = set_scene()
@@ -37,8 +42,7 @@ test "a photograph takes the pattern's place until it's removed" with scenarios,
   play(() => {
     scene = set_scene()
     tab = scene.conservator.open_tab("/works/{scene.cloth}")
-    tab.add_file("a.png", "image/png", png)
-    tab.type(css("input[type=file]"), "a.png")
+    choose_photograph(tab)
     expect tab.count(css("img.picture")) == 1
     tab.click("Remove photograph")
     tab.click("Remove")

@@ -275,7 +275,7 @@ test "a work isn't removed if another conservator has just written it up" with t
   })
 }
 
-fn manage(tab: test_tabs.BrowserTab, choice: Str) {
+pub fn manage(tab: test_tabs.BrowserTab, choice: Str) {
   tab.click("Manage")
   tab.click(choice)
 }
