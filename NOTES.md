@@ -42,5 +42,6 @@
 - A correction gives the real minutes and lux, with a reason. They have to differ from those on record. Zero minutes means that nobody came. Earlier figures stay in the viewing's history.
 - A work that's resting takes no new reservations, and keeps those that it has. A work can be removed only if it has never been reserved.
 - A work may have one photograph of up to 3 MB. Everyone who has a role gets it as it was uploaded, with any location that the camera put in it.
+- A conservator's change to a work's details, allowance or photograph, or their removal of it, is stopped if it would undo another's that they hadn't seen. They can then look, and make it again.
 - No two works have the same catalogue number.
 - A viewing stays a custodian's or a researcher's if its holder's role changes, and stays reserved if their account is disabled.

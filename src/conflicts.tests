@@ -73,7 +73,7 @@ fn saved(scene: Scene, part: Part) -> Text? {
     :resting => "{work.is_resting}"
     :this_year => wording.allowance(work.years[0].ledger.allowance)
     :next_year => wording.allowance(work.years[1].ledger.allowance)
-    :usual_allowance => wording.allowance(work.usual_allowance)
+    :usual_allowance => wording.allowance(work.later.usual)
     :photo => work.photo_id else ""
   }
 }

@@ -163,7 +163,7 @@ fn Model.try_step(edit self, scene: Scene, step: Step) -> (Bool, Bool) {
 
 fn Model.expect_shown(self, scene: Scene) {
   work = scene.rita.send(Server.works.one(scene.cloth))
-  expect work.usual_allowance == @usual
+  expect work.later.usual == @usual
   expect work.years.map(it => it.ledger) == [2027, 2028].map(year => Ledger {
     allowance: @allowances[year - 2027],
     research: @used(year, true) * 60,

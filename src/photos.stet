@@ -1,36 +1,45 @@
 // A work's photograph, which lets people see it without spending any of its light.
-import calls
+import calls { Seen }
 import server/backend { After, Request, Tx, User }
 import server/backend_uploads { SavedFile }
 import server/http
 import ./state { database, permit, Photo, State, Work }
 
-data NewPhoto { work_id: Text, photo: calls.Upload<3_000_000> }
+// The photograph that was on the conservator's screen, if the work had one.
+pub data ShownPhoto { work_id: Text, photo_id: Text? }
+
+// The earlier photograph is gone for good, so it has to be the one that they saw.
+fn replace_photo(user: User, edit db: State, shown: ShownPhoto, take photo: Photo?) {
+  viewer = permit(user, :conserve)
+  work = db.work(viewer, shown.work_id)
+  Seen.of(shown.photo_id).check_unchanged(work.photo?.id)
+  db.save_work(viewer, shown.work_id, Work { ..work, photo })
+}
+
+data NewPhoto { shown: ShownPhoto, photo: calls.Upload<3_000_000> }
 
 NewPhoto is backend_uploads.Change {
   fn save(self, user: User, edit db: State, edit tx: Tx, file: SavedFile) {
-    viewer = permit(user, :conserve)
     if not file.is_picture() {
       fail calls.invalid("Choose a JPEG, PNG, WebP or GIF picture.")
     }
 
     photo = Photo { id: tx.new_id(), file: SavedFile { ..file, name: "photograph" } }
-    db.save_work(viewer, @work_id, Work { ..db.work(viewer, @work_id), photo })
+    replace_photo(user, edit db, @shown, photo)
   }
 }
 
 export mutation set(
   user: User,
-  work_id: Text,
+  seen: Seen<ShownPhoto>,
   photo: calls.Upload<3_000_000>,
 ) -> After<NewPhoto, ()> {
   _ = permit(user, :conserve)  // so that nobody else's file reaches the disk
-  After(NewPhoto { work_id, photo })
+  After(NewPhoto { shown: seen.value, photo })
 }
 
-export mutation remove(user: User, edit db: State, work_id: Text) {
-  viewer = permit(user, :conserve)
-  db.save_work(viewer, work_id, Work { ..db.work(viewer, work_id), photo: none })
+export mutation remove(user: User, edit db: State, seen: Seen<ShownPhoto>) {
+  replace_photo(user, edit db, seen.value, none)
 }
 
 pub fn send(caller: http.SignedIn<Text>, edit out: http.Stream, request: Request, id: Str) {

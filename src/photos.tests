@@ -12,8 +12,8 @@ const png: List<u8> = codec.from_base64(
   "iVBORw0KGgoAAAANSUhEUgAAAAEAAAABCAYAAAAfFcSJAAAADUlEQVR42mP8z8BQDwAEhQGAhKmMIQAAAABJRU5ErkJggg=="
 ) else never
 
-pub fn uploading(work_id: Str, bytes: [u8] = png) -> calls.ExportCall<()> {
-  Server.photos.set(work_id, calls.Upload {
+pub fn uploading(work_id: Str, bytes: [u8] = png, over: Text? = none) -> calls.ExportCall<()> {
+  Server.photos.set(Seen.of(ShownPhoto { work_id, photo_id: over }), calls.Upload {
     client_file_name: "a.png",
     client_content_type: "image/png",
     bytes,
@@ -32,7 +32,8 @@ test "only a conservator sets a photograph, and only people with a role see it" 
     expect scene.conservator.send(uploading(scene.cloth, "<script>")) fails e
       and e.message.starts_with("Choose a JPEG")
     scene.conservator.send(uploading(scene.cloth))
-    expect scene.osaro.send(Server.photos.remove(scene.cloth)) fails e and e.kind is :forbidden
+    seen = Seen.of(ShownPhoto { work_id: scene.cloth, photo_id: scene.work().photo_id })
+    expect scene.osaro.send(Server.photos.remove(seen)) fails e and e.kind is :forbidden
     askers = [scene.rita, joined("mal"), anonymous()]
     expect askers.map(asker => asker.get("/photos/{scene.cloth}").status()) == [200, 403, 401]
   })
@@ -57,9 +58,25 @@ test "a photograph that another conservator has just put in isn't removed unseen
     bo.send(uploading(scene.cloth))
     tab = scene.conservator.open_tab("/works/{scene.cloth}")
     tab.click("Remove photograph")
-    bo.send(uploading(scene.cloth))
+    bo.send(uploading(scene.cloth, over: scene.work().photo_id))
     scenarios.wait(5s)
     tab.click("Remove")
     expect bo.send(Server.works.one(scene.cloth)).photo_id is not none
+  })
+}
+
+test "a conservator can replace their own photograph once it has been sent"
+    with scenarios, test_tabs {
+  play(() => {
+    scene = set_scene()
+    tab = scene.conservator.open_tab("/works/{scene.cloth}")
+    for button in ["Add a photograph, up to 3 MB", "Replace photograph"] {
+      earlier = scene.work().photo_id
+      tab.set_network(:late_request(5s))
+      choose_photograph(tab)
+      expect tab.is_disabled(button)
+      scenarios.wait(1m)
+      expect scene.work().photo_id != earlier
+    }
   })
 }

@@ -1,6 +1,6 @@
 // The people and the work that most scenes begin with. A scene starts on Monday 2027-03-01, just
 // after 10:00 in Benin City.
-import calls { Edit, ExportCall }
+import calls { Edit, ExportCall, Seen }
 import time { Date }
 import server/scenarios { TestClient }
 import ../share/catalogue { Details }
@@ -8,7 +8,7 @@ import ../share/hours { Slot }
 import ../share/light { Allowance, Lamp, Ledger }
 import ./account { signed_in }
 import ./people { invited }
-import ./works { NewWork }
+import ./works { NewWork, ShownWork }
 import ./booking
 
 pub const cloth_details = Details { title: "Court cloth", number: "BC-1" }
@@ -35,9 +35,10 @@ pub fn Scene.add_plaque(self) -> Text {
   @conservator.send(Server.works.add(NewWork { details, allowance: none }))
 }
 
+pub fn Scene.work(self) -> ShownWork { @conservator.send(Server.works.one(@cloth)) }
+
 pub fn Scene.ledger(self, year: Int = 2027) -> Ledger {
-  years = @conservator.send(Server.works.one(@cloth)).years
-  years.first_where(it => it.year == year)?.ledger else panic("that year isn't shown")
+  @work().years.first_where(it => it.year == year)?.ledger else panic("that year isn't shown")
 }
 
 pub fn Scene.allowing(
@@ -46,7 +47,8 @@ pub fn Scene.allowing(
   year: Int = 2027,
   is_onward: Bool = false,
 ) -> ExportCall<Allowance?> {
-  Server.works.set_allowance(@cloth, year, is_onward, Edit.of(@ledger(year).allowance, allowance))
+  change = Edit.of(@ledger(year).allowance, allowance)
+  Server.works.set_allowance(@cloth, year, Seen.of(@work().later), is_onward, change)
 }
 
 pub fn slot_at(day: Str, hour: Int, minutes: Int) -> Slot {

@@ -231,6 +231,9 @@ pub fn conservators_calls_tell_nothing(
   work: works.NewWork,
   details: calls.Edit<Details>,
   limit: calls.Edit<Allowance?>,
+  later: calls.Seen<works.LaterAllowances>,
+  seen_work: calls.Seen<works.ShownWork>,
+  seen_photo: calls.Seen<photos.ShownPhoto>,
   exposure: calls.Edit<Exposure>,
   reason: Remark,
   year: Int,
@@ -243,9 +246,11 @@ pub fn conservators_calls_tell_nothing(
     and is_turned_away(() => works.add(user, edit db, edit tx, work))
     and is_turned_away(() => works.update(user, edit db, id, details))
     and is_turned_away(() => works.set_resting(user, edit db, id, choice))
-    and is_turned_away(() => works.set_allowance(user, tx.now, edit db, id, year, choice, limit))
-    and is_turned_away(() => works.remove(user, edit db, id))
-    and is_turned_away(() => photos.remove(user, edit db, id))
+    and is_turned_away(
+      () => works.set_allowance(user, tx.now, edit db, id, year, later, choice, limit)
+    )
+    and is_turned_away(() => works.remove(user, tx.now, edit db, seen_work))
+    and is_turned_away(() => photos.remove(user, edit db, seen_photo))
     and is_turned_away(() => samples.load(user, edit db, edit tx))
 }
 

@@ -1,5 +1,5 @@
 // The catalogue of returned works, and their allowances.
-import calls { Edit }
+import calls { Edit, Seen }
 import server/backend { Now, Tx, User }
 import ../share/catalogue { Details }
 import ../share/hours
@@ -28,12 +28,15 @@ export query list(user: User, now: Now, db: State) -> Catalogue {
   Catalogue { year, works, my_kind: viewer.kind(), may_conserve: viewer.may(:conserve) }
 }
 
+// What a change onward replaces, apart from this year's allowance.
+pub data LaterAllowances { next_year: Allowance?, usual: Allowance? }
+
 pub data ShownWork {
   id: Text,
   details: Details,
   photo_id: Text?,
   is_resting: Bool,
-  usual_allowance: Allowance?,
+  later: LaterAllowances,
   this_year: Int,
   years: List<LightYear>,
   my_kind: Kind?,
@@ -48,7 +51,10 @@ export query one(user: User, now: Now, db: State, id: Text) -> ShownWork {
     details: work.details,
     photo_id: work.photo?.id,
     is_resting: work.is_resting,
-    usual_allowance: work.allowance,
+    later: LaterAllowances {
+      next_year: db.ledger(viewer, id, this_year + 1).allowance,
+      usual: work.allowance,
+    },
     this_year,
     years: db.years(viewer, id, this_year),
     my_kind: viewer.kind(),
@@ -82,8 +88,11 @@ export mutation set_resting(user: User, edit db: State, id: Text, is_resting: Bo
   db.save_work(viewer, id, Work { ..db.work(viewer, id), is_resting })
 }
 
-export mutation remove(user: User, edit db: State, id: Text) {
-  db.remove_work(permit(user, :conserve), id)
+// allow(mass-assignment): what was seen is only compared, and never saved
+export mutation remove(user: User, now: Now, edit db: State, seen: Seen<ShownWork>) {
+  viewer = permit(user, :conserve)
+  seen.check_unchanged(one(user, now, db, seen.value.id))
+  db.remove_work(viewer, seen.value.id)
 }
 
 export mutation set_allowance(
@@ -92,6 +101,7 @@ export mutation set_allowance(
   edit db: State,
   id: Text,
   year: Int,
+  later: Seen<LaterAllowances>,
   is_onward: Bool,
   change: Edit<Allowance?>,
 ) -> Allowance? {
@@ -106,6 +116,7 @@ export mutation set_allowance(
   }
 
   allowance = change.over(db.ledger(viewer, id, year).allowance)
+  if is_onward { later.check_unchanged(one(user, now, db, id).later) }
   db.set_allowance(viewer, id, year, allowance)
   if is_onward {
     // This year may have no row yet, and mustn't follow a change that begins next year.

@@ -19,7 +19,8 @@ test "only a conservator lists or changes a work" {
         and e.kind is :forbidden
       expect member.send(Server.works.set_resting(scene.cloth, true)) fails e
         and e.kind is :forbidden
-      expect member.send(Server.works.remove(scene.cloth)) fails e and e.kind is :forbidden
+      expect member.send(Server.works.remove(Seen.of(scene.work()))) fails e
+        and e.kind is :forbidden
       expect member.send(scene.allowing(none)) fails e and e.kind is :forbidden
       expect member.send(Server.works.list()).works.map(work => work.details) == [cloth_details]
     }
@@ -41,7 +42,7 @@ test "an allowance is changed for one year, or from then on" {
     (scene, larger) = (set_scene(), Allowance { total: 900, set_aside: 300 })
     (year, is_onward) = (each(2027, 2028), each(false, true))
     _ = scene.conservator.send(scene.allowing(larger, year, is_onward))
-    usual = scene.rita.send(Server.works.one(scene.cloth)).usual_allowance
+    usual = scene.rita.send(Server.works.one(scene.cloth)).later.usual
     expect usual == if is_onward { larger } else { cloth_allowance }
     expect (scene.ledger(2027).allowance == larger) == (year == 2027)
     expect (scene.ledger(2028).allowance == larger) == (year == 2028 or is_onward)
@@ -51,9 +52,9 @@ test "an allowance is changed for one year, or from then on" {
 test "an allowance isn't set from a screen that's out of date, or for a year that isn't shown" {
   play(() => {
     scene = set_scene()
+    (later, change) = (Seen.of(scene.work().later), Edit.of(some(cloth_allowance), none))
     for year in [2026, 2029] {
-      setting =
-        Server.works.set_allowance(scene.cloth, year, false, Edit.of(some(cloth_allowance), none))
+      setting = Server.works.set_allowance(scene.cloth, year, later, false, change)
       expect scene.conservator.send(setting) fails e and e.message.starts_with("Choose this year")
     }
 
@@ -210,7 +211,7 @@ test "unless the conservator ticks the box, no other year's limit is replaced" w
     tab.click("Save")
 
     work = scene.conservator.send(Server.works.one(scene.cloth))
-    saved = work.years.map(it => it.ledger.allowance) + [work.usual_allowance]
+    saved = work.years.map(it => it.ledger.allowance) + [work.later.usual]
     expect saved[edited]?.total == 900
     for i, limit in limits {
       if i != edited and limit is not none { expect saved[i] == limit }
@@ -256,6 +257,9 @@ test "a change onward stops if another conservator has just cut the later years"
     scenarios.wait(5s)
     tab.click("Save")
     expect scene.ledger(2028).allowance?.total == 10
+    expect tab.is_visible(
+      "At present, 2028 has 10 lux-hours, with 10 set aside. The years after it have 20 lux-hours, with 5 set aside."
+    )
     scenarios.wait(5s)
     tab.click("Save")
     expect scene.ledger(2028).allowance?.total == 900

@@ -1,8 +1,9 @@
 // A work's picture, which is its photograph, or else a pattern that suggests its material.
+import calls { Seen }
 import uploads
 import widgets/dialog
 import ../../share/catalogue { Details }
-import ../../src/photos
+import ../../src/photos { ShownPhoto }
 import ../../src/works { ShownWork }
 
 // The photograph's id is in its address so that a browser fetches a new one.
@@ -15,10 +16,13 @@ pub view Picture(work_id: Str, details: Details, photo_id: Text?) {
 }
 
 pub view PhotoButtons(work: ShownWork) {
+  // calls.deciding_on would take their own slow upload for someone else's change.
+  live seen = Seen.of(ShownPhoto { work_id: work.id, photo_id: work.photo_id })
+
   action upload(file: File, work_id: Text) {
     queue if running
 
-    _ = await uploads.send(file, () => await Server.photos.set(work_id, file), group: work_id)
+    _ = await uploads.send(file, () => await Server.photos.set(@seen, file), group: work_id)
   }
 
   <div class="row">
@@ -26,6 +30,7 @@ pub view PhotoButtons(work: ShownWork) {
       class="small"
       accept="image/*"
       multiple={false}
+      disabled={uploads.is_sending(work.id)}
       on.files={for file in value { upload(file, work.id) }}
     >
       if work.photo_id is none { "Add a photograph, up to 3 MB" } else { "Replace photograph" }
@@ -34,12 +39,13 @@ pub view PhotoButtons(work: ShownWork) {
       <button
         class="small ghost"
         on.click={
+          asked_about = @seen
           if await dialog.confirm(
             "Remove this photograph?",
             accept: "Remove",
             is_destructive: true,
           ) {
-            await Server.photos.remove(work.id)
+            await Server.photos.remove(asked_about)
           }
         }
       >

@@ -1,4 +1,5 @@
 // The conservator's forms, which list a work, edit it and set its allowance.
+import calls
 import editing { Draft }
 import router
 import widgets/dialog
@@ -64,10 +65,12 @@ pub view DetailsDialog(work: ShownWork, on.close) {
 
 pub view AllowanceDialog(work: ShownWork, year: Int, allowance: Allowance?, on.close) {
   var draft = Draft.of(allowance)
+  live decision = calls.deciding_on(work.later)
 
   // A work that turns out to be delicate mustn't be left with no limit next year by an oversight.
   // But a later year that has a limit is only changed if the conservator asks.
-  live is_first_allowance = work.usual_allowance is none and year >= work.this_year
+  live is_first_allowance = work.later.usual is none
+    and year >= work.this_year
     and work.years.all(it => it.year <= year or it.ledger.allowance is none)
 
   <dialog.Dialog aria-label="Allowance for {year}" on.close={on.close()}>
@@ -75,7 +78,7 @@ pub view AllowanceDialog(work: ShownWork, year: Int, allowance: Allowance?, on.c
       edits={edit @draft}
       key={year}
       on.submit={
-        await Server.works.set_allowance(work.id, year, form)
+        await Server.works.set_allowance(work.id, year, @decision.seen, form)
         on.close()
       }
     >
@@ -85,6 +88,11 @@ pub view AllowanceDialog(work: ShownWork, year: Int, allowance: Allowance?, on.c
         <input type="checkbox" name="is_onward" checked={@is_first_allowance}/>
         "Use this for every later year too"
       </label>
+      if year >= work.this_year {
+        <p class="muted later">
+          "At present, {work.this_year + 1} has {wording.allowance(work.later.next_year)}. The years after it have {wording.allowance(work.later.usual)}."
+        </p>
+      }
       <footer>
         <button type="button" on.click={on.close()}>"Cancel"</button>
         <button class="primary">"Save"</button>

@@ -1,4 +1,5 @@
 // What a conservator can do to a work.
+import calls
 import icons { Icon }
 import router
 import widgets/dialog
@@ -8,6 +9,7 @@ import ./work_forms { DetailsDialog }
 
 pub view WorkMenu(work: ShownWork) {
   var is_editing = false
+  live decision = calls.deciding_on(work)
 
   action remove() {
     skip if running
@@ -17,7 +19,7 @@ pub view WorkMenu(work: ShownWork) {
       accept: "Remove",
       is_destructive: true,
     ) {
-      await Server.works.remove(work.id)
+      await Server.works.remove(@decision.seen)
       router.replace("/")
     }
   }

@@ -73,9 +73,9 @@ view YearsOfLight(work: ShownWork) {
       <LightBar ledger={ledger}/>
       <Portions ledger={ledger}/>
       <Totals ledger={ledger}/>
-      if ledger.allowance != work.usual_allowance {
+      if ledger.allowance != work.later.usual {
         <p class="muted">
-          "This differs from the work's usual allowance: {wording.allowance(work.usual_allowance)}."
+          "This differs from the work's usual allowance: {wording.allowance(work.later.usual)}."
         </p>
       }
       if work.may_conserve {
