@@ -30,3 +30,29 @@ test "a work that nobody viewed last year goes on to show this year's light" {
     expect tab.texts(css(".portions dd")) == ["200 of 200 left", "250 of 300 left"]
   })
 }
+
+test "each screen that's left open has the same headings and controls as a new one" {
+  set_time_limit(5m)
+  play(() => {
+    in_march = set_scene()
+    if each(false, true) {
+      _ = in_march.osaro.send(in_march.reserving("2027-03-02", 60, :low))
+    }
+
+    scene = on_new_years_eve(in_march)
+    id = scene.osaro.send(scene.reserving("2028-01-04", 60, :low))
+    path: Text = each(
+      "/",
+      "/calendar",
+      "/register",
+      "/viewings",
+      "/viewings/{id}",
+      "/works/{scene.cloth}",
+      "/works/{scene.cloth}/reserve",
+    )
+
+    (left_open, outline) = (scene.osaro.open_tab(path), css("h1, h2, a, button"))
+    wait(3m)
+    expect left_open.texts(outline) == scene.osaro.open_tab(path).texts(outline)
+  })
+}
