@@ -50,10 +50,13 @@ view WorkScreen(id: Text) at "/works/{id}" in Shell {
 }
 
 view YearsOfLight(work: ShownWork) {
-  var year = work.this_year
+  var chosen = work.this_year
   var is_editing = false
 
-  ledger = light.ledger_in(work.years, @year) else return
+  // A year that has nothing on record leaves the list when it ends.
+  live year = if work.years.any(it => it.year == @chosen) { @chosen } else { work.this_year }
+
+  ledger = light.ledger_in(work.years, @year) else panic("this year is always listed")
 
   <section class="card stack" aria-label="Light">
     <div class="row">
@@ -64,7 +67,7 @@ view YearsOfLight(work: ShownWork) {
         aria-label="Year"
         items={work.years.map(it => it.year)}
         selected={@year}
-        on.select={@year = value}
+        on.select={@chosen = value}
       >
         view label(shown) { "{shown}" }
       </tabs.Tabs>
