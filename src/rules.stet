@@ -58,6 +58,16 @@ pub State is saved_state.Stored {
     )
     proved require kept_hours
 
+    kept_count = tx.keeps_rule(
+      "nobody has more than 10,000 viewings on record",
+      requests.all_new_values(
+        before.requests,
+        request => request.owner,
+        holder_id => requests.count_by(it => it.holder, holder_id) <= 10_000,
+      ),
+    )
+    proved require kept_count
+
     kept_record = tx.keeps_rule(
       "a viewing is never erased, moved or given away",
       same_reservations(before, after) and same_holders(before, after),

@@ -68,8 +68,12 @@ fn broken_rule(
 ) -> Text? {
   before = sample_state(was)
   var after = copy before
-  var tx = saved_state.fake_tx(user_id, time.parse(now) else never, role_of(user_id).rank())
   make_edit(edit after)
+  rule_broken_between(before, after, user_id, now)
+}
+
+fn rule_broken_between(before: State, after: State, user_id: Str, now: Str) -> Text? {
+  var tx = saved_state.fake_tx(user_id, time.parse(now) else never, role_of(user_id).rank())
   saved_state.run_rules(before, after, edit tx)
   tx.broken_rule.map(rule => "{rule.text()}")
 }
@@ -143,6 +147,19 @@ test "a new viewing is within the room's hours, by the end of next year" {
   expect late_reservation("2029-01-01", 60, "2027-12-31T22:59:59Z") == rule
   expect late_reservation("2029-01-01", 60, "2027-12-31T23:00:00Z") is none
   expect late_reservation("9999-12-31", 60) == rule
+}
+
+test "nobody has more than 10,000 viewings on record" {
+  (total, rule) = (each(10_000, 10_001), "nobody has more than 10,000 viewings on record")
+  var before = sample_state(:as_reserved)
+  for i in 1..total {
+    before.requests.insert("{i}", Private("bo", Request { purpose: "" }))
+  }
+
+  var after = copy before
+  force(edit after, "bo", hour_from(10))
+  expect rule_broken_between(before, after, "bo", beforehand)
+    == if total > 10_000 { some(rule) } else { none }
 }
 
 test "a viewing is never erased, moved or given away" {
