@@ -20,6 +20,7 @@
 11. A new viewing is of a listed work that isn't resting, at one of the lamp's levels, and within the hours and years below.
 12. A viewing starts as reserved, and never goes back to that. Nobody cancels it once it has begun, and a cancelled one stays so. Nobody corrects it before it has finished.
 13. A viewing's history has each cancelling and correction, with who made it and when, and nothing else. Nobody rewrites that history, or the viewing's purpose.
+14. Nobody has more than 10,000 viewings on record, counting cancelled ones.
 
 | Who | Sees | Does |
 |-|-|-|

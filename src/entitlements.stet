@@ -13,6 +13,7 @@ spec fn State.may_reserve(
 ) -> Bool {
   kind: Kind = if user.role == Role.custodian.rank() { :custodian } else { :research }
   is_reserver(user)
+    and @requests.rows_with(it => it.holder, user.id).size() < 10_000
     and @works.row(work_id)?.is_resting == false
     and not has_begun(slot, now)
     and is_open_for(slot, now)

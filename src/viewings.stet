@@ -14,8 +14,8 @@ pub table Stage | label: Str {
   cancelled     | "Cancelled"
 }
 
-// Who asked for a viewing, and why.
-pub data Holder { name: Text, is_me: Bool, kind: Kind, purpose: Text }
+// Who asked for a viewing.
+pub data Holder { name: Text, is_me: Bool, kind: Kind }
 
 // `holder` is none if the user may not know.
 pub data ShownViewing {
@@ -36,12 +36,11 @@ fn stage_of(viewing: Viewing, now: LocalTime) -> Stage {
 }
 
 fn holder_of(db: State, viewer: Viewer, id: Str, viewing: Viewing) -> Holder? {
-  (holder_id, request) = try db.request(viewer, id)
+  (holder_id, _) = try db.request(viewer, id)
   Holder {
     name: account.name_of(db, holder_id),
     is_me: viewer.is_person(holder_id),
     kind: viewing.kind,
-    purpose: request.purpose,
   }
 }
 
@@ -104,6 +103,7 @@ pub data ShownAmendment { at: LocalTime, by: Text, outcome: Outcome, reason: Tex
 // `ledger` is that of the viewing's work and year.
 pub data OpenViewing {
   viewing: ShownViewing,
+  purpose: Text,
   reserved: Exposure,
   history: List<ShownAmendment>,
   ledger: Ledger,
@@ -116,6 +116,7 @@ export query one(user: User, now: Now, db: State, id: Text) -> OpenViewing {
   (viewing, request) = db.open_viewing(viewer, id)
   OpenViewing {
     viewing: shown(db, viewer, local, id, viewing),
+    purpose: request.purpose,
     reserved: viewing.reserved(),
     history: request.history.map(it => ShownAmendment {
       at: hours.local(it.at),

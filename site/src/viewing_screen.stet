@@ -45,8 +45,8 @@ view Facts(opened: OpenViewing) {
   <dl class="facts">
     <div><dt>"Time in Benin City"</dt><dd>{wording.times(viewing.slot)}</dd></div>
     <div><dt>"Held by"</dt><dd>"{holder.name} ({holder.kind.name})"</dd></div>
-    if not holder.purpose.is_blank() {
-      <div><dt>"Purpose"</dt><dd class="typed">{holder.purpose}</dd></div>
+    if not opened.purpose.is_blank() {
+      <div><dt>"Purpose"</dt><dd class="typed">{opened.purpose}</dd></div>
     }
     <div><dt>"Reserved as"</dt><dd>{wording.exposure(opened.reserved)}</dd></div>
     <div>
