@@ -57,7 +57,9 @@ const most_viewings_each = 10_000
 
 pub fn State.add_viewing(edit self, viewer: Viewer, id: Str, viewing: Viewing, request: Request) {
   if @requests.count_by(it => it.holder, viewer.id) >= most_viewings_each {
-    fail calls.invalid("An account can have at most {most_viewings_each.with_commas()} viewings, counting cancelled ones.")
+    fail calls.invalid(
+      "An account can have at most {most_viewings_each.with_commas()} viewings, counting cancelled ones."
+    )
   }
 
   @draw_light(viewing, viewing.light())

@@ -16,7 +16,7 @@ pub view Picture(work_id: Str, details: Details, photo_id: Text?) {
 }
 
 pub view PhotoButtons(work: ShownWork) {
-  // calls.deciding_on would take their own slow upload for someone else's change.
+  // allow(unchecked-edit): deciding_on would take their own slow upload for someone else's change
   live seen = Seen.of(ShownPhoto { work_id: work.id, photo_id: work.photo_id })
 
   action upload(file: File, work_id: Text) {
