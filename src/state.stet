@@ -1,6 +1,7 @@
 // What the server saves. The tables of works and viewings are private to this module, whose other
 // parts say who may see them, how they change, and which rules every change has to keep.
 part access
+part allowances
 part changes
 part entitlements
 part rules

@@ -1,0 +1,79 @@
+// The rules hold viewings to whatever allowance is saved, and let any call by a conservator change
+// that. So this proves that an allowance changes just as they asked, and not as they do something
+// else. Nothing calls it.
+part of state
+
+// This doesn't ask `ledger_of`, or a mistake there would change the proofs along with the code.
+spec fn State.allowance_in(self, work_id: Text, year: Int) -> Allowance? {
+  if @ledgers.row((work_id, year)) is some(ledger) { return ledger.allowance }
+  @works.row(work_id)?.allowance
+}
+
+// Stands for every work and year.
+pub data AnyYear { work_id: Text, year: Int }
+
+pub fn sets_allowance_as_asked(
+  edit db: State,
+  user: User,
+  now: Now,
+  id: Text,
+  year: Int,
+  later: calls.Seen<works.LaterAllowances>,
+  is_onward: Bool,
+  shown: Allowance?,
+  asked: Allowance?,
+  watched: AnyYear,
+) -> ProofOnly<Bool> fails nothing {
+  claim result
+
+  // A past year with no row is never shown or drawn on, and no call gives a row to one after next.
+  this_year = time.date(now + 60m).year
+  has_row = db.ledgers.has((watched.work_id, watched.year))
+  if watched.year < this_year and not has_row { return proof_only(true) }
+  if watched.year > this_year + 1 and has_row { return proof_only(true) }
+
+  spec earlier = db.allowance_in(watched.work_id, watched.year)
+  change = calls.Edit.of(shown, asked)
+  _ = works.set_allowance(user, now, edit db, id, year, later, is_onward, change) catch _ {
+    return proof_only(true)
+  }
+
+  is_covered =
+    watched.work_id == id and (watched.year == year or (is_onward and watched.year > year))
+  proof_only(
+    db.allowance_in(watched.work_id, watched.year) == if is_covered { asked } else { earlier }
+  )
+}
+
+// The other calls that change a listed work or its viewings.
+pub type OtherCall =
+  | update(calls.Edit<Details>)
+  | set_resting(Bool)
+  | remove_photo(calls.Seen<photos.ShownPhoto>)
+  | reserve(Slot, light.Lamp)
+  | cancel
+  | correct(calls.Edit<Exposure>)
+
+pub fn other_calls_keep_allowances(
+  edit db: State,
+  edit tx: Tx,
+  user: User,
+  id: Text,
+  words: Remark,
+  call: OtherCall,
+  watched: AnyYear,
+) -> ProofOnly<Bool> {
+  claim if succeeds { result }
+
+  spec earlier = db.allowance_in(watched.work_id, watched.year)
+  match call {
+    :update(change) => _ = works.update(user, edit db, id, change)
+    :set_resting(is_resting) => works.set_resting(user, edit db, id, is_resting)
+    :remove_photo(seen) => photos.remove(user, edit db, seen)
+    :reserve(slot, lamp) => _ = booking.reserve(user, edit db, edit tx, id, slot, lamp, words)
+    :cancel => amending.cancel(user, edit db, edit tx, id, words)
+    :correct(change) => _ = amending.correct(user, edit db, edit tx, id, change, words)
+  }
+
+  proof_only(db.allowance_in(watched.work_id, watched.year) == earlier)
+}
