@@ -21,3 +21,19 @@ test "a holder is mailed when a conservator cancels, and not when they do" with 
     ]
   })
 }
+
+test "the mail still comes after an outage of the relay, and a restart" with scenarios {
+  play(() => {
+    scene = set_scene()
+    id = scene.rita.send(scene.reserving("2027-03-03", 60, :low))
+    scenarios.set_peer("smtp", :down)
+    scene.conservator.send(Server.amending.cancel(id, ""))
+    wait(1h)
+    scenarios.kill()
+    since = checkpoint()
+    scenarios.set_peer("smtp", :ok)
+    scenarios.start([])
+    wait(15m)
+    expect since.outgoing_calls("MAIL rita@example.com").size == 1
+  })
+}
