@@ -21,26 +21,29 @@ Open http://127.0.0.1:8081 and sign in with those, as the first conservator. Lis
 - Each cancelling or correction adds one entry to the viewing's history, with who made it and when, and a correction's has a reason. Nothing else changes the history, and nothing changes the purpose.
 - A viewing is never erased, moved or given away, and its work is never removed.
 - No two viewings of a work are reserved for the same time, unless one is cancelled.
+- Nobody gets a new viewing once they have 10,000 on record.
 
 The rules work out Benin City's time by themselves, and not by the code's functions. Rows from a backup or another release are outside these proofs. A start checks their limits, totals and overlaps.
 
 **What's accepted** (src/entitlements.stet and share/light.stet). A reservation, cancelling or correction succeeds just when NOTES.md allows it, and saves the work, time and figures that were asked for. For cancelling, that's proved of a viewing that exists, in a year that's within its limits. For correcting, it's proved of one that exists, before the year 9999, from a screen that's up to date. Light is refused just when a limit would be broken, and research leaves the custodians all the rest of their portion. Looking up the year's allowance for this is only tested, as is saving a purpose or a reason as it was typed.
 
+**Which allowance holds** (src/allowances.stet). A change of allowance that's accepted sets just the work and the years that were asked for. That leaves out past years with nothing on record, and takes it that nothing is saved for a year after next. Editing or resting a work, removing its photograph, reserving, cancelling and correcting change no allowance. That uploading a photograph or listing or removing another work doesn't is not proved, and when a change of allowance is accepted is only tested.
+
 **What a researcher can learn** (src/secrecy.stet). It's proved that:
 - They get the same reply or refusal whoever else holds a viewing, and whatever was written on it. That covers the catalogue, a work, its viewings, the calendar and register, their own viewings, one viewing, the preview's figures, their account, reserving and cancelling.
 - They always get one fixed refusal if they try to correct a viewing, to list, edit, rest or remove a work, to set an allowance, to remove a photograph or to load the samples.
-- Reserving, cancelling and correcting don't save who did it, or their words, in any table but the private one. Whether a viewing is a custodian's does show (NOTES.md, question 4).
+- Reserving, cancelling and correcting don't save who did it, or their words, in any of the app's tables but the private one. The server's log, its mail queue and its stored replies do record who called or is mailed, for whoever runs it. Whether a viewing is a custodian's does show, as does when it was reserved (NOTES.md, question 4).
 
 Those proofs leave out fetching and uploading a photograph, signing in, the calls under People, and any export that's added later. Those are only tested, by playing a scene with two different holders. Nothing checks how long a reply takes.
 
-**What's offered** (share/offers.stet). It's proved that there's an offer for the chosen lamp and for each dimmer one, just when some viewing from that start fits. Each fits the light, the room's hours and the other viewings that it's given, and no longer one does. That the page gives it the right light and viewings is only tested.
+**What's offered** (share/offers.stet). It's proved that there's an offer for the chosen lamp and for each dimmer one, just when some viewing from that start fits. Each fits the light, the room's hours and the other viewings that it's given, and no longer one does. That the page asks it, with the right light and viewings, is only tested, against a plain search in src/preview.tests.
 
-**Everything else is only tested:** all that the page and the queries show, accounts and roles, mail, photographs, which years a change of allowance covers, and races, lost replies and restarts. src/model.tests compares the server with a plain list of bookings, over generated steps.
+**Everything else is only tested:** all that the page and the queries show, accounts and roles, mail, photographs, two conservators changing one work (src/conflicts.tests), and races, lost replies and restarts. src/model.tests compares the server with a plain list of bookings, over generated steps.
 
 The proofs trust Stet's store and sign-in, and the machine's clock. They say nothing of a call that panics, which saves nothing.
 
 ## Finding your way
-- src/state.stet has the saved data. Its parts are access.stet (who may see and do what), changes.stet and rules.stet, and the proofs in entitlements.stet and secrecy.stet. The other files in src/ are what the page calls.
+- src/state.stet has the saved data. Its parts are access.stet (who may see and do what), changes.stet and rules.stet, and the proofs in allowances.stet, entitlements.stet and secrecy.stet. The other files in src/ are what the page calls.
 - share/ has the sums on light and time, which both the server and the page use.
 - site/src/ has the screens, starting from app.stet. Their tests are in src/, beside the calls that they use.
 
