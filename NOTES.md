@@ -4,7 +4,7 @@
 1. **What if a finished viewing really used more light than was left?** The brief says that research never draws on the custodians' portion, so a correction is held to the same limits as a booking. It's refused, and says how much is missing. The conservator then cancels a later viewing or raises that one year's allowance, and records it. An overrun is therefore the conservator's decision, and never the custodians' silent loss. But until it's recorded, others can still reserve light that has really been spent, unless the conservator rests the work. The alternative is to record any overrun at once, and take no more bookings for that year.
 2. **May custodians use more than their portion?** We read "set aside" as a floor. They use their own portion first, and then the open portion, which they share with researchers.
 3. **May custodians see who has asked for a work?** The brief hides that only from researchers, so they may, and can read why.
-4. **How much may a researcher learn of other viewings?** To plan, they see when a work is taken and how much light each portion has left. From that they can work out whether a viewing is a custodian's, but not whose it is. They also see its lamp and any corrected figures, so that nobody came, and its id shows when it was reserved. Where there are few custodians, that may be enough to guess who asked. The alternative is to show them only the times that are taken, and the light that's open to them.
+4. **How much may a researcher learn of other viewings?** To plan, they see when a work is taken and how much light each portion has left. From that they can work out whether a viewing is a custodian's, but not whose it is. They also see its lamp and any corrected figures, which can show that nobody came. Its id shows when it was reserved. Where there are few custodians, that may be enough to guess who asked. The alternative is to show them only the times that are taken, and the light that's open to them.
 5. **Should a change of role, or a rest, cancel what's reserved?** Nothing is cancelled by itself. So a custodian who is made a researcher keeps their coming viewings, *on the custodians' portion*, until a conservator cancels each. A disabled account keeps its light and times, and a resting work its viewings. A holder who is made a conservator can correct their own.
 6. **Should one researcher's share be limited?** One can take a work's whole open portion. If that's large, or the work has no allowance, they can take all its hours too, and leave the custodians no time. The alternatives are a quota, or a conservator's approval. Rule 14 only protects the server, and its number is ours.
 7. **Is there one viewing room, or several?** Two works can be reserved for the same time under different lamps, even by one person, and each is charged only for its own lamp. In one room, a textile could then get 200 lux and be charged for 30.
@@ -49,4 +49,4 @@
 - A work may have one photograph of up to 3 MB.
 - A conservator's change to a work's details, allowance or photograph, or their removal of it, is stopped if it would undo another's that they hadn't seen. They can then look, and make it again.
 - No two works have the same catalogue number.
-- A purpose isn't kept on the device while it's being typed, so a reload loses it. A reason for cancelling or correcting is kept there until it's saved, or they sign out.
+- A purpose isn't kept on the device while it's being typed, so a reload loses it. A reason for cancelling or correcting may be kept there until it's saved, or they sign out.

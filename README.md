@@ -27,7 +27,7 @@ The rules work out Benin City's time by themselves, and not by the code's functi
 
 **What's accepted** (src/entitlements.stet and share/light.stet). A reservation, cancelling or correction succeeds just when NOTES.md allows it, and saves the work, time and figures that were asked for. For cancelling, that's proved of a viewing that exists, in a year that's within its limits. For correcting, it's proved of one that exists, before the year 9999, from a screen that's up to date. Light is refused just when a limit would be broken, and research leaves the custodians all the rest of their portion. Looking up the year's allowance for this is only tested, as is saving a purpose or a reason as it was typed.
 
-**Which allowance holds** (src/allowances.stet). A change of allowance that's accepted sets just the work and the years that were asked for. That leaves out past years with nothing on record, and takes it that nothing is saved for a year after next. Editing or resting a work, removing its photograph, reserving, cancelling and correcting change no allowance. That uploading a photograph or listing or removing another work doesn't is not proved, and when a change of allowance is accepted is only tested.
+**Which allowance holds** (src/allowances.stet). A change of allowance that's accepted sets just the work and the years that were asked for. That leaves out past years with nothing on record, and takes it that nothing is saved for a year after next. Editing or resting a work, removing its photograph, reserving, cancelling and correcting change no allowance. The proof doesn't cover uploading a photograph, or listing or removing a work. When a change of allowance is accepted is only tested.
 
 **What a researcher can learn** (src/secrecy.stet). It's proved that:
 - They get the same reply or refusal whoever else holds a viewing, and whatever was written on it. That covers the catalogue, a work, its viewings, the calendar and register, their own viewings, one viewing, the preview's figures, their account, reserving and cancelling.

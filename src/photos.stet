@@ -3,14 +3,13 @@ import calls { Seen }
 import server/backend { After, Request, Tx, User }
 import server/backend_uploads { SavedFile }
 import server/http
-import ./state { database, permit, Photo, State, Work }
+import ./state { database, permit, Photo, State, Viewer, Work }
 
 // The photograph that was on the conservator's screen, if the work had one.
 pub data ShownPhoto { work_id: Text, photo_id: Text? }
 
 // The earlier photograph is gone for good, so it has to be the one that they saw.
-fn replace_photo(user: User, edit db: State, shown: ShownPhoto, take photo: Photo?) {
-  viewer = permit(user, :conserve)
+fn replace_photo(viewer: Viewer, edit db: State, shown: ShownPhoto, take photo: Photo?) {
   work = db.work(viewer, shown.work_id)
   Seen.of(shown.photo_id).check_unchanged(work.photo?.id)
   db.save_work(viewer, shown.work_id, Work { ..work, photo })
@@ -20,12 +19,13 @@ data NewPhoto { shown: ShownPhoto, photo: calls.Upload<3_000_000> }
 
 NewPhoto is backend_uploads.Change {
   fn save(self, user: User, edit db: State, edit tx: Tx, file: SavedFile) {
+    viewer = permit(user, :conserve)
     if not file.is_picture() {
       fail calls.invalid("Choose a JPEG, PNG, WebP or GIF picture.")
     }
 
     photo = Photo { id: tx.new_id(), file: SavedFile { ..file, name: "photograph" } }
-    replace_photo(user, edit db, @shown, photo)
+    replace_photo(viewer, edit db, @shown, photo)
   }
 }
 
@@ -39,7 +39,7 @@ export mutation set(
 }
 
 export mutation remove(user: User, edit db: State, seen: Seen<ShownPhoto>) {
-  replace_photo(user, edit db, seen.value, none)
+  replace_photo(permit(user, :conserve), edit db, seen.value, none)
 }
 
 pub fn send(caller: http.SignedIn<Text>, edit out: http.Stream, request: Request, id: Str) {

@@ -26,6 +26,7 @@ pub view PhotoButtons(work: ShownWork) {
   }
 
   <div class="row">
+    // A file that waited its turn would be refused, for not having seen the one before it.
     <uploads.FileButton
       class="small"
       accept="image/*"

@@ -18,9 +18,9 @@ pub view Preview(plan: Plan, slot: Slot, lamp: Lamp, on.choose: (Lamp, Length)) 
     <output class="amount">{lux_hours(amount)}</output>
   </div>
 
-  // No shorter viewing would get past these two.
   obstacle = slot.obstacle(plan.now, plan.taken)
 
+  // No shorter viewing would get past these two.
   if obstacle is some(reason) and reason is :passed | :too_far_ahead {
     <p class="alert warning verdict" role="status">{reason.message}</p>
     <button class="primary" disabled>"Reserve"</button>

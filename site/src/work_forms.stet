@@ -89,7 +89,7 @@ pub view AllowanceDialog(work: ShownWork, year: Int, allowance: Allowance?, on.c
         "Use this for every later year too"
       </label>
       if year >= work.this_year {
-        <p class="muted later">
+        <p class="muted">
           "At present, {work.this_year + 1} has {wording.allowance(work.later.next_year)}. The years after it have {wording.allowance(work.later.usual)}."
         </p>
       }
