@@ -2,12 +2,7 @@
 
 ## Open questions for the owner
 1. **What if a finished viewing really used more light than was left?** The brief says that research never draws on the custodians' portion, so a correction is held to the same limits as a booking. It's refused, and says how much is missing. The conservator then cancels a later viewing or raises that one year's allowance, and records it. An overrun is therefore the conservator's decision, and never the custodians' silent loss. But until it's recorded, others can still reserve light that has really been spent, unless the conservator rests the work. The alternative is to record any overrun at once, and take no more bookings for that year.
-2. **May custodians use more than their portion?** We read "set aside" as a floor. They use their own portion first, and then the open portion, which they share with researchers.
-3. **May custodians see who has asked for a work?** The brief hides that only from researchers, so they may, and can read why.
-4. **How much may a researcher learn of other viewings?** To plan, they see when a work is taken and how much light each portion has left. From that they can work out whether a viewing is a custodian's, but not whose it is. They also see its lamp and any corrected figures, which can show that nobody came. Its id shows when it was reserved. Where there are few custodians, that may be enough to guess who asked. The alternative is to show them only the times that are taken, and the light that's open to them.
 5. **Should a change of role, or a rest, cancel what's reserved?** Nothing is cancelled by itself. So a custodian who is made a researcher keeps their coming viewings, *on the custodians' portion*, until a conservator cancels each. A disabled account keeps its light and times, and a resting work its viewings. A holder who is made a conservator can correct their own.
-6. **Should one researcher's share be limited?** One can take a work's whole open portion. If that's large, or the work has no allowance, they can take all its hours too, and leave the custodians no time. The alternatives are a quota, or a conservator's approval. Rule 14 only protects the server, and its number is ours.
-7. **Is there one viewing room, or several?** Two works can be reserved for the same time under different lamps, even by one person, and each is charged only for its own lamp. In one room, a textile could then get 200 lux and be charged for 30.
 8. **May a photograph tell where it was taken?** Everyone who has a role gets the file as it was uploaded, with any location that the camera put in it, which could be the store's. For now, the conservator has to remove that first. The alternative is for the server to strip it, with Stet's extra/exif, which our copy of Stet lacks.
 
 ## Rules that must always hold
@@ -42,6 +37,12 @@
 - A reservation needs no approval, and takes its light at once. Cancelling gives that back, and is possible until the viewing begins.
 - Someone whose viewing a conservator cancels is told by email.
 - When a viewing won't fit, for its light or its length, the app offers the longest one at that lamp level and at each dimmer one, from the same start. Each ends by closing time and before the work's next viewing.
+- Custodians use their own portion first, and may go on into the open portion, which they share with researchers.
+- Custodians may see who has asked for a work, and why.
+- Researchers see when a work is taken, each viewing's lamp and any corrected figures, and how much light each portion has left. A viewing's id shows when it was reserved. They can work out whether it's a custodian's, but are never told whose it is.
+- There's no quota. Within the limit of 10,000 viewings, one person may take all the light and hours that are open to them.
+- There are enough screened bays, each with its own lamp. So two works can be out at once, and each is charged only for its own lamp.
+- Disabling an account cancels nothing. A conservator may correct a viewing that they once reserved.
 - A work with no allowance can be viewed without limit. Its light is still counted, in case it's given one.
 - An allowance can be changed for one year alone, or from this year or next onward. A change onward replaces any that was made for next year alone, so the form only suggests it when no later year has a limit. An allowance can't go below what's already used or reserved.
 - A correction gives the real minutes and lux, with a reason. They have to differ from those on record. Zero minutes means that nobody came. Earlier figures stay in the viewing's history.

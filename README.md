@@ -32,7 +32,7 @@ The rules work out Benin City's time by themselves, and not by the code's functi
 **What a researcher can learn** (src/secrecy.stet). It's proved that:
 - They get the same reply or refusal whoever else holds a viewing, and whatever was written on it. That covers the catalogue, a work, its viewings, the calendar and register, their own viewings, one viewing, the preview's figures, their account, reserving and cancelling.
 - They always get one fixed refusal if they try to correct a viewing, to list, edit, rest or remove a work, to set an allowance, to remove a photograph or to load the samples.
-- Reserving, cancelling and correcting don't save who did it, or their words, in any of the app's tables but the private one. The server's log, its mail queue and its stored replies do record who called or is mailed, for whoever runs it. Whether a viewing is a custodian's does show, as does when it was reserved (NOTES.md, question 4).
+- Reserving, cancelling and correcting don't save who did it, or their words, in any of the app's tables but the private one. The server's log, its mail queue and its stored replies do record who called or is mailed, for whoever runs it. Whether a viewing is a custodian's does show, as does when it was reserved (NOTES.md).
 
 Those proofs leave out fetching and uploading a photograph, signing in, the calls under People, and any export that's added later. Those are only tested, by playing a scene with two different holders. Nothing checks how long a reply takes.
 
