@@ -1,0 +1,1 @@
+// Reports of viewings that really used more light than was left.
