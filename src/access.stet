@@ -152,3 +152,25 @@ pub fn Viewer.refusal_to_correct(self, viewing: Viewing, now: LocalTime) -> Text
   if not viewing.slot.has_ended(now) { return "A viewing can be corrected once it has finished." }
   none
 }
+
+// ## Overruns
+
+// An open report. `number` is its place in the viewing's history, which tells it from a later one
+// with the same figures.
+pub data Report { number: Int, figures: Exposure, reason: Remark }
+
+// Returns a viewing's open report, if the viewer may open that viewing.
+pub fn State.report(self, viewer: Viewer, id: Str) -> Report? {
+  history = (try @request(viewer, id)).1.history
+  figures = try @reports.get(id)?.figures
+
+  // Whatever else can happen to the viewing ends the report, so that's the last entry.
+  entry = history.last() else panic("every report is in its viewing's history")
+  Report { number: history.size, figures, reason: entry.reason }
+}
+
+// How much more light the viewing's year would need, for it to be corrected to these figures.
+pub fn State.light_missing(self, _viewer: Viewer, viewing: Viewing, figures: Exposure) -> Int {
+  left = @ledger_of(viewing.work_id, viewing.slot.day.year).left_for(viewing.kind) else return 0
+  max(0, figures.light() - viewing.light() - left)
+}

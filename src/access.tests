@@ -98,6 +98,7 @@ fn set_up_users(name: Str) -> Customer {
     staff: [copy conservator],
     staff_only: [
       "/_calls/amending/correct",
+      "/_calls/overruns/*",
       "/_calls/people/*",
       "/_calls/photos/*",
       "/_calls/samples/load",

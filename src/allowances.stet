@@ -52,7 +52,9 @@ pub type OtherCall =
   | remove_photo(calls.Seen<photos.ShownPhoto>)
   | reserve(Slot, light.Lamp)
   | cancel
-  | correct(calls.Edit<Exposure>)
+  | correct(calls.Seen<Report?>, calls.Edit<Exposure>)
+  | report(calls.Edit<Exposure>)
+  | withdraw(calls.Seen<Report>)
 
 pub fn other_calls_keep_allowances(
   edit db: State,
@@ -72,7 +74,9 @@ pub fn other_calls_keep_allowances(
     :remove_photo(seen) => photos.remove(user, edit db, seen)
     :reserve(slot, lamp) => _ = booking.reserve(user, edit db, edit tx, id, slot, lamp, words)
     :cancel => amending.cancel(user, edit db, edit tx, id, words)
-    :correct(change) => _ = amending.correct(user, edit db, edit tx, id, change, words)
+    :correct(seen, change) => _ = amending.correct(user, edit db, edit tx, id, seen, change, words)
+    :report(change) => _ = overruns.report(user, edit db, edit tx, id, change, words)
+    :withdraw(seen) => overruns.withdraw(user, edit db, edit tx, id, seen, words)
   }
 
   proof_only(db.allowance_in(watched.work_id, watched.year) == earlier)

@@ -1,10 +1,10 @@
 // What can happen to a viewing once it's reserved.
-import calls { Edit }
+import calls { Edit, Seen }
 import server/backend { Tx, User }
 import ../share/hours
 import ../share/light { Exposure }
 import ./notices
-import ./state { permit, State }
+import ./state { permit, Report, State, Viewer, Viewing }
 
 pub type Remark = state.Remark
 
@@ -22,27 +22,46 @@ export mutation cancel(user: User, edit db: State, edit tx: Tx, id: Text, reason
   }
 }
 
-// Records what a finished viewing really used. It has to fit, as a booking does (NOTES.md).
+// Records what a finished viewing really used. It has to fit, as a booking does (NOTES.md). That
+// ends any report on the viewing, so the report has to be the one that they saw.
 export mutation correct(
   user: User,
   edit db: State,
   edit tx: Tx,
   id: Text,
+  report: Seen<Report?>,
   change: Edit<Exposure>,
   reason: Remark,
 ) -> Exposure {
   viewer = permit(user, :conserve)
+  (_, actual) = check_correction(db, viewer, tx.now, id, change, reason)
+  report.check_unchanged(db.report(viewer, id))
+  db.amend_viewing(viewer, tx.now, id, :corrected(actual), reason)
+  actual
+}
+
+// Refuses a correction for anything but its light. Returns the viewing, and its real figures.
+pub fn check_correction(
+  db: State,
+  viewer: Viewer,
+  now: Moment,
+  id: Str,
+  change: Edit<Exposure>,
+  reason: Str,
+) -> (Viewing, Exposure) {
   (viewing, _) = db.open_viewing(viewer, id)
-  if viewer.refusal_to_correct(viewing, hours.local(tx.now)) is some(refusal) {
+  if viewer.refusal_to_correct(viewing, hours.local(now)) is some(refusal) {
     fail calls.forbidden(refusal)
   }
 
+  check_reason(reason)
+  actual = change.over(viewing.exposure())
+  if actual == viewing.exposure() { fail calls.invalid("Those figures are already on record.") }
+  (viewing, actual)
+}
+
+pub fn check_reason(reason: Str) {
   if reason.is_blank() {
     fail calls.invalid("Say why, for the record.", field: "reason")
   }
-
-  actual = change.over(viewing.exposure())
-  if actual == viewing.exposure() { fail calls.invalid("Those figures are already on record.") }
-  db.amend_viewing(viewer, tx.now, id, :corrected(actual), reason)
-  actual
 }

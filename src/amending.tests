@@ -83,7 +83,8 @@ fn correcting(
   lux: Int,
   was: Exposure = as_reserved,
 ) -> ExportCall<Exposure> {
-  Server.amending.correct(id, Edit.of(was, Exposure { minutes, lux }), "From the meter")
+  change = Edit.of(was, Exposure { minutes, lux })
+  Server.amending.correct(id, Seen.of(none), change, "From the meter")
 }
 
 // Rita has had the cloth for an hour at 50 lux. Returns that viewing's id too.

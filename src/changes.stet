@@ -72,17 +72,30 @@ pub fn State.amend_viewing(
   viewer: Viewer,
   at: Moment,
   id: Str,
-  outcome: Outcome,
+  event: Event,
   reason: Remark,
 ) {
   viewing = @viewings.get(id) else fail calls.not_found()
   (holder_id, request) = @request(viewer, id) else fail calls.not_found()
+  match event {
+    :as_reserved => panic("a viewing never goes back to how it was reserved")
+    :cancelled => @set_outcome(id, viewing, :cancelled)
+    :corrected(actual) => {
+      @set_outcome(id, viewing, :corrected(actual))
+      @reports.remove(id)
+    }
+    :reported(figures) => @reports.put(id, Overrun { figures })
+    :withdrawn(_) => @reports.remove(id)
+  }
+
+  history = request.history + [Amendment { at, by_id: viewer.id, event, reason }]
+  @requests.put(id, Private(holder_id, Request { ..request, history }))
+}
+
+fn State.set_outcome(edit self, id: Str, viewing: Viewing, outcome: Outcome) {
   amended = Viewing { ..viewing, outcome }
   @draw_light(viewing, amended.light() - viewing.light())
   @viewings.put(id, amended)
-
-  history = request.history + [Amendment { at, by_id: viewer.id, outcome, reason }]
-  @requests.put(id, Private(holder_id, Request { ..request, history }))
 }
 
 // Takes light from the viewing's year, if there's that much left for its kind. A negative amount

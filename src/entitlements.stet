@@ -118,8 +118,9 @@ pub fn corrects_as_entitled(
 
   // The conservator's screen is up to date.
   change = calls.Edit.of(viewing.exposure(), actual)
+  seen = calls.Seen.of(db.report(Viewer { id: user.id, role: :conservator }, id))
   spec is_entitled = db.may_correct(user, tx.now, id, actual, reason)
-  _ = amending.correct(user, edit db, edit tx, id, change, reason) catch _ {
+  _ = amending.correct(user, edit db, edit tx, id, seen, change, reason) catch _ {
     return proof_only(not is_entitled)
   }
 

@@ -1,7 +1,7 @@
 // Plays generated steps on the server and on a plain list, which was written from NOTES.md. It
 // covers what the proofs leave out: which years an allowance is for, changes of role, restarts, and
 // what the queries then show. It counts in whole hours and lux-hours.
-import calls { Edit, ExportCall }
+import calls { Edit, ExportCall, Seen }
 import server/scenarios { kill, start, TestClient, wait }
 import ../share/light { Allowance, Exposure, Lamp, Ledger }
 import ./main { play }
@@ -124,7 +124,8 @@ fn Model.try_step(edit self, scene: Scene, step: Step) -> (Bool, Bool) {
         not chosen.is_cancelled and chosen.year == 2027 and chosen.hour < @hour and actual != was
       chosen.hours = hours
       chosen.lux = lamp.lux
-      call = Server.amending.correct(chosen.id, Edit.of(was, actual), "From the meter")
+      call =
+        Server.amending.correct(chosen.id, Seen.of(none), Edit.of(was, actual), "From the meter")
       return (is_fair, attempt(scene.conservator, call) is not none)
     }
     :allow(year, is_onward, limit) => {

@@ -7,6 +7,7 @@ import ./account_mail
 import ./amending
 import ./booking
 import ./notices
+import ./overruns
 import ./people
 import ./photos
 import ./reset
@@ -27,6 +28,7 @@ pub fn add(edit router: backend.Router) {
   account.add_routes(edit router)
   amending.add_routes(edit router)
   booking.add_routes(edit router)
+  overruns.add_routes(edit router)
   people.add_routes(edit router)
   photos.add_routes(edit router)
   reset.add_routes(edit router)

@@ -10,7 +10,7 @@ pub State is saved_state.Stored {
 
   fn rules(before: State, after: State, edit tx: saved_state.Tx) {
     // A new table won't compile until it's listed here.
-    State { names, works, ledgers: _, viewings, requests } = after
+    State { names, works, ledgers: _, viewings, requests, reports: _ } = after
     is_conservator = tx.role >= Role.conservator.rank()
 
     only_own_name = names.all_changes(before.names, (id, _, _) => id == tx.user_id)
@@ -108,6 +108,12 @@ pub State is saved_state.Stored {
       fairly_corrected(before, after, is_conservator, tx.now),
     )
     proved require kept_correcting
+
+    kept_reporting = tx.keeps_rule(
+      "only a conservator opens or ends a report, and opens one only on a finished viewing",
+      fairly_reported(before, after, is_conservator, tx.now),
+    )
+    proved require kept_reporting
 
     // Requests are opened here and not in a helper, which a query could call.
     kept_words = tx.keeps_rule(
@@ -220,6 +226,14 @@ fn fairly_corrected(before: State, after: State, is_conservator: Bool, now: Mome
   })
 }
 
+fn fairly_reported(before: State, after: State, is_conservator: Bool, now: Moment) -> Bool {
+  after.reports.all_changes(before.reports, (id, _, made) => {
+    if made is none { return is_conservator }
+    Viewing { slot, outcome, .. } = after.viewings.get(id) else return false
+    is_conservator and outcome is not :cancelled and has_ended(slot, now)
+  })
+}
+
 fn same_words(before: State, after: State, open: fn(Private<Request>) -> Request?) -> Bool {
   after.requests.all_changes(before.requests, (_, was, made) => {
     earlier = open(was else return true) else return false
@@ -228,7 +242,7 @@ fn same_words(before: State, after: State, open: fn(Private<Request>) -> Request
   })
 }
 
-// Either table could be edited without the other.
+// Any of these tables could be edited without the others.
 fn changes_recorded(
   before: State,
   after: State,
@@ -243,6 +257,10 @@ fn changes_recorded(
       before.requests,
       (id, _, _) => is_recorded(before, after, tx, id, open),
     )
+    and after.reports.all_changes(
+      before.reports,
+      (id, _, _) => is_recorded(before, after, tx, id, open),
+    )
 }
 
 fn is_recorded(
@@ -254,16 +272,25 @@ fn is_recorded(
 ) -> Bool {
   (some(viewing), some(row)) = (after.viewings.get(id), after.requests.get(id)) else return false
   history = open(row)?.history else return false
-  was = before.viewings.get(id) else return history.is_empty()
+  (old_report, report) = (before.reports.get(id)?.figures, after.reports.get(id)?.figures)
+  was = before.viewings.get(id) else return history.is_empty() and report == old_report
 
   earlier = open(before.requests.get(id) else return false)?.history else return false
   entry = history.last() else return false
-  viewing.outcome != was.outcome
+  is_amended = viewing.outcome != was.outcome
+  is_what_happened = match entry.event {
+    :as_reserved => false
+    :cancelled => is_amended and viewing.outcome is :cancelled and report == old_report
+    :corrected(actual) => is_amended and viewing.outcome == :corrected(actual) and report is none
+    :reported(figures) => not is_amended and old_report is none and report == figures
+    :withdrawn(figures) => not is_amended and old_report == figures and report is none
+  }
+
+  is_what_happened
     and history.size == earlier.size + 1
     and entry.at == tx.now
     and entry.by_id == tx.user_id
-    and entry.outcome == viewing.outcome
-    and (entry.outcome is :cancelled or not entry.reason.is_blank())
+    and (entry.event is :cancelled or not entry.reason.is_blank())
 }
 
 // This and the next do their own sums, so that they can't share a mistake with share/light.stet.

@@ -234,6 +234,8 @@ pub fn conservators_calls_tell_nothing(
   later: calls.Seen<works.LaterAllowances>,
   seen_work: calls.Seen<works.ShownWork>,
   seen_photo: calls.Seen<photos.ShownPhoto>,
+  seen_report: calls.Seen<Report>,
+  any_report: calls.Seen<Report?>,
   exposure: calls.Edit<Exposure>,
   reason: Remark,
   year: Int,
@@ -242,7 +244,9 @@ pub fn conservators_calls_tell_nothing(
   claim result
 
   if user.role != Role.researcher.rank() { return true }
-  is_turned_away(() => amending.correct(user, edit db, edit tx, id, exposure, reason))
+  is_turned_away(() => amending.correct(user, edit db, edit tx, id, any_report, exposure, reason))
+    and is_turned_away(() => overruns.report(user, edit db, edit tx, id, exposure, reason))
+    and is_turned_away(() => overruns.withdraw(user, edit db, edit tx, id, seen_report, reason))
     and is_turned_away(() => works.add(user, edit db, edit tx, work))
     and is_turned_away(() => works.update(user, edit db, id, details))
     and is_turned_away(() => works.set_resting(user, edit db, id, choice))
@@ -332,6 +336,7 @@ pub fn correcting_leaves_no_trace(
   other: Writer,
   swap: Swap,
   id: Text,
+  seen: calls.Seen<Report?>,
   change: calls.Edit<Exposure>,
 ) -> ProofOnly<Bool> {
   claim result
@@ -341,6 +346,6 @@ pub fn correcting_leaves_no_trace(
     one,
     other,
     swap,
-    (it, tx, user, reason) => amending.correct(user, edit it, edit tx, id, change, reason),
+    (it, tx, user, reason) => amending.correct(user, edit it, edit tx, id, seen, change, reason),
   )
 }

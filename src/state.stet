@@ -24,6 +24,7 @@ import ../share/wording
 import ./account
 import ./amending
 import ./booking
+import ./overruns
 import ./photos
 import ./roles { Role }
 import ./samples
@@ -94,7 +95,18 @@ pub ViewingIndexes is store.Indexes<Text, Viewing> {
 
 pub type Remark = Text where it.char_count() <= 500, "Keep this to 500 characters."
 
-pub data Amendment { at: Moment, by_id: Text, outcome: Outcome, reason: Remark }
+// What can happen to a viewing. A report of an overrun, and its withdrawal, have the figures that
+// were reported. The saved type has always had `as_reserved`, but no entry may.
+pub type Event =
+  | as_reserved
+  | cancelled
+  | corrected(Exposure)
+  | reported(Exposure)
+  | withdrawn(Exposure)
+
+pub data Amendment { at: Moment, by_id: Text, event: Event, reason: Remark }
+
+pub Amendment is store.Row { event as "outcome" }
 
 // The part of a viewing that could tell who asked for it. Its row's owner is that person, the
 // viewing's holder.
@@ -105,6 +117,9 @@ pub data RequestIndexes { holder: store.Index<Text> }
 pub RequestIndexes is store.Indexes<Text, Private<Request>> {
   fn add_keys(edit self, _id: Text, request: Private<Request>) { @holder.add(request.owner) }
 }
+
+// What a conservator has reported that a viewing really used. It isn't counted.
+pub data Overrun { figures: Exposure }
 
 pub type State {
   // By user id. Show these to others, and not email addresses.
@@ -118,6 +133,9 @@ pub type State {
 
   // By the viewing's id.
   requests: store.Table<Text, Private<Request>, store.InMemory, RequestIndexes> = store.Table(),
+
+  // The open reports, by the viewing's id.
+  reports: store.Table<Text, Overrun> = store.Table(),
 }
 
 pub State is store.Tables

@@ -39,16 +39,24 @@ fn write_request(edit db: State, holder: Str, purpose: Remark, history: List<Ame
   db.requests.put(holder, Private(holder, Request { purpose, history }))
 }
 
-fn entry(by_id: Str, at: Str, outcome: Outcome, reason: Remark = "From the meter") -> Amendment {
-  Amendment { at: time.parse(at) else never, by_id, outcome, reason }
+fn entry(by_id: Str, at: Str, event: Event, reason: Remark = "From the meter") -> Amendment {
+  Amendment { at: time.parse(at) else never, by_id, event, reason }
+}
+
+fn event_of(outcome: Outcome) -> Event {
+  match outcome {
+    :as_reserved => :as_reserved
+    :cancelled => :cancelled
+    :corrected(actual) => :corrected(actual)
+  }
 }
 
 // How Ann's viewing came to stand as it does.
 fn history_to(outcome: Outcome) -> List<Amendment> {
   match outcome {
     :as_reserved => []
-    :cancelled => [entry("ann", beforehand, outcome)]
-    :corrected(_) => [entry("conservator", afterwards, outcome)]
+    :cancelled => [entry("ann", beforehand, :cancelled)]
+    :corrected(actual) => [entry("conservator", afterwards, :corrected(actual))]
   }
 }
 
@@ -215,7 +223,12 @@ fn set_outcome(edit db: State, outcome: Outcome) {
 fn amending(user_id: Str, now: Str, outcome: Outcome, was: Outcome = :as_reserved) -> Text? {
   broken_rule(user_id, now, was, db => {
     set_outcome(edit db, outcome)
-    write_request(edit db, "ann", "Dyes", history_to(was) + [entry(user_id, now, outcome)])
+    write_request(
+      edit db,
+      "ann",
+      "Dyes",
+      history_to(was) + [entry(user_id, now, event_of(outcome))],
+    )
   })
 }
 
@@ -284,14 +297,15 @@ test "a viewing's purpose and its earlier history are never rewritten" {
 const history_rule = "a viewing's history records each change to it, and nothing else"
 
 test "a correction is recorded once, with who made it, when, and why" {
-  right = entry("conservator", afterwards, overran)
+  event = event_of(overran)
+  right = entry("conservator", afterwards, event)
   history: List<Amendment> = each(
     [],
     [right, right],
-    [entry("ann", afterwards, overran)],
-    [entry("conservator", beforehand, overran)],
-    [entry("conservator", afterwards, nobody_came)],
-    [entry("conservator", afterwards, overran, reason: " ")],
+    [entry("ann", afterwards, event)],
+    [entry("conservator", beforehand, event)],
+    [entry("conservator", afterwards, event_of(nobody_came))],
+    [entry("conservator", afterwards, event, reason: " ")],
   )
 
   rule = broken_rule("conservator", afterwards, db => {
@@ -313,4 +327,86 @@ test "nothing is recorded that didn't happen" {
   })
 
   expect rule == history_rule
+}
+
+// ## Overruns
+
+const too_bright = Exposure { minutes: 60, lux: 400 }
+
+// Opens or ends a report on Ann's viewing, and adds these entries to its history.
+fn set_report(edit db: State, figures: Exposure?, entries: List<Amendment>) {
+  if figures is some(it) {
+    db.reports.put("ann", Overrun { figures: it })
+  } else {
+    db.reports.remove("ann")
+  }
+
+  earlier = db.requests.get("ann")?.read(private_rows.read_as("ann"))?.history else never
+  write_request(edit db, "ann", "Dyes", earlier + entries)
+}
+
+// Like `broken_rule`, when Ann's viewing has finished and has an open report.
+fn broken_once_reported(user_id: Str, make_edit: fn(edit State)) -> Text? {
+  var before = sample_state(:as_reserved)
+  set_report(edit before, too_bright, [entry("conservator", afterwards, :reported(too_bright))])
+  var after = copy before
+  make_edit(edit after)
+  rule_broken_between(before, after, user_id, afterwards)
+}
+
+fn reporting(user_id: Str, now: Str, was: Outcome = :as_reserved) -> Text? {
+  entries: List<Amendment> = [entry(user_id, now, :reported(too_bright))]
+  broken_rule(user_id, now, was, db => set_report(edit db, too_bright, entries))
+}
+
+fn withdrawing(user_id: Str, reason: Remark = "The meter was wrong") -> Text? {
+  entries: List<Amendment> = [entry(user_id, afterwards, :withdrawn(too_bright), reason)]
+  broken_once_reported(user_id, db => set_report(edit db, none, entries))
+}
+
+test "only a conservator opens or ends a report, and opens one only on a finished viewing" {
+  rule = "only a conservator opens or ends a report, and opens one only on a finished viewing"
+  expect reporting("conservator", afterwards, was: each(:as_reserved, overran)) is none
+  expect withdrawing("conservator") is none
+
+  other = each("ann", "custodian")
+  expect reporting(other, afterwards) == rule and withdrawing(other) == rule
+  expect reporting("conservator", "2027-03-02T08:59:59.999Z") == rule
+  expect reporting("conservator", afterwards, was: :cancelled) == rule
+}
+
+test "a report is recorded with its figures and a reason, and changes no counted light" {
+  entries: List<Amendment> = each(
+    [],
+    [entry("conservator", afterwards, :reported(Exposure { ..too_bright, lux: 401 }))],
+    [entry("conservator", afterwards, :reported(too_bright), reason: " ")],
+    [entry("conservator", afterwards, :withdrawn(too_bright))],
+  )
+  expect broken_rule("conservator", afterwards, db => set_report(edit db, too_bright, entries))
+    == history_rule
+
+  expect broken_rule("conservator", afterwards, db => {
+    set_outcome(edit db, overran)
+    set_report(edit db, too_bright, [entry("conservator", afterwards, :reported(too_bright))])
+  }) == history_rule
+}
+
+test "a report stays as it is until a correction, or a withdrawal that has a reason" {
+  correction: List<Amendment> = [entry("conservator", afterwards, event_of(overran))]
+  for report in [none, some(too_bright)] {
+    rule = broken_once_reported("conservator", db => {
+      set_outcome(edit db, overran)
+      set_report(edit db, report, correction)
+    })
+
+    expect rule == if report is none { none } else { some(history_rule) }
+  }
+
+  expect withdrawing("conservator", reason: " ") == history_rule
+  expect broken_once_reported("conservator", db => db.reports.remove("ann")) == history_rule
+
+  other = Exposure { ..too_bright, lux: 401 }
+  second: List<Amendment> = [entry("conservator", afterwards, :reported(other))]
+  expect broken_once_reported("conservator", db => set_report(edit db, other, second))
+    == history_rule
 }

@@ -4,7 +4,7 @@ import server/backend { Now, User }
 import ../share/hours { LocalTime, Slot }
 import ../share/light { Exposure, Kind, Ledger }
 import ./account
-import ./state { Outcome, permit, State, Viewer, Viewing }
+import ./state { Event, permit, Report, State, Viewer, Viewing }
 
 pub table Stage | label: Str {
   reserved      | "Reserved"
@@ -98,7 +98,7 @@ export query mine(user: User, now: Now, db: State) -> List<ShownViewing> {
   in_order(db, viewer, now, db.own_viewings(viewer))
 }
 
-pub data ShownAmendment { at: LocalTime, by: Text, outcome: Outcome, reason: Text }
+pub data ShownAmendment { at: LocalTime, by: Text, event: Event, reason: Text }
 
 // `ledger` is that of the viewing's work and year.
 pub data OpenViewing {
@@ -106,6 +106,7 @@ pub data OpenViewing {
   purpose: Text,
   reserved: Exposure,
   history: List<ShownAmendment>,
+  report: Report?,
   ledger: Ledger,
   may_cancel: Bool,
   may_correct: Bool,
@@ -121,9 +122,10 @@ export query one(user: User, now: Now, db: State, id: Text) -> OpenViewing {
     history: request.history.map(it => ShownAmendment {
       at: hours.local(it.at),
       by: account.name_of(db, it.by_id),
-      outcome: it.outcome,
+      event: it.event,
       reason: it.reason,
     }),
+    report: db.report(viewer, id),
     ledger: db.ledger(viewer, viewing.work_id, viewing.slot.day.year),
     may_correct: viewer.refusal_to_correct(viewing, local) is none,
     may_cancel: db.refusal_to_cancel(viewer, id, viewing, local) is none,

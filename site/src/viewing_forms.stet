@@ -1,9 +1,11 @@
 // The forms that cancel a viewing and correct one.
+import calls
 import editing { Draft }
 import widgets/dialog
 import ../../share/light { Ledger }
 import ../../share/wording { lux_hours }
 import ../../src/amending
+import ../../src/state { Report }
 import ../../src/viewings { ShownViewing }
 import ./layout { Field }
 
@@ -31,15 +33,16 @@ pub view CancelForm(viewing: ShownViewing) {
   </form>
 }
 
-pub view CorrectionForm(viewing: ShownViewing, ledger: Ledger) {
+pub view CorrectionForm(viewing: ShownViewing, ledger: Ledger, report: Report?) {
   var draft = Draft.of(viewing.exposure)
+  live decision = calls.deciding_on(report)
 
   <form
     class="card"
     edits={edit @draft}
     key={viewing.id}
     on.submit={
-      await Server.amending.correct(viewing.id, form)
+      await Server.amending.correct(viewing.id, @decision.seen, form)
       form.reset()
     }
   >

@@ -29,7 +29,7 @@ view ViewingScreen(id: Text) at "/viewings/{id}" in Shell {
     if @opened.may_cancel {
       <CancelForm viewing={@viewing}/>
     } else if @opened.may_correct {
-      <CorrectionForm viewing={@viewing} ledger={@opened.ledger}/>
+      <CorrectionForm viewing={@viewing} ledger={@opened.ledger} report={@opened.report}/>
     } else if @viewing.stage is :finished | :corrected {
       <p class="alert">
         "If these figures aren't what happened, ask a conservator to correct them."
@@ -71,10 +71,12 @@ view History(opened: OpenViewing) {
       <li>
         <div>
           <strong>
-            match entry.outcome {
+            match entry.event {
               :corrected(actual) => "Corrected to {wording.exposure(actual)}"
               :cancelled => "Cancelled"
               :as_reserved => "Reserved"
+              :reported(figures) => "Overrun reported: {wording.exposure(figures)}"
+              :withdrawn(figures) => "Report withdrawn: {wording.exposure(figures)}"
             }
           </strong>
           <p class="typed">{entry.reason}</p>
