@@ -7,8 +7,10 @@ import ../share/light { Allowance, Exposure, Lamp, Ledger }
 import ./main { play }
 import ./people { id_of }
 import ./scene { cloth_allowance, Scene, set_scene, slot_at }
+import ./state { Report }
 import ./amending
 import ./booking
+import ./overruns
 import ./viewings
 import ./works
 
@@ -29,6 +31,8 @@ type Step =
   | reserve(Person, Year, Hour, Lamp)
   | cancel(Person, which: Few)
   | correct(which: Few, hours: Few, Lamp)
+  | report(which: Few, hours: Few, Lamp)
+  | withdraw(which: Few)
   | allow(Year, is_onward: Bool, Limit?)
   | rest(Bool)
   | swap_roles
@@ -44,6 +48,7 @@ data Booking {
   lux: Int,
   hours: Int = 1,
   is_cancelled: Bool = false,
+  is_reported: Bool = false,
 }
 
 data Model {
@@ -63,6 +68,10 @@ fn Model.used(self, year: Int, is_research: Bool) -> Int {
   @standing()
     .filter(it => it.year == year and it.is_research == is_research)
     .sum(it => it.lux * it.hours)
+}
+
+fn Model.is_closed(self, year: Int) -> Bool {
+  @bookings.any(it => it.year == year and it.is_reported)
 }
 
 fn Model.is_within_limits(self) -> Bool {
@@ -85,6 +94,23 @@ fn attempt<T: Owned>(client: TestClient, call: ExportCall<T>) -> T? {
   })
 }
 
+fn report_on(scene: Scene, id: Str) -> Report? {
+  scene.conservator.send(Server.viewings.one(id)).report
+}
+
+// Returns whether the correction is fair, leaving light aside, and the edit that asks for it.
+fn Model.correct(edit self, which: Few, hours: Few, lamp: Lamp) -> (Bool, Edit<Exposure>) {
+  edit chosen = @bookings[which % @bookings.size]
+  was = Exposure { minutes: chosen.hours * 60, lux: chosen.lux }
+  actual = Exposure { minutes: hours * 60, lux: lamp.lux }
+  is_fair =
+    not chosen.is_cancelled and chosen.year == 2027 and chosen.hour < @hour and actual != was
+  chosen.hours = hours
+  chosen.lux = lamp.lux
+  chosen.is_reported = false
+  (is_fair, Edit.of(was, actual))
+}
+
 // Takes the step on both, even if the model shouldn't allow it. Returns whether it's fair, leaving
 // light aside, and whether the server accepted it.
 fn Model.try_step(edit self, scene: Scene, step: Step) -> (Bool, Bool) {
@@ -92,6 +118,7 @@ fn Model.try_step(edit self, scene: Scene, step: Step) -> (Bool, Bool) {
     :reserve(holder, year, hour, lamp) => {
       is_fair = holder != :conservator
         and not @is_resting
+        and not @is_closed(year)
         and (year > 2027 or hour > @hour)
         and not @standing().any(it => it.year == year and it.hour == hour)
       call = Server.booking.reserve(scene.cloth, slot_at("{year}-03-01", hour, 60), lamp, "")
@@ -117,15 +144,26 @@ fn Model.try_step(edit self, scene: Scene, step: Step) -> (Bool, Bool) {
       return (is_fair, attempt(client_of(scene, person), call) is not none)
     }
     :correct(which, hours, lamp) => {
+      id = copy @bookings[which % @bookings.size].id
+      (is_fair, change) = @correct(which, hours, lamp)
+      call = Server.amending.correct(id, Seen.of(report_on(scene, id)), change, "From the meter")
+      return (is_fair, attempt(scene.conservator, call) is not none)
+    }
+    :report(which, hours, lamp) => {
+      var corrected = copy self
+      (is_correctable, change) = corrected.correct(which, hours, lamp)
       edit chosen = @bookings[which % @bookings.size]
-      was = Exposure { minutes: chosen.hours * 60, lux: chosen.lux }
-      actual = Exposure { minutes: hours * 60, lux: lamp.lux }
-      is_fair =
-        not chosen.is_cancelled and chosen.year == 2027 and chosen.hour < @hour and actual != was
-      chosen.hours = hours
-      chosen.lux = lamp.lux
-      call =
-        Server.amending.correct(chosen.id, Seen.of(none), Edit.of(was, actual), "From the meter")
+      is_fair = is_correctable and not corrected.is_within_limits() and not chosen.is_reported
+      chosen.is_reported = true
+      call = Server.overruns.report(chosen.id, change, "From the meter")
+      return (is_fair, attempt(scene.conservator, call) is not none)
+    }
+    :withdraw(which) => {
+      edit chosen = @bookings[which % @bookings.size]
+      is_fair = chosen.is_reported
+      chosen.is_reported = false
+      report = report_on(scene, chosen.id) else return (is_fair, false)
+      call = Server.overruns.withdraw(chosen.id, Seen.of(report), "The meter was wrong")
       return (is_fair, attempt(scene.conservator, call) is not none)
     }
     :allow(year, is_onward, limit) => {
@@ -199,7 +237,10 @@ test "the server agrees with a plain list of bookings" (steps: Steps) with scena
   play(() => {
     scene = set_scene()
     var model = Model {}
-    for step in opening_steps + steps {
+
+    // Few drawn steps would be a report that's accepted.
+    overrun: List<Step> = each([], [:report(0, 2, :bright)])
+    for step in opening_steps + overrun + steps {
       var next = copy model
       (is_fair, is_accepted) = next.try_step(scene, step)
       expect is_accepted == (is_fair and next.is_within_limits())

@@ -46,6 +46,12 @@ pub State is saved_state.Stored {
     )
     proved require kept_available
 
+    kept_closed = tx.keeps_rule(
+      "a new viewing isn't in a work's year that has an open report",
+      all_new_viewings(before, after, it => not has_report(after, it.work_id, it.slot.day.year)),
+    )
+    proved require kept_closed
+
     kept_lamps = tx.keeps_rule(
       "a new viewing is at one of the lamp's levels",
       all_new_viewings(before, after, it => it.lux is 30 | 50 | 100 | 200),
@@ -190,6 +196,12 @@ fn fairly_reserved(before: State, after: State, tx: saved_state.Tx) -> Bool {
     after.requests.get(id)?.owner == tx.user_id
       and tx.role == role.rank()
       and not has_begun(viewing.slot, tx.now)
+  })
+}
+
+fn has_report(state: State, work_id: Str, year: Int) -> Bool {
+  state.reports.all().keys().any(id => {
+    state.viewings.get(id) is some(it) and it.work_id == work_id and it.slot.day.year == year
   })
 }
 

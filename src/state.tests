@@ -4,6 +4,7 @@
 const allowance = Allowance { total: 500, set_aside: 200 }
 const cloth = Work { details: Details { title: "Cloth", number: "1" }, allowance }
 const fan = Work { details: Details { title: "Fan", number: "2" }, allowance, is_resting: true }
+const cap = Work { details: Details { title: "Cap", number: "3" }, allowance }
 
 const day = Date { year: 2027, month: 3, day: 2 }
 
@@ -20,6 +21,7 @@ fn sample_state(outcome: Outcome) -> State {
   var sample = State {}
   sample.works.insert("cloth", cloth)
   sample.works.insert("fan", fan)
+  sample.works.insert("cap", cap)
   force(edit sample, "ann", Viewing { ..hour_from(9), outcome })
   write_request(edit sample, "ann", "Dyes", history_to(outcome))
   sample
@@ -409,4 +411,24 @@ test "a report stays as it is until a correction, or a withdrawal that has a rea
   second: List<Amendment> = [entry("conservator", afterwards, :reported(other))]
   expect broken_once_reported("conservator", db => set_report(edit db, other, second))
     == history_rule
+}
+
+// Returns the rule that someone breaks by reserving, while Ann's viewing has an open report.
+fn reserving_once_reported(user_id: Str, work_id: Str, year: Int) -> Text? {
+  kind: Kind = if user_id == "custodian" { :custodian } else { :research }
+  slot = Slot { day: Date { year, month: 12, day: 31 }, start: 600, minutes: 15 }
+  broken_once_reported(user_id, db => force(edit db, user_id, Viewing {
+    work_id,
+    slot,
+    lux: 30,
+    kind,
+  }))
+}
+
+test "a new viewing isn't in a work's year that has an open report" {
+  user = each("bo", "custodian")
+  expect reserving_once_reported(user, "cloth", 2027)
+    == "a new viewing isn't in a work's year that has an open report"
+  expect reserving_once_reported(user, "cloth", 2028) is none
+  expect reserving_once_reported(user, "cap", 2027) is none
 }
