@@ -1,7 +1,6 @@
 # Notes
 
 ## Open questions for the owner
-1. **What if a finished viewing really used more light than was left?** The brief says that research never draws on the custodians' portion, so a correction is held to the same limits as a booking. It's refused, and says how much is missing. The conservator then cancels a later viewing or raises that one year's allowance, and records it. An overrun is therefore the conservator's decision, and never the custodians' silent loss. But until it's recorded, others can still reserve light that has really been spent, unless the conservator rests the work. The alternative is to record any overrun at once, and take no more bookings for that year.
 5. **Should a change of role, or a rest, cancel what's reserved?** Nothing is cancelled by itself. So a custodian who is made a researcher keeps their coming viewings, *on the custodians' portion*, until a conservator cancels each. A disabled account keeps its light and times, and a resting work its viewings. A holder who is made a conservator can correct their own.
 8. **May a photograph tell where it was taken?** Everyone who has a role gets the file as it was uploaded, with any location that the camera put in it, which could be the store's. For now, the conservator has to remove that first. The alternative is for the server to strip it, with Stet's extra/exif, which our copy of Stet lacks.
 
@@ -10,7 +9,7 @@
 2. Research viewings never draw on the custodians' portion.
 3. The light counted against a work's year is exactly that of its viewings: brightness multiplied by time.
 4. Once a viewing has begun, only a conservator can change it. So only a conservator can correct a finished one.
-5. Researchers can't see who else has asked for a work, or why.
+5. Researchers can't see who else has asked for a work, or why. Of a report on someone else's viewing, they learn only that the year is closed.
 6. Only a conservator lists or changes a work, or sets an allowance.
 7. People reserve only in their own name, and only for a time that's still to come. Only a custodian's viewing counts as a custodian's.
 8. Nobody but its holder or a conservator can cancel a viewing.
@@ -18,8 +17,10 @@
 10. A work is never reserved for two viewings at once.
 11. A new viewing is of a listed work that isn't resting, at one of the lamp's levels, and within the hours and years below.
 12. A viewing starts as reserved, and never goes back to that. Nobody cancels it once it has begun, and a cancelled one stays so. Nobody corrects it before it has finished.
-13. A viewing's history has each cancelling and correction, with who made it and when, and nothing else. Nobody rewrites that history, or the viewing's purpose.
+13. A viewing's history has each cancelling, correction, report and withdrawal, with who made it and when, and nothing else. All but a cancelling have a reason and figures. Nobody rewrites that history, or the viewing's purpose.
 14. Nobody has more than 10,000 viewings on record, counting cancelled ones.
+15. No reservation is accepted for a work's year that has an open report of an overrun.
+16. Only a conservator reports an overrun, and only on a finished viewing, which has at most one open report. A report changes no counted light. It ends only when that viewing is corrected, or a conservator withdraws it with a reason.
 
 | Who | Sees | Does |
 |-|-|-|
@@ -27,7 +28,7 @@
 | A newcomer | Their own name | Waits for a conservator to give them a role |
 | A researcher | Works, their light, the times that are taken, and their own viewings | Reserves from the open portion, and cancels their own viewings |
 | A custodian | The same, and who holds each viewing and why | Reserves from both portions, and cancels their own viewings |
-| A conservator | Everything, including email addresses | Lists works, sets allowances, cancels and corrects viewings, and gives roles. Doesn't reserve |
+| A conservator | Everything, including email addresses | Lists works, sets allowances, cancels and corrects viewings, reports overruns, and gives roles. Doesn't reserve |
 
 ## Other rules that people will notice
 - Light is counted in lux-hours. It's kept exactly, and shown to two decimal places at most.
@@ -46,8 +47,11 @@
 - A work with no allowance can be viewed without limit. Its light is still counted, in case it's given one.
 - An allowance can be changed for one year alone, or from this year or next onward. A change onward replaces any that was made for next year alone, so the form only suggests it when no later year has a limit. An allowance can't go below what's already used or reserved.
 - A correction gives the real minutes and lux, with a reason. They have to differ from those on record. Zero minutes means that nobody came. Earlier figures stay in the viewing's history.
+- A correction is held to the same limits as a booking. If it's refused only for its light, the form offers to report an overrun with the same figures and reason. Figures that fit can't be reported.
+- While a report is open, that work's year is closed. Its screen and the reserving screen say so, and nothing is offered. Its reservations stand and can be cancelled, and other years are untouched. More light doesn't reopen it.
+- A report shows in its viewing's history, so its holder and the custodians can read it. A correction or a withdrawal is stopped if it would end a report that the conservator hadn't seen.
 - A work that's resting takes no new reservations, and keeps those that it has. A work can be removed only if it has never been reserved.
 - A work may have one photograph of up to 3 MB.
 - A conservator's change to a work's details, allowance or photograph, or their removal of it, is stopped if it would undo another's that they hadn't seen. They can then look, and make it again.
 - No two works have the same catalogue number.
-- A purpose isn't kept on the device while it's being typed, so a reload loses it. A reason for cancelling or correcting may be kept there until it's saved, or they sign out.
+- A purpose isn't kept on the device while it's being typed, so a reload loses it. A reason may be kept there until it's saved, or they sign out.

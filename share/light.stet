@@ -73,7 +73,8 @@ pub fn Ledger.add(edit self, kind: Kind, light: Int) {
   }
 }
 
-pub data LightYear { key year: Int, ledger: Ledger }
+// A year is closed to new reservations while one of its viewings has an open report of an overrun.
+pub data LightYear { key year: Int, ledger: Ledger, is_closed: Bool }
 
 pub fn ledger_in(years: [LightYear], year: Int) -> Ledger? {
   years.first_where(it => it.year == year)?.ledger

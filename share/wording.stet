@@ -39,3 +39,5 @@ pub fn allowance(limit: Allowance?) -> Text {
   Allowance { total, set_aside } = limit else return "no limit"
   "{lux_hours(total * 60)}, with {set_aside.with_commas()} set aside"
 }
+
+pub fn closed(year: Int) -> Text { "Closed for {year} while a conservator checks its light" }

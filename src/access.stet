@@ -61,7 +61,11 @@ pub fn State.ledger(self, _viewer: Viewer, work_id: Str, year: Int) -> Ledger {
 pub fn State.years(self, _viewer: Viewer, work_id: Str, this_year: Int) -> List<LightYear> {
   recorded = @ledgers.all().under(work_id).keys().map(key => key.1)
   shown = recorded.filter(year => year < this_year) + [this_year, this_year + 1]
-  shown.map(year => LightYear { year, ledger: @ledger_of(work_id, year) })
+  shown.map(year => LightYear {
+    year,
+    ledger: @ledger_of(work_id, year),
+    is_closed: @is_closed(work_id, year),
+  })
 }
 
 // ## Viewings

@@ -62,6 +62,8 @@ pub fn State.add_viewing(edit self, viewer: Viewer, id: Str, viewing: Viewing, r
     )
   }
 
+  year = viewing.slot.day.year
+  if @is_closed(viewing.work_id, year) { fail calls.invalid(wording.closed(year)) }
   @draw_light(viewing, viewing.light())
   @viewings.insert(id, viewing)
   @requests.insert(id, Private(viewer.id, request))

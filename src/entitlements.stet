@@ -15,6 +15,7 @@ spec fn State.may_reserve(
   is_reserver(user)
     and @requests.rows_with(it => it.holder, user.id).size() < 10_000
     and @works.row(work_id)?.is_resting == false
+    and not @has_open_report(work_id, slot.day.year)
     and not has_begun(slot, now)
     and is_open_for(slot, now)
     and @is_free_for(Viewing { work_id, slot, lux, kind })
@@ -48,6 +49,15 @@ spec fn State.may_correct(
 
 spec fn is_reserver(user: User) -> Bool {
   user.role == Role.researcher.rank() or user.role == Role.custodian.rank()
+}
+
+spec fn State.has_open_report(self, work_id: Text, year: Int) -> Bool {
+  any id: Text {
+    @reports.row(id) is not none
+      and @viewings.row(id) is some(viewing)
+      and viewing.work_id == work_id
+      and viewing.slot.day.year == year
+  }
 }
 
 spec fn State.is_free_for(self, wanted: Viewing) -> Bool {

@@ -209,6 +209,7 @@ fn Model.expect_shown(self, scene: Scene) {
     custodians: @used(year, false) * 60,
   })
 
+  expect work.years.map(it => it.is_closed) == [2027, 2028].map(year => @is_closed(year))
   for person in Person.all {
     shown = client_of(scene, person).send(Server.viewings.of_work(scene.cloth))
     expected = @standing().map(it => {

@@ -1,13 +1,17 @@
 import calls { ExportCall }
 import tasks
-import test_tabs
-import server/scenarios { wait }
+import test_tabs { css }
+import server/scenarios { kill, start, wait }
 import ../share/light { Allowance }
 import ./main { play }
-import ./scene { Scene, set_scene }
+import ./people { invited }
+import ./scene { Scene, set_scene, slot_at }
 import ./viewings { OpenViewing }
+import ./booking
 
 with scenarios
+
+const closed = "Closed for 2027 while a conservator checks its light"
 
 fn Scene.opened(self, id: Str) -> OpenViewing { @conservator.send(Server.viewings.one(id)) }
 
@@ -97,6 +101,117 @@ test "a conservator doesn't end a report that they haven't seen" {
   })
 }
 
+test "a report closes just that work and year, even after a restart" {
+  play(() => {
+    (scene, id) = after_a_viewing()
+    _ = scene.conservator.send(scene.reporting(id, 120, 200))
+    if each(false, true) {
+      kill()
+      start([])
+    }
+
+    expect scene.ledger().research == 200 * 60
+    for person in [scene.rita, scene.osaro] {
+      expect person.send(scene.reserving("2027-03-08", 15, :dim)) fails e and e.message == closed
+    }
+
+    _ = scene.rita.send(scene.reserving("2028-01-05", 15, :dim))
+    slot = slot_at("2027-03-08", 11, 15)
+    _ = scene.rita.send(Server.booking.reserve(scene.add_plaque(), slot, :dim, ""))
+  })
+}
+
+test "a year stays closed until its last report is withdrawn, by a conservator who says why" {
+  play(() => {
+    scene = set_scene()
+    ids = [11, 12].map(
+      hour => scene.rita.send(
+        Server.booking.reserve(scene.cloth, slot_at("2027-03-01", hour, 60), :medium, "")
+      )
+    )
+
+    wait(3h)
+    expect scene.conservator.send(scene.reporting(ids[0], 60, 200)) fails e
+      and e.message == "Those figures fit, so save them as a correction."
+    for id in ids { _ = scene.conservator.send(scene.reporting(id, 120, 200)) }
+
+    reserving = scene.reserving("2027-03-08", 60, :medium)
+    for id in ids {
+      for other in [scene.rita, scene.osaro] {
+        expect other.send(scene.withdrawing(id)) fails e and e.kind is :forbidden
+      }
+
+      expect scene.conservator.send(scene.withdrawing(id, reason: " ")) fails e
+        and e.message == "Say why, for the record."
+      expect scene.rita.send(reserving) fails e and e.message == closed
+      scene.conservator.send(scene.withdrawing(id))
+    }
+
+    expect scene.ledger().research == 200 * 60
+    _ = scene.rita.send(reserving)
+  })
+}
+
+test "a report and a reservation that race are saved one after the other" {
+  play(() => {
+    (scene, id) = after_a_viewing()
+    (reporting, first) = (scene.reporting(id, 120, 200), each(0..3))
+    simulate(only: [], () => {
+      replies = tasks.map_index(3, i => match (first + i) % 3 {
+        0 => scene.rita.post_call(scene.reserving("2027-03-08", 60, :medium))
+        else => scene.conservator.post_call(reporting)
+      })
+
+      is_reserved = not replies.any(reply => reply.contains(closed))
+      expect scene.ledger().research == (if is_reserved { 300 } else { 200 }) * 60
+      expect replies.count(reply => reply.contains("already has an open report")) == 1
+      expect scene.opened(id).history.size == 1
+    })
+  })
+}
+
+// ## Through the page
+
+test "a closed year says so, offers nothing, and doesn't say why" with test_tabs {
+  play(() => {
+    ((scene, id), (ann, _)) = (after_a_viewing(), invited("ann"))
+    _ = scene.conservator.send(scene.reporting(id, 120, 200))
+    tab = each(ann, scene.osaro).open_tab("/works/{scene.cloth}")
+    expect tab.is_visible(closed)
+    expect not ["200 lux ", "turned up", "missing"].any(words => tab.screen().contains(words))
+
+    tab.click("Reserve a viewing")
+    tab.type("Length", each("15 min", "6 h"))
+    tab.click(each("Dim, 30 lux", "Bright, 200 lux"))
+    expect tab.is_visible(closed) and tab.is_disabled("Reserve") and tab.count(css(".offers")) == 0
+    tab.type("Day", "2028-01-05")
+    tab.type("Length", "15 min")
+    expect not tab.is_visible(closed) and not tab.is_disabled("Reserve")
+  })
+}
+
+test "the form offers a report only for figures that don't fit, and only once" with test_tabs {
+  play(() => {
+    (scene, id) = after_a_viewing()
+    tab = scene.conservator.open_tab("/viewings/{id}")
+    tab.type("Lux", "150")
+    expect not tab.is_visible("Report an overrun")
+    tab.type("Lux", "151")
+    tab.click("Report an overrun")
+    expect scene.opened(id).report is none
+    tab.type("Reason", "The lamp was turned up")
+    tab.click("Report an overrun")
+    expect tab.value("Lux") == "100" and tab.value("Reason") == ""
+    tab.type("Lux", "200")
+    expect not tab.is_visible("Report an overrun")
+
+    tab.type("Lux", "150")
+    tab.type("Reason", "The meter read high")
+    tab.click("Save correction")
+    expect scene.opened(id).report is none and scene.ledger().research == 300 * 60
+  })
+}
+
 test "nobody can reserve light that a conservator knows is spent" with test_tabs {
   play(() => {
     scene = set_scene()
@@ -107,10 +222,15 @@ test "nobody can reserve light that a conservator knows is spent" with test_tabs
     tab.type("Reason", "The lamp was turned up")
     tab.click("Save correction")
     expect tab.is_visible("That takes 100 lux-hours more than research has left for 2027.")
-    if tab.is_visible("Report an overrun") { tab.click("Report an overrun") }
+    tab.click("Report an overrun")
+    expect tab.texts(css(".history strong")) == ["Overrun reported: 2 h at 200 lux"]
+    expect tab.texts(css(".history p")) == ["The lamp was turned up"]
+    expect tab.texts(css(".history small")) == ["Conservator, Mar 1, 2027 at 13:00"]
 
     // The cloth has had 400 of its 500 lux-hours, and these would make it 700.
-    expect scene.rita.send(scene.reserving("2027-03-08", 60, :medium)) fails _
-    expect scene.osaro.send(scene.reserving("2027-03-09", 120, :medium)) fails _
+    expect scene.rita.send(scene.reserving("2027-03-08", 60, :medium)) fails e
+      and e.message == closed
+    expect scene.osaro.send(scene.reserving("2027-03-09", 120, :medium)) fails e
+      and e.message == closed
   })
 }

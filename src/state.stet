@@ -145,6 +145,14 @@ fn State.ledger_of(self, work_id: Str, year: Int) -> Ledger {
   @ledgers.get((work_id, year)) else Ledger { allowance: @works.get(work_id)?.allowance }
 }
 
+// This is all that a researcher may learn of other people's reports.
+fn State.is_closed(self, work_id: Str, year: Int) -> Bool {
+  claim result == @has_open_report(work_id, year)
+
+  reported = @viewings.get_all(@reports.all().keys())
+  reported.any(((_, viewing)) => viewing.work_id == work_id and viewing.slot.day.year == year)
+}
+
 pub const database = saved_state.Database<State>.new()
 
 // Users sign in with an email address that they've shown is theirs. Their session is in a cookie.

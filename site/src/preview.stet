@@ -1,6 +1,6 @@
 // What a viewing would use, and what could be had in its place if it won't fit.
 import locale
-import ../../share/hours { Length, quarter, Slot }
+import ../../share/hours { Length, Obstacle, quarter, Slot }
 import ../../share/light { Kind, Lamp, Ledger }
 import ../../share/offers { Limits }
 import ../../share/wording { lux_hours }
@@ -20,9 +20,8 @@ pub view Preview(plan: Plan, slot: Slot, lamp: Lamp, on.choose: (Lamp, Length)) 
 
   obstacle = slot.obstacle(plan.now, plan.taken)
 
-  // No shorter viewing would get past these two.
-  if obstacle is some(reason) and reason is :passed | :too_far_ahead {
-    <p class="alert warning verdict" role="status">{reason.message}</p>
+  if outright_refusal(plan, slot, obstacle) is some(refusal) {
+    <p class="alert warning verdict" role="status">{refusal}</p>
     <button class="primary" disabled>"Reserve"</button>
     return
   }
@@ -47,6 +46,13 @@ pub view Preview(plan: Plan, slot: Slot, lamp: Lamp, on.choose: (Lamp, Length)) 
     />
   }
   <button class="primary" disabled={not fits}>"Reserve"</button>
+}
+
+// No shorter or dimmer viewing would get past these.
+fn outright_refusal(plan: Plan, slot: Slot, obstacle: Obstacle?) -> Text? {
+  year = slot.day.year
+  if plan.years.any(it => it.year == year and it.is_closed) { return wording.closed(year) }
+  if obstacle is some(:passed | :too_far_ahead) { obstacle?.message } else { none }
 }
 
 fn with_viewing(take ledger: Ledger, kind: Kind, amount: Int) -> Ledger {

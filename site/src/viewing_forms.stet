@@ -5,6 +5,7 @@ import widgets/dialog
 import ../../share/light { Ledger }
 import ../../share/wording { lux_hours }
 import ../../src/amending
+import ../../src/overruns
 import ../../src/state { Report }
 import ../../src/viewings { ShownViewing }
 import ./layout { Field }
@@ -36,6 +37,11 @@ pub view CancelForm(viewing: ShownViewing) {
 pub view CorrectionForm(viewing: ShownViewing, ledger: Ledger, report: Report?) {
   var draft = Draft.of(viewing.exposure)
   live decision = calls.deciding_on(report)
+  live more = if @draft.value() is some(actual) and actual != viewing.exposure {
+    some(actual.light() - viewing.exposure.light())
+  } else {
+    none
+  }
 
   <form
     class="card"
@@ -52,11 +58,28 @@ pub view CorrectionForm(viewing: ShownViewing, ledger: Ledger, report: Report?) 
       <Field label="Minutes" inputmode="numeric" value={edit @draft.minutes} required/>
       <Field label="Lux" inputmode="numeric" value={edit @draft.lux} required/>
     </div>
-    if @draft.value() is some(actual) and actual != viewing.exposure {
-      <Effect viewing={viewing} ledger={ledger} more={actual.light() - viewing.exposure.light()}/>
-    }
+    if @more is some(amount) { <Effect viewing={viewing} ledger={ledger} more={amount}/> }
     <Field label="Reason" name="reason" required/>
     <button class="primary">"Save correction"</button>
+    if report is some(open) {
+      <p class="muted">
+        "This viewing is reported as {wording.exposure(open.figures)}. Saving a correction ends that report."
+      </p>
+    } else if (@more, viewing.holder) is (some(amount), some(holder))
+        and not ledger.fits(holder.kind, amount) {
+      <button
+        type="button"
+        on.click={
+          await Server.overruns.report(viewing.id, form)
+          form.reset()
+        }
+      >
+        "Report an overrun"
+      </button>
+      <p class="muted">
+        "A report keeps these figures and your reason, and stops new reservations for {viewing.slot.day.year} until it's recorded or withdrawn."
+      </p>
+    }
   </form>
 }
 

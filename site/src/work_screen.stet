@@ -30,6 +30,9 @@ view WorkScreen(id: Text) at "/works/{id}" in Shell {
   if @work.is_resting {
     <p class="alert warning">"This work is resting, so it can't be reserved for now."</p>
   }
+  for shown in @work.years if shown.is_closed {
+    <p class="alert warning">{wording.closed(shown.year)}</p>
+  }
   <div class="with-aside">
     <div class="stack">
       <YearsOfLight work={@work}/>
