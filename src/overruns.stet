@@ -1,6 +1,7 @@
 // Reports of viewings that really used more light than was left.
 import calls { Edit, Seen }
 import server/backend { Tx, User }
+import ../share/hours { Slot }
 import ../share/light { Exposure }
 import ./amending { Remark }
 import ./state { permit, Report, State }
@@ -42,4 +43,21 @@ export mutation withdraw(
   seen.check_unchanged(open)
   amending.check_reason(reason)
   db.amend_viewing(viewer, tx.now, id, :withdrawn(open.figures), reason)
+}
+
+// `id` is the viewing's. `missing` is how much more light its year needs for the report to fit.
+pub data ShownReport { key id: Text, slot: Slot, counted: Exposure, report: Report, missing: Int }
+
+export query of_work(user: User, db: State, work_id: Text) -> List<ShownReport> {
+  viewer = permit(user, :conserve)
+  db.viewings_of(viewer, work_id).filter_map(((id, viewing)) => {
+    open = try db.report(viewer, id)
+    ShownReport {
+      id,
+      slot: viewing.slot,
+      counted: viewing.exposure(),
+      missing: db.light_missing(viewer, viewing, open.figures),
+      report: open,
+    }
+  })
 }

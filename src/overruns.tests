@@ -38,6 +38,11 @@ fn Scene.withdrawing(self, id: Str, reason: Str = "The meter was wrong") -> Expo
   Server.overruns.withdraw(id, Seen.of(@opened(id).report else panic("it has no report")), reason)
 }
 
+// In lux-hours, for each open report.
+fn Scene.missing(self) -> List<Int> {
+  @conservator.send(Server.overruns.of_work(@cloth)).map(it => it.missing / 60)
+}
+
 // Rita has had the cloth for 2 h at 100 lux. Returns that viewing's id too.
 fn after_a_viewing() -> (Scene, Text) {
   scene = set_scene()
@@ -70,6 +75,7 @@ test "a viewing has one report, which can be recorded once a cancelling makes ro
     (scene, id) = after_a_viewing()
     later = scene.rita.send(scene.reserving("2027-03-08", 60, :medium))
     _ = scene.conservator.send(scene.reporting(id, 120, 150))
+    expect scene.missing() == [100]
     expect scene.conservator.send(scene.reporting(id, 120, 200)) fails e
       and e.message == "This viewing already has an open report."
     expect scene.conservator.send(scene.correcting(id, 120, 150)) fails e
@@ -77,7 +83,7 @@ test "a viewing has one report, which can be recorded once a cancelling makes ro
     expect scene.opened(id).report?.figures == Exposure { minutes: 120, lux: 150 }
 
     scene.rita.send(Server.amending.cancel(later, ""))
-    expect scene.opened(id).report is not none and scene.ledger().research == 200 * 60
+    expect scene.missing() == [0] and scene.ledger().research == 200 * 60
     _ = scene.conservator.send(scene.correcting(id, 120, 150))
     expect scene.opened(id).report is none and scene.ledger().research == 300 * 60
   })
@@ -135,6 +141,7 @@ test "a year stays closed until its last report is withdrawn, by a conservator w
       and e.message == "Those figures fit, so save them as a correction."
     for id in ids { _ = scene.conservator.send(scene.reporting(id, 120, 200)) }
 
+    expect scene.missing() == [200, 200]
     reserving = scene.reserving("2027-03-08", 60, :medium)
     for id in ids {
       for other in [scene.rita, scene.osaro] {
@@ -232,5 +239,70 @@ test "nobody can reserve light that a conservator knows is spent" with test_tabs
       and e.message == closed
     expect scene.osaro.send(scene.reserving("2027-03-09", 120, :medium)) fails e
       and e.message == closed
+  })
+}
+
+test "a conservator makes room for a report, and records it without retyping" with test_tabs {
+  play(() => {
+    (scene, id) = after_a_viewing()
+    _ = scene.conservator.send(scene.reporting(id, 120, 200))
+    tab = scene.conservator.open_tab("/works/{scene.cloth}")
+    expect tab.texts(css(".report dd"))
+      == ["Mar 1, 2027, 11:00–13:00", "2 h at 100 lux", "2 h at 200 lux", "The lamp was turned up"]
+    expect tab.has_text(css(".report"), "100 lux-hours missing.")
+    expect not tab.is_visible("Record as a correction")
+
+    tab.click("Change allowance")
+    tab.type("Yearly allowance, in lux-hours", "600")
+    tab.click("Save")
+    expect tab.is_visible("Nothing is missing now.") and tab.is_visible(closed)
+    expect scene.osaro.send(scene.reserving("2027-03-08", 15, :dim)) fails e and e.message == closed
+
+    tab.click("Record as a correction")
+    expect tab.count(css(".report")) == 0 and not tab.is_visible(closed)
+    expect scene.ledger().research == 400 * 60
+    ritas = scene.rita.open_tab("/viewings/{id}")
+    expect ritas.texts(css(".history strong"))
+      == ["Overrun reported: 2 h at 200 lux", "Corrected to 2 h at 200 lux"]
+    expect ritas.texts(css(".history p")) == ["The lamp was turned up", "The lamp was turned up"]
+
+    expect scene.rita.send(scene.reserving("2027-03-08", 15, :dim)) fails e
+      and e.message == "That takes 7.5 lux-hours more than research has left for 2027."
+    _ = scene.osaro.send(scene.reserving("2027-03-08", 120, :medium))
+    expect scene.ledger().taken() == 600 * 60
+  })
+}
+
+test "a conservator withdraws a report, and its history keeps the figures" with test_tabs {
+  play(() => {
+    (scene, id) = after_a_viewing()
+    _ = scene.conservator.send(scene.reporting(id, 120, 200))
+    tab = scene.conservator.open_tab("/works/{scene.cloth}")
+    tab.type("Reason for withdrawing", "The meter was wrong")
+    tab.click("Withdraw the report")
+    expect tab.count(css(".report")) == 0 and not tab.is_visible(closed)
+
+    tab.visit("/viewings/{id}")
+    expect tab.texts(css(".history strong"))
+      == ["Overrun reported: 2 h at 200 lux", "Report withdrawn: 2 h at 200 lux"]
+    expect tab.texts(css(".history p")) == ["The lamp was turned up", "The meter was wrong"]
+    expect tab.texts(css(".history small")).last() == "Conservator, Mar 1, 2027 at 13:00"
+  })
+}
+
+test "figures that another conservator has just reported aren't recorded unseen" with test_tabs {
+  play(() => {
+    (scene, id) = after_a_viewing()
+    later = scene.rita.send(scene.reserving("2027-03-08", 60, :medium))
+    _ = scene.conservator.send(scene.reporting(id, 120, 150))
+    scene.rita.send(Server.amending.cancel(later, ""))
+    tab = invited("bo", :conservator).0.open_tab("/works/{scene.cloth}")
+    tab.set_network(:late_request(10s))
+    tab.click("Record as a correction")
+
+    scene.conservator.send(scene.withdrawing(id))
+    _ = scene.conservator.send(scene.reporting(id, 120, 200))
+    wait(30s)
+    expect scene.missing() == [100] and scene.ledger().research == 200 * 60
   })
 }

@@ -247,6 +247,7 @@ pub fn conservators_calls_tell_nothing(
   is_turned_away(() => amending.correct(user, edit db, edit tx, id, any_report, exposure, reason))
     and is_turned_away(() => overruns.report(user, edit db, edit tx, id, exposure, reason))
     and is_turned_away(() => overruns.withdraw(user, edit db, edit tx, id, seen_report, reason))
+    and is_turned_away(() => overruns.of_work(user, db, id))
     and is_turned_away(() => works.add(user, edit db, edit tx, work))
     and is_turned_away(() => works.update(user, edit db, id, details))
     and is_turned_away(() => works.set_resting(user, edit db, id, choice))

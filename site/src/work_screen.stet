@@ -6,6 +6,7 @@ import ../../src/viewings
 import ../../src/works { ShownWork }
 import ./layout { Shell }
 import ./light_bar { LightBar, Portions }
+import ./open_reports { OpenReports }
 import ./picture { PhotoButtons, Picture }
 import ./viewing_list { ComingAndPast }
 import ./work_forms { AllowanceDialog }
@@ -35,6 +36,7 @@ view WorkScreen(id: Text) at "/works/{id}" in Shell {
   }
   <div class="with-aside">
     <div class="stack">
+      if @work.may_conserve { <OpenReports work_id={id}/> }
       <YearsOfLight work={@work}/>
       <ComingAndPast all={@listed} names_work={false}/>
     </div>

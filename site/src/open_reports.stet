@@ -1,0 +1,56 @@
+// A work's open reports of overruns, for a conservator to record or withdraw.
+import calls { Edit }
+import locale
+import ../../share/wording
+import ../../src/amending
+import ../../src/overruns { ShownReport }
+import ./layout { Field }
+
+pub view OpenReports(work_id: Text) {
+  live reports = Server.overruns.of_work(work_id)
+
+  if @reports is some(all) {
+    for shown in all { <ReportCard shown={shown}/> }
+  }
+}
+
+view ReportCard(shown: ShownReport) {
+  live decision = calls.deciding_on(shown.report)
+
+  fn record() {
+    seen = @decision.seen
+    change = Edit.of(shown.counted, seen.value.figures)
+    _ = await Server.amending.correct(shown.id, calls.Seen.of(some(seen.value)), change, seen.value.reason)
+  }
+
+  <section class="card stack report" aria-label="Overrun on {locale.date(shown.slot.day)}">
+    <h2>"Overrun reported"</h2>
+    <dl class="facts">
+      <div>
+        <dt>"Viewing"</dt>
+        <dd>
+          <a href="/viewings/{shown.id}">
+            "{locale.date(shown.slot.day)}, {wording.times(shown.slot)}"
+          </a>
+        </dd>
+      </div>
+      <div><dt>"Counted as"</dt><dd>{wording.exposure(shown.counted)}</dd></div>
+      <div><dt>"Reported as"</dt><dd>{wording.exposure(shown.report.figures)}</dd></div>
+      <div><dt>"Why"</dt><dd class="typed">{shown.report.reason}</dd></div>
+    </dl>
+    if shown.missing > 0 {
+      <p class="alert warning" role="status">
+        "{wording.lux_hours(shown.missing)} missing. To record it, first cancel a later viewing or raise the allowance for {shown.slot.day.year}."
+      </p>
+    } else {
+      <p class="alert" role="status">"Nothing is missing now."</p>
+      <div>
+        <button class="primary" on.click={await record()}>"Record as a correction"</button>
+      </div>
+    }
+    <form on.submit={await Server.overruns.withdraw(shown.id, @decision.seen, form)}>
+      <Field label="Reason for withdrawing" name="reason" required/>
+      <div><button>"Withdraw the report"</button></div>
+    </form>
+  </section>
+}
