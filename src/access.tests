@@ -1,15 +1,20 @@
+import calls { Edit, Seen }
 import server/access_test { Customer }
-import server/scenarios { TestClient, anonymous }
+import server/scenarios { TestClient, anonymous, wait }
 import server/two_worlds
 import ../share/catalogue { Details }
+import ../share/light { Exposure }
 import ./account { joined, signed_in }
 import ./main { play }
 import ./people { invited }
 import ./photos { uploading }
 import ./roles { Role }
 import ./scene { cloth_allowance, set_scene, slot_at }
+import ./state { Report }
 import ./works { NewWork }
+import ./amending
 import ./booking
+import ./overruns
 import ./samples
 
 // This finds each export by itself, and fails if one researcher can see or change what's another's,
@@ -67,8 +72,38 @@ test "a researcher can't tell who else has asked for a work, or why" with scenar
   })
 }
 
+test "a researcher can't tell which viewing has closed a year, its figures or why" with scenarios {
+  set_time_limit(5m)
+  two_worlds.run(play, worlds => {
+    (scene, (ann, _)) = (set_scene(), invited("ann"))
+    ids = [11, 12].map(
+      hour => ann.send(
+        Server.booking.reserve(scene.cloth, slot_at("2027-03-01", hour, 60), :low, "")
+      )
+    )
+
+    wait(3h)
+    admin = scene.conservator
+    (one, other) =
+      (scene.reporting(ids[0], 120, 200, "Left on"), scene.reporting(ids[1], 90, 300, "Turned up"))
+    _ = worlds.secretly_either(
+      owner: admin,
+      outsiders: [scene.rita, anonymous()],
+      () => admin.post_call(one),
+      () => admin.post_call(other),
+    )
+    expect scene.rita.send(scene.reserving("2027-03-02", 60, :low)) fails _
+    try_conservators_calls(scene.rita, scene.cloth, ids[0])
+  })
+}
+
 // two_worlds can't make up these calls by itself.
-fn try_conservators_calls(outsider: TestClient, work_id: Str) {
+fn try_conservators_calls(outsider: TestClient, work_id: Str, viewing_id: Str = "none") {
+  change = Edit.of(Exposure { minutes: 60, lux: 50 }, Exposure { minutes: 0, lux: 50 })
+  expect outsider.send(Server.amending.correct(viewing_id, Seen.of(none), change, "No")) fails e
+    and e.kind is :forbidden
+  expect outsider.send(Server.overruns.withdraw(viewing_id, Seen.of(none), "No")) fails e
+    and e.kind is :forbidden
   expect outsider.send(uploading(work_id)) fails e and e.kind is :forbidden
   expect outsider.send(Server.samples.load()) fails e and e.kind is :forbidden
 }

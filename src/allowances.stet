@@ -54,7 +54,7 @@ pub type OtherCall =
   | cancel
   | correct(calls.Seen<Report?>, calls.Edit<Exposure>)
   | report(calls.Edit<Exposure>)
-  | withdraw(calls.Seen<Report>)
+  | withdraw(calls.Seen<Report?>)
 
 pub fn other_calls_keep_allowances(
   edit db: State,

@@ -29,7 +29,8 @@ spec fn State.may_cancel(self, user: User, now: Moment, id: Text) -> Bool {
     and not has_begun(viewing.slot, now)
 }
 
-spec fn State.may_correct(
+// This leaves light aside. Figures that fit can be a correction, and the others a report.
+spec fn State.may_give_figures(
   self,
   user: User,
   now: Moment,
@@ -38,13 +39,16 @@ spec fn State.may_correct(
   reason: Text,
 ) -> Bool {
   (some(viewing), some(_)) = (@viewings.row(id), @requests.row(id)) else return false
-  ledger = @ledger_of(viewing.work_id, viewing.slot.day.year)
   user.role == Role.conservator.rank()
     and viewing.outcome is not :cancelled
     and has_ended(viewing.slot, now)
     and actual != viewing.exposure()
     and not reason.is_blank()
-    and ledger.fits(viewing.kind, actual.lux * actual.minutes - viewing.light())
+}
+
+spec fn State.has_light_for(self, viewing: Viewing, actual: Exposure) -> Bool {
+  ledger = @ledger_of(viewing.work_id, viewing.slot.day.year)
+  ledger.fits(viewing.kind, actual.lux * actual.minutes - viewing.light())
 }
 
 spec fn is_reserver(user: User) -> Bool {
@@ -129,10 +133,57 @@ pub fn corrects_as_entitled(
   // The conservator's screen is up to date.
   change = calls.Edit.of(viewing.exposure(), actual)
   seen = calls.Seen.of(db.report(Viewer { id: user.id, role: :conservator }, id))
-  spec is_entitled = db.may_correct(user, tx.now, id, actual, reason)
+  spec is_entitled =
+    db.may_give_figures(user, tx.now, id, actual, reason) and db.has_light_for(viewing, actual)
   _ = amending.correct(user, edit db, edit tx, id, seen, change, reason) catch _ {
     return proof_only(not is_entitled)
   }
 
   proof_only(is_entitled and db.viewings.row(id)?.outcome == :corrected(actual))
+}
+
+pub fn reports_as_entitled(
+  edit db: State,
+  edit tx: Tx,
+  user: User,
+  id: Text,
+  figures: Exposure,
+  reason: Remark,
+) -> ProofOnly<Bool> fails nothing {
+  claim result
+
+  viewing = db.viewings.get(id) else return proof_only(true)
+  if viewing.slot.day.year == 9999 { return proof_only(true) }  // as in `clocks_agree`
+
+  // The conservator's screen is up to date.
+  change = calls.Edit.of(viewing.exposure(), figures)
+  spec is_entitled = db.may_give_figures(user, tx.now, id, figures, reason)
+    and not db.has_light_for(viewing, figures)
+    and db.reports.row(id) is none
+  _ = overruns.report(user, edit db, edit tx, id, change, reason) catch _ {
+    return proof_only(not is_entitled)
+  }
+
+  proof_only(is_entitled and db.reports.row(id)?.figures == figures)
+}
+
+pub fn withdraws_as_entitled(
+  edit db: State,
+  edit tx: Tx,
+  user: User,
+  id: Text,
+  reason: Remark,
+) -> ProofOnly<Bool> fails nothing {
+  claim result
+
+  // The report is open, and it's the one on the screen.
+  open = db.report(Viewer { id: user.id, role: :conservator }, id) else return proof_only(true)
+  if not db.viewings.has(id) { return proof_only(true) }
+
+  is_entitled = user.role == Role.conservator.rank() and not reason.is_blank()
+  overruns.withdraw(user, edit db, edit tx, id, calls.Seen.of(some(open)), reason) catch _ {
+    return proof_only(not is_entitled)
+  }
+
+  proof_only(is_entitled and db.reports.row(id) is none)
 }

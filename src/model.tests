@@ -94,10 +94,6 @@ fn attempt<T: Owned>(client: TestClient, call: ExportCall<T>) -> T? {
   })
 }
 
-fn report_on(scene: Scene, id: Str) -> Report? {
-  scene.conservator.send(Server.viewings.one(id)).report
-}
-
 // Returns whether the correction is fair, leaving light aside, and the edit that asks for it.
 fn Model.correct(edit self, which: Few, hours: Few, lamp: Lamp) -> (Bool, Edit<Exposure>) {
   edit chosen = @bookings[which % @bookings.size]
@@ -146,7 +142,7 @@ fn Model.try_step(edit self, scene: Scene, step: Step) -> (Bool, Bool) {
     :correct(which, hours, lamp) => {
       id = copy @bookings[which % @bookings.size].id
       (is_fair, change) = @correct(which, hours, lamp)
-      call = Server.amending.correct(id, Seen.of(report_on(scene, id)), change, "From the meter")
+      call = Server.amending.correct(id, Seen.of(scene.opened(id).report), change, "From the meter")
       return (is_fair, attempt(scene.conservator, call) is not none)
     }
     :report(which, hours, lamp) => {
@@ -162,8 +158,8 @@ fn Model.try_step(edit self, scene: Scene, step: Step) -> (Bool, Bool) {
       edit chosen = @bookings[which % @bookings.size]
       is_fair = chosen.is_reported
       chosen.is_reported = false
-      report = report_on(scene, chosen.id) else return (is_fair, false)
-      call = Server.overruns.withdraw(chosen.id, Seen.of(report), "The meter was wrong")
+      seen = Seen.of(scene.opened(chosen.id).report)
+      call = Server.overruns.withdraw(chosen.id, seen, "The meter was wrong")
       return (is_fair, attempt(scene.conservator, call) is not none)
     }
     :allow(year, is_onward, limit) => {

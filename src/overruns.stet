@@ -35,7 +35,7 @@ export mutation withdraw(
   edit db: State,
   edit tx: Tx,
   id: Text,
-  seen: Seen<Report>,
+  seen: Seen<Report?>,
   reason: Remark,
 ) {
   viewer = permit(user, :conserve)

@@ -6,37 +6,11 @@ import ../share/light { Allowance }
 import ./main { play }
 import ./people { invited }
 import ./scene { Scene, set_scene, slot_at }
-import ./viewings { OpenViewing }
 import ./booking
 
 with scenarios
 
 const closed = "Closed for 2027 while a conservator checks its light"
-
-fn Scene.opened(self, id: Str) -> OpenViewing { @conservator.send(Server.viewings.one(id)) }
-
-fn Scene.change_to(self, id: Str, minutes: Int, lux: Int) -> Edit<Exposure> {
-  Edit.of(@opened(id).viewing.exposure, Exposure { minutes, lux })
-}
-
-fn Scene.reporting(
-  self,
-  id: Str,
-  minutes: Int,
-  lux: Int,
-  reason: Str = "The lamp was turned up",
-) -> ExportCall<Exposure> {
-  Server.overruns.report(id, @change_to(id, minutes, lux), reason)
-}
-
-fn Scene.correcting(self, id: Str, minutes: Int, lux: Int) -> ExportCall<Exposure> {
-  seen = Seen.of(@opened(id).report)
-  Server.amending.correct(id, seen, @change_to(id, minutes, lux), "From the meter")
-}
-
-fn Scene.withdrawing(self, id: Str, reason: Str = "The meter was wrong") -> ExportCall<()> {
-  Server.overruns.withdraw(id, Seen.of(@opened(id).report else panic("it has no report")), reason)
-}
 
 // In lux-hours, for each open report.
 fn Scene.missing(self) -> List<Int> {

@@ -48,7 +48,7 @@ pub State is saved_state.Stored {
 
     kept_closed = tx.keeps_rule(
       "a new viewing isn't in a work's year that has an open report",
-      all_new_viewings(before, after, it => not has_report(after, it.work_id, it.slot.day.year)),
+      all_new_viewings(before, after, it => not has_report(before, it.work_id, it.slot.day.year)),
     )
     proved require kept_closed
 

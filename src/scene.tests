@@ -5,11 +5,14 @@ import time { Date }
 import server/scenarios { TestClient }
 import ../share/catalogue { Details }
 import ../share/hours { Slot }
-import ../share/light { Allowance, Lamp, Ledger }
+import ../share/light { Allowance, Exposure, Lamp, Ledger }
 import ./account { signed_in }
 import ./people { invited }
+import ./viewings { OpenViewing }
 import ./works { NewWork, ShownWork }
+import ./amending
 import ./booking
+import ./overruns
 
 pub const cloth_details = Details { title: "Court cloth", number: "BC-1" }
 
@@ -64,4 +67,29 @@ pub fn Scene.reserving(
   purpose: Str = "",
 ) -> ExportCall<Text> {
   Server.booking.reserve(@cloth, slot_at(day, 11, minutes), lamp, purpose)
+}
+
+pub fn Scene.opened(self, id: Str) -> OpenViewing { @conservator.send(Server.viewings.one(id)) }
+
+pub fn Scene.change_to(self, id: Str, minutes: Int, lux: Int) -> Edit<Exposure> {
+  Edit.of(@opened(id).viewing.exposure, Exposure { minutes, lux })
+}
+
+pub fn Scene.reporting(
+  self,
+  id: Str,
+  minutes: Int,
+  lux: Int,
+  reason: Str = "The lamp was turned up",
+) -> ExportCall<Exposure> {
+  Server.overruns.report(id, @change_to(id, minutes, lux), reason)
+}
+
+pub fn Scene.correcting(self, id: Str, minutes: Int, lux: Int) -> ExportCall<Exposure> {
+  seen = Seen.of(@opened(id).report)
+  Server.amending.correct(id, seen, @change_to(id, minutes, lux), "From the meter")
+}
+
+pub fn Scene.withdrawing(self, id: Str, reason: Str = "The meter was wrong") -> ExportCall<()> {
+  Server.overruns.withdraw(id, Seen.of(@opened(id).report), reason)
 }

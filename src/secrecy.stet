@@ -1,16 +1,34 @@
-// Proofs that researchers can't see who else has asked for a work, or why. Each makes one call
-// twice, with someone else's request swapped in between, and compares the replies or the refusals.
-// Nothing calls them. Add one for each new export that takes the State.
+// Proofs that researchers can't see who else has asked for a work, or why, or what has closed a
+// year. Each makes one call twice, with other people's secrets swapped in between, and compares the
+// replies or the refusals. Nothing calls them. Add one for each new export that takes the State.
 part of state
 
-// Gives the viewing `id` to any other person, with any other purpose and history.
-pub data Swap { id: Text, request: Private<Request> }
+// Gives the viewing `id` to any other person, with any other purpose and history, and puts any
+// other reports in place of the open ones.
+pub data Swap { id: Text, request: Private<Request>, reports: store.Table<Text, Overrun> }
+
+fn Swap.apply(self, edit db: State) {
+  db.requests.put(@id, @request)
+  db.reports = copy @reports
+}
 
 // This doesn't ask access.stet, or a mistake there would change the proofs along with the code.
-fn Swap.is_hidden_from(self, user: User, db: State) -> Bool {
+spec fn Swap.is_hidden_from(self, user: User, db: State) -> Bool {
   user.role == Role.researcher.rank()
-    and db.requests.get(@id)?.owner != user.id
+    and db.requests.row(@id)?.owner != user.id
     and @request.owner != user.id
+    and same_closures(db, State { ..db, reports: @reports })
+    and every id: Text {
+      if db.requests.row(id)?.owner == user.id { db.reports.row(id) == @reports.row(id) }
+    }
+}
+
+spec fn same_closures(one: State, other: State) -> Bool {
+  every work_id: Text {
+    every year: Int {
+      one.has_open_report(work_id, year) == other.has_open_report(work_id, year)
+    }
+  }
 }
 
 type Answer<T, E> = replied(T) | refused(E)
@@ -25,11 +43,11 @@ fn reads_alike<T: Owned, E: Owned>(
   swap: Swap,
   ask: fn(State) -> T fails E,
 ) -> ProofOnly<Bool> fails nothing {
-  if not swap.is_hidden_from(user, db) { return proof_only(true) }
+  spec is_hidden = swap.is_hidden_from(user, db)
   first = answer(() => ask(db))
-  db.requests.put(swap.id, swap.request)
+  swap.apply(edit db)
   second = answer(() => ask(db))
-  proof_only(identical(first, second))
+  proof_only(if is_hidden { identical(first, second) })
 }
 
 // ## Queries
@@ -79,19 +97,21 @@ pub fn own_viewings_tell_nothing(
 ) -> ProofOnly<Bool> {
   claim result
 
-  if not swap.is_hidden_from(user, db) { return proof_only(true) }
+  spec is_hidden = swap.is_hidden_from(user, db)
   first = answer(() => viewings.mine(user, now, db))
   ids = db.ids_held_by(user.id)
-  db.requests.put(swap.id, swap.request)
+  swap.apply(edit db)
 
   // This query walks the table that was changed, so we have to show that it finds the same ids.
   new_ids = db.ids_held_by(user.id)
-  prove every id in ids { new_ids.has(id) }
-  prove every id in new_ids { ids.has(id) }
-  proof same_members_sorted(ids, new_ids, (a, b) => a < b)
+  proof if is_hidden {
+    prove every id in ids { new_ids.has(id) }
+    prove every id in new_ids { ids.has(id) }
+    same_members_sorted(ids, new_ids, (a, b) => a < b)
+  }
 
   second = answer(() => viewings.mine(user, now, db))
-  proof_only(identical(first, second))
+  proof_only(if is_hidden { identical(first, second) })
 }
 
 pub fn plan_tells_nothing(
@@ -137,7 +157,7 @@ pub fn own_account_tells_nothing(edit db: State, user: User, swap: Swap) -> Proo
 
 // ## Mutations
 
-// The two calls have to leave the same data too, apart from that one request, or a later query
+// The two calls have to leave the same data too, apart from what was swapped, or a later query
 // could tell them apart.
 fn writes_alike<T: Owned, E: Owned>(
   edit db: State,
@@ -146,11 +166,18 @@ fn writes_alike<T: Owned, E: Owned>(
   tx: Tx,
   change: fn(edit State, edit Tx) -> T fails E,
 ) -> ProofOnly<Bool> fails nothing {
-  if not swap.is_hidden_from(user, db) { return proof_only(true) }
+  spec is_hidden = swap.is_hidden_from(user, db)
+  spec reports = db.reports
   (first, first_db) = rehearse(copy db, copy tx, change)
-  db.requests.put(swap.id, swap.request)
+  swap.apply(edit db)
   (second, second_db) = rehearse(copy db, copy tx, change)
-  proof_only(identical(first, second) and differ_only_in_request(first_db, second_db, swap.id))
+  proof_only(
+    if is_hidden {
+      identical(first, second)
+        and identical(first_db.reports, reports)
+        and differ_only_in_request(State { ..first_db, reports: swap.reports }, second_db, swap.id)
+    }
+  )
 }
 
 fn rehearse<T: Owned, E: Owned>(
@@ -234,8 +261,7 @@ pub fn conservators_calls_tell_nothing(
   later: calls.Seen<works.LaterAllowances>,
   seen_work: calls.Seen<works.ShownWork>,
   seen_photo: calls.Seen<photos.ShownPhoto>,
-  seen_report: calls.Seen<Report>,
-  any_report: calls.Seen<Report?>,
+  seen_report: calls.Seen<Report?>,
   exposure: calls.Edit<Exposure>,
   reason: Remark,
   year: Int,
@@ -244,7 +270,7 @@ pub fn conservators_calls_tell_nothing(
   claim result
 
   if user.role != Role.researcher.rank() { return true }
-  is_turned_away(() => amending.correct(user, edit db, edit tx, id, any_report, exposure, reason))
+  is_turned_away(() => amending.correct(user, edit db, edit tx, id, seen_report, exposure, reason))
     and is_turned_away(() => overruns.report(user, edit db, edit tx, id, exposure, reason))
     and is_turned_away(() => overruns.withdraw(user, edit db, edit tx, id, seen_report, reason))
     and is_turned_away(() => overruns.of_work(user, db, id))
@@ -348,5 +374,43 @@ pub fn correcting_leaves_no_trace(
     other,
     swap,
     (it, tx, user, reason) => amending.correct(user, edit it, edit tx, id, seen, change, reason),
+  )
+}
+
+pub fn reporting_leaves_no_trace(
+  edit db: State,
+  one: Writer,
+  other: Writer,
+  swap: Swap,
+  id: Text,
+  change: calls.Edit<Exposure>,
+) -> ProofOnly<Bool> {
+  claim result
+
+  leaves_no_trace(
+    edit db,
+    one,
+    other,
+    swap,
+    (it, tx, user, reason) => overruns.report(user, edit it, edit tx, id, change, reason),
+  )
+}
+
+pub fn withdrawing_leaves_no_trace(
+  edit db: State,
+  one: Writer,
+  other: Writer,
+  swap: Swap,
+  id: Text,
+  seen: calls.Seen<Report?>,
+) -> ProofOnly<Bool> {
+  claim result
+
+  leaves_no_trace(
+    edit db,
+    one,
+    other,
+    swap,
+    (it, tx, user, reason) => overruns.withdraw(user, edit it, edit tx, id, seen, reason),
   )
 }

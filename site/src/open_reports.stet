@@ -15,12 +15,11 @@ pub view OpenReports(work_id: Text) {
 }
 
 view ReportCard(shown: ShownReport) {
-  live decision = calls.deciding_on(shown.report)
+  live decision = calls.deciding_on(some(shown.report))
 
   fn record() {
-    seen = @decision.seen
-    change = Edit.of(shown.counted, seen.value.figures)
-    _ = await Server.amending.correct(shown.id, calls.Seen.of(some(seen.value)), change, seen.value.reason)
+    change = Edit.of(shown.counted, shown.report.figures)
+    _ = await Server.amending.correct(shown.id, @decision.seen, change, shown.report.reason)
   }
 
   <section class="card stack report" aria-label="Overrun on {locale.date(shown.slot.day)}">

@@ -58,7 +58,9 @@ pub view CorrectionForm(viewing: ShownViewing, ledger: Ledger, report: Report?) 
       <Field label="Minutes" inputmode="numeric" value={edit @draft.minutes} required/>
       <Field label="Lux" inputmode="numeric" value={edit @draft.lux} required/>
     </div>
-    if @more is some(amount) { <Effect viewing={viewing} ledger={ledger} more={amount}/> }
+    if @more is some(amount) {
+      <Effect viewing={viewing} ledger={ledger} more={amount}/>
+    }
     <Field label="Reason" name="reason" required/>
     <button class="primary">"Save correction"</button>
     if report is some(open) {
