@@ -5,6 +5,7 @@ import ./main { play }
 import ./people
 import ./reset
 import ./roles { Role }
+import ./scene { set_scene }
 
 // Returns someone whom the conservator has invited, and their account's id.
 pub fn invited(name: Str, role: Role = :researcher) -> (TestClient, Text) {
@@ -57,5 +58,18 @@ test "a conservator can disable another, even the first, but not themselves" wit
     ann.send(Server.people.set_disabled(id_of(ann, "admin"), true))
     expect first.send(Server.people.list()) fails e and e.kind is :signed_out
     expect ann.send(Server.people.set_disabled(ann_id, true)) fails e and e.kind is :forbidden
+  })
+}
+
+// ## Former custodians
+
+test "someone who was made a custodian by mistake doesn't keep the custodians' portion"
+    with scenarios {
+  play(() => {
+    (scene, (ann, ann_id)) = (set_scene(), invited("ann", :custodian))
+    _ = ann.send(scene.reserving("2027-03-08", 120, :medium))
+    scene.conservator.send(Server.people.set_role(ann_id, :researcher))
+    _ = ann.send(scene.reserving("2027-03-09", 180, :medium))
+    _ = scene.osaro.send(scene.reserving("2027-03-10", 120, :medium))
   })
 }
