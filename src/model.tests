@@ -182,6 +182,12 @@ fn Model.try_step(edit self, scene: Scene, step: Step) -> (Bool, Bool) {
       staff.send(Server.people.set_role(id_of(staff, @researcher.name), :custodian))
       @researcher = if @researcher == :rita { :osaro } else { :rita }
       staff.send(Server.people.set_role(id_of(staff, @researcher.name), :researcher))
+      for edit held in @bookings {
+        is_coming = held.year > 2027 or held.hour > @hour
+        if held.holder == @researcher and not held.is_research and is_coming {
+          held.is_cancelled = true
+        }
+      }
     }
     :wait_an_hour => {
       @hour += 1

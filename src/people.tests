@@ -1,5 +1,6 @@
+import tasks
 import test_tabs { open_tab }
-import server/scenarios { TestClient, anonymous, checkpoint }
+import server/scenarios { TestClient, anonymous, checkpoint, wait }
 import ./account { mailed_code, signed_in }
 import ./main { play }
 import ./people
@@ -71,5 +72,23 @@ test "someone who was made a custodian by mistake doesn't keep the custodians' p
     scene.conservator.send(Server.people.set_role(ann_id, :researcher))
     _ = ann.send(scene.reserving("2027-03-09", 180, :medium))
     _ = scene.osaro.send(scene.reserving("2027-03-10", 120, :medium))
+  })
+}
+
+test "a reservation that's under way as its custodian gets another role is refused" with scenarios {
+  play(() => {
+    scene = set_scene()
+    role = each(Role.newcomer, :researcher, :conservator)
+    giving = Server.people.set_role(id_of(scene.conservator, "osaro"), role)
+
+    // Osaro is still a custodian when his call arrives, since the change is waiting for the disk.
+    scenarios.set_disk_fault(:slow(2s))
+    statuses = tasks.map_index(2, i => {
+      if i == 0 { return scene.conservator.post_call(giving).status() }
+      wait(1s)
+      scene.osaro.post_call(scene.reserving("2027-03-08", 60, :low)).status()
+    })
+
+    expect statuses == [200, 403] and scene.ledger().custodians == 0
   })
 }

@@ -40,6 +40,23 @@ pub State is saved_state.Stored {
     )
     proved require kept_reserving
 
+    // `tx.role` was read before the change got its turn, so it can miss a role that was just given.
+    is_role_stale = tx.members.get(tx.user_id) is some(member) and member.role != tx.role
+    kept_custodian = tx.keeps_rule(
+      "nobody reserves as a custodian once they've been given another role",
+      not is_role_stale or all_new_viewings(before, after, it => it.kind is :research),
+    )
+    proved require kept_custodian
+
+    // This one is only checked, since a proof can't tell that a change begins with no new roles.
+    // entitlements.stet proves it of `people.set_role`.
+    tx.guard_rule(
+      "nobody who's given another role keeps a custodian's viewing that hasn't begun",
+      tx.members.new_roles().all(given => {
+        given.role == Role.custodian.rank() or has_none_as_custodian(after, given.id, tx.now)
+      }),
+    )
+
     kept_available = tx.keeps_rule(
       "a new viewing's work is listed, and isn't resting",
       all_new_viewings(before, after, it => works.get(it.work_id)?.is_resting == false),
@@ -196,6 +213,13 @@ fn fairly_reserved(before: State, after: State, tx: saved_state.Tx) -> Bool {
     after.requests.get(id)?.owner == tx.user_id
       and tx.role == role.rank()
       and not has_begun(viewing.slot, tx.now)
+  })
+}
+
+fn has_none_as_custodian(state: State, holder_id: Text, now: Moment) -> Bool {
+  state.requests.all_with_key(it => it.holder, holder_id).keys().all(id => {
+    Viewing { kind: :custodian, slot, outcome, .. } = state.viewings.get(id) else return true
+    outcome is :cancelled or has_begun(slot, now)
   })
 }
 

@@ -432,3 +432,44 @@ test "a new viewing isn't in a work's year that has an open report" {
   expect reserving_once_reported(user, "cloth", 2028) is none
   expect reserving_once_reported(user, "cap", 2027) is none
 }
+
+// ## Roles
+
+// Adds a member who is given this role in `tx`, and returns their id.
+fn give_role(edit tx: saved_state.Tx, role: Role) -> Text {
+  id = members.add_account(edit tx, "bo@example.com", members.no_password(), database).id
+  members.set_role(edit tx, id, role.rank(), members.allowed_by_app(), database)
+  id
+}
+
+// Returns the rule that's broken if someone is given this role, and keeps this viewing.
+fn keeping(viewing: Viewing, role: Role, now: Str = beforehand) -> Text? {
+  var tx = saved_state.fake_tx("conservator", time.parse(now) else never, Role.conservator.rank())
+  var db = sample_state(:as_reserved)
+  force(edit db, give_role(edit tx, role), viewing)
+  saved_state.run_rules(db, db, edit tx)
+  tx.broken_rule.map(rule => "{rule.text()}")
+}
+
+test "nobody who's given another role keeps a custodian's viewing that hasn't begun" {
+  (role, theirs) = (each(Role.newcomer, :researcher, :conservator), hour_from(10, kind: :custodian))
+  expect keeping(theirs, role, "2027-03-02T08:59:59.999Z")
+    == "nobody who's given another role keeps a custodian's viewing that hasn't begun"
+  expect keeping(theirs, role, "2027-03-02T09:00:00Z") is none
+  expect keeping(Viewing { ..theirs, outcome: :cancelled }, role) is none
+  expect keeping(hour_from(10), role) is none and keeping(theirs, :custodian) is none
+}
+
+test "nobody reserves as a custodian once they've been given another role" {
+  role = each(Role.custodian, :conservator)
+  var tx = saved_state.fake_tx("", time.parse(beforehand) else never, Role.custodian.rank())
+  id = give_role(edit tx, role)
+  saved_state.act_as(edit tx, id)
+  before = sample_state(:as_reserved)
+  var after = copy before
+  force(edit after, id, hour_from(10, kind: :custodian))
+  saved_state.run_rules(before, after, edit tx)
+  rule = "nobody reserves as a custodian once they've been given another role"
+  expect tx.broken_rule.map(it => "{it.text()}")
+    == if role is :custodian { none } else { some(rule) }
+}
