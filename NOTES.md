@@ -1,7 +1,7 @@
 # Notes
 
 ## Open questions for the owner
-5. **Should a change of role, or a rest, cancel what's reserved?** Nothing is cancelled by itself. So a custodian who is made a researcher keeps their coming viewings, *on the custodians' portion*, until a conservator cancels each. A disabled account keeps its light and times, and a resting work its viewings. A holder who is made a conservator can correct their own.
+- **What of someone who stopped being a custodian before rule 17?** Nothing is cancelled when the server is upgraded, since no conservator would have chosen that. So they keep any coming custodian's viewings until a conservator cancels them, or next gives them a role other than custodian. That cancels them as it would a custodian's, after asking, because rule 17 outranks "other changes of role cancel nothing".
 8. **May a photograph tell where it was taken?** Everyone who has a role gets the file as it was uploaded, with any location that the camera put in it, which could be the store's. For now, the conservator has to remove that first. The alternative is for the server to strip it, with Stet's extra/exif, which our copy of Stet lacks.
 
 ## Rules that must always hold
@@ -21,6 +21,7 @@
 14. Nobody has more than 10,000 viewings on record, counting cancelled ones.
 15. No reservation is accepted for a work's year that has an open report of an overrun.
 16. Only a conservator reports an overrun, and only on a finished viewing, which has at most one open report. A report changes no counted light. It ends only when that viewing is corrected, or a conservator withdraws it with a reason.
+17. Nobody who stops being a custodian keeps a custodian's viewing that hasn't begun.
 
 | Who | Sees | Does |
 |-|-|-|
@@ -43,7 +44,9 @@
 - Researchers see when a work is taken, each viewing's lamp and any corrected figures, and how much light each portion has left. A viewing's id shows when it was reserved. They can work out whether it's a custodian's, but are never told whose it is.
 - There's no quota. Within the limit of 10,000 viewings, one person may take all the light and hours that are open to them.
 - There are enough screened bays, each with its own lamp. So two works can be out at once, and each is charged only for its own lamp.
-- Disabling an account cancels nothing. A conservator may correct a viewing that they once reserved.
+- Giving a custodian any other role cancels each viewing that they reserved as a custodian and that hasn't begun. Both happen, or neither. Each counts as that conservator's cancelling, with the reason "Role changed", and has its own email. Their research viewings stay, and making them a custodian again restores nothing.
+- If a change of role would cancel any viewings, the screen first says how many, and asks. It's refused if that number has changed meanwhile. The screen offers to make only a custodian a newcomer.
+- Other changes of role cancel nothing, and nor does disabling an account. A conservator may correct a viewing that they once reserved.
 - A work with no allowance can be viewed without limit. Its light is still counted, in case it's given one.
 - An allowance can be changed for one year alone, or from this year or next onward. A change onward replaces any that was made for next year alone, so the form only suggests it when no later year has a limit. An allowance can't go below what's already used or reserved.
 - A correction gives the real minutes and lux, with a reason. They have to differ from those on record. Zero minutes means that nobody came. Earlier figures stay in the viewing's history.

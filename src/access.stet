@@ -32,6 +32,14 @@ pub fn permit(user: User, action: Action) -> Viewer {
   Viewer { id: user.id, role }
 }
 
+// A call's role is read before its change gets its turn. The library refuses the call if that rank
+// has been lowered since, but not if it has been raised, as when a custodian is made a conservator.
+pub fn check_still_custodian(user: User, tx: Tx) {
+  if tx.members.get(tx.user_id) is some(member) and member.role != user.role {
+    fail calls.forbidden("You're no longer a custodian.")
+  }
+}
+
 pub fn Viewer.may(self, action: Action) -> Bool { may(@role, action) }
 
 pub fn Viewer.is_person(self, id: Str) -> Bool { @id == id }
@@ -98,6 +106,24 @@ pub fn State.title_of(self, _viewer: Viewer, viewing: Viewing) -> Text {
 
 pub fn State.own_viewings(self, viewer: Viewer) -> List<(Text, Viewing)> {
   @viewings.get_all(@ids_held_by(viewer.id))
+}
+
+// The viewings that someone would lose by being given this role. Only a custodian keeps those that
+// they reserved as one, and that haven't begun.
+pub fn State.lost_with_role(
+  self,
+  viewer: Viewer,
+  holder_id: Text,
+  role: Role,
+  now: LocalTime,
+) -> List<Text> {
+  require viewer.may(:see_holders)
+
+  if role is :custodian { return [] }
+  @ids_held_by(holder_id).filter(id => {
+    Viewing { kind: :custodian, slot, outcome, .. } = @viewings.get(id) else return false
+    outcome is not :cancelled and not slot.has_begun(now)
+  })
 }
 
 fn State.ids_held_by(self, holder_id: Text) -> List<Text> {

@@ -32,6 +32,7 @@ export mutation reserve(
 ) -> Text {
   viewer = permit(user, :reserve)
   kind = kind_to_reserve(db, viewer, work_id)
+  if kind is :custodian { state.check_still_custodian(user, tx) }
   if slot.obstacle(hours.local(tx.now), db.taken_slots(viewer, work_id)) is some(obstacle) {
     fail calls.invalid(obstacle.message)
   }

@@ -55,6 +55,13 @@ spec fn is_reserver(user: User) -> Bool {
   user.role == Role.researcher.rank() or user.role == Role.custodian.rank()
 }
 
+// They were given another role while their call was under way.
+spec fn has_left_custodians(user: User, tx: Tx) -> Bool {
+  user.role == Role.custodian.rank()
+    and tx.members.get(tx.user_id) is some(member)
+    and member.role != Role.custodian.rank()
+}
+
 spec fn State.has_open_report(self, work_id: Text, year: Int) -> Bool {
   any id: Text {
     @reports.row(id) is not none
@@ -83,7 +90,8 @@ pub fn reserves_as_entitled(
 ) -> ProofOnly<Bool> fails nothing {
   claim result
 
-  spec is_entitled = db.may_reserve(user, tx.now, work_id, slot, lamp.lux)
+  spec is_entitled =
+    db.may_reserve(user, tx.now, work_id, slot, lamp.lux) and not has_left_custodians(user, tx)
   id = booking.reserve(user, edit db, edit tx, work_id, slot, lamp, purpose) catch _ {
     return proof_only(not is_entitled)
   }

@@ -5,7 +5,7 @@ import calls { Edit, ExportCall, Seen }
 import server/scenarios { kill, start, TestClient, wait }
 import ../share/light { Allowance, Exposure, Lamp, Ledger }
 import ./main { play }
-import ./people { id_of }
+import ./people { giving_role }
 import ./scene { cloth_allowance, Scene, set_scene, slot_at }
 import ./state { Report }
 import ./amending
@@ -179,9 +179,9 @@ fn Model.try_step(edit self, scene: Scene, step: Step) -> (Bool, Bool) {
     }
     :swap_roles => {
       staff = scene.conservator
-      staff.send(Server.people.set_role(id_of(staff, @researcher.name), :custodian))
+      staff.send(giving_role(staff, @researcher.name, :custodian))
       @researcher = if @researcher == :rita { :osaro } else { :rita }
-      staff.send(Server.people.set_role(id_of(staff, @researcher.name), :researcher))
+      staff.send(giving_role(staff, @researcher.name, :researcher))
       for edit held in @bookings {
         is_coming = held.year > 2027 or held.hour > @hour
         if held.holder == @researcher and not held.is_research and is_coming {

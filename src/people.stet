@@ -3,16 +3,19 @@
 //
 // Nothing here sets a password or an address, since whoever can do that can sign in as anyone, and
 // read what's private to them. People choose their own passwords, by a link that's mailed to them.
+import calls { Seen }
 import fields
-import server/backend { After, Staff, Tx }
+import server/backend { After, Now, Staff, Tx, User }
 import server/members
 import server/password_reset
+import ../share/hours
 import ./account
 import ./account { UserName }
 import ./account_mail
+import ./amending
 import ./roles
 import ./roles { Role }
-import ./state { database, State }
+import ./state { database, permit, State }
 
 // If the role went to whoever joined first, a stranger could take over a new server. If no
 // conservator can sign in, a new ADMIN_EMAIL adds another, who can then disable the old ones.
@@ -74,8 +77,27 @@ export mutation withdraw(staff: Staff, edit db: State, edit tx: Tx, id: Text) {
   db.names.remove(id)
 }
 
-export mutation set_role(staff: Staff, edit _db: State, edit tx: Tx, id: Text, role: Role) {
+// How many of their viewings would be cancelled, if they were given this role.
+export query count_lost(staff: Staff, now: Now, db: State, id: Text, role: Role) -> Int {
+  db.lost_with_role(permit(User.of_staff(staff), :conserve), id, role, hours.local(now)).size
+}
+
+// `agreed` is how many viewings the conservator was told that this cancels.
+export mutation set_role(
+  staff: Staff,
+  edit db: State,
+  edit tx: Tx,
+  id: Text,
+  role: Role,
+  agreed: Seen<Int>,
+) {
+  viewer = permit(User.of_staff(staff), :conserve)
   members.set_role(edit tx, id, role.rank(), members.as_staff(staff), database)
+  lost = db.lost_with_role(viewer, id, role, hours.local(tx.now))
+  agreed.check_unchanged(lost.size, "Their viewings have just changed. Choose the role again.")
+  for viewing_id in lost {
+    amending.cancel_as(viewer, edit db, edit tx, viewing_id, "Role changed")
+  }
 }
 
 // For someone who has left. They're signed out and can't sign in, and their rows stay.

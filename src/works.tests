@@ -2,7 +2,7 @@ import test_tabs { css, open_tab }
 import server/scenarios { anonymous, becomes_true }
 import ./account { join_by_form }
 import ./main { play }
-import ./people { id_of, invited }
+import ./people { giving_role, invited }
 import ./scene { cloth_allowance, cloth_details, Scene, set_scene }
 import ./amending
 
@@ -72,7 +72,7 @@ test "a newcomer sees the works once they're given a role" with test_tabs {
     join_by_form(tab, "ann")
     expect tab.is_visible("A conservator has yet to give you a role.")
     expect conservator.open_tab("/").texts(css("nav .badge")) == ["1"]
-    conservator.send(Server.people.set_role(id_of(conservator, "ann"), :researcher))
+    conservator.send(giving_role(conservator, "ann", :researcher))
     expect becomes_true(15s, () => tab.texts(css("li h2")) == ["Court cloth"])
   })
 }

@@ -1,4 +1,5 @@
 // The conservator's list of accounts. For anyone else the query is refused.
+import calls { Seen }
 import icons { Icon }
 import extra/data_table { column, DataTable }
 import widgets/dialog
@@ -52,12 +53,27 @@ view Standing(person: Person) {
 }
 
 view PersonMenu(person: Person) {
+  action give(role: Role) {
+    skip if running
+
+    lost = await Server.people.count_lost(person.id, role)
+    if lost > 0 and not await dialog.confirm(
+      "Make {person.name} a {role.name}?",
+      detail: "{lost.with_noun("viewing", "viewings")} that they reserved as a custodian will be cancelled, and they'll be told by email.",
+      accept: "Yes, change their role",
+      decline: "Keep their role",
+      is_destructive: true,
+    ) {
+      return
+    }
+
+    await Server.people.set_role(person.id, role, Seen.of(lost))
+  }
+
   <menus.Menu class="ghost icon" aria-label="Change {person.email}">
     view label() { <Icon name={icons.ellipsis}/> }
-    for role in Role.all if role != person.role and role is not :newcomer {
-      <menus.MenuItem on.click={await Server.people.set_role(person.id, role)}>
-        "Make {role.name}"
-      </menus.MenuItem>
+    for role in Role.all if is_offered(person.role, role) {
+      <menus.MenuItem on.click={give(role)}>"Make {role.name}"</menus.MenuItem>
     }
     <menus.MenuItem on.click={await Server.people.set_disabled(person.id, not person.is_disabled)}>
       if person.is_disabled { "Enable" } else { "Disable" }
@@ -68,6 +84,11 @@ view PersonMenu(person: Person) {
       </menus.MenuItem>
     }
   </menus.Menu>
+}
+
+// Someone who was made a custodian by mistake can go back to waiting for a role.
+fn is_offered(current: Role, role: Role) -> Bool {
+  role != current and (role is not :newcomer or current is :custodian)
 }
 
 view InviteDialog(on.close) {
