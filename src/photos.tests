@@ -4,7 +4,8 @@ import server/scenarios { anonymous }
 import ./account { joined }
 import ./main { play }
 import ./people { invited }
-import ./scene { set_scene }
+import ./pictures { chunk, located_exif, Order, phones_jpeg, png_with }
+import ./scene { Scene, set_scene }
 import ./works
 
 // A PNG of one pixel.
@@ -78,5 +79,21 @@ test "a conservator can replace their own photograph once it has been sent"
       scenarios.wait(1m)
       expect scene.work().photo_id != earlier
     }
+  })
+}
+
+// ## Locations
+
+// Uploads a photograph of the cloth, and returns what a researcher then fetches.
+fn fetched_after(scene: Scene, file: [u8]) -> List<u8> {
+  scene.conservator.send(uploading(scene.cloth, file, over: scene.work().photo_id))
+  scene.rita.get("/photos/{scene.cloth}").bytes()
+}
+
+test "a researcher doesn't get the position that a photograph came with" with scenarios {
+  play(() => {
+    file = each(phones_jpeg(), png_with(chunk("eXIf", located_exif(:little, 1))))
+    fetched = fetched_after(set_scene(), file)
+    expect not fetched.contains(Order.little.position()) and not fetched.contains("6,20.0N")
   })
 }
