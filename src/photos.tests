@@ -4,7 +4,10 @@ import server/scenarios { anonymous }
 import ./account { joined }
 import ./main { play }
 import ./people { invited }
-import ./pictures { chunk, located_exif, Order, phones_jpeg, png_with }
+import ./pictures {
+  bare_exif, chunk, exif_segment, jpeg_with, located_exif, located_xmp, Order, phones_jpeg,
+  png_with, segment, xmp_segment,
+}
 import ./scene { Scene, set_scene }
 import ./works
 
@@ -95,5 +98,72 @@ test "a researcher doesn't get the position that a photograph came with" with sc
     file = each(phones_jpeg(), png_with(chunk("eXIf", located_exif(:little, 1))))
     fetched = fetched_after(set_scene(), file)
     expect not fetched.contains(Order.little.position()) and not fetched.contains("6,20.0N")
+  })
+}
+
+type Format = jpeg | png
+type Turn = Int where 1 <= it <= 8
+type Application = u8 where it <= 15
+
+// What a file can have beside its pixels.
+type Extra = exif(Order, Turn) | xmp | text | makers_own(Application) | thumbnail | colours
+
+// Returns it as it's uploaded, and then all of it that affects how the picture looks.
+fn Extra.written(self, format: Format) -> (List<u8>, List<u8>) {
+  jfif: List<u8> = concat(["JFIF\0", [1, 1, 0, 0, 1, 0, 1]])
+  profile = segment(0xe2, concat(["ICC_PROFILE\0", [1, 1], "colours"]))
+    + segment(0xee, concat(["Adobe", [0, 100, 0, 0, 0, 0, 0]]))
+  gamma = chunk("gAMA", [0, 0, 0xb1, 0x8f]) + chunk("iCCP", "colours") + chunk("tRNS", [0, 0])
+  match (self, format) {
+    (:exif(order, turn), :jpeg) =>
+      (exif_segment(located_exif(order, turn)), exif_segment(bare_exif(turn)))
+    (:exif(order, turn), :png) =>
+      (chunk("eXIf", located_exif(order, turn)), chunk("eXIf", bare_exif(turn)))
+    (:xmp, :jpeg) => (xmp_segment(), [])
+    (:xmp, :png) => (chunk("iTXt", "XML:com.adobe.xmp\0\0\0\0\0{located_xmp}"), [])
+    (:text, :jpeg) => (segment(0xfe, located_xmp), [])
+    (:text, :png) => (chunk("tEXt", "Place\06,20.0N") + chunk("zTXt", "Raw profile type exif"), [])
+    (:makers_own(number), :jpeg) => (segment(0xe0 + number, phones_jpeg()), [])
+    (:makers_own(_), :png) => (chunk("prVt", phones_jpeg()), [])
+    (:thumbnail, :jpeg) =>
+      (segment(0xe0, concat([jfif, [1, 1], phones_jpeg()])), segment(0xe0, concat([jfif, [0, 0]])))
+    (:thumbnail, :png) => ([], [])
+    (:colours, :jpeg) => (profile, profile)
+    (:colours, :png) => (gamma, gamma)
+  }
+}
+
+// The first `early` extras come before the pixels. A phone may put a second picture after the end.
+data Picture { format: Format, extras: List<Extra>, early: u8, has_second: Bool }
+
+// Returns the file that's uploaded, and the one that people should get.
+fn Picture.files(self) -> (List<u8>, List<u8>) {
+  var parts = @extras.map(extra => extra.written(@format))
+
+  // Only a file's first Exif says which way is up.
+  for i, extra in @extras {
+    if extra is :exif(_, _) and @extras[..i].any(it => it is :exif(_, _)) { parts[i].1 = [] }
+  }
+
+  second = if @has_second { phones_jpeg() } else { [] }
+  (@file_of(parts.map(part => part.0)) + second, @file_of(parts.map(part => part.1)))
+}
+
+fn Picture.file_of(self, parts: [List<u8>]) -> List<u8> {
+  split = Int(@early) % (parts.size + 1)
+  (early, late) = (parts[..split].flat_map(it => it), parts[split..].flat_map(it => it))
+  if @format is :jpeg { jpeg_with(early, late) } else { png_with(early, late) }
+}
+
+test "people get a photograph's pixels, colours and orientation, and nothing else" (
+  pictures: List<Picture>,
+) with scenarios {
+  set_time_limit(5m)
+  play(() => {
+    scene = set_scene()
+    for picture in pictures {
+      (uploaded, expected) = picture.files()
+      expect fetched_after(scene, uploaded) == expected
+    }
   })
 }
