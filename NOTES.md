@@ -2,7 +2,6 @@
 
 ## Open questions for the owner
 - **What of someone who stopped being a custodian before rule 17?** Nothing is cancelled when the server is upgraded, since no conservator would have chosen that. So they keep any coming custodian's viewings until a conservator cancels them, or next gives them a role other than custodian. That cancels them as it would a custodian's, after asking, because rule 17 outranks "other changes of role cancel nothing".
-8. **May a photograph tell where it was taken?** Everyone who has a role gets the file as it was uploaded, with any location that the camera put in it, which could be the store's. For now, the conservator has to remove that first. The alternative is for the server to strip it, with Stet's extra/exif, which our copy of Stet lacks.
 
 ## Rules that must always hold
 1. No booking takes a work past its yearly allowance. Nor does a correction, or a change of allowance.
@@ -22,6 +21,7 @@
 15. No reservation is accepted for a work's year that has an open report of an overrun.
 16. Only a conservator reports an overrun, and only on a finished viewing, which has at most one open report. A report changes no counted light. It ends only when that viewing is corrected, or a conservator withdraws it with a reason.
 17. Nobody who stops being a custodian keeps a custodian's viewing that hasn't begun.
+18. A photograph that's uploaded reaches nobody with its embedded location. README.md has the limits, and what to do about earlier ones.
 
 | Who | Sees | Does |
 |-|-|-|
@@ -55,7 +55,7 @@
 - A conservator sees each open report on the work's screen, with how much light is missing for it now. Once it fits, they can record it as a correction, which takes the report's figures and reason.
 - A report shows in its viewing's history, so its holder and the custodians can read it. A correction or a withdrawal is stopped if it would end a report that the conservator hadn't seen.
 - A work that's resting takes no new reservations, and keeps those that it has. A work can be removed only if it has never been reserved.
-- A work may have one photograph of up to 3 MB.
+- A work may have one photograph, a JPEG or PNG of up to 3 MB. It looks as it did, and stays upright. A file that can't be cleaned is refused, and the work keeps the photograph that it had.
 - A conservator's change to a work's details, allowance or photograph, or their removal of it, is stopped if it would undo another's that they hadn't seen. They can then look, and make it again.
 - No two works have the same catalogue number.
 - A purpose isn't kept on the device while it's being typed, so a reload loses it. A reason may be kept there until it's saved, or they sign out.

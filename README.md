@@ -12,6 +12,13 @@ Open http://127.0.0.1:8081 and sign in with those, as the first conservator. Lis
     stet prove --thorough && stet test --thorough --scripts    # checks a change
     stet accept                                                # records the saved types, if they've changed
 
+## Photographs
+A photograph's metadata can tell where the work is kept, so the server removes it before it saves the file. It keeps the pixels as they are, with their colour profile, transparency and orientation. The rest goes: Exif, XMP, IPTC, comments, thumbnails, makers' own blocks and anything after the picture's end.
+- **Photographs that were uploaded before this release are still sent as they came, with any location.** To clean one, save it from the work's screen and upload it again, or remove it. Backups, and copies that people have already fetched, keep theirs.
+- Only JPEGs and PNGs of up to 3 MB are accepted. WebP, GIF, HEIC and the rest are refused, and so is a file that's cut off or has a part that can't be read. The pixels aren't decoded, so damage among a JPEG's isn't noticed.
+- Dates, captions and credits go too, so keep the original. So do a phone's motion clip and its extra brightness for HDR screens.
+- A place that shows in the picture stays, as would words that someone hid in its pixels or its colour profile.
+
 ## What's proved and what's tested
 **The saved data** (src/rules.stet). These are proved for every mutation, even one that's added later, and are checked again on each change:
 - No work's viewings in a year come to more than that year's allowance, and its research viewings never come to more than the part that isn't set aside.

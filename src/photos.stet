@@ -3,6 +3,7 @@ import calls { Seen }
 import server/backend { After, Request, Tx, User }
 import server/backend_uploads { SavedFile }
 import server/http
+import ./metadata
 import ./state { database, permit, Photo, State, Viewer, Work }
 
 // The photograph that was on the conservator's screen, if the work had one.
@@ -20,10 +21,6 @@ data NewPhoto { shown: ShownPhoto, photo: calls.Upload<3_000_000> }
 NewPhoto is backend_uploads.Change {
   fn save(self, user: User, edit db: State, edit tx: Tx, file: SavedFile) {
     viewer = permit(user, :conserve)
-    if not file.is_picture() {
-      fail calls.invalid("Choose a JPEG, PNG, WebP or GIF picture.")
-    }
-
     photo = Photo { id: tx.new_id(), file: SavedFile { ..file, name: "photograph" } }
     replace_photo(viewer, edit db, @shown, photo)
   }
@@ -35,7 +32,11 @@ export mutation set(
   photo: calls.Upload<3_000_000>,
 ) -> After<NewPhoto, ()> {
   _ = permit(user, :conserve)  // so that nobody else's file reaches the disk
-  After(NewPhoto { shown: seen.value, photo })
+  bytes = metadata.removed_from(photo.bytes)
+
+  // Rewritten Exif can be a few bytes longer than it was.
+  if bytes.size > 3_000_000 { fail calls.invalid("Choose a picture of up to 3 MB.") }
+  After(NewPhoto { shown: seen.value, photo: calls.Upload { ..photo, bytes } })
 }
 
 export mutation remove(user: User, edit db: State, seen: Seen<ShownPhoto>) {

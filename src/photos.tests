@@ -101,6 +101,21 @@ test "a researcher doesn't get the position that a photograph came with" with sc
   })
 }
 
+test "a file that can't be cleaned is refused, and the work keeps its photograph" with scenarios {
+  play(() => {
+    scene = set_scene()
+    earlier = fetched_after(scene, phones_jpeg())
+    expect earlier == jpeg_with(exif_segment(bare_exif(6)))
+    (file, words) = each(
+      (phones_jpeg()[..80].list(), "This picture is cut off"),
+      (concat(["GIF89a", located_xmp]), "Choose a JPEG or PNG picture."),
+      (concat(["RIFF\0\0\0\0WEBPVP8X", located_xmp]), "Choose a JPEG or PNG picture."),
+    )
+    expect fetched_after(scene, file) fails e and e.message.starts_with(words)
+    expect scene.rita.get("/photos/{scene.cloth}").bytes() == earlier
+  })
+}
+
 type Format = jpeg | png
 type Turn = Int where 1 <= it <= 8
 type Application = u8 where it <= 15

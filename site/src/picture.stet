@@ -29,7 +29,7 @@ pub view PhotoButtons(work: ShownWork) {
     // A file that waited its turn would be refused, for not having seen the one before it.
     <uploads.FileButton
       class="small"
-      accept="image/*"
+      accept="image/jpeg,image/png"
       multiple={false}
       disabled={uploads.is_sending(work.id)}
       on.files={for file in value { upload(file, work.id) }}
