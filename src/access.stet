@@ -140,6 +140,10 @@ pub fn State.request(self, viewer: Viewer, id: Str) -> (Text, Request)? {
     @requests.row(id)?.owner == viewer.id
   }
 
+  claim if result is some((holder_id, request)) {
+    @requests.row(id) is some(row) and row.owner == holder_id and inside(row) == request
+  }
+
   stored = try @requests.get(id)
   if stored.owner != viewer.id and not viewer.may(:see_holders) { return none }
   (stored.owner, try stored.read(private_rows.read_as(stored.owner)))

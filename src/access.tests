@@ -10,7 +10,6 @@ import ./people { invited }
 import ./photos { uploading }
 import ./roles { Role }
 import ./scene { cloth_allowance, set_scene, slot_at }
-import ./state { Report }
 import ./works { NewWork }
 import ./amending
 import ./booking

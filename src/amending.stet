@@ -10,10 +10,7 @@ pub type Remark = state.Remark
 
 // A reservation never changes before it begins, so an id says all that the person saw.
 export mutation cancel(user: User, edit db: State, edit tx: Tx, id: Text, reason: Remark) {
-  cancel_as(permit(user, :browse), edit db, edit tx, id, reason)
-}
-
-pub fn cancel_as(viewer: Viewer, edit db: State, edit tx: Tx, id: Str, reason: Remark) {
+  viewer = permit(user, :browse)
   (viewing, _) = db.open_viewing(viewer, id)
   if db.refusal_to_cancel(viewer, id, viewing, hours.local(tx.now)) is some(refusal) {
     fail calls.forbidden(refusal)

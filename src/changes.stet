@@ -91,7 +91,37 @@ pub fn State.amend_viewing(
   }
 
   history = request.history + [Amendment { at, by_id: viewer.id, event, reason }]
-  @requests.put(id, Private(holder_id, Request { ..request, history }))
+  @requests.put(id, sealed(holder_id, Request { ..request, history }))
+}
+
+pub fn State.cancel_all(edit self, viewer: Viewer, at: Moment, ids: [Text], reason: Remark) {
+  proved require ids.strictly_sorted((a, b) => a < b)
+
+  spec entry = Amendment { at, by_id: viewer.id, event: :cancelled, reason }
+  for done, id in ids {
+    // The rules compare a change's start with its end, so they need to know that each viewing is
+    // cancelled just once.
+    invariant identical(@reports, old @reports)
+    invariant every key: (Text, Int) {
+      if @ledgers.row(key) is some(ledger) and (old @ledgers).row(key) != ledger {
+        ledger.fits(:custodian, 0)
+      }
+    }
+    invariant every other: Text {
+      if ids[..done].has(other) {
+        @has_cancelled(old self, other, entry)
+      } else {
+        @has_left_alone(old self, other)
+      }
+    }
+
+    prove not ids[..done].has(id)
+    spec last = self
+    @amend_viewing(viewer, at, id, :cancelled, reason)
+    prove @has_cancelled(old self, id, entry)
+    prove every other: Text { other == id or @has_left_alone(last, other) }
+    prove every other in ids[..done] { @has_cancelled(old self, other, entry) }
+  }
 }
 
 fn State.set_outcome(edit self, id: Str, viewing: Viewing, outcome: Outcome) {
@@ -118,4 +148,30 @@ fn State.draw_light(edit self, viewing: Viewing, amount: Int) {
 
   ledger.add(viewing.kind, amount)
   @ledgers.put((viewing.work_id, year), ledger)
+}
+
+// ## For the proofs
+
+// A proof can't see into `Private` from a loop, so this says what the row holds.
+fn sealed(holder_id: Text, take request: Request) -> Private<Request> {
+  claim result.owner == holder_id and inside(result) == request
+
+  Private(holder_id, request)
+}
+
+spec fn inside(row: Private<Request>) -> Request? { row.read(private_rows.read_as(row.owner)) }
+
+spec fn State.has_cancelled(self, earlier: State, id: Text, entry: Amendment) -> Bool {
+  viewing = earlier.viewings.row(id) else return false
+  (some(old_row), some(row)) = (earlier.requests.row(id), @requests.row(id)) else return false
+  (some(was), some(request)) = (inside(old_row), inside(row)) else return false
+  @viewings.row(id) == Viewing { ..viewing, outcome: :cancelled }
+    and row.owner == old_row.owner
+    and request.purpose == was.purpose
+    and request.history == was.history + [entry]
+}
+
+spec fn State.has_left_alone(self, earlier: State, id: Text) -> Bool {
+  identical(@viewings.row(id), earlier.viewings.row(id))
+    and identical(@requests.row(id), earlier.requests.row(id))
 }

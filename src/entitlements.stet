@@ -195,3 +195,29 @@ pub fn withdraws_as_entitled(
 
   proof_only(is_entitled and db.reports.row(id) is none)
 }
+
+// `watched` stands for every viewing.
+pub fn role_cancels_just_what_it_should(
+  edit db: State,
+  edit tx: Tx,
+  staff: Staff,
+  id: Text,
+  role: Role,
+  agreed: calls.Seen<Int>,
+  watched: Text,
+) -> ProofOnly<Bool> {
+  claim if succeeds { result }
+
+  viewing = db.viewings.get(watched) else return proof_only(true)
+  is_lost = role is not :custodian
+    and db.requests.get(watched)?.owner == id
+    and viewing.kind is :custodian
+    and not has_begun(viewing.slot, tx.now)
+  proof clocks_agree(viewing.slot, tx.now)
+  proof unfold people.set_role
+  proof unfold State.cancel_all
+  people.set_role(staff, edit db, edit tx, id, role, agreed)
+  proof_only(
+    db.viewings.row(watched)?.outcome == if is_lost { :cancelled } else { viewing.outcome }
+  )
+}

@@ -7,7 +7,6 @@ import ../share/light { Allowance, Exposure, Lamp, Ledger }
 import ./main { play }
 import ./people { giving_role }
 import ./scene { cloth_allowance, Scene, set_scene, slot_at }
-import ./state { Report }
 import ./amending
 import ./booking
 import ./overruns

@@ -12,7 +12,7 @@ import ../share/hours
 import ./account
 import ./account { UserName }
 import ./account_mail
-import ./amending
+import ./notices
 import ./roles
 import ./roles { Role }
 import ./state { database, permit, State }
@@ -93,10 +93,15 @@ export mutation set_role(
 ) {
   viewer = permit(User.of_staff(staff), :conserve)
   members.set_role(edit tx, id, role.rank(), members.as_staff(staff), database)
+
+  // A proof knows this of a `User`, but not of `Staff`.
+  if not viewer.is_person(tx.user_id) { panic("a change is made for its caller") }
   lost = db.lost_with_role(viewer, id, role, hours.local(tx.now))
   agreed.check_unchanged(lost.size, "Their viewings have just changed. Choose the role again.")
+  db.cancel_all(viewer, tx.now, lost, "Role changed")
   for viewing_id in lost {
-    amending.cancel_as(viewer, edit db, edit tx, viewing_id, "Role changed")
+    (viewing, _) = db.open_viewing(viewer, viewing_id)
+    notices.tell_of_cancelling(edit tx, id, viewing_id, db.title_of(viewer, viewing), viewing.slot)
   }
 }
 

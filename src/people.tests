@@ -7,7 +7,6 @@ import ./account { mailed_code, signed_in }
 import ./main { play }
 import ./people
 import ./reset
-import ./viewings
 import ./roles { Role }
 import ./scene { set_scene }
 

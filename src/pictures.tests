@@ -64,8 +64,7 @@ pub fn bare_exif(turn: Int) -> List<u8> {
   Order.big.header() + Order.big.directory([Order.big.orientation(turn)])
 }
 
-pub const located_xmp =
-  `<x:xmpmeta xmlns:x="adobe:ns:meta/"><rdf:Description exif:GPSLatitude="6,20.0N" exif:GPSLongitude="5,37.0E"/></x:xmpmeta>`
+pub const located_xmp = `<x:xmpmeta xmlns:x="adobe:ns:meta/"><rdf:Description exif:GPSLatitude="6,20.0N" exif:GPSLongitude="5,37.0E"/></x:xmpmeta>`
 
 // ## JPEG
 

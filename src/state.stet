@@ -11,7 +11,7 @@ import calls
 import error
 import time { Date }
 import unicode
-import server/backend { Now, Tx, User }
+import server/backend { Now, Staff, Tx, User }
 import server/backend_uploads { SavedFile }
 import server/members
 import server/private_rows { Private }
@@ -25,6 +25,7 @@ import ./account
 import ./amending
 import ./booking
 import ./overruns
+import ./people
 import ./photos
 import ./roles { Role }
 import ./samples

@@ -57,16 +57,18 @@ view PersonMenu(person: Person) {
     skip if running
 
     lost = await Server.people.count_lost(person.id, role)
-    if lost > 0 and not await dialog.confirm(
-      "Make {person.name} a {role.name}?",
-      detail: "{lost.with_noun("viewing", "viewings")} that they reserved as a custodian will be cancelled, and they'll be told by email.",
-      accept: "Yes, change their role",
-      decline: "Keep their role",
-      is_destructive: true,
-    ) {
+    if lost > 0
+        and not await dialog.confirm(
+          "Make {person.name} a {role.name}?",
+          detail: "{lost.with_noun("viewing", "viewings")} that they reserved as a custodian will be cancelled, and they'll be told by email.",
+          accept: "Yes, change their role",
+          decline: "Keep their role",
+          is_destructive: true,
+        ) {
       return
     }
 
+    // allow(unchecked-edit): This is the number that they were just told, and no refresh changes it.
     await Server.people.set_role(person.id, role, Seen.of(lost))
   }
 
