@@ -1,0 +1,105 @@
+#!/usr/bin/env node
+// Sends the built server the most that it allows: photographs of 3 MB, and a change of role that
+// cancels 10,000 viewings.
+import assert from "node:assert/strict"
+import { spawn } from "node:child_process"
+import { randomUUID } from "node:crypto"
+import { setTimeout as sleep } from "node:timers/promises"
+
+const password = "a long password"
+const settings = { ADMIN_EMAIL: "admin@example.com", ADMIN_PASSWORD: password, SMTP: "log" }
+const server = spawn(process.env.PROGRAM, { env: { ...process.env, ...settings }, timeout: 300_000 })
+let log = ""
+for (const stream of [server.stdout, server.stderr]) stream.on("data", text => (log += text))
+
+async function logged(pattern) {
+  while (!pattern.test(log)) {
+    assert.equal(server.exitCode ?? server.signalCode, null, log.slice(-2000))
+    await sleep(50)
+  }
+  return log.match(pattern)
+}
+
+// Returns a function that calls an export, and keeps the session's cookie.
+function client() {
+  const call = async (name, args = {}, photo = null) => {
+    const headers = { cookie: call.cookie, origin: process.env.URL, "idempotency-key": randomUUID() }
+    let body = JSON.stringify(args)
+    if (photo) {
+      const form = new FormData()
+      form.append("arguments", body)
+      form.append("photo", new Blob([photo]), "photo")
+      body = form
+    } else {
+      headers["content-type"] = "application/json"
+    }
+
+    const reply = await fetch(`${process.env.URL}/_calls/${name}`, { method: "POST", headers, body })
+    call.cookie = reply.headers.getSetCookie()[0]?.split(";")[0] ?? call.cookie
+    const text = await reply.text()
+    assert.equal(reply.status, 200, `${name}: ${text}`)
+    return JSON.parse(text)
+  }
+
+  call.cookie = ""
+  return call
+}
+
+async function upload_largest(conservator, work_id) {
+  const start = Buffer.from([0xff, 0xd8])
+  const scan = Buffer.from([0xff, 0xda, 0, 2])
+  const end = Buffer.from([0xff, 0xd9])
+  const all_pixels = Buffer.concat([start, scan, Buffer.alloc(2_999_992, "ff00", "hex"), end])
+  const all_comments = Buffer.concat([start, Buffer.alloc(2_999_992, "fffe0002", "hex"), scan, end])
+  for (const [file, expected] of [
+    [all_pixels, all_pixels],
+    [all_comments, Buffer.concat([start, scan, end])],
+  ]) {
+    const { photo_id } = await conservator("works/one", { id: work_id })
+    await conservator("photos/set", { seen: { work_id, photo_id }, photo: 1 }, file)
+    const headers = { cookie: conservator.cookie }
+    const reply = await fetch(`${process.env.URL}/photos/${work_id}`, { headers })
+    assert.ok(expected.equals(Buffer.from(await reply.arrayBuffer())))
+  }
+}
+
+async function demote_busiest(conservator, work_ids) {
+  const [custodian, email] = [client(), "osaro@example.com"]
+  await conservator("people/invite", { name: "Osaro", email, role: "custodian" })
+  await custodian("reset/set_password", { code: (await logged(/reset#(\w+)"/))[1], password })
+  await custodian("account/sign_in", { email, password })
+
+  const next_year = new Date().getUTCFullYear() + 1
+  await Promise.all(work_ids.map(async work_id => {
+    for (let i = 0; i < 10_000 / work_ids.length; i++) {
+      const day = new Date(Date.UTC(next_year, 1, 1 + (i >> 5))).toISOString().slice(0, 10)
+      const slot = { day, start: 540 + (i % 32) * 15, minutes: 15 }
+      await custodian("booking/reserve", { work_id, slot, lamp: "dim", purpose: "𝕩".repeat(500) })
+    }
+  }))
+
+  const { id } = (await conservator("people/list")).find(person => person.email === email)
+  assert.equal(await conservator("people/count_lost", { id, role: "researcher" }), 10_000)
+  console.time("cancelling 10,000")
+  await conservator("people/set_role", { id, role: "researcher", agreed: 10_000 })
+  console.timeEnd("cancelling 10,000")
+  const viewings = await custodian("viewings/mine")
+  assert.equal(viewings.filter(viewing => viewing.stage === "cancelled").length, 10_000)
+  await logged(/Your viewing has been cancelled/)
+}
+
+try {
+  await logged(/ready \d+/)
+  const conservator = client()
+  await conservator("account/sign_in", { email: settings.ADMIN_EMAIL, password })
+  const work_ids = []
+  for (let i = 0; i < 20; i++) {
+    const details = { title: "Brass plaque", number: `BC-${i}`, material: "metal" }
+    work_ids.push(await conservator("works/add", { work: { details } }))
+  }
+
+  await upload_largest(conservator, work_ids[0])
+  await demote_busiest(conservator, work_ids)
+} finally {
+  server.kill()
+}
