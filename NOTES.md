@@ -53,7 +53,7 @@
 - A correction is held to the same limits as a booking. If it's refused only for its light, the form offers to report an overrun with the same figures and reason. Figures that fit can't be reported.
 - While a report is open, that work's year is closed. Its screen and the reserving screen say so, and nothing is offered. Its reservations stand and can be cancelled, and other years are untouched. More light doesn't reopen it.
 - A conservator sees each open report on the work's screen, with how much light is missing for it now. Once it fits, they can record it as a correction, which takes the report's figures and reason.
-- A report shows in its viewing's history, so its holder and the custodians can read it. A correction or a withdrawal is stopped if it would end a report that the conservator hadn't seen.
+- A report shows in its viewing's history, so its holder and the custodians can read it. Once it's recorded, researchers see its figures as they do any correction's. A correction or a withdrawal is stopped if it would end a report that the conservator hadn't seen.
 - A work that's resting takes no new reservations, and keeps those that it has. A work can be removed only if it has never been reserved.
 - A work may have one photograph, a JPEG or PNG of up to 3 MB. It looks as it did, and stays upright. A file that can't be cleaned is refused, and the work keeps the photograph that it had.
 - A conservator's change to a work's details, allowance or photograph, or their removal of it, is stopped if it would undo another's that they hadn't seen. They can then look, and make it again.

@@ -1,6 +1,6 @@
 # Viewing Hours
 
-A viewing calendar for works returned to Benin City. A conservator gives each delicate work a yearly allowance of light, with a portion set aside for the community's custodians. Custodians and researchers reserve viewings, see what each would use, and are offered the longest one under dimmer light when it won't fit. NOTES.md has the rules, who may do what, and the open questions.
+A viewing calendar for works returned to Benin City. A conservator gives each delicate work a yearly allowance of light, with a portion set aside for the community's custodians. Custodians and researchers reserve viewings, see what each would use, and are offered the longest one under dimmer light when it won't fit. If a viewing really used more light than was left, a conservator reports the overrun, which closes that work's year until it's settled. NOTES.md has the rules, who may do what, and the open questions.
 
 ## Starting it
 It's written in Stet, and needs Node 22.15 or later to run this way or to be tested.
@@ -24,33 +24,40 @@ A photograph's metadata can tell where the work is kept, so the server removes i
 - No work's viewings in a year come to more than that year's allowance, and its research viewings never come to more than the part that isn't set aside.
 - Only a conservator changes a work, an allowance, someone else's name or viewing, or a viewing that has begun.
 - People reserve only in their own name and role, for a time still to come. The work is listed and isn't resting, the lamp is at one of its four levels, and the viewing is between 09:00 and 17:00, by the end of next year.
+- Nobody reserves a work for a year in which one of its viewings has an open report of an overrun.
+- Nobody reserves as a custodian once they've been given another role, even by a call that was already under way.
 - A viewing starts as reserved, and never goes back to that. It's cancelled only before it begins, and then stays so. It's corrected only by a conservator, once it has finished.
-- Each cancelling or correction adds one entry to the viewing's history, with who made it and when, and a correction's has a reason. Nothing else changes the history, and nothing changes the purpose.
+- Only a conservator reports an overrun, on a finished viewing that has no open report. That changes no counted light. The report stays as it is until a conservator corrects that viewing or withdraws it.
+- Each cancelling, correction, report or withdrawal adds one entry to the viewing's history, with who made it and when. All but a cancelling's have the figures and a reason. Nothing else changes the history, and nothing changes the purpose.
 - A viewing is never erased, moved or given away, and its work is never removed.
 - No two viewings of a work are reserved for the same time, unless one is cancelled.
 - Nobody gets a new viewing once they have 10,000 on record.
 
+One more rule is checked on every change, but proved only of the call that changes a role (below): nobody who's given a role other than custodian keeps a custodian's viewing that hasn't begun.
+
 The rules work out Benin City's time by themselves, and not by the code's functions. Rows from a backup or another release are outside these proofs. A start checks their limits, totals and overlaps.
 
-**What's accepted** (src/entitlements.stet and share/light.stet). A reservation, cancelling or correction succeeds just when NOTES.md allows it, and saves the work, time and figures that were asked for. For cancelling, that's proved of a viewing that exists, in a year that's within its limits. For correcting, it's proved of one that exists, before the year 9999, from a screen that's up to date. Light is refused just when a limit would be broken, and research leaves the custodians all the rest of their portion. Looking up the year's allowance for this is only tested, as is saving a purpose or a reason as it was typed.
+**What's accepted** (src/entitlements.stet and share/light.stet). A reservation, cancelling, correction, report or withdrawal succeeds just when NOTES.md allows it, and saves the work, time and figures that were asked for. For cancelling, that's proved of a viewing that exists, in a year that's within its limits. For correcting and reporting, it's proved of one that exists, before the year 9999, from a screen that's up to date. For withdrawing, it's proved of a report that's open, and is the one on the screen. Light is refused just when a limit would be broken, and research leaves the custodians all the rest of their portion. Looking up the year's allowance for this is only tested, as is saving a purpose or a reason as it was typed.
 
-**Which allowance holds** (src/allowances.stet). A change of allowance that's accepted sets just the work and the years that were asked for. That leaves out past years with nothing on record, and takes it that nothing is saved for a year after next. Editing or resting a work, removing its photograph, reserving, cancelling and correcting change no allowance. The proof doesn't cover uploading a photograph, or listing or removing a work. When a change of allowance is accepted is only tested.
+**What a change of role cancels** (src/entitlements.stet). Giving someone a role other than custodian cancels each viewing that they reserved as a custodian and that hasn't begun, and no other. Making them a custodian cancels and restores nothing. When the change is accepted, the number that the screen gives, the reason and the mail are only tested.
+
+**Which allowance holds** (src/allowances.stet). A change of allowance that's accepted sets just the work and the years that were asked for. That leaves out past years with nothing on record, and takes it that nothing is saved for a year after next. Editing or resting a work, removing its photograph, reserving, cancelling, correcting, reporting and withdrawing change no allowance. The proof doesn't cover uploading a photograph, changing a role, or listing or removing a work. When a change of allowance is accepted is only tested.
 
 **What a researcher can learn** (src/secrecy.stet). It's proved that:
-- They get the same reply or refusal whoever else holds a viewing, and whatever was written on it. That covers the catalogue, a work, its viewings, the calendar and register, their own viewings, one viewing, the preview's figures, their account, reserving and cancelling.
-- They always get one fixed refusal if they try to correct a viewing, to list, edit, rest or remove a work, to set an allowance, to remove a photograph or to load the samples.
-- Reserving, cancelling and correcting don't save who did it, or their words, in any of the app's tables but the private one. The server's log, its mail queue and its stored replies do record who called or is mailed, for whoever runs it. Whether a viewing is a custodian's does show, as does when it was reserved (NOTES.md).
+- They get the same reply or refusal whoever else holds a viewing, and whatever was written on it. Nor does it matter which of other people's viewings have reports, or with what figures, so long as the same years are closed. That covers the catalogue, a work, its viewings, the calendar and register, their own viewings, one viewing, the preview's figures, their account, reserving and cancelling.
+- They always get one fixed refusal if they try to correct a viewing, to make, withdraw or list reports, to list, edit, rest or remove a work, to set an allowance, to remove a photograph or to load the samples.
+- Reserving, cancelling, correcting, reporting and withdrawing don't save who did it, or their words, in any of the app's tables but the private one. The server's log, its mail queue and its stored replies do record who called or is mailed, for whoever runs it. Whether a viewing is a custodian's does show, as does when it was reserved (NOTES.md).
 
 Those proofs leave out fetching and uploading a photograph, signing in, the calls under People, and any export that's added later. Those are only tested, by playing a scene with two different holders. Nothing checks how long a reply takes.
 
 **What's offered** (share/offers.stet). It's proved that there's an offer for the chosen lamp and for each dimmer one, just when some viewing from that start fits. Each fits the light, the room's hours and the other viewings that it's given, and no longer one does. That the page asks it, with the right light and viewings, is only tested, against a plain search in src/preview.tests.
 
-**Everything else is only tested:** all that the page and the queries show, accounts and roles, mail, photographs, two conservators changing one work (src/conflicts.tests), and races, lost replies and restarts. src/model.tests compares the server with a plain list of bookings, over generated steps.
+**Everything else is only tested:** all that the page and the queries show, including how much light a report is missing, accounts and roles, mail, photographs and the removal of their metadata, two conservators changing one work (src/conflicts.tests), and races, lost replies and restarts. src/model.tests compares the server with a plain list of bookings, over generated steps.
 
 The proofs trust Stet's store and sign-in, and the machine's clock. They say nothing of a call that panics, which saves nothing.
 
 ## Finding your way
-- src/state.stet has the saved data. Its parts are access.stet (who may see and do what), changes.stet and rules.stet, and the proofs in allowances.stet, entitlements.stet and secrecy.stet. The other files in src/ are what the page calls.
+- src/state.stet has the saved data. Its parts are access.stet (who may see and do what), changes.stet and rules.stet, and the proofs in allowances.stet, entitlements.stet and secrecy.stet. metadata.stet cleans photographs, and the other files in src/ are what the page calls.
 - share/ has the sums on light and time, which both the server and the page use.
 - site/src/ has the screens, starting from app.stet. Their tests are in src/, beside the calls that they use.
 

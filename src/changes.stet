@@ -107,6 +107,7 @@ pub fn State.cancel_all(edit self, viewer: Viewer, at: Moment, ids: [Text], reas
         ledger.fits(:custodian, 0)
       }
     }
+
     invariant every other: Text {
       if ids[..done].has(other) {
         @has_cancelled(old self, other, entry)
