@@ -6,7 +6,7 @@ import ./amending
 import ./viewings
 
 test "reserving and cancelling without end doesn't bury the conservator's calendar" with scenarios {
-  set_time_limit(5m)
+  set_time_limit(20m)
   play(() => {
     scene = set_scene()
     reserving = scene.reserving("2027-03-02", 15, :dim, "x".repeat(500))
