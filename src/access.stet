@@ -65,15 +65,15 @@ pub fn State.ledger(self, _viewer: Viewer, work_id: Str, year: Int) -> Ledger {
   @ledger_of(work_id, year)
 }
 
+pub fn State.year(self, _viewer: Viewer, work_id: Str, year: Int) -> LightYear {
+  LightYear { year, ledger: @ledger_of(work_id, year), is_closed: @is_closed(work_id, year) }
+}
+
 // The past years that are on record, and then this year and next.
-pub fn State.years(self, _viewer: Viewer, work_id: Str, this_year: Int) -> List<LightYear> {
+pub fn State.years(self, viewer: Viewer, work_id: Str, this_year: Int) -> List<LightYear> {
   recorded = @ledgers.all().under(work_id).keys().map(key => key.1)
   shown = recorded.filter(year => year < this_year) + [this_year, this_year + 1]
-  shown.map(year => LightYear {
-    year,
-    ledger: @ledger_of(work_id, year),
-    is_closed: @is_closed(work_id, year),
-  })
+  shown.map(year => @year(viewer, work_id, year))
 }
 
 // ## Viewings

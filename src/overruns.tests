@@ -171,6 +171,22 @@ test "a closed year says so, offers nothing, and doesn't say why" with test_tabs
   })
 }
 
+test "a card says that this year is closed, and not what's left" with test_tabs {
+  play(() => {
+    (scene, id) = after_a_viewing()
+    _ = scene.add_plaque()
+    _ = scene.conservator.send(scene.reporting(id, 120, 200))
+    for person in [scene.rita, scene.osaro, scene.conservator] {
+      expect person.open_tab("/").texts(css(".remaining p"))
+        == ["No limit on light", "Closed for 2027"]
+    }
+
+    scene.conservator.send(scene.withdrawing(id))
+    expect scene.rita.open_tab("/").texts(css(".remaining p"))
+      == ["No limit on light", "100 lux-hours left for research"]
+  })
+}
+
 test "the form offers a report only for figures that don't fit, and only once" with test_tabs {
   play(() => {
     (scene, id) = after_a_viewing()

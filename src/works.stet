@@ -6,13 +6,14 @@ import ../share/hours
 import ../share/light { Allowance, Kind, Ledger, LightYear }
 import ./state { permit, State, Work }
 
-// `ledger` is this year's.
+// `ledger` and `is_closed` are this year's.
 pub data ListedWork {
   key id: Text,
   details: Details,
   photo_id: Text?,
   is_resting: Bool,
   ledger: Ledger,
+  is_closed: Bool,
 }
 
 // `my_kind` is the kind of viewing that the user reserves, if they may.
@@ -22,7 +23,8 @@ export query list(user: User, now: Now, db: State) -> Catalogue {
   (viewer, year) = (permit(user, :browse), hours.local(now).day.year)
   works = db.work_ids(viewer).map(id => {
     Work { details, is_resting, photo, .. } = db.work(viewer, id)
-    ListedWork { id, details, photo_id: photo?.id, is_resting, ledger: db.ledger(viewer, id, year) }
+    LightYear { ledger, is_closed, .. } = db.year(viewer, id, year)
+    ListedWork { id, details, photo_id: photo?.id, is_resting, ledger, is_closed }
   })
 
   Catalogue { year, works, my_kind: viewer.kind(), may_conserve: viewer.may(:conserve) }

@@ -48,7 +48,7 @@ view WorksScreen(edit search: Text = "") at "/" in Shell {
     </div>
     if @found.is_empty() { <p class="empty">"No work matches “{@search}”."</p> }
     <ul class="works">
-      for work in @found { <WorkCard work={work} my_kind={@listed.my_kind}/> }
+      for work in @found { <WorkCard work={work} year={@listed.year} my_kind={@listed.my_kind}/> }
     </ul>
   }
 }
@@ -63,7 +63,7 @@ fn by_title(take listed: List<ListedWork>) -> List<ListedWork> {
   listed
 }
 
-view WorkCard(work: ListedWork, my_kind: Kind?) {
+view WorkCard(work: ListedWork, year: Int, my_kind: Kind?) {
   <li>
     <Picture work_id={work.id} details={work.details} photo_id={work.photo_id}/>
     <div class="words">
@@ -75,7 +75,9 @@ view WorkCard(work: ListedWork, my_kind: Kind?) {
     </div>
     <div class="remaining">
       <LightBar ledger={work.ledger}/>
-      if work.ledger.left_for(my_kind else :custodian) is some(left) {
+      if work.is_closed {
+        <p><strong>"Closed for {year}"</strong></p>
+      } else if work.ledger.left_for(my_kind else :custodian) is some(left) {
         <p><strong>{wording.lux_hours(left)}</strong>" left{whose(my_kind)}"</p>
       } else {
         <p class="muted"><Icon name={icons.sun}/>" No limit on light"</p>
