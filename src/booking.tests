@@ -145,13 +145,33 @@ test "the page shows what a viewing would use, and the longest under dimmer ligh
     expect tab.is_disabled("Reserve")
 
     // The light would last 3 h 15 min at 30 lux, but Osaro comes at 13:00.
-    expect tab.texts(css(".offers strong")) == ["1 h at 100 lux", "2 h at 50 lux", "3 h at 30 lux"]
+    expect tab.texts(css(".offers strong"))
+      == ["Up to 1 h at 100 lux", "Up to 2 h at 50 lux", "Up to 3 h at 30 lux"]
     tab.click("Take 2 h 30 min at 30 lux")
     expect tab.attribute(css(".open .planned"), "style") == "width: 25%;"
     tab.set_network(each(:ok, :lost_reply(1)))
     tab.click("Reserve")
     wait(45s)
     expect scene.ledger().research == 275 * 60 and tab.address().starts_with("/viewings/")
+  })
+}
+
+test "an offer says how long it could be, and shows the light of what it takes" with test_tabs {
+  play(() => {
+    scene = set_scene()
+    _ = scene.rita.send(scene.reserving("2027-03-09", 120, :medium))
+    tab = scene.rita.open_tab("/works/{scene.cloth}/reserve")
+    tab.click("Bright, 200 lux")
+    expect tab.texts(css(".offers strong")).last() == "Up to 3 h 15 min at 30 lux"
+    expect tab.texts(css(".offers small")) == [
+      "Bright lamp, 30 min uses 100 lux-hours",
+      "Medium lamp, 1 h uses 100 lux-hours",
+      "Low lamp, 1 h uses 50 lux-hours",
+      "Dim lamp, 1 h uses 30 lux-hours",
+    ]
+
+    tab.click("Take 1 h at 30 lux")
+    expect tab.texts(css(".amount")) == ["30 lux-hours"]
   })
 }
 
@@ -162,7 +182,8 @@ test "a viewing that's too bright, and runs past closing too, still gets offers"
     tab.type("Length", "8 h")
     tab.click("Medium, 100 lux")
     expect verdict(tab) == "The viewing room closes at 17:00."
-    expect tab.texts(css(".offers strong")) == ["3 h at 100 lux", "6 h at 50 lux", "7 h at 30 lux"]
+    expect tab.texts(css(".offers strong"))
+      == ["Up to 3 h at 100 lux", "Up to 6 h at 50 lux", "Up to 7 h at 30 lux"]
     tab.click("Take 7 h at 30 lux")
     tab.click("Reserve")
     expect scene.ledger().research == 210 * 60
@@ -205,7 +226,7 @@ test "someone who is overtaken for the last light is told, and offered what's le
     _ = ann.send(scene.reserving("2027-03-09", 165, :medium))
     wait(15s)
     expect tab.is_visible("That takes 25 lux-hours more than research has left for 2027.")
-    expect tab.texts(css(".offers strong")) == ["30 min at 50 lux", "45 min at 30 lux"]
+    expect tab.texts(css(".offers strong")) == ["Up to 30 min at 50 lux", "Up to 45 min at 30 lux"]
   })
 }
 

@@ -31,7 +31,7 @@ fn Wish.longest_viewings(self) -> List<Text> {
   for lux in [200, 100, 50, 30].filter(it => it <= @lamp.lux) {
     lengths = List.filled_by(32, i => (i + 1) * 15)
     minutes = lengths.last_where(it => @is_possible(it, lux)) else continue
-    found.push("{wording.length(minutes)} at {lux} lux")
+    found.push("Up to {wording.length(minutes)} at {lux} lux")
   }
 
   found

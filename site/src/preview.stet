@@ -85,8 +85,8 @@ view Offers(limits: Limits, slot: Slot, lamp: Lamp, on.choose: (Lamp, Length)) {
       minutes: Length = min(offer.longest, slot.minutes)
       <li>
         <div>
-          <strong>"{wording.length(offer.longest)} at {offer.lamp.lux} lux"</strong>
-          <small>"{offer.lamp.label} lamp, {lux_hours(offer.longest * offer.lamp.lux)}"</small>
+          <strong>"Up to {wording.length(offer.longest)} at {offer.lamp.lux} lux"</strong>
+          <small>"{offer.lamp.label} lamp, {wording.length(minutes)} uses {lux_hours(minutes * offer.lamp.lux)}"</small>
         </div>
         <button
           type="button"
