@@ -36,21 +36,27 @@ pub fn Allowance.open(self) -> Int { @total - @set_aside }
 
 // One work's light in one year, whether it's been used or only reserved. A work that light doesn't
 // harm has no allowance.
-pub data Ledger { allowance: Allowance?, research: Size = 0, custodians: Size = 0 }
+pub data Ledger {
+  allowance: Allowance?,
+  research: Size = 0,
+  custodians: Size = 0,
+  spells: Size = 0,
+}
 
 // Everyone who has a role may see the whole of it.
 pub Ledger is Json
 
-pub fn Ledger.taken(self) -> Int { @research + @custodians }
+pub fn Ledger.taken(self) -> Int { @research + @custodians + @spells }
 
-// How much more a viewing of this kind may take, or none if there's no limit.
+// How much more a viewing of this kind may take, or none if there's no limit. A spell may take as
+// much as research.
 pub fn Ledger.left_for(self, kind: Kind) -> Int? {
   claim (result is none) == (@allowance is none)
 
   Allowance { total, set_aside } = try @allowance
   match kind {
     :custodian => total * 60 - @taken()
-    :research => total * 60 - @research - max(set_aside * 60, @custodians)
+    :research => total * 60 - @research - @spells - max(set_aside * 60, @custodians)
   }
 }
 
@@ -73,20 +79,20 @@ pub fn Ledger.add(edit self, kind: Kind, light: Int) {
   }
 }
 
-// A year is closed to new reservations while one of its viewings has an open report of an overrun.
+// A year is closed to new reservations while one of its viewings or spells has an open report of an
+// overrun.
 pub data LightYear { key year: Int, ledger: Ledger, is_closed: Bool }
 
 pub fn ledger_in(years: [LightYear], year: Int) -> Ledger? {
   years.first_where(it => it.year == year)?.ledger
 }
 
-// The brief's two limits, in its own terms.
-spec fn is_within(allowance: Allowance, research: Int, custodians: Int) -> Bool {
-  research + custodians <= allowance.total * 60
-    and research <= (allowance.total - allowance.set_aside) * 60
+// The brief's two limits, in its own terms. `open` is the light of research and spells together.
+spec fn is_within(allowance: Allowance, open: Int, custodians: Int) -> Bool {
+  open + custodians <= allowance.total * 60 and open <= (allowance.total - allowance.set_aside) * 60
 }
 
-// A viewing is refused for its light just when it would break one of the limits.
+// A viewing or a spell is refused for its light just when it would break one of the limits.
 pub proof fn fits_just_when_within(ledger: Ledger, light: Int) {
   claim if ledger.allowance is none {
     every kind: Kind { ledger.fits(kind, light) }
@@ -94,19 +100,21 @@ pub proof fn fits_just_when_within(ledger: Ledger, light: Int) {
 
   claim if ledger.allowance is some(allowance) {
     ledger.fits(:research, light)
-      == is_within(allowance, ledger.research + light, ledger.custodians)
+      == is_within(allowance, ledger.research + ledger.spells + light, ledger.custodians)
   }
 
   claim if ledger.allowance is some(allowance)
-      and is_within(allowance, ledger.research, ledger.custodians) {
+      and is_within(allowance, ledger.research + ledger.spells, ledger.custodians) {
     ledger.fits(:custodian, light)
-      == is_within(allowance, ledger.research, ledger.custodians + light)
+      == is_within(allowance, ledger.research + ledger.spells, ledger.custodians + light)
   }
 }
 
-// Whatever researchers are let take, the custodians can still have all the rest of their portion.
+// Whatever research and spells are let take, the custodians can still have all the rest of their
+// portion.
 pub proof fn research_never_shuts_custodians_out(before: Ledger, after: Ledger, light: Size) {
-  require before.fits(:research, light) and after.research == before.research + light
+  require before.fits(:research, light)
+  require after.research + after.spells == before.research + before.spells + light
   require after.allowance == before.allowance and after.custodians == before.custodians
   claim if before.allowance is some(allowance) {
     every wanted: Size {

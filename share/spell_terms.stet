@@ -35,6 +35,9 @@ pub fn Days.count_in(self, year: Int) -> Size {
   to.day_number() - from.day_number() + 1
 }
 
+// All that someone who is reserving needs to know of a spell.
+pub data SpellDays { kind: SpellKind, days: Days }
+
 pub type DailyMinutes = Int where 0 <= it <= 1_440, "Enter a whole number from 0 to 1,440."
 
 // The light that a spell has on each of its days.

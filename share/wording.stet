@@ -1,6 +1,9 @@
 // How amounts are written, on the page and in the server's refusals.
+import time { Date }
+import zone
 import ./hours { Slot }
 import ./light { Allowance, Exposure }
+import ./spell_terms { SpellDays }
 
 // Writes lux-minutes as a number of lux-hours. Two places are enough to show even one lux-minute.
 pub fn figure(lux_minutes: Int) -> Text {
@@ -31,6 +34,10 @@ pub fn clock(minute: Int) -> Text { "{(minute / 60).zero_pad(2)}:{(minute % 60).
 
 expect clock(545) == "09:05"
 
+pub fn day(date: Date) -> Text { zone.format("%-d %B %Y", date.start_of_day()) }
+
+expect day(Date { year: 2027, month: 3, day: 9 }) == "9 March 2027"
+
 pub fn times(slot: Slot) -> Text { "{clock(slot.start)}–{clock(slot.end())}" }
 
 pub fn exposure(amount: Exposure) -> Text { "{length(amount.minutes)} at {amount.lux} lux" }
@@ -41,3 +48,11 @@ pub fn allowance(limit: Allowance?) -> Text {
 }
 
 pub fn closed(year: Int) -> Text { "Closed for {year} while a conservator checks its light" }
+
+pub fn out_for(spell: SpellDays) -> Text {
+  "This work is {spell.kind.state} until {day(spell.days.last)}, so it can't be reserved on this day."
+}
+
+pub fn spell_over(missing: Int, year: Int) -> Text {
+  "That takes {lux_hours(missing)} more than the open portion has left for {year}."
+}

@@ -208,3 +208,11 @@ pub fn State.light_missing(self, _viewer: Viewer, viewing: Viewing, figures: Exp
   left = @ledger_of(viewing.work_id, viewing.slot.day.year).left_for(viewing.kind) else return 0
   max(0, figures.light() - viewing.light() - left)
 }
+
+// ## Spells
+
+// When the work is out for a spell, and for what.
+pub fn State.spell_days(self, _viewer: Viewer, work_id: Str) -> List<SpellDays> {
+  standing = @spells.all_with_key(it => it.work, work_id).values()
+  standing.map(spell => SpellDays { kind: spell.terms.kind, days: spell.terms.days })
+}

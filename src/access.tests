@@ -136,6 +136,7 @@ fn set_up_users(name: Str) -> Customer {
       "/_calls/people/*",
       "/_calls/photos/*",
       "/_calls/samples/load",
+      "/_calls/spell_booking/*",
       "/_calls/works/* except /_calls/works/list /_calls/works/one",
     ],
     refused: [(signed_out, "/_calls/account/me"), (newcomer, not_for_newcomers)],

@@ -3,6 +3,7 @@ import calls
 import server/backend { Now, Tx, User }
 import ../share/hours { LocalTime, Slot }
 import ../share/light { Kind, Lamp, LightYear }
+import ../share/wording
 import ./state { permit, Request, State, Viewer, Viewing }
 
 pub type Remark = state.Remark
@@ -35,6 +36,10 @@ export mutation reserve(
   if kind is :custodian { state.check_still_custodian(user, tx) }
   if slot.obstacle(hours.local(tx.now), db.taken_slots(viewer, work_id)) is some(obstacle) {
     fail calls.invalid(obstacle.message)
+  }
+
+  if db.spell_days(viewer, work_id).first_where(it => it.days.has(slot.day)) is some(spell) {
+    fail calls.invalid(wording.out_for(spell))
   }
 
   id = tx.new_id()

@@ -20,6 +20,12 @@ pub fn State.remove_work(edit self, _viewer: Viewer, id: Str) {
     )
   }
 
+  if @spells.count_by(it => it.ever, id) > 0 {
+    fail calls.invalid(
+      "This work has spells on record, so it can't be removed. You can rest it instead."
+    )
+  }
+
   for key in @ledgers.all().under(id).keys() {
     if @ledgers.get(key)?.taken() == 0 { @ledgers.remove(key) }
   }
@@ -35,15 +41,17 @@ pub fn State.set_allowance(
   allowance: Allowance?,
 ) {
   ledger = Ledger { ..@ledger_of(work_id, year), allowance }
+  and_spells = if ledger.spells > 0 { " and spells" } else { "" }
   if not ledger.fits(:custodian, 0) {
     fail calls.invalid(
-      "Viewings in {year} already take {wording.lux_hours(ledger.taken())}, so the allowance can't be less."
+      "Viewings{and_spells} in {year} already take {wording.lux_hours(ledger.taken())}, so the allowance can't be less."
     )
   }
 
   if not ledger.fits(:research, 0) {
+    verb = if ledger.spells > 0 { "take" } else { "takes" }
     fail calls.invalid(
-      "Research in {year} already takes {wording.lux_hours(ledger.research)}, so that much has to stay outside the custodians' portion."
+      "Research{and_spells} in {year} already {verb} {wording.lux_hours(ledger.research + ledger.spells)}, so that much has to stay outside the custodians' portion."
     )
   }
 
@@ -149,6 +157,36 @@ fn State.draw_light(edit self, viewing: Viewing, amount: Int) {
 
   ledger.add(viewing.kind, amount)
   @ledgers.put((viewing.work_id, year), ledger)
+}
+
+// ## Spells
+
+pub fn State.add_spell(edit self, viewer: Viewer, at: Moment, id: Str, spell: Spell, note: Remark) {
+  @draw_spell_light(spell, year => spell.light_in(year))
+  @spells.insert(id, spell)
+  booked = SpellEntry { at, by_id: viewer.id, event: :booked(spell.terms), reason: "" }
+  @spell_records.insert(id, SpellRecord { note, history: [booked] })
+}
+
+// Takes light from each of the spell's years, which are at most two. Even a dark spell gives them
+// rows, so that a later correction is held to the allowances that they had.
+fn State.draw_spell_light(edit self, spell: Spell, amount_in: fn(Int) -> Int) {
+  (first, last) = (spell.terms.days.first.year, spell.terms.days.last.year)
+  @draw_open_light(spell.work_id, first, amount_in(first))
+  if last != first { @draw_open_light(spell.work_id, last, amount_in(last)) }
+}
+
+// A negative amount gives light back.
+fn State.draw_open_light(edit self, work_id: Str, year: Int, amount: Int) {
+  claim succeeds == (old @ledger_of(work_id, year)).fits(:research, amount)
+
+  var ledger = @ledger_of(work_id, year)
+  if ledger.left_for(:research) is some(left) and amount > left {
+    fail calls.invalid(wording.spell_over(amount - left, year))
+  }
+
+  ledger.spells += amount
+  @ledgers.put((work_id, year), ledger)
 }
 
 // ## For the proofs

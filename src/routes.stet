@@ -12,6 +12,7 @@ import ./people
 import ./photos
 import ./reset
 import ./samples
+import ./spell_booking
 import ./state { database }
 import ./viewings
 import ./works
@@ -33,6 +34,7 @@ pub fn add(edit router: backend.Router) {
   photos.add_routes(edit router)
   reset.add_routes(edit router)
   samples.add_routes(edit router)
+  spell_booking.add_routes(edit router)
   viewings.add_routes(edit router)
   works.add_routes(edit router)
   router.stream("GET /photos/:id", photos.send)

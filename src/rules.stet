@@ -10,7 +10,17 @@ pub State is saved_state.Stored {
 
   fn rules(before: State, after: State, edit tx: saved_state.Tx) {
     // A new table won't compile until it's listed here.
-    State { names, works, ledgers: _, viewings, requests, reports: _ } = after
+    State {
+      names,
+      works,
+      ledgers: _,
+      viewings,
+      requests,
+      reports: _,
+      spells: _,
+      spell_records: _,
+    } = after
+
     is_conservator = tx.role >= Role.conservator.rank()
 
     only_own_name = names.all_changes(before.names, (id, _, _) => id == tx.user_id)

@@ -2,10 +2,11 @@
 // after 10:00 in Benin City.
 import calls { Edit, ExportCall, Seen }
 import time { Date }
-import server/scenarios { TestClient }
+import server/scenarios { kill, start, TestClient, wait }
 import ../share/catalogue { Details }
 import ../share/hours { Slot }
 import ../share/light { Allowance, Exposure, Lamp, Ledger }
+import ../share/spell_terms { Daily, Days, SpellKind, Terms }
 import ./account { signed_in }
 import ./people { invited }
 import ./viewings { OpenViewing }
@@ -13,6 +14,7 @@ import ./works { NewWork, ShownWork }
 import ./amending
 import ./booking
 import ./overruns
+import ./spell_booking
 
 pub const cloth_details = Details { title: "Court cloth", number: "BC-1" }
 
@@ -54,8 +56,10 @@ pub fn Scene.allowing(
   Server.works.set_allowance(@cloth, year, Seen.of(@work().later), is_onward, change)
 }
 
+pub fn date(day: Str) -> Date { Date.parse(day) else panic("that isn't a date") }
+
 pub fn slot_at(day: Str, hour: Int, minutes: Int) -> Slot {
-  Slot { day: Date.parse(day) else panic("that isn't a date"), start: hour * 60, minutes }
+  Slot { day: date(day), start: hour * 60, minutes }
 }
 
 // The call that reserves the cloth from 11:00.
@@ -92,4 +96,38 @@ pub fn Scene.correcting(self, id: Str, minutes: Int, lux: Int) -> ExportCall<Exp
 
 pub fn Scene.withdrawing(self, id: Str, reason: Str = "The meter was wrong") -> ExportCall<()> {
   Server.overruns.withdraw(id, Seen.of(@opened(id).report), reason)
+}
+
+// ## Spells
+
+// Makes the cloth a banner that has 6,000 lux-hours a year, with 2,000 set aside.
+pub fn banner_scene() -> Scene {
+  scene = set_scene()
+  allowance = Allowance { total: 6_000, set_aside: 2_000 }
+  _ = scene.conservator.send(scene.allowing(allowance, is_onward: true))
+  scene
+}
+
+pub fn spell(first: Str, last: Str, minutes: Int, lux: Int, kind: SpellKind = :display) -> Terms {
+  Terms { kind, days: Days { first: date(first), last: date(last) }, daily: Daily { minutes, lux } }
+}
+
+pub fn display(lux: Int = 50) -> Terms { spell("2027-03-10", "2027-03-19", 480, lux) }
+
+pub fn dark(first: Str, last: Str) -> Terms { spell(first, last, 0, 1, :treatment) }
+
+pub fn Scene.booking(self, terms: Terms, note: Str = "") -> ExportCall<Text> {
+  Server.spell_booking.book(@cloth, terms, note)
+}
+
+pub fn Scene.book(self, terms: Terms, note: Str = "") -> Text {
+  @conservator.send(@booking(terms, note))
+}
+
+// Skips to the same time of day on a later one, with a restart. The sessions may have ended by then.
+pub fn Scene.skip_to(edit self, day: Str) {
+  kill()
+  wait(24h * time.days_between(hours.local(Clock.now()).day, date(day)))
+  start([])
+  (@conservator, @rita, @osaro) = (signed_in("admin"), signed_in("rita"), signed_in("osaro"))
 }

@@ -1,5 +1,6 @@
-// What the server saves. The tables of works and viewings are private to this module, whose other
-// parts say who may see them, how they change, and which rules every change has to keep.
+// What the server saves. The tables of works, viewings and spells are private to this module,
+// whose other parts say who may see them, how they change, and which rules every change has to
+// keep.
 part access
 part allowances
 part changes
@@ -20,6 +21,7 @@ import server/store
 import ../share/catalogue { Details }
 import ../share/hours { LocalTime, Slot }
 import ../share/light { Allowance, Exposure, Kind, Ledger, LightYear, Lux }
+import ../share/spell_terms { Daily, Days, SpellDays, Terms }
 import ../share/wording
 import ./account
 import ./amending
@@ -122,6 +124,33 @@ pub RequestIndexes is store.Indexes<Text, Private<Request>> {
 // What a conservator has reported that a viewing really used. It isn't counted.
 pub data Overrun { figures: Exposure }
 
+// When a work is out for something other than a viewing. Nothing here says who booked it, or why.
+pub data Spell { work_id: Text, terms: Terms, is_cancelled: Bool = false }
+  where terms.days.last.year <= terms.days.first.year + 1
+
+// What it counts for in that year's ledger.
+pub fn Spell.light_in(self, year: Int) -> Int {
+  if @is_cancelled { 0 } else { @terms.light_in(year) }
+}
+
+// `ever` and `work` are both by work, but only `ever` has the cancelled spells.
+pub data SpellIndexes { ever: store.Index<Text>, work: store.Index<Text> }
+
+pub SpellIndexes is store.Indexes<Text, Spell> {
+  fn add_keys(edit self, _id: Text, spell: Spell) {
+    @ever.add(spell.work_id)
+    if spell.is_cancelled { return }
+    @work.add(spell.work_id)
+  }
+}
+
+pub type SpellEvent = | booked(Terms)
+
+pub data SpellEntry { at: Moment, by_id: Text, event: SpellEvent, reason: Remark }
+
+// The part of a spell that researchers may not see.
+pub data SpellRecord { note: Remark, history: List<SpellEntry> }
+
 pub type State {
   // By user id. Show these to others, and not email addresses.
   pub names: store.Table<Text, UserName> = store.Table(),
@@ -137,11 +166,15 @@ pub type State {
 
   // The open reports, by the viewing's id.
   reports: store.Table<Text, Overrun> = store.Table(),
+
+  // These are by the spell's id.
+  spells: store.Table<Text, Spell, store.InMemory, SpellIndexes> = store.Table(),
+  spell_records: store.Table<Text, SpellRecord> = store.Table(),
 }
 
 pub State is store.Tables
 
-// A year has no row until its light is drawn on, or its allowance is set.
+// A year has no row until it has a viewing or a spell, or its allowance is set.
 fn State.ledger_of(self, work_id: Str, year: Int) -> Ledger {
   @ledgers.get((work_id, year)) else Ledger { allowance: @works.get(work_id)?.allowance }
 }

@@ -1,0 +1,202 @@
+import calls { Seen }
+import server/scenarios { kill, start, wait }
+import ../share/light { Allowance, Ledger }
+import ./main { play }
+import ./scene { banner_scene, dark, display, Scene, slot_at, spell }
+import ./amending
+import ./booking
+import ./works
+
+with scenarios
+
+const on_display =
+  "This work is on display until 19 March 2027, so it can't be reserved on this day."
+
+test "a display takes its light at once, and its days from everyone" {
+  play(() => {
+    scene = banner_scene()
+    _ = scene.book(display())
+    if each(false, true) {
+      kill()
+      start([])
+    }
+
+    ledger = scene.ledger()
+    expect ledger.spells == 4_000 * 60 and ledger.research == 0
+    expect ledger.open_left() == 0 and ledger.set_aside_left() == 2_000 * 60
+    expect scene.rita.send(scene.reserving("2027-03-20", 15, :dim)) fails e
+      and e.message == "That takes 7.5 lux-hours more than research has left for 2027."
+    for day in ["2027-03-10", "2027-03-19"] {
+      expect scene.osaro.send(scene.reserving(day, 60, :low)) fails e and e.message == on_display
+    }
+
+    for day in ["2027-03-09", "2027-03-20"] { _ = scene.osaro.send(scene.reserving(day, 60, :low)) }
+  })
+}
+
+test "a change of allowance has to leave room for spells" {
+  play(() => {
+    scene = banner_scene()
+    _ = scene.book(display())
+    expect scene.conservator.send(scene.allowing(Allowance {
+      total: 5_999,
+      set_aside: 2_000,
+    })) fails e
+      and e.message.starts_with("Research and spells in 2027 already take 4,000 lux-hours")
+    expect scene.conservator.send(scene.allowing(Allowance { total: 3_999, set_aside: 0 })) fails e
+      and e.message.starts_with("Viewings and spells in 2027 already take 4,000 lux-hours")
+    _ = scene.conservator.send(scene.allowing(Allowance { total: 4_000, set_aside: 0 }))
+  })
+}
+
+test "a spell has only what the custodians have left of the open portion" {
+  play(() => {
+    scene = banner_scene()
+    _ = scene.osaro.send(
+      Server.booking.reserve(scene.cloth, slot_at("2027-03-02", 9, 480), :bright, "")
+    )
+    _ = scene.osaro.send(scene.reserving("2027-03-03", 240, :bright))
+    expect scene.book(display()) fails e
+      and e.message == "That takes 400 lux-hours more than the open portion has left for 2027."
+    _ = scene.book(display(45))
+    expect scene.ledger().taken() == 6_000 * 60
+  })
+}
+
+test "a spell over New Year has to fit both years" {
+  play(() => {
+    scene = banner_scene()
+    _ = scene.rita.send(
+      Server.booking.reserve(scene.cloth, slot_at("2028-02-01", 9, 480), :bright, "")
+    )
+    before = scene.work().years
+    expect scene.book(spell("2027-12-29", "2028-01-07", 480, 50)) fails e
+      and e.message == "That takes 400 lux-hours more than the open portion has left for 2028."
+    expect scene.work().years == before
+
+    _ = scene.book(spell("2027-12-29", "2028-01-07", 480, 42))
+    expect scene.ledger(2027).spells == 1_008 * 60 and scene.ledger(2028).spells == 2_352 * 60
+  })
+}
+
+test "only a conservator books a spell, between today and the end of next year" {
+  play(() => {
+    scene = banner_scene()
+    for other in [scene.rita, scene.osaro] {
+      expect other.send(scene.booking(display())) fails e and e.kind is :forbidden
+    }
+
+    expect scene.book(dark("2027-02-28", "2027-03-02")) fails e
+      and e.message == "That first day has already passed in Benin City."
+    expect scene.book(dark("2027-03-01", each("2029-01-01", "9999-12-31"))) fails e
+      and e.message == "Spells can be booked up to the end of next year."
+    _ = scene.book(dark("2027-03-01", "2028-12-31"))
+  })
+}
+
+test "today is Benin City's, which begins an hour before UTC's" {
+  play(() => {
+    scene = banner_scene()
+    wait(13h + 58m)
+    _ = scene.book(dark("2027-03-01", "2027-03-01"))
+    wait(2m)
+    expect scene.book(dark("2027-03-01", "2027-03-02")) fails e
+      and e.message.contains("has already passed")
+    _ = scene.book(dark("2027-03-02", "2027-03-02"))
+  })
+}
+
+// The page's types can't hold these, but anyone can post them.
+test "days that are out of order and figures that are out of range are refused" {
+  play(() => {
+    scene = banner_scene()
+    (last, minutes, lux, note, status) = each(
+      ("2027-03-10", 0, 100_000, 500, 200),
+      ("2027-03-10", 1_440, 1, 0, 200),
+      ("2027-03-09", 0, 1, 0, 400),
+      ("2027-03-10", 1_441, 1, 0, 400),
+      ("2027-03-10", -1, 1, 0, 400),
+      ("2027-03-10", 0, 0, 0, 400),
+      ("2027-03-10", 0, 100_001, 0, 400),
+      ("2027-03-10", 0, 1, 501, 400),
+    )
+
+    days = "\{\"first\":\"2027-03-10\",\"last\":\"{last}\"}"
+    terms =
+      "\{\"kind\":\"display\",\"days\":{days},\"daily\":\{\"minutes\":{minutes},\"lux\":{lux}}}"
+    body = "\{\"work_id\":\"{scene.cloth}\",\"terms\":{terms},\"note\":\"{"x".repeat(note)}\"}"
+    expect scene.conservator.post("/_calls/spell_booking/book", body).status() == status
+  })
+}
+
+test "a spell can't share a day with another of the same work" {
+  play(() => {
+    scene = banner_scene()
+    _ = scene.book(display())
+    for (first, last) in [("19", "21"), ("08", "10"), ("12", "12"), ("09", "20")] {
+      expect scene.book(dark("2027-03-{first}", "2027-03-{last}")) fails e
+        and e.message == "This work is already on display from 10 March 2027 to 19 March 2027."
+    }
+
+    _ = scene.book(dark("2027-03-20", "2027-03-21"))
+    _ = scene.book(dark("2027-03-08", "2027-03-09"))
+    _ = Scene { ..scene, cloth: scene.add_plaque() }.book(display())
+  })
+}
+
+test "even a dark spell can't share a day with a custodian's viewing, unless that's cancelled" {
+  play(() => {
+    scene = banner_scene()
+    id = scene.osaro.send(scene.reserving("2027-03-12", 120, :medium))
+    expect scene.book(each(display(), dark("2027-03-12", "2027-03-12"))) fails e
+      and e.message == "A custodian has a viewing on 12 March 2027, which a spell can't displace."
+    expect scene.opened(id).viewing.stage is :reserved
+
+    scene.osaro.send(Server.amending.cancel(id, ""))
+    _ = scene.book(display())
+  })
+}
+
+test "a spell can't share a day with a viewing that has begun, or has finished" {
+  play(() => {
+    scene = banner_scene()
+    _ = scene.rita.send(scene.reserving("2027-03-01", 60, :low))
+    wait(each(1h, 3h))
+    expect scene.book(dark("2027-03-01", "2027-03-02")) fails e
+      and e.message == "A viewing on 1 March 2027 has already begun."
+  })
+}
+
+test "a resting work takes only dark spells" {
+  play(() => {
+    scene = banner_scene()
+    scene.conservator.send(Server.works.set_resting(scene.cloth, true))
+    expect scene.book(display()) fails e
+      and e.message == "This work is resting, so it takes only dark spells."
+    _ = scene.book(dark("2027-03-10", "2027-03-19"))
+  })
+}
+
+test "a year that a viewing's report has closed takes only dark spells" {
+  play(() => {
+    scene = banner_scene()
+    id = scene.rita.send(scene.reserving("2027-03-01", 60, :low))
+    wait(3h)
+    _ = scene.conservator.send(scene.reporting(id, 60, 5_000))
+    expect scene.book(spell("2027-12-31", "2028-01-02", 1, 1)) fails e
+      and e.message.starts_with("Closed for 2027")
+    _ = scene.book(dark("2027-12-31", "2028-01-02"))
+    _ = scene.book(spell("2028-01-03", "2028-01-04", 60, 50))
+  })
+}
+
+test "a work with no allowance takes any spell, which is counted and keeps it listed" {
+  play(() => {
+    banner = banner_scene()
+    plaque = Scene { ..banner, cloth: banner.add_plaque() }
+    _ = plaque.book(spell("2027-03-10", "2027-03-19", 1_440, 300))
+    expect plaque.ledger() == Ledger { allowance: none, spells: 72_000 * 60 }
+    expect plaque.conservator.send(Server.works.remove(Seen.of(plaque.work()))) fails e
+      and e.message.starts_with("This work has spells on record")
+  })
+}
