@@ -87,6 +87,15 @@ pub fn State.viewings_of(self, _viewer: Viewer, work_id: Str) -> List<(Text, Vie
   @viewings.all_with_key(it => it.work, work_id).to_list()
 }
 
+pub fn State.viewings_during(
+  self,
+  viewer: Viewer,
+  work_id: Str,
+  days: Days,
+) -> List<(Text, Viewing)> {
+  @viewings_of(viewer, work_id).filter(row => days.has(row.1.slot.day))
+}
+
 // Both days are included. Researchers aren't given cancelled viewings.
 pub fn State.viewings_between(
   self,
@@ -215,4 +224,17 @@ pub fn State.light_missing(self, _viewer: Viewer, viewing: Viewing, figures: Exp
 pub fn State.spell_days(self, _viewer: Viewer, work_id: Str) -> List<SpellDays> {
   standing = @spells.all_with_key(it => it.work, work_id).values()
   standing.map(spell => SpellDays { kind: spell.terms.kind, days: spell.terms.days })
+}
+
+// `freed` is light that the year counts now, and that the spell would take over.
+pub fn State.spell_year(
+  self,
+  _viewer: Viewer,
+  work_id: Str,
+  days: Days,
+  year: Int,
+  freed: Int,
+) -> SpellYear {
+  available = @ledger_of(work_id, year).left_for(:research).map(left => left + freed)
+  SpellYear { year, day_count: days.count_in(year), available }
 }

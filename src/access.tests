@@ -9,12 +9,13 @@ import ./main { play }
 import ./people { invited }
 import ./photos { uploading }
 import ./roles { Role }
-import ./scene { cloth_allowance, set_scene, slot_at }
+import ./scene { cloth_allowance, display, set_scene, slot_at }
 import ./works { NewWork }
 import ./amending
 import ./booking
 import ./overruns
 import ./samples
+import ./spell_booking
 
 // This finds each export by itself, and fails if one researcher can see or change what's another's,
 // or if anyone can use what's only for a conservator.
@@ -102,6 +103,8 @@ fn try_conservators_calls(outsider: TestClient, work_id: Str, viewing_id: Str = 
   expect outsider.send(Server.amending.correct(viewing_id, Seen.of(none), change, "No")) fails e
     and e.kind is :forbidden
   expect outsider.send(Server.overruns.withdraw(viewing_id, Seen.of(none), "No")) fails e
+    and e.kind is :forbidden
+  expect outsider.send(Server.spell_booking.book(work_id, display(), Seen.of([]), "")) fails e
     and e.kind is :forbidden
   expect outsider.send(uploading(work_id)) fails e and e.kind is :forbidden
   expect outsider.send(Server.samples.load()) fails e and e.kind is :forbidden

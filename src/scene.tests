@@ -116,15 +116,22 @@ pub fn display(lux: Int = 50) -> Terms { spell("2027-03-10", "2027-03-19", 480, 
 
 pub fn dark(first: Str, last: Str) -> Terms { spell(first, last, 0, 1, :treatment) }
 
+pub fn Scene.preview(self, terms: Terms) -> spell_booking.Preview {
+  @conservator.send(Server.spell_booking.preview(@cloth, terms))
+}
+
+// The call that books a spell, once the conservator has agreed to what it cancels.
 pub fn Scene.booking(self, terms: Terms, note: Str = "") -> ExportCall<Text> {
-  Server.spell_booking.book(@cloth, terms, note)
+  agreed = Seen.of(@preview(terms).displaced.map(it => it.id).sorted())
+  Server.spell_booking.book(@cloth, terms, agreed, note)
 }
 
 pub fn Scene.book(self, terms: Terms, note: Str = "") -> Text {
   @conservator.send(@booking(terms, note))
 }
 
-// Skips to the same time of day on a later one, with a restart. The sessions may have ended by then.
+// Skips to the same time of day on a later one, with a restart. The sessions may have ended by
+// then.
 pub fn Scene.skip_to(edit self, day: Str) {
   kill()
   wait(24h * time.days_between(hours.local(Clock.now()).day, date(day)))

@@ -1,28 +1,62 @@
 // Booking a spell of display, photography or treatment.
-import calls
-import server/backend { Tx, User }
+import calls { Seen }
+import server/backend { Now, Tx, User }
 import ../share/hours { LocalTime }
-import ../share/light { Kind }
-import ../share/spell_terms { Days, Terms }
+import ../share/spell_terms { Days, SpellYear, Terms }
 import ../share/wording
+import ./notices
 import ./state { permit, Spell, State, Viewer }
+import ./viewings { ShownViewing }
 
 pub type Remark = state.Remark
 
+// What booking a spell would do. `displaced` has the research viewings that it would cancel, whose
+// light is in what each year has available. `refusal` leaves light aside.
+pub data Preview { years: List<SpellYear>, displaced: List<ShownViewing>, refusal: Text? }
+
+export query preview(user: User, now: Now, db: State, work_id: Text, terms: Terms) -> Preview {
+  (viewer, local) = (permit(user, :conserve), hours.local(now))
+  if refusal_of_days(terms.days, local) is some(refusal) {
+    return Preview { years: [], displaced: [], refusal }
+  }
+
+  refusal = obstacle(db, viewer, local, work_id, terms)
+  rows = db.viewings_during(viewer, work_id, terms.days)
+  displaced = if refusal is none { viewings.in_order(db, viewer, now, rows) } else { [] }
+  years = terms.days.years().map(year => {
+    freed = displaced.sum(it => if it.slot.day.year == year { it.exposure.light() } else { 0 })
+    db.spell_year(viewer, work_id, terms.days, year, freed)
+  })
+
+  Preview { years, displaced, refusal }
+}
+
+// `agreed` has the sorted ids of the viewings that the conservator was told that this cancels.
 export mutation book(
   user: User,
   edit db: State,
   edit tx: Tx,
   work_id: Text,
   terms: Terms,
+  agreed: Seen<List<Text>>,
   note: Remark,
 ) -> Text {
   (viewer, local) = (permit(user, :conserve), hours.local(tx.now))
   if refusal_of_days(terms.days, local) is some(refusal) { fail calls.invalid(refusal) }
   if obstacle(db, viewer, local, work_id, terms) is some(refusal) { fail calls.invalid(refusal) }
 
+  displaced = db.viewings_during(viewer, work_id, terms.days).map(row => row.0)
+  agreed.check_unchanged(displaced, "The viewings on those days have just changed. Look again.")
+  db.cancel_all(viewer, tx.now, displaced, "Needed by a conservator")
   id = tx.new_id()
   db.add_spell(viewer, tx.now, id, Spell { work_id, terms }, note)
+  for viewing_id in displaced {
+    (viewing, _) = db.open_viewing(viewer, viewing_id)
+    (holder_id, _) = db.request(viewer, viewing_id) else panic("it has just been opened")
+    title = db.title_of(viewer, viewing)
+    notices.tell_of_cancelling(edit tx, holder_id, viewing_id, title, viewing.slot)
+  }
+
   id
 }
 
@@ -51,9 +85,8 @@ fn obstacle(db: State, viewer: Viewer, now: LocalTime, work_id: Str, terms: Term
     return "This work is already {other.kind.state} from {wording.day(other.days.first)} to {wording.day(other.days.last)}."
   }
 
-  for (_, viewing) in db.viewings_of(viewer, work_id) {
+  for (_, viewing) in db.viewings_during(viewer, work_id, days) {
     slot = viewing.slot
-    if not days.has(slot.day) { continue }
     if viewing.kind is :custodian {
       return "A custodian has a viewing on {wording.day(slot.day)}, which a spell can't displace."
     }
@@ -61,8 +94,6 @@ fn obstacle(db: State, viewer: Viewer, now: LocalTime, work_id: Str, terms: Term
     if slot.has_begun(now) {
       return "A viewing on {wording.day(slot.day)} has already begun."
     }
-
-    return "A researcher has a viewing on {wording.day(slot.day)}."
   }
 
   none

@@ -1,7 +1,9 @@
 import calls { Seen }
-import server/scenarios { kill, start, wait }
+import tasks
+import server/scenarios { checkpoint, kill, start, wait }
 import ../share/light { Allowance, Ledger }
 import ./main { play }
+import ./people { invited }
 import ./scene { banner_scene, dark, display, Scene, slot_at, spell }
 import ./amending
 import ./booking
@@ -124,7 +126,7 @@ test "days that are out of order and figures that are out of range are refused" 
     days = "\{\"first\":\"2027-03-10\",\"last\":\"{last}\"}"
     terms =
       "\{\"kind\":\"display\",\"days\":{days},\"daily\":\{\"minutes\":{minutes},\"lux\":{lux}}}"
-    body = "\{\"work_id\":\"{scene.cloth}\",\"terms\":{terms},\"note\":\"{"x".repeat(note)}\"}"
+    body = "\{\"work_id\":\"{scene.cloth}\",\"terms\":{terms},\"agreed\":[],\"note\":\"{"x".repeat(note)}\"}"
     expect scene.conservator.post("/_calls/spell_booking/book", body).status() == status
   })
 }
@@ -198,5 +200,101 @@ test "a work with no allowance takes any spell, which is counted and keeps it li
     expect plaque.ledger() == Ledger { allowance: none, spells: 72_000 * 60 }
     expect plaque.conservator.send(Server.works.remove(Seen.of(plaque.work()))) fails e
       and e.message.starts_with("This work has spells on record")
+  })
+}
+
+// ## Research viewings on its days
+
+test "a spell cancels the research viewings on its days, uses their light, and mails each holder" {
+  play(() => {
+    (scene, (ann, _)) = (banner_scene(), invited("ann"))
+    ids = [
+      scene.rita.send(scene.reserving("2027-03-19", 120, :medium)),
+      ann.send(scene.reserving("2027-03-10", 60, :low)),
+    ]
+
+    expect scene.preview(display()).displaced.map(it => it.id) == [ids[1], ids[0]]
+    since = checkpoint()
+    expect scene.book(display(51)) fails e
+      and e.message == "That takes 80 lux-hours more than the open portion has left for 2027."
+    expect ids.all(id => scene.opened(id).viewing.stage is :reserved)
+
+    _ = scene.book(display())
+    expect scene.ledger().research == 0 and scene.ledger().spells == 4_000 * 60
+    wait(30s)
+    for name in ["rita", "ann"] {
+      expect since.outgoing_calls("MAIL {name}@example.com").size == 1
+    }
+
+    for id in ids {
+      expect scene.opened(id).history is [only]
+        and (only.by, only.event, only.reason)
+          == ("Conservator", :cancelled, "Needed by a conservator")
+    }
+  })
+}
+
+test "a spell leaves alone other days, other works, and what its viewings free in another year" {
+  play(() => {
+    scene = banner_scene()
+    plaque = Scene { ..scene, cloth: scene.add_plaque() }
+    kept = [
+      scene.rita.send(scene.reserving("2027-12-30", 60, :low)),
+      scene.rita.send(scene.reserving("2028-01-02", 60, :medium)),
+      scene.rita.send(plaque.reserving("2028-01-01", 60, :low)),
+    ]
+
+    _ = scene.rita.send(scene.reserving("2028-01-01", 60, :bright))
+    terms = spell("2027-12-31", "2028-01-01", 60, 3_900)
+    expect scene.preview(terms).years.map(it => it.available) == [3_950 * 60, 3_900 * 60]
+    _ = scene.book(terms)
+    expect kept.all(id => scene.opened(id).viewing.stage is :reserved)
+  })
+}
+
+test "a booking is refused if the viewings that it would cancel have changed" {
+  play(() => {
+    (scene, (ann, _)) = (banner_scene(), invited("ann"))
+    id = scene.rita.send(scene.reserving("2027-03-12", 120, :medium))
+    booking = scene.booking(display())
+    (is_added, is_cancelled) = each((true, false), (false, true), (true, true))
+    if is_added { _ = ann.send(scene.reserving("2027-03-13", 60, :low)) }
+    if is_cancelled { scene.rita.send(Server.amending.cancel(id, "")) }
+
+    before = scene.ledger()
+    expect scene.conservator.send(booking) fails e and e.code == "changed_elsewhere"
+    expect scene.ledger() == before
+  })
+}
+
+test "of two spells and two viewings that race for a day, never both kinds are saved" {
+  play(() => {
+    (scene, first) = (banner_scene(), each(0..4))
+    booking = scene.booking(display(25))
+    simulate(only: [], () => {
+      replies = tasks.map_index(4, i => match (first + i) % 4 {
+        0 => scene.rita.post_call(scene.reserving("2027-03-12", 60, :low))
+        1 => scene.osaro.post_call(scene.reserving("2027-03-13", 60, :low))
+        else => scene.conservator.post_call(booking)
+      })
+
+      (ledger, saved) = (scene.ledger(), replies.count(reply => reply.status() == 200))
+      expect [(1, 0, 0, 2_000 * 60), (2, 50 * 60, 50 * 60, 0)].has(
+        (saved, ledger.research, ledger.custodians, ledger.spells)
+      )
+    })
+  })
+}
+
+test "a spell and its cancelling are saved together and once, through a crash or a failing disk" {
+  play(() => {
+    scene = banner_scene()
+    id = scene.rita.send(scene.reserving("2027-03-12", 120, :medium))
+    (same_call, booking) =
+      (scene.conservator.with_header("idempotency-key", "k"), scene.booking(display()))
+    _ = simulate(() => same_call.post_call(booking))
+    expect (scene.ledger().research, scene.ledger().spells) is (12_000, 0) | (0, 240_000)
+    _ = same_call.send(booking)
+    expect scene.ledger().taken() == 4_000 * 60 and scene.opened(id).history.size == 1
   })
 }

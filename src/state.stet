@@ -21,7 +21,7 @@ import server/store
 import ../share/catalogue { Details }
 import ../share/hours { LocalTime, Slot }
 import ../share/light { Allowance, Exposure, Kind, Ledger, LightYear, Lux }
-import ../share/spell_terms { Daily, Days, SpellDays, Terms }
+import ../share/spell_terms { Daily, Days, SpellDays, SpellYear, Terms }
 import ../share/wording
 import ./account
 import ./amending

@@ -56,7 +56,12 @@ fn shown(db: State, viewer: Viewer, now: LocalTime, id: Str, viewing: Viewing) -
   }
 }
 
-fn in_order(db: State, viewer: Viewer, now: Moment, rows: [(Text, Viewing)]) -> List<ShownViewing> {
+pub fn in_order(
+  db: State,
+  viewer: Viewer,
+  now: Moment,
+  rows: [(Text, Viewing)],
+) -> List<ShownViewing> {
   local = hours.local(now)
   rows
     .sorted_by(row => (row.1.slot.day.day_number(), row.1.slot.start))

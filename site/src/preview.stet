@@ -86,7 +86,9 @@ view Offers(limits: Limits, slot: Slot, lamp: Lamp, on.choose: (Lamp, Length)) {
       <li>
         <div>
           <strong>"Up to {wording.length(offer.longest)} at {offer.lamp.lux} lux"</strong>
-          <small>"{offer.lamp.label} lamp, {wording.length(minutes)} uses {lux_hours(minutes * offer.lamp.lux)}"</small>
+          <small>
+            "{offer.lamp.label} lamp, {wording.length(minutes)} uses {lux_hours(minutes * offer.lamp.lux)}"
+          </small>
         </div>
         <button
           type="button"

@@ -48,7 +48,9 @@ view WorksScreen(edit search: Text = "") at "/" in Shell {
     </div>
     if @found.is_empty() { <p class="empty">"No work matches “{@search}”."</p> }
     <ul class="works">
-      for work in @found { <WorkCard work={work} year={@listed.year} my_kind={@listed.my_kind}/> }
+      for work in @found {
+        <WorkCard work={work} year={@listed.year} my_kind={@listed.my_kind}/>
+      }
     </ul>
   }
 }
