@@ -34,8 +34,10 @@ pub State is saved_state.Stored {
     )
     proved require kept_works
 
-    kept_viewed_works =
-      tx.keeps_rule("a work that has viewings isn't removed", keeps_viewed_works(before, after))
+    kept_viewed_works = tx.keeps_rule(
+      "a work that has viewings or spells isn't removed",
+      keeps_viewed_works(before, after),
+    )
     proved require kept_viewed_works
 
     kept_allowances = tx.keeps_rule(
@@ -162,11 +164,37 @@ pub State is saved_state.Stored {
     )
     proved require kept_history
 
-    // The other rules find a work's viewings by the same indexes as the code does, and would miss
-    // one that an index left out. These two go by the rows themselves.
+    kept_spells = tx.keeps_rule(
+      "only a conservator books or changes a spell",
+      is_conservator or same_spells(before, after),
+    )
+    proved require kept_spells
+
+    kept_spell_days = tx.keeps_rule(
+      "a new spell is of a listed work, between today and the end of next year",
+      all_new_spells(before, after, it => is_bookable(after, it, tx.now)),
+    )
+    proved require kept_spell_days
+
+    kept_dark = tx.keeps_rule(
+      "a resting work or a closed year takes only dark spells",
+      all_new_spells(before, after, it => it.terms.daily.minutes == 0 or may_be_lit(before, it)),
+    )
+    proved require kept_dark
+
+    kept_undisplaced = tx.keeps_rule(
+      "a spell displaces nothing but its work's research viewings on its days",
+      all_new_spells(before, after, it => displaces_only_research(before, after, it)),
+    )
+    proved require kept_undisplaced
+
+    // The other rules find a work's viewings and spells by the same indexes as the code does, and
+    // would miss one that an index left out. These go by the rows themselves.
     if not tx.skips_proof {
       proved require if before.has_no_clash() { after.has_no_clash() }
       proved require if before.has_viewed_works() { after.has_viewed_works() }
+      proved require if before.has_spells_apart() { after.has_spells_apart() }
+      proved require if before.has_spells_works() { after.has_spells_works() }
     }
   }
 
@@ -177,27 +205,41 @@ pub State is saved_state.Stored {
     proved require kept_allowance
 
     kept_portion = checks.keeps_rule(
-      "research never draws on the custodians' portion",
+      "research and spells never draw on the custodians' portion",
       within_open_portion(before, after),
     )
     proved require kept_portion
 
-    // The two limits above are on the ledgers, so this ties those to the viewings.
+    // The two limits above are on the ledgers, so these tie those to the viewings and spells.
     kept_totals = checks.keeps_rule(
       "a year's light is the sum of its viewings'",
       light_adds_up(before, after, :research) and light_adds_up(before, after, :custodian),
     )
     proved require kept_totals
 
+    kept_spell_totals = checks.keeps_rule(
+      "a year's light for spells is the sum of their days' in it",
+      spell_light_adds_up(before, after),
+    )
+    proved require kept_spell_totals
+
     kept_apart =
       checks.keeps_rule("a work is never reserved twice at once", are_apart(before, after))
     proved require kept_apart
+
+    kept_spells_apart = checks.keeps_rule(
+      "a spell never shares a day with its work's viewings or other spells",
+      spells_are_apart(before, after),
+    )
+    proved require kept_spells_apart
   }
 }
 
 fn keeps_viewed_works(before: State, after: State) -> Bool {
   after.works.all_changes(before.works, (id, _, made) => {
-    made is not none or after.viewings.count_by(it => it.ever, id) == 0
+    made is not none
+      or (after.viewings.count_by(it => it.ever, id) == 0
+        and after.spells.count_by(it => it.ever, id) == 0)
   })
 }
 
@@ -344,17 +386,17 @@ fn within_allowance(before: State, after: State) -> Bool {
   after.ledgers.all_changes(before.ledgers, (_, _, made) => {
     ledger = made else return true
     allowance = ledger.allowance else return true
-    ledger.research + ledger.custodians <= allowance.total * 60
+    ledger.research + ledger.spells + ledger.custodians <= allowance.total * 60
   })
 }
 
 fn within_open_portion(before: State, after: State) -> Bool {
   after.ledgers.all_new_values(
     before.ledgers,
-    ledger => (ledger.research, ledger.allowance),
-    ((research, limit)) => {
+    ledger => (ledger.research, ledger.spells, ledger.allowance),
+    ((research, spells, limit)) => {
       allowance = limit else return true
-      research <= (allowance.total - allowance.set_aside) * 60
+      research + spells <= (allowance.total - allowance.set_aside) * 60
     },
   )
 }
@@ -413,6 +455,7 @@ spec fn State.has_viewed_works(self) -> Bool {
 
 pub proof fn new_state_is_valid() {
   claim State {}.has_no_clash() and State {}.has_viewed_works()
+  claim State {}.has_spells_apart() and State {}.has_spells_works()
 }
 
 // ## Time

@@ -7,6 +7,7 @@ part changes
 part entitlements
 part rules
 part secrecy
+part spell_rules
 
 import calls
 import error

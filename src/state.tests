@@ -102,9 +102,9 @@ test "only a conservator changes a work" {
   expect broken_rule(other, db => db.works.remove("cloth")) == rule
 }
 
-test "a work that has viewings isn't removed" {
+test "a work that has viewings or spells isn't removed" {
   expect broken_rule("conservator", db => db.works.remove("cloth"))
-    == "a work that has viewings isn't removed"
+    == "a work that has viewings or spells isn't removed"
 }
 
 test "only a conservator sets an allowance" {
@@ -191,8 +191,8 @@ test "no work goes past its yearly allowance" {
     == "no work goes past its yearly allowance"
 }
 
-test "research never draws on the custodians' portion" {
-  rule = "research never draws on the custodians' portion"
+test "research and spells never draw on the custodians' portion" {
+  rule = "research and spells never draw on the custodians' portion"
 
   // This takes 250 of the 300 lux-hours that are open.
   long = Viewing { ..hour_from(11, 200), slot: Slot { day, start: 660, minutes: 75 } }
@@ -472,4 +472,173 @@ test "nobody reserves as a custodian once they've been given another role" {
   rule = "nobody reserves as a custodian once they've been given another role"
   expect tx.broken_rule.map(it => "{it.text()}")
     == if role is :custodian { none } else { some(rule) }
+}
+
+// ## Spells
+
+fn march(number: Int) -> Date { Date { year: 2027, month: 3, day: number } }
+
+// An hour a day on the cloth.
+fn spell_of(first: Date, last: Date, lux: Lux = 10, minutes: Int = 60) -> Spell {
+  terms = Terms { kind: :display, days: Days { first, last }, daily: Daily { minutes, lux } }
+  Spell { work_id: "cloth", terms }
+}
+
+// Saves a spell and counts its light, with none of the usual checks.
+fn force_spell(edit db: State, id: Str, spell: Spell) {
+  for year in [2027, 2028, 2029] {
+    added = spell.light_in(year) - (db.spells.get(id)?.light_in(year) else 0)
+    ledger = db.ledger_of(spell.work_id, year)
+    db.ledgers.put((spell.work_id, year), Ledger { ..ledger, spells: ledger.spells + added })
+  }
+
+  db.spells.put(id, spell)
+}
+
+fn spell_entry(
+  at: Str,
+  event: SpellEvent,
+  by_id: Str = "conservator",
+  reason: Remark = "Why",
+) -> SpellEntry {
+  SpellEntry { at: time.parse(at) else never, by_id, event, reason }
+}
+
+fn force_booking(edit db: State, id: Str, spell: Spell, now: Str = beforehand) {
+  force_spell(edit db, id, spell)
+  db.spell_records.put(id, SpellRecord {
+    note: "",
+    history: [spell_entry(now, :booked(spell.terms))],
+  })
+}
+
+fn booking_spell(spell: Spell, now: Str = beforehand) -> Text? {
+  broken_rule("conservator", now, db => force_booking(edit db, "new", spell, now))
+}
+
+// The cloth's spell from 10 to 19 March, which takes 100 lux-hours.
+const shown = spell_of(march(10), march(19))
+
+// Like `broken_rule`, once that spell has been booked.
+fn broken_once_booked(user_id: Str, now: Str = beforehand, make_edit: fn(edit State)) -> Text? {
+  var before = sample_state(:as_reserved)
+  force_booking(edit before, "shown", shown)
+  var after = copy before
+  make_edit(edit after)
+  rule_broken_between(before, after, user_id, now)
+}
+
+test "only a conservator books or changes a spell" {
+  (other, rule) = (each("ann", "custodian"), "only a conservator books or changes a spell")
+  expect booking_spell(shown) is none
+  expect broken_rule(other, db => force_booking(edit db, "new", shown)) == rule
+  expect broken_once_booked(other, db => db.spell_records.remove("shown")) == rule
+}
+
+test "a new spell is of a listed work, between today and the end of next year" {
+  rule = "a new spell is of a listed work, between today and the end of next year"
+  expect booking_spell(shown, "2027-03-10T22:59:59.999Z") is none
+  expect booking_spell(shown, "2027-03-10T23:00:00Z") == rule
+  expect booking_spell(
+    each(Spell { ..shown, work_id: "drum" }, Spell { ..shown, is_cancelled: true })
+  ) == rule
+
+  late = spell_of(Date { year: 2028, month: 12, day: 31 }, Date { year: 2029, month: 1, day: 1 })
+  expect booking_spell(late, "2027-12-31T22:59:59Z") == rule
+  expect booking_spell(late, "2027-12-31T23:00:00Z") is none
+}
+
+test "a resting work or a closed year takes only dark spells" {
+  minutes = each(0, 1)
+  rule = if minutes > 0 {
+    some("a resting work or a closed year takes only dark spells")
+  } else {
+    none
+  }
+
+  spell = spell_of(
+    Date { year: 2027, month: 12, day: 31 },
+    Date { year: 2028, month: 1, day: 1 },
+    1,
+    minutes,
+  )
+  expect booking_spell(Spell { ..spell, work_id: "fan" }) == rule
+  expect broken_once_reported("conservator", db => force_booking(edit db, "new", spell, afterwards))
+    == rule
+}
+
+// Returns the rule that's broken by cancelling Bo's viewing as a spell is booked.
+fn displacing(viewing: Viewing) -> Text? {
+  var before = sample_state(:as_reserved)
+  force(edit before, "bo", viewing)
+  var after = copy before
+  force(edit after, "bo", Viewing { ..viewing, outcome: :cancelled })
+  write_request(edit after, "bo", "Dyes", [entry("conservator", beforehand, :cancelled)])
+  force_booking(edit after, "new", shown)
+  rule_broken_between(before, after, "conservator", beforehand)
+}
+
+fn viewing_on(date: Date) -> Viewing {
+  Viewing { ..hour_from(9), slot: Slot { day: date, start: 600, minutes: 60 } }
+}
+
+test "a spell displaces nothing but its work's research viewings on its days" {
+  during = viewing_on(march(each(10, 19)))
+  expect displacing(during) is none
+  other = each(
+    Viewing { ..during, kind: :custodian },
+    Viewing { ..during, work_id: "cap" },
+    viewing_on(march(20)),
+  )
+  expect displacing(other)
+    == "a spell displaces nothing but its work's research viewings on its days"
+}
+
+test "a spell never shares a day with its work's viewings or other spells" {
+  rule = "a spell never shares a day with its work's viewings or other spells"
+  expect booking_spell(spell_of(march(2), march(3))) == rule
+  for number in 9..=20 {
+    (date, expected) = (march(number), if 10 <= number <= 19 { some(rule) } else { none })
+    expect broken_once_booked("bo", db => force(edit db, "bo", viewing_on(date))) == expected
+    expect broken_once_booked(
+      "conservator",
+      db => force_booking(edit db, "new", spell_of(date, date)),
+    ) == expected
+  }
+}
+
+test "the limits on light count spells" {
+  // Ann has 50 of the 300 lux-hours that are open.
+  expect booking_spell(spell_of(march(10), march(19), 25)) is none
+  expect booking_spell(spell_of(march(10), march(19), 26))
+    == "research and spells never draw on the custodians' portion"
+
+  // This takes 400 of the 500 lux-hours, which fits only without the spell.
+  long = Viewing { ..hour_from(11, 200, :custodian), slot: Slot { day, start: 660, minutes: 120 } }
+  expect broken_once_booked("custodian", db => force(edit db, "custodian", long))
+    == "no work goes past its yearly allowance"
+}
+
+test "a year's light for spells is the sum of their days' in it" {
+  rule = "a year's light for spells is the sum of their days' in it"
+  expect broken_rule("conservator", db => db.ledgers.put(("cap", 2027), Ledger {
+    allowance,
+    spells: 1,
+  })) == rule
+
+  (spell, year) = (
+    spell_of(Date { year: 2027, month: 12, day: 31 }, Date { year: 2028, month: 1, day: 1 }),
+    each(2027, 2028),
+  )
+  expect broken_rule("conservator", db => {
+    force_booking(edit db, "new", Spell { ..spell, work_id: "cap" })
+    db.ledgers.remove(("cap", year))
+  }) == rule
+}
+
+test "a work that has only a spell isn't removed" {
+  expect broken_rule("conservator", db => {
+    force_booking(edit db, "new", Spell { ..shown, work_id: "cap" })
+    db.works.remove("cap")
+  }) == "a work that has viewings or spells isn't removed"
 }

@@ -1,0 +1,123 @@
+// What the rules in rules.stet ask of spells. Like the others, these compare days by themselves,
+// and not by the code's functions.
+part of state
+
+fn all_new_spells(before: State, after: State, holds: fn(Spell) -> Bool) -> Bool {
+  after.spells.all_changes(before.spells, (_, was, made) => {
+    (none, some(spell)) = (was, made) else return true
+    holds(spell)
+  })
+}
+
+fn same_spells(before: State, after: State) -> Bool {
+  after.spells.all_changes(before.spells, (_, _, _) => false)
+    and after.spell_records.all_changes(before.spell_records, (_, _, _) => false)
+}
+
+fn is_bookable(after: State, spell: Spell, now: Moment) -> Bool {
+  not spell.is_cancelled
+    and after.works.has(spell.work_id)
+    and not is_over(spell.terms.days.first, now)
+    and spell.terms.days.last.year <= time.date(now + 60m).year + 1
+}
+
+fn may_be_lit(state: State, spell: Spell) -> Bool {
+  state.works.get(spell.work_id)?.is_resting == false
+    and not has_report(state, spell.work_id, spell.terms.days.first.year)
+    and not has_report(state, spell.work_id, spell.terms.days.last.year)
+}
+
+fn displaces_only_research(before: State, after: State, spell: Spell) -> Bool {
+  after.viewings.all_changes(before.viewings, (_, was, _) => {
+    was is some(viewing) and viewing.kind is :research and meets_viewing(spell, viewing)
+  })
+}
+
+// ## Light
+
+// A spell can count in two years, so `totals_match` can't add them up.
+fn spell_light_adds_up(before: State, after: State) -> Bool {
+  after.ledgers.all_changes(before.ledgers, (key, _, _) => follows_spells(before, after, key))
+    and after.spells.all_changes(before.spells, (_, was, made) => {
+      has_counted_years(before, after, was) and has_counted_years(before, after, made)
+    })
+}
+
+// A year whose row has changed has already been tested.
+fn has_counted_years(before: State, after: State, spell: Spell?) -> Bool {
+  Spell { work_id, terms, .. } = spell else return true
+  [terms.days.first.year, terms.days.last.year].all(year => {
+    after.ledgers.get((work_id, year)) != before.ledgers.get((work_id, year))
+      or follows_spells(before, after, (work_id, year))
+  })
+}
+
+fn follows_spells(before: State, after: State, key: (Text, Int)) -> Bool {
+  added = after.spells.total_change(before.spells, spell => {
+    if spell.work_id == key.0 { spell.light_in(key.1) } else { 0 }
+  })
+
+  added
+    == i128(after.ledgers.get(key)?.spells else 0) - i128(before.ledgers.get(key)?.spells else 0)
+}
+
+// ## Days
+
+fn is_over(day: Date, now: Moment) -> Bool { has_come(day, 24 * 60, now) }
+
+fn meets_viewing(spell: Spell, viewing: Viewing) -> Bool {
+  not spell.is_cancelled
+    and viewing.outcome is not :cancelled
+    and spell.work_id == viewing.work_id
+    and spell.terms.days.first <= viewing.slot.day
+    and viewing.slot.day <= spell.terms.days.last
+}
+
+fn meets_spell(one: Spell, other: Spell) -> Bool {
+  not one.is_cancelled
+    and not other.is_cancelled
+    and one.work_id == other.work_id
+    and not (one.terms.days.last < other.terms.days.first)
+    and not (other.terms.days.last < one.terms.days.first)
+}
+
+// Neither ever gains a day, so only one that's new, or no longer cancelled, can meet another.
+fn spells_are_apart(before: State, after: State) -> Bool {
+  after.spells.all_changes(before.spells, (id, was, made) => {
+    spell = made else return true
+    if was?.is_cancelled == false { return true }
+
+    others = after.spells.all_with_key(it => it.work, spell.work_id).to_list()
+    viewings = after.viewings.all_with_key(it => it.work, spell.work_id).values()
+    others.all(((other_id, other)) => other_id == id or not meets_spell(spell, other))
+      and viewings.all(viewing => not meets_viewing(spell, viewing))
+  })
+    and after.viewings.all_changes(before.viewings, (_, was, made) => {
+      viewing = made else return true
+      if was is some(it) and it.outcome is not :cancelled { return true }
+
+      spells = after.spells.all_with_key(it => it.work, viewing.work_id).values()
+      spells.all(spell => not meets_viewing(spell, viewing))
+    })
+}
+
+// ## All the rows
+
+spec fn State.has_spells_apart(self) -> Bool {
+  every id: Text {
+    every other_id: Text {
+      if @spells.row(id) is some(spell) {
+        (if @viewings.row(other_id) is some(viewing) { not meets_viewing(spell, viewing) })
+          and (if id != other_id and @spells.row(other_id) is some(other) {
+            not meets_spell(spell, other)
+          })
+      }
+    }
+  }
+}
+
+spec fn State.has_spells_works(self) -> Bool {
+  every id: Text {
+    if @spells.row(id) is some(spell) { @works.row(spell.work_id) is not none }
+  }
+}
