@@ -3,7 +3,7 @@ import time { Date }
 import zone
 import ./hours { Slot }
 import ./light { Allowance, Exposure }
-import ./spell_terms { SpellDays }
+import ./spell_terms { Daily, SpellDays }
 
 // Writes lux-minutes as a number of lux-hours. Two places are enough to show even one lux-minute.
 pub fn figure(lux_minutes: Int) -> Text {
@@ -41,6 +41,8 @@ expect day(Date { year: 2027, month: 3, day: 9 }) == "9 March 2027"
 pub fn times(slot: Slot) -> Text { "{clock(slot.start)}–{clock(slot.end())}" }
 
 pub fn exposure(amount: Exposure) -> Text { "{length(amount.minutes)} at {amount.lux} lux" }
+
+pub fn daily(amount: Daily) -> Text { "{length(amount.minutes)} a day at {amount.lux} lux" }
 
 pub fn allowance(limit: Allowance?) -> Text {
   Allowance { total, set_aside } = limit else return "no limit"

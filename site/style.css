@@ -15,9 +15,10 @@ h2 { font-family: var(--font-heading); font-size: 1.4rem }
 nav .badge { background: var(--warning-soft); color: var(--warning) }
 .brand { font-family: var(--font-heading); font-size: 1.2rem }
 
-/* Coral is the custodians' colour on every screen, and brass is that of research. */
+/* Coral is the custodians' colour on every screen, brass is that of research, and indigo that of spells. */
 .custodian { --tone: var(--coral) }
 .research { --tone: var(--brass) }
+.spell { --tone: light-dark(#3f5199, #93a3e6) }
 .unnamed { --tone: var(--input) }
 
 .legend { display: flex; flex-wrap: wrap; gap: .25rem 1rem; font-size: .85rem; color: var(--muted-foreground) }

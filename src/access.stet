@@ -226,6 +226,36 @@ pub fn State.spell_days(self, _viewer: Viewer, work_id: Str) -> List<SpellDays> 
   standing.map(spell => SpellDays { kind: spell.terms.kind, days: spell.terms.days })
 }
 
+// Researchers aren't given cancelled spells.
+pub fn State.spells_of(self, viewer: Viewer, work_id: Str) -> List<(Text, Spell)> {
+  claim if viewer.role is :researcher {
+    every row in result { not row.1.is_cancelled }
+  }
+
+  rows = @spells.all_with_key(it => it.ever, work_id).to_list()
+  rows.filter(row => not row.1.is_cancelled or viewer.may(:see_holders))
+}
+
+// Every work's spells that have one of these days.
+pub fn State.spells_during(self, _viewer: Viewer, days: Days) -> List<(Text, Spell)> {
+  claim every row in result { not row.1.is_cancelled }
+
+  rows = @spells.all_by(it => it.last).from(days.first).to_list()
+  rows.filter(row => row.1.terms.days.first <= days.last)
+}
+
+// Returns a spell with its note and history. To a researcher, it's as good as missing.
+pub fn State.open_spell(self, viewer: Viewer, id: Str) -> (Spell, SpellRecord) {
+  claim if succeeds { viewer.role is :custodian | :conservator }
+
+  (true, some(spell), some(record)) = (
+    viewer.may(:see_holders),
+    @spells.get(id),
+    @spell_records.get(id),
+  ) else fail calls.not_found("There's no spell here that you can open.")
+  (spell, record)
+}
+
 // `freed` is light that the year counts now, and that the spell would take over.
 pub fn State.spell_year(
   self,

@@ -4,12 +4,13 @@ import server/scenarios { TestClient, anonymous, wait }
 import server/two_worlds
 import ../share/catalogue { Details }
 import ../share/light { Exposure }
+import ../share/spell_terms { SpellKind }
 import ./account { joined, signed_in }
 import ./main { play }
 import ./people { invited }
 import ./photos { uploading }
 import ./roles { Role }
-import ./scene { cloth_allowance, display, set_scene, slot_at }
+import ./scene { cloth_allowance, display, set_scene, slot_at, spell }
 import ./works { NewWork }
 import ./amending
 import ./booking
@@ -31,6 +32,8 @@ test "each route keeps users apart" with scenarios {
     // Everyone sees when a work is out. The tests below check that these don't say for whom.
     :shared("/_calls/viewings/around"),
     :shared("/_calls/viewings/of_work"),
+    :shared("/_calls/spells/in_month"),
+    :shared("/_calls/spells/of_work"),
     :shared_input("/_calls/booking/plan", "work_id"),
     :shared_input("/_calls/booking/reserve", "work_id"),
   ])
@@ -97,6 +100,23 @@ test "a researcher can't tell which viewing has closed a year, its figures or wh
   })
 }
 
+test "a researcher can't tell a spell's note, or who booked it" with scenarios {
+  set_time_limit(5m)
+  two_worlds.run(play, worlds => {
+    (scene, (bo, _)) = (set_scene(), invited("bo", :conservator))
+    (one, other) =
+      (scene.booking(display(1), "For the palace"), scene.booking(display(1), "On loan"))
+    _ = worlds.secretly_either(
+      owner: scene.osaro,
+      outsiders: [scene.rita, anonymous()],
+      () => scene.conservator.post_call(one),
+      () => bo.post_call(other),
+    )
+    expect scene.rita.send(scene.reserving("2027-03-10", 60, :low)) fails _
+    try_conservators_calls(scene.rita, scene.cloth)
+  })
+}
+
 // two_worlds can't make up these calls by itself.
 fn try_conservators_calls(outsider: TestClient, work_id: Str, viewing_id: Str = "none") {
   change = Edit.of(Exposure { minutes: 60, lux: 50 }, Exposure { minutes: 0, lux: 50 })
@@ -130,6 +150,12 @@ fn set_up_users(name: Str) -> Customer {
   _ = researcher.send(
     Server.booking.reserve(work_id, slot_at("2027-03-09", 11, 60), :low, "{name}'s book")
   )
+  for kind in SpellKind.all {
+    day = "2027-04-1{Int(kind)}"
+    terms = spell(day, day, 60, 1, kind)
+    _ = conservator.send(Server.spell_booking.book(work_id, terms, Seen.of([]), "On loan"))
+  }
+
   Customer {
     people: [researcher],
     staff: [copy conservator],
@@ -140,6 +166,7 @@ fn set_up_users(name: Str) -> Customer {
       "/_calls/photos/*",
       "/_calls/samples/load",
       "/_calls/spell_booking/*",
+      "/_calls/spells/one",
       "/_calls/works/* except /_calls/works/list /_calls/works/one",
     ],
     refused: [(signed_out, "/_calls/account/me"), (newcomer, not_for_newcomers)],

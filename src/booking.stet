@@ -3,13 +3,21 @@ import calls
 import server/backend { Now, Tx, User }
 import ../share/hours { LocalTime, Slot }
 import ../share/light { Kind, Lamp, LightYear }
+import ../share/spell_terms { SpellDays }
 import ../share/wording
 import ./state { permit, Request, State, Viewer, Viewing }
 
 pub type Remark = state.Remark
 
 // All that the page needs to preview a viewing.
-pub data Plan { title: Text, kind: Kind, now: LocalTime, years: List<LightYear>, taken: List<Slot> }
+pub data Plan {
+  title: Text,
+  kind: Kind,
+  now: LocalTime,
+  years: List<LightYear>,
+  taken: List<Slot>,
+  spells: List<SpellDays>,
+}
 
 export query plan(user: User, now: Now, db: State, work_id: Text) -> Plan {
   (viewer, local) = (permit(user, :reserve), hours.local(now))
@@ -19,6 +27,7 @@ export query plan(user: User, now: Now, db: State, work_id: Text) -> Plan {
     now: local,
     years: db.years(viewer, work_id, local.day.year),
     taken: db.taken_slots(viewer, work_id).filter(slot => slot.day >= local.day),
+    spells: db.spell_days(viewer, work_id).filter(spell => spell.days.last >= local.day),
   }
 }
 

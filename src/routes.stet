@@ -13,6 +13,7 @@ import ./photos
 import ./reset
 import ./samples
 import ./spell_booking
+import ./spells
 import ./state { database }
 import ./viewings
 import ./works
@@ -35,6 +36,7 @@ pub fn add(edit router: backend.Router) {
   reset.add_routes(edit router)
   samples.add_routes(edit router)
   spell_booking.add_routes(edit router)
+  spells.add_routes(edit router)
   viewings.add_routes(edit router)
   works.add_routes(edit router)
   router.stream("GET /photos/:id", photos.send)

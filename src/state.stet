@@ -134,14 +134,15 @@ pub fn Spell.light_in(self, year: Int) -> Int {
   if @is_cancelled { 0 } else { @terms.light_in(year) }
 }
 
-// `ever` and `work` are both by work, but only `ever` has the cancelled spells.
-pub data SpellIndexes { ever: store.Index<Text>, work: store.Index<Text> }
+// `ever` and `work` are both by work, and only `ever` has the cancelled spells.
+pub data SpellIndexes { ever: store.Index<Text>, work: store.Index<Text>, last: store.Index<Date> }
 
 pub SpellIndexes is store.Indexes<Text, Spell> {
   fn add_keys(edit self, _id: Text, spell: Spell) {
     @ever.add(spell.work_id)
     if spell.is_cancelled { return }
     @work.add(spell.work_id)
+    @last.add(spell.terms.days.last)
   }
 }
 

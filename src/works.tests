@@ -109,7 +109,7 @@ test "a work's screen draws each year's portions, and follows other people's boo
     scenarios.wait(15s)
     expect tab.texts(css(".portions dd")) == ["150 of 200 left", "270 of 300 left"]
     expect tab.texts(css(".totals dd"))
-      == ["500 lux-hours, with 200 set aside", "50 lux-hours", "30 lux-hours"]
+      == ["500 lux-hours, with 200 set aside", "50 lux-hours", "30 lux-hours", "0 lux-hours"]
     expect tab.attribute(css(".set-aside .lit"), "style") == "width: 75%;"
     expect tab.attribute(css(".open .lit"), "style") == "width: 90%;"
     expect tab.attribute(css(".portion.set-aside"), "style") == "flex-grow: 12000;"

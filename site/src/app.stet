@@ -11,6 +11,7 @@ import ./people_screen
 import ./register_screen
 import ./reserve_screen
 import ./reset_screens
+import ./spell_screen
 import ./viewing_screen
 import ./welcome { Welcome }
 import ./work_forms

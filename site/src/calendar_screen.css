@@ -7,7 +7,7 @@
 .today b { background: var(--primary); color: var(--primary-foreground) }
 .entry { overflow: hidden; padding: 1px .25rem; border-inline-start: 3px solid var(--tone); border-radius: 3px; background: color-mix(in srgb, var(--tone) 18%, var(--card)); font-size: .75rem; white-space: nowrap; text-overflow: ellipsis }
 
-/* A phone has room only for a line for each viewing. */
+/* A phone has room only for a line for each viewing or spell. */
 @media (max-width: 40rem) {
   .month a { min-height: 3.5rem }
   .entry { height: 4px; background: var(--tone); font-size: 0 }

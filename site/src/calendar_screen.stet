@@ -1,10 +1,12 @@
-// A month of viewings, with one day's listed beside it.
+// A month of viewings and spells, with one day's listed beside it.
 import icons { Icon }
 import locale
 import time { Date }
 import ../../share/wording
+import ../../src/spells { ShownSpell }
 import ../../src/viewings { ShownViewing }
 import ./layout { Shell }
+import ./spell_list { SpellList }
 import ./viewing_list { tone, ViewingList }
 import ./work_picker { WorkPicker }
 import ../../src/account
@@ -13,6 +15,7 @@ const most_in_a_cell = 3
 
 view CalendarScreen(day: Date? = none) at "/calendar" in Shell {
   live month = await Server.viewings.around(day, :month)
+  live months_spells = await Server.spells.in_month(day)
   live me = await Server.account.me()
   live standing = @month.viewings.filter(it => it.stage is not :cancelled)
   live that_day = on_day(@standing, @month.day)
@@ -36,7 +39,7 @@ view CalendarScreen(day: Date? = none) at "/calendar" in Shell {
   </header>
   <div class="with-aside">
     <div class="stack">
-      <Month chosen={@month.day} today={@month.today} standing={@standing}/>
+      <Month chosen={@month.day} today={@month.today} standing={@standing} booked={@months_spells}/>
       <p class="legend">
         if @me.may.has(:see_holders) {
           <span class="custodian">"Custodians"</span>
@@ -45,12 +48,14 @@ view CalendarScreen(day: Date? = none) at "/calendar" in Shell {
           <span class="research">"Yours"</span>
           <span class="unnamed">"Someone else's"</span>
         }
+        <span class="spell">"Spells"</span>
       </p>
     </div>
     <section class="stack">
       <h2>{locale.date(@month.day, :full)}</h2>
       if @that_day.is_empty() { <p class="muted">"There are no viewings on this day."</p> }
       <ViewingList shown={@that_day} names_work={true} is_one_day={true}/>
+      <SpellList shown={@months_spells.filter(it => it.days.has(@month.day))} names_work={true}/>
       if @me.may.has(:reserve) and @month.day >= @month.today { <WorkPicker day={@month.day}/> }
     </section>
   </div>
@@ -60,7 +65,7 @@ fn on_day(all: [ShownViewing], day: Date) -> List<ShownViewing> {
   all.filter(it => it.slot.day == day)
 }
 
-view Month(chosen: Date, today: Date, standing: [ShownViewing]) {
+view Month(chosen: Date, today: Date, standing: [ShownViewing], booked: [ShownSpell]) {
   first = chosen.with_day(1)
 
   <div class="month">
@@ -72,6 +77,7 @@ view Month(chosen: Date, today: Date, standing: [ShownViewing]) {
       <DayCell
         day={day}
         shown={on_day(standing, day)}
+        running={booked.filter(it => it.days.has(day))}
         class.today={day == today}
         aria-current={if day == chosen { "date" }}
       />
@@ -79,10 +85,13 @@ view Month(chosen: Date, today: Date, standing: [ShownViewing]) {
   </div>
 }
 
-view DayCell(day: Date, shown: [ShownViewing], ...a) {
+view DayCell(day: Date, shown: [ShownViewing], running: [ShownSpell], ...a) {
+  total = shown.size + running.size
+  and_spells = if running.is_empty() { "" } else { ", {running.size.with_noun("spell", "spells")}" }
+
   <a
     href="/calendar?day={day}"
-    aria-label="{locale.date(day, :month_and_day)}, {shown.size.with_noun("viewing", "viewings")}"
+    aria-label="{locale.date(day, :month_and_day)}, {shown.size.with_noun("viewing", "viewings")}{and_spells}"
     ...
   >
     <b>"{day.day}"</b>
@@ -94,6 +103,14 @@ view DayCell(day: Date, shown: [ShownViewing], ...a) {
         {viewing.work_title}
       </span>
     }
-    if shown.size > most_in_a_cell { <small>"+{shown.size - most_in_a_cell}"</small> }
+
+    // Spells come last, or a few long ones would hide every viewing.
+    for i, spell in running key i {
+      if shown.size + i >= most_in_a_cell { continue }
+      <span class="entry spell" title="{spell.kind.label}: {spell.work_title}">
+        {spell.work_title}
+      </span>
+    }
+    if total > most_in_a_cell { <small>"+{total - most_in_a_cell}"</small> }
   </a>
 }

@@ -20,8 +20,12 @@ pub view Preview(plan: Plan, slot: Slot, lamp: Lamp, on.choose: (Lamp, Length)) 
 
   obstacle = slot.obstacle(plan.now, plan.taken)
 
-  if outright_refusal(plan, slot, obstacle) is some(refusal) {
-    <p class="alert warning verdict" role="status">{refusal}</p>
+  refusals = outright_refusals(plan, slot, obstacle)
+
+  if not refusals.is_empty() {
+    for refusal in refusals {
+      <p class="alert warning verdict" role="status">{refusal}</p>
+    }
     <button class="primary" disabled>"Reserve"</button>
     return
   }
@@ -49,10 +53,16 @@ pub view Preview(plan: Plan, slot: Slot, lamp: Lamp, on.choose: (Lamp, Length)) 
 }
 
 // No shorter or dimmer viewing would get past these.
-fn outright_refusal(plan: Plan, slot: Slot, obstacle: Obstacle?) -> Text? {
+fn outright_refusals(plan: Plan, slot: Slot, obstacle: Obstacle?) -> List<Text> {
   year = slot.day.year
-  if plan.years.any(it => it.year == year and it.is_closed) { return wording.closed(year) }
-  if obstacle is some(:passed | :too_far_ahead) { obstacle?.message } else { none }
+  var found = plan.spells.filter(it => it.days.has(slot.day)).map(it => wording.out_for(it))
+  if plan.years.any(it => it.year == year and it.is_closed) {
+    found.push(wording.closed(year))
+  } else if obstacle is some(it) and it is :passed | :too_far_ahead {
+    found.push(it.message)
+  }
+
+  found
 }
 
 fn with_viewing(take ledger: Ledger, kind: Kind, amount: Int) -> Ledger {

@@ -60,7 +60,7 @@ view ReserveScreen(id: Text, first_day: Date? = none) at "/works/{id}/reserve" i
           </select>
         </label>
       </div>
-      if @slot is some(slot) {
+      if @slot is some(slot) and not @plan.spells.any(it => it.days.has(slot.day)) {
         <DayStrip wanted={slot} taken={@plan.taken} on.pick={@start = value}/>
       }
       <LampChoice lamp={edit @lamp} minutes={@minutes}/>

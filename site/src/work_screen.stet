@@ -2,12 +2,14 @@
 import widgets/tabs
 import ../../share/light { Ledger }
 import ../../share/wording
+import ../../src/spells
 import ../../src/viewings
 import ../../src/works { ShownWork }
 import ./layout { Shell }
 import ./light_bar { LightBar, Portions }
 import ./open_reports { OpenReports }
 import ./picture { PhotoButtons, Picture }
+import ./spell_list { SpellsOfWork }
 import ./viewing_list { ComingAndPast }
 import ./work_forms { AllowanceDialog }
 import ./work_menu { WorkMenu }
@@ -15,6 +17,7 @@ import ./work_menu { WorkMenu }
 view WorkScreen(id: Text) at "/works/{id}" in Shell {
   live work = await Server.works.one(id)
   live listed = await Server.viewings.of_work(id)
+  live its_spells = await Server.spells.of_work(id)
   live details = @work.details
 
   <title>{@details.title}</title>
@@ -38,6 +41,7 @@ view WorkScreen(id: Text) at "/works/{id}" in Shell {
     <div class="stack">
       if @work.may_conserve { <OpenReports work_id={id}/> }
       <YearsOfLight work={@work}/>
+      <SpellsOfWork all={@its_spells}/>
       <ComingAndPast all={@listed} names_work={false}/>
     </div>
     <aside class="stack">
@@ -108,5 +112,6 @@ view Totals(ledger: Ledger) {
       <dt>"Used or reserved by custodians"</dt><dd>{wording.lux_hours(ledger.custodians)}</dd>
     </div>
     <div><dt>"Used or reserved for research"</dt><dd>{wording.lux_hours(ledger.research)}</dd></div>
+    <div><dt>"Used or booked for spells"</dt><dd>{wording.lux_hours(ledger.spells)}</dd></div>
   </dl>
 }

@@ -1,0 +1,65 @@
+// One spell, and what has happened to it.
+import locale
+import ../../share/wording
+import ../../src/spells { OpenSpell }
+import ./layout { Shell }
+import ./spell_list { dates, SpellBadge }
+
+view SpellScreen(id: Text) at "/spells/{id}" in Shell {
+  live opened = await Server.spells.one(id)
+  live spell = @opened.spell
+
+  <title>"{@spell.kind.label} of {@spell.work_title}"</title>
+  <header>
+    <hgroup>
+      <h1>{dates(@spell.days)}</h1>
+      <p>
+        "{@spell.kind.label} of "
+        <a href="/works/{@spell.work_id}">{@spell.work_title}</a>" "
+        <SpellBadge stage={@spell.stage}/>
+      </p>
+    </hgroup>
+  </header>
+  <div class="with-aside">
+    <div class="stack">
+      <Facts opened={@opened}/>
+      <History opened={@opened}/>
+    </div>
+  </div>
+}
+
+view Facts(opened: OpenSpell) {
+  <dl class="facts">
+    <div><dt>"Light"</dt><dd>{wording.daily(opened.daily)}</dd></div>
+    if not opened.note.is_blank() { <div><dt>"Note"</dt><dd class="typed">{opened.note}</dd></div> }
+    <div>
+      <dt>"Light counted"</dt>
+      <dd>
+        <strong>
+          if opened.spell.stage is :cancelled { "None" } else { {wording.lux_hours(opened.spell.light)} }
+        </strong>
+      </dd>
+    </div>
+  </dl>
+}
+
+view History(opened: OpenSpell) {
+  <h2>"History"</h2>
+  <ol class="list history">
+    for i, entry in opened.history key i {
+      <li>
+        <div>
+          <strong>
+            match entry.event {
+              :booked(terms) => "Booked for {dates(terms.days)}: {wording.daily(terms.daily)}"
+            }
+          </strong>
+          <p class="typed">{entry.reason}</p>
+          <small>
+            "{entry.by}, {locale.date(entry.at.day)} at {wording.clock(entry.at.minute)}"
+          </small>
+        </div>
+      </li>
+    }
+  </ol>
+}
