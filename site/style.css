@@ -40,6 +40,9 @@ nav .badge { background: var(--warning-soft); color: var(--warning) }
 /* Words that someone typed, which keep their line breaks. */
 .typed { white-space: pre-line; overflow-wrap: anywhere }
 
+/* A question may list what it's about, a line for each. */
+dialog.confirm p { max-height: 50dvh; overflow-y: auto; white-space: pre-line }
+
 .me { display: flex; align-items: center; gap: .5rem; color: inherit; text-decoration: none; line-height: 1.2 }
 .me small { display: block; color: var(--muted-foreground) }
 

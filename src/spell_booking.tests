@@ -1,7 +1,9 @@
 import calls { Seen }
 import tasks
+import test_tabs { BrowserTab, css }
 import server/scenarios { checkpoint, kill, start, wait }
 import ../share/light { Allowance, Ledger }
+import ../share/spell_terms { Terms }
 import ./main { play }
 import ./people { invited }
 import ./scene { banner_scene, dark, display, Scene, slot_at, spell }
@@ -296,5 +298,132 @@ test "a spell and its cancelling are saved together and once, through a crash or
     expect (scene.ledger().research, scene.ledger().spells) is (12_000, 0) | (0, 240_000)
     _ = same_call.send(booking)
     expect scene.ledger().taken() == 4_000 * 60 and scene.opened(id).history.size == 1
+  })
+}
+
+// ## Through the page
+
+pub fn fill_in(tab: BrowserTab, terms: Terms) {
+  tab.click("Book a spell")
+  tab.type("Kind", terms.kind.label)
+  tab.type("First day", "{terms.days.first}")
+  tab.type("Last day", "{terms.days.last}")
+  tab.type("Minutes of light each day", "{terms.daily.minutes}")
+  tab.type("Lux", "{terms.daily.lux}")
+}
+
+fn form_for(scene: Scene, terms: Terms) -> BrowserTab {
+  tab = scene.conservator.open_tab("/works/{scene.cloth}")
+  fill_in(tab, terms)
+  tab
+}
+
+test "the form offers the brightest lux that the custodians have left room for" with test_tabs {
+  play(() => {
+    scene = banner_scene()
+    _ = scene.osaro.send(
+      Server.booking.reserve(scene.cloth, slot_at("2027-03-02", 9, 480), :bright, "")
+    )
+    _ = scene.osaro.send(scene.reserving("2027-03-03", 240, :bright))
+    tab = form_for(scene, Terms { ..display(), kind: :photography })
+    expect tab.texts(css(".uses dd")) == ["4,000 lux-hours"]
+    expect tab.texts(css(".verdict"))
+      == ["That takes 400 lux-hours more than the open portion has left for 2027."]
+    tab.click("Use 45 lux")
+    expect tab.texts(css(".uses dd")) == ["3,600 lux-hours"] and tab.is_visible("It fits.")
+
+    tab.type("Note, if you wish", "For the catalogue")
+    tab.set_network(each(:ok, :lost_reply(1), :lost_reply(2)))
+    tab.click("Book this spell")
+    wait(45s)
+    expect scene.ledger().taken() == 6_000 * 60
+    expect tab.has_text(css("hgroup"), "Photography of Court cloth")
+      and tab.is_visible("For the catalogue")
+  })
+}
+
+test "the form shows each year's light, and offers what fits both" with test_tabs {
+  play(() => {
+    scene = banner_scene()
+    _ = scene.rita.send(
+      Server.booking.reserve(scene.cloth, slot_at("2028-02-01", 9, 480), :bright, "")
+    )
+    tab = form_for(scene, spell("2027-12-29", "2028-01-07", 480, 50))
+    expect tab.texts(css(".uses dt")) == ["Would use in 2027", "Would use in 2028"]
+    expect tab.texts(css(".uses dd")) == ["1,200 lux-hours", "2,800 lux-hours"]
+    tab.click("Use 42 lux")
+    expect tab.texts(css(".uses dd")) == ["1,008 lux-hours", "2,352 lux-hours"]
+  })
+}
+
+test "the form offers nothing if no lux fits, or if more than light is lacking" with test_tabs {
+  play(() => {
+    scene = banner_scene()
+    _ = scene.osaro.send(scene.reserving("2027-03-12", 60, :low))
+    (terms, words) = each(
+      (
+        spell("2027-04-01", "2027-12-31", 1_440, 2),
+        "There isn't enough for these days and minutes at even 1 lux.",
+      ),
+      (display(60), "A custodian has a viewing on 12 March 2027, which a spell can't displace."),
+      (
+        spell("2028-12-31", "9999-12-31", 1_440, 100_000),
+        "Spells can be booked up to the end of next year.",
+      ),
+    )
+
+    tab = form_for(scene, terms)
+    expect tab.has_text(css("form"), words) and tab.texts(css("form button")) == ["Book this spell"]
+    tab.click("Book this spell")
+    expect scene.ledger().spells == 0 and tab.address().ends_with("/spell")
+  })
+}
+
+test "the form says so if a spell ends before it starts" with test_tabs {
+  play(() => {
+    tab = form_for(banner_scene(), dark("2027-03-10", "2027-03-10"))
+    tab.type("Last day", "2027-03-09")
+    tab.click("Book this spell")
+    expect tab.has_text(css("form"), "The last day can't be before the first.")
+  })
+}
+
+test "the form lists the research viewings and asks, and asks again if they change" with test_tabs {
+  play(() => {
+    (scene, (ann, _)) = (banner_scene(), invited("ann"))
+    _ = scene.rita.send(scene.reserving("2027-03-12", 120, :medium))
+    tab = form_for(scene, display())
+    expect tab.texts(css(".viewings strong")) == ["rita (research)"] and tab.is_visible("It fits.")
+    tab.click("Book this spell")
+    expect tab.has_text(css("dialog"), "Cancel 1 research viewing for this spell?")
+    expect tab.has_text(css("dialog"), "Mar 12, 2027, 11:00–13:00, rita")
+    tab.click("Don't book")
+    expect scene.ledger().research == 200 * 60 and scene.ledger().spells == 0
+
+    tab.click("Book this spell")
+    _ = ann.send(scene.reserving("2027-03-13", 60, :low))
+    wait(each(0s, 15s))
+    tab.click("Yes, cancel and book")
+    expect tab.has_text(css("form"), "The viewings on those days have just changed.")
+    tab.type("Lux", "51")
+    tab.click("Book this spell")
+    expect tab.has_text(css("form"), "There isn't enough light left for this spell.")
+    expect scene.ledger().research == 250 * 60 and scene.ledger().spells == 0
+
+    tab.click("Use 50 lux")
+    tab.click("Book this spell")
+    expect tab.has_text(css("dialog"), "Mar 13, 2027, 11:00–12:00, ann")
+    tab.click("Yes, cancel and book")
+    expect scene.ledger().research == 0 and scene.ledger().spells == 4_000 * 60
+  })
+}
+
+test "only a conservator is offered the form" with test_tabs {
+  play(() => {
+    scene = banner_scene()
+    tab = each(scene.rita, scene.osaro).open_tab("/works/{scene.cloth}")
+    expect not tab.is_visible("Book a spell")
+    tab.visit("/works/{scene.cloth}/spell")
+    expect tab.is_visible("Only a conservator can do that.") and tab.count(css("form")) == 0
   })
 }

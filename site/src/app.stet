@@ -5,6 +5,7 @@ import router
 import site
 import ./layout { Layout }
 import ./account_screen
+import ./book_spell_screen
 import ./calendar_screen
 import ./my_viewings_screen
 import ./people_screen

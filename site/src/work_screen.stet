@@ -26,7 +26,12 @@ view WorkScreen(id: Text) at "/works/{id}" in Shell {
       <h1>{@details.title}</h1>
       <p>"{@details.material.label} · {@details.number}"</p>
     </hgroup>
-    if @work.may_conserve { <WorkMenu work={@work}/> }
+    if @work.may_conserve {
+      <div class="row">
+        <WorkMenu work={@work}/>
+        <a class="button primary" href="/works/{id}/spell">"Book a spell"</a>
+      </div>
+    }
     if @work.my_kind is not none and not @work.is_resting {
       <a class="button primary" href="/works/{id}/reserve">"Reserve a viewing"</a>
     }
