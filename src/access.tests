@@ -165,6 +165,7 @@ fn set_up_users(name: Str) -> Customer {
       "/_calls/people/*",
       "/_calls/photos/*",
       "/_calls/samples/load",
+      "/_calls/spell_amending/*",
       "/_calls/spell_booking/*",
       "/_calls/spells/one",
       "/_calls/works/* except /_calls/works/list /_calls/works/one",

@@ -168,6 +168,29 @@ pub fn State.add_spell(edit self, viewer: Viewer, at: Moment, id: Str, spell: Sp
   @spell_records.insert(id, SpellRecord { note, history: [booked] })
 }
 
+pub fn State.amend_spell(
+  edit self,
+  viewer: Viewer,
+  at: Moment,
+  id: Str,
+  event: SpellEvent,
+  reason: Remark,
+) {
+  (spell, record) = @open_spell(viewer, id)
+  var amended = copy spell
+  match event {
+    :booked(_) => panic("a spell is booked only once")
+    :cancelled => amended.is_cancelled = true
+    :shortened(last) => amended.terms.days.last = last
+    :corrected(actual) => amended.terms.daily = actual
+  }
+
+  @draw_spell_light(spell, year => amended.light_in(year) - spell.light_in(year))
+  @spells.put(id, amended)
+  history = record.history + [SpellEntry { at, by_id: viewer.id, event, reason }]
+  @spell_records.put(id, SpellRecord { ..record, history })
+}
+
 // Takes light from each of the spell's years, which are at most two. Even a dark spell gives them
 // rows, so that a later correction is held to the allowances that they had.
 fn State.draw_spell_light(edit self, spell: Spell, amount_in: fn(Int) -> Int) {

@@ -12,6 +12,7 @@ import ./people
 import ./photos
 import ./reset
 import ./samples
+import ./spell_amending
 import ./spell_booking
 import ./spells
 import ./state { database }
@@ -35,6 +36,7 @@ pub fn add(edit router: backend.Router) {
   photos.add_routes(edit router)
   reset.add_routes(edit router)
   samples.add_routes(edit router)
+  spell_amending.add_routes(edit router)
   spell_booking.add_routes(edit router)
   spells.add_routes(edit router)
   viewings.add_routes(edit router)

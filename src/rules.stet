@@ -188,6 +188,18 @@ pub State is saved_state.Stored {
     )
     proved require kept_undisplaced
 
+    kept_spell_changes = tx.keeps_rule(
+      "a spell is only cancelled beforehand, cut short while it runs, or corrected afterwards",
+      spells_fairly_changed(before, after, tx.now),
+    )
+    proved require kept_spell_changes
+
+    kept_spell_history = tx.keeps_rule(
+      "a spell's history records each change to it, and is never rewritten",
+      spell_changes_recorded(before, after, tx),
+    )
+    proved require kept_spell_history
+
     // The other rules find a work's viewings and spells by the same indexes as the code does, and
     // would miss one that an index left out. These go by the rows themselves.
     if not tx.skips_proof {

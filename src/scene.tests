@@ -14,7 +14,9 @@ import ./works { NewWork, ShownWork }
 import ./amending
 import ./booking
 import ./overruns
+import ./spell_amending
 import ./spell_booking
+import ./spells { OpenSpell }
 
 pub const cloth_details = Details { title: "Court cloth", number: "BC-1" }
 
@@ -128,6 +130,22 @@ pub fn Scene.booking(self, terms: Terms, note: Str = "") -> ExportCall<Text> {
 
 pub fn Scene.book(self, terms: Terms, note: Str = "") -> Text {
   @conservator.send(@booking(terms, note))
+}
+
+pub fn Scene.opened_spell(self, id: Str) -> OpenSpell { @conservator.send(Server.spells.one(id)) }
+
+pub fn Scene.revision(self, id: Str) -> Seen<Int> { Seen.of(@opened_spell(id).revision) }
+
+pub fn Scene.cancelling_spell(self, id: Str, reason: Str = "The loan is off") -> ExportCall<()> {
+  Server.spell_amending.cancel(id, @revision(id), reason)
+}
+
+pub fn Scene.shortening(self, id: Str, last: Str, reason: Str = "It's fading") -> ExportCall<()> {
+  Server.spell_amending.shorten(id, @revision(id), date(last), reason)
+}
+
+pub fn Scene.correcting_spell(self, id: Str, minutes: Int, lux: Int, reason: Str = "From the meter") -> ExportCall<()> {
+  Server.spell_amending.correct(id, @revision(id), Daily { minutes, lux }, reason)
 }
 
 // Skips to the same time of day on a later one, with a restart. The sessions may have ended by

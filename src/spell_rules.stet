@@ -33,6 +33,65 @@ fn displaces_only_research(before: State, after: State, spell: Spell) -> Bool {
   })
 }
 
+// ## Changes
+
+// This also rules out erasing a spell, or moving it to another work.
+fn spells_fairly_changed(before: State, after: State, now: Moment) -> Bool {
+  after.spells.all_changes(before.spells, (_, was, made) => {
+    earlier = was else return true
+    later = made else return false
+    (first, last) = (earlier.terms.days.first, later.terms.days.last)
+    if earlier.is_cancelled { return false }
+    if not has_come(first, 0, now) { return is_cancelling(earlier, later) }
+    if is_over(last, now) { is_correcting(earlier, later) } else { is_shortening(earlier, later) }
+  })
+}
+
+fn is_cancelling(was: Spell, made: Spell) -> Bool { made == Spell { ..was, is_cancelled: true } }
+
+fn is_shortening(was: Spell, made: Spell) -> Bool {
+  made.terms.days.first == was.terms.days.first
+    and made.terms.days.last < was.terms.days.last
+    and made == Spell { ..was, terms: Terms { ..was.terms, days: made.terms.days } }
+}
+
+fn is_correcting(was: Spell, made: Spell) -> Bool {
+  made.terms.daily != was.terms.daily
+    and made == Spell { ..was, terms: Terms { ..was.terms, daily: made.terms.daily } }
+}
+
+// Any of these tables could be edited without the others.
+fn spell_changes_recorded(before: State, after: State, tx: saved_state.Tx) -> Bool {
+  after.spells.all_changes(before.spells, (id, _, _) => is_in_history(before, after, tx, id))
+    and after.spell_records.all_changes(
+      before.spell_records,
+      (id, _, _) => is_in_history(before, after, tx, id),
+    )
+}
+
+fn is_in_history(before: State, after: State, tx: saved_state.Tx, id: Str) -> Bool {
+  (some(spell), some(record)) =
+    (after.spells.get(id), after.spell_records.get(id)) else return false
+  entry = record.history.last() else return false
+  if entry.at != tx.now or entry.by_id != tx.user_id { return false }
+  was = before.spells.get(id)
+    else return record.history.size == 1 and entry.event == :booked(spell.terms)
+
+  earlier = before.spell_records.get(id) else return false
+  is_what_happened = match entry.event {
+    :booked(_) => false
+    :cancelled => not was.is_cancelled and is_cancelling(was, spell)
+    :shortened(last) => is_shortening(was, spell) and spell.terms.days.last == last
+    :corrected(actual) => is_correcting(was, spell) and spell.terms.daily == actual
+  }
+
+  is_what_happened
+    and not entry.reason.is_blank()
+    and record.note == earlier.note
+    and record.history.size == earlier.history.size + 1
+    and record.history.starts_with(earlier.history)
+}
+
 // ## Light
 
 // A spell can count in two years, so `totals_match` can't add them up.

@@ -63,7 +63,7 @@ export query in_month(user: User, now: Now, db: State, asked_day: Date?) -> List
 
 pub data ShownEntry { at: LocalTime, by: Text, event: SpellEvent, reason: Text }
 
-pub data OpenSpell { spell: ShownSpell, daily: Daily, note: Text, history: List<ShownEntry> }
+pub data OpenSpell { spell: ShownSpell, daily: Daily, note: Text, history: List<ShownEntry>, revision: Int }
 
 export query one(user: User, now: Now, db: State, id: Text) -> OpenSpell {
   viewer = permit(user, :browse)
@@ -78,5 +78,6 @@ export query one(user: User, now: Now, db: State, id: Text) -> OpenSpell {
       event: it.event,
       reason: it.reason,
     }),
+    revision: record.revision(),
   }
 }

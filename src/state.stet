@@ -146,12 +146,16 @@ pub SpellIndexes is store.Indexes<Text, Spell> {
   }
 }
 
-pub type SpellEvent = | booked(Terms)
+// The earlier entries have the figures that a change replaced. `shortened` has the new last day.
+pub type SpellEvent = booked(Terms) | cancelled | shortened(Date) | corrected(Daily)
 
 pub data SpellEntry { at: Moment, by_id: Text, event: SpellEvent, reason: Remark }
 
 // The part of a spell that researchers may not see.
 pub data SpellRecord { note: Remark, history: List<SpellEntry> }
+
+// Whatever happens to a spell adds to its history.
+pub fn SpellRecord.revision(self) -> Int { @history.size }
 
 pub type State {
   // By user id. Show these to others, and not email addresses.

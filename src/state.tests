@@ -642,3 +642,97 @@ test "a work that has only a spell isn't removed" {
     db.works.remove("cap")
   }) == "a work that has viewings or spells isn't removed"
 }
+
+fn record_entries(edit db: State, entries: List<SpellEntry>) {
+  record = db.spell_records.get("shown") else never
+  db.spell_records.put("shown", SpellRecord { ..record, history: record.history + entries })
+}
+
+// Returns the rule that a conservator breaks by making the spell this one, and recording that.
+fn changing_spell(now: Str, made: Spell, event: SpellEvent) -> Text? {
+  broken_once_booked("conservator", now, db => {
+    force_spell(edit db, "shown", made)
+    record_entries(edit db, [spell_entry(now, event)])
+  })
+}
+
+const spell_change_rule =
+  "a spell is only cancelled beforehand, cut short while it runs, or corrected afterwards"
+
+const dimmed = spell_of(march(10), march(19), 5)
+const after_spell = "2027-03-19T23:00:00Z"
+
+test "a spell is cancelled only before its first day, and then stays so" {
+  cancelled = Spell { ..shown, is_cancelled: true }
+  expect changing_spell("2027-03-09T22:59:59.999Z", cancelled, :cancelled) is none
+  expect changing_spell(each("2027-03-09T23:00:00Z", after_spell), cancelled, :cancelled)
+    == spell_change_rule
+
+  var before = sample_state(:as_reserved)
+  force_booking(edit before, "shown", cancelled)
+  var after = copy before
+  force_spell(edit after, "shown", shown)
+  expect rule_broken_between(before, after, "conservator", beforehand) == spell_change_rule
+}
+
+test "a spell's last day is only brought forward, while it runs, to today at the earliest" {
+  for (now, last, is_fair) in [
+    ("2027-03-09T22:59:59.999Z", 13, false),
+    ("2027-03-09T23:00:00Z", 10, true),
+    ("2027-03-13T22:59:59.999Z", 13, true),
+    ("2027-03-13T23:00:00Z", 13, false),
+    ("2027-03-13T23:00:00Z", 20, false),
+    (after_spell, 20, false),
+  ] {
+    expect changing_spell(now, spell_of(march(10), march(last)), :shortened(march(last)))
+      == if is_fair { none } else { some(spell_change_rule) }
+  }
+}
+
+test "a spell is corrected only after its last day, and is never erased or moved" {
+  event: SpellEvent = :corrected(dimmed.terms.daily)
+  expect changing_spell(after_spell, dimmed, event) is none
+  expect changing_spell(each(beforehand, "2027-03-19T22:59:59.999Z"), dimmed, event)
+    == spell_change_rule
+  for moved in [
+    Spell { ..spell_of(march(10), march(19), 11), work_id: "cap" },
+    spell_of(march(11), march(19), 5),
+  ] {
+    expect changing_spell(after_spell, moved, event) == spell_change_rule
+  }
+
+  expect broken_once_booked("conservator", db => db.spells.remove("shown")) == spell_change_rule
+}
+
+const spell_history_rule = "a spell's history records each change to it, and is never rewritten"
+
+test "a change to a spell is recorded once, with who made it, when, and why" {
+  event: SpellEvent = :corrected(dimmed.terms.daily)
+  right = spell_entry(after_spell, event)
+  entries: List<SpellEntry> = each(
+    [],
+    [right, right],
+    [spell_entry(after_spell, event, by_id: "ann")],
+    [spell_entry(beforehand, event)],
+    [spell_entry(after_spell, :corrected(Daily { minutes: 60, lux: 6 }))],
+    [spell_entry(after_spell, :cancelled)],
+    [spell_entry(after_spell, event, reason: " ")],
+  )
+
+  expect broken_once_booked("conservator", after_spell, db => {
+    force_spell(edit db, "shown", dimmed)
+    record_entries(edit db, entries)
+  }) == spell_history_rule
+}
+
+test "a spell's booking is recorded, and its note and earlier history are never rewritten" {
+  expect broken_rule("conservator", db => force_spell(edit db, "new", shown)) == spell_history_rule
+
+  correction = spell_entry(after_spell, :corrected(dimmed.terms.daily))
+  (note, booked) = each(("New note", shown.terms), ("", dimmed.terms))
+  expect broken_once_booked("conservator", after_spell, db => {
+    force_spell(edit db, "shown", dimmed)
+    history = [spell_entry(beforehand, :booked(booked)), correction]
+    db.spell_records.put("shown", SpellRecord { note, history })
+  }) == spell_history_rule
+}

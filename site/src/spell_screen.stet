@@ -52,6 +52,9 @@ view History(opened: OpenSpell) {
           <strong>
             match entry.event {
               :booked(terms) => "Booked for {dates(terms.days)}: {wording.daily(terms.daily)}"
+              :cancelled => "Cancelled"
+              :shortened(last) => "Last day brought forward to {locale.date(last)}"
+              :corrected(actual) => "Corrected to {wording.daily(actual)}"
             }
           </strong>
           <p class="typed">{entry.reason}</p>

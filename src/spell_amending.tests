@@ -1,0 +1,132 @@
+import tasks
+import server/scenarios
+import ../share/light { Allowance }
+import ./main { play }
+import ./scene { banner_scene, dark, date, display, Scene, set_scene, spell }
+import ./works
+
+with scenarios
+
+test "cancelling a spell frees its days and its light, and restores no viewing" {
+  play(() => {
+    var scene = banner_scene()
+    viewing_id = scene.rita.send(scene.reserving("2027-03-12", 120, :medium))
+    id = scene.book(display())
+    scene.skip_to("2027-03-09")
+    scene.conservator.send(scene.cancelling_spell(id))
+    expect scene.ledger().taken() == 0 and scene.opened(viewing_id).viewing.stage is :cancelled
+    expect scene.conservator.send(scene.cancelling_spell(id)) fails e
+      and e.message == "This spell has been cancelled."
+
+    of_cloth = Server.spells.of_work(scene.cloth)
+    expect scene.rita.send(of_cloth).is_empty()
+    expect scene.osaro.send(of_cloth) is [only] and only.stage is :cancelled and only.light == 0
+    expect scene.rita.send(Server.spells.in_month(none)).is_empty()
+    _ = scene.rita.send(scene.reserving("2027-03-10", 60, :low))
+    _ = scene.book(dark("2027-03-11", "2027-03-19"))
+  })
+}
+
+test "a work can't be removed even once its spell is cancelled" {
+  play(() => {
+    banner = banner_scene()
+    plaque = Scene { ..banner, cloth: banner.add_plaque() }
+    id = plaque.book(spell("2027-03-10", "2027-03-19", 1_440, 300))
+    plaque.conservator.send(plaque.cancelling_spell(id))
+    expect plaque.conservator.send(Server.works.remove(Seen.of(plaque.work()))) fails e
+      and e.message.starts_with("This work has spells on record")
+  })
+}
+
+test "a running spell can be cut short, and corrected once its new last day is over" {
+  play(() => {
+    var scene = banner_scene()
+    id = scene.book(display())
+    expect scene.conservator.send(scene.shortening(id, "2027-03-14")) fails e
+      and e.message.ends_with("only while it runs.")
+
+    scene.skip_to("2027-03-13")
+    expect scene.conservator.send(scene.cancelling_spell(id)) fails e
+      and e.message == "A spell can be cancelled only before its first day."
+    for day in ["2027-03-12", "2027-03-19", "2027-03-20"] {
+      expect scene.conservator.send(scene.shortening(id, day)) fails e
+        and e.message.starts_with("Choose an earlier day")
+    }
+
+    scene.conservator.send(scene.shortening(id, "2027-03-14"))
+    expect scene.ledger().spells == 2_000 * 60
+    expect scene.rita.send(scene.reserving("2027-03-14", 60, :medium)) fails e
+      and e.message.contains("on display until 14 March 2027")
+    _ = scene.rita.send(scene.reserving("2027-03-15", 60, :medium))
+
+    scene.skip_to("2027-03-14")
+    expect scene.conservator.send(scene.correcting_spell(id, 480, 60)) fails e
+      and e.message == "A spell can be corrected after its last day."
+    scene.skip_to("2027-03-15")
+    expect scene.conservator.send(scene.correcting_spell(id, 480, 50)) fails e
+      and e.message == "Those figures are already on record."
+    scene.conservator.send(scene.correcting_spell(id, 480, 60))
+    expect scene.ledger().spells == 2_400 * 60 and scene.ledger().open_left() == 1_500 * 60
+    expect scene.opened_spell(id).history.map(it => (it.at.day.day, it.event, it.reason)) == [
+      (1, :booked(display()), ""),
+      (13, :shortened(date("2027-03-14")), "It's fading"),
+      (15, :corrected(Daily { minutes: 480, lux: 60 }), "From the meter"),
+    ]
+  })
+}
+
+test "a spell that's cut short to today, before New Year, gives back all of next year's light" {
+  play(() => {
+    scene = banner_scene()
+    id = scene.book(spell("2027-03-01", "2028-01-07", 60, 10))
+    scene.conservator.send(scene.shortening(id, "2027-03-01"))
+    expect scene.ledger(2027).spells == 10 * 60 and scene.ledger(2028).spells == 0
+  })
+}
+
+test "a dark spell's correction is held to the allowance that its year had" {
+  play(() => {
+    var scene = set_scene()
+    id = scene.book(dark("2027-12-31", "2028-01-01"))
+    scene.skip_to("2028-01-02")
+    allowance = Allowance { total: 9_000, set_aside: 0 }
+    _ = scene.conservator.send(scene.allowing(allowance, 2028, is_onward: true))
+    expect scene.conservator.send(scene.correcting_spell(id, 60, 301)) fails e
+      and e.message == "That takes 1 lux-hour more than the open portion has left for 2027."
+    scene.conservator.send(scene.correcting_spell(id, 60, 300))
+    expect scene.ledger(2027).spells == 300 * 60 and scene.ledger(2028).spells == 300 * 60
+  })
+}
+
+test "only a conservator changes a spell, with a reason, and from a screen that's up to date" {
+  play(() => {
+    var scene = banner_scene()
+    (id, day) = (scene.book(display()), each("09", "13", "20"))
+    scene.skip_to("2027-03-{day}")
+    (no_reason, first, second) = match day {
+      "09" =>
+        (scene.cancelling_spell(id, " "), scene.cancelling_spell(id), scene.cancelling_spell(id))
+      "13" => (
+        scene.shortening(id, "2027-03-15", " "),
+        scene.shortening(id, "2027-03-15"),
+        scene.shortening(id, "2027-03-14"),
+      )
+      else => (
+        scene.correcting_spell(id, 0, 50, " "),
+        scene.correcting_spell(id, 0, 50),
+        scene.correcting_spell(id, 60, 50),
+      )
+    }
+
+    for other in [scene.rita, scene.osaro] {
+      expect other.send(first) fails e and e.message == "Only a conservator can do that."
+    }
+
+    expect scene.conservator.send(no_reason) fails e and e.message == "Say why, for the record."
+    simulate(only: [], () => {
+      replies = tasks.map_index(2, i => scene.conservator.post_call([first, second][i]))
+      expect replies.count(reply => reply.contains("changed_elsewhere")) == 1
+      expect scene.opened_spell(id).history.size == 2
+    })
+  })
+}
