@@ -268,3 +268,22 @@ pub fn State.spell_year(
   available = @ledger_of(work_id, year).left_for(:research).map(left => left + freed)
   SpellYear { year, day_count: days.count_in(year), available }
 }
+
+// A booked spell's years, in which it may use its own light and what the open portion has left.
+pub fn State.years_of_spell(self, viewer: Viewer, spell: Spell) -> List<SpellYear> {
+  days = spell.terms.days
+  days.years().map(year => @spell_year(viewer, spell.work_id, days, year, spell.light_in(year)))
+}
+
+pub data SpellReport { figures: Daily, reason: Remark }
+
+// Returns a spell's open report, if the viewer may open that spell.
+pub fn State.spell_report(self, viewer: Viewer, id: Str) -> SpellReport? {
+  if not viewer.may(:see_holders) { return none }
+  figures = try @spell_reports.get(id)?.figures
+
+  // Whatever else can happen to the spell ends the report, so that's the last entry.
+  entry =
+    @spell_records.get(id)?.history.last() else panic("every report is in its spell's history")
+  SpellReport { figures, reason: entry.reason }
+}

@@ -17,6 +17,7 @@ import ./booking
 import ./overruns
 import ./samples
 import ./spell_booking
+import ./spells
 
 // This finds each export by itself, and fails if one researcher can see or change what's another's,
 // or if anyone can use what's only for a conservator.
@@ -117,6 +118,29 @@ test "a researcher can't tell a spell's note, or who booked it" with scenarios {
   })
 }
 
+test "a researcher can't tell which spell has closed a year, its figures or why" with scenarios {
+  set_time_limit(5m)
+  two_worlds.run(play, worlds => {
+    var scene = set_scene()
+    ids = ["2027-03-01", "2027-03-02"].map(day => scene.book(spell(day, day, 60, 10)))
+    scene.skip_to("2027-03-03")
+    admin = copy scene.conservator
+    (one, other) = (
+      scene.reporting_spell(ids[0], 600, 50, "Left on"),
+      scene.reporting_spell(ids[1], 60, 900, "Turned up"),
+    )
+    _ = worlds.secretly_either(
+      owner: admin,
+      outsiders: [scene.rita, anonymous()],
+      () => admin.post_call(one),
+      () => admin.post_call(other),
+    )
+    expect scene.rita.send(scene.reserving("2027-03-10", 60, :low)) fails _
+    expect scene.rita.send(Server.spells.one(ids[0])) fails _
+    try_conservators_calls(scene.rita, scene.cloth)
+  })
+}
+
 // two_worlds can't make up these calls by itself.
 fn try_conservators_calls(outsider: TestClient, work_id: Str, viewing_id: Str = "none") {
   change = Edit.of(Exposure { minutes: 60, lux: 50 }, Exposure { minutes: 0, lux: 50 })
@@ -168,6 +192,7 @@ fn set_up_users(name: Str) -> Customer {
       "/_calls/spell_amending/*",
       "/_calls/spell_booking/*",
       "/_calls/spells/one",
+      "/_calls/spells/reported",
       "/_calls/works/* except /_calls/works/list /_calls/works/one",
     ],
     refused: [(signed_out, "/_calls/account/me"), (newcomer, not_for_newcomers)],

@@ -182,7 +182,12 @@ pub fn State.amend_spell(
     :booked(_) => panic("a spell is booked only once")
     :cancelled => amended.is_cancelled = true
     :shortened(last) => amended.terms.days.last = last
-    :corrected(actual) => amended.terms.daily = actual
+    :corrected(actual) => {
+      amended.terms.daily = actual
+      @spell_reports.remove(id)
+    }
+    :reported(figures) => @spell_reports.put(id, SpellOverrun { figures })
+    :withdrawn(_) => @spell_reports.remove(id)
   }
 
   @draw_spell_light(spell, year => amended.light_in(year) - spell.light_in(year))

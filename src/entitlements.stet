@@ -69,6 +69,12 @@ spec fn State.has_open_report(self, work_id: Text, year: Int) -> Bool {
       and viewing.work_id == work_id
       and viewing.slot.day.year == year
   }
+    or any id: Text {
+      @spell_reports.row(id) is not none
+        and @spells.row(id) is some(spell)
+        and spell.work_id == work_id
+        and spell.terms.days.first.year <= year <= spell.terms.days.last.year
+    }
 }
 
 spec fn State.is_free_for(self, wanted: Viewing) -> Bool {

@@ -19,6 +19,7 @@ pub State is saved_state.Stored {
       reports: _,
       spells: _,
       spell_records: _,
+      spell_reports: _,
     } = after
 
     is_conservator = tx.role >= Role.conservator.rank()
@@ -194,6 +195,12 @@ pub State is saved_state.Stored {
     )
     proved require kept_spell_changes
 
+    kept_spell_reports = tx.keeps_rule(
+      "only a spell that has finished is reported",
+      spells_fairly_reported(before, after, tx.now),
+    )
+    proved require kept_spell_reports
+
     kept_spell_history = tx.keeps_rule(
       "a spell's history records each change to it, and is never rewritten",
       spell_changes_recorded(before, after, tx),
@@ -291,6 +298,11 @@ fn has_report(state: State, work_id: Str, year: Int) -> Bool {
   state.reports.all().keys().any(id => {
     state.viewings.get(id) is some(it) and it.work_id == work_id and it.slot.day.year == year
   })
+    or state.spell_reports.all().keys().any(id => {
+      state.spells.get(id) is some(it)
+        and it.work_id == work_id
+        and it.terms.days.first.year <= year <= it.terms.days.last.year
+    })
 }
 
 fn same_reservations(before: State, after: State) -> Bool {

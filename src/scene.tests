@@ -148,6 +148,14 @@ pub fn Scene.correcting_spell(self, id: Str, minutes: Int, lux: Int, reason: Str
   Server.spell_amending.correct(id, @revision(id), Daily { minutes, lux }, reason)
 }
 
+pub fn Scene.reporting_spell(self, id: Str, minutes: Int, lux: Int, reason: Str = "The case was too bright") -> ExportCall<()> {
+  Server.spell_amending.report(id, @revision(id), Daily { minutes, lux }, reason)
+}
+
+pub fn Scene.withdrawing_spell(self, id: Str, reason: Str = "The meter was wrong") -> ExportCall<()> {
+  Server.spell_amending.withdraw(id, @revision(id), reason)
+}
+
 // Skips to the same time of day on a later one, with a restart. The sessions may have ended by
 // then.
 pub fn Scene.skip_to(edit self, day: Str) {

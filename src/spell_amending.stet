@@ -51,7 +51,8 @@ export mutation shorten(
   db.amend_spell(viewer, tx.now, id, :shortened(last), reason)
 }
 
-// Records the light that a finished spell really had. It has to fit, as a booking does.
+// Records the light that a finished spell really had. It has to fit, as a booking does. That ends
+// any report on the spell.
 export mutation correct(
   user: User,
   edit db: State,
@@ -64,6 +65,44 @@ export mutation correct(
   viewer = permit(user, :conserve)
   check_correction(to_change(db, viewer, id, revision, reason), tx.now, actual)
   db.amend_spell(viewer, tx.now, id, :corrected(actual), reason)
+}
+
+// Keeps the figures of a correction that's refused only for its light.
+export mutation report(
+  user: User,
+  edit db: State,
+  edit tx: Tx,
+  id: Text,
+  revision: Seen<Int>,
+  figures: Daily,
+  reason: Remark,
+) {
+  viewer = permit(user, :conserve)
+  spell = to_change(db, viewer, id, revision, reason)
+  check_correction(spell, tx.now, figures)
+  if db.spell_report(viewer, id) is not none {
+    fail calls.invalid("This spell already has an open report.")
+  }
+
+  if figures.fits(db.years_of_spell(viewer, spell)) {
+    fail calls.invalid("Those figures fit, so save them as a correction.")
+  }
+
+  db.amend_spell(viewer, tx.now, id, :reported(figures), reason)
+}
+
+export mutation withdraw(
+  user: User,
+  edit db: State,
+  edit tx: Tx,
+  id: Text,
+  revision: Seen<Int>,
+  reason: Remark,
+) {
+  viewer = permit(user, :conserve)
+  _ = to_change(db, viewer, id, revision, reason)
+  open = db.spell_report(viewer, id) else fail calls.invalid("This spell has no open report.")
+  db.amend_spell(viewer, tx.now, id, :withdrawn(open.figures), reason)
 }
 
 // Returns the spell, unless it's cancelled, the screen is outdated or there's no reason.

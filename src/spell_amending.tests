@@ -130,3 +130,96 @@ test "only a conservator changes a spell, with a reason, and from a screen that'
     })
   })
 }
+
+// ## Overruns
+
+const closed = "Closed for 2027 while a conservator checks its light"
+
+// It's 20 March, and the display has finished. Returns its id too.
+fn after_the_display() -> (Scene, Text) {
+  var scene = banner_scene()
+  id = scene.book(display())
+  scene.skip_to("2027-03-20")
+  (scene, id)
+}
+
+// In lux-hours, for each year of each open report.
+fn missing(scene: Scene) -> List<Int> {
+  scene.conservator.send(Server.spells.reported(scene.cloth)).flat_map(it => {
+    it.years.map(year => year.missing(it.report?.figures else never) / 60)
+  })
+}
+
+test "a spell's report closes the year until it's recorded, whatever light there is" {
+  play(() => {
+    (scene, id) = after_the_display()
+    expect scene.conservator.send(scene.correcting_spell(id, 480, 55)) fails e
+      and e.message == "That takes 400 lux-hours more than the open portion has left for 2027."
+    scene.conservator.send(scene.reporting_spell(id, 480, 55))
+    expect missing(scene) == [400] and scene.ledger().spells == 4_000 * 60
+    expect scene.rita.send(Server.works.list()).works[0].is_closed
+    expect scene.osaro.send(scene.reserving("2027-04-20", 15, :dim)) fails e and e.message == closed
+    _ = scene.osaro.send(scene.reserving("2028-04-20", 15, :dim))
+    _ = scene.book(dark("2027-04-01", "2027-04-07"))
+
+    _ = scene.conservator.send(scene.allowing(Allowance { total: 7_000, set_aside: 2_000 }))
+    photography = spell("2027-04-10", "2027-04-10", 30, 500, :photography)
+    expect missing(scene) == [0]
+    expect scene.book(photography) fails e and e.message.starts_with(closed)
+    scene.conservator.send(scene.correcting_spell(id, 480, 55))
+    _ = scene.book(photography)
+    expect missing(scene).is_empty() and scene.ledger().open_left() == 350 * 60
+  })
+}
+
+test "a spell has one report, of figures that don't fit, until a conservator withdraws it" {
+  play(() => {
+    (scene, id) = after_the_display()
+    coming = scene.book(dark("2027-03-20", "2027-03-21"))
+    for (call, refusal) in [
+      (scene.reporting_spell(coming, 480, 55), "A spell can be corrected after its last day."),
+      (scene.reporting_spell(id, 480, 55, " "), "Say why, for the record."),
+      (scene.reporting_spell(id, 240, 100), "Those figures fit, so save them as a correction."),
+      (scene.withdrawing_spell(id), "This spell has no open report."),
+    ] {
+      expect scene.conservator.send(call) fails e and e.message == refusal
+    }
+
+    expect scene.osaro.send(scene.reporting_spell(id, 480, 55)) fails e and e.kind is :forbidden
+    scene.conservator.send(scene.reporting_spell(id, 480, 55))
+    expect scene.conservator.send(scene.reporting_spell(id, 480, 60)) fails e
+      and e.message == "This spell already has an open report."
+    expect scene.osaro.send(scene.withdrawing_spell(id)) fails e and e.kind is :forbidden
+    expect scene.conservator.send(scene.withdrawing_spell(id, " ")) fails e and e.kind is :invalid
+
+    scene.conservator.send(scene.withdrawing_spell(id))
+    expect scene.ledger().spells == 4_000 * 60
+    _ = scene.osaro.send(scene.reserving("2027-04-20", 15, :dim))
+  })
+}
+
+test "a conservator doesn't end a spell's report that they haven't seen" {
+  play(() => {
+    (scene, id) = after_the_display()
+    before_any = scene.correcting_spell(id, 480, 40)
+    scene.conservator.send(scene.reporting_spell(id, 480, 55))
+    withdrawing = scene.withdrawing_spell(id)
+    scene.conservator.send(withdrawing)
+    scene.conservator.send(scene.reporting_spell(id, 480, 55))
+    for late in [before_any, withdrawing] {
+      expect scene.conservator.send(late) fails e and e.code == "changed_elsewhere"
+    }
+  })
+}
+
+test "a report closes both of a spell's years, even if only one is short" {
+  play(() => {
+    var scene = banner_scene()
+    id = scene.book(spell("2027-12-29", "2028-01-07", 480, 50))
+    scene.skip_to("2028-01-08")
+    scene.conservator.send(scene.reporting_spell(id, 480, 100))
+    expect missing(scene) == [0, 1_600]
+    expect scene.work().years.map(it => (it.year, it.is_closed))
+      == [(2027, true), (2028, true), (2029, false)]
+  })
+}

@@ -12,6 +12,7 @@ fn all_new_spells(before: State, after: State, holds: fn(Spell) -> Bool) -> Bool
 fn same_spells(before: State, after: State) -> Bool {
   after.spells.all_changes(before.spells, (_, _, _) => false)
     and after.spell_records.all_changes(before.spell_records, (_, _, _) => false)
+    and after.spell_reports.all_changes(before.spell_reports, (_, _, _) => false)
 }
 
 fn is_bookable(after: State, spell: Spell, now: Moment) -> Bool {
@@ -60,11 +61,24 @@ fn is_correcting(was: Spell, made: Spell) -> Bool {
     and made == Spell { ..was, terms: Terms { ..was.terms, daily: made.terms.daily } }
 }
 
+fn spells_fairly_reported(before: State, after: State, now: Moment) -> Bool {
+  after.spell_reports.all_changes(before.spell_reports, (id, _, made) => {
+    if made is none { return true }
+    after.spells.get(id) is some(spell)
+      and not spell.is_cancelled
+      and is_over(spell.terms.days.last, now)
+  })
+}
+
 // Any of these tables could be edited without the others.
 fn spell_changes_recorded(before: State, after: State, tx: saved_state.Tx) -> Bool {
   after.spells.all_changes(before.spells, (id, _, _) => is_in_history(before, after, tx, id))
     and after.spell_records.all_changes(
       before.spell_records,
+      (id, _, _) => is_in_history(before, after, tx, id),
+    )
+    and after.spell_reports.all_changes(
+      before.spell_reports,
       (id, _, _) => is_in_history(before, after, tx, id),
     )
 }
@@ -74,15 +88,24 @@ fn is_in_history(before: State, after: State, tx: saved_state.Tx, id: Str) -> Bo
     (after.spells.get(id), after.spell_records.get(id)) else return false
   entry = record.history.last() else return false
   if entry.at != tx.now or entry.by_id != tx.user_id { return false }
+
+  (old_report, report) =
+    (before.spell_reports.get(id)?.figures, after.spell_reports.get(id)?.figures)
   was = before.spells.get(id)
-    else return record.history.size == 1 and entry.event == :booked(spell.terms)
+    else return record.history.size == 1
+      and entry.event == :booked(spell.terms)
+      and report == old_report
 
   earlier = before.spell_records.get(id) else return false
   is_what_happened = match entry.event {
     :booked(_) => false
-    :cancelled => not was.is_cancelled and is_cancelling(was, spell)
-    :shortened(last) => is_shortening(was, spell) and spell.terms.days.last == last
-    :corrected(actual) => is_correcting(was, spell) and spell.terms.daily == actual
+    :cancelled => not was.is_cancelled and is_cancelling(was, spell) and report == old_report
+    :shortened(last) =>
+      is_shortening(was, spell) and spell.terms.days.last == last and report == old_report
+    :corrected(actual) =>
+      is_correcting(was, spell) and spell.terms.daily == actual and report is none
+    :reported(figures) => spell == was and old_report is none and report == figures
+    :withdrawn(figures) => spell == was and old_report == figures and report is none
   }
 
   is_what_happened

@@ -2,9 +2,9 @@
 import time { Date }
 import server/backend { Now, User }
 import ../share/hours { LocalTime }
-import ../share/spell_terms { Daily, Days, SpellKind }
+import ../share/spell_terms { Daily, Days, SpellKind, SpellYear }
 import ./account
-import ./state { permit, Spell, SpellEvent, State, Viewer }
+import ./state { permit, Spell, SpellEvent, SpellReport, State, Viewer }
 
 pub table SpellStage | label: Str {
   booked             | "Booked"
@@ -63,13 +63,23 @@ export query in_month(user: User, now: Now, db: State, asked_day: Date?) -> List
 
 pub data ShownEntry { at: LocalTime, by: Text, event: SpellEvent, reason: Text }
 
-pub data OpenSpell { spell: ShownSpell, daily: Daily, note: Text, history: List<ShownEntry>, revision: Int }
+pub data OpenSpell {
+  key id: Text,
+  spell: ShownSpell,
+  daily: Daily,
+  note: Text,
+  history: List<ShownEntry>,
+  revision: Int,
+  report: SpellReport?,
+  years: List<SpellYear>,
+  may_change: Bool,
+}
 
-export query one(user: User, now: Now, db: State, id: Text) -> OpenSpell {
-  viewer = permit(user, :browse)
+fn opened(db: State, viewer: Viewer, today: Date, id: Str) -> OpenSpell {
   (spell, record) = db.open_spell(viewer, id)
   OpenSpell {
-    spell: shown(db, viewer, hours.local(now).day, id, spell),
+    id,
+    spell: shown(db, viewer, today, id, spell),
     daily: spell.terms.daily,
     note: record.note,
     history: record.history.map(it => ShownEntry {
@@ -79,5 +89,19 @@ export query one(user: User, now: Now, db: State, id: Text) -> OpenSpell {
       reason: it.reason,
     }),
     revision: record.revision(),
+    report: db.spell_report(viewer, id),
+    years: db.years_of_spell(viewer, spell),
+    may_change: viewer.may(:conserve),
   }
+}
+
+export query one(user: User, now: Now, db: State, id: Text) -> OpenSpell {
+  opened(db, permit(user, :browse), hours.local(now).day, id)
+}
+
+// The work's spells that have an open report.
+export query reported(user: User, now: Now, db: State, work_id: Text) -> List<OpenSpell> {
+  viewer = permit(user, :conserve)
+  rows = db.spells_of(viewer, work_id).filter(row => db.spell_report(viewer, row.0) is not none)
+  rows.map(row => opened(db, viewer, hours.local(now).day, row.0))
 }

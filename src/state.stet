@@ -147,7 +147,13 @@ pub SpellIndexes is store.Indexes<Text, Spell> {
 }
 
 // The earlier entries have the figures that a change replaced. `shortened` has the new last day.
-pub type SpellEvent = booked(Terms) | cancelled | shortened(Date) | corrected(Daily)
+pub type SpellEvent =
+  | booked(Terms)
+  | cancelled
+  | shortened(Date)
+  | corrected(Daily)
+  | reported(Daily)
+  | withdrawn(Daily)
 
 pub data SpellEntry { at: Moment, by_id: Text, event: SpellEvent, reason: Remark }
 
@@ -156,6 +162,9 @@ pub data SpellRecord { note: Remark, history: List<SpellEntry> }
 
 // Whatever happens to a spell adds to its history.
 pub fn SpellRecord.revision(self) -> Int { @history.size }
+
+// What a conservator has reported that a spell really had. It isn't counted.
+pub data SpellOverrun { figures: Daily }
 
 pub type State {
   // By user id. Show these to others, and not email addresses.
@@ -176,6 +185,7 @@ pub type State {
   // These are by the spell's id.
   spells: store.Table<Text, Spell, store.InMemory, SpellIndexes> = store.Table(),
   spell_records: store.Table<Text, SpellRecord> = store.Table(),
+  spell_reports: store.Table<Text, SpellOverrun> = store.Table(),  // the open ones
 }
 
 pub State is store.Tables
@@ -190,7 +200,11 @@ fn State.is_closed(self, work_id: Str, year: Int) -> Bool {
   claim result == @has_open_report(work_id, year)
 
   reported = @viewings.get_all(@reports.all().keys())
+  reported_spells = @spells.get_all(@spell_reports.all().keys())
   reported.any(((_, viewing)) => viewing.work_id == work_id and viewing.slot.day.year == year)
+    or reported_spells.any(
+      ((_, spell)) => spell.work_id == work_id and spell.terms.days.touch(year)
+    )
 }
 
 pub const database = saved_state.Database<State>.new()

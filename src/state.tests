@@ -736,3 +736,63 @@ test "a spell's booking is recorded, and its note and earlier history are never 
     db.spell_records.put("shown", SpellRecord { note, history })
   }) == spell_history_rule
 }
+
+const too_bright_daily = Daily { minutes: 60, lux: 400 }
+
+fn report_spell(edit db: State, now: Str) {
+  db.spell_reports.put("shown", SpellOverrun { figures: too_bright_daily })
+  record_entries(edit db, [spell_entry(now, :reported(too_bright_daily))])
+}
+
+test "only a spell that has finished is reported" {
+  expect broken_once_booked("conservator", after_spell, db => report_spell(edit db, after_spell))
+    is none
+  too_soon = "2027-03-19T22:59:59.999Z"
+  expect broken_once_booked("conservator", too_soon, db => report_spell(edit db, too_soon))
+    == "only a spell that has finished is reported"
+}
+
+// Like `broken_rule`, on 2 January 2028, when a spell over New Year has an open report.
+fn broken_once_spell_reported(user_id: Str, make_edit: fn(edit State)) -> Text? {
+  var before = sample_state(:as_reserved)
+  force_booking(
+    edit before,
+    "shown",
+    spell_of(Date { year: 2027, month: 12, day: 31 }, Date { year: 2028, month: 1, day: 1 }),
+  )
+  report_spell(edit before, new_year)
+  var after = copy before
+  make_edit(edit after)
+  rule_broken_between(before, after, user_id, new_year)
+}
+
+const new_year = "2028-01-02T12:00:00Z"
+
+test "a spell's report closes its second year too, and no later one" {
+  (in_2028, in_2029) =
+    (Date { year: 2028, month: 6, day: 1 }, Date { year: 2029, month: 6, day: 1 })
+  expect broken_once_spell_reported("bo", db => force(edit db, "bo", viewing_on(in_2028)))
+    == "a new viewing isn't in a work's year that has an open report"
+  expect broken_once_spell_reported(
+    "conservator",
+    db => force_booking(edit db, "new", spell_of(in_2028, in_2028), new_year),
+  ) == "a resting work or a closed year takes only dark spells"
+  expect broken_once_spell_reported("bo", db => force(edit db, "bo", viewing_on(in_2029))) is none
+}
+
+test "a spell's report stays as it is until a conservator ends it, on the record" {
+  withdrawn = spell_entry(new_year, :withdrawn(too_bright_daily))
+  expect broken_once_spell_reported("conservator", db => {
+    db.spell_reports.remove("shown")
+    record_entries(edit db, [withdrawn])
+  }) is none
+
+  expect broken_once_spell_reported("conservator", db => db.spell_reports.remove("shown"))
+    == spell_history_rule
+  expect broken_once_spell_reported("conservator", db => record_entries(edit db, [withdrawn]))
+    == spell_history_rule
+  expect broken_once_spell_reported("conservator", db => report_spell(edit db, new_year))
+    == spell_history_rule
+  expect broken_once_spell_reported("ann", db => db.spell_reports.remove("shown"))
+    == "only a conservator books or changes a spell"
+}

@@ -55,6 +55,8 @@ view History(opened: OpenSpell) {
               :cancelled => "Cancelled"
               :shortened(last) => "Last day brought forward to {locale.date(last)}"
               :corrected(actual) => "Corrected to {wording.daily(actual)}"
+              :reported(figures) => "Overrun reported: {wording.daily(figures)}"
+              :withdrawn(figures) => "Report withdrawn: {wording.daily(figures)}"
             }
           </strong>
           <p class="typed">{entry.reason}</p>
