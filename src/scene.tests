@@ -144,15 +144,31 @@ pub fn Scene.shortening(self, id: Str, last: Str, reason: Str = "It's fading") -
   Server.spell_amending.shorten(id, @revision(id), date(last), reason)
 }
 
-pub fn Scene.correcting_spell(self, id: Str, minutes: Int, lux: Int, reason: Str = "From the meter") -> ExportCall<()> {
+pub fn Scene.correcting_spell(
+  self,
+  id: Str,
+  minutes: Int,
+  lux: Int,
+  reason: Str = "From the meter",
+) -> ExportCall<()> {
   Server.spell_amending.correct(id, @revision(id), Daily { minutes, lux }, reason)
 }
 
-pub fn Scene.reporting_spell(self, id: Str, minutes: Int, lux: Int, reason: Str = "The case was too bright") -> ExportCall<()> {
+pub fn Scene.reporting_spell(
+  self,
+  id: Str,
+  minutes: Int,
+  lux: Int,
+  reason: Str = "The case was too bright",
+) -> ExportCall<()> {
   Server.spell_amending.report(id, @revision(id), Daily { minutes, lux }, reason)
 }
 
-pub fn Scene.withdrawing_spell(self, id: Str, reason: Str = "The meter was wrong") -> ExportCall<()> {
+pub fn Scene.withdrawing_spell(
+  self,
+  id: Str,
+  reason: Str = "The meter was wrong",
+) -> ExportCall<()> {
   Server.spell_amending.withdraw(id, @revision(id), reason)
 }
 

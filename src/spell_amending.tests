@@ -1,5 +1,6 @@
 import tasks
-import server/scenarios
+import test_tabs { css }
+import server/scenarios { wait }
 import ../share/light { Allowance }
 import ./main { play }
 import ./scene { banner_scene, dark, date, display, Scene, set_scene, spell }
@@ -221,5 +222,133 @@ test "a report closes both of a spell's years, even if only one is short" {
     expect missing(scene) == [0, 1_600]
     expect scene.work().years.map(it => (it.year, it.is_closed))
       == [(2027, true), (2028, true), (2029, false)]
+  })
+}
+
+// ## Through the page
+
+test "a conservator cancels a spell after saying why, and only keepers still see it"
+    with test_tabs {
+  play(() => {
+    scene = banner_scene()
+    id = scene.book(display())
+    expect scene.osaro.open_tab("/spells/{id}").count(css("form")) == 0
+    tab = scene.conservator.open_tab("/spells/{id}")
+    tab.type("Reason", "The loan is off")
+    tab.click("Cancel this spell")
+    tab.click("Keep it")
+    expect scene.ledger().spells == 4_000 * 60
+    tab.click("Cancel this spell")
+    tab.click("Yes, cancel it")
+    expect tab.texts(css(".facts dd")).last() == "None" and tab.count(css("form")) == 0
+    expect tab.texts(css(".history p")).last() == "The loan is off"
+
+    expect scene.osaro.open_tab("/works/{scene.cloth}").texts(css(".spells .outcome"))
+      == ["Cancelled"]
+    expect scene.rita.open_tab("/works/{scene.cloth}").count(css(".spells")) == 0
+  })
+}
+
+test "a conservator cuts a spell short and corrects it, and its history has all three"
+    with test_tabs {
+  play(() => {
+    var scene = banner_scene()
+    id = scene.book(display())
+    scene.skip_to("2027-03-13")
+    running = scene.conservator.open_tab("/spells/{id}")
+    running.type("New last day", "2027-03-20")
+    running.type("Reason", "It's fading")
+    running.click("Bring the last day forward")
+    expect running.has_text(css("form"), "Choose an earlier day than its last")
+    running.type("New last day", "2027-03-13")
+    running.click("Bring the last day forward")
+    expect running.is_visible("Today is its last day. Its light can be corrected from tomorrow.")
+    running.close()
+
+    scene.skip_to("2027-03-14")
+    tab = scene.conservator.open_tab("/spells/{id}")
+    tab.type("Lux", "40")
+    expect tab.texts(css(".verdict")) == ["That gives back 320 lux-hours."]
+    tab.type("Lux", "60")
+    expect tab.texts(css(".verdict")) == ["That takes 320 lux-hours more."]
+    expect not tab.is_visible("Report an overrun")
+    tab.type("Reason", "From the meter")
+    tab.click("Save correction")
+    expect tab.texts(css(".facts dd")) == ["8 h a day at 60 lux", "1,920 lux-hours"]
+    expect tab.value("Lux") == "60" and tab.value("Reason") == ""
+    expect tab.texts(css(".history strong")) == [
+      "Booked for Mar 10, 2027 to Mar 19, 2027: 8 h a day at 50 lux",
+      "Last day brought forward to Mar 13, 2027",
+      "Corrected to 8 h a day at 60 lux",
+    ]
+  })
+}
+
+test "a conservator reports a spell's overrun, and then records or withdraws it" with test_tabs {
+  play(() => {
+    (scene, id) = after_the_display()
+    tab = scene.conservator.open_tab("/spells/{id}")
+    tab.type("Lux", "55")
+    tab.type("Reason", "The case was too bright")
+    expect tab.texts(css(".verdict"))
+      == ["That takes 400 lux-hours more than the open portion has left for 2027."]
+    tab.click("Report an overrun")
+    expect tab.texts(css(".history strong")).last() == "Overrun reported: 8 h a day at 55 lux"
+    expect scene.rita.open_tab("/").texts(css(".remaining p")) == ["Closed for 2027"]
+
+    tab.click("Court cloth")
+    expect tab.texts(css(".report dd"))[1..]
+      == ["8 h a day at 50 lux", "8 h a day at 55 lux", "The case was too bright", "400 lux-hours"]
+    expect tab.is_visible(closed) and not tab.is_visible("Record as a correction")
+    is_recorded = each(true, false)
+    if is_recorded {
+      tab.click("Change allowance")
+      tab.type("Yearly allowance, in lux-hours", "7000")
+      tab.click("Save")
+      tab.click("Record as a correction")
+    } else {
+      tab.type("Reason for withdrawing", "The meter was wrong")
+      tab.click("Withdraw the report")
+    }
+
+    expect tab.count(css(".report")) == 0 and not tab.is_visible(closed)
+    expect tab.texts(css(".totals dd")).last()
+      == if is_recorded { "4,400 lux-hours" } else { "4,000 lux-hours" }
+  })
+}
+
+test "a report shows what each year is missing, and a spell's day in a closed year gives both reasons"
+    with test_tabs {
+  play(() => {
+    var scene = banner_scene()
+    id = scene.book(spell("2027-12-29", "2028-01-07", 480, 50))
+    scene.skip_to("2028-01-08")
+    scene.conservator.send(scene.reporting_spell(id, 480, 200))
+    tab = scene.conservator.open_tab("/works/{scene.cloth}")
+    expect tab.texts(css(".report dt"))[4..] == ["Missing in 2027", "Missing in 2028"]
+    expect tab.texts(css(".report dd"))[4..] == ["800 lux-hours", "7,200 lux-hours"]
+
+    _ = scene.book(dark("2028-01-09", "2028-01-10"))
+    expect scene.rita.open_tab("/works/{scene.cloth}/reserve").texts(css(".verdict")) == [
+      "This work is being treated until 10 January 2028, so it can't be reserved on this day.",
+      "Closed for 2028 while a conservator checks its light",
+    ]
+  })
+}
+
+test "a correction is stopped once if another conservator's came while it was typed"
+    with test_tabs {
+  play(() => {
+    (scene, id) = after_the_display()
+    tab = scene.conservator.open_tab("/spells/{id}")
+    tab.type("Lux", "40")
+    tab.type("Reason", "From the meter")
+    scene.conservator.send(scene.correcting_spell(id, 400, 50))
+    wait(each(0s, 15s))
+    tab.click("Save correction")
+    expect scene.opened_spell(id).daily == Daily { minutes: 400, lux: 50 }
+    wait(15s)
+    tab.click("Save correction")
+    expect scene.opened_spell(id).daily == Daily { minutes: 400, lux: 40 }
   })
 }

@@ -70,6 +70,7 @@ pub data OpenSpell {
   note: Text,
   history: List<ShownEntry>,
   revision: Int,
+  today: Date,
   report: SpellReport?,
   years: List<SpellYear>,
   may_change: Bool,
@@ -89,6 +90,7 @@ fn opened(db: State, viewer: Viewer, today: Date, id: Str) -> OpenSpell {
       reason: it.reason,
     }),
     revision: record.revision(),
+    today,
     report: db.spell_report(viewer, id),
     years: db.years_of_spell(viewer, spell),
     may_change: viewer.may(:conserve),

@@ -87,7 +87,12 @@ view BookSpellScreen(id: Text) at "/works/{id}/spell" in Shell {
 
 pub view DailyFields(edit daily: Draft<Daily>) {
   <div class="fields">
-    <Field label="Minutes of light each day" inputmode="numeric" value={edit @daily.minutes} required/>
+    <Field
+      label="Minutes of light each day"
+      inputmode="numeric"
+      value={edit @daily.minutes}
+      required
+    />
     <Field label="Lux" inputmode="numeric" value={edit @daily.lux} required/>
   </div>
 }
@@ -142,6 +147,8 @@ view Preview(work_id: Text, terms: Terms, on.choose: Lux) {
 
 pub view Shortfalls(years: [SpellYear], daily: Daily) {
   for year in years if year.missing(daily) > 0 {
-    <p class="alert warning verdict" role="status">{wording.spell_over(year.missing(daily), year.year)}</p>
+    <p class="alert warning verdict" role="status">
+      {wording.spell_over(year.missing(daily), year.year)}
+    </p>
   }
 }

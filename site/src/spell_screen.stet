@@ -3,6 +3,7 @@ import locale
 import ../../share/wording
 import ../../src/spells { OpenSpell }
 import ./layout { Shell }
+import ./spell_forms { CancelSpellForm, ShortenForm, SpellCorrectionForm }
 import ./spell_list { dates, SpellBadge }
 
 view SpellScreen(id: Text) at "/spells/{id}" in Shell {
@@ -25,18 +26,32 @@ view SpellScreen(id: Text) at "/spells/{id}" in Shell {
       <Facts opened={@opened}/>
       <History opened={@opened}/>
     </div>
+    if @opened.may_change {
+      match @spell.stage {
+        :booked => <CancelSpellForm opened={@opened}/>
+        :under_way => <ShortenForm opened={@opened}/>
+        :finished => <SpellCorrectionForm opened={@opened}/>
+        :cancelled => {}
+      }
+    }
   </div>
 }
 
 view Facts(opened: OpenSpell) {
   <dl class="facts">
     <div><dt>"Light"</dt><dd>{wording.daily(opened.daily)}</dd></div>
-    if not opened.note.is_blank() { <div><dt>"Note"</dt><dd class="typed">{opened.note}</dd></div> }
+    if not opened.note.is_blank() {
+      <div><dt>"Note"</dt><dd class="typed">{opened.note}</dd></div>
+    }
     <div>
       <dt>"Light counted"</dt>
       <dd>
         <strong>
-          if opened.spell.stage is :cancelled { "None" } else { {wording.lux_hours(opened.spell.light)} }
+          if opened.spell.stage is :cancelled {
+            "None"
+          } else {
+            {wording.lux_hours(opened.spell.light)}
+          }
         </strong>
       </dd>
     </div>
