@@ -308,7 +308,7 @@ pub fn fill_in(tab: BrowserTab, terms: Terms) {
   tab.type("Kind", terms.kind.label)
   tab.type("First day", "{terms.days.first}")
   tab.type("Last day", "{terms.days.last}")
-  tab.type("Minutes of light each day", "{terms.daily.minutes}")
+  tab.type("Minutes each day", "{terms.daily.minutes}")
   tab.type("Lux", "{terms.daily.lux}")
 }
 

@@ -31,9 +31,9 @@ view BookSpellScreen(id: Text) at "/works/{id}/spell" in Shell {
     }
 
     if not shown.displaced.is_empty() and not await confirm_cancelling(shown.displaced) { return }
-    agreed = Seen.of(shown.displaced.map(it => it.id).sorted())
 
     // allow(unchecked-edit): They've just agreed to these, and no refresh changes them.
+    agreed = Seen.of(shown.displaced.map(it => it.id).sorted())
     spell_id = await Server.spell_booking.book(id, terms, agreed, note)
     @is_booked = true
     toasts.show("The spell is booked.", kind: :success)
@@ -87,12 +87,7 @@ view BookSpellScreen(id: Text) at "/works/{id}/spell" in Shell {
 
 pub view DailyFields(edit daily: Draft<Daily>) {
   <div class="fields">
-    <Field
-      label="Minutes of light each day"
-      inputmode="numeric"
-      value={edit @daily.minutes}
-      required
-    />
+    <Field label="Minutes each day" inputmode="numeric" value={edit @daily.minutes} required/>
     <Field label="Lux" inputmode="numeric" value={edit @daily.lux} required/>
   </div>
 }
@@ -140,7 +135,7 @@ view Preview(work_id: Text, terms: Terms, on.choose: Lux) {
     }
   }
   if not shown.displaced.is_empty() {
-    <h3>"It would cancel, and may use the light of"</h3>
+    <h3>"It would cancel these, and may use their light"</h3>
     <ViewingList shown={shown.displaced} names_work={false}/>
   }
 }

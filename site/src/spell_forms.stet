@@ -59,6 +59,7 @@ pub view ShortenForm(opened: OpenSpell) {
 }
 
 pub view SpellCorrectionForm(opened: OpenSpell) {
+  // allow(unchecked-edit): Each call takes the spell's revision, which any other change moves on.
   var draft = Draft.of(opened.daily)
   live decision = calls.deciding_on(opened.revision)
   live changed = if @draft.value() != opened.daily { @draft.value() } else { none }
