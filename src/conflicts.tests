@@ -5,7 +5,9 @@ import ../share/wording
 import ./main { play }
 import ./people { invited }
 import ./photos { choose_photograph, uploading }
-import ./scene { Scene, set_scene }
+import ./scene { dark, Scene, set_scene }
+import ./spell_booking { fill_in }
+import ./spells
 import ./works { manage }
 
 type Change =
@@ -17,9 +19,10 @@ type Change =
   | allow_from_2028
   | replace_photo
   | remove_photo
+  | book_spell
   | remove_work
 
-type Part = title | resting | this_year | next_year | usual_allowance | photo
+type Part = title | resting | this_year | next_year | usual_allowance | photo | spell_days
 
 table overwrites(change: Change, part: Part) -> Bool {
   :retitle                             | :title                         => true
@@ -28,6 +31,7 @@ table overwrites(change: Change, part: Part) -> Bool {
   :allow_2028                          | :next_year                     => true
   :allow_from_2027 or :allow_from_2028 | :next_year or :usual_allowance => true
   :replace_photo or :remove_photo      | :photo                         => true
+  :book_spell                          | :spell_days                    => true
   :remove_work                         | _                              => true
   _                                    | _                              => false
 }
@@ -54,6 +58,10 @@ fn make(tab: BrowserTab, change: Change, mark: Int) {
       tab.click("Remove photograph")
       tab.click("Remove")
     }
+    :book_spell => {
+      fill_in(tab, dark("2027-03-10", "2027-03-1{mark}"))
+      tab.click("Book this spell")
+    }
     :remove_work => {
       manage(tab, "Remove from the catalogue")
       tab.click("Remove")
@@ -75,6 +83,9 @@ fn saved(scene: Scene, part: Part) -> Text? {
     :next_year => wording.allowance(work.years[1].ledger.allowance)
     :usual_allowance => wording.allowance(work.later.usual)
     :photo => work.photo_id else ""
+    :spell_days => scene.conservator.send(Server.spells.of_work(scene.cloth))
+      .map(it => "{it.days.last}")
+      .join(" ")
   }
 }
 

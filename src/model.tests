@@ -1,12 +1,13 @@
 // Plays generated steps on the server and on a plain list, which was written from NOTES.md. It
 // covers what the proofs leave out: which years an allowance is for, changes of role, restarts, and
-// what the queries then show. It counts in whole hours and lux-hours.
+// what the queries then show. It counts in whole hours and lux-hours. spell_model.tests has what
+// can happen to a spell once it's booked.
 import calls { Edit, ExportCall, Seen }
 import server/scenarios { kill, start, TestClient, wait }
 import ../share/light { Allowance, Exposure, Lamp, Ledger }
 import ./main { play }
 import ./people { giving_role }
-import ./scene { cloth_allowance, Scene, set_scene, slot_at }
+import ./scene { cloth_allowance, Scene, set_scene, slot_at, spell }
 import ./amending
 import ./booking
 import ./overruns
@@ -32,6 +33,7 @@ type Step =
   | correct(which: Few, hours: Few, Lamp)
   | report(which: Few, hours: Few, Lamp)
   | withdraw(which: Few)
+  | book_spell(Year, is_on_first: Bool, hours: Few)
   | allow(Year, is_onward: Bool, Limit?)
   | rest(Bool)
   | swap_roles
@@ -50,8 +52,12 @@ data Booking {
   is_reported: Bool = false,
 }
 
+// Each is for March 1st or 2nd alone, at 50 lux.
+data OneDaySpell { year: Int, is_on_first: Bool, hours: Int }
+
 data Model {
   bookings: List<Booking> = [],
+  spells: List<OneDaySpell> = [],
   allowances: List<Allowance?> = [cloth_allowance, cloth_allowance],  // from 2027
   usual: Allowance? = cloth_allowance,
   researcher: Person = :rita,
@@ -69,6 +75,10 @@ fn Model.used(self, year: Int, is_research: Bool) -> Int {
     .sum(it => it.lux * it.hours)
 }
 
+fn Model.used_by_spells(self, year: Int) -> Int {
+  @spells.filter(it => it.year == year).sum(it => it.hours * 50)
+}
+
 fn Model.is_closed(self, year: Int) -> Bool {
   @bookings.any(it => it.year == year and it.is_reported)
 }
@@ -76,8 +86,8 @@ fn Model.is_closed(self, year: Int) -> Bool {
 fn Model.is_within_limits(self) -> Bool {
   [2027, 2028].all(year => {
     Allowance { total, set_aside } = @allowances[year - 2027] else return true
-    research = @used(year, true)
-    research + @used(year, false) <= total and research <= total - set_aside
+    open = @used(year, true) + @used_by_spells(year)
+    open + @used(year, false) <= total and open <= total - set_aside
   })
 }
 
@@ -86,7 +96,7 @@ fn client_of(scene: Scene, person: Person) -> TestClient {
 }
 
 // Returns none if it's refused in words. A rule that had to stop it fails the test.
-fn attempt<T: Owned>(client: TestClient, call: ExportCall<T>) -> T? {
+pub fn attempt<T: Owned>(client: TestClient, call: ExportCall<T>) -> T? {
   some(client.send(call) catch refusal {
     expect refusal.kind is :invalid | :forbidden | :not_found
     return none
@@ -115,6 +125,7 @@ fn Model.try_step(edit self, scene: Scene, step: Step) -> (Bool, Bool) {
         and not @is_resting
         and not @is_closed(year)
         and (year > 2027 or hour > @hour)
+        and not @spells.any(it => it.year == year and it.is_on_first)
         and not @standing().any(it => it.year == year and it.hour == hour)
       call = Server.booking.reserve(scene.cloth, slot_at("{year}-03-01", hour, 60), lamp, "")
       id = attempt(client_of(scene, holder), call)
@@ -159,6 +170,21 @@ fn Model.try_step(edit self, scene: Scene, step: Step) -> (Bool, Bool) {
       chosen.is_reported = false
       seen = Seen.of(scene.opened(chosen.id).report)
       call = Server.overruns.withdraw(chosen.id, seen, "The meter was wrong")
+      return (is_fair, attempt(scene.conservator, call) is not none)
+    }
+    :book_spell(year, is_on_first, hours) => {
+      var is_fair = not @spells.any(it => it.year == year and it.is_on_first == is_on_first)
+        and (hours == 0 or not (@is_resting or @is_closed(year)))
+        and (year > 2027 or not is_on_first or @hour < 24)
+      for edit held in @bookings {
+        if not is_on_first or held.year != year or held.is_cancelled { continue }
+        if not held.is_research or (year == 2027 and held.hour <= @hour) { is_fair = false }
+        held.is_cancelled = true
+      }
+
+      @spells.push(OneDaySpell { year, is_on_first, hours })
+      day = "{year}-03-0{if is_on_first { 1 } else { 2 }}"
+      call = scene.booking(spell(day, day, hours * 60, 50))
       return (is_fair, attempt(scene.conservator, call) is not none)
     }
     :allow(year, is_onward, limit) => {
@@ -208,6 +234,7 @@ fn Model.expect_shown(self, scene: Scene) {
     allowance: @allowances[year - 2027],
     research: @used(year, true) * 60,
     custodians: @used(year, false) * 60,
+    spells: @used_by_spells(year) * 60,
   })
 
   expect work.years.map(it => it.is_closed) == [2027, 2028].map(year => @is_closed(year))
