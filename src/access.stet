@@ -65,15 +65,19 @@ pub fn State.ledger(self, _viewer: Viewer, work_id: Str, year: Int) -> Ledger {
   @ledger_of(work_id, year)
 }
 
-pub fn State.year(self, _viewer: Viewer, work_id: Str, year: Int) -> LightYear {
-  LightYear { year, ledger: @ledger_of(work_id, year), is_closed: @is_closed(work_id, year) }
+pub fn State.closed_work_ids(self, viewer: Viewer, year: Int) -> List<Text> {
+  @work_ids(viewer).filter(id => @is_closed(id, year))
 }
 
 // The past years that are on record, and then this year and next.
-pub fn State.years(self, viewer: Viewer, work_id: Str, this_year: Int) -> List<LightYear> {
+pub fn State.years(self, _viewer: Viewer, work_id: Str, this_year: Int) -> List<LightYear> {
   recorded = @ledgers.all().under(work_id).keys().map(key => key.1)
   shown = recorded.filter(year => year < this_year) + [this_year, this_year + 1]
-  shown.map(year => @year(viewer, work_id, year))
+  shown.map(year => LightYear {
+    year,
+    ledger: @ledger_of(work_id, year),
+    is_closed: @is_closed(work_id, year),
+  })
 }
 
 // ## Viewings
@@ -87,13 +91,25 @@ pub fn State.viewings_of(self, _viewer: Viewer, work_id: Str) -> List<(Text, Vie
   @viewings.all_with_key(it => it.work, work_id).to_list()
 }
 
+// The work's viewings on these days, unless they're cancelled.
+pub fn State.ids_during(self, _viewer: Viewer, work_id: Str, days: Days) -> List<Text> {
+  claim every id: Text {
+    result.has(id) == (@viewings.row(id) is some(it) and is_during(it, work_id, days))
+  }
+
+  claim result.strictly_sorted((a, b) => a < b)
+
+  ids = @viewings.all_with_key(it => it.work, work_id).keys()
+  ids.filter(id => @viewings.get(id) is some(it) and days.has(it.slot.day))
+}
+
 pub fn State.viewings_during(
   self,
   viewer: Viewer,
   work_id: Str,
   days: Days,
 ) -> List<(Text, Viewing)> {
-  @viewings_of(viewer, work_id).filter(row => days.has(row.1.slot.day))
+  @viewings.get_all(@ids_during(viewer, work_id, days))
 }
 
 // Both days are included. Researchers aren't given cancelled viewings.
@@ -226,6 +242,13 @@ pub fn State.spell_days(self, _viewer: Viewer, work_id: Str) -> List<SpellDays> 
   standing.map(spell => SpellDays { kind: spell.terms.kind, days: spell.terms.days })
 }
 
+// One of the work's spells that has any of these days.
+pub fn State.spell_during(self, viewer: Viewer, work_id: Str, days: Days) -> SpellDays? {
+  claim (result is not none) == @is_out_on(work_id, days)
+
+  @spell_days(viewer, work_id).first_where(it => it.days.overlap(days))
+}
+
 // Researchers aren't given cancelled spells.
 pub fn State.spells_of(self, viewer: Viewer, work_id: Str) -> List<(Text, Spell)> {
   claim if viewer.role is :researcher {
@@ -254,6 +277,38 @@ pub fn State.open_spell(self, viewer: Viewer, id: Str) -> (Spell, SpellRecord) {
     @spell_records.get(id),
   ) else fail calls.not_found("There's no spell here that you can open.")
   (spell, record)
+}
+
+// Why the work can't have this spell, however much light is left, or none if it can.
+pub fn State.refusal_to_book(
+  self,
+  viewer: Viewer,
+  work_id: Str,
+  terms: Terms,
+  now: LocalTime,
+) -> Text? {
+  claim succeeds == (@works.row(work_id) is not none)
+  claim if succeeds { (result is none) == @can_take(work_id, terms, now) }
+
+  (work, days) = (@work(viewer, work_id), terms.days)
+  if not terms.daily.is_dark() {
+    if work.is_resting { return "This work is resting, so it takes only dark spells." }
+    if [days.first.year, days.last.year].first_where(it => @is_closed(work_id, it)) is some(year) {
+      return "{wording.closed(year)}, so that year takes only dark spells."
+    }
+  }
+
+  if @spell_during(viewer, work_id, days) is some(other) {
+    return "This work is already {other.kind.state} from {wording.day(other.days.first)} to {wording.day(other.days.last)}."
+  }
+
+  during = @viewings_during(viewer, work_id, days)
+  (_, fixed) = try during.first_where(((_, it)) => it.kind is :custodian or it.slot.has_begun(now))
+  day = wording.day(fixed.slot.day)
+  match fixed.kind {
+    :custodian => "A custodian has a viewing on {day}, which a spell can't displace."
+    :research => "A viewing on {day} has already begun."
+  }
 }
 
 // `freed` is light that the year counts now, and that the spell would take over.

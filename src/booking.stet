@@ -3,7 +3,7 @@ import calls
 import server/backend { Now, Tx, User }
 import ../share/hours { LocalTime, Slot }
 import ../share/light { Kind, Lamp, LightYear }
-import ../share/spell_terms { SpellDays }
+import ../share/spell_terms { Days, SpellDays }
 import ../share/wording
 import ./state { permit, Request, State, Viewer, Viewing }
 
@@ -47,7 +47,7 @@ export mutation reserve(
     fail calls.invalid(obstacle.message)
   }
 
-  if db.spell_days(viewer, work_id).first_where(it => it.days.has(slot.day)) is some(spell) {
+  if db.spell_during(viewer, work_id, Days { first: slot.day, last: slot.day }) is some(spell) {
     fail calls.invalid(wording.out_for(spell))
   }
 

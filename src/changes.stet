@@ -27,6 +27,8 @@ pub fn State.remove_work(edit self, _viewer: Viewer, id: Str) {
   }
 
   for key in @ledgers.all().under(id).keys() {
+    invariant every other: (Text, Int) { @spell_light(other) == (old self).spell_light(other) }
+
     if @ledgers.get(key)?.taken() == 0 { @ledgers.remove(key) }
   }
 
@@ -110,6 +112,7 @@ pub fn State.cancel_all(edit self, viewer: Viewer, at: Moment, ids: [Text], reas
     // The rules compare a change's start with its end, so they need to know that each viewing is
     // cancelled just once.
     invariant identical(@reports, old @reports)
+    invariant every key: (Text, Int) { @spell_light(key) == (old self).spell_light(key) }
     invariant every key: (Text, Int) {
       if @ledgers.row(key) is some(ledger) and (old @ledgers).row(key) != ledger {
         ledger.fits(:custodian, 0)
@@ -162,8 +165,19 @@ fn State.draw_light(edit self, viewing: Viewing, amount: Int) {
 // ## Spells
 
 pub fn State.add_spell(edit self, viewer: Viewer, at: Moment, id: Str, spell: Spell, note: Remark) {
+  proved require not @is_out_on(spell.work_id, spell.terms.days)
+  proved require every other: Text {
+    if @viewings.row(other) is some(viewing) { not meets_viewing(spell, viewing) }
+  }
+
   @draw_spell_light(spell, year => spell.light_in(year))
+  prove every key: (Text, Int) {
+    @spell_light(key) - (old self).spell_light(key)
+      == if spell.work_id == key.0 { spell.light_in(key.1) } else { 0 }
+  }
+
   @spells.insert(id, spell)
+  prove has_days_to_itself(self, id, spell)
   booked = SpellEntry { at, by_id: viewer.id, event: :booked(spell.terms), reason: "" }
   @spell_records.insert(id, SpellRecord { note, history: [booked] })
 }
@@ -225,6 +239,8 @@ fn sealed(holder_id: Text, take request: Request) -> Private<Request> {
 
   Private(holder_id, request)
 }
+
+spec fn State.spell_light(self, key: (Text, Int)) -> Int { @ledgers.row(key)?.spells else 0 }
 
 spec fn inside(row: Private<Request>) -> Request? { row.read(private_rows.read_as(row.owner)) }
 

@@ -16,6 +16,7 @@ spec fn State.may_reserve(
     and @requests.rows_with(it => it.holder, user.id).size() < 10_000
     and @works.row(work_id)?.is_resting == false
     and not @has_open_report(work_id, slot.day.year)
+    and not @is_out_on(work_id, Days { first: slot.day, last: slot.day })
     and not has_begun(slot, now)
     and is_open_for(slot, now)
     and @is_free_for(Viewing { work_id, slot, lux, kind })
@@ -81,6 +82,37 @@ spec fn State.is_free_for(self, wanted: Viewing) -> Bool {
   every id: Text {
     if @viewings.row(id) is some(other) { not clash(wanted, other) }
   }
+}
+
+spec fn State.is_out_on(self, work_id: Text, days: Days) -> Bool {
+  any id: Text {
+    @spells.row(id) is some(spell)
+      and not spell.is_cancelled
+      and spell.work_id == work_id
+      and spell.terms.days.first <= days.last
+      and days.first <= spell.terms.days.last
+  }
+}
+
+spec fn is_during(viewing: Viewing, work_id: Text, days: Days) -> Bool {
+  viewing.outcome is not :cancelled
+    and viewing.work_id == work_id
+    and days.first <= viewing.slot.day
+    and viewing.slot.day <= days.last
+}
+
+// This leaves aside the spell's light, and how far ahead it is.
+spec fn State.can_take(self, work_id: Text, terms: Terms, now: LocalTime) -> Bool {
+  may_have_light = @works.row(work_id)?.is_resting == false
+    and not @has_open_report(work_id, terms.days.first.year)
+    and not @has_open_report(work_id, terms.days.last.year)
+  (terms.daily.minutes == 0 or may_have_light)
+    and not @is_out_on(work_id, terms.days)
+    and every id: Text {
+      if @viewings.row(id) is some(viewing) and is_during(viewing, work_id, terms.days) {
+        viewing.kind is :research and not viewing.slot.has_begun(now)
+      }
+    }
 }
 
 // ## The proofs

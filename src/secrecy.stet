@@ -46,6 +46,7 @@ fn reads_alike<T: Owned, E: Owned>(
   spec is_hidden = swap.is_hidden_from(user, db)
   first = answer(() => ask(db))
   swap.apply(edit db)
+  prove if is_hidden { same_closures(old db, db) }
   second = answer(() => ask(db))
   proof_only(if is_hidden { identical(first, second) })
 }

@@ -3,7 +3,6 @@ import calls { Seen }
 import server/backend { Now, Tx, User }
 import ../share/hours { LocalTime }
 import ../share/spell_terms { Days, SpellYear, Terms }
-import ../share/wording
 import ./notices
 import ./state { permit, Spell, State, Viewer }
 import ./viewings { ShownViewing }
@@ -20,7 +19,7 @@ export query preview(user: User, now: Now, db: State, work_id: Text, terms: Term
     return Preview { years: [], displaced: [], refusal }
   }
 
-  refusal = obstacle(db, viewer, local, work_id, terms)
+  refusal = db.refusal_to_book(viewer, work_id, terms, local)
   rows = db.viewings_during(viewer, work_id, terms.days)
   displaced = if refusal is none { viewings.in_order(db, viewer, now, rows) } else { [] }
   years = terms.days.years().map(year => {
@@ -43,57 +42,30 @@ export mutation book(
 ) -> Text {
   (viewer, local) = (permit(user, :conserve), hours.local(tx.now))
   if refusal_of_days(terms.days, local) is some(refusal) { fail calls.invalid(refusal) }
-  if obstacle(db, viewer, local, work_id, terms) is some(refusal) { fail calls.invalid(refusal) }
+  if db.refusal_to_book(viewer, work_id, terms, local) is some(refusal) {
+    fail calls.invalid(refusal)
+  }
 
-  displaced = db.viewings_during(viewer, work_id, terms.days).map(row => row.0)
+  displaced = db.ids_during(viewer, work_id, terms.days)
   agreed.check_unchanged(displaced, "The viewings on those days have just changed. Look again.")
   db.cancel_all(viewer, tx.now, displaced, "Needed by a conservator")
   id = tx.new_id()
   db.add_spell(viewer, tx.now, id, Spell { work_id, terms }, note)
-  for viewing_id in displaced {
-    (viewing, _) = db.open_viewing(viewer, viewing_id)
-    (holder_id, _) = db.request(viewer, viewing_id) else panic("it has just been opened")
-    title = db.title_of(viewer, viewing)
-    notices.tell_of_cancelling(edit tx, holder_id, viewing_id, title, viewing.slot)
-  }
+  for viewing_id in displaced { tell_holder(db, edit tx, viewer, viewing_id) }
 
   id
+}
+
+fn tell_holder(db: State, edit tx: Tx, viewer: Viewer, id: Str) {
+  (viewing, _) = db.open_viewing(viewer, id)
+  (holder_id, _) = db.request(viewer, id) else panic("it has just been opened")
+  notices.tell_of_cancelling(edit tx, holder_id, id, db.title_of(viewer, viewing), viewing.slot)
 }
 
 fn refusal_of_days(days: Days, now: LocalTime) -> Text? {
   if days.first < now.day { return "That first day has already passed in Benin City." }
   if days.last.year > now.last_open_year() {
     return "Spells can be booked up to the end of next year."
-  }
-
-  none
-}
-
-// Why the work can't have this spell, however much light is left, or none if it can.
-fn obstacle(db: State, viewer: Viewer, now: LocalTime, work_id: Str, terms: Terms) -> Text? {
-  (work, days) = (db.work(viewer, work_id), terms.days)
-  if not terms.daily.is_dark() {
-    if work.is_resting { return "This work is resting, so it takes only dark spells." }
-    for year in [days.first.year, days.last.year] {
-      if db.year(viewer, work_id, year).is_closed {
-        return "{wording.closed(year)}, so that year takes only dark spells."
-      }
-    }
-  }
-
-  if db.spell_days(viewer, work_id).first_where(it => it.days.overlap(days)) is some(other) {
-    return "This work is already {other.kind.state} from {wording.day(other.days.first)} to {wording.day(other.days.last)}."
-  }
-
-  for (_, viewing) in db.viewings_during(viewer, work_id, days) {
-    slot = viewing.slot
-    if viewing.kind is :custodian {
-      return "A custodian has a viewing on {wording.day(slot.day)}, which a spell can't displace."
-    }
-
-    if slot.has_begun(now) {
-      return "A viewing on {wording.day(slot.day)} has already begun."
-    }
   }
 
   none

@@ -19,7 +19,7 @@ fn is_bookable(after: State, spell: Spell, now: Moment) -> Bool {
   not spell.is_cancelled
     and after.works.has(spell.work_id)
     and not is_over(spell.terms.days.first, now)
-    and spell.terms.days.last.year <= time.date(now + 60m).year + 1
+    and spell.terms.days.last.year <= day_at(now).year + 1
 }
 
 fn may_be_lit(state: State, spell: Spell) -> Bool {
@@ -43,7 +43,7 @@ fn spells_fairly_changed(before: State, after: State, now: Moment) -> Bool {
     later = made else return false
     (first, last) = (earlier.terms.days.first, later.terms.days.last)
     if earlier.is_cancelled { return false }
-    if not has_come(first, 0, now) { return is_cancelling(earlier, later) }
+    if day_at(now) < first { return is_cancelling(earlier, later) }
     if is_over(last, now) { is_correcting(earlier, later) } else { is_shortening(earlier, later) }
   })
 }
@@ -145,7 +145,10 @@ fn follows_spells(before: State, after: State, key: (Text, Int)) -> Bool {
 
 // ## Days
 
-fn is_over(day: Date, now: Moment) -> Bool { has_come(day, 24 * 60, now) }
+// Benin City's clocks are 60 minutes ahead of UTC.
+fn day_at(now: Moment) -> Date { time.date(now + 60m) }
+
+fn is_over(day: Date, now: Moment) -> Bool { day < day_at(now) }
 
 fn meets_viewing(spell: Spell, viewing: Viewing) -> Bool {
   not spell.is_cancelled
@@ -167,12 +170,7 @@ fn meets_spell(one: Spell, other: Spell) -> Bool {
 fn spells_are_apart(before: State, after: State) -> Bool {
   after.spells.all_changes(before.spells, (id, was, made) => {
     spell = made else return true
-    if was?.is_cancelled == false { return true }
-
-    others = after.spells.all_with_key(it => it.work, spell.work_id).to_list()
-    viewings = after.viewings.all_with_key(it => it.work, spell.work_id).values()
-    others.all(((other_id, other)) => other_id == id or not meets_spell(spell, other))
-      and viewings.all(viewing => not meets_viewing(spell, viewing))
+    was?.is_cancelled == false or has_days_to_itself(after, id, spell)
   })
     and after.viewings.all_changes(before.viewings, (_, was, made) => {
       viewing = made else return true
@@ -181,6 +179,20 @@ fn spells_are_apart(before: State, after: State) -> Bool {
       spells = after.spells.all_with_key(it => it.work, viewing.work_id).values()
       spells.all(spell => not meets_viewing(spell, viewing))
     })
+}
+
+fn has_days_to_itself(state: State, id: Str, spell: Spell) -> Bool {
+  claim result == every other_id: Text {
+    (if state.viewings.row(other_id) is some(viewing) { not meets_viewing(spell, viewing) })
+      and (if id != other_id and state.spells.row(other_id) is some(other) {
+        not meets_spell(spell, other)
+      })
+  }
+
+  others = state.spells.all_with_key(it => it.work, spell.work_id).to_list()
+  its_viewings = state.viewings.all_with_key(it => it.work, spell.work_id).values()
+  others.all(((other_id, other)) => other_id == id or not meets_spell(spell, other))
+    and its_viewings.all(viewing => not meets_viewing(spell, viewing))
 }
 
 // ## All the rows

@@ -131,6 +131,14 @@ pub data Spell { work_id: Text, terms: Terms, is_cancelled: Bool = false }
 
 // What it counts for in that year's ledger.
 pub fn Spell.light_in(self, year: Int) -> Int {
+  // The rules and the code both call this, so only this claim would notice a mistake in it.
+  claim result
+    == if @is_cancelled {
+      0
+    } else {
+      @terms.days.count_in(year) * @terms.daily.minutes * @terms.daily.lux
+    }
+
   if @is_cancelled { 0 } else { @terms.light_in(year) }
 }
 

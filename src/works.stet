@@ -21,10 +21,17 @@ pub data Catalogue { year: Int, works: List<ListedWork>, my_kind: Kind?, may_con
 
 export query list(user: User, now: Now, db: State) -> Catalogue {
   (viewer, year) = (permit(user, :browse), hours.local(now).day.year)
+  closed = db.closed_work_ids(viewer, year)
   works = db.work_ids(viewer).map(id => {
     Work { details, is_resting, photo, .. } = db.work(viewer, id)
-    LightYear { ledger, is_closed, .. } = db.year(viewer, id, year)
-    ListedWork { id, details, photo_id: photo?.id, is_resting, ledger, is_closed }
+    ListedWork {
+      id,
+      details,
+      photo_id: photo?.id,
+      is_resting,
+      ledger: db.ledger(viewer, id, year),
+      is_closed: closed.has(id),
+    }
   })
 
   Catalogue { year, works, my_kind: viewer.kind(), may_conserve: viewer.may(:conserve) }
