@@ -45,7 +45,7 @@ pub fn sets_allowance_as_asked(
   )
 }
 
-// The other calls that change a listed work or its viewings.
+// The other calls that change a listed work or its viewings. Those for spells are further down.
 pub type OtherCall =
   | update(calls.Edit<Details>)
   | set_resting(Bool)
@@ -79,5 +79,38 @@ pub fn other_calls_keep_allowances(
     :withdraw(seen) => overruns.withdraw(user, edit db, edit tx, id, seen, words)
   }
 
+  proof_only(db.allowance_in(watched.work_id, watched.year) == earlier)
+}
+
+pub fn booking_a_spell_keeps_allowances(
+  edit db: State,
+  edit tx: Tx,
+  user: User,
+  id: Text,
+  terms: Terms,
+  agreed: calls.Seen<List<Text>>,
+  note: Remark,
+  watched: AnyYear,
+) -> ProofOnly<Bool> {
+  claim if succeeds { result }
+
+  spec earlier = db.allowance_in(watched.work_id, watched.year)
+  proof unfold spell_booking.book
+  proof unfold State.cancel_all
+  _ = spell_booking.book(user, edit db, edit tx, id, terms, agreed, note)
+  proof_only(db.allowance_in(watched.work_id, watched.year) == earlier)
+}
+
+pub fn changing_a_spell_keeps_allowances(
+  edit db: State,
+  edit tx: Tx,
+  call: SpellCall,
+  change: SpellChange,
+  watched: AnyYear,
+) -> ProofOnly<Bool> {
+  claim if succeeds { result }
+
+  spec earlier = db.allowance_in(watched.work_id, watched.year)
+  change.make(edit db, edit tx, call)
   proof_only(db.allowance_in(watched.work_id, watched.year) == earlier)
 }

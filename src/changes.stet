@@ -109,16 +109,23 @@ pub fn State.cancel_all(edit self, viewer: Viewer, at: Moment, ids: [Text], reas
 
   spec entry = Amendment { at, by_id: viewer.id, event: :cancelled, reason }
   for done, id in ids {
-    // The rules compare a change's start with its end, so they need to know that each viewing is
-    // cancelled just once.
     invariant identical(@reports, old @reports)
+    invariant if done == 0 { identical(self, old self) }
     invariant every key: (Text, Int) { @spell_light(key) == (old self).spell_light(key) }
+    invariant every work_id: Text {
+      every year: Int {
+        @allowance_in(work_id, year) == (old self).allowance_in(work_id, year)
+      }
+    }
+
     invariant every key: (Text, Int) {
       if @ledgers.row(key) is some(ledger) and (old @ledgers).row(key) != ledger {
         ledger.fits(:custodian, 0)
       }
     }
 
+    // The rules compare a change's start with its end, so they need to know that each viewing is
+    // cancelled just once.
     invariant every other: Text {
       if ids[..done].has(other) {
         @has_cancelled(old self, other, entry)

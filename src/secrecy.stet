@@ -1,15 +1,24 @@
-// Proofs that researchers can't see who else has asked for a work, or why, or what has closed a
-// year. Each makes one call twice, with other people's secrets swapped in between, and compares the
-// replies or the refusals. Nothing calls them. Add one for each new export that takes the State.
+// Proofs that researchers can't see who else has asked for a work, or why, what has closed a year,
+// or a spell's note or history. Each makes one call twice, with other people's secrets swapped in
+// between, and compares the replies or the refusals. Nothing calls them. Add one for each new
+// export that takes the State.
 part of state
 
 // Gives the viewing `id` to any other person, with any other purpose and history, and puts any
-// other reports in place of the open ones.
-pub data Swap { id: Text, request: Private<Request>, reports: store.Table<Text, Overrun> }
+// other reports in place of the open ones. It also replaces every spell's note and history.
+pub data Swap {
+  id: Text,
+  request: Private<Request>,
+  reports: store.Table<Text, Overrun>,
+  spell_records: store.Table<Text, SpellRecord>,
+  spell_reports: store.Table<Text, SpellOverrun>,
+}
 
 fn Swap.apply(self, edit db: State) {
   db.requests.put(@id, @request)
   db.reports = copy @reports
+  db.spell_records = copy @spell_records
+  db.spell_reports = copy @spell_reports
 }
 
 // This doesn't ask access.stet, or a mistake there would change the proofs along with the code.
@@ -17,7 +26,7 @@ spec fn Swap.is_hidden_from(self, user: User, db: State) -> Bool {
   user.role == Role.researcher.rank()
     and db.requests.row(@id)?.owner != user.id
     and @request.owner != user.id
-    and same_closures(db, State { ..db, reports: @reports })
+    and same_closures(db, State { ..db, reports: @reports, spell_reports: @spell_reports })
     and every id: Text {
       if db.requests.row(id)?.owner == user.id { db.reports.row(id) == @reports.row(id) }
     }
@@ -156,6 +165,42 @@ pub fn own_account_tells_nothing(edit db: State, user: User, swap: Swap) -> Proo
   reads_alike(edit db, user, swap, it => account.me(user, it))
 }
 
+pub fn spells_of_work_tell_nothing(
+  edit db: State,
+  user: User,
+  swap: Swap,
+  now: Now,
+  id: Text,
+) -> ProofOnly<Bool> {
+  claim result
+
+  reads_alike(edit db, user, swap, it => spells.of_work(user, now, it, id))
+}
+
+pub fn spells_in_month_tell_nothing(
+  edit db: State,
+  user: User,
+  swap: Swap,
+  now: Now,
+  date: Date?,
+) -> ProofOnly<Bool> {
+  claim result
+
+  reads_alike(edit db, user, swap, it => spells.in_month(user, now, it, date))
+}
+
+pub fn one_spell_tells_nothing(
+  edit db: State,
+  user: User,
+  swap: Swap,
+  now: Now,
+  id: Text,
+) -> ProofOnly<Bool> {
+  claim result
+
+  reads_alike(edit db, user, swap, it => spells.one(user, now, it, id))
+}
+
 // ## Mutations
 
 // The two calls have to leave the same data too, apart from what was swapped, or a later query
@@ -168,15 +213,26 @@ fn writes_alike<T: Owned, E: Owned>(
   change: fn(edit State, edit Tx) -> T fails E,
 ) -> ProofOnly<Bool> fails nothing {
   spec is_hidden = swap.is_hidden_from(user, db)
-  spec reports = db.reports
+  spec earlier = db
   (first, first_db) = rehearse(copy db, copy tx, change)
   swap.apply(edit db)
   (second, second_db) = rehearse(copy db, copy tx, change)
   proof_only(
     if is_hidden {
       identical(first, second)
-        and identical(first_db.reports, reports)
-        and differ_only_in_request(State { ..first_db, reports: swap.reports }, second_db, swap.id)
+        and identical(first_db.reports, earlier.reports)
+        and identical(first_db.spell_records, earlier.spell_records)
+        and identical(first_db.spell_reports, earlier.spell_reports)
+        and differ_only_in_request(
+          State {
+            ..first_db,
+            reports: swap.reports,
+            spell_records: swap.spell_records,
+            spell_reports: swap.spell_reports,
+          },
+          second_db,
+          swap.id,
+        )
     }
   )
 }
@@ -284,6 +340,36 @@ pub fn conservators_calls_tell_nothing(
     and is_turned_away(() => works.remove(user, tx.now, edit db, seen_work))
     and is_turned_away(() => photos.remove(user, edit db, seen_photo))
     and is_turned_away(() => samples.load(user, edit db, edit tx))
+}
+
+pub fn conservators_calls_on_spells_tell_nothing(
+  edit db: State,
+  user: User,
+  edit tx: Tx,
+  id: Text,
+  terms: Terms,
+  agreed: calls.Seen<List<Text>>,
+  revision: calls.Seen<Int>,
+  words: Remark,
+) -> Bool fails nothing {
+  claim result
+
+  if user.role != Role.researcher.rank() { return true }
+  (last, daily) = (terms.days.last, terms.daily)
+  is_turned_away(() => spell_booking.preview(user, tx.now, db, id, terms))
+    and is_turned_away(() => spell_booking.book(user, edit db, edit tx, id, terms, agreed, words))
+    and is_turned_away(() => spell_amending.cancel(user, edit db, edit tx, id, revision, words))
+    and is_turned_away(
+      () => spell_amending.shorten(user, edit db, edit tx, id, revision, last, words)
+    )
+    and is_turned_away(
+      () => spell_amending.correct(user, edit db, edit tx, id, revision, daily, words)
+    )
+    and is_turned_away(
+      () => spell_amending.report(user, edit db, edit tx, id, revision, daily, words)
+    )
+    and is_turned_away(() => spell_amending.withdraw(user, edit db, edit tx, id, revision, words))
+    and is_turned_away(() => spells.reported(user, tx.now, db, id))
 }
 
 // ## Other people's mutations

@@ -7,6 +7,7 @@ part changes
 part entitlements
 part rules
 part secrecy
+part spell_entitlements
 part spell_rules
 
 import calls
@@ -32,6 +33,9 @@ import ./people
 import ./photos
 import ./roles { Role }
 import ./samples
+import ./spell_amending
+import ./spell_booking
+import ./spells
 import ./viewings
 import ./works
 
