@@ -1,14 +1,16 @@
 #!/usr/bin/env node
-// Sends the built server the most that it allows: photographs of 3 MB, and a change of role that
-// cancels 10,000 viewings.
+// Sends the built server the most that it allows: photographs of 3 MB, a change of role that
+// cancels 10,000 viewings, and spells on every day that's open. The first spell displaces 32
+// viewings on each of BUSY_DAYS days. slow/busiest_spell.sh raises that to every day.
 import assert from "node:assert/strict"
 import { spawn } from "node:child_process"
 import { randomUUID } from "node:crypto"
 import { setTimeout as sleep } from "node:timers/promises"
 
+const busy_days = Number(process.env.BUSY_DAYS ?? 60)
 const password = "a long password"
 const settings = { ADMIN_EMAIL: "admin@example.com", ADMIN_PASSWORD: password, SMTP: "log" }
-const server = spawn(process.env.PROGRAM, { env: { ...process.env, ...settings }, timeout: 300_000 })
+const server = spawn(process.env.PROGRAM, { env: { ...process.env, ...settings }, timeout: 1_200_000 })
 let log = ""
 for (const stream of [server.stdout, server.stderr]) stream.on("data", text => (log += text))
 
@@ -63,12 +65,17 @@ async function upload_largest(conservator, work_id) {
   }
 }
 
-async function demote_busiest(conservator, work_ids) {
-  const [custodian, email] = [client(), "osaro@example.com"]
-  await conservator("people/invite", { name: "Osaro", email, role: "custodian" })
-  await custodian("reset/set_password", { code: (await logged(/reset#(\w+)"/))[1], password })
-  await custodian("account/sign_in", { email, password })
+async function invited(conservator, name, role) {
+  const [person, email] = [client(), `${name}@example.com`]
+  log = ""
+  await conservator("people/invite", { name, email, role })
+  await person("reset/set_password", { code: (await logged(/reset#(\w+)"/))[1], password })
+  await person("account/sign_in", { email, password })
+  return person
+}
 
+async function demote_busiest(conservator, work_ids) {
+  const custodian = await invited(conservator, "osaro", "custodian")
   const next_year = new Date().getUTCFullYear() + 1
   await Promise.all(work_ids.map(async work_id => {
     for (let i = 0; i < 10_000 / work_ids.length; i++) {
@@ -78,7 +85,7 @@ async function demote_busiest(conservator, work_ids) {
     }
   }))
 
-  const { id } = (await conservator("people/list")).find(person => person.email === email)
+  const { id } = (await conservator("people/list")).find(person => person.name === "osaro")
   assert.equal(await conservator("people/count_lost", { id, role: "researcher" }), 10_000)
   console.time("cancelling 10,000")
   await conservator("people/set_role", { id, role: "researcher", agreed: 10_000 })
@@ -86,6 +93,43 @@ async function demote_busiest(conservator, work_ids) {
   const viewings = await custodian("viewings/mine")
   assert.equal(viewings.filter(viewing => viewing.stage === "cancelled").length, 10_000)
   await logged(/Your viewing has been cancelled/)
+}
+
+async function fill_with_spells(conservator, work_id) {
+  const next_year = new Date().getUTCFullYear() + 1
+  const days = []
+  for (let ms = Date.now() + 2 * 86_400_000; new Date(ms).getUTCFullYear() <= next_year; ms += 86_400_000) {
+    days.push(new Date(ms).toISOString().slice(0, 10))
+  }
+
+  const researchers = []
+  for (const name of ["a", "b", "c"]) researchers.push(await invited(conservator, name, "researcher"))
+  const busy = days.slice(0, busy_days)
+  await Promise.all(Array.from({ length: 32 }, async (_, quarter) => {
+    for (const day of busy) {
+      const slot = { day, start: 540 + quarter * 15, minutes: 15 }
+      await researchers[quarter % 3]("booking/reserve", { work_id, slot, lamp: "dim", purpose: "" })
+    }
+  }))
+
+  const [daily, note] = [{ minutes: 1440, lux: 100_000 }, "𝕩".repeat(500)]
+  const terms = { kind: "display", days: { first: days[0], last: days.at(-1) }, daily }
+  const { displaced } = await conservator("spell_booking/preview", { work_id, terms })
+  assert.equal(displaced.length, busy.length * 32)
+  const agreed = displaced.map(viewing => viewing.id).sort()
+  console.time(`displacing ${agreed.length}`)
+  const id = await conservator("spell_booking/book", { work_id, terms, agreed, note })
+  console.timeEnd(`displacing ${agreed.length}`)
+  await conservator("spell_amending/cancel", { id, revision: 1, reason: note })
+
+  for (const day of days) {
+    const terms = { kind: "display", days: { first: day, last: day }, daily }
+    await conservator("spell_booking/book", { work_id, terms, agreed: [], note })
+  }
+
+  assert.equal((await researchers[0]("spells/of_work", { work_id })).length, days.length)
+  const { years } = await conservator("works/one", { id: work_id })
+  assert.equal(years[0].ledger.spells + years[1].ledger.spells, days.length * 1440 * 100_000)
 }
 
 try {
@@ -100,6 +144,7 @@ try {
 
   await upload_largest(conservator, work_ids[0])
   await demote_busiest(conservator, work_ids)
+  await fill_with_spells(conservator, work_ids[0])
 } finally {
   server.kill()
 }
