@@ -65,7 +65,7 @@
 - A work may have one photograph, a JPEG or PNG of up to 3 MB. It looks as it did, and stays upright. A file that can't be cleaned is refused, and the work keeps the photograph that it had.
 - A conservator's change to a work's details, allowance or photograph, or their removal of it, is stopped if it would undo another's that they hadn't seen. They can then look, and make it again.
 - No two works have the same catalogue number.
-- A purpose isn't kept on the device while it's being typed, so a reload loses it. A reason may be kept there until it's saved, or they sign out.
+- A purpose isn't kept on the device while it's being typed, so a reload loses it. A reason or a spell's note may be kept there until it's saved, or they sign out.
 
 ### Spells
 - A spell is for display, photography or treatment. It has 0 to 1,440 minutes of light each day, at 1 to 100,000 lux, and may have a note of up to 500 characters. One of 0 minutes is dark.
