@@ -1,10 +1,11 @@
 # Notes
 
 ## Open questions for the owner
-- **What if a spell that's running turns out brighter than it was booked?** It can be corrected or reported only after its last day, as the ticket says, so until then the extra light can still be reserved. Meanwhile a conservator can rest the work, or end the spell today and correct it tomorrow.
+- **May a viewing be rescheduled while its work is resting, or within a closed year?** The ticket doesn't say. For now it can't, since a new time is held to rules 11 and 15, and could bring the work out before the conservator has acted. The viewing stands, and can still leave a closed year for an open one.
+- **Should there be a limit on how often a viewing is rescheduled?** The ticket gives none, so there's none. Each time adds to its history, so rule 14 no longer bounds what one account can save.
 
 ## Rules that must always hold
-1. No booking of a viewing or a spell takes a work past its yearly allowance. Nor does a correction, or a change of allowance.
+1. No booking of a viewing or a spell takes a work past its yearly allowance. Nor does a rescheduling, a correction, or a change of allowance.
 2. Research viewings and spells together never draw on the custodians' portion.
 3. The light counted against a work's year is exactly that of its viewings, and of its spells' days in that year: brightness multiplied by time.
 4. Once a viewing has begun, only a conservator can change it. So only a conservator can correct a finished one.
@@ -12,13 +13,13 @@
 6. Only a conservator lists or changes a work, or sets an allowance.
 7. People reserve only in their own name, and only for a time that's still to come. Only a custodian's viewing counts as a custodian's.
 8. Nobody but its holder or a conservator can cancel a viewing.
-9. A viewing is never erased, moved or given to someone else.
+9. A viewing is never erased or given to someone else, and keeps the work, length, lamp and kind that it was reserved with. It moves only by being rescheduled (rule 25).
 10. A work is never reserved for two viewings at once.
-11. A new viewing is of a listed work that isn't resting, at one of the lamp's levels, and within the hours and years below.
+11. A new viewing is of a listed work that isn't resting, at one of the lamp's levels, and within the hours and years below. A viewing's new time is within those too, and its work isn't resting.
 12. A viewing starts as reserved, and never goes back to that. Nobody cancels it once it has begun, and a cancelled one stays so. Nobody corrects it before it has finished.
-13. A viewing's history has each cancelling, correction, report and withdrawal, with who made it and when, and nothing else. All but a cancelling have a reason and figures. Nobody rewrites that history, or the viewing's purpose.
+13. A viewing's history has each rescheduling, cancelling, correction, report and withdrawal, with who made it and when, and nothing else. A rescheduling has the old time and the new. A correction, report or withdrawal has a reason and figures. Nobody rewrites that history, or the viewing's purpose.
 14. Nobody has more than 10,000 viewings on record, counting cancelled ones.
-15. No reservation is accepted for a work's year that has an open report of an overrun. A spell's report closes every year that it has a day in.
+15. No reservation is accepted for a work's year that has an open report of an overrun, and no viewing is rescheduled to a time in it. A spell's report closes every year that it has a day in.
 16. Only a conservator reports an overrun, and only on a finished viewing or spell, which has at most one open report. A report changes no counted light. It ends only when that viewing or spell is corrected, or a conservator withdraws it with a reason.
 17. Nobody who stops being a custodian keeps a custodian's viewing that hasn't begun.
 18. A photograph that's uploaded reaches nobody with its embedded location. README.md has the limits, and what to do about earlier ones.
@@ -28,13 +29,15 @@
 22. A spell is cancelled only before its first day, and then stays so. Its last day is only brought forward, while it runs, and to today at the earliest. Its daily minutes and lux are corrected only after its last day. Nothing else about it changes.
 23. A spell is never erased, and its work is never removed. Its history has its booking and each change, report and withdrawal, with who made it, when, and the figures. All but the booking have a reason. Nobody rewrites that history, or the note.
 24. Only conservators and custodians see a spell's note or history, or a cancelled spell.
+25. Only its holder reschedules a viewing, only before it begins, and only to a time that's still to come. A cancelled one isn't rescheduled, and only a custodian reschedules a custodian's.
+26. If rescheduling is refused or stopped, the holder keeps their viewing just as it was.
 
 | Who | Sees | Does |
 |-|-|-|
 | A visitor | The sign-in form | Joins |
 | A newcomer | Their own name | Waits for a conservator to give them a role |
-| A researcher | Works, their light, the times that are taken, each spell's kind, days and light, and their own viewings | Reserves from the open portion, and cancels their own viewings |
-| A custodian | The same, who holds each viewing and why, and all of each spell | Reserves from both portions, and cancels their own viewings |
+| A researcher | Works, their light, the times that are taken, each spell's kind, days and light, and their own viewings | Reserves from the open portion, and reschedules or cancels their own viewings |
+| A custodian | The same, who holds each viewing and why, and all of each spell | Reserves from both portions, and reschedules or cancels their own viewings |
 | A conservator | Everything, including email addresses | Lists works, sets allowances, cancels and corrects viewings, books and changes spells, reports overruns, and gives roles. Doesn't reserve |
 
 ## Other rules that people will notice
@@ -44,15 +47,16 @@
 - The lamp has four levels: 30, 50, 100 and 200 lux.
 - A reservation needs no approval, and takes its light at once. Cancelling gives that back, and is possible until the viewing begins.
 - Someone whose viewing a conservator cancels is told by email.
+- Cancelling is stopped if the viewing has been rescheduled since the screen showed it.
 - When a viewing won't fit, for its light or its length, the app offers the longest one at that lamp level and at each dimmer one, from the same start. Each ends by closing time and before the work's next viewing. It reads "Up to" that length, and shows the light of what its button takes, which is no longer than was asked for.
 - Custodians use their own portion first, and may go on into the open portion, which they share with researchers and spells.
 - Custodians may see who has asked for a work, and why.
-- Researchers see when a work is taken, each viewing's lamp and any corrected figures, and how much light each portion has left. A viewing's id shows when it was reserved. They can work out whether it's a custodian's, but are never told whose it is.
+- Researchers see when a work is taken, each viewing's lamp and any corrected figures, and how much light each portion has left. A viewing's id shows when it was reserved, and stays the same if it's rescheduled. They can work out whether it's a custodian's, but are never told whose it is.
 - There's no quota. Within the limit of 10,000 viewings, one person may take all the light and hours that are open to them.
 - There are enough screened bays, each with its own lamp. So two works can be out at once, and each is charged only for its own lamp.
 - Giving a custodian any other role cancels each viewing that they reserved as a custodian and that hasn't begun. Both happen, or neither. Each counts as that conservator's cancelling, with the reason "Role changed", and has its own email. Their research viewings stay, and making them a custodian again restores nothing.
 - If a change of role would cancel any viewings, the screen first says how many, and asks. It's refused if that number has changed meanwhile. The screen offers to make only a custodian a newcomer.
-- Someone who stopped being a custodian before rule 17 keeps their coming custodian's viewings until a conservator cancels them, or next gives them a role other than custodian.
+- Someone who stopped being a custodian before rule 17 keeps their coming custodian's viewings until a conservator cancels them, or next gives them a role other than custodian. They can't reschedule them.
 - Other changes of role cancel nothing, and nor does disabling an account. A conservator may correct a viewing that they once reserved.
 - A work with no allowance can be viewed without limit. Its light is still counted, in case it's given one.
 - An allowance can be changed for one year alone, or from this year or next onward. A change onward replaces any that was made for next year alone, so the form only suggests it when no later year has a limit. An allowance can't go below what's already used, reserved or booked for spells.
@@ -67,14 +71,23 @@
 - No two works have the same catalogue number.
 - A purpose isn't kept on the device while it's being typed, so a reload loses it. A reason or a spell's note may be kept there until it's saved, or they sign out.
 
+### Rescheduling
+- The holder picks another day, another start, or both. The new time is free of the work's other viewings and spells. It may overlap the old time, and can't be the same.
+- It stays the same viewing, with the same address and purpose, and counts once towards the 10,000. The old time is free at once, and is kept in its history. Nobody is mailed.
+- Within a year, it takes no more light. In another year, its light has to fit there, and the old year gets it back.
+- A research viewing stays one, even if its holder has since become a custodian or a conservator. They can still reschedule it.
+- A refusal says why, and offers no dimmer or shorter viewing.
+- It's stopped if the viewing has been rescheduled since the screen showed it, even if it's back at the same time.
+
 ### Spells
 - A spell is for display, photography or treatment. It has 0 to 1,440 minutes of light each day, at 1 to 100,000 lux, and may have a note of up to 500 characters. One of 0 minutes is dark.
 - Both its first and last days are included. Each day's light counts at once, in that day's year, and comes only from what's left of the open portion. A year's light shows spells apart from research.
 - The form shows what a spell would use in each year. If only light is lacking, it offers the brightest whole lux, if any, that fits the same days and minutes in every year.
 - A spell is refused, saying why, if it shares a day with another of that work's spells, a custodian's viewing or a viewing that has begun. That includes one that has finished today, even if nobody came.
-- Booking a spell cancels the work's coming research viewings on its days, and it may use their light. Both happen, or neither. The form first lists them and asks, and the booking is refused if that list has changed. Each counts as that conservator's cancelling, with the reason "Needed by a conservator", and has its own email.
+- Booking a spell cancels the work's coming research viewings on its days, and it may use their light. Both happen, or neither. The form first lists them and asks, and the booking is refused if that list has changed, or one of them has been rescheduled. Each counts as that conservator's cancelling, with the reason "Needed by a conservator", and has its own email.
 - On a spell's days, the reserving screen gives its kind and last day, and offers nothing. It doesn't look ahead to a spell that follows.
 - Cancelling a spell, or bringing its last day forward, frees the dropped days and their light, and restores no viewing. A spell that starts today is already running, so it can't be cancelled.
+- A running spell that turns out too bright is ended today, and corrected tomorrow. Until then, its extra light can still be reserved.
 - A spell's correction, report, recording and withdrawal go by the same rules as a viewing's. Its report shows what each of its years is missing. Resting and closed years don't stop a correction.
 - Any change to a spell is stopped if the spell has been changed or reported since the conservator's screen showed it.
 - The work's screen and the calendar show spells, and the register doesn't. Cancelled ones are only on the work's screen. A spell's daily minutes and lux are on its own screen, which researchers can't open.
