@@ -98,6 +98,7 @@ pub fn State.amend_viewing(
     }
     :reported(figures) => @reports.put(id, Overrun { figures })
     :withdrawn(_) => @reports.remove(id)
+    :rescheduled(_, to) => @set_slot(id, viewing, to)
   }
 
   history = request.history + [Amendment { at, by_id: viewer.id, event, reason }]
@@ -147,6 +148,17 @@ fn State.set_outcome(edit self, id: Str, viewing: Viewing, outcome: Outcome) {
   amended = Viewing { ..viewing, outcome }
   @draw_light(viewing, amended.light() - viewing.light())
   @viewings.put(id, amended)
+}
+
+fn State.set_slot(edit self, id: Str, viewing: Viewing, slot: Slot) {
+  (moved, year) = (Viewing { ..viewing, slot }, slot.day.year)
+  if @is_closed(viewing.work_id, year) { fail calls.invalid(wording.closed(year)) }
+  if year != viewing.slot.day.year {
+    @draw_light(moved, viewing.light())
+    @draw_light(viewing, -viewing.light())
+  }
+
+  @viewings.put(id, moved)
 }
 
 // Takes light from the viewing's year, if there's that much left for its kind. A negative amount

@@ -71,14 +71,14 @@ pub State is saved_state.Stored {
     )
 
     kept_available = tx.keeps_rule(
-      "a new viewing's work is listed, and isn't resting",
-      all_new_viewings(before, after, it => works.get(it.work_id)?.is_resting == false),
+      "a new or rescheduled viewing's work is listed, and isn't resting",
+      all_new_times(before, after, it => works.get(it.work_id)?.is_resting == false),
     )
     proved require kept_available
 
     kept_closed = tx.keeps_rule(
-      "a new viewing isn't in a work's year that has an open report",
-      all_new_viewings(before, after, it => not has_report(before, it.work_id, it.slot.day.year)),
+      "a new or rescheduled viewing isn't in a work's year that has an open report",
+      all_new_times(before, after, it => not has_report(before, it.work_id, it.slot.day.year)),
     )
     proved require kept_closed
 
@@ -89,8 +89,8 @@ pub State is saved_state.Stored {
     proved require kept_lamps
 
     kept_hours = tx.keeps_rule(
-      "a new viewing is within the room's hours, by the end of next year",
-      all_new_viewings(before, after, it => is_open_for(it.slot, tx.now)),
+      "a new or rescheduled viewing is within the room's hours, by the end of next year",
+      all_new_times(before, after, it => is_open_for(it.slot, tx.now)),
     )
     proved require kept_hours
 
@@ -105,10 +105,16 @@ pub State is saved_state.Stored {
     proved require kept_count
 
     kept_record = tx.keeps_rule(
-      "a viewing is never erased, moved or given away",
+      "a viewing is never erased or given away, and keeps its work, length, lamp and kind",
       same_reservations(before, after) and same_holders(before, after),
     )
     proved require kept_record
+
+    kept_rescheduling = tx.keeps_rule(
+      "only its holder reschedules a viewing, before it begins, to a time still to come",
+      fairly_rescheduled(before, after, tx),
+    )
+    proved require kept_rescheduling
 
     kept_own = tx.keeps_rule(
       "only a conservator changes someone else's viewing",
@@ -277,6 +283,14 @@ fn all_new_viewings(before: State, after: State, holds: fn(Viewing) -> Bool) -> 
   })
 }
 
+// Tests each viewing that's new, or has been rescheduled.
+fn all_new_times(before: State, after: State, holds: fn(Viewing) -> Bool) -> Bool {
+  after.viewings.all_changes(before.viewings, (_, was, made) => {
+    viewing = made else return true
+    was?.slot == viewing.slot or holds(viewing)
+  })
+}
+
 fn fairly_reserved(before: State, after: State, tx: saved_state.Tx) -> Bool {
   after.viewings.all_changes(before.viewings, (id, was, made) => {
     (none, some(viewing)) = (was, made) else return true
@@ -284,6 +298,19 @@ fn fairly_reserved(before: State, after: State, tx: saved_state.Tx) -> Bool {
     after.requests.get(id)?.owner == tx.user_id
       and tx.role == role.rank()
       and not has_begun(viewing.slot, tx.now)
+  })
+}
+
+fn fairly_rescheduled(before: State, after: State, tx: saved_state.Tx) -> Bool {
+  after.viewings.all_changes(before.viewings, (id, was, made) => {
+    (some(earlier), some(later)) = (was, made) else return true
+    if later.slot == earlier.slot { return true }
+
+    before.requests.get(id)?.owner == tx.user_id
+      and (earlier.kind is :research or tx.role == Role.custodian.rank())
+      and earlier.outcome is :as_reserved
+      and not has_begun(earlier.slot, tx.now)
+      and not has_begun(later.slot, tx.now)
   })
 }
 
@@ -308,7 +335,8 @@ fn has_report(state: State, work_id: Str, year: Int) -> Bool {
 fn same_reservations(before: State, after: State) -> Bool {
   after.viewings.all_changes(before.viewings, (_, was, made) => {
     Viewing { work_id, slot, lux, kind, .. } = was else return true
-    made is some(it) and (it.work_id, it.slot, it.lux, it.kind) == (work_id, slot, lux, kind)
+    made is some(it)
+      and (it.work_id, it.slot.minutes, it.lux, it.kind) == (work_id, slot.minutes, lux, kind)
   })
 }
 
@@ -320,7 +348,12 @@ fn same_holders(before: State, after: State) -> Bool {
 
 fn outcomes_in_order(before: State, after: State) -> Bool {
   after.viewings.all_changes(before.viewings, (_, was, made) => {
-    (was is none) == (made?.outcome == :as_reserved) and was?.outcome != :cancelled
+    match was?.outcome {
+      none => made?.outcome == :as_reserved
+      some(:as_reserved) => true
+      some(:cancelled) => false
+      some(:corrected(_)) => made?.outcome != :as_reserved
+    }
   })
 }
 
@@ -396,13 +429,16 @@ fn is_recorded(
     :corrected(actual) => is_amended and viewing.outcome == :corrected(actual) and report is none
     :reported(figures) => not is_amended and old_report is none and report == figures
     :withdrawn(figures) => not is_amended and old_report == figures and report is none
+    :rescheduled(from, to) =>
+      not is_amended and from == was.slot and to == viewing.slot and report == old_report
   }
 
   is_what_happened
+    and (entry.event is :rescheduled(_, _)) == (viewing.slot != was.slot)
     and history.size == earlier.size + 1
     and entry.at == tx.now
     and entry.by_id == tx.user_id
-    and (entry.event is :cancelled or not entry.reason.is_blank())
+    and (entry.event is :cancelled | :rescheduled(_, _) or not entry.reason.is_blank())
 }
 
 // This and the next do their own sums, so that they can't share a mistake with share/light.stet.
@@ -436,16 +472,19 @@ fn light_adds_up(before: State, after: State, kind: Kind) -> Bool {
   )
 }
 
-// A viewing never moves, so only one that's new, or no longer cancelled, can meet another.
+// Only a viewing that's new, rescheduled or no longer cancelled can meet another.
 fn are_apart(before: State, after: State) -> Bool {
   after.viewings.all_changes(before.viewings, (id, was, made) => {
     viewing = made else return true
-    was_standing = was is some(it) and it.outcome is not :cancelled
-    if was_standing or viewing.outcome is :cancelled { return true }
+    if stood_at(was, viewing.slot) or viewing.outcome is :cancelled { return true }
 
     same_work = after.viewings.all_with_key(it => it.work, viewing.work_id).to_list()
     same_work.all(((other_id, other)) => other_id == id or not viewing.slot.overlaps(other.slot))
   })
+}
+
+fn stood_at(was: Viewing?, slot: Slot) -> Bool {
+  was is some(it) and it.outcome is not :cancelled and it.slot == slot
 }
 
 // ## All the rows

@@ -166,7 +166,7 @@ fn meets_spell(one: Spell, other: Spell) -> Bool {
     and not (other.terms.days.last < one.terms.days.first)
 }
 
-// Neither ever gains a day, so only one that's new, or no longer cancelled, can meet another.
+// A spell never gains a day, so only what's new, rescheduled or no longer cancelled can meet one.
 fn spells_are_apart(before: State, after: State) -> Bool {
   after.spells.all_changes(before.spells, (id, was, made) => {
     spell = made else return true
@@ -174,7 +174,7 @@ fn spells_are_apart(before: State, after: State) -> Bool {
   })
     and after.viewings.all_changes(before.viewings, (_, was, made) => {
       viewing = made else return true
-      if was is some(it) and it.outcome is not :cancelled { return true }
+      if stood_at(was, viewing.slot) { return true }
 
       spells = after.spells.all_with_key(it => it.work, viewing.work_id).values()
       spells.all(spell => not meets_viewing(spell, viewing))

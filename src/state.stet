@@ -111,6 +111,7 @@ pub type Event =
   | corrected(Exposure)
   | reported(Exposure)
   | withdrawn(Exposure)
+  | rescheduled(from: Slot, to: Slot)
 
 pub data Amendment { at: Moment, by_id: Text, event: Event, reason: Remark }
 

@@ -130,7 +130,7 @@ test "people reserve as themselves, for a time still to come" {
 test "a new viewing's work is listed, and isn't resting" {
   unavailable = Viewing { ..hour_from(10), work_id: each("fan", "drum") }
   expect broken_rule("bo", db => force(edit db, "bo", unavailable))
-    == "a new viewing's work is listed, and isn't resting"
+    == "a new or rescheduled viewing's work is listed, and isn't resting"
 }
 
 test "a new viewing is at one of the lamp's levels" {
@@ -151,7 +151,7 @@ fn late_reservation(date: Str, minutes: hours.Length, now: Str = beforehand) -> 
 }
 
 test "a new viewing is within the room's hours, by the end of next year" {
-  rule = "a new viewing is within the room's hours, by the end of next year"
+  rule = "a new or rescheduled viewing is within the room's hours, by the end of next year"
   expect late_reservation("2028-12-31", 60) is none
   expect late_reservation("2028-12-31", 75) == rule
   expect late_reservation("2029-01-01", 60, "2027-12-31T22:59:59Z") == rule
@@ -172,10 +172,19 @@ test "nobody has more than 10,000 viewings on record" {
     == if total > 10_000 { some(rule) } else { none }
 }
 
-test "a viewing is never erased, moved or given away" {
-  (user, rule) = (each("ann", "conservator"), "a viewing is never erased, moved or given away")
+test "a viewing is never erased or given away, and keeps its work, length, lamp and kind" {
+  rule = "a viewing is never erased or given away, and keeps its work, length, lamp and kind"
+  user = each("ann", "conservator")
   expect broken_rule(user, db => db.viewings.remove("ann")) == rule
-  expect broken_rule(user, db => force(edit db, "ann", hour_from(12))) == rule
+  for other in [
+    Viewing { ..hour_from(9), work_id: "cap" },
+    Viewing { ..hour_from(9), slot: Slot { day, start: 540, minutes: 45 } },
+    hour_from(9, lux: 30),
+    hour_from(9, kind: :custodian),
+  ] {
+    expect broken_rule(user, db => force(edit db, "ann", other)) == rule
+  }
+
   expect broken_rule(user, db => db.requests.put("ann", Private("bo", Request { purpose: "" })))
     == rule
 }
@@ -428,7 +437,7 @@ fn reserving_once_reported(user_id: Str, work_id: Str, year: Int) -> Text? {
 test "a new viewing isn't in a work's year that has an open report" {
   user = each("bo", "custodian")
   expect reserving_once_reported(user, "cloth", 2027)
-    == "a new viewing isn't in a work's year that has an open report"
+    == "a new or rescheduled viewing isn't in a work's year that has an open report"
   expect reserving_once_reported(user, "cloth", 2028) is none
   expect reserving_once_reported(user, "cap", 2027) is none
 }
@@ -772,7 +781,7 @@ test "a spell's report closes its second year too, and no later one" {
   (in_2028, in_2029) =
     (Date { year: 2028, month: 6, day: 1 }, Date { year: 2029, month: 6, day: 1 })
   expect broken_once_spell_reported("bo", db => force(edit db, "bo", viewing_on(in_2028)))
-    == "a new viewing isn't in a work's year that has an open report"
+    == "a new or rescheduled viewing isn't in a work's year that has an open report"
   expect broken_once_spell_reported(
     "conservator",
     db => force_booking(edit db, "new", spell_of(in_2028, in_2028), new_year),
@@ -795,4 +804,109 @@ test "a spell's report stays as it is until a conservator ends it, on the record
     == spell_history_rule
   expect broken_once_spell_reported("ann", db => db.spell_reports.remove("shown"))
     == "only a conservator books or changes a spell"
+}
+
+// ## Rescheduling
+
+fn hour_on(date: Str, start: hours.Start = 9 * 60) -> Slot {
+  Slot { day: Date.parse(date) else never, start, minutes: 60 }
+}
+
+const noon = hour_from(12).slot
+
+// Moves a viewing with its light, and records that, with none of the usual checks.
+fn force_move(edit db: State, holder: Str, to: Slot, by_id: Str, now: Str = beforehand) {
+  was = db.viewings.get(holder) else never
+  force(edit db, holder, Viewing { ..was, outcome: :cancelled })
+  force(edit db, holder, Viewing { ..was, slot: to })
+  earlier = db.requests.get(holder)?.read(private_rows.read_as(holder))?.history else never
+  moved = entry(by_id, now, :rescheduled(was.slot, to), reason: "")
+  write_request(edit db, holder, "Dyes", earlier + [moved])
+}
+
+// Returns the rule that's broken if someone who holds this viewing moves it.
+fn moving_own(user_id: Str, viewing: Viewing, to: Slot, now: Str = beforehand) -> Text? {
+  var before = sample_state(:as_reserved)
+  force(edit before, user_id, viewing)
+  var after = copy before
+  force_move(edit after, user_id, to, user_id, now)
+  rule_broken_between(before, after, user_id, now)
+}
+
+test "only its holder reschedules a viewing, before it begins, to a time still to come" {
+  rule = "only its holder reschedules a viewing, before it begins, to a time still to come"
+  expect broken_rule("ann", db => force_move(edit db, "ann", noon, "ann")) is none
+  for other in ["bo", "custodian", "conservator"] {
+    expect broken_rule(other, db => force_move(edit db, "ann", noon, other)) == rule
+  }
+
+  // A conservator may otherwise change a viewing that has begun.
+  holder = each("bo", "conservator")
+  for (from, to) in [(10, 12), (12, 10)] {
+    (viewing, slot) = (hour_from(from), hour_from(to).slot)
+    expect moving_own(holder, viewing, slot, "2027-03-02T08:59:59.999Z") is none
+    expect moving_own(holder, viewing, slot, "2027-03-02T09:00:00Z") == rule
+  }
+
+  expect moving_own(holder, Viewing { ..hour_from(10), outcome: :cancelled }, noon) == rule
+  expect moving_own(holder, hour_from(10, kind: :custodian), noon) == rule
+  expect moving_own("custodian", hour_from(10, kind: :custodian), noon) is none
+}
+
+test "a viewing's new time is held to the rules for a new viewing's" {
+  for to in [hour_on("2027-03-02", 16 * 60 + 15), hour_on("2029-01-01")] {
+    expect moving_own("bo", hour_from(10), to)
+      == "a new or rescheduled viewing is within the room's hours, by the end of next year"
+  }
+
+  expect moving_own("bo", Viewing { ..hour_from(10), work_id: "fan" }, noon)
+    == "a new or rescheduled viewing's work is listed, and isn't resting"
+  expect moving_own("bo", hour_from(10), hour_on("2027-03-02", 10 * 60 + 15)) is none
+  expect moving_own("bo", hour_from(10), hour_on("2027-03-02", 9 * 60 + 45))
+    == "a work is never reserved twice at once"
+  expect broken_once_booked("ann", db => force_move(edit db, "ann", hour_on("2027-03-19"), "ann"))
+    == "a spell never shares a day with its work's viewings or other spells"
+}
+
+test "a viewing may leave a closed year, but not move within it" {
+  var before = sample_state(:as_reserved)
+  force(edit before, "bo", hour_from(14))
+  set_report(edit before, too_bright, [entry("conservator", afterwards, :reported(too_bright))])
+  var after = copy before
+  to = each(noon, hour_on("2028-03-02"))
+  force_move(edit after, "bo", to, "bo", afterwards)
+  rule = "a new or rescheduled viewing isn't in a work's year that has an open report"
+  expect rule_broken_between(before, after, "bo", afterwards)
+    == if to == noon { some(rule) } else { none }
+}
+
+test "a viewing's light goes with it to another year" {
+  rule = broken_rule("ann", db => {
+    ledgers = copy db.ledgers
+    force_move(edit db, "ann", hour_on("2028-03-02"), "ann")
+    db.ledgers = ledgers
+  })
+
+  expect rule == "a year's light is the sum of its viewings'"
+}
+
+test "a rescheduling is recorded once, with both times, and no other entry hides one" {
+  (from, other) = (hour_from(9).slot, hour_from(13).slot)
+  right = entry("ann", beforehand, :rescheduled(from, noon))
+  (slot, outcome, history): (Slot, Outcome, List<Amendment>) = each(
+    (noon, :as_reserved, []),
+    (noon, :as_reserved, [right, right]),
+    (noon, :as_reserved, [entry("ann", beforehand, :rescheduled(other, noon))]),
+    (noon, :as_reserved, [entry("ann", beforehand, :rescheduled(from, other))]),
+    (from, :as_reserved, [entry("ann", beforehand, :rescheduled(from, from))]),
+    (noon, :cancelled, [right]),
+    (noon, :cancelled, [entry("ann", beforehand, :cancelled)]),
+  )
+
+  rule = broken_rule("ann", db => {
+    force(edit db, "ann", Viewing { ..hour_from(9), slot, outcome })
+    write_request(edit db, "ann", "Dyes", history)
+  })
+
+  expect rule == history_rule
 }

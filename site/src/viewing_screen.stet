@@ -1,5 +1,6 @@
 // One viewing, and what has happened to it.
 import locale
+import ../../share/hours { Slot }
 import ../../share/wording
 import ../../src/viewings { OpenViewing }
 import ./layout { Shell }
@@ -77,6 +78,7 @@ view History(opened: OpenViewing) {
               :as_reserved => "Reserved"
               :reported(figures) => "Overrun reported: {wording.exposure(figures)}"
               :withdrawn(figures) => "Report withdrawn: {wording.exposure(figures)}"
+              :rescheduled(from, to) => "Rescheduled from {beginning(from)} to {beginning(to)}"
             }
           </strong>
           <p class="typed">{entry.reason}</p>
@@ -88,3 +90,5 @@ view History(opened: OpenViewing) {
     }
   </ol>
 }
+
+fn beginning(slot: Slot) -> Text { "{locale.date(slot.day)} at {wording.clock(slot.start)}" }
