@@ -202,6 +202,30 @@ pub fn State.refusal_to_cancel(
   none
 }
 
+// Returns none if the viewer may give it another time. The page offers its button by this too.
+pub fn State.refusal_to_reschedule(
+  self,
+  viewer: Viewer,
+  id: Str,
+  viewing: Viewing,
+  now: LocalTime,
+) -> Text? {
+  if @requests.get(id)?.owner != viewer.id { return "Only its holder can reschedule a viewing." }
+  if viewing.outcome is :cancelled {
+    return "This viewing has been cancelled, so it can't be rescheduled."
+  }
+
+  if viewing.outcome is :corrected(_) or viewing.slot.has_begun(now) {
+    return "This viewing has begun, so it can't be rescheduled."
+  }
+
+  if viewing.kind is :custodian and viewer.role is not :custodian {
+    return "Only a custodian can reschedule a custodian's viewing."
+  }
+
+  none
+}
+
 pub fn Viewer.refusal_to_correct(self, viewing: Viewing, now: LocalTime) -> Text? {
   if not @may(:conserve) { return "Only a conservator can correct a viewing." }
   if viewing.outcome is :cancelled {

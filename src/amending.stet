@@ -1,12 +1,42 @@
 // What can happen to a viewing once it's reserved.
 import calls { Edit, Seen }
+import time { Date }
 import server/backend { Tx, User }
-import ../share/hours
+import ../share/hours { Slot, Start }
 import ../share/light { Exposure }
+import ./booking
 import ./notices
 import ./state { permit, Report, State, Viewer, Viewing }
 
 pub type Remark = state.Remark
+
+// `revision` is the one that the holder saw. Unlike a time, it can't be changed and changed back.
+export mutation reschedule(
+  user: User,
+  edit db: State,
+  edit tx: Tx,
+  id: Text,
+  revision: Seen<Int>,
+  day: Date,
+  start: Start,
+) {
+  (viewer, local) = (permit(user, :browse), hours.local(tx.now))
+  (viewing, request) = db.open_viewing(viewer, id)
+  if db.refusal_to_reschedule(viewer, id, viewing, local) is some(refusal) {
+    fail calls.forbidden(refusal)
+  }
+
+  revision.check_unchanged(request.revision())
+  if db.work(viewer, viewing.work_id).is_resting {
+    fail calls.forbidden("This work is resting, so its viewings can't be rescheduled for now.")
+  }
+
+  slot = Slot { ..viewing.slot, day, start }
+  if slot == viewing.slot { fail calls.invalid("The viewing is already at that time.") }
+  others = db.viewings_of(viewer, viewing.work_id).filter(row => row.0 != id)
+  booking.check_time(db, viewer, local, viewing.work_id, slot, others.map(row => row.1.slot))
+  db.amend_viewing(viewer, tx.now, id, :rescheduled(viewing.slot, slot), "")
+}
 
 // A reservation never changes before it begins, so an id says all that the person saw.
 export mutation cancel(user: User, edit db: State, edit tx: Tx, id: Text, reason: Remark) {

@@ -43,17 +43,25 @@ export mutation reserve(
   viewer = permit(user, :reserve)
   kind = kind_to_reserve(db, viewer, work_id)
   if kind is :custodian { state.check_still_custodian(user, tx) }
-  if slot.obstacle(hours.local(tx.now), db.taken_slots(viewer, work_id)) is some(obstacle) {
-    fail calls.invalid(obstacle.message)
-  }
-
-  if db.spell_during(viewer, work_id, Days { first: slot.day, last: slot.day }) is some(spell) {
-    fail calls.invalid(wording.out_for(spell))
-  }
-
+  check_time(db, viewer, hours.local(tx.now), work_id, slot, db.taken_slots(viewer, work_id))
   id = tx.new_id()
   db.add_viewing(viewer, id, Viewing { work_id, slot, lux: lamp.lux, kind }, Request { purpose })
   id
+}
+
+// Refuses a time at which nobody can have the work, whatever its light.
+pub fn check_time(
+  db: State,
+  viewer: Viewer,
+  now: LocalTime,
+  work_id: Str,
+  slot: Slot,
+  taken: [Slot],
+) {
+  if slot.obstacle(now, taken) is some(obstacle) { fail calls.invalid(obstacle.message) }
+  if db.spell_during(viewer, work_id, Days { first: slot.day, last: slot.day }) is some(spell) {
+    fail calls.invalid(wording.out_for(spell))
+  }
 }
 
 // Refuses a work that's resting.

@@ -77,6 +77,11 @@ pub fn Scene.reserving(
 
 pub fn Scene.opened(self, id: Str) -> OpenViewing { @conservator.send(Server.viewings.one(id)) }
 
+// The call that reschedules a viewing, from a screen that's up to date.
+pub fn Scene.rescheduling(self, id: Str, day: Str, hour: Int, minute: Int = 0) -> ExportCall<()> {
+  Server.amending.reschedule(id, Seen.of(@opened(id).revision), date(day), hour * 60 + minute)
+}
+
 pub fn Scene.change_to(self, id: Str, minutes: Int, lux: Int) -> Edit<Exposure> {
   Edit.of(@opened(id).viewing.exposure, Exposure { minutes, lux })
 }

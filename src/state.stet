@@ -121,6 +121,9 @@ pub Amendment is store.Row { event as "outcome" }
 // viewing's holder.
 pub data Request { purpose: Remark, history: List<Amendment> = [] }
 
+// Whatever happens to a viewing adds to its history.
+pub fn Request.revision(self) -> Int { @history.size }
+
 pub data RequestIndexes { holder: store.Index<Text> }
 
 pub RequestIndexes is store.Indexes<Text, Private<Request>> {

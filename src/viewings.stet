@@ -111,8 +111,10 @@ pub data OpenViewing {
   purpose: Text,
   reserved: Exposure,
   history: List<ShownAmendment>,
+  revision: Int,
   report: Report?,
   ledger: Ledger,
+  may_reschedule: Bool,
   may_cancel: Bool,
   may_correct: Bool,
 }
@@ -130,9 +132,11 @@ export query one(user: User, now: Now, db: State, id: Text) -> OpenViewing {
       event: it.event,
       reason: it.reason,
     }),
+    revision: request.revision(),
     report: db.report(viewer, id),
     ledger: db.ledger(viewer, viewing.work_id, viewing.slot.day.year),
     may_correct: viewer.refusal_to_correct(viewing, local) is none,
+    may_reschedule: db.refusal_to_reschedule(viewer, id, viewing, local) is none,
     may_cancel: db.refusal_to_cancel(viewer, id, viewing, local) is none,
   }
 }

@@ -1,0 +1,262 @@
+// Rescheduling a viewing.
+import calls { CallError, ExportCall }
+import tasks
+import server/scenarios { checkpoint, kill, start, TestClient, wait }
+import ../share/hours { Slot }
+import ../share/light { Allowance, Exposure }
+import ./main { play }
+import ./people { giving_role, invited }
+import ./scene { dark, Scene, set_scene, slot_at }
+import ./amending
+import ./booking
+import ./viewings
+import ./works
+
+with scenarios
+
+const at_first = slot_at("2027-03-03", 11, 180)
+
+// Rita has taken all of the open portion. Returns her viewing's id too.
+fn weave_study() -> (Scene, Text) {
+  scene = set_scene()
+  (scene, scene.rita.send(scene.reserving("2027-03-03", 180, :medium, "Weave study")))
+}
+
+fn slots_of(person: TestClient) -> List<Slot> {
+  person.send(Server.viewings.mine()).map(it => it.slot)
+}
+
+// Expects the call to be refused, and to leave the viewing and the light as they were.
+fn refusal(scene: Scene, id: Str, person: TestClient, call: ExportCall<()>) -> CallError {
+  before = (scene.opened(id), scene.work().years)
+  person.send(call) catch error {
+    expect (scene.opened(id), scene.work().years) == before
+    return error
+  }
+
+  panic("it was accepted")
+}
+
+fn why_not(scene: Scene, id: Str, day: Str, hour: Int, minute: Int = 0) -> Text {
+  refusal(scene, id, scene.rita, scene.rescheduling(id, day, hour, minute)).message
+}
+
+test "a viewing that took the last of the light moves, frees its old time, and keeps it on record" {
+  play(() => {
+    (scene, id) = weave_study()
+    (since, moved) = (checkpoint(), slot_at("2027-03-05", 9, 180))
+    scene.rita.send(scene.rescheduling(id, "2027-03-05", 9))
+    if each(false, true) {
+      kill()
+      start([])
+    }
+
+    expect scene.rita.send(Server.viewings.mine()) is [only]
+      and (only.slot, only.exposure, only.stage)
+        == (moved, Exposure { minutes: 180, lux: 100 }, :reserved)
+    expect scene.ledger().research == 300 * 60
+    for person in [scene.rita, scene.osaro, scene.conservator] {
+      opened = person.send(Server.viewings.one(id))
+      expect opened.purpose == "Weave study"
+      expect opened.history is [entry]
+        and (entry.by, entry.event) == ("rita", :rescheduled(at_first, moved))
+    }
+
+    _ = scene.osaro.send(scene.reserving("2027-03-03", 60, :low))
+    wait(1m)
+    for name in ["rita", "osaro", "admin"] {
+      expect since.outgoing_calls("MAIL {name}@example.com").is_empty()
+    }
+  })
+}
+
+test "the new time may overlap the old, but can't be the same" {
+  play(() => {
+    (scene, id) = weave_study()
+    expect why_not(scene, id, "2027-03-03", 11) == "The viewing is already at that time."
+    scene.rita.send(scene.rescheduling(id, "2027-03-03", 11, 15))
+    expect slots_of(scene.rita) == [Slot { ..at_first, start: 11 * 60 + 15 }]
+    expect scene.ledger().research == 300 * 60
+  })
+}
+
+test "the new time is free of the work's other viewings" {
+  play(() => {
+    (scene, id) = weave_study()
+    _ = scene.osaro.send(
+      Server.booking.reserve(scene.cloth, slot_at("2027-03-05", 12, 60), :low, "")
+    )
+    expect why_not(scene, id, "2027-03-05", 9, 15)
+      == "The work is already reserved for part of that time."
+    expect slots_of(scene.rita) == [at_first] and scene.opened(id).history.is_empty()
+    scene.rita.send(scene.rescheduling(id, "2027-03-05", 9))
+  })
+}
+
+test "the new time is still to come, within the room's hours, and by the end of next year" {
+  play(() => {
+    (scene, id) = weave_study()
+    expect why_not(scene, id, "2027-03-01", 9) == "That time has already passed in Benin City."
+    expect why_not(scene, id, "2027-03-05", 14, 15) == "The viewing room closes at 17:00."
+    for day in ["2029-01-01", "9999-12-31"] {
+      expect why_not(scene, id, day, 9) == "Viewings can be reserved up to the end of next year."
+    }
+
+    for day in ["2027-03-05", "2028-12-31"] { scene.rita.send(scene.rescheduling(id, day, 14)) }
+  })
+}
+
+test "nobody but its holder reschedules a viewing" {
+  play(() => {
+    ((scene, id), (ann, _)) = (weave_study(), invited("ann"))
+    call = scene.rescheduling(id, "2027-03-05", 9)
+    expect refusal(scene, id, ann, call).kind is :not_found
+    for other in [scene.osaro, scene.conservator] {
+      expect not other.send(Server.viewings.one(id)).may_reschedule
+      expect refusal(scene, id, other, call).message == "Only its holder can reschedule a viewing."
+    }
+  })
+}
+
+test "a viewing can be rescheduled until it begins" {
+  play(() => {
+    var (scene, id) = weave_study()
+    scene.skip_to("2027-03-03")
+    minutes = each(59, 60)
+    wait(1m * minutes)
+    expect hours.local(Clock.now()).minute == 10 * 60 + minutes
+    expect scene.rita.send(Server.viewings.one(id)).may_reschedule == (minutes == 59)
+    if minutes == 59 {
+      scene.rita.send(scene.rescheduling(id, "2027-03-05", 9))
+    } else {
+      expect why_not(scene, id, "2027-03-05", 9)
+        == "This viewing has begun, so it can't be rescheduled."
+    }
+  })
+}
+
+test "a cancelled viewing can't be rescheduled" {
+  play(() => {
+    (scene, id) = weave_study()
+    scene.rita.send(Server.amending.cancel(id, ""))
+    expect why_not(scene, id, "2027-03-05", 9)
+      == "This viewing has been cancelled, so it can't be rescheduled."
+  })
+}
+
+test "an outdated screen is stopped, even if the viewing is back at the time that it shows" {
+  play(() => {
+    (scene, id) = weave_study()
+    outdated = scene.rescheduling(id, "2027-03-06", 9)
+    scene.rita.send(scene.rescheduling(id, "2027-03-05", 9))
+    expect refusal(scene, id, scene.rita, outdated).code == "changed_elsewhere"
+    expect slots_of(scene.rita) == [slot_at("2027-03-05", 9, 180)]
+
+    scene.rita.send(scene.rescheduling(id, "2027-03-03", 11))
+    expect refusal(scene, id, scene.rita, outdated).code == "changed_elsewhere"
+  })
+}
+
+test "a custodian reschedules when the whole allowance is taken" {
+  play(() => {
+    (scene, _) = weave_study()
+    id = scene.osaro.send(scene.reserving("2027-03-04", 120, :medium))
+    scene.osaro.send(scene.rescheduling(id, "2027-03-08", 13))
+    expect slots_of(scene.osaro) == [slot_at("2027-03-08", 13, 120)]
+    expect (scene.ledger().custodians, scene.ledger().research) == (200 * 60, 300 * 60)
+  })
+}
+
+// ## The other rules, at the new time
+
+test "a viewing takes its light to another year, if it fits there" {
+  play(() => {
+    (scene, id) = weave_study()
+    _ = scene.conservator.send(scene.allowing(Allowance { total: 500, set_aside: 201 }, 2028))
+    expect why_not(scene, id, "2028-01-04", 9)
+      == "That takes 1 lux-hour more than research has left for 2028."
+
+    _ = scene.conservator.send(scene.allowing(Allowance { total: 500, set_aside: 200 }, 2028))
+    scene.rita.send(scene.rescheduling(id, "2028-01-04", 9))
+    expect [2027, 2028].map(year => scene.ledger(year).taken()) == [0, 300 * 60]
+  })
+}
+
+test "a viewing can't move to a spell's day, even a dark one's" {
+  play(() => {
+    (scene, id) = weave_study()
+    _ = scene.book(dark("2027-03-10", "2027-03-19"))
+    for day in ["2027-03-10", "2027-03-19"] {
+      expect why_not(scene, id, day, 9).contains("until 19 March 2027")
+    }
+
+    scene.rita.send(scene.rescheduling(id, "2027-03-20", 9))
+  })
+}
+
+test "a resting work keeps its viewings where they are" {
+  play(() => {
+    (scene, id) = weave_study()
+    scene.conservator.send(Server.works.set_resting(scene.cloth, true))
+    expect why_not(scene, id, "2027-03-05", 9)
+      == "This work is resting, so its viewings can't be rescheduled for now."
+  })
+}
+
+test "a viewing can leave a closed year, but can't move within it or come back" {
+  play(() => {
+    (scene, id) = weave_study()
+    overran = scene.osaro.send(scene.reserving("2027-03-01", 60, :low))
+    wait(2h)
+    _ = scene.conservator.send(scene.reporting(overran, 60, 900))
+    closed = "Closed for 2027 while a conservator checks its light"
+    expect why_not(scene, id, "2027-03-05", 9) == closed
+    scene.rita.send(scene.rescheduling(id, "2028-03-05", 9))
+    expect why_not(scene, id, "2027-03-03", 11) == closed
+  })
+}
+
+test "a research viewing stays one, whatever role its holder has since been given" {
+  play(() => {
+    (scene, id) = weave_study()
+    scene.conservator.send(giving_role(scene.conservator, "rita", each(:custodian, :conservator)))
+    scene.rita.send(scene.rescheduling(id, "2028-03-05", 9))
+    expect (scene.ledger(2028).research, scene.ledger(2028).custodians) == (300 * 60, 0)
+  })
+}
+
+// ## Races and crashes
+
+test "of two moves and a reservation that race for one time, just one gets it" {
+  play(() => {
+    ((scene, ritas), first) = (weave_study(), each(0..3))
+    osaros = scene.osaro.send(scene.reserving("2027-03-04", 60, :low))
+    (hers, his) =
+      (scene.rescheduling(ritas, "2027-03-05", 9), scene.rescheduling(osaros, "2027-03-05", 11))
+    simulate(only: [], () => {
+      statuses = tasks.map_index(3, i => match (first + i) % 3 {
+        0 => scene.rita.post_call(hers).status()
+        1 => scene.osaro.post_call(his).status()
+        else => scene.osaro.post_call(scene.reserving("2027-03-05", 60, :low)).status()
+      })
+
+      expect statuses.sorted() == [200, 400, 400]
+      expect scene.rita.send(Server.viewings.of_work(scene.cloth)).count(it => it.slot.day.day == 5)
+        == 1
+      expect [ritas, osaros].all(id => scene.opened(id).viewing.stage is :reserved)
+    })
+  })
+}
+
+test "a viewing and its light move together and once, through a crash or a failing disk" {
+  play(() => {
+    (scene, id) = weave_study()
+    (same_call, moving) =
+      (scene.rita.with_header("idempotency-key", "k"), scene.rescheduling(id, "2028-03-05", 9))
+    _ = simulate(() => same_call.post_call(moving))
+    expect slots_of(scene.rita) is [slot] and scene.ledger(slot.day.year).research == 300 * 60
+    expect scene.ledger(2027).research + scene.ledger(2028).research == 300 * 60
+    same_call.send(moving)
+    expect scene.ledger(2028).research == 300 * 60 and scene.opened(id).history.size == 1
+  })
+}
