@@ -51,7 +51,7 @@ pub type OtherCall =
   | set_resting(Bool)
   | remove_photo(calls.Seen<photos.ShownPhoto>)
   | reserve(Slot, light.Lamp)
-  | cancel
+  | cancel(calls.Seen<Int>)
   | correct(calls.Seen<Report?>, calls.Edit<Exposure>)
   | report(calls.Edit<Exposure>)
   | withdraw(calls.Seen<Report?>)
@@ -73,7 +73,7 @@ pub fn other_calls_keep_allowances(
     :set_resting(is_resting) => works.set_resting(user, edit db, id, is_resting)
     :remove_photo(seen) => photos.remove(user, edit db, seen)
     :reserve(slot, lamp) => _ = booking.reserve(user, edit db, edit tx, id, slot, lamp, words)
-    :cancel => amending.cancel(user, edit db, edit tx, id, words)
+    :cancel(seen) => amending.cancel(user, edit db, edit tx, id, seen, words)
     :correct(seen, change) => _ = amending.correct(user, edit db, edit tx, id, seen, change, words)
     :report(change) => _ = overruns.report(user, edit db, edit tx, id, change, words)
     :withdraw(seen) => overruns.withdraw(user, edit db, edit tx, id, seen, words)

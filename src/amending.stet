@@ -10,7 +10,8 @@ import ./state { permit, Report, State, Viewer, Viewing }
 
 pub type Remark = state.Remark
 
-// `revision` is the one that the holder saw. Unlike a time, it can't be changed and changed back.
+// This and `cancel` take the `revision` that the person saw. Unlike the viewing's time, that can't
+// be changed and changed back.
 export mutation reschedule(
   user: User,
   edit db: State,
@@ -38,14 +39,21 @@ export mutation reschedule(
   db.amend_viewing(viewer, tx.now, id, :rescheduled(viewing.slot, slot), "")
 }
 
-// A reservation never changes before it begins, so an id says all that the person saw.
-export mutation cancel(user: User, edit db: State, edit tx: Tx, id: Text, reason: Remark) {
+export mutation cancel(
+  user: User,
+  edit db: State,
+  edit tx: Tx,
+  id: Text,
+  revision: Seen<Int>,
+  reason: Remark,
+) {
   viewer = permit(user, :browse)
-  (viewing, _) = db.open_viewing(viewer, id)
+  (viewing, request) = db.open_viewing(viewer, id)
   if db.refusal_to_cancel(viewer, id, viewing, hours.local(tx.now)) is some(refusal) {
     fail calls.forbidden(refusal)
   }
 
+  revision.check_unchanged(request.revision())
   db.amend_viewing(viewer, tx.now, id, :cancelled, reason)
   if db.request(viewer, id) is some((holder_id, _)) and not viewer.is_person(holder_id) {
     notices.tell_of_cancelling(edit tx, holder_id, id, db.title_of(viewer, viewing), viewing.slot)

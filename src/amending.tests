@@ -22,7 +22,7 @@ test "cancelling frees the light and the time, and is kept in the history" {
       (scene.conservator, "Conservator")
     }
 
-    canceller.send(Server.amending.cancel(id, "No flight"))
+    canceller.send(scene.cancelling(id, "No flight"))
     expect scene.ledger().taken() == 0
     history = scene.rita.send(Server.viewings.one(id)).history
     expect history.map(it => "{it.by}: {it.reason}") == ["{name}: No flight"]
@@ -37,8 +37,7 @@ test "two people who cancel at once give the light back once" {
   play(() => {
     scene = set_scene()
     _ = scene.rita.send(scene.reserving("2027-03-03", 60, :medium))
-    cancelling =
-      Server.amending.cancel(scene.rita.send(scene.reserving("2027-03-02", 60, :low)), "")
+    cancelling = scene.cancelling(scene.rita.send(scene.reserving("2027-03-02", 60, :low)))
     both = [scene.rita, scene.conservator]
     simulate(only: [], () => {
       replies = tasks.map_index(2, i => both[i].post_call(cancelling))
@@ -53,9 +52,9 @@ test "nobody else can cancel a viewing, and another researcher can't even open i
     (scene, (ann, _)) = (set_scene(), invited("ann"))
     id = scene.rita.send(scene.reserving("2027-03-02", 60, :low))
     expect ann.send(Server.viewings.one(id)) fails e and e.kind is :not_found
-    expect ann.send(Server.amending.cancel(id, "")) fails e and e.kind is :not_found
+    expect ann.send(scene.cancelling(id)) fails e and e.kind is :not_found
     expect not scene.osaro.send(Server.viewings.one(id)).may_cancel
-    expect scene.osaro.send(Server.amending.cancel(id, "")) fails e
+    expect scene.osaro.send(scene.cancelling(id)) fails e
       and e.message == "Only its holder or a conservator can cancel a viewing."
   })
 }
@@ -66,7 +65,7 @@ test "a viewing that has begun can't be cancelled to get its light back" {
     id = scene.rita.send(scene.reserving("2027-03-01", 60, :low))
     wait(each(1h, 3h))
     for person in [scene.rita, scene.conservator] {
-      expect person.send(Server.amending.cancel(id, "")) fails e and e.message.contains("has begun")
+      expect person.send(scene.cancelling(id)) fails e and e.message.contains("has begun")
     }
 
     expect scene.ledger().research == 50 * 60
@@ -116,7 +115,7 @@ test "a viewing isn't corrected before it ends, or if it was cancelled" {
   play(() => {
     scene = set_scene()
     cancelled = scene.rita.send(scene.reserving("2027-03-01", 60, :low))
-    scene.rita.send(Server.amending.cancel(cancelled, ""))
+    scene.rita.send(scene.cancelling(cancelled))
     id = scene.rita.send(scene.reserving("2027-03-01", 60, :low))
     for _ in 0..2 {
       expect scene.conservator.send(correcting(id, 5, 50)) fails e

@@ -30,6 +30,11 @@ spec fn State.may_cancel(self, user: User, now: Moment, id: Text) -> Bool {
     and not has_begun(viewing.slot, now)
 }
 
+// Nothing has been added to the viewing's history since the screen showed it.
+spec fn State.is_as_seen(self, id: Text, seen: calls.Seen<Int>) -> Bool {
+  @requests.row(id) is some(row) and inside(row)?.history.size == seen.value
+}
+
 // This leaves light aside. Figures that fit can be a correction, and the others a report.
 spec fn State.may_give_figures(
   self,
@@ -148,6 +153,7 @@ pub fn cancels_as_entitled(
   edit tx: Tx,
   user: User,
   id: Text,
+  seen: calls.Seen<Int>,
   reason: Remark,
 ) -> ProofOnly<Bool> fails nothing {
   claim result
@@ -158,8 +164,11 @@ pub fn cancels_as_entitled(
     return proof_only(true)
   }
 
-  spec is_entitled = db.may_cancel(user, tx.now, id)
-  amending.cancel(user, edit db, edit tx, id, reason) catch _ { return proof_only(not is_entitled) }
+  spec is_entitled = db.may_cancel(user, tx.now, id) and db.is_as_seen(id, seen)
+  amending.cancel(user, edit db, edit tx, id, seen, reason) catch _ {
+    return proof_only(not is_entitled)
+  }
+
   proof_only(is_entitled and db.viewings.row(id)?.outcome == :cancelled)
 }
 

@@ -1,4 +1,5 @@
 // What one person can put on everyone else's screens. Viewings are never erased, so it would stay.
+import calls { Seen }
 import server/scenarios
 import ./main { play }
 import ./scene { set_scene }
@@ -11,7 +12,7 @@ test "reserving and cancelling without end doesn't bury the conservator's calend
     scene = set_scene()
     reserving = scene.reserving("2027-03-02", 15, :dim, "x".repeat(500))
     for _ in 0..10_000 {
-      scene.rita.send(Server.amending.cancel(scene.rita.send(reserving), ""))
+      scene.rita.send(Server.amending.cancel(scene.rita.send(reserving), Seen.of(0), ""))
     }
 
     expect scene.rita.send(reserving) fails e and e.kind is :invalid

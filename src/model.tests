@@ -146,7 +146,7 @@ fn Model.try_step(edit self, scene: Scene, step: Step) -> (Bool, Bool) {
         and not chosen.is_cancelled
         and (chosen.year > 2027 or chosen.hour > @hour)
       chosen.is_cancelled = true
-      call = Server.amending.cancel(chosen.id, "")
+      call = scene.cancelling(chosen.id)
       return (is_fair, attempt(client_of(scene, person), call) is not none)
     }
     :correct(which, hours, lamp) => {

@@ -1,7 +1,6 @@
 import server/scenarios { checkpoint, last_as_reply, wait }
 import ./main { play }
 import ./scene { set_scene }
-import ./amending
 
 test "a holder is mailed when a conservator cancels, and not when they do" with scenarios {
   play(() => {
@@ -9,8 +8,8 @@ test "a holder is mailed when a conservator cancels, and not when they do" with 
     own = scene.rita.send(scene.reserving("2027-03-02", 60, :low))
     id = scene.rita.send(scene.reserving("2027-03-03", 60, :low))
     since = checkpoint()
-    scene.rita.send(Server.amending.cancel(own, ""))
-    scene.conservator.send(Server.amending.cancel(id, "A seam has opened"))
+    scene.rita.send(scene.cancelling(own))
+    scene.conservator.send(scene.cancelling(id, "A seam has opened"))
     wait(30s)
     sent = since.outgoing_calls("MAIL rita@example.com")
     expect sent.size == 1
@@ -27,7 +26,7 @@ test "the mail still comes after an outage of the relay, and a restart" with sce
     scene = set_scene()
     id = scene.rita.send(scene.reserving("2027-03-03", 60, :low))
     scenarios.set_peer("smtp", :down)
-    scene.conservator.send(Server.amending.cancel(id, ""))
+    scene.conservator.send(scene.cancelling(id))
     wait(1h)
     scenarios.kill()
     since = checkpoint()

@@ -56,7 +56,7 @@ test "a viewing has one report, which can be recorded once a cancelling makes ro
       and e.message == "That takes 100 lux-hours more than research has left for 2027."
     expect scene.opened(id).report?.figures == Exposure { minutes: 120, lux: 150 }
 
-    scene.rita.send(Server.amending.cancel(later, ""))
+    scene.rita.send(scene.cancelling(later))
     expect scene.missing() == [0] and scene.ledger().research == 200 * 60
     _ = scene.conservator.send(scene.correcting(id, 120, 150))
     expect scene.opened(id).report is none and scene.ledger().research == 300 * 60
@@ -285,7 +285,7 @@ test "figures that another conservator has just reported aren't recorded unseen"
     (scene, id) = after_a_viewing()
     later = scene.rita.send(scene.reserving("2027-03-08", 60, :medium))
     _ = scene.conservator.send(scene.reporting(id, 120, 150))
-    scene.rita.send(Server.amending.cancel(later, ""))
+    scene.rita.send(scene.cancelling(later))
     tab = invited("bo", :conservator).0.open_tab("/works/{scene.cloth}")
     tab.set_network(:late_request(10s))
     tab.click("Record as a correction")

@@ -1,13 +1,12 @@
 // Rescheduling a viewing.
 import calls { CallError, ExportCall }
 import tasks
-import server/scenarios { checkpoint, kill, start, TestClient, wait }
+import server/scenarios { checkpoint, kill, last_as_reply, start, TestClient, wait }
 import ../share/hours { Slot }
 import ../share/light { Allowance, Exposure }
 import ./main { play }
 import ./people { giving_role, invited }
 import ./scene { dark, Scene, set_scene, slot_at }
-import ./amending
 import ./booking
 import ./viewings
 import ./works
@@ -138,7 +137,7 @@ test "a viewing can be rescheduled until it begins" {
 test "a cancelled viewing can't be rescheduled" {
   play(() => {
     (scene, id) = weave_study()
-    scene.rita.send(Server.amending.cancel(id, ""))
+    scene.rita.send(scene.cancelling(id))
     expect why_not(scene, id, "2027-03-05", 9)
       == "This viewing has been cancelled, so it can't be rescheduled."
   })
@@ -225,7 +224,48 @@ test "a research viewing stays one, whatever role its holder has since been give
   })
 }
 
+// ## What others had seen
+
+test "cancelling is stopped if the viewing has been rescheduled since the screen showed it" {
+  play(() => {
+    (scene, id) = weave_study()
+    outdated = scene.cancelling(id, "The room is shut that day")
+    scene.rita.send(scene.rescheduling(id, "2028-03-05", 9))
+    for person in [scene.rita, scene.conservator] {
+      expect refusal(scene, id, person, outdated).code == "changed_elsewhere"
+    }
+
+    since = checkpoint()
+    scene.conservator.send(scene.cancelling(id))
+    expect [2027, 2028].all(year => scene.ledger(year).taken() == 0)
+    wait(30s)
+    expect last_as_reply(since.outgoing_calls("MAIL rita@example.com"))
+      .contains("2028-03-05 at 09:00")
+  })
+}
+
 // ## Races and crashes
+
+test "of two moves and a cancelling from screens that show the same, just one is saved" {
+  play(() => {
+    ((scene, id), first) = (weave_study(), each(0..3))
+    asked = [
+      (scene.rita, scene.rescheduling(id, "2027-03-05", 9)),
+      (scene.rita, scene.rescheduling(id, "2028-03-05", 9)),
+      (scene.conservator, scene.cancelling(id)),
+    ]
+
+    simulate(only: [], () => {
+      statuses = tasks.map_index(3, i => {
+        (person, call) = asked[(first + i) % 3]
+        person.post_call(call).status()
+      })
+
+      expect statuses.count(status => status == 200) == 1 and statuses.all(status => status < 500)
+      expect scene.opened(id).history.size == 1
+    })
+  })
+}
 
 test "of two moves and a reservation that race for one time, just one gets it" {
   play(() => {

@@ -82,6 +82,10 @@ pub fn Scene.rescheduling(self, id: Str, day: Str, hour: Int, minute: Int = 0) -
   Server.amending.reschedule(id, Seen.of(@opened(id).revision), date(day), hour * 60 + minute)
 }
 
+pub fn Scene.cancelling(self, id: Str, reason: Str = "") -> ExportCall<()> {
+  Server.amending.cancel(id, Seen.of(@opened(id).revision), reason)
+}
+
 pub fn Scene.change_to(self, id: Str, minutes: Int, lux: Int) -> Edit<Exposure> {
   Edit.of(@opened(id).viewing.exposure, Exposure { minutes, lux })
 }

@@ -284,6 +284,7 @@ pub fn cancelling_tells_nothing(
   swap: Swap,
   tx: Tx,
   id: Text,
+  seen: calls.Seen<Int>,
   reason: Remark,
 ) -> ProofOnly<Bool> {
   claim result
@@ -293,7 +294,7 @@ pub fn cancelling_tells_nothing(
     user,
     swap,
     tx,
-    (it, its_tx) => amending.cancel(user, edit it, edit its_tx, id, reason),
+    (it, its_tx) => amending.cancel(user, edit it, edit its_tx, id, seen, reason),
   )
 }
 
@@ -432,6 +433,7 @@ pub fn cancelling_leaves_no_trace(
   other: Writer,
   swap: Swap,
   id: Text,
+  seen: calls.Seen<Int>,
 ) -> ProofOnly<Bool> {
   claim result
 
@@ -440,7 +442,7 @@ pub fn cancelling_leaves_no_trace(
     one,
     other,
     swap,
-    (it, tx, user, reason) => amending.cancel(user, edit it, edit tx, id, reason),
+    (it, tx, user, reason) => amending.cancel(user, edit it, edit tx, id, seen, reason),
   )
 }
 

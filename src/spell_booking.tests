@@ -7,7 +7,6 @@ import ../share/spell_terms { Terms }
 import ./main { play }
 import ./people { invited }
 import ./scene { banner_scene, dark, display, Scene, slot_at, spell }
-import ./amending
 import ./booking
 import ./works
 
@@ -156,7 +155,7 @@ test "even a dark spell can't share a day with a custodian's viewing, unless tha
       and e.message == "A custodian has a viewing on 12 March 2027, which a spell can't displace."
     expect scene.opened(id).viewing.stage is :reserved
 
-    scene.osaro.send(Server.amending.cancel(id, ""))
+    scene.osaro.send(scene.cancelling(id))
     _ = scene.book(display())
   })
 }
@@ -261,7 +260,7 @@ test "a booking is refused if the viewings that it would cancel have changed" {
     booking = scene.booking(display())
     (is_added, is_cancelled) = each((true, false), (false, true), (true, true))
     if is_added { _ = ann.send(scene.reserving("2027-03-13", 60, :low)) }
-    if is_cancelled { scene.rita.send(Server.amending.cancel(id, "")) }
+    if is_cancelled { scene.rita.send(scene.cancelling(id)) }
 
     before = scene.ledger()
     expect scene.conservator.send(booking) fails e and e.code == "changed_elsewhere"

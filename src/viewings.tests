@@ -3,7 +3,6 @@ import server/scenarios { wait }
 import ./main { play }
 import ./scene { Scene, set_scene, slot_at }
 import ./booking
-import ./amending
 
 with scenarios
 
@@ -65,9 +64,7 @@ fn busy_spring() -> Scene {
   _ = scene.rita.send(
     Server.booking.reserve(scene.add_plaque(), slot_at("2027-04-01", 9, 30), :bright, "")
   )
-  scene.osaro.send(
-    Server.amending.cancel(scene.osaro.send(scene.reserving("2027-04-06", 60, :low)), "")
-  )
+  scene.osaro.send(scene.cancelling(scene.osaro.send(scene.reserving("2027-04-06", 60, :low))))
   scene
 }
 

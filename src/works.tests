@@ -4,7 +4,6 @@ import ./account { join_by_form }
 import ./main { play }
 import ./people { giving_role, invited }
 import ./scene { cloth_allowance, cloth_details, Scene, set_scene }
-import ./amending
 
 with scenarios
 
@@ -228,9 +227,7 @@ fn scene_with_no_limit() -> Scene {
 test "a work is removed only if it has never been reserved, but can be rested" with test_tabs {
   play(() => {
     scene = set_scene()
-    scene.rita.send(
-      Server.amending.cancel(scene.rita.send(scene.reserving("2027-03-02", 60, :dim)), "")
-    )
+    scene.rita.send(scene.cancelling(scene.rita.send(scene.reserving("2027-03-02", 60, :dim))))
     tab = scene.conservator.open_tab("/works/{scene.add_plaque()}")
     manage(tab, "Remove from the catalogue")
     tab.click("Remove")

@@ -10,7 +10,9 @@ import ../../src/state { Report }
 import ../../src/viewings { ShownViewing }
 import ./layout { Field }
 
-pub view CancelForm(viewing: ShownViewing) {
+pub view CancelForm(viewing: ShownViewing, revision: Int) {
+  live decision = calls.deciding_on(revision)
+
   action cancel(reason: amending.Remark) {
     skip if running
 
@@ -20,7 +22,7 @@ pub view CancelForm(viewing: ShownViewing) {
       decline: "Keep it",
       is_destructive: true,
     ) {
-      await Server.amending.cancel(viewing.id, reason)
+      await Server.amending.cancel(viewing.id, @decision.seen, reason)
     }
   }
 

@@ -28,7 +28,7 @@ view ViewingScreen(id: Text) at "/viewings/{id}" in Shell {
       if not @opened.history.is_empty() { <History opened={@opened}/> }
     </div>
     if @opened.may_cancel {
-      <CancelForm viewing={@viewing}/>
+      <CancelForm viewing={@viewing} revision={@opened.revision}/>
     } else if @opened.may_correct {
       <CorrectionForm viewing={@viewing} ledger={@opened.ledger} report={@opened.report}/>
     } else if @viewing.stage is :finished | :corrected {
