@@ -148,8 +148,9 @@ fn try_conservators_calls(outsider: TestClient, work_id: Str, viewing_id: Str = 
     and e.kind is :forbidden
   expect outsider.send(Server.overruns.withdraw(viewing_id, Seen.of(none), "No")) fails e
     and e.kind is :forbidden
-  expect outsider.send(Server.spell_booking.book(work_id, display(), Seen.of([]), "")) fails e
-    and e.kind is :forbidden
+  expect outsider.send(
+    Server.spell_booking.book(work_id, display(), Seen.of([]), Seen.of(0), "")
+  ) fails e and e.kind is :forbidden
   expect outsider.send(uploading(work_id)) fails e and e.kind is :forbidden
   expect outsider.send(Server.samples.load()) fails e and e.kind is :forbidden
 }
@@ -177,7 +178,9 @@ fn set_up_users(name: Str) -> Customer {
   for kind in SpellKind.all {
     day = "2027-04-1{Int(kind)}"
     terms = spell(day, day, 60, 1, kind)
-    _ = conservator.send(Server.spell_booking.book(work_id, terms, Seen.of([]), "On loan"))
+    _ = conservator.send(
+      Server.spell_booking.book(work_id, terms, Seen.of([]), Seen.of(0), "On loan")
+    )
   }
 
   Customer {

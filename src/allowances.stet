@@ -89,6 +89,7 @@ pub fn booking_a_spell_keeps_allowances(
   id: Text,
   terms: Terms,
   agreed: calls.Seen<List<Text>>,
+  revision: calls.Seen<Int>,
   note: Remark,
   watched: AnyYear,
 ) -> ProofOnly<Bool> {
@@ -97,7 +98,7 @@ pub fn booking_a_spell_keeps_allowances(
   spec earlier = db.allowance_in(watched.work_id, watched.year)
   proof unfold spell_booking.book
   proof unfold State.cancel_all
-  _ = spell_booking.book(user, edit db, edit tx, id, terms, agreed, note)
+  _ = spell_booking.book(user, edit db, edit tx, id, terms, agreed, revision, note)
   proof_only(db.allowance_in(watched.work_id, watched.year) == earlier)
 }
 

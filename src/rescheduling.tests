@@ -244,6 +244,22 @@ test "cancelling is stopped if the viewing has been rescheduled since the screen
   })
 }
 
+test "a spell is stopped if a viewing has moved to, from or within its days since it was agreed" {
+  play(() => {
+    (scene, id) = weave_study()
+    (was, now) = each(("09", "12"), ("12", "09"), ("12", "13"))
+    scene.rita.send(scene.rescheduling(id, "2027-03-{was}", 9))
+    terms = dark("2027-03-10", "2027-03-19")
+    outdated = scene.booking(terms)
+    scene.rita.send(scene.rescheduling(id, "2027-03-{now}", 9))
+    expect scene.conservator.send(outdated) fails e and e.code == "changed_elsewhere"
+    expect scene.opened(id).viewing.stage is :reserved
+
+    _ = scene.book(terms)
+    expect scene.opened(id).viewing.stage == if now == "09" { :reserved } else { :cancelled }
+  })
+}
+
 // ## Races and crashes
 
 test "of two moves and a cancelling from screens that show the same, just one is saved" {

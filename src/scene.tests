@@ -133,8 +133,9 @@ pub fn Scene.preview(self, terms: Terms) -> spell_booking.Preview {
 
 // The call that books a spell, once the conservator has agreed to what it cancels.
 pub fn Scene.booking(self, terms: Terms, note: Str = "") -> ExportCall<Text> {
-  agreed = Seen.of(@preview(terms).displaced.map(it => it.id).sorted())
-  Server.spell_booking.book(@cloth, terms, agreed, note)
+  shown = @preview(terms)
+  agreed = Seen.of(shown.displaced.map(it => it.id).sorted())
+  Server.spell_booking.book(@cloth, terms, agreed, Seen.of(shown.revision), note)
 }
 
 pub fn Scene.book(self, terms: Terms, note: Str = "") -> Text {

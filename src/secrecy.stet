@@ -358,7 +358,9 @@ pub fn conservators_calls_on_spells_tell_nothing(
   if user.role != Role.researcher.rank() { return true }
   (last, daily) = (terms.days.last, terms.daily)
   is_turned_away(() => spell_booking.preview(user, tx.now, db, id, terms))
-    and is_turned_away(() => spell_booking.book(user, edit db, edit tx, id, terms, agreed, words))
+    and is_turned_away(
+      () => spell_booking.book(user, edit db, edit tx, id, terms, agreed, revision, words)
+    )
     and is_turned_away(() => spell_amending.cancel(user, edit db, edit tx, id, revision, words))
     and is_turned_away(
       () => spell_amending.shorten(user, edit db, edit tx, id, revision, last, words)

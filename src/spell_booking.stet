@@ -10,13 +10,18 @@ import ./viewings { ShownViewing }
 pub type Remark = state.Remark
 
 // What booking a spell would do. `displaced` has the research viewings that it would cancel, whose
-// light is in what each year has available. `refusal` leaves light aside.
-pub data Preview { years: List<SpellYear>, displaced: List<ShownViewing>, refusal: Text? }
+// light is in what each year has available, and `revision` is theirs. `refusal` leaves light aside.
+pub data Preview {
+  years: List<SpellYear>,
+  displaced: List<ShownViewing>,
+  revision: Int,
+  refusal: Text?,
+}
 
 export query preview(user: User, now: Now, db: State, work_id: Text, terms: Terms) -> Preview {
   (viewer, local) = (permit(user, :conserve), hours.local(now))
   if refusal_of_days(terms.days, local) is some(refusal) {
-    return Preview { years: [], displaced: [], refusal }
+    return Preview { years: [], displaced: [], revision: 0, refusal }
   }
 
   refusal = db.refusal_to_book(viewer, work_id, terms, local)
@@ -27,10 +32,22 @@ export query preview(user: User, now: Now, db: State, work_id: Text, terms: Term
     db.spell_year(viewer, work_id, terms.days, year, freed)
   })
 
-  Preview { years, displaced, refusal }
+  Preview {
+    years,
+    displaced,
+    revision: revision_of(db, viewer, displaced.map(it => it.id)),
+    refusal,
+  }
 }
 
-// `agreed` has the sorted ids of the viewings that the conservator was told that this cancels.
+// A viewing's revision only grows, so this changes if any of them is rescheduled. Their times would
+// be too much to send back, when a spell displaces thousands.
+fn revision_of(db: State, viewer: Viewer, ids: [Text]) -> Int {
+  ids.sum(id => db.request(viewer, id)?.1.revision() else panic("a conservator sees every request"))
+}
+
+// `agreed` has the sorted ids of the viewings that the conservator was told that this cancels, and
+// `revision` is from the same preview.
 export mutation book(
   user: User,
   edit db: State,
@@ -38,6 +55,7 @@ export mutation book(
   work_id: Text,
   terms: Terms,
   agreed: Seen<List<Text>>,
+  revision: Seen<Int>,
   note: Remark,
 ) -> Text {
   (viewer, local) = (permit(user, :conserve), hours.local(tx.now))
@@ -47,7 +65,9 @@ export mutation book(
   }
 
   displaced = db.ids_during(viewer, work_id, terms.days)
-  agreed.check_unchanged(displaced, "The viewings on those days have just changed. Look again.")
+  look_again = "The viewings on those days have just changed. Look again."
+  agreed.check_unchanged(displaced, look_again)
+  revision.check_unchanged(revision_of(db, viewer, displaced), look_again)
   db.cancel_all(viewer, tx.now, displaced, "Needed by a conservator")
   id = tx.new_id()
   db.add_spell(viewer, tx.now, id, Spell { work_id, terms }, note)

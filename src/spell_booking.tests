@@ -127,7 +127,7 @@ test "days that are out of order and figures that are out of range are refused" 
     days = "\{\"first\":\"2027-03-10\",\"last\":\"{last}\"}"
     terms =
       "\{\"kind\":\"display\",\"days\":{days},\"daily\":\{\"minutes\":{minutes},\"lux\":{lux}}}"
-    body = "\{\"work_id\":\"{scene.cloth}\",\"terms\":{terms},\"agreed\":[],\"note\":\"{"x".repeat(note)}\"}"
+    body = "\{\"work_id\":\"{scene.cloth}\",\"terms\":{terms},\"agreed\":[],\"revision\":0,\"note\":\"{"x".repeat(note)}\"}"
     expect scene.conservator.post("/_calls/spell_booking/book", body).status() == status
   })
 }

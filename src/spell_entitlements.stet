@@ -20,6 +20,7 @@ pub fn books_as_entitled(
   viewer = Viewer { id: user.id, role: :conservator }
   if not db.ids_during(viewer, work_id, terms.days).is_empty() { return proof_only(true) }
 
+  (agreed, revision) = (calls.Seen.of(List<Text>()), calls.Seen.of(0))
   spec is_entitled = user.role == Role.conservator.rank()
     and db.works.row(work_id) is not none
     and day_at(tx.now) <= terms.days.first
@@ -28,7 +29,7 @@ pub fn books_as_entitled(
     and db.has_open_light(work_id, terms.days, year => terms.light_in(year))
   proof unfold spell_booking.book
   proof unfold State.cancel_all
-  _ = spell_booking.book(user, edit db, edit tx, work_id, terms, calls.Seen.of([]), note) catch _ {
+  _ = spell_booking.book(user, edit db, edit tx, work_id, terms, agreed, revision, note) catch _ {
     return proof_only(not is_entitled)
   }
 
@@ -43,6 +44,7 @@ pub fn books_as_asked_and_agreed(
   work_id: Text,
   terms: Terms,
   agreed: calls.Seen<List<Text>>,
+  revision: calls.Seen<Int>,
   note: Remark,
   watched: Text,
 ) -> ProofOnly<Bool> {
@@ -51,7 +53,7 @@ pub fn books_as_asked_and_agreed(
   spec was = db.viewings.row(watched)
   proof unfold spell_booking.book
   proof unfold State.cancel_all
-  id = spell_booking.book(user, edit db, edit tx, work_id, terms, agreed, note)
+  id = spell_booking.book(user, edit db, edit tx, work_id, terms, agreed, revision, note)
   spec is_displaced = was is some(viewing) and is_during(viewing, work_id, terms.days)
   proof_only(
     db.spells.row(id) == Spell { work_id, terms }

@@ -114,17 +114,17 @@ async function fill_with_spells(conservator, work_id) {
 
   const [daily, note] = [{ minutes: 1440, lux: 100_000 }, "𝕩".repeat(500)]
   const terms = { kind: "display", days: { first: days[0], last: days.at(-1) }, daily }
-  const { displaced } = await conservator("spell_booking/preview", { work_id, terms })
+  const { displaced, revision } = await conservator("spell_booking/preview", { work_id, terms })
   assert.equal(displaced.length, busy.length * 32)
   const agreed = displaced.map(viewing => viewing.id).sort()
   console.time(`displacing ${agreed.length}`)
-  const id = await conservator("spell_booking/book", { work_id, terms, agreed, note })
+  const id = await conservator("spell_booking/book", { work_id, terms, agreed, revision, note })
   console.timeEnd(`displacing ${agreed.length}`)
   await conservator("spell_amending/cancel", { id, revision: 1, reason: note })
 
   for (const day of days) {
     const terms = { kind: "display", days: { first: day, last: day }, daily }
-    await conservator("spell_booking/book", { work_id, terms, agreed: [], note })
+    await conservator("spell_booking/book", { work_id, terms, agreed: [], revision: 0, note })
   }
 
   assert.equal((await researchers[0]("spells/of_work", { work_id })).length, days.length)

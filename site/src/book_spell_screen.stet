@@ -33,8 +33,9 @@ view BookSpellScreen(id: Text) at "/works/{id}/spell" in Shell {
     if not shown.displaced.is_empty() and not await confirm_cancelling(shown.displaced) { return }
 
     // allow(unchecked-edit): They've just agreed to these, and no refresh changes them.
-    agreed = Seen.of(shown.displaced.map(it => it.id).sorted())
-    spell_id = await Server.spell_booking.book(id, terms, agreed, note)
+    (agreed, revision) =
+      (Seen.of(shown.displaced.map(it => it.id).sorted()), Seen.of(shown.revision))
+    spell_id = await Server.spell_booking.book(id, terms, agreed, revision, note)
     @is_booked = true
     toasts.show("The spell is booked.", kind: :success)
     router.push("/spells/{spell_id}")
