@@ -1,6 +1,7 @@
 // Rescheduling a viewing.
 import calls { CallError, ExportCall }
 import tasks
+import test_tabs { BrowserTab, css }
 import server/scenarios { checkpoint, kill, last_as_reply, start, TestClient, wait }
 import ../share/hours { Slot }
 import ../share/light { Allowance, Exposure }
@@ -314,5 +315,115 @@ test "a viewing and its light move together and once, through a crash or a faili
     expect scene.ledger(2027).research + scene.ledger(2028).research == 300 * 60
     same_call.send(moving)
     expect scene.ledger(2028).research == 300 * 60 and scene.opened(id).history.size == 1
+  })
+}
+
+// ## Through the page
+
+fn choose(tab: BrowserTab, day: Str, clock: Str) {
+  tab.type("Day", day)
+  tab.type("Start, Benin City time", clock)
+}
+
+fn reschedule(tab: BrowserTab, day: Str, clock: Str) {
+  tab.click("Reschedule")
+  choose(tab, day, clock)
+  tab.click("Save new time")
+}
+
+test "a researcher reschedules, finds it once in her list, and can see when it had been"
+    with test_tabs {
+  play(() => {
+    (scene, id) = weave_study()
+    tab = scene.rita.open_tab("/viewings/{id}")
+    reschedule(tab, "2027-03-05", "09:00")
+    expect tab.count(css("dialog")) == 0 and tab.texts(css("h1")) == ["Friday, March 5, 2027"]
+    expect tab.texts(css("dd"))
+      == ["09:00–12:00", "rita (research)", "Weave study", "3 h at 100 lux", "300 lux-hours"]
+
+    for person in [scene.rita, scene.osaro, scene.conservator] {
+      theirs = person.open_tab("/viewings/{id}")
+      expect theirs.texts(css(".history strong"))
+        == ["Rescheduled from Mar 3, 2027 at 11:00 to Mar 5, 2027 at 09:00"]
+    }
+
+    tab.click("My viewings")
+    expect tab.texts(css(".coming time")) == ["5 Mar 2027"] and tab.count(css(".past")) == 0
+    expect tab.texts(css(".coming small")) == ["09:00 · 3 h at 100 lux · You"]
+  })
+}
+
+test "the form shows what else has the work that day, and says why a time is refused"
+    with test_tabs {
+  play(() => {
+    (scene, id) = weave_study()
+    _ = scene.osaro.send(scene.reserving("2027-03-05", 60, :low))
+    _ = scene.book(dark("2027-03-10", "2027-03-19"))
+    tab = scene.rita.open_tab("/viewings/{id}")
+    tab.click("Reschedule")
+    expect (tab.value("Day"), tab.count(css(".strip .taken"))) == ("2027-03-03", 0)
+    tab.click("Save new time")
+    expect tab.is_visible("The viewing is already at that time.")
+
+    choose(tab, "2027-03-10", "09:00")
+    expect tab.has_text(css(".availability"), "until 19 March 2027")
+    choose(tab, "2027-03-05", "09:00")
+    expect tab.is_visible("Already taken that day: 11:00–12:00")
+    tab.click("Save new time")
+    expect tab.is_visible("The work is already reserved for part of that time.")
+    tab.click("Keep its time")
+    expect tab.count(css("dialog")) == 0 and slots_of(scene.rita) == [at_first]
+  })
+}
+
+test "only its holder is offered Reschedule, and her own change doesn't stop her next"
+    with test_tabs {
+  play(() => {
+    (scene, id) = weave_study()
+    for other in [scene.osaro, scene.conservator] {
+      expect not other.open_tab("/viewings/{id}").is_visible("Reschedule")
+    }
+
+    tab = scene.rita.open_tab("/viewings/{id}")
+    for day in ["2027-03-05", "2027-03-06"] { reschedule(tab, day, "09:00") }
+    tab.click("Cancel this viewing")
+    tab.click("Yes, cancel it")
+    expect tab.count(css(".history li")) == 3 and not tab.is_visible("Reschedule")
+  })
+}
+
+test "a second screen is stopped, whether or not the change has reached it" with test_tabs {
+  play(() => {
+    (scene, id) = weave_study()
+    (first, second) = (scene.rita.open_tab("/viewings/{id}"), scene.rita.open_tab("/viewings/{id}"))
+    second.click("Reschedule")
+    choose(second, "2027-03-06", "09:00")
+    is_cut_off = each(true, false)
+    if is_cut_off { second.set_network(:offline) }
+    reschedule(first, "2027-03-05", "09:00")
+    wait(5s)
+    expect second.has_text(css(".at-present"), if is_cut_off { "3 March" } else { "5 March" })
+    second.click("Save new time")
+    second.set_network(:ok)
+    wait(20s)
+    expect second.has_text(css("dialog"), "changed")
+      and second.has_text(css(".at-present"), "5 March")
+    expect slots_of(scene.rita) == [slot_at("2027-03-05", 9, 180)]
+
+    // Now she has seen it.
+    second.click("Save new time")
+    expect slots_of(scene.rita) == [slot_at("2027-03-06", 9, 180)]
+  })
+}
+
+test "a conservator who is confirming a cancelling is stopped by a rescheduling" with test_tabs {
+  play(() => {
+    (scene, id) = weave_study()
+    tab = scene.conservator.open_tab("/viewings/{id}")
+    tab.click("Cancel this viewing")
+    scene.rita.send(scene.rescheduling(id, "2027-03-05", 9))
+    wait(5s)
+    tab.click("Yes, cancel it")
+    expect scene.opened(id).viewing.stage is :reserved and tab.screen().contains("changed")
   })
 }

@@ -32,3 +32,14 @@ pub view DayStrip(wanted: Slot, taken: [Slot], on.pick: Start) {
     </p>
   </div>
 }
+
+pub view StartField(edit start: Start) {
+  <label>
+    "Start, Benin City time"
+    <select value={edit @start}>
+      for minute in opening..closing by quarter {
+        <option value={minute}>{wording.clock(minute)}</option>
+      }
+    </select>
+  </label>
+}

@@ -6,7 +6,7 @@ import ../../share/hours { closing, Length, opening, quarter, Slot, Start }
 import ../../share/light { Lamp }
 import ../../share/wording
 import ../../src/booking
-import ./day_strip { DayStrip }
+import ./day_strip { DayStrip, StartField }
 import ./layout { Field, Shell }
 import ./preview { Preview }
 
@@ -43,14 +43,7 @@ view ReserveScreen(id: Text, first_day: Date? = none) at "/works/{id}/reserve" i
     <div class="stack choices">
       <div class="fields">
         <Field label="Day" type="date" min="{@plan.now.day}" value={edit @day} required/>
-        <label>
-          "Start, Benin City time"
-          <select value={edit @start}>
-            for minute in opening..closing by quarter {
-              <option value={minute}>{wording.clock(minute)}</option>
-            }
-          </select>
-        </label>
+        <StartField start={edit @start}/>
         <label>
           "Length"
           <select value={edit @minutes}>

@@ -4,6 +4,7 @@ import ../../share/hours { Slot }
 import ../../share/wording
 import ../../src/viewings { OpenViewing }
 import ./layout { Shell }
+import ./reschedule_form { RescheduleButton }
 import ./viewing_forms { CancelForm, CorrectionForm }
 import ./viewing_list { StageBadge }
 
@@ -21,6 +22,9 @@ view ViewingScreen(id: Text) at "/viewings/{id}" in Shell {
         <StageBadge stage={@viewing.stage}/>
       </p>
     </hgroup>
+    if @opened.may_reschedule {
+      <RescheduleButton key={id} viewing={@viewing} revision={@opened.revision}/>
+    }
   </header>
   <div class="with-aside">
     <div class="stack">
