@@ -29,6 +29,7 @@ table Limit | total: Int | set_aside: Int {
 
 type Step =
   | reserve(Person, Year, Hour, Lamp)
+  | reschedule(Person, which: Few, Year, Hour)
   | cancel(Person, which: Few)
   | correct(which: Few, hours: Few, Lamp)
   | report(which: Few, hours: Few, Lamp)
@@ -83,6 +84,14 @@ fn Model.is_closed(self, year: Int) -> Bool {
   @bookings.any(it => it.year == year and it.is_reported)
 }
 
+fn Model.is_free(self, year: Int, hour: Int) -> Bool {
+  not @is_resting
+    and not @is_closed(year)
+    and (year > 2027 or hour > @hour)
+    and not @spells.any(it => it.year == year and it.is_on_first)
+    and not @standing().any(it => it.year == year and it.hour == hour)
+}
+
 fn Model.is_within_limits(self) -> Bool {
   [2027, 2028].all(year => {
     Allowance { total, set_aside } = @allowances[year - 2027] else return true
@@ -121,12 +130,7 @@ fn Model.correct(edit self, which: Few, hours: Few, lamp: Lamp) -> (Bool, Edit<E
 fn Model.try_step(edit self, scene: Scene, step: Step) -> (Bool, Bool) {
   match step {
     :reserve(holder, year, hour, lamp) => {
-      is_fair = holder != :conservator
-        and not @is_resting
-        and not @is_closed(year)
-        and (year > 2027 or hour > @hour)
-        and not @spells.any(it => it.year == year and it.is_on_first)
-        and not @standing().any(it => it.year == year and it.hour == hour)
+      is_fair = holder != :conservator and @is_free(year, hour)
       call = Server.booking.reserve(scene.cloth, slot_at("{year}-03-01", hour, 60), lamp, "")
       id = attempt(client_of(scene, holder), call)
       @bookings.push(Booking {
@@ -139,6 +143,19 @@ fn Model.try_step(edit self, scene: Scene, step: Step) -> (Bool, Bool) {
       })
 
       return (is_fair, id is not none)
+    }
+    :reschedule(person, which, year, hour) => {
+      // Its own time isn't free either, since the new one can't be the same.
+      is_free = @is_free(year, hour)
+      edit chosen = @bookings[which % @bookings.size]
+      is_fair = is_free
+        and person == chosen.holder
+        and not chosen.is_cancelled
+        and (chosen.year > 2027 or chosen.hour > @hour)
+      chosen.year = year
+      chosen.hour = hour
+      call = scene.rescheduling(chosen.id, "{year}-03-01", hour)
+      return (is_fair, attempt(client_of(scene, person), call) is not none)
     }
     :cancel(person, which) => {
       edit chosen = @bookings[which % @bookings.size]
@@ -242,10 +259,12 @@ fn Model.expect_shown(self, scene: Scene) {
     shown = client_of(scene, person).send(Server.viewings.of_work(scene.cloth))
     expected = @standing().map(it => {
       name = if person == @researcher and person != it.holder { "?" } else { it.holder.name }
-      "{it.id} {it.lux * it.hours * 60} {name}"
+      "{it.id} {it.year} {it.hour * 60} {it.lux * it.hours * 60} {name}"
     })
 
-    expect shown.map(it => "{it.id} {it.exposure.light()} {it.holder?.name else "?"}") == expected
+    expect shown.map(
+      it => "{it.id} {it.slot.day.year} {it.slot.start} {it.exposure.light()} {it.holder?.name else "?"}"
+    ) == expected
   }
 }
 
@@ -267,9 +286,13 @@ test "the server agrees with a plain list of bookings" (steps: Steps) with scena
     scene = set_scene()
     var model = Model {}
 
-    // Few drawn steps would be a report that's accepted.
-    overrun: List<Step> = each([], [:report(0, 2, :bright)])
-    for step in opening_steps + overrun + steps {
+    // Few drawn steps would be a report or a rescheduling that's accepted.
+    rare: List<Step> = each(
+      [],
+      [:report(0, 2, :bright)],
+      [:reschedule(:rita, 3, 2027, 14), :reschedule(:osaro, 2, 2028, 11)],
+    )
+    for step in opening_steps + rare + steps {
       var next = copy model
       (is_fair, is_accepted) = next.try_step(scene, step)
       expect is_accepted == (is_fair and next.is_within_limits())

@@ -36,6 +36,7 @@ type Step =
   | report(which: Few, Light)
   | withdraw(which: Few)
   | reserve(Day, is_research: Bool)
+  | reschedule(which: Few, Day)
   | allow(Day, is_ample: Bool)
   | rest(Bool)
   | next_day
@@ -50,7 +51,7 @@ data Stay {
 }
 
 // Each is from 11:00 for an hour, at 100 lux. It's always about 10:00 when a step is taken.
-data Visit { day: Int, is_research: Bool }
+data Visit { id: Text, day: Int, is_research: Bool }
 
 data Diary {
   stays: List<Stay> = [],
@@ -86,6 +87,14 @@ fn Diary.is_within_limits(self) -> Bool {
 
 fn Diary.is_closed(self, year: Int) -> Bool {
   @stays.any(it => it.is_reported and year_of(it.first) <= year <= year_of(it.last))
+}
+
+fn Diary.is_free(self, day: Int) -> Bool {
+  day >= @today
+    and not @is_resting
+    and not @is_closed(year_of(day))
+    and @stay_on(day) is none
+    and not @visits.any(it => it.day == day)
 }
 
 fn daily(light: Light) -> Daily { Daily { minutes: light.hours * 60, lux: light.lux } }
@@ -161,14 +170,21 @@ fn Diary.try_step(edit self, edit scene: Scene, step: Step) -> (Bool, Bool) {
       return (is_fair, attempt(admin, scene.withdrawing_spell(stay.id)) is not none)
     }
     :reserve(day, is_research) => {
-      is_fair = day >= today
-        and not @is_resting
-        and not @is_closed(year_of(day))
-        and @stay_on(day) is none
-        and not @visits.any(it => it.day == day)
-      @visits.push(Visit { day, is_research })
+      is_fair = @is_free(day)
       person = if is_research { scene.rita } else { scene.osaro }
-      return (is_fair, attempt(person, scene.reserving("{date_of(day)}", 60, :medium)) is not none)
+      id = attempt(person, scene.reserving("{date_of(day)}", 60, :medium))
+      @visits.push(Visit { id: id else "refused", day, is_research })
+      return (is_fair, id is not none)
+    }
+    :reschedule(which, day) => {
+      if @visits.is_empty() { return (true, true) }
+      is_free = @is_free(day)
+      edit visit = @visits[which % @visits.size]
+      is_fair = is_free and visit.day >= today
+      visit.day = day
+      person = if visit.is_research { scene.rita } else { scene.osaro }
+      call = scene.rescheduling(visit.id, "{date_of(day)}", 11)
+      return (is_fair, attempt(person, call) is not none)
     }
     :allow(day, is_ample) => {
       allowance = Allowance { total: if is_ample { 1_500 } else { 300 }, set_aside: 100 }
