@@ -1,13 +1,15 @@
 #!/usr/bin/env node
 // Sends the built server the most that it allows: photographs of 3 MB, a change of role that
 // cancels 10,000 viewings, and spells on every day that's open. The first spell displaces 32
-// viewings on each of BUSY_DAYS days. slow/busiest_spell.sh raises that to every day.
+// viewings on each of BUSY_DAYS days. slow/busiest_spell.sh raises that to every day. One of those
+// viewings has been rescheduled MOVES times, which has no limit.
 import assert from "node:assert/strict"
 import { spawn } from "node:child_process"
 import { randomUUID } from "node:crypto"
 import { setTimeout as sleep } from "node:timers/promises"
 
 const busy_days = Number(process.env.BUSY_DAYS ?? 60)
+const moves = Number(process.env.MOVES ?? 500)
 const password = "a long password"
 const settings = { ADMIN_EMAIL: "admin@example.com", ADMIN_PASSWORD: password, SMTP: "log" }
 const server = spawn(process.env.PROGRAM, { env: { ...process.env, ...settings }, timeout: 1_200_000 })
@@ -95,6 +97,22 @@ async function demote_busiest(conservator, work_ids) {
   await logged(/Your viewing has been cancelled/)
 }
 
+// Moves a viewing back and forth between its own time and one that's freed for it.
+async function reschedule_often(researcher) {
+  const [freed, { id, slot }] = await researcher("viewings/mine")
+  await researcher("amending/cancel", { id: freed.id, revision: 0, reason: "" })
+  console.time(`rescheduling ${moves} times`)
+  for (let revision = 0; revision < moves; revision++) {
+    const { day, start } = revision % 2 ? slot : freed.slot
+    await researcher("amending/reschedule", { id, revision, day, start })
+  }
+
+  console.timeEnd(`rescheduling ${moves} times`)
+  assert.equal((await researcher("viewings/one", { id })).history.length, moves)
+  const { work_id } = freed
+  await researcher("booking/reserve", { work_id, slot: moves % 2 ? slot : freed.slot, lamp: "dim", purpose: "" })
+}
+
 async function fill_with_spells(conservator, work_id) {
   const next_year = new Date().getUTCFullYear() + 1
   const days = []
@@ -112,6 +130,7 @@ async function fill_with_spells(conservator, work_id) {
     }
   }))
 
+  await reschedule_often(researchers[0])
   const [daily, note] = [{ minutes: 1440, lux: 100_000 }, "𝕩".repeat(500)]
   const terms = { kind: "display", days: { first: days[0], last: days.at(-1) }, daily }
   const { displaced, revision } = await conservator("spell_booking/preview", { work_id, terms })
