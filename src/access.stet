@@ -87,6 +87,27 @@ pub fn State.taken_slots(self, _viewer: Viewer, work_id: Str) -> List<Slot> {
   @viewings.all_with_key(it => it.work, work_id).values().map(viewing => viewing.slot)
 }
 
+// The same, leaving out the viewing `id`.
+pub fn State.slots_besides(self, _viewer: Viewer, work_id: Str, id: Str) -> List<Slot> {
+  claim every other_id: Text {
+    if other_id != id and @viewings.row(other_id) is some(it) and is_standing(it, work_id) {
+      result.has(it.slot)
+    }
+  }
+
+  claim every slot in result {
+    any other_id: Text {
+      other_id != id
+        and @viewings.row(other_id) is some(it)
+        and is_standing(it, work_id)
+        and it.slot == slot
+    }
+  }
+
+  rows = @viewings.all_with_key(it => it.work, work_id).to_list()
+  rows.filter(row => row.0 != id).map(row => row.1.slot)
+}
+
 pub fn State.viewings_of(self, _viewer: Viewer, work_id: Str) -> List<(Text, Viewing)> {
   @viewings.all_with_key(it => it.work, work_id).to_list()
 }

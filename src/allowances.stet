@@ -51,6 +51,7 @@ pub type OtherCall =
   | set_resting(Bool)
   | remove_photo(calls.Seen<photos.ShownPhoto>)
   | reserve(Slot, light.Lamp)
+  | reschedule(calls.Seen<Int>, Date, hours.Start)
   | cancel(calls.Seen<Int>)
   | correct(calls.Seen<Report?>, calls.Edit<Exposure>)
   | report(calls.Edit<Exposure>)
@@ -73,6 +74,8 @@ pub fn other_calls_keep_allowances(
     :set_resting(is_resting) => works.set_resting(user, edit db, id, is_resting)
     :remove_photo(seen) => photos.remove(user, edit db, seen)
     :reserve(slot, lamp) => _ = booking.reserve(user, edit db, edit tx, id, slot, lamp, words)
+    :reschedule(seen, date, start) =>
+      amending.reschedule(user, edit db, edit tx, id, seen, date, start)
     :cancel(seen) => amending.cancel(user, edit db, edit tx, id, seen, words)
     :correct(seen, change) => _ = amending.correct(user, edit db, edit tx, id, seen, change, words)
     :report(change) => _ = overruns.report(user, edit db, edit tx, id, change, words)

@@ -34,8 +34,8 @@ export mutation reschedule(
 
   slot = Slot { ..viewing.slot, day, start }
   if slot == viewing.slot { fail calls.invalid("The viewing is already at that time.") }
-  others = db.viewings_of(viewer, viewing.work_id).filter(row => row.0 != id)
-  booking.check_time(db, viewer, local, viewing.work_id, slot, others.map(row => row.1.slot))
+  taken = db.slots_besides(viewer, viewing.work_id, id)
+  booking.check_time(db, viewer, local, viewing.work_id, slot, taken)
   db.amend_viewing(viewer, tx.now, id, :rescheduled(viewing.slot, slot), "")
 }
 

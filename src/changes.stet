@@ -197,6 +197,7 @@ pub fn State.add_spell(edit self, viewer: Viewer, at: Moment, id: Str, spell: Sp
 
   @spells.insert(id, spell)
   prove has_days_to_itself(self, id, spell)
+  prove every key: (Text, Int) { follows_spells(old self, self, key) }
   booked = SpellEntry { at, by_id: viewer.id, event: :booked(spell.terms), reason: "" }
   @spell_records.insert(id, SpellRecord { note, history: [booked] })
 }

@@ -23,6 +23,29 @@ spec fn State.may_reserve(
     and @ledger_of(work_id, slot.day.year).fits(kind, lux * slot.minutes)
 }
 
+spec fn State.may_reschedule(self, user: User, now: Moment, id: Text, slot: Slot) -> Bool {
+  (some(viewing), some(request)) = (@viewings.row(id), @requests.row(id)) else return false
+  (work_id, year) = (viewing.work_id, slot.day.year)
+  request.owner == user.id
+    and (is_reserver(user) or user.role == Role.conservator.rank())
+    and (viewing.kind is :research or user.role == Role.custodian.rank())
+    and viewing.outcome is :as_reserved
+    and not has_begun(viewing.slot, now)
+    and slot != viewing.slot
+    and @works.row(work_id)?.is_resting == false
+    and not @has_open_report(work_id, year)
+    and not @is_out_on(work_id, Days { first: slot.day, last: slot.day })
+    and not has_begun(slot, now)
+    and is_open_for(slot, now)
+    and (year == viewing.slot.day.year
+      or @ledger_of(work_id, year).fits(viewing.kind, viewing.lux * slot.minutes))
+    and every other_id: Text {
+      if other_id != id and @viewings.row(other_id) is some(other) {
+        not clash(Viewing { ..viewing, slot }, other)
+      }
+    }
+}
+
 spec fn State.may_cancel(self, user: User, now: Moment, id: Text) -> Bool {
   (some(viewing), some(request)) = (@viewings.row(id), @requests.row(id)) else return false
   (user.role == Role.conservator.rank() or (is_reserver(user) and request.owner == user.id))
@@ -99,6 +122,10 @@ spec fn State.is_out_on(self, work_id: Text, days: Days) -> Bool {
   }
 }
 
+spec fn is_standing(viewing: Viewing, work_id: Text) -> Bool {
+  viewing.outcome is not :cancelled and viewing.work_id == work_id
+}
+
 spec fn is_during(viewing: Viewing, work_id: Text, days: Days) -> Bool {
   viewing.outcome is not :cancelled
     and viewing.work_id == work_id
@@ -145,6 +172,59 @@ pub fn reserves_as_entitled(
       and saved.work_id == work_id
       and saved.slot == slot
       and saved.lux == lamp.lux
+  )
+}
+
+pub fn reschedules_as_entitled(
+  edit db: State,
+  edit tx: Tx,
+  user: User,
+  id: Text,
+  seen: calls.Seen<Int>,
+  date: Date,
+  start: hours.Start,
+) -> ProofOnly<Bool> fails nothing {
+  claim result
+
+  // The invariants rule out a year that's already past a limit.
+  viewing = db.viewings.get(id) else return proof_only(true)
+  if not db.ledger_of(viewing.work_id, viewing.slot.day.year).fits(viewing.kind, 0) {
+    return proof_only(true)
+  }
+
+  slot = Slot { day: date, start, minutes: viewing.slot.minutes }
+  spec is_entitled = db.may_reschedule(user, tx.now, id, slot) and db.is_as_seen(id, seen)
+  amending.reschedule(user, edit db, edit tx, id, seen, date, start) catch _ {
+    return proof_only(not is_entitled)
+  }
+
+  proof_only(is_entitled and db.viewings.row(id) == Viewing { ..viewing, slot })
+}
+
+// Whatever is asked, nobody loses a viewing by it. `watched` stands for every viewing.
+pub fn rescheduling_costs_nobody_a_viewing(
+  edit db: State,
+  edit tx: Tx,
+  user: User,
+  id: Text,
+  seen: calls.Seen<Int>,
+  date: Date,
+  start: hours.Start,
+  watched: Text,
+) -> ProofOnly<Bool> fails nothing {
+  claim result
+
+  spec earlier = db
+  amending.reschedule(user, edit db, edit tx, id, seen, date, start) catch _ {
+    return proof_only(db.has_left_alone(earlier, watched))
+  }
+
+  proof_only(
+    if watched == id {
+      db.viewings.row(id)?.outcome == :as_reserved and db.requests.row(id)?.owner == user.id
+    } else {
+      db.has_left_alone(earlier, watched)
+    }
   )
 }
 

@@ -278,6 +278,27 @@ pub fn reserving_tells_nothing(
   )
 }
 
+pub fn rescheduling_tells_nothing(
+  edit db: State,
+  user: User,
+  swap: Swap,
+  tx: Tx,
+  id: Text,
+  seen: calls.Seen<Int>,
+  date: Date,
+  start: hours.Start,
+) -> ProofOnly<Bool> {
+  claim result
+
+  writes_alike(
+    edit db,
+    user,
+    swap,
+    tx,
+    (it, its_tx) => amending.reschedule(user, edit it, edit its_tx, id, seen, date, start),
+  )
+}
+
 pub fn cancelling_tells_nothing(
   edit db: State,
   user: User,
@@ -426,6 +447,27 @@ pub fn reserving_leaves_no_trace(
       lamp,
       purpose,
     ),
+  )
+}
+
+pub fn rescheduling_leaves_no_trace(
+  edit db: State,
+  one: Writer,
+  other: Writer,
+  swap: Swap,
+  id: Text,
+  seen: calls.Seen<Int>,
+  date: Date,
+  start: hours.Start,
+) -> ProofOnly<Bool> {
+  claim result
+
+  leaves_no_trace(
+    edit db,
+    one,
+    other,
+    swap,
+    (it, tx, user, _) => amending.reschedule(user, edit it, edit tx, id, seen, date, start),
   )
 }
 
