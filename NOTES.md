@@ -2,7 +2,7 @@
 
 ## Open questions for the owner
 - **May a viewing be rescheduled while its work is resting, or within a closed year?** The ticket doesn't say. For now it can't, since a new time is held to rules 11 and 15, and could bring the work out before the conservator has acted. The viewing stands, and can still leave a closed year for an open one.
-- **Should there be a limit on how often a viewing is rescheduled?** The ticket gives none, so there's none. Each time adds to its history, so rule 14 no longer bounds what one account can save.
+- **Should there be a limit on how often a viewing is rescheduled?** The ticket gives none, so there's none. Each time adds to its history, so rule 14 no longer bounds what one account can save. A custodian who scripted hundreds of thousands could make their change of role too large to save, though their account could still be disabled.
 
 ## Rules that must always hold
 1. No booking of a viewing or a spell takes a work past its yearly allowance. Nor does a rescheduling, a correction, or a change of allowance.
