@@ -23,48 +23,79 @@ A photograph's metadata can tell where the work is kept, so the server removes i
 - A place that shows in the picture stays, as would words that someone hid in its pixels or its colour profile.
 
 ## What's proved and what's tested
-**The saved data** (src/rules.stet and src/spell_rules.stet). These are proved for every mutation, even one that's added later, and are checked again on each change:
-- No work's viewings and spells in a year come to more than that year's allowance, and its research viewings and spells together never come to more than the part that isn't set aside. Counting how many of a spell's days are in each year is only tested.
+The proofs are about the server, apart from those of the offers. They all have these gaps:
+- **The page is only tested.** That includes sending what was typed, and saying which version of a viewing or a spell was on the screen. So it's proved that the server stops a call that names an old version, but only tested that an outdated screen makes such a call.
+- **Counting how many of a spell's days are in each year is only tested.** Every sum of a spell's light relies on that.
+- **A call that's "accepted" can still fail to be saved,** as when the disk is full, the change is over 64 MiB (REVIEWS.md) or the call panics. It then saves nothing.
+- They trust Stet's store and sign-in, and the machine's clock.
+- They don't cover data that another release saved. The first start on such data checks its limits, totals and overlaps.
+
+### What no change can break
+These are proved for every mutation, even one that's added later, and are checked again on each change (src/rules.stet and src/spell_rules.stet). They work out Benin City's time by themselves, and not by the code's functions.
+
+**Light**
+- The light that's counted for a work's viewings and spells in a year never comes to more than that year's allowance.
+- Research viewings and spells together never come to more than the part that isn't set aside.
+- An overrun that's only reported isn't counted. It closes the work's year, so nobody can reserve a viewing in that year or reschedule one to it. A spell's report closes each year that it has a day in.
+
+**Who changes what**
 - Only a conservator changes a work, an allowance, someone else's name or viewing, or a viewing that has begun.
-- People reserve only in their own name and role, for a time still to come. The work is listed and isn't resting, the lamp is at one of its four levels, and the viewing is between 09:00 and 17:00, by the end of next year.
-- Only its holder reschedules a viewing, before it begins and unless it's cancelled, and only a custodian reschedules a custodian's. The new time is still to come, between 09:00 and 17:00, and by the end of next year. The work isn't resting.
-- Nobody reserves a work for, or reschedules a viewing to, a year in which one of its viewings has an open report of an overrun, or in which a spell with an open report has a day.
-- Nobody reserves as a custodian once they've been given another role, even by a call that was already under way.
-- A viewing starts as reserved, and never goes back to that. It's cancelled only before it begins, and then stays so. It's corrected only by a conservator, once it has finished.
-- Only a conservator reports an overrun, on a finished viewing that has no open report. That changes no counted light. The report stays as it is until a conservator corrects that viewing or withdraws it.
-- Each rescheduling, cancelling, correction, report or withdrawal adds one entry to the viewing's history, with who made it and when. A rescheduling's has the old time and the new, and the last three have the figures and a reason. Nothing else changes the history, and nothing changes the purpose.
-- A viewing is never erased or given away, and keeps the work, length, lamp and kind that it was reserved with. Its work is never removed.
+- Only a conservator books, changes or reports a spell.
+- A work that has had a viewing or a spell is never removed.
+
+**Viewings**
+- People reserve only in their own name and role, and at one of the lamp's four levels. Nobody reserves as a custodian once they've been given another role, even by a call that was already under way.
+- Only its holder reschedules a viewing, before it begins and unless it's cancelled. Only a custodian reschedules a custodian's.
+- A viewing is reserved or rescheduled only for a time that's still to come, between 09:00 and 17:00, by the end of next year. Its work is listed, and isn't resting.
 - No two viewings of a work are reserved for the same time, unless one is cancelled.
+- A viewing starts as reserved, and never goes back to that. It's cancelled only before it begins, and then stays so. It's corrected only by a conservator, once it has finished.
+- Only a conservator reports an overrun, on a finished viewing that has no open report. The report stays as it is until a conservator corrects that viewing or withdraws it.
+- Each rescheduling, cancelling, correction, report or withdrawal adds one entry to the viewing's history, with who made it and when. A rescheduling's entry has the old time and the new. A correction's, report's or withdrawal's has the figures and a reason. Nothing else changes the history.
+- A viewing is never erased or given away. It keeps the work, length, lamp, kind and purpose that it was reserved with.
 - Nobody gets a new viewing once they have 10,000 on record.
-- Only a conservator books, changes or reports a spell. A new one is of a listed work, between today and the end of next year. It's dark if the work is resting, or either of its years is closed.
-- A spell never shares a day with its work's viewings or other spells, unless one is cancelled. Booking it changes no viewing but that work's research viewings on its days, and never a custodian's.
-- A spell is cancelled only before its first day, and then stays so. Its last day is only brought forward, while it runs, to today at the earliest. Its light is corrected or reported only after its last day. It's never erased or otherwise changed, and its work is never removed.
-- A spell's history begins with its booking. Each change, report or withdrawal adds one entry, with who made it, when, why, and any new figures. Nothing else changes the history or the note. A report changes no counted light, and stays as it is until a correction or a withdrawal.
 
-One more rule is checked on every change, but proved only of the call that changes a role (below): nobody who's given a role other than custodian keeps a custodian's viewing that hasn't begun.
+**Spells**
+- A new spell is of a listed work, between today and the end of next year. It's dark if the work is resting, or either of its years is closed.
+- A spell never shares a day with its work's viewings or other spells, unless one is cancelled. Booking it changes no viewing but that work's research viewings on its days, so never a custodian's.
+- A spell is cancelled only before its first day, and then stays so. Its last day is only brought forward, while it runs, to today at the earliest. Its light is corrected or reported only after its last day. It's never erased or otherwise changed.
+- A spell's report stays as it is until a correction or a withdrawal.
+- A spell's history begins with its booking. Each change, report or withdrawal adds one entry, with who made it, when, why, and any new figures. Nothing else changes the history or the note.
 
-The rules work out Benin City's time by themselves, and not by the code's functions. Rows from a backup or another release are outside these proofs. A start checks their limits, totals and overlaps.
+### What's accepted
+A server that refused everything would keep those rules, so the following are proved too (src/entitlements.stet, src/spell_entitlements.stet, src/allowances.stet and share/light.stet). They take it that the viewing or spell exists, that its years are within their limits, and that it's before the year 9999.
+- **Reserving, rescheduling and cancelling** are accepted just when NOTES.md allows them, and save the work, time and lamp that were asked for. An outdated rescheduling or cancelling is stopped.
+- **A rescheduling** that's refused or stopped changes no viewing or history. One that's accepted changes no other viewing.
+- **Correcting a viewing, reporting it and withdrawing its open report** are accepted just when NOTES.md allows them, and save the figures that were asked for. That's proved from a screen that's up to date. Stopping an outdated one is only tested.
+- **Light** is refused just when a limit would be broken, and research leaves the custodians all the rest of their portion. Looking up the year's allowance for this is only tested.
+- **Booking a spell** saves the work, kind, days, light and note that were asked for. It cancels all that work's viewings on those days and no others, and they're just the ones that the conservator agreed to.
+  - With no viewings to cancel, it's accepted just when NOTES.md allows it.
+  - With some, it's only tested when it's accepted, that it can use their light, and that it's stopped if one has been rescheduled within its days.
+- **Cancelling, shortening, correcting or reporting a spell, and withdrawing its report,** are accepted just when NOTES.md allows them, and save the day or figures that were asked for. An outdated one is stopped.
+- **Giving someone a role** other than custodian cancels each viewing that they reserved as a custodian and that hasn't begun, and no other. Making them a custodian cancels and restores nothing. It's only tested when the change is accepted, and that the screen gives the right number. Any other way of giving a role isn't proved, but is checked on every change, and refused if it would leave them such a viewing.
+- **Changing an allowance** sets just the work and the years that were asked for. It's only tested when the change is accepted. The proof leaves out past years with nothing on record, and takes it that nothing is saved for a year after next.
+- **No allowance changes** when someone edits or rests a work, removes its photograph, or makes a call on a viewing or a spell. That isn't proved of uploading a photograph, changing a role, or listing or removing a work.
 
-**What's accepted** (src/entitlements.stet and share/light.stet). A reservation, rescheduling, cancelling, correction, report or withdrawal succeeds just when NOTES.md allows it, and saves the work, time and figures that were asked for. For rescheduling and cancelling, that's proved of a viewing that exists, in a year that's within its limits, and includes that an outdated screen is stopped. A rescheduling that's refused or stopped changes no viewing or history, and one that's accepted changes no other. That it mails nobody is only tested. For correcting and reporting, it's proved of one that exists, before the year 9999, from a screen that's up to date. For withdrawing, it's proved of a report that's open, and is the one on the screen. Light is refused just when a limit would be broken, and research leaves the custodians all the rest of their portion. Looking up the year's allowance for this is only tested, as is saving a purpose or a reason as it was typed.
+### What a researcher can learn
+A researcher can tell whether a viewing is a custodian's, when it was reserved, and that it has moved (NOTES.md). These are proved (src/secrecy.stet):
+- They get the same reply or refusal whoever else holds a viewing, and whatever was written on it or in a spell's note and history. Of reports on spells and on other people's viewings, they learn only which years are closed. That covers the catalogue, a work, its viewings and spells, the calendar and register, their own viewings, one viewing or spell, the preview's figures, their account, reserving, rescheduling and cancelling.
+- They always get one fixed refusal if they try a conservator's call on a work, an allowance, a viewing, a spell or a report, or try to load the samples.
+- When someone reserves, reschedules, cancels, corrects or reports a viewing, or withdraws its report, their name and words go only in the app's private table. But whoever runs the server can see who called or was mailed, in its log, its mail queue and its stored replies.
+- The functions that list spells give a researcher no cancelled one. That the queries use those functions is only tested.
 
-**What's accepted of spells** (src/spell_entitlements.stet). A booking that's accepted saves the work, kind, days, light and note that were asked for. It cancels every viewing of that work on those days and no other, and they're just the ones that the call agreed to. If there are none, it's accepted just when NOTES.md allows it. If there are some, whether it's accepted is only tested, as are the light that they give back, their reason, their mail, and that the booking is stopped if one has been rescheduled within its days. Cancelling, shortening, correcting, reporting and withdrawing succeed just when NOTES.md allows it, so never from an outdated screen, and save what was asked for. That's proved of a spell that exists, in years that are within their limits.
+Those proofs leave out mail, fetching and uploading a photograph, signing in, the calls under People, and any export that's added later. It's only tested that a spell's calls keep names and words to its history and note. Nothing checks how long a reply takes.
 
-**What a change of role cancels** (src/entitlements.stet). Giving someone a role other than custodian cancels each viewing that they reserved as a custodian and that hasn't begun, and no other. Making them a custodian cancels and restores nothing. When the change is accepted, the number that the screen gives, the reason and the mail are only tested.
+### What's offered
+- **For a viewing** (share/offers.stet), there's an offer for the chosen lamp and for each dimmer one, just when some viewing from that start fits. Each fits the light, the room's hours and the work's other viewings, and no longer one does. It's only tested that the page works from the right light and viewings, and offers nothing on a spell's day or in a closed year.
+- **For a spell** (share/spell_terms.stet), the lux on offer fits each year's available light, and no brighter one does. Working out what's available is only tested.
 
-**Which allowance holds** (src/allowances.stet). A change of allowance that's accepted sets just the work and the years that were asked for. That leaves out past years with nothing on record, and takes it that nothing is saved for a year after next. Editing or resting a work, removing its photograph, reserving, rescheduling, cancelling, correcting, reporting and withdrawing change no allowance, and nor does booking or changing a spell. The proof doesn't cover uploading a photograph, changing a role, or listing or removing a work. When a change of allowance is accepted is only tested.
+### Everything else is only tested
+- What the page and the queries show, including why something is refused and how much light a report is missing.
+- That a purpose or a reason is saved as it was typed, and the reason that's given when a spell or a change of role cancels a viewing.
+- Accounts, roles and mail, including that a rescheduling mails nobody.
+- Photographs, and the removal of their metadata.
+- Two conservators changing one work (src/conflicts.tests), races, lost replies and restarts.
 
-**What a researcher can learn** (src/secrecy.stet). It's proved that:
-- They get the same reply or refusal whoever else holds a viewing, and whatever was written on it. Nor does it matter what any spell's note and history say, or which spells or other people's viewings have reports, or with what figures, so long as the same years are closed. That covers the catalogue, a work, its viewings and spells, the calendar and register, their own viewings, one viewing or spell, the preview's figures, their account, reserving, rescheduling and cancelling.
-- They always get one fixed refusal if they try to correct a viewing, to preview, book or change a spell, to make, withdraw or list reports, to list, edit, rest or remove a work, to set an allowance, to remove a photograph or to load the samples.
-- Reserving a viewing, and rescheduling, cancelling, correcting, reporting and withdrawing on one, don't save who did it, or their words, in any of the app's tables but the private one. The server's log, its mail queue and its stored replies do record who called or is mailed, for whoever runs it. Whether a viewing is a custodian's does show, as does when it was reserved, and someone who looked before and after can tell that it has moved (NOTES.md).
-
-Those proofs leave out fetching and uploading a photograph, signing in, the calls under People, and any export that's added later. Those are only tested, by playing a scene with two different holders. So is that a spell's calls save names and words only in its history and note. It's proved that the functions which list spells give a researcher no cancelled one, but only tested that the queries use those. Nothing checks how long a reply takes.
-
-**What's offered** (share/offers.stet). It's proved that there's an offer for the chosen lamp and for each dimmer one, just when some viewing from that start fits. Each fits the light, the room's hours and the other viewings that it's given, and no longer one does. That the page asks it, with the right light and viewings, is only tested, against a plain search in src/preview.tests. For a spell (share/spell_terms.stet), it's proved that the lux on offer fits each year's available light, and that no brighter one does. Working out what's available is only tested.
-
-**Everything else is only tested:** all that the page and the queries show, including how much light a report is missing, accounts and roles, mail, photographs and the removal of their metadata, two conservators changing one work (src/conflicts.tests), and races, lost replies and restarts. src/model.tests and src/spell_model.tests compare the server with a plain list of bookings and a plain diary of spells, over generated steps.
-
-The proofs trust Stet's store and sign-in, and the machine's clock. They say nothing of a call that panics, which saves nothing.
+src/model.tests and src/spell_model.tests compare the server with a plain list of bookings and a plain diary of spells, over generated steps. src/preview.tests compares the page's offers with a plain search.
 
 ## Finding your way
 - src/state.stet has the saved data. Its parts are access.stet (who may see and do what), changes.stet, rules.stet and spell_rules.stet, and the proofs in allowances.stet, entitlements.stet, spell_entitlements.stet and secrecy.stet. metadata.stet cleans photographs, and the other files in src/ are what the page calls.
