@@ -16,3 +16,29 @@
 5. **Researchers can tell when the custodians will see a work.** After a custodian's reservation, a researcher's screen has its day and time, and "Used or reserved by custodians: 200 lux-hours". Where there's only one custodian, that says who asked.
 6. **Light can be held by people who can't use it.** A disabled researcher's viewing kept all of the open portion. Someone who stopped being a custodian under the earlier release kept all of the custodians'. Both last until a conservator cancels them. With no quota, three accounts also took every open hour of a work (item 1).
 7. **A screen that has caught up is still stopped once.** Reschedule from one screen, and ten minutes later open Reschedule on a second, which shows the new time. Its first save is refused with "this has changed since you opened it", and it has to be pressed again.
+
+## 2027-01-08, a second look (1eba71e)
+**I found one small bug, in photographs.** I found none in the light, the bookings or what researchers can see.
+
+### The bug
+**A JPEG whose Exif label ends in 0xff, and not 0, is saved on its side.**
+- **Input:** Take any JPEG that has no Exif, and put these bytes after its first two: `ffe1 0022 4578 6966 00ff 4949 2a00 0800 0000 0100 1201 0300 0100 0000 0600 0000 0000 0000`. They say to turn it a quarter. Upload it on a work's screen. Chromium shows my file upright, at 103 × 150.
+- **Right answer:** It stays upright, or else it's refused. NOTES.md says "It looks as it did, and stays upright. A file that can't be cleaned is refused".
+- **What it did:** It accepted the file with no warning, and the work's screen showed it on its side, at 150 × 103. With `0000` in place of `00ff`, it stays upright. I made the file by hand, and couldn't check how many cameras write that byte.
+
+### What I tried
+I left rescheduling and the largest spell to the review above.
+- **Accounts:** inviting an address twice, in another case, or when it's taken, joining while invited, old and disabled links, a change of password, and starting with another ADMIN_EMAIL. Two conservators demoted each other at once 40 times, and one was always left.
+- **Mail, through a relay:** a refused address and a full mailbox among good ones, a title with SMTP commands in it, a missing setting, and outages of 12 to 120 hours.
+- **The data folder:** a journal that was cut short, damaged or missing, a link, a second server, missing photographs, and the folder replaced while in use. Each either worked or was refused.
+- **Photographs:** 101 files, among them progressive, CMYK, interlaced and all eight orientations. I compared Chromium's pixels before and after. Five malformed ones were refused, and only the one above changed.
+- **The page:** Back and reload in half-filled forms, Back under an open question, dates and figures typed oddly, two conservators on one allowance, a spell's form while offline or with lost replies, a demotion under an open screen, another account in the same browser, ten tabs, six languages, and ten screens at a phone's width.
+- **Sums and sizes:** spells over 29 February and all of 2028. With 5,000 works, the catalogue opens in under two seconds.
+- **Not tried:** backups, since `stet deploy docker` needs a tool that this copy of Stet lacks.
+
+### For the owner to decide
+1. **A disabled conservator can come back by an invitation that they sent earlier.** Bo invited a second address of his own as a conservator, and was then disabled. The link still worked, and the new account enabled his old one. People shows the invitation, but not who sent it, and disabling him doesn't mention it.
+2. **Works with the same title can't be told apart in the calendar, the register or the mail.** With two called "Relief plaque", numbered III C 8205 and 8206, the register's Work filter has one entry for both, and adds their light together. Searching it for 8205 finds nothing. Nor is the number in My viewings, on a viewing's screen or on the reserving screen. People's names can be the same too, and can't be changed. Each account that ADMIN_EMAIL adds is called "Conservator".
+3. **Someone may never hear that their viewing was cancelled.** The mail came after the relay had been down for 66 hours, but not after 120, since it's given up after three days. It's given up at once if the relay refuses the address. With MAIL_FROM missing, the cancelling is saved and its mail waits. Each time the cancelling succeeds as usual, and no screen says that the mail didn't go.
+4. **A change of allowance has no history.** A conservator cut the custodians' portion from 200 to 0, and a researcher then took all the light that was left. Nobody was mailed, and the custodians' screen doesn't show what it had been, or who changed it.
+5. **The catalogue's cards load each photograph at full size.** With photographs of 2.5 MB, opening the first screen fetched 62 MB, and scrolling through 120 works fetched 297 MB. That's a lot for anyone on mobile data.
