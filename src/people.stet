@@ -15,7 +15,7 @@ import ./account_mail
 import ./notices
 import ./roles
 import ./roles { Role }
-import ./state { database, permit, State }
+import ./state { database, permit, Sender, State }
 
 // If the role went to whoever joined first, a stranger could take over a new server. If no
 // conservator can sign in, a new ADMIN_EMAIL adds another, who can then disable the old ones.
@@ -68,6 +68,7 @@ Invitation is backend.Change {
     member = password_reset.invite(edit tx, @email, members.as_staff(staff), database)
     members.set_role(edit tx, member.id, @role.rank(), members.as_staff(staff), database)
     db.names.put(member.id, @name)
+    db.senders.put(member.id, Sender { id: staff.id })
   }
 }
 
@@ -75,6 +76,7 @@ Invitation is backend.Change {
 export mutation withdraw(staff: Staff, edit db: State, edit tx: Tx, id: Text) {
   members.withdraw_invitation(edit tx, id, members.as_staff(staff), database)
   db.names.remove(id)
+  db.senders.remove(id)
 }
 
 // How many of their viewings would be cancelled, if they were given this role.

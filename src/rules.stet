@@ -12,6 +12,7 @@ pub State is saved_state.Stored {
     // A new table won't compile until it's listed here.
     State {
       names,
+      senders,
       works,
       ledgers: _,
       viewings,
@@ -28,6 +29,20 @@ pub State is saved_state.Stored {
     kept_names =
       tx.keeps_rule("only a conservator sets someone else's name", is_conservator or only_own_name)
     proved require kept_names
+
+    // These two are only checked, since a proof can't see what a change does to the accounts.
+    tx.guard_rule(
+      "an invitation's sender is whoever sent it, and stays on record while it waits",
+      senders.all_changes(before.senders, (id, _, made) => {
+        sender = made else return tx.members.get(id)?.invited != true
+        sender.id == tx.user_id
+      }),
+    )
+
+    tx.guard_rule(
+      "no invitation outlasts its sender's time as a conservator",
+      senders_are_conservators(after, tx),
+    )
 
     kept_works = tx.keeps_rule(
       "only a conservator changes a work",
@@ -257,6 +272,18 @@ pub State is saved_state.Stored {
       spells_are_apart(before, after),
     )
     proved require kept_spells_apart
+  }
+}
+
+// Nothing lists whom a change has disabled, so this looks at every sender, once each.
+fn senders_are_conservators(state: State, tx: saved_state.Tx) -> Bool {
+  var last_id: Text = ""
+  loop {
+    next = state.senders.all_by(it => it.sender).after(last_id).limit(1).values()
+    sender = next.first() else return true
+    member = tx.members.get(sender.id) else return false
+    if member.disabled or member.role != Role.conservator.rank() { return false }
+    last_id = copy sender.id
   }
 }
 

@@ -43,6 +43,15 @@ import ./works
 pub type UserName = Text
   where not it.is_blank() and it.char_count() <= 100, "Enter a name of up to 100 characters."
 
+// The conservator who last invited someone.
+pub data Sender { id: Text }
+
+pub data SenderIndexes { sender: store.Index<Text> }
+
+pub SenderIndexes is store.Indexes<Text, Sender> {
+  fn add_keys(edit self, _invited_id: Text, sender: Sender) { @sender.add(sender.id) }
+}
+
 pub data Photo { id: Text, file: SavedFile }
 
 // `allowance` is the usual one, which each new year starts with.
@@ -185,6 +194,10 @@ pub data SpellOverrun { figures: Daily }
 pub type State {
   // By user id. Show these to others, and not email addresses.
   pub names: store.Table<Text, UserName> = store.Table(),
+
+  // By the id of whoever was invited, who may since have accepted. Invitations from before senders
+  // were recorded have no row.
+  pub senders: store.Table<Text, Sender, store.InMemory, SenderIndexes> = store.Table(),
   works: store.Table<Text, Work, store.InMemory, WorkIndexes> = store.Table(),  // by id
 
   // By work and year. Each has its own allowance, so that changing the usual one doesn't rewrite

@@ -1,5 +1,6 @@
 // These tests break each rule on purpose. The mutations never do, so nothing else would notice if a
 // rule were weakened or removed.
+import server/password_reset
 
 const allowance = Allowance { total: 500, set_aside: 200 }
 const cloth = Work { details: Details { title: "Cloth", number: "1" }, allowance }
@@ -481,6 +482,48 @@ test "nobody reserves as a custodian once they've been given another role" {
   rule = "nobody reserves as a custodian once they've been given another role"
   expect tx.broken_rule.map(it => "{it.text()}")
     == if role is :custodian { none } else { some(rule) }
+}
+
+// ## Invitations
+
+// Bo, a conservator, has invited Eve. Returns the rule that he breaks by this edit, which is given
+// his id and hers.
+fn broken_once_invited(make_edit: fn(edit State, edit saved_state.Tx, Text, Text)) -> Text? {
+  var tx = saved_state.fake_tx("", time.parse(beforehand) else never, Role.conservator.rank())
+  bo = give_role(edit tx, :conservator)
+  saved_state.act_as(edit tx, bo)
+  eve = password_reset.invite(edit tx, "eve@example.com", members.allowed_by_app(), database).id
+  var before = State {}
+  before.senders.put(eve, Sender { id: bo })
+  var after = copy before
+  make_edit(edit after, edit tx, bo, eve)
+  saved_state.run_rules(before, after, edit tx)
+  tx.broken_rule.map(rule => "{rule.text()}")
+}
+
+test "an invitation's sender is whoever sent it, and stays on record while it waits" {
+  rule = "an invitation's sender is whoever sent it, and stays on record while it waits"
+  expect broken_once_invited((db, _, bo, _) => db.senders.put("kay", Sender { id: bo })) is none
+  expect broken_once_invited((db, _, _, eve) => db.senders.put(eve, Sender { id: "ada" })) == rule
+  expect broken_once_invited((db, _, _, eve) => db.senders.remove(eve)) == rule
+}
+
+test "no invitation outlasts its sender's time as a conservator" {
+  (role, is_withdrawn) = (each(none, some(Role.custodian), some(Role.newcomer)), each(false, true))
+  rule = broken_once_invited((db, tx, bo, eve) => {
+    match role {
+      some(given) => members.set_role(edit tx, bo, given.rank(), members.allowed_by_app(), database)
+      none => members.disable(edit tx, bo, members.allowed_by_app(), database)
+    }
+
+    if is_withdrawn {
+      members.withdraw_invitation(edit tx, eve, members.allowed_by_app(), database)
+      db.senders.remove(eve)
+    }
+  })
+
+  expect rule
+    == if is_withdrawn { none } else { "no invitation outlasts its sender's time as a conservator" }
 }
 
 // ## Spells
