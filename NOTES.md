@@ -31,6 +31,7 @@
 24. Only conservators and custodians see a spell's note or history, or a cancelled spell.
 25. Only its holder reschedules a viewing, only before it begins, and only to a time that's still to come. A cancelled one isn't rescheduled, and only a custodian reschedules a custodian's.
 26. If rescheduling is refused or stopped, the holder keeps their viewing just as it was.
+27. Nobody accepts an invitation after its known sender has been disabled or has stopped being a conservator.
 
 | Who | Sees | Does |
 |-|-|-|
@@ -70,6 +71,11 @@
 - A conservator's change to a work's details, allowance or photograph, or their removal of it, is stopped if it would undo another's that they hadn't seen. They can then look, and make it again.
 - No two works have the same catalogue number.
 - A purpose isn't kept on the device while it's being typed, so a reload loses it. A reason or a spell's note may be kept there until it's saved, or they sign out.
+
+### Invitations
+- An invitation's sender is the conservator who last sent it. People shows their name and address while it waits.
+- Disabling a conservator, or giving them another role, withdraws every unaccepted invitation of which they're the sender, whatever its role. Both happen, or neither. Restoring the conservator restores none.
+- If there are any, the screen first says how many, and asks. The change goes ahead even if that number has changed meanwhile, or the sender could keep their place by sending more.
 
 ### Rescheduling
 - The holder picks another day, another start, or both. The new time is free of the work's other viewings and spells. It may overlap the old time, and can't be the same.

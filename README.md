@@ -9,6 +9,12 @@ It's written in Stet, and needs Node 22.15 or later to run this way or to be tes
 
 Open http://127.0.0.1:8081 and sign in with those, as the first conservator. List a work, or load the invented samples. Then invite custodians and researchers under People, or give a role to those who join. With no mail settings, each mail is printed. Conservators can demote or disable each other.
 
+That withdraws the invitations that they were the last to send, with two limits, so look through People afterwards:
+- **Invitations that have been accepted stay.** Disable those accounts yourself.
+- **So do those from before senders were recorded.** People shows their sender as "Not known". Withdraw each one, or send it again.
+
+To check a change:
+
     stet prove --thorough && stet test --thorough --scripts    # checks a change
     stet accept                                                # records the saved types, if they've changed
     slow/busiest_spell.sh                                      # the largest spell, which takes minutes to set up

@@ -1,5 +1,8 @@
 // What becomes of an invitation when its sender leaves.
-import server/scenarios { anonymous, checkpoint, TestClient }
+import calls { ExportCall }
+import tasks
+import test_tabs { BrowserTab, css }
+import server/scenarios { anonymous, checkpoint, consistently, TestClient, wait }
 import ./account { mailed_code, signed_in }
 import ./main { play }
 import ./people { giving_role, id_of, invited }
@@ -25,12 +28,126 @@ fn accept(code: Str) -> Bool {
   true
 }
 
+fn shown_as(name: Str) -> Text {
+  "{if name == "admin" { "Conservator" } else { name }} ({name}@example.com)"
+}
+
+// The Email and Invited by columns of those who have a sender.
+fn waiting_on(tab: BrowserTab) -> List<(Text, Text)> {
+  (emails, senders) = (tab.texts(css("td:nth-child(2)")), tab.texts(css("td:nth-child(4)")))
+  rows = List.filled_by(emails.size, i => (copy emails[i], copy senders[i]))
+  rows.filter(row => not row.1.is_empty()).sorted()
+}
+
 test "a conservator who is disabled or demoted can't come back by inviting a second address" {
   play(() => {
     (ada, (bo, bo_id)) = (signed_in("admin"), invited("bo", :conservator))
     code = invite(bo, "bo2", :conservator)
     ada.send(each(Server.people.set_disabled(bo_id, true), giving_role(ada, "bo", :researcher)))
     expect not accept(code)
+  })
+}
+
+test "disabling a conservator asks, and withdraws their waiting invitations for good"
+    with test_tabs {
+  play(() => {
+    (ada, (bo, _)) = (signed_in("admin"), invited("bo", :conservator))
+    bos = [invite(bo, "bo2", :conservator), invite(bo, "eve", :custodian)]
+    expect accept(invite(bo, "kay"))
+    lees = invite(ada, "lee")
+    tab = ada.open_tab("/people")
+    at_first: List<(Text, Text)> = [
+      ("bo2@example.com", "bo (bo@example.com)"),
+      ("eve@example.com", "bo (bo@example.com)"),
+      ("lee@example.com", "Conservator (admin@example.com)"),
+    ]
+
+    for answer in ["Keep their account", "Yes, disable them"] {
+      expect waiting_on(tab) == at_first and not tab.is_visible("Disabled")
+      tab.click("Change bo@example.com")
+      tab.click("Disable")
+      expect tab.is_visible("This withdraws 2 invitations that they sent.")
+      tab.click(answer)
+    }
+
+    expect tab.is_visible("Disabled") and waiting_on(tab) == at_first[2..]
+    expect tab.texts(css("td:nth-child(1)")).sorted() == ["Conservator", "bo", "kay", "lee"]
+    expect not bos.any(code => accept(code)) and accept(lees)
+    expect signed_in("kay").send(Server.account.me()).role is :researcher
+
+    tab.click("Change bo@example.com")
+    tab.click("Enable")
+    expect signed_in("bo").send(Server.account.me()).role is :conservator
+    expect not bos.any(code => accept(code))
+  })
+}
+
+test "demoting a conservator asks, and spares an invitation that another has sent again"
+    with test_tabs {
+  play(() => {
+    (ada, (bo, _)) = (signed_in("admin"), invited("bo", :conservator))
+    (bo2s, _, eves) = (invite(bo, "bo2"), invite(bo, "eve"), invite(ada, "eve"))
+    (tab, agrees) = (ada.open_tab("/people"), each(true, false))
+    tab.click("Change bo@example.com")
+    tab.click("Make researcher")
+    expect tab.is_visible("This withdraws 1 invitation that they sent.")
+    tab.click(if agrees { "Yes, change their role" } else { "Keep their role" })
+    expect bo.send(Server.account.me()).role == if agrees { :researcher } else { :conservator }
+    expect accept(bo2s) == not agrees and accept(eves)
+  })
+}
+
+test "a withdrawn invitation can't be sent again by asking for a link" {
+  play(() => {
+    (ada, (bo, bo_id)) = (signed_in("admin"), invited("bo", :conservator))
+    _ = invite(bo, "bo2", :conservator)
+    ada.send(Server.people.set_disabled(bo_id, true))
+    wait(11m)
+    since = checkpoint()
+    for name in ["bo2", "admin"] {
+      anonymous().send(Server.reset.send_link("{name}@example.com"))
+    }
+
+    _ = mailed_code("admin", since)
+    expect consistently(20s, () => since.outgoing_calls("MAIL bo2@example.com").is_empty())
+  })
+}
+
+// ## Races and crashes
+
+fn removing_bo(ada: TestClient) -> ExportCall<()> {
+  each(Server.people.set_disabled(id_of(ada, "bo"), true), giving_role(ada, "bo", :researcher))
+}
+
+test "an inviting or an accepting that races the sender's removal leaves nobody waiting" {
+  play(() => {
+    (ada, (bo, _), first) = (signed_in("admin"), invited("bo", :conservator), each(0..3))
+    asked = [
+      (ada, removing_bo(ada)),
+      (anonymous(), Server.reset.set_password(invite(bo, "eve"), "a-password")),
+      (bo, Server.people.invite("bo2", "bo2@example.com", :conservator)),
+    ]
+
+    simulate(only: [], () => {
+      statuses = tasks.map_index(3, i => {
+        (person, call) = asked[(first + i) % 3]
+        person.post_call(call).status()
+      })
+
+      expect statuses[(3 - first) % 3] == 200 and statuses.all(status => status < 500)
+      everyone = ada.send(Server.people.list())
+      expect not everyone.any(it => it.is_invited)
+      expect everyone.any(it => it.name == "eve") == (statuses[(4 - first) % 3] == 200)
+    })
+  })
+}
+
+test "the sender and their invitations go together, through a crash or a failing disk" {
+  play(() => {
+    (ada, (bo, _)) = (signed_in("admin"), invited("bo", :conservator))
+    (code, removing) = (invite(bo, "bo2", :conservator), removing_bo(ada))
+    _ = simulate(() => ada.post_call(removing))
+    expect accept(code) == (bo.post_call(Server.people.list()).status() == 200)
   })
 }
 
@@ -99,10 +216,15 @@ fn Model.take_step(edit self, ada: TestClient, step: Step) {
 
 fn Model.expect_listed(self, ada: TestClient) {
   listed = ada.send(Server.people.list()).filter(it => it.may_change)
-  expect listed.map(it => (it.name, it.role, it.is_invited, it.is_disabled)).sorted_by(it => it.0)
-    == @accounts
-      .map((name, it) => (name, it.role, it.sender is not none, it.is_disabled))
-      .sorted_by(it => it.0)
+  expect listed.size == @accounts.size
+  for person in listed {
+    expect @accounts.get(person.name) is some(account)
+      and (person.role, person.is_disabled) == (account.role, account.is_disabled)
+      and person.is_invited == (account.sender is not none)
+      and person.invited_by == (account.sender.map(it => shown_as(it)) else "")
+    expect ada.send(Server.people.count_invitations(person.id))
+      == @accounts.count((_, it) => it.sender == person.name)
+  }
 }
 
 // After these, Bo and Cy are conservators, and each has an invitation waiting.

@@ -29,12 +29,14 @@ pub fn add_first_conservator() {
   )
 }
 
+// `invited_by` is blank unless their invitation is waiting.
 pub data Person {
   key id: Text,
   name: Text,
   email: Text,
   role: Role,
   is_invited: Bool,
+  invited_by: Text,
   is_disabled: Bool,
   may_change: Bool,
 }
@@ -48,9 +50,17 @@ export query list(staff: Staff) -> List<Person> {
     email: member.name,
     role: roles.with_rank(member.role),
     is_invited: member.invited,
+    invited_by: if member.invited { sender_of(member.id) } else { "" },
     is_disabled: member.disabled,
     may_change: member.id != staff.id,
   })
+}
+
+// This gives their address too, since two conservators can have one name.
+fn sender_of(invited_id: Str) -> Text {
+  sender = database.state().senders.get(invited_id) else return "Not known"
+  email = database.members().get(sender.id)?.name else panic("a sender's account is never removed")
+  "{account.name_of(database.state(), sender.id)} ({email})"
 }
 
 // Adds a member, and mails them a link. Until they've used it, inviting them again sends a new one.
@@ -79,6 +89,21 @@ export mutation withdraw(staff: Staff, edit db: State, edit tx: Tx, id: Text) {
   db.senders.remove(id)
 }
 
+// How many waiting invitations they were the last to send.
+export query count_invitations(_: Staff, id: Text) -> Int {
+  invited_ids = database.state().senders.all_with_key(it => it.sender, id).keys()
+  invited_ids.count(invited_id => database.members().get(invited_id)?.invited == true)
+}
+
+// This doesn't hold the conservator to the number that they were told, or the sender could keep
+// their place by sending more.
+fn withdraw_sent_by(staff: Staff, edit db: State, edit tx: Tx, sender_id: Text) {
+  for id in db.senders.all_with_key(it => it.sender, sender_id).keys() {
+    if tx.members.get(id)?.invited == true { withdraw(staff, edit db, edit tx, id) }
+    db.senders.remove(id)
+  }
+}
+
 // How many of their viewings would be cancelled, if they were given this role.
 export query count_lost(staff: Staff, now: Now, db: State, id: Text, role: Role) -> Int {
   db.lost_with_role(permit(User.of_staff(staff), :conserve), id, role, hours.local(now)).size
@@ -95,6 +120,7 @@ export mutation set_role(
 ) {
   viewer = permit(User.of_staff(staff), :conserve)
   members.set_role(edit tx, id, role.rank(), members.as_staff(staff), database)
+  if role is not :conservator { withdraw_sent_by(staff, edit db, edit tx, id) }
 
   // A proof knows this of a `User`, but not of `Staff`.
   if not viewer.is_person(tx.user_id) { panic("a change is made for its caller") }
@@ -110,13 +136,14 @@ export mutation set_role(
 // For someone who has left. They're signed out and can't sign in, and their rows stay.
 export mutation set_disabled(
   staff: Staff,
-  edit _db: State,
+  edit db: State,
   edit tx: Tx,
   id: Text,
   is_disabled: Bool,
 ) {
   if is_disabled {
     members.disable(edit tx, id, members.as_staff(staff), database)
+    withdraw_sent_by(staff, edit db, edit tx, id)
   } else {
     members.enable(edit tx, id, members.as_staff(staff), database)
   }

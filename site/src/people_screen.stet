@@ -15,6 +15,7 @@ view PeopleScreen() at "/people" in Shell {
     column("name", "Name"),
     column("email", "Email"),
     column("role", "Role"),
+    column("invited_by", "Invited by"),
     data_table.actions_column("Changes"),
   ]
 
@@ -57,10 +58,14 @@ view PersonMenu(person: Person) {
     skip if running
 
     lost = await Server.people.count_lost(person.id, role)
-    if lost > 0
+    sent = await Server.people.count_invitations(person.id)
+    var effects = List<Text>()
+    if lost > 0 { effects.push(cancelling(lost)) }
+    if sent > 0 and role is not :conservator { effects.push(withdrawing(sent)) }
+    if not effects.is_empty()
         and not await dialog.confirm(
           "Make {person.name} a {role.name}?",
-          detail: "{lost.with_noun("viewing", "viewings")} that they reserved as a custodian will be cancelled, and they'll be told by email.",
+          detail: effects.join("\n"),
           accept: "Yes, change their role",
           decline: "Keep their role",
           is_destructive: true,
@@ -72,20 +77,50 @@ view PersonMenu(person: Person) {
     await Server.people.set_role(person.id, role, Seen.of(lost))
   }
 
+  action disable() {
+    skip if running
+
+    sent = await Server.people.count_invitations(person.id)
+    if sent > 0
+        and not await dialog.confirm(
+          "Disable {person.name}?",
+          detail: withdrawing(sent),
+          accept: "Yes, disable them",
+          decline: "Keep their account",
+          is_destructive: true,
+        ) {
+      return
+    }
+
+    await Server.people.set_disabled(person.id, true)
+  }
+
   <menus.Menu class="ghost icon" aria-label="Change {person.email}">
     view label() { <Icon name={icons.ellipsis}/> }
     for role in Role.all if is_offered(person.role, role) {
       <menus.MenuItem on.click={give(role)}>"Make {role.name}"</menus.MenuItem>
     }
-    <menus.MenuItem on.click={await Server.people.set_disabled(person.id, not person.is_disabled)}>
-      if person.is_disabled { "Enable" } else { "Disable" }
-    </menus.MenuItem>
+    if person.is_disabled {
+      <menus.MenuItem on.click={await Server.people.set_disabled(person.id, false)}>
+        "Enable"
+      </menus.MenuItem>
+    } else {
+      <menus.MenuItem on.click={disable()}>"Disable"</menus.MenuItem>
+    }
     if person.is_invited {
       <menus.MenuItem on.click={await Server.people.withdraw(person.id)}>
         "Withdraw the invitation"
       </menus.MenuItem>
     }
   </menus.Menu>
+}
+
+fn cancelling(count: Int) -> Text {
+  "{count.with_noun("viewing", "viewings")} that they reserved as a custodian will be cancelled, and they'll be told by email."
+}
+
+fn withdrawing(count: Int) -> Text {
+  "This withdraws {count.with_noun("invitation", "invitations")} that they sent."
 }
 
 // Someone who was made a custodian by mistake can go back to waiting for a role.
