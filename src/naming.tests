@@ -1,9 +1,11 @@
 // Telling apart works that have one title.
 import test_tabs { css, role }
-import server/scenarios { wait }
+import server/scenarios { checkpoint, wait }
 import ../share/catalogue { Details }
 import ./main { play }
-import ./scene { Scene, set_scene, slot_at }
+import ./people { giving_role }
+import ./photos { uploading }
+import ./scene { cloth_details, display, Scene, set_scene, slot_at }
 import ./booking
 import ./works { NewWork }
 
@@ -48,5 +50,80 @@ test "the register keeps their light apart, and finds one by its number" {
     wait(1s)
     expect tab.texts(css("tbody td"))
       == ["Mar 3, 2027", "11:00–12:00", plaques[0], "rita", "Research", "Reserved", "50"]
+  })
+}
+
+// ## Everywhere that a work is named
+
+// Says whether each mention of the cloth's title has its number before the next mention.
+fn gives_number(words: Str) -> Bool {
+  words.split_text(cloth_details.title).list()[1..].all(it => it.contains(cloth_details.number))
+}
+
+// Every screen that a member can have, once the cloth has a viewing, a spell and a photograph.
+fn addresses(scene: Scene) -> List<Text> {
+  viewing_id = scene.rita.send(scene.reserving("2027-03-01", 60, :low))
+  spell_id = scene.book(display(1))
+  scene.conservator.send(uploading(scene.cloth))
+  of_work = ["", "/reserve", "/spell"].map(end => "/works/{scene.cloth}{end}")
+  of_work
+    + ["/viewings/{viewing_id}", "/spells/{spell_id}", "/calendar?day=2027-03-10"]
+    + ["/", "/calendar", "/viewings", "/register", "/people", "/account", "/new-work"]
+}
+
+test "no screen names a work without its number, for anyone" {
+  play(() => {
+    scene = set_scene()
+    tab = each(scene.rita, scene.osaro, scene.conservator).open_tab("/")
+    unnumbered = addresses(scene).filter(address => {
+      tab.visit(address)
+      not gives_number(tab.screen()) or not gives_number(tab.title())
+    })
+
+    expect unnumbered == []
+  })
+}
+
+test "nor does a question or a refusal" {
+  play(() => {
+    scene = set_scene()
+    tab = scene.conservator.open_tab("/works/{scene.cloth}")
+    tab.click("Manage")
+    tab.click("Remove from the catalogue")
+    expect tab.has_text(css("dialog"), "Court cloth (BC-1)")
+    expect add_work(scene, "Fan", "BC-1") fails e and e.message.contains("Court cloth (BC-1)")
+  })
+}
+
+test "nor does a mail, however the viewing was cancelled" {
+  play(() => {
+    scene = set_scene()
+    ritas = scene.rita.send(scene.reserving("2027-03-10", 60, :low))
+    _ = scene.osaro.send(scene.reserving("2027-03-09", 60, :low))
+    since = checkpoint()
+    match each(0..3) {
+      0 => scene.conservator.send(scene.cancelling(ritas))
+      1 => _ = scene.book(display(1))
+      else => scene.conservator.send(giving_role(scene.conservator, "osaro", :researcher))
+    }
+
+    wait(30s)
+    expect since.outgoing_calls("MAIL") is [mail] and mail.body.contains("Court cloth (BC-1)")
+  })
+}
+
+test "a day's list has room for the whole of the longest title and number" {
+  play(() => {
+    scene = set_scene()
+    (title, number) = (each("W".repeat(100), "Wide ".repeat(20)), "8".repeat(30))
+    ids = [number, number[1..]].map(it => add_work(scene, title, it))
+    _ = scene.rita.send(Server.booking.reserve(ids[0], slot_at("2027-03-10", 11, 60), :low, ""))
+    _ = Scene { ..scene, cloth: ids[1] }.book(display())
+    tab = scene.conservator.open_tab("/calendar?day=2027-03-10")
+    expect tab.texts(css(".list strong")).map(it => it.contains(number[1..])) == [true, true]
+    for width in [360, 1280] {
+      tab.resize(width, 800)
+      expect not tab.overflows_horizontally(css("html, .list, .list div, .list strong"))
+    }
   })
 }
