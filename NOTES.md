@@ -69,7 +69,7 @@
 - A work that's resting takes no new reservations, and keeps those that it has. A work can be removed only if it has never been reserved, and has never had a spell.
 - A work may have one photograph, a JPEG or PNG of up to 3 MB. It looks as it did, and stays upright. A file that can't be cleaned is refused, and the work keeps the photograph that it had.
 - A conservator's change to a work's details, allowance or photograph, or their removal of it, is stopped if it would undo another's that they hadn't seen. They can then look, and make it again.
-- No two works have the same catalogue number.
+- No two works have the same catalogue number. Wherever a screen or a mail names a work, it gives that too, as in "Relief plaque (III C 8205)". A work's card and heading have it on the next line, and only the month's cells may cut it short.
 - A purpose isn't kept on the device while it's being typed, so a reload loses it. A reason or a spell's note may be kept there until it's saved, or they sign out.
 
 ### Invitations

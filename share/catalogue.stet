@@ -28,3 +28,6 @@ pub data Details {
   returned_from: Line = "",
   about: Paragraphs = "",
 }
+
+// What screens and mail call a work. Many share a title, but no two share a number.
+pub fn Details.name(self) -> Text { "{@title} ({@number})" }

@@ -144,8 +144,14 @@ pub fn State.viewings_between(
   rows.filter(row => row.1.outcome is not :cancelled or viewer.may(:see_holders))
 }
 
-pub fn State.title_of(self, _viewer: Viewer, viewing: Viewing) -> Text {
-  @works.get(viewing.work_id)?.details.title else panic("a work that has viewings is never removed")
+pub fn State.work_name(self, viewing: Viewing) -> Text {
+  work = @works.get(viewing.work_id) else panic("a work that has viewings is never removed")
+  work.details.name()
+}
+
+// This is for the mail about its cancelling, which has no viewer.
+pub fn State.cancelled_viewing(self, id: Str) -> Viewing {
+  @viewings.get(id) else panic("a viewing is never erased")
 }
 
 // ## Who asked

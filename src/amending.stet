@@ -56,7 +56,7 @@ export mutation cancel(
   revision.check_unchanged(request.revision())
   db.amend_viewing(viewer, tx.now, id, :cancelled, reason)
   if db.request(viewer, id) is some((holder_id, _)) and not viewer.is_person(holder_id) {
-    notices.tell_of_cancelling(edit tx, holder_id, id, db.title_of(viewer, viewing), viewing.slot)
+    notices.tell_of_cancelling(edit tx, holder_id, id)
   }
 }
 

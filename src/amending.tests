@@ -187,7 +187,7 @@ test "a researcher finds their viewing and cancels it" with test_tabs {
     scene = set_scene()
     _ = scene.rita.send(scene.reserving("2027-03-02", 90, :low, "Dyes"))
     tab = scene.rita.open_tab("/viewings")
-    tab.click("Court cloth")
+    tab.click("Court cloth (BC-1)")
     expect tab.texts(css("dd"))
       == ["11:00–12:30", "rita (research)", "Dyes", "1 h 30 min at 50 lux", "75 lux-hours"]
     tab.type("Reason, if you wish", "No flight")

@@ -11,7 +11,7 @@ pub type Remark = state.Remark
 
 // All that the page needs to preview a viewing.
 pub data Plan {
-  title: Text,
+  work_name: Text,
   kind: Kind,
   now: LocalTime,
   years: List<LightYear>,
@@ -22,7 +22,7 @@ pub data Plan {
 export query plan(user: User, now: Now, db: State, work_id: Text) -> Plan {
   (viewer, local) = (permit(user, :reserve), hours.local(now))
   Plan {
-    title: db.work(viewer, work_id).details.title,
+    work_name: db.work(viewer, work_id).details.name(),
     kind: kind_to_reserve(db, viewer, work_id),
     now: local,
     years: db.years(viewer, work_id, local.day.year),

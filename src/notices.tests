@@ -14,7 +14,7 @@ test "a holder is mailed when a conservator cancels, and not when they do" with 
     sent = since.outgoing_calls("MAIL rita@example.com")
     expect sent.size == 1
     expect last_as_reply(sent).body.lines() == [
-      "A conservator has cancelled your viewing of “Court cloth” on 2027-03-03 at 11:00.",
+      "A conservator has cancelled your viewing of “Court cloth (BC-1)” on 2027-03-03 at 11:00.",
       "",
       "https://app.example/viewings/{id}",
     ]

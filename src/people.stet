@@ -127,10 +127,7 @@ export mutation set_role(
   lost = db.lost_with_role(viewer, id, role, hours.local(tx.now))
   agreed.check_unchanged(lost.size, "Their viewings have just changed. Choose the role again.")
   db.cancel_all(viewer, tx.now, lost, "Role changed")
-  for viewing_id in lost {
-    (viewing, _) = db.open_viewing(viewer, viewing_id)
-    notices.tell_of_cancelling(edit tx, id, viewing_id, db.title_of(viewer, viewing), viewing.slot)
-  }
+  for viewing_id in lost { notices.tell_of_cancelling(edit tx, id, viewing_id) }
 }
 
 // For someone who has left. They're signed out and can't sign in, and their rows stay.

@@ -296,7 +296,7 @@ test "a conservator reports a spell's overrun, and then records or withdraws it"
     expect tab.texts(css(".history strong")).last() == "Overrun reported: 8 h a day at 55 lux"
     expect scene.rita.open_tab("/").texts(css(".remaining p")) == ["Closed for 2027"]
 
-    tab.click("Court cloth")
+    tab.click("Court cloth (BC-1)")
     expect tab.texts(css(".report dd"))[1..]
       == ["8 h a day at 50 lux", "8 h a day at 55 lux", "The case was too bright", "400 lux-hours"]
     expect tab.is_visible(closed) and not tab.is_visible("Record as a correction")

@@ -77,9 +77,8 @@ export mutation book(
 }
 
 fn tell_holder(db: State, edit tx: Tx, viewer: Viewer, id: Str) {
-  (viewing, _) = db.open_viewing(viewer, id)
-  (holder_id, _) = db.request(viewer, id) else panic("it has just been opened")
-  notices.tell_of_cancelling(edit tx, holder_id, id, db.title_of(viewer, viewing), viewing.slot)
+  (holder_id, _) = db.request(viewer, id) else panic("a conservator sees every request")
+  notices.tell_of_cancelling(edit tx, holder_id, id)
 }
 
 fn refusal_of_days(days: Days, now: LocalTime) -> Text? {

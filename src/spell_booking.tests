@@ -336,7 +336,7 @@ test "the form offers the brightest lux that the custodians have left room for" 
     tab.click("Book this spell")
     wait(45s)
     expect scene.ledger().taken() == 6_000 * 60
-    expect tab.has_text(css("hgroup"), "Photography of Court cloth")
+    expect tab.has_text(css("hgroup"), "Photography of Court cloth (BC-1)")
       and tab.is_visible("For the catalogue")
   })
 }

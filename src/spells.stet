@@ -17,7 +17,7 @@ pub table SpellStage | label: Str {
 pub data ShownSpell {
   id: Text?,
   work_id: Text,
-  work_title: Text,
+  work_name: Text,
   kind: SpellKind,
   days: Days,
   light: Int,
@@ -34,7 +34,7 @@ fn shown(db: State, viewer: Viewer, today: Date, id: Str, spell: Spell) -> Shown
   ShownSpell {
     id: if viewer.may(:see_holders) { id } else { none },
     work_id: spell.work_id,
-    work_title: db.work(viewer, spell.work_id).details.title,
+    work_name: db.work(viewer, spell.work_id).details.name(),
     kind: spell.terms.kind,
     days: spell.terms.days,
     light: if spell.is_cancelled { 0 } else { spell.terms.light() },

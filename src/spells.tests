@@ -90,7 +90,8 @@ test "the calendar has a spell on each of its days, after the viewings" with tes
     tab.click("Next month")
     expect tab.count(css(".entry.spell")) == 30 and tab.texts(css(".month small")) == ["+1"]
     tab.click("Apr 30, 0 viewings, 2 spells")
-    expect tab.texts(css(".spells strong")) == ["Display: Court cloth", "Treatment: Brass plaque"]
+    expect tab.texts(css(".spells strong"))
+      == ["Display: Court cloth (BC-1)", "Treatment: Brass plaque (BC-2)"]
     expect tab.texts(css(".spells small")) == ["Mar 31, 2027 to May 1, 2027", "Apr 30, 2027"]
     expect tab.texts(css(".spells .number")) == ["320 lux-hours", "0 lux-hours"]
     tab.click("Next month")

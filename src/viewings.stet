@@ -21,7 +21,7 @@ pub data Holder { name: Text, is_me: Bool, kind: Kind }
 pub data ShownViewing {
   key id: Text,
   work_id: Text,
-  work_title: Text,
+  work_name: Text,
   slot: Slot,
   exposure: Exposure,
   stage: Stage,
@@ -48,7 +48,7 @@ fn shown(db: State, viewer: Viewer, now: LocalTime, id: Str, viewing: Viewing) -
   ShownViewing {
     id,
     work_id: viewing.work_id,
-    work_title: db.title_of(viewer, viewing),
+    work_name: db.work_name(viewing),
     slot: viewing.slot,
     exposure: viewing.exposure(),
     stage: stage_of(viewing, now),

@@ -77,7 +77,8 @@ test "the calendar puts each viewing on its day" with test_tabs {
     expect tab.texts(css(".today b")) == ["1"] and tab.count(css(".blank")) == 0
     tab.click("Next month")
     expect tab.texts(css(".weekday"))[0] == "Mon" and tab.count(css(".blank")) == 3
-    expect tab.texts(css(".entry")) == ["Brass plaque", "Court cloth", "Court cloth"]
+    expect tab.texts(css(".entry"))
+      == ["Brass plaque (BC-2)", "Court cloth (BC-1)", "Court cloth (BC-1)"]
     expect tab.texts(css(".viewings small"))
       == ["09:00 · 30 min at 200 lux · {holders.0}", "11:00 · 1 h at 30 lux · {holders.1}"]
     tab.click("Apr 30, 1 viewing")
@@ -95,8 +96,15 @@ test "the register adds up a year, with nothing for what was cancelled" with tes
       and tab.is_visible("These viewings come to 220 lux-hours.")
     tab.type(css("input[type=search]"), "rita")
     wait(1s)
-    expect tab.texts(css("tbody td"))
-      == ["Apr 1, 2027", "09:00–09:30", "Brass plaque", "rita", "Research", "Reserved", "100"]
+    expect tab.texts(css("tbody td")) == [
+      "Apr 1, 2027",
+      "09:00–09:30",
+      "Brass plaque (BC-2)",
+      "rita",
+      "Research",
+      "Reserved",
+      "100",
+    ]
     expect tab.is_visible("These viewings come to 100 lux-hours.")
     tab.type(css("input[type=search]"), "")
     wait(1s)

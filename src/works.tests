@@ -32,7 +32,7 @@ test "no two works have the same number, however it's typed" {
   play(() => {
     fan = NewWork { details: Details { title: "Fan", number: " bc-1" }, allowance: none }
     expect set_scene().conservator.send(Server.works.add(fan)) fails e
-      and e.message == "“Court cloth” already has that number."
+      and e.message == "“Court cloth (BC-1)” already has that number."
   })
 }
 
@@ -133,7 +133,7 @@ test "a conservator lists a work, is told of a mistake, and then changes it" wit
       "At 50 lux, that's 2 h 30 min for custodians alone, and 5 h 30 min open to all."
     )
     tab.click("List this work")
-    expect tab.has_text(css("form"), "“Court cloth” already has that number.")
+    expect tab.has_text(css("form"), "“Court cloth (BC-1)” already has that number.")
     tab.type("Catalogue number", "BC-7")
     tab.click("List this work")
     expect tab.texts(css(".portions dd")) == ["125 of 125 left", "275 of 275 left"]

@@ -41,11 +41,11 @@ view BookSpellScreen(id: Text) at "/works/{id}/spell" in Shell {
     router.push("/spells/{spell_id}")
   }
 
-  <title>"Book a spell for {@work.details.title}"</title>
+  <title>"Book a spell for {@work.details.name()}"</title>
   <header>
     <hgroup>
       <h1>"Book a spell"</h1>
-      <p><a href="/works/{id}">{@work.details.title}</a></p>
+      <p><a href="/works/{id}">{@work.details.name()}</a></p>
     </hgroup>
   </header>
   if not @work.may_conserve {

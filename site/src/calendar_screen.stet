@@ -98,17 +98,17 @@ view DayCell(day: Date, shown: [ShownViewing], running: [ShownSpell], ...a) {
     for i, viewing in shown if i < most_in_a_cell {
       <span
         class="entry {tone(viewing)}"
-        title="{wording.times(viewing.slot)} {viewing.work_title}"
+        title="{wording.times(viewing.slot)} {viewing.work_name}"
       >
-        {viewing.work_title}
+        {viewing.work_name}
       </span>
     }
 
     // Spells come last, or a few long ones would hide every viewing.
     for i, spell in running key i {
       if shown.size + i >= most_in_a_cell { continue }
-      <span class="entry spell" title="{spell.kind.label}: {spell.work_title}">
-        {spell.work_title}
+      <span class="entry spell" title="{spell.kind.label}: {spell.work_name}">
+        {spell.work_name}
       </span>
     }
     if total > most_in_a_cell { <small>"+{total - most_in_a_cell}"</small> }

@@ -9,7 +9,7 @@ import ../../src/works { ShownWork }
 // The photograph's id is in its address so that a browser fetches a new one.
 pub view Picture(work_id: Str, details: Details, photo_id: Text?) {
   if photo_id is some(id) {
-    <img class="picture" src="/photos/{work_id}?photo={id}" alt={details.title} loading="lazy"/>
+    <img class="picture" src="/photos/{work_id}?photo={id}" alt={details.name()} loading="lazy"/>
   } else {
     <div class="picture of-{details.material.name}"></div>
   }

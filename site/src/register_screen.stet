@@ -27,7 +27,7 @@ fn line_for(viewing: ShownViewing) -> Line? {
     id: viewing.id,
     day: viewing.slot.day,
     times: wording.times(viewing.slot),
-    work: viewing.work_title,
+    work: viewing.work_name,
     holder: holder.name,
     kind: holder.kind.label,
     stage: viewing.stage.label,

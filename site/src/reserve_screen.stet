@@ -21,11 +21,11 @@ view ReserveScreen(id: Text, first_day: Date? = none) at "/works/{id}/reserve" i
   // Until the next screen has come, the preview would say that the time is now taken.
   var is_reserved = false
 
-  <title>"Reserve {@plan.title}"</title>
+  <title>"Reserve {@plan.work_name}"</title>
   <header>
     <hgroup>
       <h1>"Reserve a viewing"</h1>
-      <p><a href="/works/{id}">{@plan.title}</a></p>
+      <p><a href="/works/{id}">{@plan.work_name}</a></p>
     </hgroup>
   </header>
   <form

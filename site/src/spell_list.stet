@@ -20,7 +20,7 @@ pub view SpellList(shown: [ShownSpell], names_work: Bool) {
   if shown.is_empty() { return }
   <ul class="list spells">
     for i, spell in shown key i {
-      heading = if names_work { "{spell.kind.label}: {spell.work_title}" } else { spell.kind.label }
+      heading = if names_work { "{spell.kind.label}: {spell.work_name}" } else { spell.kind.label }
       <li class="spell">
         <div class="about">
           <strong>

@@ -10,13 +10,13 @@ view SpellScreen(id: Text) at "/spells/{id}" in Shell {
   live opened = await Server.spells.one(id)
   live spell = @opened.spell
 
-  <title>"{@spell.kind.label} of {@spell.work_title}"</title>
+  <title>"{@spell.kind.label} of {@spell.work_name}"</title>
   <header>
     <hgroup>
       <h1>{dates(@spell.days)}</h1>
       <p>
         "{@spell.kind.label} of "
-        <a href="/works/{@spell.work_id}">{@spell.work_title}</a>" "
+        <a href="/works/{@spell.work_id}">{@spell.work_name}</a>" "
         <SpellBadge stage={@spell.stage}/>
       </p>
     </hgroup>

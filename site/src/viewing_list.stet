@@ -30,7 +30,7 @@ pub view ViewingList(shown: [ShownViewing], names_work: Bool, is_one_day: Bool =
 
 view ViewingRow(viewing: ShownViewing, names_work: Bool) {
   day = viewing.slot.day
-  heading = if names_work { viewing.work_title } else { who(viewing) }
+  heading = if names_work { viewing.work_name } else { who(viewing) }
 
   <li class={tone(viewing)}>
     <time datetime="{day}">

@@ -12,13 +12,13 @@ view ViewingScreen(id: Text) at "/viewings/{id}" in Shell {
   live opened = await Server.viewings.one(id)
   live viewing = @opened.viewing
 
-  <title>"Viewing of {@viewing.work_title}"</title>
+  <title>"Viewing of {@viewing.work_name}"</title>
   <header>
     <hgroup>
       <h1>{locale.date(@viewing.slot.day, :full)}</h1>
       <p>
         "A viewing of "
-        <a href="/works/{@viewing.work_id}">{@viewing.work_title}</a>" "
+        <a href="/works/{@viewing.work_id}">{@viewing.work_name}</a>" "
         <StageBadge stage={@viewing.stage}/>
       </p>
     </hgroup>

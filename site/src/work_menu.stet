@@ -15,7 +15,7 @@ pub view WorkMenu(work: ShownWork) {
     skip if running
 
     if await dialog.confirm(
-      "Remove “{work.details.title}”?",
+      "Remove “{work.details.name()}”?",
       accept: "Remove",
       is_destructive: true,
     ) {

@@ -24,7 +24,7 @@ pub view WorkPicker(day: Date) {
       on.input={@typed = value}
       on.pick={router.push("/works/{value.id}/reserve?first_day={day}")}
     >
-      view row(work) { "{work.details.title} ({work.details.number})" }
+      view row(work) { {work.details.name()} }
     </combobox.Combobox>
   </label>
 }

@@ -20,7 +20,7 @@ view WorkScreen(id: Text) at "/works/{id}" in Shell {
   live its_spells = await Server.spells.of_work(id)
   live details = @work.details
 
-  <title>{@details.title}</title>
+  <title>{@details.name()}</title>
   <header>
     <hgroup>
       <h1>{@details.title}</h1>
