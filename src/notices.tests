@@ -1,3 +1,4 @@
+import test_tabs
 import server/scenarios { checkpoint, last_as_reply, wait }
 import ./main { play }
 import ./scene { set_scene }
@@ -34,5 +35,19 @@ test "the mail still comes after an outage of the relay, and a restart" with sce
     scenarios.start([])
     wait(15m)
     expect since.outgoing_calls("MAIL rita@example.com").size == 1
+  })
+}
+
+// ## When the mail doesn't go
+
+test "conservators are warned of a cancelling whose mail is lost in a long outage"
+    with scenarios, test_tabs {
+  play(() => {
+    scene = set_scene()
+    id = scene.rita.send(scene.reserving("2027-04-03", 60, :low))
+    scenarios.set_peer("smtp", :down)
+    scene.conservator.send(scene.cancelling(id))
+    wait(5 * 24h)
+    expect scene.conservator.open_tab("/").is_visible("rita@example.com")
   })
 }
