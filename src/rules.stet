@@ -18,6 +18,7 @@ pub State is saved_state.Stored {
       viewings,
       requests,
       reports: _,
+      untold,
       spells: _,
       spell_records: _,
       spell_reports: _,
@@ -159,6 +160,19 @@ pub State is saved_state.Stored {
       cancelled_in_time(before, after, tx.now),
     )
     proved require kept_cancelling
+
+    kept_untold = tx.keeps_rule(
+      "a cancelling of someone else's viewing starts as untold",
+      cancelled_as_untold(before, after, tx),
+    )
+    proved require kept_untold
+
+    // The mail's queue has no user.
+    kept_telling = tx.keeps_rule(
+      "only a conservator or the mail's queue changes what's untold",
+      is_conservator or tx.user_id == "" or untold.all_changes(before.untold, (_, _, _) => false),
+    )
+    proved require kept_telling
 
     kept_correcting = tx.keeps_rule(
       "a viewing is corrected only by a conservator, once it has finished",
@@ -388,6 +402,14 @@ fn cancelled_in_time(before: State, after: State, now: Moment) -> Bool {
   after.viewings.all_changes(before.viewings, (_, _, made) => {
     Viewing { slot, outcome: :cancelled, .. } = made else return true
     not has_begun(slot, now)
+  })
+}
+
+fn cancelled_as_untold(before: State, after: State, tx: saved_state.Tx) -> Bool {
+  after.viewings.all_changes(before.viewings, (id, _, made) => {
+    made?.outcome != :cancelled
+      or after.requests.get(id)?.owner == tx.user_id
+      or after.untold.get(id) == Untold { cancelled_at: tx.now }
   })
 }
 

@@ -139,6 +139,9 @@ pub RequestIndexes is store.Indexes<Text, Private<Request>> {
   fn add_keys(edit self, _id: Text, request: Private<Request>) { @holder.add(request.owner) }
 }
 
+// A cancelling whose mail hasn't been sent. Nothing here says whose viewing it was.
+pub data Untold { cancelled_at: Moment, is_given_up: Bool = false }
+
 // What a conservator has reported that a viewing really used. It isn't counted.
 pub data Overrun { figures: Exposure }
 
@@ -210,6 +213,9 @@ pub type State {
 
   // The open reports, by the viewing's id.
   reports: store.Table<Text, Overrun> = store.Table(),
+
+  // By the viewing's id, until its holder has been told.
+  untold: store.Table<Text, Untold> = store.Table(),
 
   // These are by the spell's id.
   spells: store.Table<Text, Spell, store.InMemory, SpellIndexes> = store.Table(),

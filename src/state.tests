@@ -231,10 +231,13 @@ fn set_outcome(edit db: State, outcome: Outcome) {
   force(edit db, "ann", Viewing { ..hour_from(9), outcome })
 }
 
+fn untold_since(at: Str) -> Untold { Untold { cancelled_at: time.parse(at) else never } }
+
 // Returns the rule that someone breaks by giving Ann's viewing this outcome, and recording that.
 fn amending(user_id: Str, now: Str, outcome: Outcome, was: Outcome = :as_reserved) -> Text? {
   broken_rule(user_id, now, was, db => {
     set_outcome(edit db, outcome)
+    if outcome is :cancelled and user_id != "ann" { db.untold.put("ann", untold_since(now)) }
     write_request(
       edit db,
       "ann",
@@ -272,6 +275,26 @@ test "a viewing is cancelled only before it begins" {
   later = each("2027-03-02T08:00:00Z", "2031-01-01T00:00:00Z")
   expect amending("conservator", later, :cancelled)
     == "a viewing is cancelled only before it begins"
+}
+
+test "a cancelling of someone else's viewing starts as untold" {
+  rule = broken_rule("conservator", db => {
+    set_outcome(edit db, :cancelled)
+    write_request(edit db, "ann", "Dyes", [entry("conservator", beforehand, :cancelled)])
+    if each(false, true) { db.untold.put("ann", untold_since(afterwards)) }
+  })
+
+  expect rule == "a cancelling of someone else's viewing starts as untold"
+}
+
+test "only a conservator or the mail's queue changes what's untold" {
+  var before = sample_state(:cancelled)
+  before.untold.put("ann", untold_since(beforehand))
+  var after = copy before
+  after.untold.remove("ann")
+  expect rule_broken_between(before, after, each("conservator", ""), beforehand) is none
+  expect rule_broken_between(before, after, each("ann", "custodian"), beforehand)
+    == "only a conservator or the mail's queue changes what's untold"
 }
 
 test "a viewing is corrected only by a conservator, once it has finished" {
