@@ -1,6 +1,7 @@
 # Notes
 
 ## Open questions for the owner
+- **Should a viewing that starts within the hour be warned of sooner?** A warning waits an hour, and ends at the viewing's start. So if one is cancelled less than an hour ahead while the relay is down, nobody is mailed or warned, despite rule 28. That's as the ticket has it.
 - **May a viewing be rescheduled while its work is resting, or within a closed year?** The ticket doesn't say. For now it can't, since a new time is held to rules 11 and 15, and could bring the work out before the conservator has acted. The viewing stands, and can still leave a closed year for an open one.
 - **Should there be a limit on how often a viewing is rescheduled?** The ticket gives none, so there's none. Each time adds to its history, so rule 14 no longer bounds what one account can save. A custodian who scripted hundreds of thousands could make their change of role too large to save, though their account could still be disabled.
 
@@ -32,6 +33,7 @@
 25. Only its holder reschedules a viewing, only before it begins, and only to a time that's still to come. A cancelled one isn't rescheduled, and only a custodian reschedules a custodian's.
 26. If rescheduling is refused or stopped, the holder keeps their viewing just as it was.
 27. Nobody accepts an invitation after its known sender has been disabled or has stopped being a conservator.
+28. When a conservator cancels someone's coming viewing, its mail is sent within an hour, or conservators are warned. Nobody else sees those warnings.
 
 | Who | Sees | Does |
 |-|-|-|
@@ -76,6 +78,13 @@
 - An invitation's sender is the conservator who last sent it. People shows their name and address while it waits.
 - Disabling a conservator, or giving them another role, withdraws every unaccepted invitation of which they're the sender, whatever its role. Both happen, or neither. Restoring the conservator restores none.
 - If there are any, the screen first says how many, and asks. The change goes ahead even if that number has changed meanwhile, or the sender could keep their place by sending more.
+
+### Warnings of unsent mail
+- Conservators are warned on the Works screen once a cancelling's mail is given up, or is still unsent an hour after the cancelling. That includes cancellings by a spell or a change of role, and missing mail settings.
+- A warning has the holder's name and address, the work and the viewing's time. The soonest is first.
+- It lasts until the mail is sent, the viewing's start passes, or a conservator presses "I've told them". That adds nothing to the viewing's history, and doesn't stop the mail.
+- A mail counts as sent once the relay has taken it, so a later bounce gives no warning. One that's printed in place of being sent (README.md) counts too.
+- There's no warning for a conservator's own viewing that their spell cancels, or for a cancelling from before there were warnings.
 
 ### Rescheduling
 - The holder picks another day, another start, or both. The new time is free of the work's other viewings and spells. It may overlap the old time, and can't be the same.

@@ -149,7 +149,7 @@ pub fn State.work_name(self, viewing: Viewing) -> Text {
   work.details.name()
 }
 
-// This is for the mail about its cancelling, which has no viewer.
+// This takes no viewer, since the mail about the cancelling has none.
 pub fn State.cancelled_viewing(self, id: Str) -> Viewing {
   @viewings.get(id) else panic("a viewing is never erased")
 }
@@ -261,6 +261,24 @@ pub fn Viewer.refusal_to_correct(self, viewing: Viewing, now: LocalTime) -> Text
 
   if not viewing.slot.has_ended(now) { return "A viewing can be corrected once it has finished." }
   none
+}
+
+// The cancelled viewings that conservators are warned of, since their holders may still come.
+pub fn State.ids_to_warn_of(self, viewer: Viewer, now: Now) -> List<Text> {
+  require viewer.may(:conserve)
+  claim every id: Text {
+    result.has(id)
+      == (@untold.row(id) is some(it)
+        and (it.is_given_up or now - it.cancelled_at >= 60m)
+        and @viewings.row(id) is some(viewing)
+        and not has_begun(viewing.slot, now))
+  }
+
+  local = hours.local(now)
+  @untold.all().keys().filter(id => {
+    (some(untold), some(viewing)) = (@untold.get(id), @viewings.get(id)) else return false
+    (untold.is_given_up or now >= untold.cancelled_at + 1h) and not viewing.slot.has_begun(local)
+  })
 }
 
 // ## Overruns

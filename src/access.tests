@@ -188,6 +188,7 @@ fn set_up_users(name: Str) -> Customer {
     staff: [copy conservator],
     staff_only: [
       "/_calls/amending/correct",
+      "/_calls/notices/*",
       "/_calls/overruns/*",
       "/_calls/people/*",
       "/_calls/photos/*",

@@ -91,7 +91,10 @@ pub fn State.amend_viewing(
   (holder_id, request) = @request(viewer, id) else fail calls.not_found()
   match event {
     :as_reserved => panic("a viewing never goes back to how it was reserved")
-    :cancelled => @set_outcome(id, viewing, :cancelled)
+    :cancelled => {
+      @set_outcome(id, viewing, :cancelled)
+      if holder_id != viewer.id { @untold.put(id, Untold { cancelled_at: at }) }
+    }
     :corrected(actual) => {
       @set_outcome(id, viewing, :corrected(actual))
       @reports.remove(id)
@@ -142,6 +145,13 @@ pub fn State.cancel_all(edit self, viewer: Viewer, at: Moment, ids: [Text], reas
     prove every other: Text { other == id or @has_left_alone(last, other) }
     prove every other in ids[..done] { @has_cancelled(old self, other, entry) }
   }
+}
+
+pub fn State.mark_told(edit self, id: Str) { @untold.remove(id) }
+
+// This does nothing if a conservator has already told the holder.
+pub fn State.mark_given_up(edit self, id: Str) {
+  _ = @untold.update(id, it => { it.is_given_up = true })
 }
 
 fn State.set_outcome(edit self, id: Str, viewing: Viewing, outcome: Outcome) {
@@ -272,9 +282,11 @@ spec fn State.has_cancelled(self, earlier: State, id: Text, entry: Amendment) ->
     and row.owner == old_row.owner
     and request.purpose == was.purpose
     and request.history == was.history + [entry]
+    and (row.owner == entry.by_id or @untold.row(id) == Untold { cancelled_at: entry.at })
 }
 
 spec fn State.has_left_alone(self, earlier: State, id: Text) -> Bool {
   identical(@viewings.row(id), earlier.viewings.row(id))
     and identical(@requests.row(id), earlier.requests.row(id))
+    and identical(@untold.row(id), earlier.untold.row(id))
 }

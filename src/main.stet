@@ -12,6 +12,7 @@ import server/earlier_pages
 import server/http
 import server/private_rows
 import server/saved_state
+import ./notices
 import ./people
 import ./routes
 import ./state { database }
@@ -19,6 +20,9 @@ import ./state { database }
 // Apart from the rules, which show nobody anything, only one function can look inside a request. It
 // claims whom it does that for.
 claim never uses private_rows.read_as except [state.State.request, state.State.rules]
+
+// Nothing ends a warning but a mail that has been sent, or a conservator's "I've told them".
+claim never uses state.State.mark_told except [notices.record_sent, notices.mark_told]
 
 fn main() {
   system.private_file_modes()  // so that this machine's other users can't read what it saves

@@ -31,6 +31,7 @@ pub fn add(edit router: backend.Router) {
   account.add_routes(edit router)
   amending.add_routes(edit router)
   booking.add_routes(edit router)
+  notices.add_routes(edit router)
   overruns.add_routes(edit router)
   people.add_routes(edit router)
   photos.add_routes(edit router)

@@ -5,11 +5,13 @@
 part of state
 
 // Gives the viewing `id` to any other person, with any other purpose and history, and puts any
-// other reports in place of the open ones. It also replaces every spell's note and history.
+// other reports in place of the open ones. It also replaces every spell's note and history, and
+// which cancellings are untold.
 pub data Swap {
   id: Text,
   request: Private<Request>,
   reports: store.Table<Text, Overrun>,
+  untold: store.Table<Text, Untold>,
   spell_records: store.Table<Text, SpellRecord>,
   spell_reports: store.Table<Text, SpellOverrun>,
 }
@@ -17,6 +19,7 @@ pub data Swap {
 fn Swap.apply(self, edit db: State) {
   db.requests.put(@id, @request)
   db.reports = copy @reports
+  db.untold = copy @untold
   db.spell_records = copy @spell_records
   db.spell_reports = copy @spell_reports
 }
@@ -221,12 +224,14 @@ fn writes_alike<T: Owned, E: Owned>(
     if is_hidden {
       identical(first, second)
         and identical(first_db.reports, earlier.reports)
+        and identical(first_db.untold, earlier.untold)
         and identical(first_db.spell_records, earlier.spell_records)
         and identical(first_db.spell_reports, earlier.spell_reports)
         and differ_only_in_request(
           State {
             ..first_db,
             reports: swap.reports,
+            untold: swap.untold,
             spell_records: swap.spell_records,
             spell_reports: swap.spell_reports,
           },
@@ -353,6 +358,8 @@ pub fn conservators_calls_tell_nothing(
     and is_turned_away(() => overruns.report(user, edit db, edit tx, id, exposure, reason))
     and is_turned_away(() => overruns.withdraw(user, edit db, edit tx, id, seen_report, reason))
     and is_turned_away(() => overruns.of_work(user, db, id))
+    and is_turned_away(() => notices.warnings(user, tx.now))
+    and is_turned_away(() => notices.mark_told(user, edit db, id))
     and is_turned_away(() => works.add(user, edit db, edit tx, work))
     and is_turned_away(() => works.update(user, edit db, id, details))
     and is_turned_away(() => works.set_resting(user, edit db, id, choice))
@@ -471,6 +478,8 @@ pub fn rescheduling_leaves_no_trace(
   )
 }
 
+// This sets aside whether the viewing is untold, which shows that a conservator cancelled it, but
+// has no name or words.
 pub fn cancelling_leaves_no_trace(
   edit db: State,
   one: Writer,
@@ -481,13 +490,10 @@ pub fn cancelling_leaves_no_trace(
 ) -> ProofOnly<Bool> {
   claim result
 
-  leaves_no_trace(
-    edit db,
-    one,
-    other,
-    swap,
-    (it, tx, user, reason) => amending.cancel(user, edit it, edit tx, id, seen, reason),
-  )
+  leaves_no_trace(edit db, one, other, swap, (it, tx, user, reason) => {
+    amending.cancel(user, edit it, edit tx, id, seen, reason)
+    it.untold.remove(id)
+  })
 }
 
 pub fn correcting_leaves_no_trace(

@@ -28,6 +28,7 @@ import ../share/wording
 import ./account
 import ./amending
 import ./booking
+import ./notices
 import ./overruns
 import ./people
 import ./photos

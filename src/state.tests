@@ -649,6 +649,7 @@ fn displacing(viewing: Viewing) -> Text? {
   var after = copy before
   force(edit after, "bo", Viewing { ..viewing, outcome: :cancelled })
   write_request(edit after, "bo", "Dyes", [entry("conservator", beforehand, :cancelled)])
+  after.untold.put("bo", untold_since(beforehand))
   force_booking(edit after, "new", shown)
   rule_broken_between(before, after, "conservator", beforehand)
 }

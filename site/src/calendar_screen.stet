@@ -96,10 +96,7 @@ view DayCell(day: Date, shown: [ShownViewing], running: [ShownSpell], ...a) {
   >
     <b>"{day.day}"</b>
     for i, viewing in shown if i < most_in_a_cell {
-      <span
-        class="entry {tone(viewing)}"
-        title="{wording.times(viewing.slot)} {viewing.work_name}"
-      >
+      <span class="entry {tone(viewing)}" title="{wording.times(viewing.slot)} {viewing.work_name}">
         {viewing.work_name}
       </span>
     }

@@ -10,6 +10,7 @@ import ../../src/works { ListedWork }
 import ./layout { Shell }
 import ./light_bar { LightBar }
 import ./picture { Picture }
+import ./warnings { Warnings }
 
 view WorksScreen(edit search: Text = "") at "/" in Shell {
   live listed = await Server.works.list()
@@ -25,6 +26,7 @@ view WorksScreen(edit search: Text = "") at "/" in Shell {
       <a class="button primary" href="/new-work"><Icon name={icons.plus}/>"List a work"</a>
     }
   </header>
+  if @listed.may_conserve { <Warnings/> }
   if @listed.works.is_empty() {
     <div class="empty">
       <p>"No works have been listed yet."</p>
