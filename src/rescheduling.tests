@@ -225,6 +225,25 @@ test "a research viewing stays one, whatever role its holder has since been give
   })
 }
 
+// ## How often
+
+const too_often = "This viewing has been rescheduled as often as it can be."
+
+// Rita moves her viewing to 09:00 on April 1st, and then a day later each time.
+fn move_often(scene: Scene, id: Str, times: Int) {
+  for day in 1..=times {
+    scene.rita.send(scene.rescheduling(id, "2027-04-{day.zero_pad(2)}", 9))
+  }
+}
+
+test "a viewing isn't rescheduled an eleventh time" {
+  play(() => {
+    (scene, id) = weave_study()
+    move_often(scene, id, 10)
+    expect why_not(scene, id, "2027-05-01", 9) == too_often
+  })
+}
+
 // ## What others had seen
 
 test "cancelling is stopped if the viewing has been rescheduled since the screen showed it" {
