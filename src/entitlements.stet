@@ -31,6 +31,8 @@ spec fn State.may_reschedule(self, user: User, now: Moment, id: Text, slot: Slot
     and (viewing.kind is :research or user.role == Role.custodian.rank())
     and viewing.outcome is :as_reserved
     and not has_begun(viewing.slot, now)
+    and inside(request) is some(it)
+    and it.history.count(entry => entry.event is :rescheduled(_, _)) < 10
     and slot != viewing.slot
     and @works.row(work_id)?.is_resting == false
     and not @has_open_report(work_id, year)

@@ -49,6 +49,7 @@ data Booking {
   hour: Int,
   lux: Int,
   hours: Int = 1,
+  moves: Int = 0,
   is_cancelled: Bool = false,
   is_reported: Bool = false,
 }
@@ -150,8 +151,10 @@ fn Model.try_step(edit self, scene: Scene, step: Step) -> (Bool, Bool) {
       edit chosen = @bookings[which % @bookings.size]
       is_fair = is_free
         and person == chosen.holder
+        and chosen.moves < 10
         and not chosen.is_cancelled
         and (chosen.year > 2027 or chosen.hour > @hour)
+      chosen.moves += 1
       chosen.year = year
       chosen.hour = hour
       call = scene.rescheduling(chosen.id, "{year}-03-01", hour)
@@ -286,11 +289,12 @@ test "the server agrees with a plain list of bookings" (steps: Steps) with scena
     scene = set_scene()
     var model = Model {}
 
-    // Few drawn steps would be a report or a rescheduling that's accepted.
+    // Few drawn steps would be a report or a rescheduling that's accepted, let alone ten.
     rare: List<Step> = each(
       [],
       [:report(0, 2, :bright)],
       [:reschedule(:rita, 3, 2027, 14), :reschedule(:osaro, 2, 2028, 11)],
+      List.filled_by(11, i => Step.reschedule(:rita, 3, 2028, 12 + i % 2)),
     )
     for step in opening_steps + rare + steps {
       var next = copy model

@@ -920,6 +920,30 @@ test "only its holder reschedules a viewing, before it begins, to a time still t
   expect moving_own("custodian", hour_from(10, kind: :custodian), noon) is none
 }
 
+// Ann has already moved her viewing back and forth this many times.
+fn often_moved(times: Int) -> State {
+  var sample = sample_state(:as_reserved)
+  for i in 0..times { force_move(edit sample, "ann", hour_from(10 + i % 2).slot, "ann") }
+  sample
+}
+
+test "no viewing gets an eleventh rescheduling" {
+  times = each(9, 10, 11)
+  before = often_moved(times)
+  var after = copy before
+  force_move(edit after, "ann", noon, "ann")
+  expect rule_broken_between(before, after, "ann", beforehand)
+    == if times < 10 { none } else { "no viewing gets an eleventh rescheduling" }
+}
+
+test "one that was already past that can be cancelled, and keeps its history" {
+  (before, viewer) = (often_moved(25), Viewer { id: "conservator", role: :conservator })
+  var after = copy before
+  after.amend_viewing(viewer, time.parse(beforehand) else never, "ann", :cancelled, "")
+  expect rule_broken_between(before, after, "conservator", beforehand) is none
+  expect after.open_viewing(viewer, "ann").1.history.size == 26
+}
+
 test "a viewing's new time is held to the rules for a new viewing's" {
   for to in [hour_on("2027-03-02", 16 * 60 + 15), hour_on("2029-01-01")] {
     expect moving_own("bo", hour_from(10), to)
