@@ -2,8 +2,6 @@
 
 ## Open questions for the owner
 - **Should a viewing that starts within the hour be warned of sooner?** A warning waits an hour, and ends at the viewing's start. So if one is cancelled less than an hour ahead while the relay is down, nobody is mailed or warned, despite rule 28. That's as the ticket has it.
-- **May a viewing be rescheduled while its work is resting, or within a closed year?** The ticket doesn't say. For now it can't, since a new time is held to rules 11 and 15, and could bring the work out before the conservator has acted. The viewing stands, and can still leave a closed year for an open one.
-- **Should there be a limit on how often a viewing is rescheduled?** The ticket gives none, so there's none. Each time adds to its history, so rule 14 no longer bounds what one account can save. A custodian who scripted hundreds of thousands could make their change of role too large to save, though their account could still be disabled.
 
 ## Rules that must always hold
 1. No booking of a viewing or a spell takes a work past its yearly allowance. Nor does a rescheduling, a correction, or a change of allowance.
@@ -34,6 +32,7 @@
 26. If rescheduling is refused or stopped, the holder keeps their viewing just as it was.
 27. Nobody accepts an invitation after its known sender has been disabled or has stopped being a conservator.
 28. When a conservator cancels someone's coming viewing, its mail is sent within an hour, or conservators are warned. Nobody else sees those warnings.
+29. No viewing gets an eleventh rescheduling. One that was already past ten keeps its history, and can still be cancelled.
 
 | Who | Sees | Does |
 |-|-|-|
@@ -91,6 +90,8 @@
 - It stays the same viewing, with the same address and purpose, and counts once towards the 10,000. The old time is free at once, and is kept in its history. Nobody is mailed.
 - Within a year, it takes no more light. In another year, its light has to fit there, and the old year gets it back.
 - A research viewing stays one, even if its holder has since become a custodian or a conservator. They can still reschedule it.
+- A resting work or a closed year refuses a new time. The viewing stands, and can still leave a closed year for an open one.
+- A viewing may be rescheduled 10 times, not counting tries that were refused or stopped. After that it's refused with "This viewing has been rescheduled as often as it can be.", which its holder's screen says in place of Reschedule.
 - A refusal says why, and offers no dimmer or shorter viewing.
 - It's stopped if the viewing has been rescheduled since the screen showed it, even if it's back at the same time.
 

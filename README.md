@@ -1,6 +1,6 @@
 # Viewing Hours
 
-A viewing calendar for works returned to Benin City. A conservator gives each delicate work a yearly allowance of light, with a portion set aside for the community's custodians. Custodians and researchers reserve viewings, see what each would use, and are offered the longest one under dimmer light when it won't fit. They can reschedule a viewing until it begins, without giving up its light. A conservator also books spells of display, photography or treatment, which take whole days and count against the same allowance. If a viewing or a spell really used more light than was left, a conservator reports the overrun, which closes that work's year until it's settled. NOTES.md has the rules, who may do what, and the open questions.
+A viewing calendar for works returned to Benin City. A conservator gives each delicate work a yearly allowance of light, with a portion set aside for the community's custodians. Custodians and researchers reserve viewings, see what each would use, and are offered the longest one under dimmer light when it won't fit. They can reschedule a viewing up to ten times before it begins, without giving up its light. A conservator also books spells of display, photography or treatment, which take whole days and count against the same allowance. If a viewing or a spell really used more light than was left, a conservator reports the overrun, which closes that work's year until it's settled. NOTES.md has the rules, who may do what, and the open questions.
 
 ## Starting it
 It's written in Stet, and needs Node 22.15 or later to run this way or to be tested.
@@ -18,6 +18,7 @@ To check a change:
     stet prove --thorough && stet test --thorough --scripts    # checks a change
     stet accept                                                # records the saved types, if they've changed
     slow/busiest_spell.sh                                      # the largest spell, which takes minutes to set up
+    slow/most_rescheduled.sh                                   # the largest change of role, which does too
 
 Data from before spells or rescheduling opens as it is. Once this release has saved to it, going back to an earlier one needs a backup.
 

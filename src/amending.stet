@@ -4,6 +4,7 @@ import time { Date }
 import server/backend { Tx, User }
 import ../share/hours { Slot, Start }
 import ../share/light { Exposure }
+import ../share/wording
 import ./booking
 import ./notices
 import ./state { permit, Report, State, Viewer, Viewing }
@@ -27,6 +28,7 @@ export mutation reschedule(
     fail calls.forbidden(refusal)
   }
 
+  if not request.has_moves_left() { fail calls.forbidden(wording.no_moves_left) }
   revision.check_unchanged(request.revision())
   if db.work(viewer, viewing.work_id).is_resting {
     fail calls.forbidden("This work is resting, so its viewings can't be rescheduled for now.")

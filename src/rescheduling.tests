@@ -1,5 +1,5 @@
 // Rescheduling a viewing.
-import calls { CallError, ExportCall }
+import calls { CallError, ExportCall, Seen }
 import tasks
 import test_tabs { BrowserTab, css }
 import server/scenarios { checkpoint, kill, last_as_reply, start, TestClient, wait }
@@ -7,7 +7,8 @@ import ../share/hours { Slot }
 import ../share/light { Allowance, Exposure }
 import ./main { play }
 import ./people { giving_role, invited }
-import ./scene { dark, Scene, set_scene, slot_at }
+import ./scene { dark, date, Scene, set_scene, slot_at }
+import ./amending
 import ./booking
 import ./viewings
 import ./works
@@ -241,6 +242,52 @@ test "a viewing isn't rescheduled an eleventh time" {
     (scene, id) = weave_study()
     move_often(scene, id, 10)
     expect why_not(scene, id, "2027-05-01", 9) == too_often
+  })
+}
+
+test "refused and stopped tries don't count, and the limit is each viewing's own" with test_tabs {
+  play(() => {
+    (scene, id) = weave_study()
+    (outdated, plaque) = (scene.rescheduling(id, "2027-05-01", 9), scene.add_plaque())
+    another = scene.rita.send(Server.booking.reserve(plaque, at_first, :low, ""))
+    _ = scene.osaro.send(scene.reserving("2027-03-05", 60, :low))
+    move_often(scene, id, 9)
+    expect why_not(scene, id, "2027-03-05", 11)
+      == "The work is already reserved for part of that time."
+    expect refusal(scene, id, scene.rita, outdated).code == "changed_elsewhere"
+
+    tab = scene.rita.open_tab("/viewings/{id}")
+    expect not tab.is_visible(too_often)
+    reschedule(tab, "2027-04-10", "09:00")
+    expect tab.is_visible("Your viewing is rescheduled.")
+    expect tab.is_visible(too_often) and not tab.is_visible("Reschedule")
+    expect not scene.conservator.open_tab("/viewings/{id}").is_visible(too_often)
+
+    expect why_not(scene, id, "2027-05-01", 9) == too_often
+    expect refusal(scene, id, scene.rita, outdated).message == too_often
+    expect scene.opened(id).viewing.slot == slot_at("2027-04-10", 9, 180)
+    expect scene.opened(id).history.size == 10 and scene.ledger().research == 300 * 60
+
+    scene.rita.send(scene.rescheduling(another, "2027-05-01", 9))
+    each(scene.conservator, scene.rita).send(scene.cancelling(id))
+    wait(5s)
+    expect tab.count(css(".history li")) == 11 and not tab.is_visible(too_often)
+  })
+}
+
+test "of moves that race to be the tenth, just one is saved" {
+  play(() => {
+    (scene, id) = weave_study()
+    move_often(scene, id, 9)
+    simulate(only: [], () => {
+      statuses = tasks.map_index(3, i => {
+        call = Server.amending.reschedule(id, Seen.of(9 + i / 2), date("2027-05-0{i + 1}"), 540)
+        scene.rita.post_call(call).status()
+      })
+
+      expect statuses.count(status => status == 200) == 1 and statuses.all(status => status < 500)
+      expect scene.opened(id).history.size == 10
+    })
   })
 }
 

@@ -105,7 +105,8 @@ export query mine(user: User, now: Now, db: State) -> List<ShownViewing> {
 
 pub data ShownAmendment { at: LocalTime, by: Text, event: Event, reason: Text }
 
-// `ledger` is that of the viewing's work and year.
+// `ledger` is that of the viewing's work and year. `is_out_of_moves` says that only the limit keeps
+// the user from rescheduling it.
 pub data OpenViewing {
   viewing: ShownViewing,
   purpose: Text,
@@ -115,6 +116,7 @@ pub data OpenViewing {
   report: Report?,
   ledger: Ledger,
   may_reschedule: Bool,
+  is_out_of_moves: Bool,
   may_cancel: Bool,
   may_correct: Bool,
 }
@@ -122,6 +124,7 @@ pub data OpenViewing {
 export query one(user: User, now: Now, db: State, id: Text) -> OpenViewing {
   (viewer, local) = (permit(user, :browse), hours.local(now))
   (viewing, request) = db.open_viewing(viewer, id)
+  is_movable = db.refusal_to_reschedule(viewer, id, viewing, local) is none
   OpenViewing {
     viewing: shown(db, viewer, local, id, viewing),
     purpose: request.purpose,
@@ -136,7 +139,8 @@ export query one(user: User, now: Now, db: State, id: Text) -> OpenViewing {
     report: db.report(viewer, id),
     ledger: db.ledger(viewer, viewing.work_id, viewing.slot.day.year),
     may_correct: viewer.refusal_to_correct(viewing, local) is none,
-    may_reschedule: db.refusal_to_reschedule(viewer, id, viewing, local) is none,
+    may_reschedule: is_movable and request.has_moves_left(),
+    is_out_of_moves: is_movable and not request.has_moves_left(),
     may_cancel: db.refusal_to_cancel(viewer, id, viewing, local) is none,
   }
 }

@@ -1,15 +1,15 @@
 #!/usr/bin/env node
 // Sends the built server the most that it allows: photographs of 3 MB, a change of role that
-// cancels 10,000 viewings, and spells on every day that's open. The first spell displaces 32
-// viewings on each of BUSY_DAYS days. slow/busiest_spell.sh raises that to every day. One of those
-// viewings has been rescheduled MOVES times, which has no limit.
+// cancels 10,000 viewings, and spells on every day that's open. MOVED of those viewings have each been
+// rescheduled 10 times, and the first spell displaces 32 viewings on each of BUSY_DAYS days. The
+// scripts in slow/ raise those to every viewing and every day.
 import assert from "node:assert/strict"
 import { spawn } from "node:child_process"
 import { randomUUID } from "node:crypto"
 import { setTimeout as sleep } from "node:timers/promises"
 
 const busy_days = Number(process.env.BUSY_DAYS ?? 60)
-const moves = Number(process.env.MOVES ?? 500)
+const moved = Number(process.env.MOVED ?? 500)
 const password = "a long password"
 const settings = { ADMIN_EMAIL: "admin@example.com", ADMIN_PASSWORD: password, SMTP: "log" }
 const server = spawn(process.env.PROGRAM, { env: { ...process.env, ...settings }, timeout: 1_200_000 })
@@ -27,7 +27,10 @@ async function logged(pattern) {
 // Returns a function that calls an export, and keeps the session's cookie.
 function client() {
   const call = async (name, args = {}, photo = null) => {
-    const headers = { cookie: call.cookie, origin: process.env.URL, "idempotency-key": randomUUID() }
+    const headers = { cookie: call.cookie, origin: process.env.URL }
+
+    // An account has 100,000 keys a day, which is too few for 10,000 viewings and all their moves.
+    if (name !== "amending/reschedule") headers["idempotency-key"] = randomUUID()
     let body = JSON.stringify(args)
     if (photo) {
       const form = new FormData()
@@ -67,8 +70,8 @@ async function upload_largest(conservator, work_id) {
   }
 }
 
-async function invited(conservator, name, role) {
-  const [person, email] = [client(), `${name}@example.com`]
+async function invited(conservator, name, role, email = `${name}@example.com`) {
+  const person = client()
   log = ""
   await conservator("people/invite", { name, email, role })
   await person("reset/set_password", { code: (await logged(/reset#(\w+)"/))[1], password })
@@ -77,13 +80,18 @@ async function invited(conservator, name, role) {
 }
 
 async function demote_busiest(conservator, work_ids) {
-  const custodian = await invited(conservator, "osaro", "custodian")
+  const longest_address = `${"o".repeat(64)}@${`${"x".repeat(61)}.`.repeat(3)}com`
+  const custodian = await invited(conservator, "osaro", "custodian", longest_address)
   const next_year = new Date().getUTCFullYear() + 1
   await Promise.all(work_ids.map(async work_id => {
     for (let i = 0; i < 10_000 / work_ids.length; i++) {
-      const day = new Date(Date.UTC(next_year, 1, 1 + (i >> 5))).toISOString().slice(0, 10)
-      const slot = { day, start: 540 + (i % 32) * 15, minutes: 15 }
-      await custodian("booking/reserve", { work_id, slot, lamp: "dim", purpose: "𝕩".repeat(500) })
+      const day_in = month => new Date(Date.UTC(next_year, month, 1 + (i >> 5))).toISOString().slice(0, 10)
+      const slot = { day: day_in(0), start: 540 + (i % 32) * 15, minutes: 15 }
+      const id = await custodian("booking/reserve", { work_id, slot, lamp: "dim", purpose: "𝕩".repeat(500) })
+      if (i >= moved / work_ids.length) continue
+      for (let revision = 0; revision < 10; revision++) {
+        await custodian("amending/reschedule", { id, revision, day: day_in(revision + 1), start: slot.start })
+      }
     }
   }))
 
@@ -101,16 +109,16 @@ async function demote_busiest(conservator, work_ids) {
 async function reschedule_often(researcher) {
   const [freed, { id, slot }] = await researcher("viewings/mine")
   await researcher("amending/cancel", { id: freed.id, revision: 0, reason: "" })
-  console.time(`rescheduling ${moves} times`)
-  for (let revision = 0; revision < moves; revision++) {
+  const move = revision => {
     const { day, start } = revision % 2 ? slot : freed.slot
-    await researcher("amending/reschedule", { id, revision, day, start })
+    return researcher("amending/reschedule", { id, revision, day, start })
   }
 
-  console.timeEnd(`rescheduling ${moves} times`)
-  assert.equal((await researcher("viewings/one", { id })).history.length, moves)
+  for (let revision = 0; revision < 10; revision++) await move(revision)
+  await assert.rejects(move(10), /rescheduled as often as it can be/)
+  assert.equal((await researcher("viewings/one", { id })).history.length, 10)
   const { work_id } = freed
-  await researcher("booking/reserve", { work_id, slot: moves % 2 ? slot : freed.slot, lamp: "dim", purpose: "" })
+  await researcher("booking/reserve", { work_id, slot: freed.slot, lamp: "dim", purpose: "" })
 }
 
 async function fill_with_spells(conservator, work_id) {
@@ -157,7 +165,7 @@ try {
   await conservator("account/sign_in", { email: settings.ADMIN_EMAIL, password })
   const work_ids = []
   for (let i = 0; i < 20; i++) {
-    const details = { title: "Brass plaque", number: `BC-${i}`, material: "metal" }
+    const details = { title: "𝕩".repeat(100), number: "𝕩".repeat(28) + i, material: "metal" }
     work_ids.push(await conservator("works/add", { work: { details } }))
   }
 
