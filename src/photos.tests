@@ -101,6 +101,15 @@ test "a researcher doesn't get the position that a photograph came with" with sc
   })
 }
 
+test "a photograph stays upright, whatever byte ends its Exif's label" with scenarios {
+  play(() => {
+    label_end = each("00ff", "0001", "0000")
+    exif = "ffe1002245786966{label_end}49492a0008000000010012010300010000000600000000000000"
+    file = jpeg_with(codec.from_hex(exif) else never)
+    expect fetched_after(set_scene(), file) == jpeg_with(exif_segment(bare_exif(6)))
+  })
+}
+
 test "a file that can't be cleaned is refused, and the work keeps its photograph" with scenarios {
   play(() => {
     scene = set_scene()
