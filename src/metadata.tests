@@ -1,6 +1,6 @@
 import ./pictures {
-  bare_exif, chunk, exif_segment, jpeg_with, located_exif, phones_jpeg, plain_jpeg, plain_png,
-  png_with, segment, xmp_segment,
+  bare_exif, chunk, exif_segment, jpeg_with, located_exif, Order, phones_jpeg, plain_jpeg,
+  plain_png, png_with, segment, xmp_segment,
 }
 
 fn is_refused(file: [u8]) -> Bool {
@@ -25,6 +25,14 @@ test "Exif that's cut off before its orientation is refused, even in a whole fil
 
 test "Exif whose orientation means nothing is left out" {
   expect removed_from(jpeg_with(exif_segment(located_exif(:big, each(0, 9, 262))))) == plain_jpeg
+}
+
+test "a JPEG keeps its orientation, and nothing else of its Exif, however that's written" {
+  (order, turn) = (each(Order.big, :little), each(1..9))
+  for padding in 0..=255 {
+    expect removed_from(jpeg_with(exif_segment(located_exif(order, turn), u8(padding))))
+      == jpeg_with(exif_segment(bare_exif(turn)))
+  }
 }
 
 test "an orientation is kept if it's a long number, or has a JPEG's label in a PNG" {

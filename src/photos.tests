@@ -130,7 +130,13 @@ type Turn = Int where 1 <= it <= 8
 type Application = u8 where it <= 15
 
 // What a file can have beside its pixels.
-type Extra = exif(Order, Turn) | xmp | text | makers_own(Application) | thumbnail | colours
+type Extra =
+  | exif(Order, Turn, padding: u8)
+  | xmp
+  | text
+  | makers_own(Application)
+  | thumbnail
+  | colours
 
 // Returns it as it's uploaded, and then all of it that affects how the picture looks.
 fn Extra.written(self, format: Format) -> (List<u8>, List<u8>) {
@@ -139,9 +145,9 @@ fn Extra.written(self, format: Format) -> (List<u8>, List<u8>) {
     + segment(0xee, concat(["Adobe", [0, 100, 0, 0, 0, 0, 0]]))
   gamma = chunk("gAMA", [0, 0, 0xb1, 0x8f]) + chunk("iCCP", "colours") + chunk("tRNS", [0, 0])
   match (self, format) {
-    (:exif(order, turn), :jpeg) =>
-      (exif_segment(located_exif(order, turn)), exif_segment(bare_exif(turn)))
-    (:exif(order, turn), :png) =>
+    (:exif(order, turn, padding), :jpeg) =>
+      (exif_segment(located_exif(order, turn), padding), exif_segment(bare_exif(turn)))
+    (:exif(order, turn, _), :png) =>
       (chunk("eXIf", located_exif(order, turn)), chunk("eXIf", bare_exif(turn)))
     (:xmp, :jpeg) => (xmp_segment(), [])
     (:xmp, :png) => (chunk("iTXt", "XML:com.adobe.xmp\0\0\0\0\0{located_xmp}"), [])
@@ -166,7 +172,7 @@ fn Picture.files(self) -> (List<u8>, List<u8>) {
 
   // Only a file's first Exif says which way is up.
   for i, extra in @extras {
-    if extra is :exif(_, _) and @extras[..i].any(it => it is :exif(_, _)) { parts[i].1 = [] }
+    if extra is :exif(_, _, _) and @extras[..i].any(it => it is :exif(_, _, _)) { parts[i].1 = [] }
   }
 
   second = if @has_second { phones_jpeg() } else { [] }

@@ -72,7 +72,10 @@ pub fn segment(marker: u8, body: [u8]) -> List<u8> {
   concat([[0xff, marker], Order.big.bytes(2, [body.size + 2]), body])
 }
 
-pub fn exif_segment(exif: [u8]) -> List<u8> { segment(0xe1, concat(["Exif\0\0", exif])) }
+// The label's last byte is only padding, and browsers don't read it.
+pub fn exif_segment(exif: [u8], padding: u8 = 0) -> List<u8> {
+  segment(0xe1, concat(["Exif\0", [padding], exif]))
+}
 
 pub fn xmp_segment() -> List<u8> { segment(0xe1, "http://ns.adobe.com/xap/1.0/\0{located_xmp}") }
 
