@@ -54,8 +54,10 @@ fn clean_jpeg(file: [u8]) -> List<u8> {
       0xee if body.starts_with("Adobe") and body.size >= 12 =>
         put_segment(edit clean, marker, body[..12])
       0xe2 if body.starts_with("ICC_PROFILE\0") => put_segment(edit clean, marker, body)
-      0xe1 if body.starts_with(exif_label) and not has_exif => {
-        if clean_exif(body) is some(exif) {
+
+      // The label's last byte is padding, which browsers don't read.
+      0xe1 if body.starts_with("Exif\0") and body.size >= exif_label.size and not has_exif => {
+        if clean_exif(body[exif_label.size..]) is some(exif) {
           put_segment(edit clean, marker, concat([exif_label, exif]))
         }
 
@@ -122,7 +124,8 @@ fn clean_png(file: [u8]) -> List<u8> {
     if affects_look(name) {
       put_chunk(edit clean, name, body)
     } else if name == "eXIf" and not has_exif {
-      if clean_exif(body) is some(exif) { put_chunk(edit clean, name, exif) }
+      tiff = body.strip_prefix(exif_label) else body
+      if clean_exif(tiff) is some(exif) { put_chunk(edit clean, name, exif) }
       has_exif = true
     } else if name.bytes.first() is not some('a'..='z') {
       // A capital says that the picture can't be shown without this chunk.
@@ -151,8 +154,8 @@ fn put_chunk(edit png: List<u8>, name: Str, body: [u8]) {
 const orientation_tag = 0x0112
 
 // Returns new Exif that only says which way is up, or none if this doesn't say.
-fn clean_exif(exif: [u8]) -> List<u8>? {
-  orientation = try orientation_in(exif.strip_prefix(exif_label) else exif)
+fn clean_exif(tiff: [u8]) -> List<u8>? {
+  orientation = try orientation_in(tiff)
 
   // A header, and a directory of one field, which holds one short number. No directory follows.
   var clean = concat(["MM\0*", [0, 0, 0, 8], [0, 1]])
