@@ -229,8 +229,8 @@ pub fn State.refusal_to_cancel(
   none
 }
 
-// Returns none if the viewer may give it another time, so long as it has moves left. The page offers
-// its button by this too.
+// Returns none if the viewer may give it another time, so long as it has moves left. The page
+// offers its button by this too.
 pub fn State.refusal_to_reschedule(
   self,
   viewer: Viewer,

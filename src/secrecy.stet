@@ -219,6 +219,7 @@ fn writes_alike<T: Owned, E: Owned>(
   spec earlier = db
   (first, first_db) = rehearse(copy db, copy tx, change)
   swap.apply(edit db)
+  prove if is_hidden { same_closures(earlier, db) }
   (second, second_db) = rehearse(copy db, copy tx, change)
   proof_only(
     if is_hidden {
@@ -478,8 +479,8 @@ pub fn rescheduling_leaves_no_trace(
   )
 }
 
-// This sets aside whether the viewing is untold, which shows that a conservator cancelled it, but
-// has no name or words.
+// This sets aside what's untold, which shows that a conservator cancelled a viewing. Its rows have
+// no names or words, and the next proof covers its keys.
 pub fn cancelling_leaves_no_trace(
   edit db: State,
   one: Writer,
@@ -491,9 +492,27 @@ pub fn cancelling_leaves_no_trace(
   claim result
 
   leaves_no_trace(edit db, one, other, swap, (it, tx, user, reason) => {
+    untold = copy it.untold
     amending.cancel(user, edit it, edit tx, id, seen, reason)
-    it.untold.remove(id)
+    it.untold = untold
   })
+}
+
+pub fn cancelling_lists_only_its_viewing(
+  edit db: State,
+  edit tx: Tx,
+  user: User,
+  id: Text,
+  seen: calls.Seen<Int>,
+  reason: Remark,
+) {
+  claim if succeeds {
+    every other_id: Text {
+      other_id == id or db.untold.row(other_id) == (old db).untold.row(other_id)
+    }
+  }
+
+  amending.cancel(user, edit db, edit tx, id, seen, reason)
 }
 
 pub fn correcting_leaves_no_trace(

@@ -923,7 +923,10 @@ test "only its holder reschedules a viewing, before it begins, to a time still t
 // Ann has already moved her viewing back and forth this many times.
 fn often_moved(times: Int) -> State {
   var sample = sample_state(:as_reserved)
-  for i in 0..times { force_move(edit sample, "ann", hour_from(10 + i % 2).slot, "ann") }
+  for i in 0..times {
+    force_move(edit sample, "ann", hour_from(10 + i % 2).slot, "ann")
+  }
+
   sample
 }
 
