@@ -40,6 +40,9 @@ nav .badge { background: var(--warning-soft); color: var(--warning) }
 /* Words that someone typed, which keep their line breaks. */
 .typed { white-space: pre-line; overflow-wrap: anywhere }
 
+/* A work's number comes last, so a table mustn't push it out of sight. */
+td.work-name { min-width: 6rem; white-space: normal; overflow-wrap: anywhere }
+
 /* A question may list what it's about, a line for each. */
 dialog.confirm p { max-height: 50dvh; overflow-y: auto; white-space: pre-line }
 

@@ -112,6 +112,23 @@ test "nor does a mail, however the viewing was cancelled" {
   })
 }
 
+test "the register and the warnings have room for a long name, and for what follows it" {
+  play(() => {
+    scene = set_scene()
+    work_id = add_work(scene, "Wide ".repeat(20), "8".repeat(30))
+    id = scene.rita.send(Server.booking.reserve(work_id, slot_at("2027-03-10", 11, 60), :low, ""))
+    scenarios.set_peer("smtp", :status(550))
+    scene.conservator.send(scene.cancelling(id))
+    wait(5s)
+    tab = scene.conservator.open_tab(each("/", "/register"))
+    for width in [360, 900, 1280] {
+      tab.resize(width, 800)
+      expect tab.count(css("td")) > 0 and not tab.overflows_horizontally(css("td"))
+      expect tab.bounding_boxes(css("td")).all(it => it.x + it.width <= F64(width))
+    }
+  })
+}
+
 test "a day's list has room for the whole of the longest title and number" {
   play(() => {
     scene = set_scene()

@@ -42,7 +42,7 @@ view RegisterScreen(year: time.Year? = none) at "/register" in Shell {
   live columns = [
     column("day", "Day"),
     column("times", "Time"),
-    column("work", "Work", filter: true),
+    column("work", "Work", filter: true, cell_class: "work-name"),
     column("holder", "Held by"),
     column("kind", "Kind", filter: true),
     column("stage", "Status", filter: true),

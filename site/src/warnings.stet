@@ -24,9 +24,9 @@ pub view Warnings() {
   live columns = [
     column("name", "Held by", sortable: false),
     column("address", "Email", sortable: false),
-    column("work", "Work", sortable: false),
+    column("work", "Work", sortable: false, cell_class: "work-name"),
     column("time", "Viewing", sortable: false),
-    data_table.actions_column("Changes"),
+    data_table.actions_column("Changes", width: 150),
   ]
   live table = data_table.table(@lines, line => line.id, @columns)
 
