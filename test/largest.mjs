@@ -1,20 +1,42 @@
 #!/usr/bin/env node
 // Sends the built server the most that it allows: photographs of 3 MB, a change of role that
-// cancels 10,000 viewings, and spells on every day that's open. MOVED of those viewings have each been
-// rescheduled 10 times, and the first spell displaces 32 viewings on each of BUSY_DAYS days. The
-// scripts in slow/ raise those to every viewing and every day.
+// cancels 10,000 viewings whose mail is all refused, and spells on every day that's open. It also
+// disables a conservator who has 10,000 invitations waiting.
+//
+// MOVED of the cancelled viewings have each been rescheduled 10 times, and the first spell displaces
+// 32 viewings on each of BUSY_DAYS days. The scripts in slow/ raise those to all of them.
 import assert from "node:assert/strict"
 import { spawn } from "node:child_process"
 import { randomUUID } from "node:crypto"
+import { once } from "node:events"
+import { createServer } from "node:net"
 import { setTimeout as sleep } from "node:timers/promises"
 
 const busy_days = Number(process.env.BUSY_DAYS ?? 60)
 const moved = Number(process.env.MOVED ?? 500)
 const password = "a long password"
 const settings = { ADMIN_EMAIL: "admin@example.com", ADMIN_PASSWORD: password, SMTP: "log" }
-const server = spawn(process.env.PROGRAM, { env: { ...process.env, ...settings }, timeout: 1_200_000 })
+let server
 let log = ""
-for (const stream of [server.stdout, server.stderr]) stream.on("data", text => (log += text))
+
+async function restart(mail_settings = {}) {
+  if (server?.kill()) await once(server, "close")
+  log = ""
+  server = spawn(process.env.PROGRAM, { env: { ...process.env, ...settings, ...mail_settings }, timeout: 1_200_000 })
+  for (const stream of [server.stdout, server.stderr]) stream.on("data", text => (log += text))
+  await logged(/ready \d+/)
+}
+
+// Starts a mail relay that refuses every address, and returns the settings for it.
+async function refusing_relay() {
+  const relay = createServer(socket => {
+    socket.on("error", () => {}).write("220 ready\r\n")
+    socket.on("data", line => socket.write(/^RCPT/.test(line) ? "550 5.1.1 no such user\r\n" : "250 ok\r\n"))
+  })
+
+  await once(relay.listen(0, "127.0.0.1").unref(), "listening")
+  return { SMTP: `127.0.0.1:${relay.address().port}`, MAIL_FROM: "app@example.com", SITE_URL: process.env.URL }
+}
 
 async function logged(pattern) {
   while (!pattern.test(log)) {
@@ -97,12 +119,43 @@ async function demote_busiest(conservator, work_ids) {
 
   const { id } = (await conservator("people/list")).find(person => person.name === "osaro")
   assert.equal(await conservator("people/count_lost", { id, role: "researcher" }), 10_000)
+  await restart(await refusing_relay())
   console.time("cancelling 10,000")
   await conservator("people/set_role", { id, role: "researcher", agreed: 10_000 })
   console.timeEnd("cancelling 10,000")
   const viewings = await custodian("viewings/mine")
   assert.equal(viewings.filter(viewing => viewing.stage === "cancelled").length, 10_000)
-  await logged(/Your viewing has been cancelled/)
+
+  console.time("warning of 10,000")
+  const deadline = Date.now() + 600_000
+  while ((await conservator("notices/warnings")).length < 10_000) {
+    assert.ok(Date.now() < deadline, log.slice(-2000))
+    await sleep(1000)
+  }
+
+  console.timeEnd("warning of 10,000")
+  await restart()
+  await conservator("notices/mark_told", { id: viewings[0].id })
+  console.time("listing the warnings")
+  assert.equal((await conservator("notices/warnings")).length, 9_999)
+  console.timeEnd("listing the warnings")
+}
+
+async function disable_busiest(conservator) {
+  const bo = await invited(conservator, "bo", "conservator")
+  const before = await conservator("people/list")
+  await Promise.all(Array.from({ length: 20 }, async (_, lane) => {
+    for (let i = lane; i < 10_000; i += 20) {
+      await bo("people/invite", { name: "𝕩".repeat(100), email: `guest${i}@example.com`, role: "conservator" })
+    }
+  }))
+
+  const { id } = (await conservator("people/list")).find(person => person.name === "bo")
+  assert.equal(await conservator("people/count_invitations", { id }), 10_000)
+  console.time("withdrawing 10,000")
+  await conservator("people/set_disabled", { id, is_disabled: true })
+  console.timeEnd("withdrawing 10,000")
+  assert.equal((await conservator("people/list")).length, before.length)
 }
 
 // Moves a viewing back and forth between its own time and one that's freed for it.
@@ -147,6 +200,7 @@ async function fill_with_spells(conservator, work_id) {
   console.time(`displacing ${agreed.length}`)
   const id = await conservator("spell_booking/book", { work_id, terms, agreed, revision, note })
   console.timeEnd(`displacing ${agreed.length}`)
+  await logged(/Your viewing has been cancelled/)
   await conservator("spell_amending/cancel", { id, revision: 1, reason: note })
 
   for (const day of days) {
@@ -160,7 +214,7 @@ async function fill_with_spells(conservator, work_id) {
 }
 
 try {
-  await logged(/ready \d+/)
+  await restart()
   const conservator = client()
   await conservator("account/sign_in", { email: settings.ADMIN_EMAIL, password })
   const work_ids = []
@@ -172,6 +226,7 @@ try {
   await upload_largest(conservator, work_ids[0])
   await demote_busiest(conservator, work_ids)
   await fill_with_spells(conservator, work_ids[0])
+  await disable_busiest(conservator)
 } finally {
   server.kill()
 }
