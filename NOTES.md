@@ -69,12 +69,13 @@
 - A report shows in its viewing's history, so its holder and the custodians can read it. Once it's recorded, researchers see its figures as they do any correction's. A correction or a withdrawal is stopped if it would end a report that the conservator hadn't seen.
 - A work that's resting takes no new reservations, and keeps those that it has. A work can be removed only if it has never been reserved, and has never had a spell.
 - A work may have one photograph, a JPEG or PNG of up to 3 MB. It looks as it did, and stays upright. A file that can't be cleaned is refused, and the work keeps the photograph that it had.
+- A photograph's orientation is followed even if it's written in a form that Chromium ignores, such as a long number. Chromium then shows it turned, though it didn't turn the original.
 - A conservator's change to a work's details, allowance or photograph, or their removal of it, is stopped if it would undo another's that they hadn't seen. They can then look, and make it again.
 - No two works have the same catalogue number. Wherever a screen or a mail names a work, it gives that too, as in "Relief plaque (III C 8205)". A work's card and heading have it on the next line, and only the month's cells may cut it short.
 - A purpose isn't kept on the device while it's being typed, so a reload loses it. A reason or a spell's note may be kept there until it's saved, or they sign out.
 
 ### Invitations
-- An invitation's sender is the conservator who last sent it. People shows their name and address while it waits.
+- An invitation's sender is the conservator who last sent it. People shows their name and address while it waits. Changing the invited person's role doesn't change the sender.
 - Disabling a conservator, or giving them another role, withdraws every unaccepted invitation of which they're the sender, whatever its role. Both happen, or neither. Restoring the conservator restores none.
 - If there are any, the screen first says how many, and asks. The change goes ahead even if that number has changed meanwhile, or the sender could keep their place by sending more.
 

@@ -20,12 +20,13 @@ To check a change:
     slow/busiest_spell.sh                                      # the largest spell, which takes minutes to set up
     slow/most_rescheduled.sh                                   # the largest change of role, which does too
 
-Data from before spells or rescheduling opens as it is. Once this release has saved to it, going back to an earlier one needs a backup.
+Data from earlier releases opens as it is. Once this release has saved to it, going back to an earlier one needs a backup.
 
 ## Photographs
 A photograph's metadata can tell where the work is kept, so the server removes it before it saves the file. It keeps the pixels as they are, with their colour profile, transparency and orientation. The rest goes: Exif, XMP, IPTC, comments, thumbnails, makers' own blocks and anything after the picture's end.
 - **Photographs that were uploaded before the server began to do this are still sent as they came, with any location.** To clean one, save it from the work's screen and upload it again, or remove it. Backups, and copies that people have already fetched, keep theirs.
 - Only JPEGs and PNGs of up to 3 MB are accepted. WebP, GIF, HEIC and the rest are refused, and so is a file that's cut off or has a part that can't be read. The pixels aren't decoded, so damage among a JPEG's isn't noticed.
+- A photograph that an earlier release saved on its side has lost its orientation, so upload the original again.
 - Dates, captions and credits go too, so keep the original. So do a phone's motion clip and its extra brightness for HDR screens.
 - A place that shows in the picture stays, as would words that someone hid in its pixels or its colour profile.
 
@@ -53,12 +54,14 @@ These are proved for every mutation, even one that's added later, and are checke
 **Viewings**
 - People reserve only in their own name and role, and at one of the lamp's four levels. Nobody reserves as a custodian once they've been given another role, even by a call that was already under way.
 - Only its holder reschedules a viewing, before it begins and unless it's cancelled. Only a custodian reschedules a custodian's.
+- No viewing gets an eleventh rescheduling.
 - A viewing is reserved or rescheduled only for a time that's still to come, between 09:00 and 17:00, by the end of next year. Its work is listed, and isn't resting.
 - No two viewings of a work are reserved for the same time, unless one is cancelled.
 - A viewing starts as reserved, and never goes back to that. It's cancelled only before it begins, and then stays so. It's corrected only by a conservator, once it has finished.
 - Only a conservator reports an overrun, on a finished viewing that has no open report. The report stays as it is until a conservator corrects that viewing or withdraws it.
 - Each rescheduling, cancelling, correction, report or withdrawal adds one entry to the viewing's history, with who made it and when. A rescheduling's entry has the old time and the new. A correction's, report's or withdrawal's has the figures and a reason. Nothing else changes the history.
 - A viewing is never erased or given away. It keeps the work, length, lamp, kind and purpose that it was reserved with.
+- Cancelling someone else's viewing records that they haven't been told. No user but a conservator can change that record.
 - Nobody gets a new viewing once they have 10,000 on record.
 
 **Spells**
@@ -82,10 +85,14 @@ A server that refused everything would keep those rules, so the following are pr
 - **Changing an allowance** sets just the work and the years that were asked for. It's only tested when the change is accepted. The proof leaves out past years with nothing on record, and takes it that nothing is saved for a year after next.
 - **No allowance changes** when someone edits or rests a work, removes its photograph, or makes a call on a viewing or a spell. That isn't proved of uploading a photograph, changing a role, or listing or removing a work.
 
+### Warnings and invitations
+- **Warnings.** It's proved that the viewings which are picked for a warning are just those that are still untold and haven't begun, once their mail is marked as given up or an hour has passed (src/access.stet). It's also proved that sending a cancelling's mail succeeds only if the relay took it (src/notices.stet). It's only tested that the queue then ends the warning, that a refusal is marked, and what the Works screen shows.
+- **Invitations.** That each waiting invitation's known sender is an enabled conservator isn't proved, but is checked on every change, which is refused otherwise (src/rules.stet). It's only tested that inviting records the sender, that a withdrawn link stops working, and what People shows and asks.
+
 ### What a researcher can learn
 A researcher can tell whether a viewing is a custodian's, when it was reserved, and that it has moved (NOTES.md). These are proved (src/secrecy.stet):
-- They get the same reply or refusal whoever else holds a viewing, and whatever was written on it or in a spell's note and history. Of reports on spells and on other people's viewings, they learn only which years are closed. That covers the catalogue, a work, its viewings and spells, the calendar and register, their own viewings, one viewing or spell, the preview's figures, their account, reserving, rescheduling and cancelling.
-- They always get one fixed refusal if they try a conservator's call on a work, an allowance, a viewing, a spell or a report, or try to load the samples.
+- They get the same reply or refusal whoever else holds a viewing, and whatever was written on it or in a spell's note and history, and whoever has yet to be told of a cancelling. Of reports on spells and on other people's viewings, they learn only which years are closed. That covers the catalogue, a work, its viewings and spells, the calendar and register, their own viewings, one viewing or spell, the preview's figures, their account, reserving, rescheduling and cancelling.
+- They always get one fixed refusal if they try a conservator's call on a work, an allowance, a viewing, a spell, a report or a warning, or try to load the samples.
 - When someone reserves, reschedules, cancels, corrects or reports a viewing, or withdraws its report, their name and words go only in the app's private table. But whoever runs the server can see who called or was mailed, in its log, its mail queue and its stored replies.
 - The functions that list spells give a researcher no cancelled one. That the queries use those functions is only tested.
 
@@ -98,11 +105,12 @@ Those proofs leave out mail, fetching and uploading a photograph, signing in, th
 ### Everything else is only tested
 - What the page and the queries show, including why something is refused and how much light a report is missing.
 - That a purpose or a reason is saved as it was typed, and the reason that's given when a spell or a change of role cancels a viewing.
+- That screens and mail give a work's number (src/naming.tests).
 - Accounts, roles and mail, including that a rescheduling mails nobody.
 - Photographs, and the removal of their metadata.
 - Two conservators changing one work (src/conflicts.tests), races, lost replies and restarts.
 
-src/model.tests and src/spell_model.tests compare the server with a plain list of bookings and a plain diary of spells, over generated steps. src/preview.tests compares the page's offers with a plain search.
+src/model.tests and src/spell_model.tests compare the server with a plain list of bookings and a plain diary of spells, over generated steps. src/invitations.tests and src/notice_model.tests do the same for invitations and warnings. src/preview.tests compares the page's offers with a plain search.
 
 ## Finding your way
 - src/state.stet has the saved data. Its parts are access.stet (who may see and do what), changes.stet, rules.stet and spell_rules.stet, and the proofs in allowances.stet, entitlements.stet, spell_entitlements.stet and secrecy.stet. metadata.stet cleans photographs, and the other files in src/ are what the page calls.

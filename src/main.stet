@@ -21,7 +21,7 @@ import ./state { database }
 // claims whom it does that for.
 claim never uses private_rows.read_as except [state.State.request, state.State.rules]
 
-// Nothing ends a warning but a mail that has been sent, or a conservator's "I've told them".
+// Only a mail that has been sent, or a conservator's "I've told them", marks a holder as told.
 claim never uses state.State.mark_told except [notices.record_sent, notices.mark_told]
 
 fn main() {
