@@ -13,7 +13,7 @@ That withdraws the invitations that they were the last to send, with two limits,
 - **Invitations that have been accepted stay.** Disable those accounts yourself.
 - **So do those from before senders were recorded.** People shows their sender as "Not known". Withdraw each one, or send it again.
 
-To check a change:
+To work on it:
 
     stet prove --thorough && stet test --thorough --scripts    # checks a change
     stet accept                                                # records the saved types, if they've changed
@@ -61,7 +61,7 @@ These are proved for every mutation, even one that's added later, and are checke
 - Only a conservator reports an overrun, on a finished viewing that has no open report. The report stays as it is until a conservator corrects that viewing or withdraws it.
 - Each rescheduling, cancelling, correction, report or withdrawal adds one entry to the viewing's history, with who made it and when. A rescheduling's entry has the old time and the new. A correction's, report's or withdrawal's has the figures and a reason. Nothing else changes the history.
 - A viewing is never erased or given away. It keeps the work, length, lamp, kind and purpose that it was reserved with.
-- Cancelling someone else's viewing records that they haven't been told. No user but a conservator can change that record.
+- Cancelling someone else's viewing records that they haven't been told. Of those who are signed in, only a conservator can change that record.
 - Nobody gets a new viewing once they have 10,000 on record.
 
 **Spells**
