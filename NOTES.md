@@ -1,8 +1,5 @@
 # Notes
 
-## Open questions for the owner
-- **Should a viewing that starts within the hour be warned of sooner?** A warning waits an hour, and ends at the viewing's start. So if one is cancelled less than an hour ahead while the relay is down, nobody is mailed or warned, despite rule 28. That's as the ticket has it.
-
 ## Rules that must always hold
 1. No booking of a viewing or a spell takes a work past its yearly allowance. Nor does a rescheduling, a correction, or a change of allowance.
 2. Research viewings and spells together never draw on the custodians' portion.
@@ -31,7 +28,7 @@
 25. Only its holder reschedules a viewing, only before it begins, and only to a time that's still to come. A cancelled one isn't rescheduled, and only a custodian reschedules a custodian's.
 26. If rescheduling is refused or stopped, the holder keeps their viewing just as it was.
 27. Nobody accepts an invitation after its known sender has been disabled or has stopped being a conservator.
-28. When a conservator cancels someone's coming viewing, its mail is sent within an hour, or conservators are warned. Nobody else sees those warnings.
+28. When a conservator cancels someone's coming viewing, its mail is sent within an hour, or conservators are warned, unless the viewing's start passes first. Nobody else sees those warnings.
 29. No viewing gets an eleventh rescheduling. One that was already past ten keeps its history, and can still be cancelled.
 
 | Who | Sees | Does |

@@ -1,6 +1,6 @@
 # Viewing Hours
 
-A viewing calendar for works returned to Benin City. A conservator gives each delicate work a yearly allowance of light, with a portion set aside for the community's custodians. Custodians and researchers reserve viewings, see what each would use, and are offered the longest one under dimmer light when it won't fit. They can reschedule a viewing up to ten times before it begins, without giving up its light. A conservator also books spells of display, photography or treatment, which take whole days and count against the same allowance. If a viewing or a spell really used more light than was left, a conservator reports the overrun, which closes that work's year until it's settled. NOTES.md has the rules, who may do what, and the open questions.
+A viewing calendar for works returned to Benin City. A conservator gives each delicate work a yearly allowance of light, with a portion set aside for the community's custodians. Custodians and researchers reserve viewings, see what each would use, and are offered the longest one under dimmer light when it won't fit. They can reschedule a viewing up to ten times before it begins, without giving up its light. A conservator also books spells of display, photography or treatment, which take whole days and count against the same allowance. If a viewing or a spell really used more light than was left, a conservator reports the overrun, which closes that work's year until it's settled. NOTES.md has the rules, and who may do what.
 
 ## Starting it
 It's written in Stet, and needs Node 22.15 or later to run this way or to be tested.
