@@ -5,19 +5,18 @@ import server/two_worlds
 import ../share/catalogue { Details }
 import ../share/light { Exposure }
 import ../share/spell_terms { SpellKind }
-import ./account { joined, signed_in }
-import ./main { play }
-import ./people { invited }
-import ./photos { uploading }
-import ./roles { Role }
-import ./scene { cloth_allowance, display, set_scene, slot_at, spell }
-import ./works { NewWork }
 import ./amending
 import ./booking
+import ./main { play }
 import ./overruns
+import ./people
+import ./roles { Role }
 import ./samples
+import ./scene { cloth_allowance, display, set_scene, slot_at, spell, uploading }
+import ./scene_people { invited, joined, signed_in }
 import ./spell_booking
 import ./spells
+import ./works { NewWork }
 
 // This finds each export by itself, and fails if one researcher can see or change what's another's,
 // or if anyone can use what's only for a conservator.

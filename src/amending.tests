@@ -3,10 +3,9 @@ import tasks
 import test_tabs { css }
 import server/scenarios { wait }
 import ../share/light { Allowance }
-import ./account { signed_in }
 import ./main { play }
-import ./people { invited }
 import ./scene { Scene, set_scene }
+import ./scene_people { invited, signed_in }
 import ./viewings
 import ./works
 

@@ -2,10 +2,9 @@ import tasks
 import test_tabs { BrowserTab, css }
 import server/scenarios { kill, start, wait }
 import ../share/light { Allowance }
-import ./account { joined }
 import ./main { play }
-import ./people { invited }
 import ./scene { set_scene, slot_at }
+import ./scene_people { invited, joined }
 import ./works
 
 with scenarios

@@ -3,12 +3,11 @@ import test_tabs { BrowserTab }
 import server/scenarios { wait }
 import ../share/wording
 import ./main { play }
-import ./people { invited }
-import ./photos { choose_photograph, uploading }
-import ./scene { dark, Scene, set_scene }
-import ./spell_booking { fill_in }
+import ./scene { dark, Scene, set_scene, uploading }
+import ./scene_page { choose_photograph, fill_in_spell, manage }
+import ./scene_people { invited }
 import ./spells
-import ./works { manage }
+import ./works
 
 type Change =
   | retitle
@@ -59,7 +58,7 @@ fn make(tab: BrowserTab, change: Change, mark: Int) {
       tab.click("Remove")
     }
     :book_spell => {
-      fill_in(tab, dark("2027-03-10", "2027-03-1{mark}"))
+      fill_in_spell(tab, dark("2027-03-10", "2027-03-1{mark}"))
       tab.click("Book this spell")
     }
     :remove_work => {

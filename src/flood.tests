@@ -1,9 +1,9 @@
 // What one person can put on everyone else's screens. Viewings are never erased, so it would stay.
 import calls { Seen }
 import server/scenarios
+import ./amending
 import ./main { play }
 import ./scene { set_scene }
-import ./amending
 import ./viewings
 
 test "reserving and cancelling without end doesn't bury the conservator's calendar" with scenarios {

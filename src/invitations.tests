@@ -3,11 +3,12 @@ import calls { ExportCall }
 import tasks
 import test_tabs { BrowserTab, css }
 import server/scenarios { anonymous, checkpoint, consistently, TestClient, wait }
-import ./account { mailed_code, signed_in }
+import ./account
 import ./main { play }
-import ./people { giving_role, id_of, invited }
+import ./people
 import ./reset
 import ./roles { Role }
+import ./scene_people { giving_role, id_of, invited, mailed_code, signed_in }
 
 with scenarios
 

@@ -2,15 +2,15 @@
 // covers what the proofs leave out: which years an allowance is for, changes of role, restarts, and
 // what the queries then show. It counts in whole hours and lux-hours. spell_model.tests has what
 // can happen to a spell once it's booked.
-import calls { Edit, ExportCall, Seen }
+import calls { Edit, Seen }
 import server/scenarios { kill, start, TestClient, wait }
 import ../share/light { Allowance, Exposure, Lamp, Ledger }
-import ./main { play }
-import ./people { giving_role }
-import ./scene { cloth_allowance, Scene, set_scene, slot_at, spell }
 import ./amending
 import ./booking
+import ./main { play }
 import ./overruns
+import ./scene { attempt, cloth_allowance, Scene, set_scene, slot_at, spell }
+import ./scene_people { giving_role }
 import ./viewings
 import ./works
 
@@ -103,14 +103,6 @@ fn Model.is_within_limits(self) -> Bool {
 
 fn client_of(scene: Scene, person: Person) -> TestClient {
   [scene.rita, scene.osaro, scene.conservator][Int(person)]
-}
-
-// Returns none if it's refused in words. A rule that had to stop it fails the test.
-pub fn attempt<T: Owned>(client: TestClient, call: ExportCall<T>) -> T? {
-  some(client.send(call) catch refusal {
-    expect refusal.kind is :invalid | :forbidden | :not_found
-    return none
-  })
 }
 
 // Returns whether the correction is fair, leaving light aside, and the edit that asks for it.

@@ -2,11 +2,10 @@
 import test_tabs { css, role }
 import server/scenarios { checkpoint, wait }
 import ../share/catalogue { Details }
-import ./main { play }
-import ./people { giving_role }
-import ./photos { uploading }
-import ./scene { cloth_details, display, Scene, set_scene, slot_at }
 import ./booking
+import ./main { play }
+import ./scene { cloth_details, display, Scene, set_scene, slot_at, uploading }
+import ./scene_people { giving_role }
 import ./works { NewWork }
 
 with scenarios, test_tabs

@@ -1,9 +1,9 @@
 // Screens that are left open over New Year.
 import test_tabs { css }
 import server/scenarios { kill, start, wait }
-import ./account { signed_in }
 import ./main { play }
 import ./scene { Scene, set_scene }
+import ./scene_people { signed_in }
 
 with scenarios, test_tabs
 

@@ -2,10 +2,10 @@
 // NOTES.md, and compares the mail that has come and the warnings on the Works screen.
 import test_tabs { css }
 import server/scenarios { checkpoint, kill, set_peer, start, wait }
-import ./main { play }
-import ./people { giving_role }
-import ./scene { dark, Scene, set_scene, slot_at }
 import ./booking
+import ./main { play }
+import ./scene { dark, Scene, set_scene, slot_at }
+import ./scene_people { giving_role }
 
 // Soonest first. It's 10:00 on the 1st.
 table Held | holder: Str | day: Int | hour: Int {

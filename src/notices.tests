@@ -2,8 +2,8 @@ import tasks
 import test_tabs { BrowserTab, css }
 import server/scenarios { anonymous, checkpoint, last_as_reply, wait }
 import ./main { play }
-import ./people { giving_role, invited }
 import ./scene { dark, Scene, set_scene }
+import ./scene_people { giving_role, invited }
 
 test "a holder is mailed when a conservator cancels, and not when they do" with scenarios {
   play(() => {

@@ -1,16 +1,12 @@
-import calls { ExportCall }
 import tasks
 import test_tabs { css }
 import server/scenarios { kill, start, wait }
-import ../share/light { Allowance }
-import ./main { play }
-import ./people { invited }
-import ./scene { Scene, set_scene, slot_at }
 import ./booking
+import ./main { play }
+import ./scene { closed_for_2027, Scene, set_scene, slot_at }
+import ./scene_people { invited }
 
 with scenarios
-
-const closed = "Closed for 2027 while a conservator checks its light"
 
 // In lux-hours, for each open report.
 fn Scene.missing(self) -> List<Int> {
@@ -92,7 +88,8 @@ test "a report closes just that work and year, even after a restart" {
 
     expect scene.ledger().research == 200 * 60
     for person in [scene.rita, scene.osaro] {
-      expect person.send(scene.reserving("2027-03-08", 15, :dim)) fails e and e.message == closed
+      expect person.send(scene.reserving("2027-03-08", 15, :dim)) fails e
+        and e.message == closed_for_2027
     }
 
     _ = scene.rita.send(scene.reserving("2028-01-05", 15, :dim))
@@ -124,7 +121,7 @@ test "a year stays closed until its last report is withdrawn, by a conservator w
 
       expect scene.conservator.send(scene.withdrawing(id, reason: " ")) fails e
         and e.message == "Say why, for the record."
-      expect scene.rita.send(reserving) fails e and e.message == closed
+      expect scene.rita.send(reserving) fails e and e.message == closed_for_2027
       scene.conservator.send(scene.withdrawing(id))
     }
 
@@ -143,7 +140,7 @@ test "a report and a reservation that race are saved one after the other" {
         else => scene.conservator.post_call(reporting)
       })
 
-      is_reserved = not replies.any(reply => reply.contains(closed))
+      is_reserved = not replies.any(reply => reply.contains(closed_for_2027))
       expect scene.ledger().research == (if is_reserved { 300 } else { 200 }) * 60
       expect replies.count(reply => reply.contains("already has an open report")) == 1
       expect scene.opened(id).history.size == 1
@@ -158,16 +155,18 @@ test "a closed year says so, offers nothing, and doesn't say why" with test_tabs
     ((scene, id), (ann, _)) = (after_a_viewing(), invited("ann"))
     _ = scene.conservator.send(scene.reporting(id, 120, 200))
     tab = each(ann, scene.osaro).open_tab("/works/{scene.cloth}")
-    expect tab.is_visible(closed)
+    expect tab.is_visible(closed_for_2027)
     expect not ["200 lux ", "turned up", "missing"].any(words => tab.screen().contains(words))
 
     tab.click("Reserve a viewing")
     tab.type("Length", each("15 min", "6 h"))
     tab.click(each("Dim, 30 lux", "Bright, 200 lux"))
-    expect tab.is_visible(closed) and tab.is_disabled("Reserve") and tab.count(css(".offers")) == 0
+    expect tab.is_visible(closed_for_2027)
+      and tab.is_disabled("Reserve")
+      and tab.count(css(".offers")) == 0
     tab.type("Day", "2028-01-05")
     tab.type("Length", "15 min")
-    expect not tab.is_visible(closed) and not tab.is_disabled("Reserve")
+    expect not tab.is_visible(closed_for_2027) and not tab.is_disabled("Reserve")
   })
 }
 
@@ -226,9 +225,9 @@ test "nobody can reserve light that a conservator knows is spent" with test_tabs
 
     // The cloth has had 400 of its 500 lux-hours, and these would make it 700.
     expect scene.rita.send(scene.reserving("2027-03-08", 60, :medium)) fails e
-      and e.message == closed
+      and e.message == closed_for_2027
     expect scene.osaro.send(scene.reserving("2027-03-09", 120, :medium)) fails e
-      and e.message == closed
+      and e.message == closed_for_2027
   })
 }
 
@@ -245,11 +244,12 @@ test "a conservator makes room for a report, and records it without retyping" wi
     tab.click("Change allowance")
     tab.type("Yearly allowance, in lux-hours", "600")
     tab.click("Save")
-    expect tab.is_visible("Nothing is missing now.") and tab.is_visible(closed)
-    expect scene.osaro.send(scene.reserving("2027-03-08", 15, :dim)) fails e and e.message == closed
+    expect tab.is_visible("Nothing is missing now.") and tab.is_visible(closed_for_2027)
+    expect scene.osaro.send(scene.reserving("2027-03-08", 15, :dim)) fails e
+      and e.message == closed_for_2027
 
     tab.click("Record as a correction")
-    expect tab.count(css(".report")) == 0 and not tab.is_visible(closed)
+    expect tab.count(css(".report")) == 0 and not tab.is_visible(closed_for_2027)
     expect scene.ledger().research == 400 * 60
     ritas = scene.rita.open_tab("/viewings/{id}")
     expect ritas.texts(css(".history strong"))
@@ -270,7 +270,7 @@ test "a conservator withdraws a report, and its history keeps the figures" with 
     tab = scene.conservator.open_tab("/works/{scene.cloth}")
     tab.type("Reason for withdrawing", "The meter was wrong")
     tab.click("Withdraw the report")
-    expect tab.count(css(".report")) == 0 and not tab.is_visible(closed)
+    expect tab.count(css(".report")) == 0 and not tab.is_visible(closed_for_2027)
 
     tab.visit("/viewings/{id}")
     expect tab.texts(css(".history strong"))

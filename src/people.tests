@@ -1,33 +1,13 @@
-import calls
 import tasks
 import test_tabs { css, open_tab }
-import server/scenarios { TestClient, anonymous, checkpoint, wait }
+import server/scenarios { anonymous, checkpoint, wait }
 import ./account
-import ./account { mailed_code, signed_in }
 import ./main { play }
 import ./people
 import ./reset
 import ./roles { Role }
 import ./scene { set_scene }
-
-// Returns someone whom the conservator has invited, and their account's id.
-pub fn invited(name: Str, role: Role = :researcher) -> (TestClient, Text) {
-  (admin, since) = (signed_in("admin"), checkpoint())
-  admin.send(Server.people.invite(name, "{name}@example.com", role))
-  anonymous().send(Server.reset.set_password(mailed_code(name, since), "a-password"))
-  (signed_in(name), id_of(admin, name))
-}
-
-pub fn id_of(staff: TestClient, name: Str) -> Text {
-  everyone = staff.send(Server.people.list())
-  copy (everyone.first_where(it => it.email == "{name}@example.com") else panic("not listed")).id
-}
-
-// The call that gives someone a role, as the page makes it once the conservator has agreed.
-pub fn giving_role(staff: TestClient, name: Str, role: Role) -> calls.ExportCall<()> {
-  id = id_of(staff, name)
-  Server.people.set_role(id, role, Seen.of(staff.send(Server.people.count_lost(id, role))))
-}
+import ./scene_people { giving_role, id_of, invited, mailed_code, signed_in }
 
 test "a conservator invites another, demotes them, and disables them" with scenarios, test_tabs {
   play(() => {

@@ -1,33 +1,15 @@
 import codec
-import test_tabs { BrowserTab, css }
+import test_tabs { css }
 import server/scenarios { anonymous }
-import ./account { joined }
 import ./main { play }
-import ./people { invited }
 import ./pictures {
   bare_exif, chunk, exif_segment, jpeg_with, located_exif, located_xmp, Order, phones_jpeg,
   png_with, segment, xmp_segment,
 }
-import ./scene { Scene, set_scene }
+import ./scene { Scene, set_scene, uploading }
+import ./scene_page { choose_photograph }
+import ./scene_people { invited, joined }
 import ./works
-
-// A PNG of one pixel.
-const png: List<u8> = codec.from_base64(
-  "iVBORw0KGgoAAAANSUhEUgAAAAEAAAABCAYAAAAfFcSJAAAADUlEQVR42mP8z8BQDwAEhQGAhKmMIQAAAABJRU5ErkJggg=="
-) else never
-
-pub fn uploading(work_id: Str, bytes: [u8] = png, over: Text? = none) -> calls.ExportCall<()> {
-  Server.photos.set(Seen.of(ShownPhoto { work_id, photo_id: over }), calls.Upload {
-    client_file_name: "a.png",
-    client_content_type: "image/png",
-    bytes,
-  })
-}
-
-pub fn choose_photograph(tab: BrowserTab) {
-  tab.add_file("a.png", "image/png", png)
-  tab.type(css("input[type=file]"), "a.png")
-}
 
 test "only a conservator sets a photograph, and only people with a role see it" with scenarios {
   play(() => {

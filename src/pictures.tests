@@ -11,6 +11,11 @@ pub const plain_png: List<u8> = codec.from_base64(
   "iVBORw0KGgoAAAANSUhEUgAAABAAAAAICAAAAADVHSBLAAAAGUlEQVR4nGL5zwABjFCaiQEN0EcAEAAA//+NWAETjXP8rwAAAABJRU5ErkJggg=="
 ) else never
 
+// A PNG of one pixel.
+pub const one_pixel: List<u8> = codec.from_base64(
+  "iVBORw0KGgoAAAANSUhEUgAAAAEAAAABCAYAAAAfFcSJAAAADUlEQVR42mP8z8BQDwAEhQGAhKmMIQAAAABJRU5ErkJggg=="
+) else never
+
 // ## Exif and XMP
 
 pub type Order = big | little

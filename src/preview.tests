@@ -6,9 +6,9 @@ import server/scenarios
 import ../share/hours { Slot }
 import ../share/light { Allowance, Lamp }
 import ../share/wording
+import ./booking
 import ./main { play }
 import ./scene { set_scene }
-import ./booking
 
 type Year = Int where 2027 <= it <= 2028
 type Hour = Int where 9 <= it <= 16

@@ -5,11 +5,11 @@ import test_tabs { BrowserTab, css }
 import server/scenarios { checkpoint, kill, last_as_reply, start, TestClient, wait }
 import ../share/hours { Slot }
 import ../share/light { Allowance, Exposure }
-import ./main { play }
-import ./people { giving_role, invited }
-import ./scene { dark, date, Scene, set_scene, slot_at }
 import ./amending
 import ./booking
+import ./main { play }
+import ./scene { closed_for_2027, dark, date, Scene, set_scene, slot_at }
+import ./scene_people { giving_role, invited }
 import ./viewings
 import ./works
 
@@ -210,10 +210,9 @@ test "a viewing can leave a closed year, but can't move within it or come back" 
     overran = scene.osaro.send(scene.reserving("2027-03-01", 60, :low))
     wait(2h)
     _ = scene.conservator.send(scene.reporting(overran, 60, 900))
-    closed = "Closed for 2027 while a conservator checks its light"
-    expect why_not(scene, id, "2027-03-05", 9) == closed
+    expect why_not(scene, id, "2027-03-05", 9) == closed_for_2027
     scene.rita.send(scene.rescheduling(id, "2028-03-05", 9))
-    expect why_not(scene, id, "2027-03-03", 11) == closed
+    expect why_not(scene, id, "2027-03-03", 11) == closed_for_2027
   })
 }
 

@@ -1,8 +1,7 @@
 import test_tabs { css }
 import server/scenarios
-import ./account { signed_in }
 import ./main { play }
-import ./people { invited }
+import ./scene_people { invited, signed_in }
 
 test "only a conservator loads the samples, and only into an empty catalogue"
     with scenarios, test_tabs {

@@ -1,5 +1,6 @@
 // The people and the work that most scenes begin with. A scene starts on Monday 2027-03-01, just
-// after 10:00 in Benin City.
+// after 10:00 in Benin City. Helpers that several features' tests share go here, in
+// scene_people.tests or in scene_page.tests.
 import calls { Edit, ExportCall, Seen }
 import time { Date }
 import server/scenarios { kill, start, TestClient, wait }
@@ -7,16 +8,17 @@ import ../share/catalogue { Details }
 import ../share/hours { Slot }
 import ../share/light { Allowance, Exposure, Lamp, Ledger }
 import ../share/spell_terms { Daily, Days, SpellKind, Terms }
-import ./account { signed_in }
-import ./people { invited }
-import ./viewings { OpenViewing }
-import ./works { NewWork, ShownWork }
 import ./amending
 import ./booking
 import ./overruns
+import ./photos { ShownPhoto }
+import ./pictures { one_pixel }
+import ./scene_people { invited, signed_in }
 import ./spell_amending
 import ./spell_booking
 import ./spells { OpenSpell }
+import ./viewings { OpenViewing }
+import ./works { NewWork, ShownWork }
 
 pub const cloth_details = Details { title: "Court cloth", number: "BC-1" }
 
@@ -35,6 +37,25 @@ pub fn set_scene() -> Scene {
 
   Scene { conservator, rita: invited("rita").0, osaro: invited("osaro", :custodian).0, cloth }
 }
+
+// Skips to the same time of day on a later one, with a restart. The sessions may have ended by
+// then.
+pub fn Scene.skip_to(edit self, day: Str) {
+  kill()
+  wait(24h * time.days_between(hours.local(Clock.now()).day, date(day)))
+  start([])
+  (@conservator, @rita, @osaro) = (signed_in("admin"), signed_in("rita"), signed_in("osaro"))
+}
+
+// Returns none if it's refused in words. A rule that had to stop it fails the test.
+pub fn attempt<T: Owned>(client: TestClient, call: ExportCall<T>) -> T? {
+  some(client.send(call) catch refusal {
+    expect refusal.kind is :invalid | :forbidden | :not_found
+    return none
+  })
+}
+
+// ## Works
 
 // Lists a work that has no allowance, and returns its id.
 pub fn Scene.add_plaque(self) -> Text {
@@ -57,6 +78,16 @@ pub fn Scene.allowing(
   change = Edit.of(@ledger(year).allowance, allowance)
   Server.works.set_allowance(@cloth, year, Seen.of(@work().later), is_onward, change)
 }
+
+pub fn uploading(work_id: Str, bytes: [u8] = one_pixel, over: Text? = none) -> ExportCall<()> {
+  Server.photos.set(Seen.of(ShownPhoto { work_id, photo_id: over }), calls.Upload {
+    client_file_name: "a.png",
+    client_content_type: "image/png",
+    bytes,
+  })
+}
+
+// ## Viewings
 
 pub fn date(day: Str) -> Date { Date.parse(day) else panic("that isn't a date") }
 
@@ -108,6 +139,8 @@ pub fn Scene.correcting(self, id: Str, minutes: Int, lux: Int) -> ExportCall<Exp
 pub fn Scene.withdrawing(self, id: Str, reason: Str = "The meter was wrong") -> ExportCall<()> {
   Server.overruns.withdraw(id, Seen.of(@opened(id).report), reason)
 }
+
+pub const closed_for_2027 = "Closed for 2027 while a conservator checks its light"
 
 // ## Spells
 
@@ -180,13 +213,4 @@ pub fn Scene.withdrawing_spell(
   reason: Str = "The meter was wrong",
 ) -> ExportCall<()> {
   Server.spell_amending.withdraw(id, @revision(id), reason)
-}
-
-// Skips to the same time of day on a later one, with a restart. The sessions may have ended by
-// then.
-pub fn Scene.skip_to(edit self, day: Str) {
-  kill()
-  wait(24h * time.days_between(hours.local(Clock.now()).day, date(day)))
-  start([])
-  (@conservator, @rita, @osaro) = (signed_in("admin"), signed_in("rita"), signed_in("osaro"))
 }

@@ -3,7 +3,7 @@ import test_tabs { css }
 import server/scenarios { wait }
 import ../share/light { Allowance }
 import ./main { play }
-import ./scene { banner_scene, dark, date, display, Scene, set_scene, spell }
+import ./scene { banner_scene, closed_for_2027, dark, date, display, Scene, set_scene, spell }
 import ./works
 
 with scenarios
@@ -134,8 +134,6 @@ test "only a conservator changes a spell, with a reason, and from a screen that'
 
 // ## Overruns
 
-const closed = "Closed for 2027 while a conservator checks its light"
-
 // It's 20 March, and the display has finished. Returns its id too.
 fn after_the_display() -> (Scene, Text) {
   var scene = banner_scene()
@@ -159,14 +157,15 @@ test "a spell's report closes the year until it's recorded, whatever light there
     scene.conservator.send(scene.reporting_spell(id, 480, 55))
     expect missing(scene) == [400] and scene.ledger().spells == 4_000 * 60
     expect scene.rita.send(Server.works.list()).works[0].is_closed
-    expect scene.osaro.send(scene.reserving("2027-04-20", 15, :dim)) fails e and e.message == closed
+    expect scene.osaro.send(scene.reserving("2027-04-20", 15, :dim)) fails e
+      and e.message == closed_for_2027
     _ = scene.osaro.send(scene.reserving("2028-04-20", 15, :dim))
     _ = scene.book(dark("2027-04-01", "2027-04-07"))
 
     _ = scene.conservator.send(scene.allowing(Allowance { total: 7_000, set_aside: 2_000 }))
     photography = spell("2027-04-10", "2027-04-10", 30, 500, :photography)
     expect missing(scene) == [0]
-    expect scene.book(photography) fails e and e.message.starts_with(closed)
+    expect scene.book(photography) fails e and e.message.starts_with(closed_for_2027)
     scene.conservator.send(scene.correcting_spell(id, 480, 55))
     _ = scene.book(photography)
     expect missing(scene).is_empty() and scene.ledger().open_left() == 350 * 60
@@ -299,7 +298,7 @@ test "a conservator reports a spell's overrun, and then records or withdraws it"
     tab.click("Court cloth (BC-1)")
     expect tab.texts(css(".report dd"))[1..]
       == ["8 h a day at 50 lux", "8 h a day at 55 lux", "The case was too bright", "400 lux-hours"]
-    expect tab.is_visible(closed) and not tab.is_visible("Record as a correction")
+    expect tab.is_visible(closed_for_2027) and not tab.is_visible("Record as a correction")
     is_recorded = each(true, false)
     if is_recorded {
       tab.click("Change allowance")
@@ -311,7 +310,7 @@ test "a conservator reports a spell's overrun, and then records or withdraws it"
       tab.click("Withdraw the report")
     }
 
-    expect tab.count(css(".report")) == 0 and not tab.is_visible(closed)
+    expect tab.count(css(".report")) == 0 and not tab.is_visible(closed_for_2027)
     expect tab.texts(css(".totals dd")).last()
       == if is_recorded { "4,400 lux-hours" } else { "4,000 lux-hours" }
   })

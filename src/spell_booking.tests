@@ -4,10 +4,11 @@ import test_tabs { BrowserTab, css }
 import server/scenarios { checkpoint, kill, start, wait }
 import ../share/light { Allowance, Ledger }
 import ../share/spell_terms { Terms }
-import ./main { play }
-import ./people { invited }
-import ./scene { banner_scene, dark, display, Scene, slot_at, spell }
 import ./booking
+import ./main { play }
+import ./scene { banner_scene, dark, display, Scene, slot_at, spell }
+import ./scene_page { fill_in_spell }
+import ./scene_people { invited }
 import ./works
 
 with scenarios
@@ -302,18 +303,9 @@ test "a spell and its cancelling are saved together and once, through a crash or
 
 // ## Through the page
 
-pub fn fill_in(tab: BrowserTab, terms: Terms) {
-  tab.click("Book a spell")
-  tab.type("Kind", terms.kind.label)
-  tab.type("First day", "{terms.days.first}")
-  tab.type("Last day", "{terms.days.last}")
-  tab.type("Minutes each day", "{terms.daily.minutes}")
-  tab.type("Lux", "{terms.daily.lux}")
-}
-
 fn form_for(scene: Scene, terms: Terms) -> BrowserTab {
   tab = scene.conservator.open_tab("/works/{scene.cloth}")
-  fill_in(tab, terms)
+  fill_in_spell(tab, terms)
   tab
 }
 

@@ -6,8 +6,7 @@ import server/scenarios
 import ../share/light { Allowance, Ledger }
 import ../share/spell_terms { Daily, Days, Terms }
 import ./main { play }
-import ./model { attempt }
-import ./scene { cloth_allowance, date, Scene, set_scene }
+import ./scene { attempt, cloth_allowance, date, Scene, set_scene }
 import ./spells
 import ./works
 

@@ -1,8 +1,8 @@
 import test_tabs { css }
 import server/scenarios
+import ./booking
 import ./main { play }
 import ./scene { banner_scene, dark, display, Scene, slot_at, spell }
-import ./booking
 
 with scenarios
 

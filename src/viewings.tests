@@ -1,8 +1,8 @@
 import test_tabs { css }
 import server/scenarios { wait }
+import ./booking
 import ./main { play }
 import ./scene { Scene, set_scene, slot_at }
-import ./booking
 
 with scenarios
 

@@ -1,9 +1,9 @@
 import test_tabs { css, open_tab }
 import server/scenarios { anonymous, becomes_true }
-import ./account { join_by_form }
 import ./main { play }
-import ./people { giving_role, invited }
 import ./scene { cloth_allowance, cloth_details, Scene, set_scene }
+import ./scene_page { join_by_form, manage }
+import ./scene_people { giving_role, invited }
 
 with scenarios
 
@@ -274,9 +274,4 @@ test "a work isn't removed if another conservator has just written it up" with t
     tab.click("Remove")
     expect bo.send(Server.works.list()).works.map(it => it.details) == [written_up]
   })
-}
-
-pub fn manage(tab: test_tabs.BrowserTab, choice: Str) {
-  tab.click("Manage")
-  tab.click(choice)
 }
