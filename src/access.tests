@@ -79,11 +79,7 @@ test "a researcher can't tell which viewing has closed a year, its figures or wh
   set_time_limit(5m)
   two_worlds.run(play, worlds => {
     (scene, (ann, _)) = (set_scene(), invited("ann"))
-    ids = [11, 12].map(
-      hour => ann.send(
-        Server.booking.reserve(scene.cloth, slot_at("2027-03-01", hour, 60), :low, "")
-      )
-    )
+    ids = [11, 12].map(hour => ann.send(scene.reserving("2027-03-01", 60, :low, hour: hour)))
 
     wait(3h)
     admin = scene.conservator

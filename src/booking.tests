@@ -3,7 +3,7 @@ import test_tabs { BrowserTab, css }
 import server/scenarios { kill, start, wait }
 import ../share/light { Allowance }
 import ./main { play }
-import ./scene { set_scene, slot_at }
+import ./scene { set_scene }
 import ./scene_people { invited, joined }
 import ./works
 
@@ -38,13 +38,13 @@ test "the server refuses a time that the page wouldn't offer" {
   play(() => {
     scene = set_scene()
     _ = scene.osaro.send(scene.reserving("2027-03-02", 60, :dim))
-    (slot, reason) = each(
-      (slot_at("2027-03-01", 10, 15), "That time has already passed in Benin City."),
-      (slot_at("2029-01-01", 10, 15), "Viewings can be reserved up to the end of next year."),
-      (slot_at("2027-03-02", 16, 75), "The viewing room closes at 17:00."),
-      (slot_at("2027-03-02", 10, 75), "The work is already reserved for part of that time."),
+    (day, hour, minutes, reason) = each(
+      ("2027-03-01", 10, 15, "That time has already passed in Benin City."),
+      ("2029-01-01", 10, 15, "Viewings can be reserved up to the end of next year."),
+      ("2027-03-02", 16, 75, "The viewing room closes at 17:00."),
+      ("2027-03-02", 10, 75, "The work is already reserved for part of that time."),
     )
-    expect scene.rita.send(Server.booking.reserve(scene.cloth, slot, :dim, "")) fails e
+    expect scene.rita.send(scene.reserving(day, minutes, :dim, hour: hour)) fails e
       and e.message == reason
   })
 }
@@ -54,7 +54,7 @@ test "a work with no allowance has no limit, and can be out beside another" {
     scene = set_scene()
     _ = scene.rita.send(scene.reserving("2027-03-02", 60, :dim))
     _ = scene.rita.send(
-      Server.booking.reserve(scene.add_plaque(), slot_at("2027-03-02", 9, 480), :bright, "")
+      scene.reserving("2027-03-02", 480, :bright, hour: 9, work: scene.add_plaque())
     )
   })
 }
@@ -128,9 +128,7 @@ test "the page shows what a viewing would use, and the longest under dimmer ligh
   play(() => {
     scene = set_scene()
     _ = scene.rita.send(scene.reserving("2027-03-09", 120, :medium))
-    _ = scene.osaro.send(
-      Server.booking.reserve(scene.cloth, slot_at("2027-03-02", 13, 30), :dim, "")
-    )
+    _ = scene.osaro.send(scene.reserving("2027-03-02", 30, :dim, hour: 13))
     tab = scene.rita.open_tab("/works/{scene.cloth}")
     tab.click("Reserve a viewing")
     expect verdict(tab) == "It fits, and would leave 50 lux-hours open to you in 2027."

@@ -6,10 +6,9 @@ import calls { Edit, Seen }
 import server/scenarios { kill, start, TestClient, wait }
 import ../share/light { Allowance, Exposure, Lamp, Ledger }
 import ./amending
-import ./booking
 import ./main { play }
 import ./overruns
-import ./scene { attempt, cloth_allowance, Scene, set_scene, slot_at, spell }
+import ./scene { attempt, cloth_allowance, Scene, set_scene, spell }
 import ./scene_people { giving_role }
 import ./viewings
 import ./works
@@ -124,7 +123,7 @@ fn Model.try_step(edit self, scene: Scene, step: Step) -> (Bool, Bool) {
   match step {
     :reserve(holder, year, hour, lamp) => {
       is_fair = holder != :conservator and @is_free(year, hour)
-      call = Server.booking.reserve(scene.cloth, slot_at("{year}-03-01", hour, 60), lamp, "")
+      call = scene.reserving("{year}-03-01", 60, lamp, hour: hour)
       id = attempt(client_of(scene, holder), call)
       @bookings.push(Booking {
         id: id else "refused",

@@ -2,25 +2,22 @@
 import test_tabs { css, role }
 import server/scenarios { checkpoint, wait }
 import ../share/catalogue { Details }
-import ./booking
 import ./main { play }
-import ./scene { cloth_details, display, Scene, set_scene, slot_at, uploading }
+import ./scene { cloth_details, display, Scene, set_scene, uploading }
 import ./scene_people { giving_role }
-import ./works { NewWork }
 
 with scenarios, test_tabs
 
-fn add_work(scene: Scene, title: Str, number: Str) -> Text {
-  details = Details { title, number }
-  scene.conservator.send(Server.works.add(NewWork { details, allowance: none }))
-}
-
 // Rita and Osaro each have a "Relief plaque" at 11:00 on 3 March.
 fn two_plaques() -> Scene {
-  (scene, slot) = (set_scene(), slot_at("2027-03-03", 11, 60))
-  ids = ["III C 8205", "III C 8206"].map(number => add_work(scene, "Relief plaque", number))
-  _ = scene.rita.send(Server.booking.reserve(ids[0], slot, :low, ""))
-  _ = scene.osaro.send(Server.booking.reserve(ids[1], slot, :medium, ""))
+  scene = set_scene()
+  ids = ["III C 8205", "III C 8206"].map(number => scene.add_work(Details {
+    title: "Relief plaque",
+    number,
+  }))
+
+  _ = scene.rita.send(scene.reserving("2027-03-03", 60, :low, work: ids[0]))
+  _ = scene.osaro.send(scene.reserving("2027-03-03", 60, :medium, work: ids[1]))
   scene
 }
 
@@ -90,7 +87,8 @@ test "nor does a question or a refusal" {
     tab.click("Manage")
     tab.click("Remove from the catalogue")
     expect tab.has_text(css("dialog"), "Court cloth (BC-1)")
-    expect add_work(scene, "Fan", "BC-1") fails e and e.message.contains("Court cloth (BC-1)")
+    expect scene.add_work(Details { title: "Fan", number: "BC-1" }) fails e
+      and e.message.contains("Court cloth (BC-1)")
   })
 }
 
@@ -114,8 +112,8 @@ test "nor does a mail, however the viewing was cancelled" {
 test "the register and the warnings have room for a long name, and for what follows it" {
   play(() => {
     scene = set_scene()
-    work_id = add_work(scene, "Wide ".repeat(20), "8".repeat(30))
-    id = scene.rita.send(Server.booking.reserve(work_id, slot_at("2027-03-10", 11, 60), :low, ""))
+    work_id = scene.add_work(Details { title: "Wide ".repeat(20), number: "8".repeat(30) })
+    id = scene.rita.send(scene.reserving("2027-03-10", 60, :low, work: work_id))
     scenarios.set_peer("smtp", :status(550))
     scene.conservator.send(scene.cancelling(id))
     wait(5s)
@@ -132,9 +130,9 @@ test "a day's list has room for the whole of the longest title and number" {
   play(() => {
     scene = set_scene()
     (title, number) = (each("W".repeat(100), "Wide ".repeat(20)), "8".repeat(30))
-    ids = [number, number[1..]].map(it => add_work(scene, title, it))
-    _ = scene.rita.send(Server.booking.reserve(ids[0], slot_at("2027-03-10", 11, 60), :low, ""))
-    _ = Scene { ..scene, cloth: ids[1] }.book(display())
+    ids = [number, number[1..]].map(it => scene.add_work(Details { title, number: it }))
+    _ = scene.rita.send(scene.reserving("2027-03-10", 60, :low, work: ids[0]))
+    _ = scene.book(display(), work: ids[1])
     tab = scene.conservator.open_tab("/calendar?day=2027-03-10")
     expect tab.texts(css(".list strong")).map(it => it.contains(number[1..])) == [true, true]
     for width in [360, 1280] {

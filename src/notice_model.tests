@@ -2,9 +2,8 @@
 // NOTES.md, and compares the mail that has come and the warnings on the Works screen.
 import test_tabs { css }
 import server/scenarios { checkpoint, kill, set_peer, start, wait }
-import ./booking
 import ./main { play }
-import ./scene { dark, Scene, set_scene, slot_at }
+import ./scene { dark, Scene, set_scene }
 import ./scene_people { giving_role }
 
 // Soonest first. It's 10:00 on the 1st.
@@ -124,8 +123,8 @@ test "each holder is mailed within the hour, or conservators are warned until it
     var model = Model {
       ids: Map.of(Held.all, held => {
         holder = if held.holder == "rita" { scene.rita } else { scene.osaro }
-        slot = slot_at("2027-03-{held.day.zero_pad(2)}", held.hour, 15)
-        (held, holder.send(Server.booking.reserve(scene.cloth, slot, :dim, "")))
+        day: Text = "2027-03-{held.day.zero_pad(2)}"
+        (held, holder.send(scene.reserving(day, 15, :dim, hour: held.hour)))
       }),
     }
 

@@ -1,9 +1,8 @@
 import tasks
 import test_tabs { css }
 import server/scenarios { kill, start, wait }
-import ./booking
 import ./main { play }
-import ./scene { closed_for_2027, Scene, set_scene, slot_at }
+import ./scene { closed_for_2027, Scene, set_scene }
 import ./scene_people { invited }
 
 with scenarios
@@ -93,8 +92,7 @@ test "a report closes just that work and year, even after a restart" {
     }
 
     _ = scene.rita.send(scene.reserving("2028-01-05", 15, :dim))
-    slot = slot_at("2027-03-08", 11, 15)
-    _ = scene.rita.send(Server.booking.reserve(scene.add_plaque(), slot, :dim, ""))
+    _ = scene.rita.send(scene.reserving("2027-03-08", 15, :dim, work: scene.add_plaque()))
   })
 }
 
@@ -102,9 +100,7 @@ test "a year stays closed until its last report is withdrawn, by a conservator w
   play(() => {
     scene = set_scene()
     ids = [11, 12].map(
-      hour => scene.rita.send(
-        Server.booking.reserve(scene.cloth, slot_at("2027-03-01", hour, 60), :medium, "")
-      )
+      hour => scene.rita.send(scene.reserving("2027-03-01", 60, :medium, hour: hour))
     )
 
     wait(3h)

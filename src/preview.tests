@@ -3,10 +3,8 @@
 import test_tabs { css }
 import time { Date }
 import server/scenarios
-import ../share/hours { Slot }
 import ../share/light { Allowance, Lamp }
 import ../share/wording
-import ./booking
 import ./main { play }
 import ./scene { set_scene }
 
@@ -44,8 +42,7 @@ test "a viewing can be reserved, or else the page offers the longest that can" (
     (scene, day) = (set_scene(), Date { year: wish.year, month: 6, day: 1 })
     allowance = Allowance { total: wish.spare + 100, set_aside: 100 }
     _ = scene.conservator.send(scene.allowing(allowance, wish.year))
-    osaros = Slot { day, start: wish.osaros_hour * 60, minutes: 60 }
-    _ = scene.osaro.send(Server.booking.reserve(scene.cloth, osaros, :dim, ""))
+    _ = scene.osaro.send(scene.reserving("{day}", 60, :dim, hour: wish.osaros_hour))
 
     tab = scene.rita.open_tab("/works/{scene.cloth}/reserve?first_day={day}")
     tab.type("Start, Benin City time", wording.clock(wish.hour * 60))

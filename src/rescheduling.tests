@@ -6,7 +6,6 @@ import server/scenarios { checkpoint, kill, last_as_reply, start, TestClient, wa
 import ../share/hours { Slot }
 import ../share/light { Allowance, Exposure }
 import ./amending
-import ./booking
 import ./main { play }
 import ./scene { closed_for_2027, dark, date, Scene, set_scene, slot_at }
 import ./scene_people { giving_role, invited }
@@ -84,9 +83,7 @@ test "the new time may overlap the old, but can't be the same" {
 test "the new time is free of the work's other viewings" {
   play(() => {
     (scene, id) = weave_study()
-    _ = scene.osaro.send(
-      Server.booking.reserve(scene.cloth, slot_at("2027-03-05", 12, 60), :low, "")
-    )
+    _ = scene.osaro.send(scene.reserving("2027-03-05", 60, :low, hour: 12))
     expect why_not(scene, id, "2027-03-05", 9, 15)
       == "The work is already reserved for part of that time."
     expect slots_of(scene.rita) == [at_first] and scene.opened(id).history.is_empty()
@@ -248,7 +245,7 @@ test "refused and stopped tries don't count, and the limit is each viewing's own
   play(() => {
     (scene, id) = weave_study()
     (outdated, plaque) = (scene.rescheduling(id, "2027-05-01", 9), scene.add_plaque())
-    another = scene.rita.send(Server.booking.reserve(plaque, at_first, :low, ""))
+    another = scene.rita.send(scene.reserving("2027-03-03", 180, :low, work: plaque))
     _ = scene.osaro.send(scene.reserving("2027-03-05", 60, :low))
     move_often(scene, id, 9)
     expect why_not(scene, id, "2027-03-05", 11)

@@ -25,7 +25,8 @@ pub const cloth_details = Details { title: "Court cloth", number: "BC-1" }
 // That leaves 300 lux-hours open to research.
 pub const cloth_allowance = Allowance { total: 500, set_aside: 200 }
 
-// Rita is a researcher, and Osaro is a custodian. `cloth` is a work's id.
+// Rita is a researcher, and Osaro is a custodian. `cloth` is a work's id, and a helper that
+// takes a `work` uses that one unless it's given another.
 pub data Scene { conservator: TestClient, rita: TestClient, osaro: TestClient, cloth: Text }
 
 pub fn set_scene() -> Scene {
@@ -58,15 +59,20 @@ pub fn attempt<T: Owned>(client: TestClient, call: ExportCall<T>) -> T? {
 // ## Works
 
 // Lists a work that has no allowance, and returns its id.
-pub fn Scene.add_plaque(self) -> Text {
-  details = Details { title: "Brass plaque", number: "BC-2", material: :metal }
+pub fn Scene.add_work(self, details: Details) -> Text {
   @conservator.send(Server.works.add(NewWork { details, allowance: none }))
 }
 
-pub fn Scene.work(self) -> ShownWork { @conservator.send(Server.works.one(@cloth)) }
+pub fn Scene.add_plaque(self) -> Text {
+  @add_work(Details { title: "Brass plaque", number: "BC-2", material: :metal })
+}
 
-pub fn Scene.ledger(self, year: Int = 2027) -> Ledger {
-  @work().years.first_where(it => it.year == year)?.ledger else panic("that year isn't shown")
+pub fn Scene.work(self, work: Text? = none) -> ShownWork {
+  @conservator.send(Server.works.one(work else @cloth))
+}
+
+pub fn Scene.ledger(self, year: Int = 2027, work: Text? = none) -> Ledger {
+  @work(work).years.first_where(it => it.year == year)?.ledger else panic("that year isn't shown")
 }
 
 pub fn Scene.allowing(
@@ -95,15 +101,16 @@ pub fn slot_at(day: Str, hour: Int, minutes: Int) -> Slot {
   Slot { day: date(day), start: hour * 60, minutes }
 }
 
-// The call that reserves the cloth from 11:00.
 pub fn Scene.reserving(
   self,
   day: Str,
   minutes: Int,
   lamp: Lamp,
   purpose: Str = "",
+  hour: Int = 11,
+  work: Text? = none,
 ) -> ExportCall<Text> {
-  Server.booking.reserve(@cloth, slot_at(day, 11, minutes), lamp, purpose)
+  Server.booking.reserve(work else @cloth, slot_at(day, hour, minutes), lamp, purpose)
 }
 
 pub fn Scene.opened(self, id: Str) -> OpenViewing { @conservator.send(Server.viewings.one(id)) }
@@ -160,19 +167,19 @@ pub fn display(lux: Int = 50) -> Terms { spell("2027-03-10", "2027-03-19", 480, 
 
 pub fn dark(first: Str, last: Str) -> Terms { spell(first, last, 0, 1, :treatment) }
 
-pub fn Scene.preview(self, terms: Terms) -> spell_booking.Preview {
-  @conservator.send(Server.spell_booking.preview(@cloth, terms))
+pub fn Scene.preview(self, terms: Terms, work: Text? = none) -> spell_booking.Preview {
+  @conservator.send(Server.spell_booking.preview(work else @cloth, terms))
 }
 
 // The call that books a spell, once the conservator has agreed to what it cancels.
-pub fn Scene.booking(self, terms: Terms, note: Str = "") -> ExportCall<Text> {
-  shown = @preview(terms)
+pub fn Scene.booking(self, terms: Terms, note: Str = "", work: Text? = none) -> ExportCall<Text> {
+  shown = @preview(terms, work)
   agreed = Seen.of(shown.displaced.map(it => it.id).sorted())
-  Server.spell_booking.book(@cloth, terms, agreed, Seen.of(shown.revision), note)
+  Server.spell_booking.book(work else @cloth, terms, agreed, Seen.of(shown.revision), note)
 }
 
-pub fn Scene.book(self, terms: Terms, note: Str = "") -> Text {
-  @conservator.send(@booking(terms, note))
+pub fn Scene.book(self, terms: Terms, note: Str = "", work: Text? = none) -> Text {
+  @conservator.send(@booking(terms, note, work))
 }
 
 pub fn Scene.opened_spell(self, id: Str) -> OpenSpell { @conservator.send(Server.spells.one(id)) }

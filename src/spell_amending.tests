@@ -30,11 +30,11 @@ test "cancelling a spell frees its days and its light, and restores no viewing" 
 
 test "a work can't be removed even once its spell is cancelled" {
   play(() => {
-    banner = banner_scene()
-    plaque = Scene { ..banner, cloth: banner.add_plaque() }
-    id = plaque.book(spell("2027-03-10", "2027-03-19", 1_440, 300))
-    plaque.conservator.send(plaque.cancelling_spell(id))
-    expect plaque.conservator.send(Server.works.remove(Seen.of(plaque.work()))) fails e
+    scene = banner_scene()
+    plaque = scene.add_plaque()
+    id = scene.book(spell("2027-03-10", "2027-03-19", 1_440, 300), work: plaque)
+    scene.conservator.send(scene.cancelling_spell(id))
+    expect scene.conservator.send(Server.works.remove(Seen.of(scene.work(plaque)))) fails e
       and e.message.starts_with("This work has spells on record")
   })
 }

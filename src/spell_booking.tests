@@ -4,9 +4,8 @@ import test_tabs { BrowserTab, css }
 import server/scenarios { checkpoint, kill, start, wait }
 import ../share/light { Allowance, Ledger }
 import ../share/spell_terms { Terms }
-import ./booking
 import ./main { play }
-import ./scene { banner_scene, dark, display, Scene, slot_at, spell }
+import ./scene { banner_scene, dark, display, Scene, spell }
 import ./scene_page { fill_in_spell }
 import ./scene_people { invited }
 import ./works
@@ -56,9 +55,7 @@ test "a change of allowance has to leave room for spells" {
 test "a spell has only what the custodians have left of the open portion" {
   play(() => {
     scene = banner_scene()
-    _ = scene.osaro.send(
-      Server.booking.reserve(scene.cloth, slot_at("2027-03-02", 9, 480), :bright, "")
-    )
+    _ = scene.osaro.send(scene.reserving("2027-03-02", 480, :bright, hour: 9))
     _ = scene.osaro.send(scene.reserving("2027-03-03", 240, :bright))
     expect scene.book(display()) fails e
       and e.message == "That takes 400 lux-hours more than the open portion has left for 2027."
@@ -70,9 +67,7 @@ test "a spell has only what the custodians have left of the open portion" {
 test "a spell over New Year has to fit both years" {
   play(() => {
     scene = banner_scene()
-    _ = scene.rita.send(
-      Server.booking.reserve(scene.cloth, slot_at("2028-02-01", 9, 480), :bright, "")
-    )
+    _ = scene.rita.send(scene.reserving("2028-02-01", 480, :bright, hour: 9))
     before = scene.work().years
     expect scene.book(spell("2027-12-29", "2028-01-07", 480, 50)) fails e
       and e.message == "That takes 400 lux-hours more than the open portion has left for 2028."
@@ -144,7 +139,7 @@ test "a spell can't share a day with another of the same work" {
 
     _ = scene.book(dark("2027-03-20", "2027-03-21"))
     _ = scene.book(dark("2027-03-08", "2027-03-09"))
-    _ = Scene { ..scene, cloth: scene.add_plaque() }.book(display())
+    _ = scene.book(display(), work: scene.add_plaque())
   })
 }
 
@@ -196,11 +191,11 @@ test "a year that a viewing's report has closed takes only dark spells" {
 
 test "a work with no allowance takes any spell, which is counted and keeps it listed" {
   play(() => {
-    banner = banner_scene()
-    plaque = Scene { ..banner, cloth: banner.add_plaque() }
-    _ = plaque.book(spell("2027-03-10", "2027-03-19", 1_440, 300))
-    expect plaque.ledger() == Ledger { allowance: none, spells: 72_000 * 60 }
-    expect plaque.conservator.send(Server.works.remove(Seen.of(plaque.work()))) fails e
+    scene = banner_scene()
+    plaque = scene.add_plaque()
+    _ = scene.book(spell("2027-03-10", "2027-03-19", 1_440, 300), work: plaque)
+    expect scene.ledger(work: plaque) == Ledger { allowance: none, spells: 72_000 * 60 }
+    expect scene.conservator.send(Server.works.remove(Seen.of(scene.work(plaque)))) fails e
       and e.message.starts_with("This work has spells on record")
   })
 }
@@ -239,11 +234,11 @@ test "a spell cancels the research viewings on its days, uses their light, and m
 test "a spell leaves alone other days, other works, and what its viewings free in another year" {
   play(() => {
     scene = banner_scene()
-    plaque = Scene { ..scene, cloth: scene.add_plaque() }
+    plaque = scene.add_plaque()
     kept = [
       scene.rita.send(scene.reserving("2027-12-30", 60, :low)),
       scene.rita.send(scene.reserving("2028-01-02", 60, :medium)),
-      scene.rita.send(plaque.reserving("2028-01-01", 60, :low)),
+      scene.rita.send(scene.reserving("2028-01-01", 60, :low, work: plaque)),
     ]
 
     _ = scene.rita.send(scene.reserving("2028-01-01", 60, :bright))
@@ -312,9 +307,7 @@ fn form_for(scene: Scene, terms: Terms) -> BrowserTab {
 test "the form offers the brightest lux that the custodians have left room for" with test_tabs {
   play(() => {
     scene = banner_scene()
-    _ = scene.osaro.send(
-      Server.booking.reserve(scene.cloth, slot_at("2027-03-02", 9, 480), :bright, "")
-    )
+    _ = scene.osaro.send(scene.reserving("2027-03-02", 480, :bright, hour: 9))
     _ = scene.osaro.send(scene.reserving("2027-03-03", 240, :bright))
     tab = form_for(scene, Terms { ..display(), kind: :photography })
     expect tab.texts(css(".uses dd")) == ["4,000 lux-hours"]
@@ -336,9 +329,7 @@ test "the form offers the brightest lux that the custodians have left room for" 
 test "the form shows each year's light, and offers what fits both" with test_tabs {
   play(() => {
     scene = banner_scene()
-    _ = scene.rita.send(
-      Server.booking.reserve(scene.cloth, slot_at("2028-02-01", 9, 480), :bright, "")
-    )
+    _ = scene.rita.send(scene.reserving("2028-02-01", 480, :bright, hour: 9))
     tab = form_for(scene, spell("2027-12-29", "2028-01-07", 480, 50))
     expect tab.texts(css(".uses dt")) == ["Would use in 2027", "Would use in 2028"]
     expect tab.texts(css(".uses dd")) == ["1,200 lux-hours", "2,800 lux-hours"]

@@ -1,8 +1,7 @@
 import test_tabs { css }
 import server/scenarios
-import ./booking
 import ./main { play }
-import ./scene { banner_scene, dark, display, Scene, slot_at, spell }
+import ./scene { banner_scene, dark, display, spell }
 
 with scenarios
 
@@ -76,13 +75,11 @@ test "a spell's screen has its note and history, and a researcher gets neither" 
 test "the calendar has a spell on each of its days, after the viewings" with test_tabs {
   play(() => {
     scene = banner_scene()
-    plaque = Scene { ..scene, cloth: scene.add_plaque() }
+    plaque = scene.add_plaque()
     _ = scene.book(spell("2027-03-31", "2027-05-01", 60, 10))
-    _ = plaque.book(dark("2027-04-30", "2027-04-30"))
+    _ = scene.book(dark("2027-04-30", "2027-04-30"), work: plaque)
     for hour in 9..12 {
-      _ = scene.osaro.send(
-        Server.booking.reserve(plaque.cloth, slot_at("2027-04-02", hour, 60), :dim, "")
-      )
+      _ = scene.osaro.send(scene.reserving("2027-04-02", 60, :dim, hour: hour, work: plaque))
     }
 
     tab = each(scene.rita, scene.conservator).open_tab("/calendar")

@@ -1,8 +1,7 @@
 import test_tabs { css }
 import server/scenarios { wait }
-import ./booking
 import ./main { play }
-import ./scene { Scene, set_scene, slot_at }
+import ./scene { Scene, set_scene }
 
 with scenarios
 
@@ -61,9 +60,7 @@ fn busy_spring() -> Scene {
     _ = scene.osaro.send(scene.reserving(day, 60, :dim))
   }
 
-  _ = scene.rita.send(
-    Server.booking.reserve(scene.add_plaque(), slot_at("2027-04-01", 9, 30), :bright, "")
-  )
+  _ = scene.rita.send(scene.reserving("2027-04-01", 30, :bright, hour: 9, work: scene.add_plaque()))
   scene.osaro.send(scene.cancelling(scene.osaro.send(scene.reserving("2027-04-06", 60, :low))))
   scene
 }
@@ -118,9 +115,7 @@ test "a full day is counted in its cell, and sorted into what's coming and what'
   play(() => {
     scene = set_scene()
     for hour in [15, 11, 13, 12, 14] {
-      _ = scene.rita.send(
-        Server.booking.reserve(scene.cloth, slot_at("2027-03-01", hour, 30), :dim, "")
-      )
+      _ = scene.rita.send(scene.reserving("2027-03-01", 30, :dim, hour: hour))
     }
 
     wait(3h)
