@@ -1,11 +1,10 @@
-import calls { ExportCall }
 import tasks
 import test_tabs { css }
 import server/scenarios { wait }
 import ../share/light { Allowance }
 import ./main { play }
-import ./scene { Scene, set_scene }
-import ./scene_people { invited, signed_in }
+import ./scene { after_a_viewing, set_scene }
+import ./scene_people { invited }
 import ./viewings
 import ./works
 
@@ -73,38 +72,19 @@ test "a viewing that has begun can't be cancelled to get its light back" {
 
 // ## Corrections
 
-const as_reserved = Exposure { minutes: 60, lux: 50 }
-
-fn correcting(
-  id: Str,
-  minutes: Int,
-  lux: Int,
-  was: Exposure = as_reserved,
-) -> ExportCall<Exposure> {
-  change = Edit.of(was, Exposure { minutes, lux })
-  Server.amending.correct(id, Seen.of(none), change, "From the meter")
-}
-
-// Rita has had the cloth for an hour at 50 lux. Returns that viewing's id too.
-fn after_a_viewing() -> (Scene, Text) {
-  scene = set_scene()
-  id = scene.rita.send(scene.reserving("2027-03-01", 60, :low))
-  wait(2h)
-  (scene, id)
-}
-
 test "only a conservator corrects a finished viewing, up or down" {
   play(() => {
-    (scene, id) = after_a_viewing()
+    (scene, id) = after_a_viewing(60, :low)
     for other in [scene.rita, scene.osaro] {
       expect not other.send(Server.viewings.one(id)).may_correct
-      expect other.send(correcting(id, 0, 50)) fails e and e.kind is :forbidden
+      expect other.send(scene.correcting(id, 0, 50)) fails e and e.kind is :forbidden
     }
 
-    longer = scene.conservator.send(correcting(id, 72, 55))
-    expect scene.ledger().research == 66 * 60
-    expect scene.conservator.send(correcting(id, 0, 50)) fails e and e.code == "changed_elsewhere"
-    _ = scene.conservator.send(correcting(id, 0, 50, was: longer))
+    outdated = scene.correcting(id, 0, 50)
+    longer = scene.conservator.send(scene.correcting(id, 72, 55))
+    expect longer == Exposure { minutes: 72, lux: 55 } and scene.ledger().research == 66 * 60
+    expect scene.conservator.send(outdated) fails e and e.code == "changed_elsewhere"
+    _ = scene.conservator.send(scene.correcting(id, 0, 50))
     expect scene.ledger().research == 0
     expect scene.rita.send(Server.viewings.one(id)).history.size == 2
   })
@@ -117,23 +97,23 @@ test "a viewing isn't corrected before it ends, or if it was cancelled" {
     scene.rita.send(scene.cancelling(cancelled))
     id = scene.rita.send(scene.reserving("2027-03-01", 60, :low))
     for _ in 0..2 {
-      expect scene.conservator.send(correcting(id, 5, 50)) fails e
+      expect scene.conservator.send(scene.correcting(id, 5, 50)) fails e
         and e.message.contains("once it has finished")
       wait(1h)
     }
 
-    expect scene.conservator.send(correcting(cancelled, 5, 50)) fails e
+    expect scene.conservator.send(scene.correcting(cancelled, 5, 50)) fails e
       and e.message.contains("was cancelled")
   })
 }
 
 test "research that overran isn't charged to the custodians, but needs a larger allowance" {
   play(() => {
-    (scene, id) = after_a_viewing()
-    expect scene.conservator.send(correcting(id, 96, 200)) fails e
+    (scene, id) = after_a_viewing(60, :low)
+    expect scene.conservator.send(scene.correcting(id, 96, 200)) fails e
       and e.message == "That takes 20 lux-hours more than research has left for 2027."
     _ = scene.conservator.send(scene.allowing(Allowance { total: 520, set_aside: 200 }))
-    _ = scene.conservator.send(correcting(id, 96, 200))
+    _ = scene.conservator.send(scene.correcting(id, 96, 200))
     expect scene.ledger().left_for(:research) == 0
       and scene.ledger().left_for(:custodian) == 200 * 60
   })
@@ -141,14 +121,15 @@ test "research that overran isn't charged to the custodians, but needs a larger 
 
 test "a correction, a reservation and a cut in the allowance race for the last light" {
   play(() => {
-    (scene, id) = after_a_viewing()
+    (scene, id) = after_a_viewing(60, :low)
 
     // Research has 250 lux-hours left, and each of these takes 200.
+    correcting = scene.correcting(id, 300, 50)
     cutting = scene.allowing(Allowance { total: 300, set_aside: 200 })
     first = each(0..3)
     simulate(only: [], () => {
       statuses = tasks.map_index(3, i => match (first + i) % 3 {
-        0 => scene.conservator.post_call(correcting(id, 300, 50)).status()
+        0 => scene.conservator.post_call(correcting).status()
         1 => scene.rita.post_call(scene.reserving("2027-03-02", 60, :bright)).status()
         else => scene.conservator.post_call(cutting).status()
       })
@@ -161,17 +142,14 @@ test "a correction, a reservation and a cut in the allowance race for the last l
 
 test "a new year starts afresh, and an old viewing is corrected against its own year" {
   play(() => {
-    (last_year, id) = after_a_viewing()
-    scenarios.kill()
-    wait(24h * 310)
-    scenarios.start([])
-    scene = Scene { ..last_year, conservator: signed_in("admin") }
+    var (scene, id) = after_a_viewing(60, :low)
+    scene.skip_to("2028-01-05")
     smaller = Allowance { total: 10, set_aside: 10 }
     _ = scene.conservator.send(scene.allowing(smaller, 2028, is_onward: true))
     expect scene.conservator.send(scene.allowing(none, 2027, is_onward: true)) fails e
       and e.message.starts_with("2027 is over")
 
-    _ = scene.conservator.send(correcting(id, 120, 50))
+    _ = scene.conservator.send(scene.correcting(id, 120, 50))
     expect scene.conservator.send(Server.viewings.one(id)).ledger.research == 100 * 60
     years = scene.conservator.send(Server.works.one(scene.cloth)).years
     expect years.map(it => (it.year, it.ledger.allowance?.total else 0, it.ledger.taken() / 60))
@@ -202,7 +180,7 @@ test "a researcher finds their viewing and cancels it" with test_tabs {
 test "a conservator sees what a correction would do, and the holder sees what it did"
     with test_tabs {
   play(() => {
-    (scene, id) = after_a_viewing()
+    (scene, id) = after_a_viewing(60, :low)
     tab = scene.conservator.open_tab("/viewings/{id}")
     tab.type("Minutes", "390")
     expect tab.has_text(css(".effect"), "That's 25 lux-hours over.")

@@ -2,7 +2,7 @@ import tasks
 import test_tabs { css }
 import server/scenarios { kill, start, wait }
 import ./main { play }
-import ./scene { closed_for_2027, Scene, set_scene }
+import ./scene { after_a_viewing, closed_for_2027, Scene, set_scene }
 import ./scene_people { invited }
 
 with scenarios
@@ -12,17 +12,9 @@ fn Scene.missing(self) -> List<Int> {
   @conservator.send(Server.overruns.of_work(@cloth)).map(it => it.missing / 60)
 }
 
-// Rita has had the cloth for 2 h at 100 lux. Returns that viewing's id too.
-fn after_a_viewing() -> (Scene, Text) {
-  scene = set_scene()
-  id = scene.rita.send(scene.reserving("2027-03-01", 120, :medium))
-  wait(3h)
-  (scene, id)
-}
-
 test "a report is refused for whatever but its light would refuse the correction" {
   play(() => {
-    (scene, id) = after_a_viewing()
+    (scene, id) = after_a_viewing(120, :medium)
     coming = scene.rita.send(scene.reserving("2027-03-08", 15, :dim))
     for other in [scene.rita, scene.osaro] {
       expect other.send(scene.reporting(id, 120, 200)) fails e and e.kind is :forbidden
@@ -41,7 +33,7 @@ test "a report is refused for whatever but its light would refuse the correction
 
 test "a viewing has one report, which can be recorded once a cancelling makes room" {
   play(() => {
-    (scene, id) = after_a_viewing()
+    (scene, id) = after_a_viewing(120, :medium)
     later = scene.rita.send(scene.reserving("2027-03-08", 60, :medium))
     _ = scene.conservator.send(scene.reporting(id, 120, 150))
     expect scene.missing() == [100]
@@ -60,7 +52,7 @@ test "a viewing has one report, which can be recorded once a cancelling makes ro
 
 test "a conservator doesn't end a report that they haven't seen" {
   play(() => {
-    (scene, id) = after_a_viewing()
+    (scene, id) = after_a_viewing(120, :medium)
     before_any = scene.correcting(id, 100, 100)
     _ = scene.conservator.send(scene.reporting(id, 120, 200))
     (correcting, withdrawing) = (scene.correcting(id, 100, 100), scene.withdrawing(id))
@@ -78,7 +70,7 @@ test "a conservator doesn't end a report that they haven't seen" {
 
 test "a report closes just that work and year, even after a restart" {
   play(() => {
-    (scene, id) = after_a_viewing()
+    (scene, id) = after_a_viewing(120, :medium)
     _ = scene.conservator.send(scene.reporting(id, 120, 200))
     if each(false, true) {
       kill()
@@ -128,7 +120,7 @@ test "a year stays closed until its last report is withdrawn, by a conservator w
 
 test "a report and a reservation that race are saved one after the other" {
   play(() => {
-    (scene, id) = after_a_viewing()
+    (scene, id) = after_a_viewing(120, :medium)
     (reporting, first) = (scene.reporting(id, 120, 200), each(0..3))
     simulate(only: [], () => {
       replies = tasks.map_index(3, i => match (first + i) % 3 {
@@ -148,7 +140,7 @@ test "a report and a reservation that race are saved one after the other" {
 
 test "a closed year says so, offers nothing, and doesn't say why" with test_tabs {
   play(() => {
-    ((scene, id), (ann, _)) = (after_a_viewing(), invited("ann"))
+    ((scene, id), (ann, _)) = (after_a_viewing(120, :medium), invited("ann"))
     _ = scene.conservator.send(scene.reporting(id, 120, 200))
     tab = each(ann, scene.osaro).open_tab("/works/{scene.cloth}")
     expect tab.is_visible(closed_for_2027)
@@ -168,7 +160,7 @@ test "a closed year says so, offers nothing, and doesn't say why" with test_tabs
 
 test "a card says that this year is closed, and not what's left" with test_tabs {
   play(() => {
-    (scene, id) = after_a_viewing()
+    (scene, id) = after_a_viewing(120, :medium)
     _ = scene.add_plaque()
     _ = scene.conservator.send(scene.reporting(id, 120, 200))
     for person in [scene.rita, scene.osaro, scene.conservator] {
@@ -184,7 +176,7 @@ test "a card says that this year is closed, and not what's left" with test_tabs 
 
 test "the form offers a report only for figures that don't fit, and only once" with test_tabs {
   play(() => {
-    (scene, id) = after_a_viewing()
+    (scene, id) = after_a_viewing(120, :medium)
     tab = scene.conservator.open_tab("/viewings/{id}")
     tab.type("Lux", "150")
     expect not tab.is_visible("Report an overrun")
@@ -206,9 +198,7 @@ test "the form offers a report only for figures that don't fit, and only once" w
 
 test "nobody can reserve light that a conservator knows is spent" with test_tabs {
   play(() => {
-    scene = set_scene()
-    id = scene.rita.send(scene.reserving("2027-03-01", 120, :medium))
-    wait(3h)
+    (scene, id) = after_a_viewing(120, :medium)
     tab = scene.conservator.open_tab("/viewings/{id}")
     tab.type("Lux", "200")
     tab.type("Reason", "The lamp was turned up")
@@ -229,7 +219,7 @@ test "nobody can reserve light that a conservator knows is spent" with test_tabs
 
 test "a conservator makes room for a report, and records it without retyping" with test_tabs {
   play(() => {
-    (scene, id) = after_a_viewing()
+    (scene, id) = after_a_viewing(120, :medium)
     _ = scene.conservator.send(scene.reporting(id, 120, 200))
     tab = scene.conservator.open_tab("/works/{scene.cloth}")
     expect tab.texts(css(".report dd"))
@@ -261,7 +251,7 @@ test "a conservator makes room for a report, and records it without retyping" wi
 
 test "a conservator withdraws a report, and its history keeps the figures" with test_tabs {
   play(() => {
-    (scene, id) = after_a_viewing()
+    (scene, id) = after_a_viewing(120, :medium)
     _ = scene.conservator.send(scene.reporting(id, 120, 200))
     tab = scene.conservator.open_tab("/works/{scene.cloth}")
     tab.type("Reason for withdrawing", "The meter was wrong")
@@ -278,7 +268,7 @@ test "a conservator withdraws a report, and its history keeps the figures" with 
 
 test "figures that another conservator has just reported aren't recorded unseen" with test_tabs {
   play(() => {
-    (scene, id) = after_a_viewing()
+    (scene, id) = after_a_viewing(120, :medium)
     later = scene.rita.send(scene.reserving("2027-03-08", 60, :medium))
     _ = scene.conservator.send(scene.reporting(id, 120, 150))
     scene.rita.send(scene.cancelling(later))

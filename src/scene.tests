@@ -39,11 +39,11 @@ pub fn set_scene() -> Scene {
   Scene { conservator, rita: invited("rita").0, osaro: invited("osaro", :custodian).0, cloth }
 }
 
-// Skips to the same time of day on a later one, with a restart. The sessions may have ended by
-// then.
-pub fn Scene.skip_to(edit self, day: Str) {
+// Skips to the same time of day on a later one, and then on by `more`, with a restart. The sessions
+// may have ended by then.
+pub fn Scene.skip_to(edit self, day: Str, more: Duration = 0s) {
   kill()
-  wait(24h * time.days_between(hours.local(Clock.now()).day, date(day)))
+  wait(24h * time.days_between(hours.local(Clock.now()).day, date(day)) + more)
   start([])
   (@conservator, @rita, @osaro) = (signed_in("admin"), signed_in("rita"), signed_in("osaro"))
 }
@@ -111,6 +111,14 @@ pub fn Scene.reserving(
   work: Text? = none,
 ) -> ExportCall<Text> {
   Server.booking.reserve(work else @cloth, slot_at(day, hour, minutes), lamp, purpose)
+}
+
+// Rita has had the cloth today from 11:00, and that has just finished. Returns its id too.
+pub fn after_a_viewing(minutes: Int, lamp: Lamp) -> (Scene, Text) {
+  scene = set_scene()
+  id = scene.rita.send(scene.reserving("2027-03-01", minutes, lamp))
+  wait(1h + 1m * minutes)
+  (scene, id)
 }
 
 pub fn Scene.opened(self, id: Str) -> OpenViewing { @conservator.send(Server.viewings.one(id)) }
