@@ -17,8 +17,7 @@ To work on it:
 
     stet prove --thorough && stet test --thorough --scripts    # checks a change
     stet accept                                                # records the saved types, if they've changed
-    slow/busiest_spell.sh                                      # the largest spell, which takes minutes to set up
-    slow/most_rescheduled.sh                                   # the largest change of role, which does too
+    slow/largest.sh                                            # tries the largest changes, which takes minutes
 
 Data from earlier releases opens as it is. Once this release has saved to it, going back to an earlier one needs a backup.
 

@@ -4,7 +4,7 @@
 // disables a conservator who has 10,000 invitations waiting.
 //
 // MOVED of the cancelled viewings have each been rescheduled 10 times, and the first spell displaces
-// 32 viewings on each of BUSY_DAYS days. The scripts in slow/ raise those to all of them.
+// 32 viewings on each of BUSY_DAYS days. slow/largest.sh raises each to all of them.
 import assert from "node:assert/strict"
 import { spawn } from "node:child_process"
 import { randomUUID } from "node:crypto"
