@@ -98,6 +98,26 @@ test "demoting a conservator asks, and spares an invitation that another has sen
   })
 }
 
+test "an invitation that's sent while the question is open goes too, and another's goes by hand"
+    with test_tabs {
+  play(() => {
+    (ada, (bo, _)) = (signed_in("admin"), invited("bo", :conservator))
+    _ = (invite(bo, "eve"), invite(ada, "lee"))
+    (tab, names) = (ada.open_tab("/people"), css("td:nth-child(1)"))
+    tab.click("Change bo@example.com")
+    tab.click("Make researcher")
+    expect tab.is_visible("This withdraws 1 invitation that they sent.")
+    _ = invite(bo, "kay")
+    tab.click("Yes, change their role")
+    expect bo.send(Server.account.me()).role is :researcher
+    expect tab.texts(names).sorted() == ["Conservator", "bo", "lee"]
+
+    tab.click("Change lee@example.com")
+    tab.click("Withdraw the invitation")
+    expect tab.texts(names).sorted() == ["Conservator", "bo"]
+  })
+}
+
 test "a withdrawn invitation can't be sent again by asking for a link" {
   play(() => {
     (ada, (bo, bo_id)) = (signed_in("admin"), invited("bo", :conservator))

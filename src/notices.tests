@@ -1,9 +1,12 @@
+import calls { Edit }
 import tasks
 import test_tabs { BrowserTab, css }
 import server/scenarios { anonymous, checkpoint, last_as_reply, wait }
+import ../share/catalogue { Details }
 import ./main { play }
-import ./scene { dark, Scene, set_scene }
+import ./scene { cloth_details, dark, Scene, set_scene }
 import ./scene_people { giving_role, invited }
+import ./works
 
 test "a holder is mailed when a conservator cancels, and not when they do" with scenarios {
   play(() => {
@@ -60,6 +63,14 @@ fn warned_ids(scene: Scene) -> List<Text> {
   scene.conservator.send(Server.notices.warnings()).map(it => it.id)
 }
 
+// Ends an outage, and returns each mail that Rita then gets.
+fn mail_once_relay_is_back() -> List<Text> {
+  since = checkpoint()
+  scenarios.set_peer("smtp", :ok)
+  wait(15m)
+  since.outgoing_calls("MAIL rita@example.com").map(it => Text(it.body))
+}
+
 test "every conservator, and nobody else, is warned after an hour, until one has told the holder"
     with scenarios, test_tabs {
   play(() => {
@@ -107,10 +118,7 @@ test "a spell's warnings are soonest first, and end when their mails are sent" w
     _ = scene.book(dark("2027-03-10", "2027-03-19"))
     wait(2h)
     expect warned_ids(scene) == ids.reversed()
-    since = checkpoint()
-    scenarios.set_peer("smtp", :ok)
-    wait(15m)
-    expect since.outgoing_calls("MAIL rita@example.com").size == 2 and warned_ids(scene) == []
+    expect mail_once_relay_is_back().size == 2 and warned_ids(scene) == []
   })
 }
 
@@ -160,6 +168,58 @@ test "a warning doesn't come back if its mail is refused after the holder was to
     scenarios.set_peer("smtp", :status(550))
     wait(15m)
     expect since.was_logged("gave up on") and warned_ids(scene) == []
+  })
+}
+
+test "a conservator's own viewing is mailed only if their spell cancels it, and is never warned of"
+    with scenarios {
+  play(() => {
+    scene = set_scene()
+    ids = ["03", "10"].map(day => scene.rita.send(scene.reserving("2027-03-{day}", 60, :low)))
+    scene.conservator.send(giving_role(scene.conservator, "rita", :conservator))
+    scenarios.set_peer("smtp", :down)
+    scene.rita.send(scene.cancelling(ids[0]))
+    _ = scene.rita.send(scene.booking(dark("2027-03-10", "2027-03-10")))
+    wait(2h)
+    expect warned_ids(scene) == []
+    expect mail_once_relay_is_back() is [only] and only.contains("on 2027-03-10 at 11:00")
+  })
+}
+
+test "a viewing that begins within the hour is never warned of, but its mail still comes"
+    with scenarios {
+  play(() => {
+    scene = set_scene()
+    id = scene.rita.send(scene.reserving("2027-03-01", 60, :low))
+    wait(30m)
+    scenarios.set_peer("smtp", :down)
+    scene.conservator.send(scene.cancelling(id))
+    expect warned_ids(scene) == []
+    for _ in 0..90 {
+      wait(1m)
+      expect warned_ids(scene) == []
+    }
+
+    expect mail_once_relay_is_back().size == 1
+  })
+}
+
+test "a warning and its mail have the work's present name, and telling the holder doesn't stop it"
+    with scenarios, test_tabs {
+  play(() => {
+    scene = set_scene()
+    id = scene.rita.send(scene.reserving("2027-03-03", 60, :low))
+    scenarios.set_peer("smtp", :down)
+    scene.conservator.send(scene.cancelling(id))
+    renaming = Edit.of(cloth_details, Details { title: "Royal cloth", number: "BC-9" })
+    _ = scene.conservator.send(Server.works.update(scene.cloth, renaming))
+    wait(65m)
+    tab = scene.conservator.open_tab("/")
+    expect warnings_on(tab)
+      == ["rita", "rita@example.com", "Royal cloth (BC-9)", "3 March 2027 at 11:00"]
+    tab.click("I've told them")
+    expect tab.count(css(".untold")) == 0
+    expect mail_once_relay_is_back() is [only] and only.contains("Royal cloth (BC-9)")
   })
 }
 

@@ -2,7 +2,7 @@ import tasks
 import test_tabs { css }
 import server/scenarios { kill, start, wait }
 import ./main { play }
-import ./scene { after_a_viewing, closed_for_2027, Scene, set_scene }
+import ./scene { after_a_viewing, closed_for_2027, Scene, set_scene, spell }
 import ./scene_people { invited }
 
 with scenarios
@@ -280,5 +280,61 @@ test "figures that another conservator has just reported aren't recorded unseen"
     _ = scene.conservator.send(scene.reporting(id, 120, 200))
     wait(30s)
     expect scene.missing() == [100] and scene.ledger().research == 200 * 60
+  })
+}
+
+test "a custodian's viewing overruns only once the whole allowance is spent" with test_tabs {
+  play(() => {
+    scene = set_scene()
+    id = scene.osaro.send(scene.reserving("2027-03-01", 120, :medium))
+    wait(3h)
+    tab = scene.conservator.open_tab("/viewings/{id}")
+    tab.type("Lux", "250")
+    expect tab.is_visible("That takes 300 lux-hours more.")
+      and not tab.is_visible("Report an overrun")
+    tab.type("Lux", "300")
+    expect tab.has_text(css(".effect"), "That's 100 lux-hours over.")
+    tab.type("Reason", "The lamp was turned up")
+    tab.click("Save correction")
+    expect tab.is_visible("That takes 100 lux-hours more than this work has left for 2027.")
+    tab.click("Report an overrun")
+    expect tab.is_visible(
+      "This viewing is reported as 2 h at 300 lux. Saving a correction ends that report."
+    )
+    expect scene.osaro.open_tab("/viewings/{id}")
+      .is_visible("If these figures aren't what happened, ask a conservator to correct them.")
+  })
+}
+
+test "a viewing's report and a spell's want the same light, and each keeps the year closed"
+    with test_tabs {
+  play(() => {
+    var scene = set_scene()
+    spell_id = scene.book(spell("2027-03-01", "2027-03-01", 60, 100))
+    viewing_id = scene.rita.send(scene.reserving("2027-03-02", 60, :medium))
+    scene.skip_to("2027-03-03")
+    scene.conservator.send(scene.reporting_spell(spell_id, 60, 250))
+    _ = scene.conservator.send(scene.reporting(viewing_id, 60, 300))
+    tab = scene.conservator.open_tab("/works/{scene.cloth}")
+    expect tab.texts(css(".report a")) == ["Mar 2, 2027, 11:00–12:00", "Mar 1, 2027"]
+    expect tab.texts(css(".report .warning")) == [
+      "100 lux-hours missing. To record it, first cancel a later viewing or raise the allowance for 2027.",
+      "To record it, first cancel a later viewing or spell, or raise the allowance, in each year that's missing light.",
+    ]
+    expect tab.texts(css(".report dd")).last() == "50 lux-hours"
+
+    tab.click("Change allowance")
+    tab.type("Yearly allowance, in lux-hours", "550")
+    tab.click("Save")
+    expect tab.count("Record as a correction") == 1
+    tab.click("Record as a correction")
+    expect tab.texts(css(".report dt"))[0] == "Viewing" and tab.count(css(".report")) == 1
+    expect tab.has_text(css(".report"), "200 lux-hours missing.")
+      and tab.is_visible(closed_for_2027)
+
+    tab.type("Reason for withdrawing", "The meter was wrong")
+    tab.click("Withdraw the report")
+    expect not tab.is_visible(closed_for_2027)
+    expect tab.texts(css(".portions dd")) == ["200 of 200 left", "0 of 350 left"]
   })
 }

@@ -242,6 +242,26 @@ test "a work is removed only if it has never been reserved, but can be rested" w
   })
 }
 
+test "a resting work is offered nowhere, until it takes reservations again" with test_tabs {
+  play(() => {
+    scene = set_scene()
+    adas = scene.conservator.open_tab("/works/{scene.cloth}")
+    manage(adas, "Rest this work")
+    tab = scene.rita.open_tab("/")
+    expect tab.texts(css(".works .badge")) == ["Resting"]
+    tab.click("Court cloth")
+    expect not tab.is_visible("Reserve a viewing")
+    tab.visit("/calendar?day=2027-03-03")
+    tab.type("Reserve a work on this day", "BC-1")
+    expect tab.is_visible("No work matches that.")
+
+    manage(adas, "Take reservations again")
+    scenarios.wait(15s)
+    tab.click("Court cloth (BC-1)")
+    expect tab.value("Day") == "2027-03-03" and tab.is_enabled("Reserve")
+  })
+}
+
 test "a change onward stops if another conservator has just cut the later years" with test_tabs {
   play(() => {
     (scene, (bo, _)) = (set_scene(), invited("bo", :conservator))
