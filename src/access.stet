@@ -149,8 +149,9 @@ pub fn State.work_name(self, viewing: Viewing) -> Text {
   work.details.name()
 }
 
-// This takes no viewer, since the mail about the cancelling has none.
-pub fn State.cancelled_viewing(self, id: Str) -> Viewing {
+// Returns any viewing, and takes no viewer, since a cancelling's mail has none. So pass only an id
+// from a notice or a warning, and never one that a caller gave.
+pub fn State.viewing_for_notice(self, id: Str) -> Viewing {
   @viewings.get(id) else panic("a viewing is never erased")
 }
 

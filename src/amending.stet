@@ -6,7 +6,6 @@ import ../share/hours { Slot, Start }
 import ../share/light { Exposure }
 import ../share/wording
 import ./booking
-import ./notices
 import ./state { permit, Report, State, Viewer, Viewing }
 
 pub type Remark = state.Remark
@@ -56,10 +55,7 @@ export mutation cancel(
   }
 
   revision.check_unchanged(request.revision())
-  db.amend_viewing(viewer, tx.now, id, :cancelled, reason)
-  if db.request(viewer, id) is some((holder_id, _)) and not viewer.is_person(holder_id) {
-    notices.tell_of_cancelling(edit tx, holder_id, id)
-  }
+  db.cancel_viewing(edit tx, viewer, id, :chosen(reason))
 }
 
 // Records what a finished viewing really used. It has to fit, as a booking does (NOTES.md). That

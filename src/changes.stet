@@ -91,10 +91,7 @@ pub fn State.amend_viewing(
   (holder_id, request) = @request(viewer, id) else fail calls.not_found()
   match event {
     :as_reserved => panic("a viewing never goes back to how it was reserved")
-    :cancelled => {
-      @set_outcome(id, viewing, :cancelled)
-      if holder_id != viewer.id { @untold.put(id, Untold { cancelled_at: at }) }
-    }
+    :cancelled => panic("only `cancel_viewing` cancels one, since its holder has to be told")
     :corrected(actual) => {
       @set_outcome(id, viewing, :corrected(actual))
       @reports.remove(id)
@@ -104,54 +101,11 @@ pub fn State.amend_viewing(
     :rescheduled(_, to) => @set_slot(id, viewing, to)
   }
 
-  history = request.history + [Amendment { at, by_id: viewer.id, event, reason }]
-  @requests.put(id, sealed(holder_id, Request { ..request, history }))
+  @add_to_history(id, holder_id, request, Amendment { at, by_id: viewer.id, event, reason })
 }
 
-pub fn State.cancel_all(edit self, viewer: Viewer, at: Moment, ids: [Text], reason: Remark) {
-  proved require ids.strictly_sorted((a, b) => a < b)
-
-  spec entry = Amendment { at, by_id: viewer.id, event: :cancelled, reason }
-  for done, id in ids {
-    invariant identical(@reports, old @reports)
-    invariant if done == 0 { identical(self, old self) }
-    invariant every key: (Text, Int) { @spell_light(key) == (old self).spell_light(key) }
-    invariant every work_id: Text {
-      every year: Int {
-        @allowance_in(work_id, year) == (old self).allowance_in(work_id, year)
-      }
-    }
-
-    invariant every key: (Text, Int) {
-      if @ledgers.row(key) is some(ledger) and (old @ledgers).row(key) != ledger {
-        ledger.fits(:custodian, 0)
-      }
-    }
-
-    // The rules compare a change's start with its end, so they need to know that each viewing is
-    // cancelled just once.
-    invariant every other: Text {
-      if ids[..done].has(other) {
-        @has_cancelled(old self, other, entry)
-      } else {
-        @has_left_alone(old self, other)
-      }
-    }
-
-    prove not ids[..done].has(id)
-    spec last = self
-    @amend_viewing(viewer, at, id, :cancelled, reason)
-    prove @has_cancelled(old self, id, entry)
-    prove every other: Text { other == id or @has_left_alone(last, other) }
-    prove every other in ids[..done] { @has_cancelled(old self, other, entry) }
-  }
-}
-
-pub fn State.mark_told(edit self, id: Str) { @untold.remove(id) }
-
-// This does nothing if a conservator has already told the holder.
-pub fn State.mark_given_up(edit self, id: Str) {
-  _ = @untold.update(id, it => { it.is_given_up = true })
+fn State.add_to_history(edit self, id: Str, holder_id: Text, request: Request, entry: Amendment) {
+  @requests.put(id, sealed(holder_id, Request { ..request, history: request.history + [entry] }))
 }
 
 fn State.set_outcome(edit self, id: Str, viewing: Viewing, outcome: Outcome) {
@@ -189,6 +143,83 @@ fn State.draw_light(edit self, viewing: Viewing, amount: Int) {
 
   ledger.add(viewing.kind, amount)
   @ledgers.put((viewing.work_id, year), ledger)
+}
+
+// ## Cancelling
+
+// Why a viewing is cancelled. `chosen` is by someone who picked that very viewing.
+pub type Cause = chosen(reason: Remark) | spell | role_change
+
+fn Cause.reason(self) -> Remark {
+  match self {
+    :chosen(reason) => reason
+    :spell => "Needed by a conservator"
+    :role_change => "Role changed"
+  }
+}
+
+// This is the one way to cancel a viewing, and it sees to telling the holder.
+pub fn State.cancel_viewing(edit self, edit tx: Tx, viewer: Viewer, id: Str, cause: Cause) {
+  viewing = @viewings.get(id) else fail calls.not_found()
+  (holder_id, request) = @request(viewer, id) else fail calls.not_found()
+  @set_outcome(id, viewing, :cancelled)
+  entry = Amendment { at: tx.now, by_id: viewer.id, event: :cancelled, reason: cause.reason() }
+  @add_to_history(id, holder_id, request, entry)
+
+  if holder_id != viewer.id {
+    @untold.put(id, Untold { cancelled_at: tx.now })
+    notices.queue_mail(edit tx, holder_id, id)
+  } else if cause is :spell {
+    // A spell's form promises a mail to each holder, and a conservator can miss their own viewing
+    // in its list. But they did agree to that list, so nobody is warned if this mail doesn't go.
+    notices.queue_mail(edit tx, holder_id, id)
+  }
+}
+
+pub fn State.cancel_all(edit self, edit tx: Tx, viewer: Viewer, ids: [Text], cause: Cause) {
+  proved require ids.strictly_sorted((a, b) => a < b)
+
+  spec entry = Amendment { at: tx.now, by_id: viewer.id, event: :cancelled, reason: cause.reason() }
+  for done, id in ids {
+    invariant identical(@reports, old @reports)
+    invariant if done == 0 { identical(self, old self) }
+    invariant every key: (Text, Int) { @spell_light(key) == (old self).spell_light(key) }
+    invariant every work_id: Text {
+      every year: Int {
+        @allowance_in(work_id, year) == (old self).allowance_in(work_id, year)
+      }
+    }
+
+    invariant every key: (Text, Int) {
+      if @ledgers.row(key) is some(ledger) and (old @ledgers).row(key) != ledger {
+        ledger.fits(:custodian, 0)
+      }
+    }
+
+    // The rules compare a change's start with its end, so they need to know that each viewing is
+    // cancelled just once.
+    invariant every other: Text {
+      if ids[..done].has(other) {
+        @has_cancelled(old self, other, entry)
+      } else {
+        @has_left_alone(old self, other)
+      }
+    }
+
+    prove not ids[..done].has(id)
+    spec last = self
+    @cancel_viewing(edit tx, viewer, id, cause)
+    prove @has_cancelled(old self, id, entry)
+    prove every other: Text { other == id or @has_left_alone(last, other) }
+    prove every other in ids[..done] { @has_cancelled(old self, other, entry) }
+  }
+}
+
+pub fn State.mark_told(edit self, id: Str) { @untold.remove(id) }
+
+// This does nothing if a conservator has already told the holder.
+pub fn State.mark_given_up(edit self, id: Str) {
+  _ = @untold.update(id, it => { it.is_given_up = true })
 }
 
 // ## Spells

@@ -17,6 +17,9 @@ data Notice { address: Text, viewing_id: Text }
 
 Notice is Json {
   is_saved = true
+
+  // An earlier release saved these too, and its mail may still be waiting. They're now looked up as
+  // the mail is sent, which gives the work's present name, and keeps a large cancelling small.
   removed = ["title", "slot"]
 }
 
@@ -27,8 +30,8 @@ Notices is jobs.Queue {
   Value = Notice
 }
 
-// The mail is queued in the change that cancels the viewing, so a crash can't lose it.
-pub fn tell_of_cancelling(edit tx: Tx, holder_id: Str, viewing_id: Str) {
+// `State.cancel_viewing` calls this in the change that cancels it, so a crash can't lose the mail.
+pub fn queue_mail(edit tx: Tx, holder_id: Str, viewing_id: Str) {
   address = tx.members.get(holder_id)?.name else return
   Notices {}.add(edit tx, holder_id, Notice { address, viewing_id })
 }
@@ -36,19 +39,25 @@ pub fn tell_of_cancelling(edit tx: Tx, holder_id: Str, viewing_id: Str) {
 // Runs until the server stops. account_mail.stet logs what's wrong with the settings.
 pub fn send_all() {
   (mailer, site_url) = (mail_settings.mailer(), mail_settings.site_url()) catch _ { return }
-  Notices {}.run(database, :one_peer, job => send(mailer, site_url, job.value), record_sent)
+  Notices {}.run(
+    database,
+    :one_peer,
+    job => send_or_mark_given_up(mailer, site_url, job.value),
+    record_sent,
+  )
 }
 
 fn record_sent(edit db: State, edit _tx: Tx, notice: Notice, _sent: ()) {
   db.mark_told(notice.viewing_id)
 }
 
-fn send(mailer: Mailer, site_url: Href, notice: Notice) {
+// This is one try. Unless the relay takes the mail it fails, so the holder stays untold.
+fn send_or_mark_given_up(mailer: Mailer, site_url: Href, notice: Notice) {
   claim if succeeds {
     any mail.try_send(_, _) returned verdict { verdict is :done(_) }
   }
 
-  verdict = try_send(mailer, site_url, notice)
+  verdict = offer_to_relay(mailer, site_url, notice)
 
   // The queue also gives up after three days, by when the warning is already there.
   if verdict is :give_up(_, _) {
@@ -58,11 +67,12 @@ fn send(mailer: Mailer, site_url: Href, notice: Notice) {
   jobs.require_sent(verdict)
 }
 
-fn try_send(mailer: Mailer, site_url: Href, notice: Notice) -> error.Verdict<Text> {
+// Writes the mail, and returns the relay's answer. It saves nothing.
+fn offer_to_relay(mailer: Mailer, site_url: Href, notice: Notice) -> error.Verdict<Text> {
   address = smtp.Address.parse_international(notice.address)
     else return :give_up(error.other("bad address"), none)
   link: Href = "{site_url}/viewings/{notice.viewing_id}"
-  viewing = database.state().cancelled_viewing(notice.viewing_id)
+  viewing = database.state().viewing_for_notice(notice.viewing_id)
   work = database.state().work_name(viewing)
   when = "{viewing.slot.day} at {wording.clock(viewing.slot.start)}"
   message = smtp.Mail {
@@ -85,7 +95,7 @@ export query warnings(user: User, now: Now) -> List<Warning> {
   viewer = permit(user, :conserve)
   (db, everyone) = (database.state(), database.members())
   listed = db.ids_to_warn_of(viewer, now).map(id => {
-    viewing = db.cancelled_viewing(id)
+    viewing = db.viewing_for_notice(id)
     (holder_id, _) = db.request(viewer, id) else panic("a conservator sees every request")
     Warning {
       id,

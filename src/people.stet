@@ -12,7 +12,6 @@ import ../share/hours
 import ./account
 import ./account { UserName }
 import ./account_mail
-import ./notices
 import ./roles
 import ./roles { Role }
 import ./state { database, permit, Sender, State }
@@ -126,8 +125,7 @@ export mutation set_role(
   if not viewer.is_person(tx.user_id) { panic("a change is made for its caller") }
   lost = db.lost_with_role(viewer, id, role, hours.local(tx.now))
   agreed.check_unchanged(lost.size, "Their viewings have just changed. Choose the role again.")
-  db.cancel_all(viewer, tx.now, lost, "Role changed")
-  for viewing_id in lost { notices.tell_of_cancelling(edit tx, id, viewing_id) }
+  db.cancel_all(edit tx, viewer, lost, :role_change)
 }
 
 // For someone who has left. They're signed out and can't sign in, and their rows stay.

@@ -3,7 +3,6 @@ import calls { Seen }
 import server/backend { Now, Tx, User }
 import ../share/hours { LocalTime }
 import ../share/spell_terms { Days, SpellYear, Terms }
-import ./notices
 import ./state { permit, Spell, State, Viewer }
 import ./viewings { ShownViewing }
 
@@ -68,17 +67,10 @@ export mutation book(
   look_again = "The viewings on those days have just changed. Look again."
   agreed.check_unchanged(displaced, look_again)
   revision.check_unchanged(revision_of(db, viewer, displaced), look_again)
-  db.cancel_all(viewer, tx.now, displaced, "Needed by a conservator")
+  db.cancel_all(edit tx, viewer, displaced, :spell)
   id = tx.new_id()
   db.add_spell(viewer, tx.now, id, Spell { work_id, terms }, note)
-  for viewing_id in displaced { tell_holder(db, edit tx, viewer, viewing_id) }
-
   id
-}
-
-fn tell_holder(db: State, edit tx: Tx, viewer: Viewer, id: Str) {
-  (holder_id, _) = db.request(viewer, id) else panic("a conservator sees every request")
-  notices.tell_of_cancelling(edit tx, holder_id, id)
 }
 
 fn refusal_of_days(days: Days, now: LocalTime) -> Text? {

@@ -942,7 +942,9 @@ test "no viewing gets an eleventh rescheduling" {
 test "one that was already past that can be cancelled, and keeps its history" {
   (before, viewer) = (often_moved(25), Viewer { id: "conservator", role: :conservator })
   var after = copy before
-  after.amend_viewing(viewer, time.parse(beforehand) else never, "ann", :cancelled, "")
+  var tx =
+    saved_state.fake_tx("conservator", time.parse(beforehand) else never, Role.conservator.rank())
+  after.cancel_viewing(edit tx, viewer, "ann", :chosen(""))
   expect rule_broken_between(before, after, "conservator", beforehand) is none
   expect after.open_viewing(viewer, "ann").1.history.size == 26
 }
