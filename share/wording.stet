@@ -51,7 +51,7 @@ pub fn allowance(limit: Allowance?) -> Text {
 
 pub fn closed(year: Int) -> Text { "Closed for {year} while a conservator checks its light" }
 
-pub const no_moves_left = "This viewing has been rescheduled as often as it can be."
+pub const no_reschedulings_left = "This viewing has been rescheduled as often as it can be."
 
 pub fn out_for(spell: SpellDays) -> Text {
   "This work is {spell.kind.state} until {day(spell.days.last)}, so it can't be reserved on this day."

@@ -18,4 +18,4 @@ run_with() {
 run_with BUSY_DAYS=731
 
 # A change of role cancels 10,000 viewings, each rescheduled 10 times.
-run_with MOVED=10000
+run_with RESCHEDULED=10000

@@ -230,28 +230,32 @@ pub fn State.refusal_to_cancel(
   none
 }
 
-// Returns none if the viewer may give it another time, so long as it has moves left. The page
-// offers its button by this too.
+pub table RefusalToReschedule | message: Str {
+  not_holder                  | "Only its holder can reschedule a viewing."
+  cancelled                   | "This viewing has been cancelled, so it can't be rescheduled."
+  begun                       | "This viewing has begun, so it can't be rescheduled."
+  not_custodian               | "Only a custodian can reschedule a custodian's viewing."
+  at_limit                    | wording.no_reschedulings_left
+}
+
+// Each rescheduling saves the whole history again, and stops a cancelling that's under way.
+const most_reschedulings = 10
+
+// Returns none if the viewer may give it another time. The page offers its button by this too. The
+// limit comes last, since the page mentions it only to someone whom nothing else stops.
 pub fn State.refusal_to_reschedule(
   self,
   viewer: Viewer,
   id: Str,
   viewing: Viewing,
+  request: Request,
   now: LocalTime,
-) -> Text? {
-  if @requests.get(id)?.owner != viewer.id { return "Only its holder can reschedule a viewing." }
-  if viewing.outcome is :cancelled {
-    return "This viewing has been cancelled, so it can't be rescheduled."
-  }
-
-  if viewing.outcome is :corrected(_) or viewing.slot.has_begun(now) {
-    return "This viewing has begun, so it can't be rescheduled."
-  }
-
-  if viewing.kind is :custodian and viewer.role is not :custodian {
-    return "Only a custodian can reschedule a custodian's viewing."
-  }
-
+) -> RefusalToReschedule? {
+  if @requests.get(id)?.owner != viewer.id { return :not_holder }
+  if viewing.outcome is :cancelled { return :cancelled }
+  if viewing.outcome is :corrected(_) or viewing.slot.has_begun(now) { return :begun }
+  if viewing.kind is :custodian and viewer.role is not :custodian { return :not_custodian }
+  if request.reschedulings() >= most_reschedulings { return :at_limit }
   none
 }
 

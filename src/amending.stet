@@ -4,7 +4,6 @@ import time { Date }
 import server/backend { Tx, User }
 import ../share/hours { Slot, Start }
 import ../share/light { Exposure }
-import ../share/wording
 import ./booking
 import ./state { permit, Report, State, Viewer, Viewing }
 
@@ -23,11 +22,10 @@ export mutation reschedule(
 ) {
   (viewer, local) = (permit(user, :browse), hours.local(tx.now))
   (viewing, request) = db.open_viewing(viewer, id)
-  if db.refusal_to_reschedule(viewer, id, viewing, local) is some(refusal) {
-    fail calls.forbidden(refusal)
+  if db.refusal_to_reschedule(viewer, id, viewing, request, local) is some(refusal) {
+    fail calls.forbidden(refusal.message)
   }
 
-  if not request.has_moves_left() { fail calls.forbidden(wording.no_moves_left) }
   revision.check_unchanged(request.revision())
   if db.work(viewer, viewing.work_id).is_resting {
     fail calls.forbidden("This work is resting, so its viewings can't be rescheduled for now.")

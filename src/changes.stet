@@ -115,14 +115,14 @@ fn State.set_outcome(edit self, id: Str, viewing: Viewing, outcome: Outcome) {
 }
 
 fn State.set_slot(edit self, id: Str, viewing: Viewing, slot: Slot) {
-  (moved, year) = (Viewing { ..viewing, slot }, slot.day.year)
+  (rescheduled, year) = (Viewing { ..viewing, slot }, slot.day.year)
   if @is_closed(viewing.work_id, year) { fail calls.invalid(wording.closed(year)) }
   if year != viewing.slot.day.year {
-    @draw_light(moved, viewing.light())
+    @draw_light(rescheduled, viewing.light())
     @draw_light(viewing, -viewing.light())
   }
 
-  @viewings.put(id, moved)
+  @viewings.put(id, rescheduled)
 }
 
 // Takes light from the viewing's year, if there's that much left for its kind. A negative amount

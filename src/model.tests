@@ -48,7 +48,7 @@ data Booking {
   hour: Int,
   lux: Int,
   hours: Int = 1,
-  moves: Int = 0,
+  reschedulings: Int = 0,
   is_cancelled: Bool = false,
   is_reported: Bool = false,
 }
@@ -142,10 +142,10 @@ fn Model.try_step(edit self, scene: Scene, step: Step) -> (Bool, Bool) {
       edit chosen = @bookings[which % @bookings.size]
       is_fair = is_free
         and person == chosen.holder
-        and chosen.moves < 10
+        and chosen.reschedulings < 10
         and not chosen.is_cancelled
         and (chosen.year > 2027 or chosen.hour > @hour)
-      chosen.moves += 1
+      chosen.reschedulings += 1
       chosen.year = year
       chosen.hour = hour
       call = scene.rescheduling(chosen.id, "{year}-03-01", hour)

@@ -226,8 +226,8 @@ test "a research viewing stays one, whatever role its holder has since been give
 
 const too_often = "This viewing has been rescheduled as often as it can be."
 
-// Rita moves her viewing to 09:00 on April 1st, and then a day later each time.
-fn move_often(scene: Scene, id: Str, times: Int) {
+// Rita reschedules her viewing to 09:00 on April 1st, and then a day later each time.
+fn reschedule_often(scene: Scene, id: Str, times: Int) {
   for day in 1..=times {
     scene.rita.send(scene.rescheduling(id, "2027-04-{day.zero_pad(2)}", 9))
   }
@@ -236,7 +236,7 @@ fn move_often(scene: Scene, id: Str, times: Int) {
 test "a viewing isn't rescheduled an eleventh time" {
   play(() => {
     (scene, id) = weave_study()
-    move_often(scene, id, 10)
+    reschedule_often(scene, id, 10)
     expect why_not(scene, id, "2027-05-01", 9) == too_often
   })
 }
@@ -247,7 +247,7 @@ test "refused and stopped tries don't count, and the limit is each viewing's own
     (outdated, plaque) = (scene.rescheduling(id, "2027-05-01", 9), scene.add_plaque())
     another = scene.rita.send(scene.reserving("2027-03-03", 180, :low, work: plaque))
     _ = scene.osaro.send(scene.reserving("2027-03-05", 60, :low))
-    move_often(scene, id, 9)
+    reschedule_often(scene, id, 9)
     expect why_not(scene, id, "2027-03-05", 11)
       == "The work is already reserved for part of that time."
     expect refusal(scene, id, scene.rita, outdated).code == "changed_elsewhere"
@@ -257,6 +257,7 @@ test "refused and stopped tries don't count, and the limit is each viewing's own
     reschedule(tab, "2027-04-10", "09:00")
     expect tab.is_visible("Your viewing is rescheduled.")
     expect tab.is_visible(too_often) and not tab.is_visible("Reschedule")
+    expect scene.rita.post_call(Server.viewings.one(id)).contains(`"is_out_of_moves":true`)
     expect not scene.conservator.open_tab("/viewings/{id}").is_visible(too_often)
 
     expect why_not(scene, id, "2027-05-01", 9) == too_often
@@ -274,7 +275,7 @@ test "refused and stopped tries don't count, and the limit is each viewing's own
 test "of moves that race to be the tenth, just one is saved" {
   play(() => {
     (scene, id) = weave_study()
-    move_often(scene, id, 9)
+    reschedule_often(scene, id, 9)
     simulate(only: [], () => {
       statuses = tasks.map_index(3, i => {
         call = Server.amending.reschedule(id, Seen.of(9 + i / 2), date("2027-05-0{i + 1}"), 540)

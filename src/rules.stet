@@ -193,11 +193,11 @@ pub State is saved_state.Stored {
     )
     proved require kept_words
 
-    kept_move_limit = tx.keeps_rule(
+    kept_rescheduling_limit = tx.keeps_rule(
       "no viewing gets an eleventh rescheduling",
-      within_move_limit(before, after, row => row.read(private_rows.read_as(row.owner))),
+      within_rescheduling_limit(before, after, row => row.read(private_rows.read_as(row.owner))),
     )
-    proved require kept_move_limit
+    proved require kept_rescheduling_limit
 
     // With this, whoever may not change a viewing can't add to its history either.
     kept_history = tx.keeps_rule(
@@ -443,7 +443,11 @@ fn same_words(before: State, after: State, open: fn(Private<Request>) -> Request
 }
 
 // One that was already past the limit keeps its history, and can still change in other ways.
-fn within_move_limit(before: State, after: State, open: fn(Private<Request>) -> Request?) -> Bool {
+fn within_rescheduling_limit(
+  before: State,
+  after: State,
+  open: fn(Private<Request>) -> Request?,
+) -> Bool {
   after.viewings.all_changes(before.viewings, (id, was, made) => {
     if was is none or made?.slot == was?.slot { return true }
     earlier = open(before.requests.get(id) else return false) else return false

@@ -50,7 +50,7 @@ data Stay {
 }
 
 // Each is from 11:00 for an hour, at 100 lux. It's always about 10:00 when a step is taken.
-data Visit { id: Text, day: Int, is_research: Bool, moves: Int = 0 }
+data Visit { id: Text, day: Int, is_research: Bool, reschedulings: Int = 0 }
 
 data Diary {
   stays: List<Stay> = [],
@@ -179,8 +179,8 @@ fn Diary.try_step(edit self, edit scene: Scene, step: Step) -> (Bool, Bool) {
       if @visits.is_empty() { return (true, true) }
       is_free = @is_free(day)
       edit visit = @visits[which % @visits.size]
-      is_fair = is_free and visit.day >= today and visit.moves < 10
-      visit.moves += 1
+      is_fair = is_free and visit.day >= today and visit.reschedulings < 10
+      visit.reschedulings += 1
       visit.day = day
       person = if visit.is_research { scene.rita } else { scene.osaro }
       call = scene.rescheduling(visit.id, "{date_of(day)}", 11)

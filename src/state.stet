@@ -134,12 +134,7 @@ pub data Request { purpose: Remark, history: List<Amendment> = [] }
 // Whatever happens to a viewing adds to its history.
 pub fn Request.revision(self) -> Int { @history.size }
 
-// Each rescheduling saves the whole history again, and stops a cancelling that's under way.
-const most_reschedulings = 10
-
-pub fn Request.has_moves_left(self) -> Bool {
-  @history.count(it => it.event is :rescheduled(_, _)) < most_reschedulings
-}
+pub fn Request.reschedulings(self) -> Int { @history.count(it => it.event is :rescheduled(_, _)) }
 
 pub data RequestIndexes { holder: store.Index<Text> }
 

@@ -881,50 +881,50 @@ fn hour_on(date: Str, start: hours.Start = 9 * 60) -> Slot {
 
 const noon = hour_from(12).slot
 
-// Moves a viewing with its light, and records that, with none of the usual checks.
-fn force_move(edit db: State, holder: Str, to: Slot, by_id: Str, now: Str = beforehand) {
+// Reschedules a viewing with its light, and records that, with none of the usual checks.
+fn force_rescheduling(edit db: State, holder: Str, to: Slot, by_id: Str, now: Str = beforehand) {
   was = db.viewings.get(holder) else never
   force(edit db, holder, Viewing { ..was, outcome: :cancelled })
   force(edit db, holder, Viewing { ..was, slot: to })
   earlier = db.requests.get(holder)?.read(private_rows.read_as(holder))?.history else never
-  moved = entry(by_id, now, :rescheduled(was.slot, to), reason: "")
-  write_request(edit db, holder, "Dyes", earlier + [moved])
+  recorded = entry(by_id, now, :rescheduled(was.slot, to), reason: "")
+  write_request(edit db, holder, "Dyes", earlier + [recorded])
 }
 
-// Returns the rule that's broken if someone who holds this viewing moves it.
-fn moving_own(user_id: Str, viewing: Viewing, to: Slot, now: Str = beforehand) -> Text? {
+// Returns the rule that's broken if someone who holds this viewing reschedules it.
+fn rescheduling_own(user_id: Str, viewing: Viewing, to: Slot, now: Str = beforehand) -> Text? {
   var before = sample_state(:as_reserved)
   force(edit before, user_id, viewing)
   var after = copy before
-  force_move(edit after, user_id, to, user_id, now)
+  force_rescheduling(edit after, user_id, to, user_id, now)
   rule_broken_between(before, after, user_id, now)
 }
 
 test "only its holder reschedules a viewing, before it begins, to a time still to come" {
   rule = "only its holder reschedules a viewing, before it begins, to a time still to come"
-  expect broken_rule("ann", db => force_move(edit db, "ann", noon, "ann")) is none
+  expect broken_rule("ann", db => force_rescheduling(edit db, "ann", noon, "ann")) is none
   for other in ["bo", "custodian", "conservator"] {
-    expect broken_rule(other, db => force_move(edit db, "ann", noon, other)) == rule
+    expect broken_rule(other, db => force_rescheduling(edit db, "ann", noon, other)) == rule
   }
 
   // A conservator may otherwise change a viewing that has begun.
   holder = each("bo", "conservator")
   for (from, to) in [(10, 12), (12, 10)] {
     (viewing, slot) = (hour_from(from), hour_from(to).slot)
-    expect moving_own(holder, viewing, slot, "2027-03-02T08:59:59.999Z") is none
-    expect moving_own(holder, viewing, slot, "2027-03-02T09:00:00Z") == rule
+    expect rescheduling_own(holder, viewing, slot, "2027-03-02T08:59:59.999Z") is none
+    expect rescheduling_own(holder, viewing, slot, "2027-03-02T09:00:00Z") == rule
   }
 
-  expect moving_own(holder, Viewing { ..hour_from(10), outcome: :cancelled }, noon) == rule
-  expect moving_own(holder, hour_from(10, kind: :custodian), noon) == rule
-  expect moving_own("custodian", hour_from(10, kind: :custodian), noon) is none
+  expect rescheduling_own(holder, Viewing { ..hour_from(10), outcome: :cancelled }, noon) == rule
+  expect rescheduling_own(holder, hour_from(10, kind: :custodian), noon) == rule
+  expect rescheduling_own("custodian", hour_from(10, kind: :custodian), noon) is none
 }
 
-// Ann has already moved her viewing back and forth this many times.
-fn often_moved(times: Int) -> State {
+// Ann has already rescheduled her viewing back and forth this many times.
+fn often_rescheduled(times: Int) -> State {
   var sample = sample_state(:as_reserved)
   for i in 0..times {
-    force_move(edit sample, "ann", hour_from(10 + i % 2).slot, "ann")
+    force_rescheduling(edit sample, "ann", hour_from(10 + i % 2).slot, "ann")
   }
 
   sample
@@ -932,15 +932,15 @@ fn often_moved(times: Int) -> State {
 
 test "no viewing gets an eleventh rescheduling" {
   times = each(9, 10, 11)
-  before = often_moved(times)
+  before = often_rescheduled(times)
   var after = copy before
-  force_move(edit after, "ann", noon, "ann")
+  force_rescheduling(edit after, "ann", noon, "ann")
   expect rule_broken_between(before, after, "ann", beforehand)
     == if times < 10 { none } else { "no viewing gets an eleventh rescheduling" }
 }
 
 test "one that was already past that can be cancelled, and keeps its history" {
-  (before, viewer) = (often_moved(25), Viewer { id: "conservator", role: :conservator })
+  (before, viewer) = (often_rescheduled(25), Viewer { id: "conservator", role: :conservator })
   var after = copy before
   var tx =
     saved_state.fake_tx("conservator", time.parse(beforehand) else never, Role.conservator.rank())
@@ -951,17 +951,19 @@ test "one that was already past that can be cancelled, and keeps its history" {
 
 test "a viewing's new time is held to the rules for a new viewing's" {
   for to in [hour_on("2027-03-02", 16 * 60 + 15), hour_on("2029-01-01")] {
-    expect moving_own("bo", hour_from(10), to)
+    expect rescheduling_own("bo", hour_from(10), to)
       == "a new or rescheduled viewing is within the room's hours, by the end of next year"
   }
 
-  expect moving_own("bo", Viewing { ..hour_from(10), work_id: "fan" }, noon)
+  expect rescheduling_own("bo", Viewing { ..hour_from(10), work_id: "fan" }, noon)
     == "a new or rescheduled viewing's work is listed, and isn't resting"
-  expect moving_own("bo", hour_from(10), hour_on("2027-03-02", 10 * 60 + 15)) is none
-  expect moving_own("bo", hour_from(10), hour_on("2027-03-02", 9 * 60 + 45))
+  expect rescheduling_own("bo", hour_from(10), hour_on("2027-03-02", 10 * 60 + 15)) is none
+  expect rescheduling_own("bo", hour_from(10), hour_on("2027-03-02", 9 * 60 + 45))
     == "a work is never reserved twice at once"
-  expect broken_once_booked("ann", db => force_move(edit db, "ann", hour_on("2027-03-19"), "ann"))
-    == "a spell never shares a day with its work's viewings or other spells"
+  expect broken_once_booked(
+    "ann",
+    db => force_rescheduling(edit db, "ann", hour_on("2027-03-19"), "ann"),
+  ) == "a spell never shares a day with its work's viewings or other spells"
 }
 
 test "a viewing may leave a closed year, but not move within it" {
@@ -970,7 +972,7 @@ test "a viewing may leave a closed year, but not move within it" {
   set_report(edit before, too_bright, [entry("conservator", afterwards, :reported(too_bright))])
   var after = copy before
   to = each(noon, hour_on("2028-03-02"))
-  force_move(edit after, "bo", to, "bo", afterwards)
+  force_rescheduling(edit after, "bo", to, "bo", afterwards)
   rule = "a new or rescheduled viewing isn't in a work's year that has an open report"
   expect rule_broken_between(before, after, "bo", afterwards)
     == if to == noon { some(rule) } else { none }
@@ -979,7 +981,7 @@ test "a viewing may leave a closed year, but not move within it" {
 test "a viewing's light goes with it to another year" {
   rule = broken_rule("ann", db => {
     ledgers = copy db.ledgers
-    force_move(edit db, "ann", hour_on("2028-03-02"), "ann")
+    force_rescheduling(edit db, "ann", hour_on("2028-03-02"), "ann")
     db.ledgers = ledgers
   })
 

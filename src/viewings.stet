@@ -1,4 +1,5 @@
 // Viewings, as each person may see them.
+import json { Json }
 import time { Date }
 import server/backend { Now, User }
 import ../share/hours { LocalTime, Slot }
@@ -105,8 +106,8 @@ export query mine(user: User, now: Now, db: State) -> List<ShownViewing> {
 
 pub data ShownAmendment { at: LocalTime, by: Text, event: Event, reason: Text }
 
-// `ledger` is that of the viewing's work and year. `is_out_of_moves` says that only the limit keeps
-// the user from rescheduling it.
+// `ledger` is that of the viewing's work and year. `is_out_of_reschedulings` says that only the
+// limit keeps the user from rescheduling it.
 pub data OpenViewing {
   viewing: ShownViewing,
   purpose: Text,
@@ -116,15 +117,18 @@ pub data OpenViewing {
   report: Report?,
   ledger: Ledger,
   may_reschedule: Bool,
-  is_out_of_moves: Bool,
+  is_out_of_reschedulings: Bool,
   may_cancel: Bool,
   may_correct: Bool,
 }
 
+// The reply keeps its old name for this, which pages that are already open go by.
+pub OpenViewing is Json { is_out_of_reschedulings as "is_out_of_moves" }
+
 export query one(user: User, now: Now, db: State, id: Text) -> OpenViewing {
   (viewer, local) = (permit(user, :browse), hours.local(now))
   (viewing, request) = db.open_viewing(viewer, id)
-  is_movable = db.refusal_to_reschedule(viewer, id, viewing, local) is none
+  refusal = db.refusal_to_reschedule(viewer, id, viewing, request, local)
   OpenViewing {
     viewing: shown(db, viewer, local, id, viewing),
     purpose: request.purpose,
@@ -139,8 +143,8 @@ export query one(user: User, now: Now, db: State, id: Text) -> OpenViewing {
     report: db.report(viewer, id),
     ledger: db.ledger(viewer, viewing.work_id, viewing.slot.day.year),
     may_correct: viewer.refusal_to_correct(viewing, local) is none,
-    may_reschedule: is_movable and request.has_moves_left(),
-    is_out_of_moves: is_movable and not request.has_moves_left(),
+    may_reschedule: refusal is none,
+    is_out_of_reschedulings: refusal == :at_limit,
     may_cancel: db.refusal_to_cancel(viewer, id, viewing, local) is none,
   }
 }

@@ -3,7 +3,7 @@
 // cancels 10,000 viewings whose mail is all refused, and spells on every day that's open. It also
 // disables a conservator who has 10,000 invitations waiting.
 //
-// MOVED of the cancelled viewings have each been rescheduled 10 times, and the first spell displaces
+// RESCHEDULED of the cancelled viewings have each been rescheduled 10 times, and the first spell displaces
 // 32 viewings on each of BUSY_DAYS days. slow/largest.sh raises each to all of them.
 import assert from "node:assert/strict"
 import { spawn } from "node:child_process"
@@ -13,7 +13,7 @@ import { createServer } from "node:net"
 import { setTimeout as sleep } from "node:timers/promises"
 
 const busy_days = Number(process.env.BUSY_DAYS ?? 60)
-const moved = Number(process.env.MOVED ?? 500)
+const rescheduled = Number(process.env.RESCHEDULED ?? 500)
 const password = "a long password"
 const settings = { ADMIN_EMAIL: "admin@example.com", ADMIN_PASSWORD: password, SMTP: "log" }
 let server
@@ -51,7 +51,7 @@ function client() {
   const call = async (name, args = {}, photo = null) => {
     const headers = { cookie: call.cookie, origin: process.env.URL }
 
-    // An account has 100,000 keys a day, which is too few for 10,000 viewings and all their moves.
+    // An account has 100,000 keys a day, which is too few for 10,000 viewings and their reschedulings.
     if (name !== "amending/reschedule") headers["idempotency-key"] = randomUUID()
     let body = JSON.stringify(args)
     if (photo) {
@@ -110,7 +110,7 @@ async function demote_busiest(conservator, work_ids) {
       const day_in = month => new Date(Date.UTC(next_year, month, 1 + (i >> 5))).toISOString().slice(0, 10)
       const slot = { day: day_in(0), start: 540 + (i % 32) * 15, minutes: 15 }
       const id = await custodian("booking/reserve", { work_id, slot, lamp: "dim", purpose: "𝕩".repeat(500) })
-      if (i >= moved / work_ids.length) continue
+      if (i >= rescheduled / work_ids.length) continue
       for (let revision = 0; revision < 10; revision++) {
         await custodian("amending/reschedule", { id, revision, day: day_in(revision + 1), start: slot.start })
       }
@@ -158,17 +158,17 @@ async function disable_busiest(conservator) {
   assert.equal((await conservator("people/list")).length, before.length)
 }
 
-// Moves a viewing back and forth between its own time and one that's freed for it.
+// Reschedules a viewing back and forth between its own time and one that's freed for it.
 async function reschedule_often(researcher) {
   const [freed, { id, slot }] = await researcher("viewings/mine")
   await researcher("amending/cancel", { id: freed.id, revision: 0, reason: "" })
-  const move = revision => {
+  const reschedule = revision => {
     const { day, start } = revision % 2 ? slot : freed.slot
     return researcher("amending/reschedule", { id, revision, day, start })
   }
 
-  for (let revision = 0; revision < 10; revision++) await move(revision)
-  await assert.rejects(move(10), /rescheduled as often as it can be/)
+  for (let revision = 0; revision < 10; revision++) await reschedule(revision)
+  await assert.rejects(reschedule(10), /rescheduled as often as it can be/)
   assert.equal((await researcher("viewings/one", { id })).history.length, 10)
   const { work_id } = freed
   await researcher("booking/reserve", { work_id, slot: freed.slot, lamp: "dim", purpose: "" })

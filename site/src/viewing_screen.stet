@@ -24,8 +24,8 @@ view ViewingScreen(id: Text) at "/viewings/{id}" in Shell {
     </hgroup>
     if @opened.may_reschedule {
       <RescheduleButton key={id} viewing={@viewing} revision={@opened.revision}/>
-    } else if @opened.is_out_of_moves {
-      <p class="muted">{wording.no_moves_left}</p>
+    } else if @opened.is_out_of_reschedulings {
+      <p class="muted">{wording.no_reschedulings_left}</p>
     }
   </header>
   <div class="with-aside">
