@@ -27,7 +27,7 @@ pub fn LocalTime.has_reached(self, day: Date, minute: Int) -> Bool {
   (@day.day_number() - day.day_number()) * 24 * 60 + @minute >= minute
 }
 
-// Viewings can be reserved up to the end of this year.
+// Viewings and spells can be booked up to the end of next year, so this returns next year.
 pub fn LocalTime.last_open_year(self) -> Int { @day.year + 1 }
 
 pub data Slot { day: Date, start: Start, minutes: Length }

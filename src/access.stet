@@ -149,12 +149,6 @@ pub fn State.work_name(self, viewing: Viewing) -> Text {
   work.details.name()
 }
 
-// Returns any viewing, and takes no viewer, since a cancelling's mail has none. So pass only an id
-// from a notice or a warning, and never one that a caller gave.
-pub fn State.viewing_for_notice(self, id: Str) -> Viewing {
-  @viewings.get(id) else panic("a viewing is never erased")
-}
-
 // ## Who asked
 
 pub fn State.own_viewings(self, viewer: Viewer) -> List<(Text, Viewing)> {
@@ -209,6 +203,8 @@ pub fn State.open_viewing(self, viewer: Viewer, id: Str) -> (Viewing, Request) {
     else fail calls.not_found("There's no viewing here that you can open.")
   (viewing, request)
 }
+
+// ## Who may change a viewing
 
 // Returns none if the viewer may cancel it. The page offers its button by this too.
 pub fn State.refusal_to_cancel(
@@ -269,6 +265,8 @@ pub fn Viewer.refusal_to_correct(self, viewing: Viewing, now: LocalTime) -> Text
   none
 }
 
+// ## Warnings of unsent mail
+
 // The cancelled viewings that conservators are warned of, since their holders may still come.
 pub fn State.ids_to_warn_of(self, viewer: Viewer, now: Now) -> List<Text> {
   require viewer.may(:conserve)
@@ -287,6 +285,12 @@ pub fn State.ids_to_warn_of(self, viewer: Viewer, now: Now) -> List<Text> {
   })
 }
 
+// Returns any viewing, and takes no viewer, since a cancelling's mail has none. So pass only an id
+// from a notice or a warning, and never one that a caller gave.
+pub fn State.viewing_for_notice(self, id: Str) -> Viewing {
+  @viewings.get(id) else panic("a viewing is never erased")
+}
+
 // ## Overruns
 
 // An open report. `number` is its place in the viewing's history, which tells it from a later one
@@ -301,12 +305,6 @@ pub fn State.report(self, viewer: Viewer, id: Str) -> Report? {
   // Whatever else can happen to the viewing ends the report, so that's the last entry.
   entry = history.last() else panic("every report is in its viewing's history")
   Report { number: history.size, figures, reason: entry.reason }
-}
-
-// How much more light the viewing's year would need, for it to be corrected to these figures.
-pub fn State.light_missing(self, _viewer: Viewer, viewing: Viewing, figures: Exposure) -> Int {
-  left = @ledger_of(viewing.work_id, viewing.slot.day.year).left_for(viewing.kind) else return 0
-  max(0, figures.light() - viewing.light() - left)
 }
 
 // ## Spells
@@ -384,25 +382,6 @@ pub fn State.refusal_to_book(
     :custodian => "A custodian has a viewing on {day}, which a spell can't displace."
     :research => "A viewing on {day} has already begun."
   }
-}
-
-// `freed` is light that the year counts now, and that the spell would take over.
-pub fn State.spell_year(
-  self,
-  _viewer: Viewer,
-  work_id: Str,
-  days: Days,
-  year: Int,
-  freed: Int,
-) -> SpellYear {
-  available = @ledger_of(work_id, year).left_for(:research).map(left => left + freed)
-  SpellYear { year, day_count: days.count_in(year), available }
-}
-
-// A booked spell's years, in which it may use its own light and what the open portion has left.
-pub fn State.years_of_spell(self, viewer: Viewer, spell: Spell) -> List<SpellYear> {
-  days = spell.terms.days
-  days.years().map(year => @spell_year(viewer, spell.work_id, days, year, spell.light_in(year)))
 }
 
 pub data SpellReport { figures: Daily, reason: Remark }

@@ -3,12 +3,6 @@
 // else. Nothing calls it.
 part of state
 
-// This doesn't ask `ledger_of`, or a mistake there would change the proofs along with the code.
-spec fn State.allowance_in(self, work_id: Text, year: Int) -> Allowance? {
-  if @ledgers.row((work_id, year)) is some(ledger) { return ledger.allowance }
-  @works.row(work_id)?.allowance
-}
-
 // Stands for every work and year.
 pub data AnyYear { work_id: Text, year: Int }
 

@@ -303,8 +303,6 @@ fn sealed(holder_id: Text, take request: Request) -> Private<Request> {
 
 spec fn State.spell_light(self, key: (Text, Int)) -> Int { @ledgers.row(key)?.spells else 0 }
 
-spec fn inside(row: Private<Request>) -> Request? { row.read(private_rows.read_as(row.owner)) }
-
 spec fn State.has_cancelled(self, earlier: State, id: Text, entry: Amendment) -> Bool {
   viewing = earlier.viewings.row(id) else return false
   (some(old_row), some(row)) = (earlier.requests.row(id), @requests.row(id)) else return false
@@ -314,10 +312,4 @@ spec fn State.has_cancelled(self, earlier: State, id: Text, entry: Amendment) ->
     and request.purpose == was.purpose
     and request.history == was.history + [entry]
     and (row.owner == entry.by_id or @untold.row(id) == Untold { cancelled_at: entry.at })
-}
-
-spec fn State.has_left_alone(self, earlier: State, id: Text) -> Bool {
-  identical(@viewings.row(id), earlier.viewings.row(id))
-    and identical(@requests.row(id), earlier.requests.row(id))
-    and identical(@untold.row(id), earlier.untold.row(id))
 }

@@ -1,6 +1,6 @@
 // A server that refused everything would keep all the rules. So this says what people are entitled
 // to do, as NOTES.md has it, and proves that just those calls succeed, and save what was asked for.
-// Nothing calls it.
+// The server runs none of it, and no other file uses it.
 part of state
 
 spec fn State.may_reserve(
@@ -93,60 +93,10 @@ spec fn has_left_custodians(user: User, tx: Tx) -> Bool {
     and member.role != Role.custodian.rank()
 }
 
-spec fn State.has_open_report(self, work_id: Text, year: Int) -> Bool {
-  any id: Text {
-    @reports.row(id) is not none
-      and @viewings.row(id) is some(viewing)
-      and viewing.work_id == work_id
-      and viewing.slot.day.year == year
-  }
-    or any id: Text {
-      @spell_reports.row(id) is not none
-        and @spells.row(id) is some(spell)
-        and spell.work_id == work_id
-        and spell.terms.days.first.year <= year <= spell.terms.days.last.year
-    }
-}
-
 spec fn State.is_free_for(self, wanted: Viewing) -> Bool {
   every id: Text {
     if @viewings.row(id) is some(other) { not clash(wanted, other) }
   }
-}
-
-spec fn State.is_out_on(self, work_id: Text, days: Days) -> Bool {
-  any id: Text {
-    @spells.row(id) is some(spell)
-      and not spell.is_cancelled
-      and spell.work_id == work_id
-      and spell.terms.days.first <= days.last
-      and days.first <= spell.terms.days.last
-  }
-}
-
-spec fn is_standing(viewing: Viewing, work_id: Text) -> Bool {
-  viewing.outcome is not :cancelled and viewing.work_id == work_id
-}
-
-spec fn is_during(viewing: Viewing, work_id: Text, days: Days) -> Bool {
-  viewing.outcome is not :cancelled
-    and viewing.work_id == work_id
-    and days.first <= viewing.slot.day
-    and viewing.slot.day <= days.last
-}
-
-// This leaves aside the spell's light, and how far ahead it is.
-spec fn State.can_take(self, work_id: Text, terms: Terms, now: LocalTime) -> Bool {
-  may_have_light = @works.row(work_id)?.is_resting == false
-    and not @has_open_report(work_id, terms.days.first.year)
-    and not @has_open_report(work_id, terms.days.last.year)
-  (terms.daily.minutes == 0 or may_have_light)
-    and not @is_out_on(work_id, terms.days)
-    and every id: Text {
-      if @viewings.row(id) is some(viewing) and is_during(viewing, work_id, terms.days) {
-        viewing.kind is :research and not viewing.slot.has_begun(now)
-      }
-    }
 }
 
 // ## The proofs

@@ -1,4 +1,5 @@
-// What entitlements.stet proves of viewings, this proves of spells. Nothing calls it.
+// What entitlements.stet proves of viewings, this proves of spells. The server runs none of it, but
+// allowances.stet uses its `SpellChange` and `SpellCall` too.
 part of state
 
 spec fn State.has_open_light(self, work_id: Text, days: Days, amount_in: fn(Int) -> Int) -> Bool {

@@ -5,8 +5,10 @@ part access
 part allowances
 part changes
 part entitlements
+part ledgers
 part rules
 part secrecy
+part specs
 part spell_entitlements
 part spell_rules
 
@@ -227,23 +229,6 @@ pub type State {
 }
 
 pub State is store.Tables
-
-// A year has no row until it has a viewing or a spell, or its allowance is set.
-fn State.ledger_of(self, work_id: Str, year: Int) -> Ledger {
-  @ledgers.get((work_id, year)) else Ledger { allowance: @works.get(work_id)?.allowance }
-}
-
-// This is all that a researcher may learn of other people's reports.
-fn State.is_closed(self, work_id: Str, year: Int) -> Bool {
-  claim result == @has_open_report(work_id, year)
-
-  reported = @viewings.get_all(@reports.all().keys())
-  reported_spells = @spells.get_all(@spell_reports.all().keys())
-  reported.any(((_, viewing)) => viewing.work_id == work_id and viewing.slot.day.year == year)
-    or reported_spells.any(
-      ((_, spell)) => spell.work_id == work_id and spell.terms.days.touch(year)
-    )
-}
 
 pub const database = saved_state.Database<State>.new()
 
