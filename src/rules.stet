@@ -1,5 +1,8 @@
 // The rules that every change to the saved data has to keep, whichever mutation makes it. Each
 // `proved require` has `stet prove` show that no mutation can break the rule above it.
+//
+// A change is refused if it breaks any rule, so their order doesn't affect what's accepted. It only
+// decides which is named when several are broken, since the log and the tests get the first.
 part of state
 
 pub State is saved_state.Stored {
@@ -11,242 +14,36 @@ pub State is saved_state.Stored {
   fn rules(before: State, after: State, edit tx: saved_state.Tx) {
     // A new table won't compile until it's listed here.
     State {
-      names,
-      senders,
-      works,
+      names: _,
+      senders: _,
+      works: _,
       ledgers: _,
-      viewings,
-      requests,
+      viewings: _,
+      requests: _,
       reports: _,
-      untold,
+      untold: _,
       spells: _,
       spell_records: _,
       spell_reports: _,
     } = after
 
-    is_conservator = tx.role >= Role.conservator.rank()
+    check_people(before, after, edit tx)
+    check_works(before, after, edit tx)
 
-    only_own_name = names.all_changes(before.names, (id, _, _) => id == tx.user_id)
-    kept_names =
-      tx.keeps_rule("only a conservator sets someone else's name", is_conservator or only_own_name)
-    proved require kept_names
+    // These are in viewing_rules.stet. Requests are opened here and not in a helper, which a query
+    // could call.
+    check_reserving(before, after, edit tx)
+    check_former_custodians(before, after, edit tx)
+    check_new_times(before, after, edit tx)
+    check_rescheduling(before, after, edit tx, row => row.read(private_rows.read_as(row.owner)))
+    check_viewing_changes(before, after, edit tx)
+    check_cancelling(before, after, edit tx)
+    check_corrections(before, after, edit tx)
+    check_history(before, after, edit tx, row => row.read(private_rows.read_as(row.owner)))
 
-    // These two are only checked, since a proof can't see what a change does to the accounts.
-    tx.guard_rule(
-      "an invitation's sender is whoever sent it, and stays on record while it waits",
-      senders.all_changes(before.senders, (id, _, made) => {
-        sender = made else return tx.members.get(id)?.invited != true
-        sender.id == tx.user_id
-      }),
-    )
-
-    tx.guard_rule(
-      "no invitation outlasts its sender's time as a conservator",
-      senders_are_conservators(after, tx),
-    )
-
-    kept_works = tx.keeps_rule(
-      "only a conservator changes a work",
-      is_conservator or works.all_changes(before.works, (_, _, _) => false),
-    )
-    proved require kept_works
-
-    kept_viewed_works = tx.keeps_rule(
-      "a work that has viewings or spells isn't removed",
-      keeps_viewed_works(before, after),
-    )
-    proved require kept_viewed_works
-
-    kept_allowances = tx.keeps_rule(
-      "only a conservator sets an allowance",
-      is_conservator or same_allowances(before, after),
-    )
-    proved require kept_allowances
-
-    kept_reserving = tx.keeps_rule(
-      "people reserve as themselves, for a time still to come",
-      fairly_reserved(before, after, tx),
-    )
-    proved require kept_reserving
-
-    // `tx.role` was read before the change got its turn, so it can miss a role that was just given.
-    is_role_stale = tx.members.get(tx.user_id) is some(member) and member.role != tx.role
-    kept_custodian = tx.keeps_rule(
-      "nobody reserves as a custodian once they've been given another role",
-      not is_role_stale or all_new_viewings(before, after, it => it.kind is :research),
-    )
-    proved require kept_custodian
-
-    // This one is only checked, since a proof can't tell that a change begins with no new roles.
-    // entitlements.stet proves it of `people.set_role`.
-    tx.guard_rule(
-      "nobody who's given another role keeps a custodian's viewing that hasn't begun",
-      tx.members.new_roles().all(given => {
-        given.role == Role.custodian.rank() or has_none_as_custodian(after, given.id, tx.now)
-      }),
-    )
-
-    kept_available = tx.keeps_rule(
-      "a new or rescheduled viewing's work is listed, and isn't resting",
-      all_new_times(before, after, it => works.get(it.work_id)?.is_resting == false),
-    )
-    proved require kept_available
-
-    kept_closed = tx.keeps_rule(
-      "a new or rescheduled viewing isn't in a work's year that has an open report",
-      all_new_times(before, after, it => not has_report(before, it.work_id, it.slot.day.year)),
-    )
-    proved require kept_closed
-
-    kept_lamps = tx.keeps_rule(
-      "a new viewing is at one of the lamp's levels",
-      all_new_viewings(before, after, it => it.lux is 30 | 50 | 100 | 200),
-    )
-    proved require kept_lamps
-
-    kept_hours = tx.keeps_rule(
-      "a new or rescheduled viewing is within the room's hours, by the end of next year",
-      all_new_times(before, after, it => is_open_for(it.slot, tx.now)),
-    )
-    proved require kept_hours
-
-    kept_count = tx.keeps_rule(
-      "nobody has more than 10,000 viewings on record",
-      requests.all_new_values(
-        before.requests,
-        request => request.owner,
-        holder_id => requests.count_by(it => it.holder, holder_id) <= 10_000,
-      ),
-    )
-    proved require kept_count
-
-    kept_record = tx.keeps_rule(
-      "a viewing is never erased or given away, and keeps its work, length, lamp and kind",
-      same_reservations(before, after) and same_holders(before, after),
-    )
-    proved require kept_record
-
-    kept_rescheduling = tx.keeps_rule(
-      "only its holder reschedules a viewing, before it begins, to a time still to come",
-      fairly_rescheduled(before, after, tx),
-    )
-    proved require kept_rescheduling
-
-    kept_own = tx.keeps_rule(
-      "only a conservator changes someone else's viewing",
-      is_conservator
-        or viewings.all_changes(
-          before.viewings,
-          (id, _, _) => requests.get(id)?.owner == tx.user_id,
-        ),
-    )
-    proved require kept_own
-
-    kept_past = tx.keeps_rule(
-      "only a conservator changes a viewing that has begun",
-      is_conservator
-        or viewings.all_old_rows(before.viewings, was => not has_begun(was.slot, tx.now)),
-    )
-    proved require kept_past
-
-    kept_order = tx.keeps_rule(
-      "a viewing starts as reserved, never goes back to that, and stays cancelled",
-      outcomes_in_order(before, after),
-    )
-    proved require kept_order
-
-    kept_cancelling = tx.keeps_rule(
-      "a viewing is cancelled only before it begins",
-      cancelled_in_time(before, after, tx.now),
-    )
-    proved require kept_cancelling
-
-    kept_untold = tx.keeps_rule(
-      "a cancelling of someone else's viewing starts as untold",
-      cancelled_as_untold(before, after, tx),
-    )
-    proved require kept_untold
-
-    // The mail's queue has no user.
-    kept_telling = tx.keeps_rule(
-      "only a conservator or the mail's queue changes what's untold",
-      is_conservator or tx.user_id == "" or untold.all_changes(before.untold, (_, _, _) => false),
-    )
-    proved require kept_telling
-
-    kept_correcting = tx.keeps_rule(
-      "a viewing is corrected only by a conservator, once it has finished",
-      fairly_corrected(before, after, is_conservator, tx.now),
-    )
-    proved require kept_correcting
-
-    kept_reporting = tx.keeps_rule(
-      "only a conservator opens or ends a report, and opens one only on a finished viewing",
-      fairly_reported(before, after, is_conservator, tx.now),
-    )
-    proved require kept_reporting
-
-    // Requests are opened here and not in a helper, which a query could call.
-    kept_words = tx.keeps_rule(
-      "a viewing's purpose and its earlier history are never rewritten",
-      same_words(before, after, row => row.read(private_rows.read_as(row.owner))),
-    )
-    proved require kept_words
-
-    kept_rescheduling_limit = tx.keeps_rule(
-      "no viewing gets an eleventh rescheduling",
-      within_rescheduling_limit(before, after, row => row.read(private_rows.read_as(row.owner))),
-    )
-    proved require kept_rescheduling_limit
-
-    // With this, whoever may not change a viewing can't add to its history either.
-    kept_history = tx.keeps_rule(
-      "a viewing's history records each change to it, and nothing else",
-      changes_recorded(before, after, tx, row => row.read(private_rows.read_as(row.owner))),
-    )
-    proved require kept_history
-
-    kept_spells = tx.keeps_rule(
-      "only a conservator books or changes a spell",
-      is_conservator or same_spells(before, after),
-    )
-    proved require kept_spells
-
-    kept_spell_days = tx.keeps_rule(
-      "a new spell is of a listed work, between today and the end of next year",
-      all_new_spells(before, after, it => is_bookable(after, it, tx.now)),
-    )
-    proved require kept_spell_days
-
-    kept_dark = tx.keeps_rule(
-      "a resting work or a closed year takes only dark spells",
-      all_new_spells(before, after, it => it.terms.daily.minutes == 0 or may_be_lit(before, it)),
-    )
-    proved require kept_dark
-
-    kept_undisplaced = tx.keeps_rule(
-      "a spell displaces nothing but its work's research viewings on its days",
-      all_new_spells(before, after, it => displaces_only_research(before, after, it)),
-    )
-    proved require kept_undisplaced
-
-    kept_spell_changes = tx.keeps_rule(
-      "a spell is only cancelled beforehand, cut short while it runs, or corrected afterwards",
-      spells_fairly_changed(before, after, tx.now),
-    )
-    proved require kept_spell_changes
-
-    kept_spell_reports = tx.keeps_rule(
-      "only a spell that has finished is reported",
-      spells_fairly_reported(before, after, tx.now),
-    )
-    proved require kept_spell_reports
-
-    kept_spell_history = tx.keeps_rule(
-      "a spell's history records each change to it, and is never rewritten",
-      spell_changes_recorded(before, after, tx),
-    )
-    proved require kept_spell_history
+    // These are in spell_rules.stet.
+    check_spell_booking(before, after, edit tx)
+    check_spell_changes(before, after, edit tx)
 
     // The other rules find a work's viewings and spells by the same indexes as the code does, and
     // would miss one that an index left out. These go by the rows themselves.
@@ -295,6 +92,33 @@ pub State is saved_state.Stored {
   }
 }
 
+fn by_conservator(tx: saved_state.Tx) -> Bool { tx.role >= Role.conservator.rank() }
+
+// ## Names and invitations
+
+fn check_people(before: State, after: State, edit tx: saved_state.Tx) {
+  only_own_name = after.names.all_changes(before.names, (id, _, _) => id == tx.user_id)
+  kept_names = tx.keeps_rule(
+    "only a conservator sets someone else's name",
+    by_conservator(tx) or only_own_name,
+  )
+  proved require kept_names
+
+  // These two are only checked, since a proof can't see what a change does to the accounts.
+  tx.guard_rule(
+    "an invitation's sender is whoever sent it, and stays on record while it waits",
+    after.senders.all_changes(before.senders, (id, _, made) => {
+      sender = made else return tx.members.get(id)?.invited != true
+      sender.id == tx.user_id
+    }),
+  )
+
+  tx.guard_rule(
+    "no invitation outlasts its sender's time as a conservator",
+    senders_are_conservators(after, tx),
+  )
+}
+
 // Nothing lists whom a change has disabled, so this looks at every sender, once each.
 fn senders_are_conservators(state: State, tx: saved_state.Tx) -> Bool {
   var last_id: Text = ""
@@ -305,6 +129,28 @@ fn senders_are_conservators(state: State, tx: saved_state.Tx) -> Bool {
     if member.disabled or member.role != Role.conservator.rank() { return false }
     last_id = copy sender.id
   }
+}
+
+// ## Works and allowances
+
+fn check_works(before: State, after: State, edit tx: saved_state.Tx) {
+  kept_works = tx.keeps_rule(
+    "only a conservator changes a work",
+    by_conservator(tx) or after.works.all_changes(before.works, (_, _, _) => false),
+  )
+  proved require kept_works
+
+  kept_viewed_works = tx.keeps_rule(
+    "a work that has viewings or spells isn't removed",
+    keeps_viewed_works(before, after),
+  )
+  proved require kept_viewed_works
+
+  kept_allowances = tx.keeps_rule(
+    "only a conservator sets an allowance",
+    by_conservator(tx) or same_allowances(before, after),
+  )
+  proved require kept_allowances
 }
 
 fn keeps_viewed_works(before: State, after: State) -> Bool {
@@ -323,191 +169,8 @@ fn same_allowances(before: State, after: State) -> Bool {
   })
 }
 
-fn all_new_viewings(before: State, after: State, holds: fn(Viewing) -> Bool) -> Bool {
-  after.viewings.all_changes(before.viewings, (_, was, made) => {
-    (none, some(viewing)) = (was, made) else return true
-    holds(viewing)
-  })
-}
-
-// Tests each viewing that's new, or has been rescheduled.
-fn all_new_times(before: State, after: State, holds: fn(Viewing) -> Bool) -> Bool {
-  after.viewings.all_changes(before.viewings, (_, was, made) => {
-    viewing = made else return true
-    was?.slot == viewing.slot or holds(viewing)
-  })
-}
-
-fn fairly_reserved(before: State, after: State, tx: saved_state.Tx) -> Bool {
-  after.viewings.all_changes(before.viewings, (id, was, made) => {
-    (none, some(viewing)) = (was, made) else return true
-    role: Role = if viewing.kind is :custodian { :custodian } else { :researcher }
-    after.requests.get(id)?.owner == tx.user_id
-      and tx.role == role.rank()
-      and not has_begun(viewing.slot, tx.now)
-  })
-}
-
-fn fairly_rescheduled(before: State, after: State, tx: saved_state.Tx) -> Bool {
-  after.viewings.all_changes(before.viewings, (id, was, made) => {
-    (some(earlier), some(later)) = (was, made) else return true
-    if later.slot == earlier.slot { return true }
-
-    before.requests.get(id)?.owner == tx.user_id
-      and (earlier.kind is :research or tx.role == Role.custodian.rank())
-      and earlier.outcome is :as_reserved
-      and not has_begun(earlier.slot, tx.now)
-      and not has_begun(later.slot, tx.now)
-  })
-}
-
-fn has_none_as_custodian(state: State, holder_id: Text, now: Moment) -> Bool {
-  state.requests.all_with_key(it => it.holder, holder_id).keys().all(id => {
-    Viewing { kind: :custodian, slot, outcome, .. } = state.viewings.get(id) else return true
-    outcome is :cancelled or has_begun(slot, now)
-  })
-}
-
-fn has_report(state: State, work_id: Str, year: Int) -> Bool {
-  state.reports.all().keys().any(id => {
-    state.viewings.get(id) is some(it) and it.work_id == work_id and it.slot.day.year == year
-  })
-    or state.spell_reports.all().keys().any(id => {
-      state.spells.get(id) is some(it)
-        and it.work_id == work_id
-        and it.terms.days.first.year <= year <= it.terms.days.last.year
-    })
-}
-
-fn same_reservations(before: State, after: State) -> Bool {
-  after.viewings.all_changes(before.viewings, (_, was, made) => {
-    Viewing { work_id, slot, lux, kind, .. } = was else return true
-    made is some(it)
-      and (it.work_id, it.slot.minutes, it.lux, it.kind) == (work_id, slot.minutes, lux, kind)
-  })
-}
-
-fn same_holders(before: State, after: State) -> Bool {
-  after.requests.all_changes(before.requests, (_, was, made) => {
-    was is none or made?.owner == was?.owner
-  })
-}
-
-fn outcomes_in_order(before: State, after: State) -> Bool {
-  after.viewings.all_changes(before.viewings, (_, was, made) => {
-    match was?.outcome {
-      none => made?.outcome == :as_reserved
-      some(:as_reserved) => true
-      some(:cancelled) => false
-      some(:corrected(_)) => made?.outcome != :as_reserved
-    }
-  })
-}
-
-fn cancelled_in_time(before: State, after: State, now: Moment) -> Bool {
-  after.viewings.all_changes(before.viewings, (_, _, made) => {
-    Viewing { slot, outcome: :cancelled, .. } = made else return true
-    not has_begun(slot, now)
-  })
-}
-
-fn cancelled_as_untold(before: State, after: State, tx: saved_state.Tx) -> Bool {
-  after.viewings.all_changes(before.viewings, (id, _, made) => {
-    made?.outcome != :cancelled
-      or after.requests.get(id)?.owner == tx.user_id
-      or after.untold.get(id) == Untold { cancelled_at: tx.now }
-  })
-}
-
-fn fairly_corrected(before: State, after: State, is_conservator: Bool, now: Moment) -> Bool {
-  after.viewings.all_changes(before.viewings, (_, _, made) => {
-    Viewing { slot, outcome: :corrected(_), .. } = made else return true
-    is_conservator and has_ended(slot, now)
-  })
-}
-
-fn fairly_reported(before: State, after: State, is_conservator: Bool, now: Moment) -> Bool {
-  after.reports.all_changes(before.reports, (id, _, made) => {
-    if made is none { return is_conservator }
-    Viewing { slot, outcome, .. } = after.viewings.get(id) else return false
-    is_conservator and outcome is not :cancelled and has_ended(slot, now)
-  })
-}
-
-fn same_words(before: State, after: State, open: fn(Private<Request>) -> Request?) -> Bool {
-  after.requests.all_changes(before.requests, (_, was, made) => {
-    earlier = open(was else return true) else return false
-    later = open(made else return false) else return false
-    later.purpose == earlier.purpose and later.history.starts_with(earlier.history)
-  })
-}
-
-// One that was already past the limit keeps its history, and can still change in other ways.
-fn within_rescheduling_limit(
-  before: State,
-  after: State,
-  open: fn(Private<Request>) -> Request?,
-) -> Bool {
-  after.viewings.all_changes(before.viewings, (id, was, made) => {
-    if was is none or made?.slot == was?.slot { return true }
-    earlier = open(before.requests.get(id) else return false) else return false
-    earlier.history.count(it => it.event is :rescheduled(_, _)) < 10
-  })
-}
-
-// Any of these tables could be edited without the others.
-fn changes_recorded(
-  before: State,
-  after: State,
-  tx: saved_state.Tx,
-  open: fn(Private<Request>) -> Request?,
-) -> Bool {
-  after.viewings.all_changes(
-    before.viewings,
-    (id, _, _) => is_recorded(before, after, tx, id, open),
-  )
-    and after.requests.all_changes(
-      before.requests,
-      (id, _, _) => is_recorded(before, after, tx, id, open),
-    )
-    and after.reports.all_changes(
-      before.reports,
-      (id, _, _) => is_recorded(before, after, tx, id, open),
-    )
-}
-
-fn is_recorded(
-  before: State,
-  after: State,
-  tx: saved_state.Tx,
-  id: Str,
-  open: fn(Private<Request>) -> Request?,
-) -> Bool {
-  (some(viewing), some(row)) = (after.viewings.get(id), after.requests.get(id)) else return false
-  history = open(row)?.history else return false
-  (old_report, report) = (before.reports.get(id)?.figures, after.reports.get(id)?.figures)
-  was = before.viewings.get(id) else return history.is_empty() and report == old_report
-
-  earlier = open(before.requests.get(id) else return false)?.history else return false
-  entry = history.last() else return false
-  is_amended = viewing.outcome != was.outcome
-  is_what_happened = match entry.event {
-    :as_reserved => false
-    :cancelled => is_amended and viewing.outcome is :cancelled and report == old_report
-    :corrected(actual) => is_amended and viewing.outcome == :corrected(actual) and report is none
-    :reported(figures) => not is_amended and old_report is none and report == figures
-    :withdrawn(figures) => not is_amended and old_report == figures and report is none
-    :rescheduled(from, to) =>
-      not is_amended and from == was.slot and to == viewing.slot and report == old_report
-  }
-
-  is_what_happened
-    and (entry.event is :rescheduled(_, _)) == (viewing.slot != was.slot)
-    and history.size == earlier.size + 1
-    and entry.at == tx.now
-    and entry.by_id == tx.user_id
-    and (entry.event is :cancelled | :rescheduled(_, _) or not entry.reason.is_blank())
-}
+// ## The invariants
+// Those on spells are in spell_rules.stet.
 
 // This and the next do their own sums, so that they can't share a mistake with share/light.stet.
 fn within_allowance(before: State, after: State) -> Bool {

@@ -2,6 +2,34 @@
 // and not by the code's functions.
 part of state
 
+// ## Booking
+
+fn check_spell_booking(before: State, after: State, edit tx: saved_state.Tx) {
+  kept_spells = tx.keeps_rule(
+    "only a conservator books or changes a spell",
+    by_conservator(tx) or same_spells(before, after),
+  )
+  proved require kept_spells
+
+  kept_spell_days = tx.keeps_rule(
+    "a new spell is of a listed work, between today and the end of next year",
+    all_new_spells(before, after, it => is_bookable(after, it, tx.now)),
+  )
+  proved require kept_spell_days
+
+  kept_dark = tx.keeps_rule(
+    "a resting work or a closed year takes only dark spells",
+    all_new_spells(before, after, it => it.terms.daily.minutes == 0 or may_be_lit(before, it)),
+  )
+  proved require kept_dark
+
+  kept_undisplaced = tx.keeps_rule(
+    "a spell displaces nothing but its work's research viewings on its days",
+    all_new_spells(before, after, it => displaces_only_research(before, after, it)),
+  )
+  proved require kept_undisplaced
+}
+
 fn all_new_spells(before: State, after: State, holds: fn(Spell) -> Bool) -> Bool {
   after.spells.all_changes(before.spells, (_, was, made) => {
     (none, some(spell)) = (was, made) else return true
@@ -35,6 +63,26 @@ fn displaces_only_research(before: State, after: State, spell: Spell) -> Bool {
 }
 
 // ## Changes
+
+fn check_spell_changes(before: State, after: State, edit tx: saved_state.Tx) {
+  kept_spell_changes = tx.keeps_rule(
+    "a spell is only cancelled beforehand, cut short while it runs, or corrected afterwards",
+    spells_fairly_changed(before, after, tx.now),
+  )
+  proved require kept_spell_changes
+
+  kept_spell_reports = tx.keeps_rule(
+    "only a spell that has finished is reported",
+    spells_fairly_reported(before, after, tx.now),
+  )
+  proved require kept_spell_reports
+
+  kept_spell_history = tx.keeps_rule(
+    "a spell's history records each change to it, and is never rewritten",
+    spell_changes_recorded(before, after, tx),
+  )
+  proved require kept_spell_history
+}
 
 // This also rules out erasing a spell, or moving it to another work.
 fn spells_fairly_changed(before: State, after: State, now: Moment) -> Bool {

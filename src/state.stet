@@ -11,6 +11,7 @@ part secrecy
 part specs
 part spell_entitlements
 part spell_rules
+part viewing_rules
 
 import calls
 import error
