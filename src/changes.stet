@@ -87,6 +87,14 @@ pub fn State.amend_viewing(
   event: Event,
   reason: Remark,
 ) {
+  proved require if event is :rescheduled(_, slot) and @viewings.row(id) is some(was) {
+    every other_id: Text {
+      if other_id != id and @viewings.row(other_id) is some(other) {
+        not clash(Viewing { ..was, slot }, other)
+      }
+    }
+  }
+
   viewing = @viewings.get(id) else fail calls.not_found()
   (holder_id, request) = @request(viewer, id) else fail calls.not_found()
   match event {
