@@ -18,7 +18,7 @@ fn hour_from(hour: Int, lux: Lux = 50, kind: Kind = :research) -> Viewing {
 }
 
 // Ann, a researcher, has the cloth from 09:00 to 10:00 at 50 lux. The fan is resting.
-fn sample_state(outcome: Outcome) -> State {
+fn sample_state(outcome: Outcome = :as_reserved) -> State {
   var sample = State {}
   sample.works.insert("cloth", cloth)
   sample.works.insert("fan", fan)
@@ -68,25 +68,6 @@ table role_of(user_id: Str) -> Role {
   "custodian"   => :custodian
   "newcomer"    => :newcomer
   else          => :researcher
-}
-
-// Returns the name of the rule that this edit breaks, if any. `was` is how Ann's viewing stands.
-fn broken_rule(
-  user_id: Str,
-  now: Str = beforehand,
-  was: Outcome = :as_reserved,
-  make_edit: fn(edit State),
-) -> Text? {
-  before = sample_state(was)
-  var after = copy before
-  make_edit(edit after)
-  rule_broken_between(before, after, user_id, now)
-}
-
-fn rule_broken_between(before: State, after: State, user_id: Str, now: Str) -> Text? {
-  var tx = saved_state.fake_tx(user_id, time.parse(now) else never, role_of(user_id).rank())
-  saved_state.run_rules(before, after, edit tx)
-  tx.broken_rule.map(rule => "{rule.text()}")
 }
 
 test "only a conservator sets someone else's name" {
@@ -162,14 +143,13 @@ test "a new viewing is within the room's hours, by the end of next year" {
 
 test "nobody has more than 10,000 viewings on record" {
   (total, rule) = (each(10_000, 10_001), "nobody has more than 10,000 viewings on record")
-  var before = sample_state(:as_reserved)
-  for i in 1..total {
-    before.requests.insert("{i}", Private("bo", Request { purpose: "" }))
-  }
+  before = sample_with(db => {
+    for i in 1..total {
+      db.requests.insert("{i}", Private("bo", Request { purpose: "" }))
+    }
+  })
 
-  var after = copy before
-  force(edit after, "bo", hour_from(10))
-  expect rule_broken_between(before, after, "bo", beforehand)
+  expect broken_rule("bo", beforehand, before, db => force(edit db, "bo", hour_from(10)))
     == if total > 10_000 { some(rule) } else { none }
 }
 
@@ -197,8 +177,12 @@ test "no work goes past its yearly allowance" {
   // This takes 450 of the 500 lux-hours.
   long = Viewing { ..hour_from(11, 200, :custodian), slot: Slot { day, start: 660, minutes: 135 } }
   expect broken_rule("custodian", db => force(edit db, "custodian", long)) is none
-  expect broken_rule("custodian", afterwards, metered(51), db => force(edit db, "custodian", long))
-    == "no work goes past its yearly allowance"
+  expect broken_rule(
+    "custodian",
+    afterwards,
+    sample_state(metered(51)),
+    db => force(edit db, "custodian", long),
+  ) == "no work goes past its yearly allowance"
 }
 
 test "research and spells never draw on the custodians' portion" {
@@ -207,7 +191,8 @@ test "research and spells never draw on the custodians' portion" {
   // This takes 250 of the 300 lux-hours that are open.
   long = Viewing { ..hour_from(11, 200), slot: Slot { day, start: 660, minutes: 75 } }
   expect broken_rule("bo", db => force(edit db, "bo", long)) is none
-  expect broken_rule("bo", afterwards, metered(51), db => force(edit db, "bo", long)) == rule
+  expect broken_rule("bo", afterwards, sample_state(metered(51)), db => force(edit db, "bo", long))
+    == rule
   expect amending("conservator", afterwards, metered(300)) is none
   expect amending("conservator", afterwards, metered(301)) == rule
 }
@@ -235,7 +220,7 @@ fn untold_since(at: Str) -> Untold { Untold { cancelled_at: time.parse(at) else 
 
 // Returns the rule that someone breaks by giving Ann's viewing this outcome, and recording that.
 fn amending(user_id: Str, now: Str, outcome: Outcome, was: Outcome = :as_reserved) -> Text? {
-  broken_rule(user_id, now, was, db => {
+  broken_rule(user_id, now, sample_state(was), db => {
     set_outcome(edit db, outcome)
     if outcome is :cancelled and user_id != "ann" { db.untold.put("ann", untold_since(now)) }
     write_request(
@@ -290,10 +275,9 @@ test "a cancelling of someone else's viewing starts as untold" {
 test "only a conservator or the mail's queue changes what's untold" {
   var before = sample_state(:cancelled)
   before.untold.put("ann", untold_since(beforehand))
-  var after = copy before
-  after.untold.remove("ann")
-  expect rule_broken_between(before, after, each("conservator", ""), beforehand) is none
-  expect rule_broken_between(before, after, each("ann", "custodian"), beforehand)
+  expect broken_rule(each("conservator", ""), beforehand, before, db => db.untold.remove("ann"))
+    is none
+  expect broken_rule(each("ann", "custodian"), beforehand, before, db => db.untold.remove("ann"))
     == "only a conservator or the mail's queue changes what's untold"
 }
 
@@ -312,8 +296,12 @@ test "a viewing is corrected only by a conservator, once it has finished" {
 test "a viewing's purpose and its earlier history are never rewritten" {
   rule = "a viewing's purpose and its earlier history are never rewritten"
   (user, kept) = (each("ann", "bo", "custodian", "conservator"), history_to(overran))
-  expect broken_rule(user, afterwards, overran, db => write_request(edit db, "ann", "Weave", kept))
-    == rule
+  expect broken_rule(
+    user,
+    afterwards,
+    sample_state(overran),
+    db => write_request(edit db, "ann", "Weave", kept),
+  ) == rule
 
   for history in [
     history_to(:as_reserved),
@@ -323,7 +311,7 @@ test "a viewing's purpose and its earlier history are never rewritten" {
     expect broken_rule(
       user,
       afterwards,
-      overran,
+      sample_state(overran),
       db => write_request(edit db, "ann", "Dyes", history),
     ) == rule
   }
@@ -380,23 +368,14 @@ fn set_report(edit db: State, figures: Exposure?, entries: List<Amendment>) {
   write_request(edit db, "ann", "Dyes", earlier + entries)
 }
 
-// Like `broken_rule`, when Ann's viewing has finished and has an open report.
-fn broken_once_reported(user_id: Str, make_edit: fn(edit State)) -> Text? {
-  var before = sample_state(:as_reserved)
-  set_report(edit before, too_bright, [entry("conservator", afterwards, :reported(too_bright))])
-  var after = copy before
-  make_edit(edit after)
-  rule_broken_between(before, after, user_id, afterwards)
-}
-
 fn reporting(user_id: Str, now: Str, was: Outcome = :as_reserved) -> Text? {
   entries: List<Amendment> = [entry(user_id, now, :reported(too_bright))]
-  broken_rule(user_id, now, was, db => set_report(edit db, too_bright, entries))
+  broken_rule(user_id, now, sample_state(was), db => set_report(edit db, too_bright, entries))
 }
 
 fn withdrawing(user_id: Str, reason: Remark = "The meter was wrong") -> Text? {
   entries: List<Amendment> = [entry(user_id, afterwards, :withdrawn(too_bright), reason)]
-  broken_once_reported(user_id, db => set_report(edit db, none, entries))
+  broken_rule(user_id, afterwards, with_report(), db => set_report(edit db, none, entries))
 }
 
 test "only a conservator opens or ends a report, and opens one only on a finished viewing" {
@@ -429,7 +408,7 @@ test "a report is recorded with its figures and a reason, and changes no counted
 test "a report stays as it is until a correction, or a withdrawal that has a reason" {
   correction: List<Amendment> = [entry("conservator", afterwards, event_of(overran))]
   for report in [none, some(too_bright)] {
-    rule = broken_once_reported("conservator", db => {
+    rule = broken_rule("conservator", afterwards, with_report(), db => {
       set_outcome(edit db, overran)
       set_report(edit db, report, correction)
     })
@@ -438,19 +417,24 @@ test "a report stays as it is until a correction, or a withdrawal that has a rea
   }
 
   expect withdrawing("conservator", reason: " ") == history_rule
-  expect broken_once_reported("conservator", db => db.reports.remove("ann")) == history_rule
+  expect broken_rule("conservator", afterwards, with_report(), db => db.reports.remove("ann"))
+    == history_rule
 
   other = Exposure { ..too_bright, lux: 401 }
   second: List<Amendment> = [entry("conservator", afterwards, :reported(other))]
-  expect broken_once_reported("conservator", db => set_report(edit db, other, second))
-    == history_rule
+  expect broken_rule(
+    "conservator",
+    afterwards,
+    with_report(),
+    db => set_report(edit db, other, second),
+  ) == history_rule
 }
 
 // Returns the rule that someone breaks by reserving, while Ann's viewing has an open report.
 fn reserving_once_reported(user_id: Str, work_id: Str, year: Int) -> Text? {
   kind: Kind = if user_id == "custodian" { :custodian } else { :research }
   slot = Slot { day: Date { year, month: 12, day: 31 }, start: 600, minutes: 15 }
-  broken_once_reported(user_id, db => force(edit db, user_id, Viewing {
+  broken_rule(user_id, afterwards, with_report(), db => force(edit db, user_id, Viewing {
     work_id,
     slot,
     lux: 30,
@@ -475,15 +459,6 @@ fn give_role(edit tx: saved_state.Tx, role: Role) -> Text {
   id
 }
 
-// Returns the rule that's broken if someone is given this role, and keeps this viewing.
-fn keeping(viewing: Viewing, role: Role, now: Str = beforehand) -> Text? {
-  var tx = saved_state.fake_tx("conservator", time.parse(now) else never, Role.conservator.rank())
-  var db = sample_state(:as_reserved)
-  force(edit db, give_role(edit tx, role), viewing)
-  saved_state.run_rules(db, db, edit tx)
-  tx.broken_rule.map(rule => "{rule.text()}")
-}
-
 test "nobody who's given another role keeps a custodian's viewing that hasn't begun" {
   (role, theirs) = (each(Role.newcomer, :researcher, :conservator), hour_from(10, kind: :custodian))
   expect keeping(theirs, role, "2027-03-02T08:59:59.999Z")
@@ -495,45 +470,27 @@ test "nobody who's given another role keeps a custodian's viewing that hasn't be
 
 test "nobody reserves as a custodian once they've been given another role" {
   role = each(Role.custodian, :conservator)
-  var tx = saved_state.fake_tx("", time.parse(beforehand) else never, Role.custodian.rank())
+  var tx = tx_of("custodian")
   id = give_role(edit tx, role)
   saved_state.act_as(edit tx, id)
-  before = sample_state(:as_reserved)
-  var after = copy before
-  force(edit after, id, hour_from(10, kind: :custodian))
-  saved_state.run_rules(before, after, edit tx)
   rule = "nobody reserves as a custodian once they've been given another role"
-  expect tx.broken_rule.map(it => "{it.text()}")
+  theirs = hour_from(10, kind: :custodian)
+  expect broken_rule_in(edit tx, sample_state(), (db, _) => force(edit db, id, theirs))
     == if role is :custodian { none } else { some(rule) }
 }
 
 // ## Invitations
 
-// Bo, a conservator, has invited Eve. Returns the rule that he breaks by this edit, which is given
-// his id and hers.
-fn broken_once_invited(make_edit: fn(edit State, edit saved_state.Tx, Text, Text)) -> Text? {
-  var tx = saved_state.fake_tx("", time.parse(beforehand) else never, Role.conservator.rank())
-  bo = give_role(edit tx, :conservator)
-  saved_state.act_as(edit tx, bo)
-  eve = password_reset.invite(edit tx, "eve@example.com", members.allowed_by_app(), database).id
-  var before = State {}
-  before.senders.put(eve, Sender { id: bo })
-  var after = copy before
-  make_edit(edit after, edit tx, bo, eve)
-  saved_state.run_rules(before, after, edit tx)
-  tx.broken_rule.map(rule => "{rule.text()}")
-}
-
 test "an invitation's sender is whoever sent it, and stays on record while it waits" {
   rule = "an invitation's sender is whoever sent it, and stays on record while it waits"
-  expect broken_once_invited((db, _, bo, _) => db.senders.put("kay", Sender { id: bo })) is none
-  expect broken_once_invited((db, _, _, eve) => db.senders.put(eve, Sender { id: "ada" })) == rule
-  expect broken_once_invited((db, _, _, eve) => db.senders.remove(eve)) == rule
+  expect inviting_then((db, _, bo, _) => db.senders.put("kay", Sender { id: bo })) is none
+  expect inviting_then((db, _, _, eve) => db.senders.put(eve, Sender { id: "ada" })) == rule
+  expect inviting_then((db, _, _, eve) => db.senders.remove(eve)) == rule
 }
 
 test "no invitation outlasts its sender's time as a conservator" {
   (role, is_withdrawn) = (each(none, some(Role.custodian), some(Role.newcomer)), each(false, true))
-  rule = broken_once_invited((db, tx, bo, eve) => {
+  rule = inviting_then((db, tx, bo, eve) => {
     match role {
       some(given) => members.set_role(edit tx, bo, given.rank(), members.allowed_by_app(), database)
       none => members.disable(edit tx, bo, members.allowed_by_app(), database)
@@ -594,20 +551,12 @@ fn booking_spell(spell: Spell, now: Str = beforehand) -> Text? {
 // The cloth's spell from 10 to 19 March, which takes 100 lux-hours.
 const shown = spell_of(march(10), march(19))
 
-// Like `broken_rule`, once that spell has been booked.
-fn broken_once_booked(user_id: Str, now: Str = beforehand, make_edit: fn(edit State)) -> Text? {
-  var before = sample_state(:as_reserved)
-  force_booking(edit before, "shown", shown)
-  var after = copy before
-  make_edit(edit after)
-  rule_broken_between(before, after, user_id, now)
-}
-
 test "only a conservator books or changes a spell" {
   (other, rule) = (each("ann", "custodian"), "only a conservator books or changes a spell")
   expect booking_spell(shown) is none
   expect broken_rule(other, db => force_booking(edit db, "new", shown)) == rule
-  expect broken_once_booked(other, db => db.spell_records.remove("shown")) == rule
+  expect broken_rule(other, beforehand, with_spell(), db => db.spell_records.remove("shown"))
+    == rule
 }
 
 test "a new spell is of a listed work, between today and the end of next year" {
@@ -631,27 +580,14 @@ test "a resting work or a closed year takes only dark spells" {
     none
   }
 
-  spell = spell_of(
-    Date { year: 2027, month: 12, day: 31 },
-    Date { year: 2028, month: 1, day: 1 },
-    1,
-    minutes,
-  )
+  spell = over_new_year(1, minutes)
   expect booking_spell(Spell { ..spell, work_id: "fan" }) == rule
-  expect broken_once_reported("conservator", db => force_booking(edit db, "new", spell, afterwards))
-    == rule
-}
-
-// Returns the rule that's broken by cancelling Bo's viewing as a spell is booked.
-fn displacing(viewing: Viewing) -> Text? {
-  var before = sample_state(:as_reserved)
-  force(edit before, "bo", viewing)
-  var after = copy before
-  force(edit after, "bo", Viewing { ..viewing, outcome: :cancelled })
-  write_request(edit after, "bo", "Dyes", [entry("conservator", beforehand, :cancelled)])
-  after.untold.put("bo", untold_since(beforehand))
-  force_booking(edit after, "new", shown)
-  rule_broken_between(before, after, "conservator", beforehand)
+  expect broken_rule(
+    "conservator",
+    afterwards,
+    with_report(),
+    db => force_booking(edit db, "new", spell, afterwards),
+  ) == rule
 }
 
 fn viewing_on(date: Date) -> Viewing {
@@ -675,9 +611,12 @@ test "a spell never shares a day with its work's viewings or other spells" {
   expect booking_spell(spell_of(march(2), march(3))) == rule
   for number in 9..=20 {
     (date, expected) = (march(number), if 10 <= number <= 19 { some(rule) } else { none })
-    expect broken_once_booked("bo", db => force(edit db, "bo", viewing_on(date))) == expected
-    expect broken_once_booked(
+    expect broken_rule("bo", beforehand, with_spell(), db => force(edit db, "bo", viewing_on(date)))
+      == expected
+    expect broken_rule(
       "conservator",
+      beforehand,
+      with_spell(),
       db => force_booking(edit db, "new", spell_of(date, date)),
     ) == expected
   }
@@ -691,7 +630,7 @@ test "the limits on light count spells" {
 
   // This takes 400 of the 500 lux-hours, which fits only without the spell.
   long = Viewing { ..hour_from(11, 200, :custodian), slot: Slot { day, start: 660, minutes: 120 } }
-  expect broken_once_booked("custodian", db => force(edit db, "custodian", long))
+  expect broken_rule("custodian", beforehand, with_spell(), db => force(edit db, "custodian", long))
     == "no work goes past its yearly allowance"
 }
 
@@ -702,10 +641,7 @@ test "a year's light for spells is the sum of their days' in it" {
     spells: 1,
   })) == rule
 
-  (spell, year) = (
-    spell_of(Date { year: 2027, month: 12, day: 31 }, Date { year: 2028, month: 1, day: 1 }),
-    each(2027, 2028),
-  )
+  (spell, year) = (over_new_year(), each(2027, 2028))
   expect broken_rule("conservator", db => {
     force_booking(edit db, "new", Spell { ..spell, work_id: "cap" })
     db.ledgers.remove(("cap", year))
@@ -726,7 +662,7 @@ fn record_entries(edit db: State, entries: List<SpellEntry>) {
 
 // Returns the rule that a conservator breaks by making the spell this one, and recording that.
 fn changing_spell(now: Str, made: Spell, event: SpellEvent) -> Text? {
-  broken_once_booked("conservator", now, db => {
+  broken_rule("conservator", now, with_spell(), db => {
     force_spell(edit db, "shown", made)
     record_entries(edit db, [spell_entry(now, event)])
   })
@@ -744,11 +680,9 @@ test "a spell is cancelled only before its first day, and then stays so" {
   expect changing_spell(each("2027-03-09T23:00:00Z", after_spell), cancelled, :cancelled)
     == spell_change_rule
 
-  var before = sample_state(:as_reserved)
-  force_booking(edit before, "shown", cancelled)
-  var after = copy before
-  force_spell(edit after, "shown", shown)
-  expect rule_broken_between(before, after, "conservator", beforehand) == spell_change_rule
+  before = with_spell(cancelled)
+  expect broken_rule("conservator", beforehand, before, db => force_spell(edit db, "shown", shown))
+    == spell_change_rule
 }
 
 test "a spell's last day is only brought forward, while it runs, to today at the earliest" {
@@ -777,7 +711,8 @@ test "a spell is corrected only after its last day, and is never erased or moved
     expect changing_spell(after_spell, moved, event) == spell_change_rule
   }
 
-  expect broken_once_booked("conservator", db => db.spells.remove("shown")) == spell_change_rule
+  expect broken_rule("conservator", beforehand, with_spell(), db => db.spells.remove("shown"))
+    == spell_change_rule
 }
 
 const spell_history_rule = "a spell's history records each change to it, and is never rewritten"
@@ -795,7 +730,7 @@ test "a change to a spell is recorded once, with who made it, when, and why" {
     [spell_entry(after_spell, event, reason: " ")],
   )
 
-  expect broken_once_booked("conservator", after_spell, db => {
+  expect broken_rule("conservator", after_spell, with_spell(), db => {
     force_spell(edit db, "shown", dimmed)
     record_entries(edit db, entries)
   }) == spell_history_rule
@@ -806,7 +741,7 @@ test "a spell's booking is recorded, and its note and earlier history are never 
 
   correction = spell_entry(after_spell, :corrected(dimmed.terms.daily))
   (note, booked) = each(("New note", shown.terms), ("", dimmed.terms))
-  expect broken_once_booked("conservator", after_spell, db => {
+  expect broken_rule("conservator", after_spell, with_spell(), db => {
     force_spell(edit db, "shown", dimmed)
     history = [spell_entry(beforehand, :booked(booked)), correction]
     db.spell_records.put("shown", SpellRecord { note, history })
@@ -821,25 +756,15 @@ fn report_spell(edit db: State, now: Str) {
 }
 
 test "only a spell that has finished is reported" {
-  expect broken_once_booked("conservator", after_spell, db => report_spell(edit db, after_spell))
-    is none
+  expect broken_rule(
+    "conservator",
+    after_spell,
+    with_spell(),
+    db => report_spell(edit db, after_spell),
+  ) is none
   too_soon = "2027-03-19T22:59:59.999Z"
-  expect broken_once_booked("conservator", too_soon, db => report_spell(edit db, too_soon))
+  expect broken_rule("conservator", too_soon, with_spell(), db => report_spell(edit db, too_soon))
     == "only a spell that has finished is reported"
-}
-
-// Like `broken_rule`, on 2 January 2028, when a spell over New Year has an open report.
-fn broken_once_spell_reported(user_id: Str, make_edit: fn(edit State)) -> Text? {
-  var before = sample_state(:as_reserved)
-  force_booking(
-    edit before,
-    "shown",
-    spell_of(Date { year: 2027, month: 12, day: 31 }, Date { year: 2028, month: 1, day: 1 }),
-  )
-  report_spell(edit before, new_year)
-  var after = copy before
-  make_edit(edit after)
-  rule_broken_between(before, after, user_id, new_year)
 }
 
 const new_year = "2028-01-02T12:00:00Z"
@@ -847,29 +772,49 @@ const new_year = "2028-01-02T12:00:00Z"
 test "a spell's report closes its second year too, and no later one" {
   (in_2028, in_2029) =
     (Date { year: 2028, month: 6, day: 1 }, Date { year: 2029, month: 6, day: 1 })
-  expect broken_once_spell_reported("bo", db => force(edit db, "bo", viewing_on(in_2028)))
-    == "a new or rescheduled viewing isn't in a work's year that has an open report"
-  expect broken_once_spell_reported(
+  expect broken_rule(
+    "bo",
+    new_year,
+    with_spell_report(),
+    db => force(edit db, "bo", viewing_on(in_2028)),
+  ) == "a new or rescheduled viewing isn't in a work's year that has an open report"
+  expect broken_rule(
     "conservator",
+    new_year,
+    with_spell_report(),
     db => force_booking(edit db, "new", spell_of(in_2028, in_2028), new_year),
   ) == "a resting work or a closed year takes only dark spells"
-  expect broken_once_spell_reported("bo", db => force(edit db, "bo", viewing_on(in_2029))) is none
+  expect broken_rule(
+    "bo",
+    new_year,
+    with_spell_report(),
+    db => force(edit db, "bo", viewing_on(in_2029)),
+  ) is none
 }
 
 test "a spell's report stays as it is until a conservator ends it, on the record" {
   withdrawn = spell_entry(new_year, :withdrawn(too_bright_daily))
-  expect broken_once_spell_reported("conservator", db => {
+  expect broken_rule("conservator", new_year, with_spell_report(), db => {
     db.spell_reports.remove("shown")
     record_entries(edit db, [withdrawn])
   }) is none
 
-  expect broken_once_spell_reported("conservator", db => db.spell_reports.remove("shown"))
-    == spell_history_rule
-  expect broken_once_spell_reported("conservator", db => record_entries(edit db, [withdrawn]))
-    == spell_history_rule
-  expect broken_once_spell_reported("conservator", db => report_spell(edit db, new_year))
-    == spell_history_rule
-  expect broken_once_spell_reported("ann", db => db.spell_reports.remove("shown"))
+  expect broken_rule(
+    "conservator",
+    new_year,
+    with_spell_report(),
+    db => db.spell_reports.remove("shown"),
+  ) == spell_history_rule
+  expect broken_rule("conservator", new_year, with_spell_report(), db => record_entries(edit db, [
+    withdrawn,
+  ])) == spell_history_rule
+  expect broken_rule(
+    "conservator",
+    new_year,
+    with_spell_report(),
+    db => report_spell(edit db, new_year),
+  ) == spell_history_rule
+  expect broken_rule("ann", new_year, with_spell_report(), db => db.spell_reports.remove("shown"))
     == "only a conservator books or changes a spell"
 }
 
@@ -889,15 +834,6 @@ fn force_rescheduling(edit db: State, holder: Str, to: Slot, by_id: Str, now: St
   earlier = db.requests.get(holder)?.read(private_rows.read_as(holder))?.history else never
   recorded = entry(by_id, now, :rescheduled(was.slot, to), reason: "")
   write_request(edit db, holder, "Dyes", earlier + [recorded])
-}
-
-// Returns the rule that's broken if someone who holds this viewing reschedules it.
-fn rescheduling_own(user_id: Str, viewing: Viewing, to: Slot, now: Str = beforehand) -> Text? {
-  var before = sample_state(:as_reserved)
-  force(edit before, user_id, viewing)
-  var after = copy before
-  force_rescheduling(edit after, user_id, to, user_id, now)
-  rule_broken_between(before, after, user_id, now)
 }
 
 test "only its holder reschedules a viewing, before it begins, to a time still to come" {
@@ -920,33 +856,26 @@ test "only its holder reschedules a viewing, before it begins, to a time still t
   expect rescheduling_own("custodian", hour_from(10, kind: :custodian), noon) is none
 }
 
-// Ann has already rescheduled her viewing back and forth this many times.
-fn often_rescheduled(times: Int) -> State {
-  var sample = sample_state(:as_reserved)
-  for i in 0..times {
-    force_rescheduling(edit sample, "ann", hour_from(10 + i % 2).slot, "ann")
-  }
-
-  sample
-}
-
 test "no viewing gets an eleventh rescheduling" {
   times = each(9, 10, 11)
   before = often_rescheduled(times)
-  var after = copy before
-  force_rescheduling(edit after, "ann", noon, "ann")
-  expect rule_broken_between(before, after, "ann", beforehand)
-    == if times < 10 { none } else { "no viewing gets an eleventh rescheduling" }
+  expect broken_rule(
+    "ann",
+    beforehand,
+    before,
+    db => force_rescheduling(edit db, "ann", noon, "ann"),
+  ) == if times < 10 { none } else { "no viewing gets an eleventh rescheduling" }
 }
 
 test "one that was already past that can be cancelled, and keeps its history" {
-  (before, viewer) = (often_rescheduled(25), Viewer { id: "conservator", role: :conservator })
-  var after = copy before
-  var tx =
-    saved_state.fake_tx("conservator", time.parse(beforehand) else never, Role.conservator.rank())
-  after.cancel_viewing(edit tx, viewer, "ann", :chosen(""))
-  expect rule_broken_between(before, after, "conservator", beforehand) is none
-  expect after.open_viewing(viewer, "ann").1.history.size == 26
+  viewer = Viewer { id: "conservator", role: :conservator }
+  var tx = tx_of("conservator")
+  rule = broken_rule_in(edit tx, often_rescheduled(25), (db, its_tx) => {
+    db.cancel_viewing(edit its_tx, viewer, "ann", :chosen(""))
+    expect db.open_viewing(viewer, "ann").1.history.size == 26
+  })
+
+  expect rule is none
 }
 
 test "a viewing's new time is held to the rules for a new viewing's" {
@@ -960,22 +889,25 @@ test "a viewing's new time is held to the rules for a new viewing's" {
   expect rescheduling_own("bo", hour_from(10), hour_on("2027-03-02", 10 * 60 + 15)) is none
   expect rescheduling_own("bo", hour_from(10), hour_on("2027-03-02", 9 * 60 + 45))
     == "a work is never reserved twice at once"
-  expect broken_once_booked(
+  expect broken_rule(
     "ann",
+    beforehand,
+    with_spell(),
     db => force_rescheduling(edit db, "ann", hour_on("2027-03-19"), "ann"),
   ) == "a spell never shares a day with its work's viewings or other spells"
 }
 
 test "a viewing may leave a closed year, but not move within it" {
-  var before = sample_state(:as_reserved)
+  var before = with_report()
   force(edit before, "bo", hour_from(14))
-  set_report(edit before, too_bright, [entry("conservator", afterwards, :reported(too_bright))])
-  var after = copy before
   to = each(noon, hour_on("2028-03-02"))
-  force_rescheduling(edit after, "bo", to, "bo", afterwards)
   rule = "a new or rescheduled viewing isn't in a work's year that has an open report"
-  expect rule_broken_between(before, after, "bo", afterwards)
-    == if to == noon { some(rule) } else { none }
+  expect broken_rule(
+    "bo",
+    afterwards,
+    before,
+    db => force_rescheduling(edit db, "bo", to, "bo", afterwards),
+  ) == if to == noon { some(rule) } else { none }
 }
 
 test "a viewing's light goes with it to another year" {
@@ -1007,4 +939,107 @@ test "a rescheduling is recorded once, with both times, and no other entry hides
   })
 
   expect rule == history_rule
+}
+
+fn tx_of(user_id: Str, now: Str = beforehand) -> saved_state.Tx {
+  saved_state.fake_tx(user_id, time.parse(now) else never, role_of(user_id).rank())
+}
+
+// Returns the name of the first rule that someone breaks by making this edit to `before`, if any.
+fn broken_rule(
+  user_id: Str,
+  now: Str = beforehand,
+  before: State = sample_state(),
+  make_edit: fn(edit State),
+) -> Text? {
+  var tx = tx_of(user_id, now)
+  broken_rule_in(edit tx, before, (db, _) => make_edit(edit db))
+}
+
+// The same, for a test that needs the change's Tx too.
+fn broken_rule_in(
+  edit tx: saved_state.Tx,
+  before: State,
+  make_edit: fn(edit State, edit saved_state.Tx),
+) -> Text? {
+  var after = copy before
+  make_edit(edit after, edit tx)
+  saved_state.run_rules(before, after, edit tx)
+  tx.broken_rule.map(rule => "{rule.text()}")
+}
+
+fn sample_with(set_up: fn(edit State)) -> State {
+  var sample = sample_state()
+  set_up(edit sample)
+  sample
+}
+
+fn with_viewing(holder: Str, viewing: Viewing) -> State {
+  sample_with(db => force(edit db, holder, viewing))
+}
+
+// Ann's viewing has finished, and has an open report.
+fn with_report() -> State {
+  reported = entry("conservator", afterwards, :reported(too_bright))
+  sample_with(db => set_report(edit db, too_bright, [reported]))
+}
+
+// The spell's id is "shown".
+fn with_spell(booked: Spell = shown) -> State {
+  sample_with(db => force_booking(edit db, "shown", booked))
+}
+
+// A spell over New Year has had an open report since 2 January 2028.
+fn with_spell_report() -> State {
+  var sample = with_spell(over_new_year())
+  report_spell(edit sample, new_year)
+  sample
+}
+
+fn over_new_year(lux: Lux = 10, minutes: Int = 60) -> Spell {
+  (first, last) = (Date { year: 2027, month: 12, day: 31 }, Date { year: 2028, month: 1, day: 1 })
+  spell_of(first, last, lux, minutes)
+}
+
+// Ann has already rescheduled her viewing back and forth this many times.
+fn often_rescheduled(times: Int) -> State {
+  sample_with(db => {
+    for i in 0..times {
+      force_rescheduling(edit db, "ann", hour_from(10 + i % 2).slot, "ann")
+    }
+  })
+}
+
+// Returns the rule that's broken if someone is given this role, and keeps this viewing.
+fn keeping(viewing: Viewing, role: Role, now: Str = beforehand) -> Text? {
+  var tx = tx_of("conservator", now)
+  holder_id = give_role(edit tx, role)
+  broken_rule_in(edit tx, with_viewing(holder_id, viewing), (_, _) => {})
+}
+
+// Bo, a conservator, has invited Eve. Returns the rule that he breaks by this edit, which is given
+// his id and hers.
+fn inviting_then(make_edit: fn(edit State, edit saved_state.Tx, Text, Text)) -> Text? {
+  var tx = tx_of("conservator")
+  bo = give_role(edit tx, :conservator)
+  saved_state.act_as(edit tx, bo)
+  eve = password_reset.invite(edit tx, "eve@example.com", members.allowed_by_app(), database).id
+  before = sample_with(db => db.senders.put(eve, Sender { id: bo }))
+  broken_rule_in(edit tx, before, (db, its_tx) => make_edit(edit db, edit its_tx, bo, eve))
+}
+
+// Returns the rule that's broken by cancelling Bo's viewing as a spell is booked.
+fn displacing(viewing: Viewing) -> Text? {
+  broken_rule("conservator", beforehand, with_viewing("bo", viewing), db => {
+    force(edit db, "bo", Viewing { ..viewing, outcome: :cancelled })
+    write_request(edit db, "bo", "Dyes", [entry("conservator", beforehand, :cancelled)])
+    db.untold.put("bo", untold_since(beforehand))
+    force_booking(edit db, "new", shown)
+  })
+}
+
+// Returns the rule that's broken if someone who holds this viewing reschedules it.
+fn rescheduling_own(user_id: Str, viewing: Viewing, to: Slot, now: Str = beforehand) -> Text? {
+  before = with_viewing(user_id, viewing)
+  broken_rule(user_id, now, before, db => force_rescheduling(edit db, user_id, to, user_id, now))
 }
