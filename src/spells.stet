@@ -1,9 +1,9 @@
 // Spells, as each person may see them.
 import time { Date }
 import server/backend { Now, User }
-import ../share/hours { LocalTime }
+import ../share/hours
 import ../share/spell_terms { Daily, Days, SpellKind, SpellYear }
-import ./account
+import ./history { shown_entry, ShownEntry }
 import ./state { permit, Spell, SpellEvent, SpellReport, State, Viewer }
 
 pub table SpellStage | label: Str {
@@ -61,14 +61,12 @@ export query in_month(user: User, now: Now, db: State, asked_day: Date?) -> List
   in_order(db, viewer, today, db.spells_during(viewer, days))
 }
 
-pub data ShownEntry { at: LocalTime, by: Text, event: SpellEvent, reason: Text }
-
 pub data OpenSpell {
   key id: Text,
   spell: ShownSpell,
   daily: Daily,
   note: Text,
-  history: List<ShownEntry>,
+  history: List<ShownEntry<SpellEvent>>,
   revision: Int,
   today: Date,
   report: SpellReport?,
@@ -83,12 +81,7 @@ fn opened(db: State, viewer: Viewer, today: Date, id: Str) -> OpenSpell {
     spell: shown(db, viewer, today, id, spell),
     daily: spell.terms.daily,
     note: record.note,
-    history: record.history.map(it => ShownEntry {
-      at: hours.local(it.at),
-      by: account.name_of(db, it.by_id),
-      event: it.event,
-      reason: it.reason,
-    }),
+    history: record.history.map(it => shown_entry(db, it.at, it.by_id, it.event, it.reason)),
     revision: record.revision(),
     today,
     report: db.spell_report(viewer, id),

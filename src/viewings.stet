@@ -5,6 +5,7 @@ import server/backend { Now, User }
 import ../share/hours { LocalTime, Slot }
 import ../share/light { Exposure, Kind, Ledger }
 import ./account
+import ./history { shown_entry, ShownEntry }
 import ./state { Event, permit, Report, State, Viewer, Viewing }
 
 pub table Stage | label: Str {
@@ -104,15 +105,13 @@ export query mine(user: User, now: Now, db: State) -> List<ShownViewing> {
   in_order(db, viewer, now, db.own_viewings(viewer))
 }
 
-pub data ShownAmendment { at: LocalTime, by: Text, event: Event, reason: Text }
-
 // `ledger` is that of the viewing's work and year. `is_out_of_reschedulings` says that only the
 // limit keeps the user from rescheduling it.
 pub data OpenViewing {
   viewing: ShownViewing,
   purpose: Text,
   reserved: Exposure,
-  history: List<ShownAmendment>,
+  history: List<ShownEntry<Event>>,
   revision: Int,
   report: Report?,
   ledger: Ledger,
@@ -133,12 +132,7 @@ export query one(user: User, now: Now, db: State, id: Text) -> OpenViewing {
     viewing: shown(db, viewer, local, id, viewing),
     purpose: request.purpose,
     reserved: viewing.reserved(),
-    history: request.history.map(it => ShownAmendment {
-      at: hours.local(it.at),
-      by: account.name_of(db, it.by_id),
-      event: it.event,
-      reason: it.reason,
-    }),
+    history: request.history.map(it => shown_entry(db, it.at, it.by_id, it.event, it.reason)),
     revision: request.revision(),
     report: db.report(viewer, id),
     ledger: db.ledger(viewer, viewing.work_id, viewing.slot.day.year),

@@ -2,6 +2,8 @@
 import locale
 import ../../share/wording
 import ../../src/spells { OpenSpell }
+import ../../src/state { SpellEvent }
+import ./history_list { History }
 import ./layout { Shell }
 import ./spell_forms { CancelSpellForm, ShortenForm, SpellCorrectionForm }
 import ./spell_list { dates, SpellBadge }
@@ -24,7 +26,7 @@ view SpellScreen(id: Text) at "/spells/{id}" in Shell {
   <div class="with-aside">
     <div class="stack">
       <Facts opened={@opened}/>
-      <History opened={@opened}/>
+      <History entries={@opened.history} headline={headline}/>
     </div>
     if @opened.may_change {
       match @spell.stage {
@@ -58,28 +60,13 @@ view Facts(opened: OpenSpell) {
   </dl>
 }
 
-view History(opened: OpenSpell) {
-  <h2>"History"</h2>
-  <ol class="list history">
-    for i, entry in opened.history key i {
-      <li>
-        <div>
-          <strong>
-            match entry.event {
-              :booked(terms) => "Booked for {dates(terms.days)}: {wording.daily(terms.daily)}"
-              :cancelled => "Cancelled"
-              :shortened(last) => "Last day brought forward to {locale.date(last)}"
-              :corrected(actual) => "Corrected to {wording.daily(actual)}"
-              :reported(figures) => "Overrun reported: {wording.daily(figures)}"
-              :withdrawn(figures) => "Report withdrawn: {wording.daily(figures)}"
-            }
-          </strong>
-          <p class="typed">{entry.reason}</p>
-          <small>
-            "{entry.by}, {locale.date(entry.at.day)} at {wording.clock(entry.at.minute)}"
-          </small>
-        </div>
-      </li>
-    }
-  </ol>
+fn headline(event: SpellEvent) -> Text {
+  match event {
+    :booked(terms) => "Booked for {dates(terms.days)}: {wording.daily(terms.daily)}"
+    :cancelled => "Cancelled"
+    :shortened(last) => "Last day brought forward to {locale.date(last)}"
+    :corrected(actual) => "Corrected to {wording.daily(actual)}"
+    :reported(figures) => "Overrun reported: {wording.daily(figures)}"
+    :withdrawn(figures) => "Report withdrawn: {wording.daily(figures)}"
+  }
 }

@@ -2,7 +2,9 @@
 import locale
 import ../../share/hours { Slot }
 import ../../share/wording
+import ../../src/state { Event }
 import ../../src/viewings { OpenViewing }
+import ./history_list { History }
 import ./layout { Shell }
 import ./reschedule_form { RescheduleButton }
 import ./viewing_forms { CancelForm, CorrectionForm }
@@ -31,7 +33,7 @@ view ViewingScreen(id: Text) at "/viewings/{id}" in Shell {
   <div class="with-aside">
     <div class="stack">
       <Facts opened={@opened}/>
-      if not @opened.history.is_empty() { <History opened={@opened}/> }
+      if not @opened.history.is_empty() { <History entries={@opened.history} headline={headline}/> }
     </div>
     if @opened.may_cancel {
       <CancelForm viewing={@viewing} revision={@opened.revision}/>
@@ -71,30 +73,15 @@ view Facts(opened: OpenViewing) {
   </dl>
 }
 
-view History(opened: OpenViewing) {
-  <h2>"History"</h2>
-  <ol class="list history">
-    for i, entry in opened.history key i {
-      <li>
-        <div>
-          <strong>
-            match entry.event {
-              :corrected(actual) => "Corrected to {wording.exposure(actual)}"
-              :cancelled => "Cancelled"
-              :as_reserved => "Reserved"
-              :reported(figures) => "Overrun reported: {wording.exposure(figures)}"
-              :withdrawn(figures) => "Report withdrawn: {wording.exposure(figures)}"
-              :rescheduled(from, to) => "Rescheduled from {beginning(from)} to {beginning(to)}"
-            }
-          </strong>
-          <p class="typed">{entry.reason}</p>
-          <small>
-            "{entry.by}, {locale.date(entry.at.day)} at {wording.clock(entry.at.minute)}"
-          </small>
-        </div>
-      </li>
-    }
-  </ol>
+fn headline(event: Event) -> Text {
+  match event {
+    :corrected(actual) => "Corrected to {wording.exposure(actual)}"
+    :cancelled => "Cancelled"
+    :as_reserved => "Reserved"
+    :reported(figures) => "Overrun reported: {wording.exposure(figures)}"
+    :withdrawn(figures) => "Report withdrawn: {wording.exposure(figures)}"
+    :rescheduled(from, to) => "Rescheduled from {beginning(from)} to {beginning(to)}"
+  }
 }
 
 fn beginning(slot: Slot) -> Text { "{locale.date(slot.day)} at {wording.clock(slot.start)}" }
