@@ -6,12 +6,13 @@ import router
 import widgets/dialog
 import widgets/toasts
 import ../../share/light { Lux }
-import ../../share/spell_terms { Daily, SpellKind, SpellYear, Terms }
+import ../../share/spell_terms { SpellKind, Terms }
 import ../../share/wording { lux_hours }
 import ../../src/spell_booking
 import ../../src/viewings { ShownViewing }
 import ../../src/works
 import ./layout { Field, Shell }
+import ./spell_light { DailyFields, Shortfalls }
 import ./viewing_list { ViewingList }
 
 view BookSpellScreen(id: Text) at "/works/{id}/spell" in Shell {
@@ -86,13 +87,6 @@ view BookSpellScreen(id: Text) at "/works/{id}/spell" in Shell {
   </form>
 }
 
-pub view DailyFields(edit daily: Draft<Daily>) {
-  <div class="fields">
-    <Field label="Minutes each day" inputmode="numeric" value={edit @daily.minutes} required/>
-    <Field label="Lux" inputmode="numeric" value={edit @daily.lux} required/>
-  </div>
-}
-
 fn confirm_cancelling(displaced: [ShownViewing]) -> Bool {
   lines = displaced.map(it => {
     "{locale.date(it.slot.day)}, {wording.times(it.slot)}, {it.holder?.name else panic("a conservator sees every holder")}"
@@ -138,13 +132,5 @@ view Preview(work_id: Text, terms: Terms, on.choose: Lux) {
   if not shown.displaced.is_empty() {
     <h3>"It would cancel these, and may use their light"</h3>
     <ViewingList shown={shown.displaced} names_work={false}/>
-  }
-}
-
-pub view Shortfalls(years: [SpellYear], daily: Daily) {
-  for year in years if year.missing(daily) > 0 {
-    <p class="alert warning verdict" role="status">
-      {wording.spell_over(year.missing(daily), year.year)}
-    </p>
   }
 }

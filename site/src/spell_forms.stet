@@ -1,39 +1,24 @@
 // The forms that cancel a spell, cut it short and correct it.
 import calls
 import editing { Draft }
-import widgets/dialog
 import ../../share/spell_terms { Daily }
 import ../../share/wording { lux_hours }
-import ../../src/amending { Remark }
 import ../../src/spell_amending
 import ../../src/spells { OpenSpell }
-import ./book_spell_screen { DailyFields, Shortfalls }
+import ./cancel_form { CancelForm }
 import ./layout { Field }
+import ./spell_light { DailyFields, Shortfalls }
 
 pub view CancelSpellForm(opened: OpenSpell) {
   live decision = calls.deciding_on(opened.revision)
 
-  action cancel(reason: Remark) {
-    skip if running
-
-    if await dialog.confirm(
-      "Cancel this spell?",
-      accept: "Yes, cancel it",
-      decline: "Keep it",
-      is_destructive: true,
-    ) {
-      await Server.spell_amending.cancel(opened.id, @decision.seen, reason)
-    }
-  }
-
-  <form class="card" on.submit={cancel(form)}>
-    <h2>"Change of plan?"</h2>
-    <p>
-      "Cancelling gives back {lux_hours(opened.spell.light)}, and frees its days. Any viewings that it displaced stay cancelled."
-    </p>
-    <Field label="Reason" name="reason" required/>
-    <button>"Cancel this spell"</button>
-  </form>
+  <CancelForm
+    noun="spell"
+    light={opened.spell.light}
+    also="frees its days. Any viewings that it displaced stay cancelled."
+    needs_reason={true}
+    on.cancel={await Server.spell_amending.cancel(opened.id, @decision.seen, value)}
+  />
 }
 
 pub view ShortenForm(opened: OpenSpell) {

@@ -1,39 +1,25 @@
 // The forms that cancel a viewing and correct one.
 import calls
 import editing { Draft }
-import widgets/dialog
 import ../../share/light { Ledger }
 import ../../share/wording { lux_hours }
 import ../../src/amending
 import ../../src/overruns
 import ../../src/state { Report }
 import ../../src/viewings { ShownViewing }
+import ./cancel_form { CancelForm }
 import ./layout { Field }
 
-pub view CancelForm(viewing: ShownViewing, revision: Int) {
+pub view CancelViewingForm(viewing: ShownViewing, revision: Int) {
   live decision = calls.deciding_on(revision)
 
-  action cancel(reason: amending.Remark) {
-    skip if running
-
-    if await dialog.confirm(
-      "Cancel this viewing?",
-      accept: "Yes, cancel it",
-      decline: "Keep it",
-      is_destructive: true,
-    ) {
-      await Server.amending.cancel(viewing.id, @decision.seen, reason)
-    }
-  }
-
-  <form class="card" on.submit={cancel(form)}>
-    <h2>"Change of plan?"</h2>
-    <p>
-      "Cancelling gives back {lux_hours(viewing.exposure.light())}, and frees the time for someone else."
-    </p>
-    <Field label="Reason, if you wish" name="reason"/>
-    <button>"Cancel this viewing"</button>
-  </form>
+  <CancelForm
+    noun="viewing"
+    light={viewing.exposure.light()}
+    also="frees the time for someone else."
+    needs_reason={false}
+    on.cancel={await Server.amending.cancel(viewing.id, @decision.seen, value)}
+  />
 }
 
 pub view CorrectionForm(viewing: ShownViewing, ledger: Ledger, report: Report?) {

@@ -7,7 +7,7 @@ import ../../src/viewings { OpenViewing }
 import ./history_list { History }
 import ./layout { Shell }
 import ./reschedule_form { RescheduleButton }
-import ./viewing_forms { CancelForm, CorrectionForm }
+import ./viewing_forms { CancelViewingForm, CorrectionForm }
 import ./viewing_list { StageBadge }
 
 view ViewingScreen(id: Text) at "/viewings/{id}" in Shell {
@@ -36,7 +36,7 @@ view ViewingScreen(id: Text) at "/viewings/{id}" in Shell {
       if not @opened.history.is_empty() { <History entries={@opened.history} headline={headline}/> }
     </div>
     if @opened.may_cancel {
-      <CancelForm viewing={@viewing} revision={@opened.revision}/>
+      <CancelViewingForm viewing={@viewing} revision={@opened.revision}/>
     } else if @opened.may_correct {
       <CorrectionForm viewing={@viewing} ledger={@opened.ledger} report={@opened.report}/>
     } else if @viewing.stage is :finished | :corrected {
