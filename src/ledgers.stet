@@ -26,20 +26,32 @@ pub fn State.light_missing(self, _viewer: Viewer, viewing: Viewing, figures: Exp
 }
 
 // `freed` is light that the year counts now, and that the spell would take over.
-pub fn State.spell_year(
-  self,
-  _viewer: Viewer,
-  work_id: Str,
-  days: Days,
-  year: Int,
-  freed: Int,
-) -> SpellYear {
+fn State.spell_year(self, work_id: Str, days: Days, year: Int, freed: Int) -> SpellYear {
   available = @ledger_of(work_id, year).left_for(:research).map(left => left + freed)
   SpellYear { year, day_count: days.count_in(year), available }
 }
 
+// A new spell's years, in which it may use the light of the viewings that it displaces, and what
+// the open portion has left.
+pub fn State.years_of_new_spell(
+  self,
+  _viewer: Viewer,
+  work_id: Str,
+  days: Days,
+  displaced: [Text],
+) -> List<SpellYear> {
+  days.years().map(year => {
+    freed = displaced.sum(id => {
+      viewing = @viewings.get(id) else panic("a viewing is never erased")
+      if viewing.slot.day.year == year { viewing.light() } else { 0 }
+    })
+
+    @spell_year(work_id, days, year, freed)
+  })
+}
+
 // A booked spell's years, in which it may use its own light and what the open portion has left.
-pub fn State.years_of_spell(self, viewer: Viewer, spell: Spell) -> List<SpellYear> {
+pub fn State.years_of_spell(self, _viewer: Viewer, spell: Spell) -> List<SpellYear> {
   days = spell.terms.days
-  days.years().map(year => @spell_year(viewer, spell.work_id, days, year, spell.light_in(year)))
+  days.years().map(year => @spell_year(spell.work_id, days, year, spell.light_in(year)))
 }

@@ -3,6 +3,7 @@ import calls { Seen }
 import server/backend { Now, Tx, User }
 import ../share/hours { LocalTime }
 import ../share/spell_terms { Days, SpellYear, Terms }
+import ../share/wording
 import ./state { permit, Spell, State, Viewer }
 import ./viewings { ShownViewing }
 
@@ -26,17 +27,9 @@ export query preview(user: User, now: Now, db: State, work_id: Text, terms: Term
   refusal = db.refusal_to_book(viewer, work_id, terms, local)
   rows = db.viewings_during(viewer, work_id, terms.days)
   displaced = if refusal is none { viewings.in_order(db, viewer, now, rows) } else { [] }
-  years = terms.days.years().map(year => {
-    freed = displaced.sum(it => if it.slot.day.year == year { it.exposure.light() } else { 0 })
-    db.spell_year(viewer, work_id, terms.days, year, freed)
-  })
-
-  Preview {
-    years,
-    displaced,
-    revision: revision_of(db, viewer, displaced.map(it => it.id)),
-    refusal,
-  }
+  ids = displaced.map(it => it.id)
+  years = db.years_of_new_spell(viewer, work_id, terms.days, ids)
+  Preview { years, displaced, revision: revision_of(db, viewer, ids), refusal }
 }
 
 // A viewing's revision only grows, so this changes if any of them is rescheduled. Their times would
@@ -67,10 +60,19 @@ export mutation book(
   look_again = "The viewings on those days have just changed. Look again."
   agreed.check_unchanged(displaced, look_again)
   revision.check_unchanged(revision_of(db, viewer, displaced), look_again)
+  if not displaced.is_empty() { check_light(db, viewer, work_id, terms, displaced) }
   db.cancel_all(edit tx, viewer, displaced, :spell)
   id = tx.new_id()
   db.add_spell(viewer, tx.now, id, Spell { work_id, terms }, note)
   id
+}
+
+// `add_spell` refuses the same, but only after every viewing is cancelled and its mail queued.
+fn check_light(db: State, viewer: Viewer, work_id: Str, terms: Terms, displaced: [Text]) {
+  for year in db.years_of_new_spell(viewer, work_id, terms.days, displaced) {
+    missing = year.missing(terms.daily)
+    if missing > 0 { fail calls.invalid(wording.spell_over(missing, year.year)) }
+  }
 }
 
 fn refusal_of_days(days: Days, now: LocalTime) -> Text? {

@@ -244,6 +244,11 @@ test "a spell leaves alone other days, other works, and what its viewings free i
     _ = scene.rita.send(scene.reserving("2028-01-01", 60, :bright))
     terms = spell("2027-12-31", "2028-01-01", 60, 3_900)
     expect scene.preview(terms).years.map(it => it.available) == [3_950 * 60, 3_900 * 60]
+    for (lux, year) in [(3_901, 2028), (3_951, 2027)] {
+      expect scene.book(spell("2027-12-31", "2028-01-01", 60, lux)) fails e
+        and e.message == "That takes 1 lux-hour more than the open portion has left for {year}."
+    }
+
     _ = scene.book(terms)
     expect kept.all(id => scene.opened(id).viewing.stage is :reserved)
   })
