@@ -1,44 +1,71 @@
 # Viewing Hours
 
-A viewing calendar for works returned to Benin City. A conservator gives each delicate work a yearly allowance of light, with a portion set aside for the community's custodians. Custodians and researchers reserve viewings, see what each would use, and are offered the longest one under dimmer light when it won't fit. They can reschedule a viewing up to ten times before it begins, without giving up its light. A conservator also books spells of display, photography or treatment, which take whole days and count against the same allowance. If a viewing or a spell really used more light than was left, a conservator reports the overrun, which closes that work's year until it's settled. NOTES.md has the rules, and who may do what.
+Viewing Hours is a calendar for seeing works that have been returned to Benin City. Light fades delicate works such as textiles, so the app shares out the light that each can bear in a year.
 
-## Starting it
-It's written in Stet, and needs Node 22.15 or later to run this way or to be tested.
+A conservator lists the works, and gives each delicate one a yearly allowance in lux-hours, which are brightness multiplied by hours. Part of it is set aside for the community's custodians, and the rest is the open portion. Custodians and researchers reserve viewings, and see what each would use. When one won't fit, the app offers the longest that would under dimmer light.
 
-    ADMIN_EMAIL=you@example.com ADMIN_PASSWORD='a long password' stet run --watch
+The same allowance pays for spells, which are whole days of display, photography or treatment that a conservator books. NOTES.md has the rules, and says who may do what.
 
-Open http://127.0.0.1:8081 and sign in with those, as the first conservator. List a work, or load the invented samples. Then invite custodians and researchers under People, or give a role to those who join. With no mail settings, each mail is printed. Conservators can demote or disable each other.
+## Reserving a first viewing
+The app is written in Stet, and needs Node 22.15 or later to run this way or to be tested. From the project's folder, start it with an empty folder of data:
 
-That withdraws the invitations that they were the last to send, with two limits, so look through People afterwards:
+    DATA=$(mktemp -d) ADMIN_EMAIL=ada@example.com ADMIN_PASSWORD='a long password' stet run
+
+Once it prints `ready 8080`, follow these steps.
+
+1. Open http://127.0.0.1:8080, and sign in with that address and password. You're the first conservator.
+2. Press **Load sample works**, which lists eight invented ones.
+3. Conservators don't reserve, so invite a researcher. Under **People**, press **Invite someone**. Enter the name Rita and the address rita@example.com, leave her role as Researcher, and press **Invite**.
+4. With no mail settings, the server prints each mail in your terminal. Sign out, and open the link that it printed, which begins `http://127.0.0.1:8080/reset#`. Enter a password such as `another long password`, press **Set password** and **Sign in with it**, and sign in as rita@example.com.
+5. Open **Woven court cloth**. It has 1,500 lux-hours a year, of which 600 are set aside. Press **Reserve a viewing**.
+6. The form starts at 10:00 tomorrow. Choose a length of **6 h**, and the lamp **Bright, 200 lux**. That would use 1,200 lux-hours, so the form says that it won't fit in the 900 that are open to you. It offers up to 4 h 30 min at 200 lux, and up to 7 h at each of 100, 50 and 30.
+7. Beside the offer at 100 lux, press **Take 6 h**, and then **Reserve**. The viewing is Rita's, and its screen lets her reschedule or cancel it.
+8. Follow the link to the work. For the viewing's year, the custodians still have 600 of 600 left, and the open portion has 300 of 900.
+
+Press Ctrl-C to stop the server. To keep your data between runs, leave out `DATA=…`, and it's saved in the folder data/. People can also join by themselves, and then wait until a conservator gives them a role under People.
+
+## Limits to know about
+
+### Cancelled viewings
+When a conservator cancels someone's viewing, its holder is mailed. If that mail is given up, or is still unsent after an hour, conservators are warned on the Works screen.
+- **If you cancel a viewing less than an hour ahead, tell its holder directly.** Should the mail relay be down, its start may pass with neither a mail nor a warning.
+- A mail counts as sent once the relay has taken it, or it has been printed, so a later bounce gives no warning.
+
+### People who leave
+Conservators can demote or disable each other. That withdraws the invitations that the person was the last to send, with two limits, so look through People afterwards.
 - **Invitations that have been accepted stay.** Disable those accounts yourself.
 - **So do those from before senders were recorded.** People shows their sender as "Not known". Withdraw each one, or send it again.
 
-To work on it:
+Disabling an account cancels none of its viewings, so cancel any whose light you want back. There's no quota either, so one person may take all the light and hours that are open to them.
 
-    stet prove --thorough && stet test --thorough --scripts    # checks a change
-    stet accept                                                # records the saved types, if they've changed
-    slow/largest.sh                                            # tries the largest changes, which takes minutes
+### Very large spells
+One change can save at most 64 MiB. A spell can meet that limit if it would cancel many thousands of viewings that have long purposes. It's then refused with a message about `max_change_bytes`, and nothing is saved. Book such a spell a year at a time.
 
+### Earlier releases
 Data from earlier releases opens as it is. Once this release has saved to it, going back to an earlier one needs a backup.
+- A cancelling from before there were warnings never gets one.
+- Someone who stopped being a custodian under an early release may still hold a custodian's viewings, which they can't reschedule. Those stay until they're cancelled, or the person is next given a role other than custodian.
 
-## Photographs
+### Photographs
 A photograph's metadata can tell where the work is kept, so the server removes it before it saves the file. It keeps the pixels as they are, with their colour profile, transparency and orientation. The rest goes: Exif, XMP, IPTC, comments, thumbnails, makers' own blocks and anything after the picture's end.
 - **Photographs that were uploaded before the server began to do this are still sent as they came, with any location.** To clean one, save it from the work's screen and upload it again, or remove it. Backups, and copies that people have already fetched, keep theirs.
-- Only JPEGs and PNGs of up to 3 MB are accepted. WebP, GIF, HEIC and the rest are refused, and so is a file that's cut off or has a part that can't be read. The pixels aren't decoded, so damage among a JPEG's isn't noticed.
+- A work has at most one photograph, and only JPEGs and PNGs of up to 3 MB are accepted. WebP, GIF, HEIC and the rest are refused, and so is a file that's cut off or has a part that can't be read. The pixels aren't decoded, so damage among a JPEG's isn't noticed.
 - A photograph that an earlier release saved on its side has lost its orientation, so upload the original again.
 - Dates, captions and credits go too, so keep the original. So do a phone's motion clip and its extra brightness for HDR screens.
 - A place that shows in the picture stays, as would words that someone hid in its pixels or its colour profile.
 
 ## What's proved and what's tested
+A proved rule holds for every input, while a tested one has only been tried on some. In short, it's proved that no work's counted light passes its allowance, that research never draws on the custodians' portion, that only a conservator corrects a viewing, and that the calls listed below don't tell a researcher who else has asked for a work. The screens, accounts, mail and photographs are mostly only tested. The rest of this section says just where each proof stops.
+
 The proofs are about the server, apart from those of the offers. They all have these gaps:
 - **The page is only tested.** That includes sending what was typed, and saying which version of a viewing or a spell was on the screen. So it's proved that the server stops a call that names an old version, but only tested that an outdated screen makes such a call.
 - **Counting how many of a spell's days are in each year is only tested.** Every sum of a spell's light relies on that.
-- **A call that's "accepted" can still fail to be saved,** as when the disk is full, the change is over 64 MiB (REVIEWS.md) or the call panics. It then saves nothing.
+- **A call that's "accepted" can still fail to be saved,** as when the disk is full, the change is over 64 MiB or the call panics. It then saves nothing.
 - They trust Stet's store and sign-in, and the machine's clock.
 - They don't cover data that another release saved. The first start on such data checks its limits, totals and overlaps.
 
 ### What no change can break
-These are proved for every mutation, even one that's added later, and are checked again on each change (src/rules.stet and src/spell_rules.stet). They work out Benin City's time by themselves, and not by the code's functions.
+These are proved for every mutation, even one that's added later, and are checked again on each change (src/rules.stet, src/viewing_rules.stet and src/spell_rules.stet). They work out Benin City's time by themselves, and not by the code's functions.
 
 **Light**
 - The light that's counted for a work's viewings and spells in a year never comes to more than that year's allowance.
@@ -85,11 +112,11 @@ A server that refused everything would keep those rules, so the following are pr
 - **No allowance changes** when someone edits or rests a work, removes its photograph, or makes a call on a viewing or a spell. That isn't proved of uploading a photograph, changing a role, or listing or removing a work.
 
 ### Warnings and invitations
-- **Warnings.** It's proved that the viewings which are picked for a warning are just those that are still untold and haven't begun, once their mail is marked as given up or an hour has passed (src/access.stet). It's also proved that sending a cancelling's mail succeeds only if the relay took it (src/notices.stet). It's only tested that the queue then ends the warning, that a refusal is marked, and what the Works screen shows.
+- **Warnings.** It's proved that the viewings which are picked for a warning are just those that are still untold and haven't begun, once their mail is marked as given up or an hour has passed (src/access.stet). It's also proved that sending a cancelling's mail succeeds only if the relay took it (src/notices.stet). It's only tested that a cancelling queues its mail, that the queue then ends the warning, that a refusal is marked, and what the Works screen shows.
 - **Invitations.** That each waiting invitation's known sender is an enabled conservator isn't proved, but is checked on every change, which is refused otherwise (src/rules.stet). It's only tested that inviting records the sender, that a withdrawn link stops working, and what People shows and asks.
 
 ### What a researcher can learn
-A researcher can tell whether a viewing is a custodian's, when it was reserved, and that it has moved (NOTES.md). These are proved (src/secrecy.stet):
+A researcher can tell whether a viewing is a custodian's, when it was reserved, and that it has been rescheduled. These are proved (src/secrecy.stet):
 - They get the same reply or refusal whoever else holds a viewing, and whatever was written on it or in a spell's note and history, and whoever has yet to be told of a cancelling. Of reports on spells and on other people's viewings, they learn only which years are closed. That covers the catalogue, a work, its viewings and spells, the calendar and register, their own viewings, one viewing or spell, the preview's figures, their account, reserving, rescheduling and cancelling.
 - They always get one fixed refusal if they try a conservator's call on a work, an allowance, a viewing, a spell, a report or a warning, or try to load the samples.
 - When someone reserves, reschedules, cancels, corrects or reports a viewing, or withdraws its report, their name and words go only in the app's private table. But whoever runs the server can see who called or was mailed, in its log, its mail queue and its stored replies.
@@ -102,17 +129,27 @@ Those proofs leave out mail, fetching and uploading a photograph, signing in, th
 - **For a spell** (share/spell_terms.stet), the lux on offer fits each year's available light, and no brighter one does. Working out what's available is only tested.
 
 ### Everything else is only tested
-- What the page and the queries show, including why something is refused and how much light a report is missing.
-- That a purpose or a reason is saved as it was typed, and the reason that's given when a spell or a change of role cancels a viewing.
-- That screens and mail give a work's number (src/naming.tests).
-- Accounts, roles and mail, including that a rescheduling mails nobody.
-- Photographs, and the removal of their metadata.
-- Two conservators changing one work (src/conflicts.tests), races, lost replies and restarts.
+- Tests check what the page and the queries show, including why something is refused and how much light a report is missing.
+- They check that a purpose or a reason is saved as it was typed, and which reason is given when a spell or a change of role cancels a viewing.
+- They check that screens and mail give a work's number (src/naming.tests).
+- They cover accounts, roles and mail, including that a rescheduling mails nobody.
+- They cover photographs, and the removal of their metadata.
+- They try two conservators changing one work (src/conflicts.tests), races, lost replies and restarts.
 
 src/model.tests and src/spell_model.tests compare the server with a plain list of bookings and a plain diary of spells, over generated steps. src/invitations.tests and src/notice_model.tests do the same for invitations and warnings. src/preview.tests compares the page's offers with a plain search.
 
-## Finding your way
-- src/state.stet has the saved data. Its parts are access.stet (who may see and do what), changes.stet, rules.stet and spell_rules.stet, and the proofs in allowances.stet, entitlements.stet, spell_entitlements.stet and secrecy.stet. metadata.stet cleans photographs, and the other files in src/ are what the page calls.
+## Working on it
+    stet run --watch                                           # serves it at http://127.0.0.1:8081, and follows your edits
+    stet prove --thorough && stet test --thorough --scripts    # checks a change
+    stet accept                                                # records the saved types, if they've changed
+    slow/largest.sh                                            # tries the largest changes, which takes minutes
+
+AGENTS.md says what to keep in mind as you change it. The code is laid out as follows.
+- src/state.stet has the saved data, and the rest of its module is in parts.
+  - access.stet says who may see and do what, ledgers.stet works out what a year has left, and changes.stet makes the changes.
+  - rules.stet, viewing_rules.stet and spell_rules.stet have the rules that every change keeps.
+  - allowances.stet, entitlements.stet, spell_entitlements.stet and secrecy.stet are proofs, and specs.stet has the definitions that claims share.
+- Most of the other files in src/ are what the page calls. notices.stet also sends a cancelling's mail, and metadata.stet cleans photographs.
 - share/ has the sums on light and time, which both the server and the page use.
 - site/src/ has the screens, starting from app.stet. Their tests are in src/, beside the calls that they use.
 
