@@ -428,7 +428,7 @@ fn leaves_no_trace<T: Owned, E: Owned>(
   proof_only(if identical(first, second) { same_but_for_requests(first_db, second_db) })
 }
 
-// The role does show, in the portion that's drawn on (NOTES.md).
+// The role does show, in the portion that's drawn on (README.md).
 pub fn reserving_leaves_no_trace(
   edit db: State,
   one: Writer,
